@@ -1,0 +1,57 @@
+# Notes
+
+## Open questions
+- **What counts as "consistently in one direction"?** Here, one adjuster is the higher on at least
+  four in five of the pair's fences, and on average too. A tie counts as a fence on which neither is
+  higher. There's no least size for a step, so three fences that are each one point apart make a
+  pattern, and the supervisor is shown how small it is.
+- **May a pattern's three fences come from different storms?** Each fence lies within one storm. A
+  storm's screen counts only its own fences, and the Pairs screen adds up those of several storms.
+- **May an adjuster know that a square is taken?** Here they may, so that two people don't drive to
+  the same field. They aren't told its crop, its loss, its note or whose it is.
+- **Does a second look have to be blind?** Here it needn't be, since on a small crew everyone may
+  have seen the map by then. The supervisor is told who has, and each result says whether it was.
+- **Can a final estimate be corrected?** Not here, even for a slip of the finger, since its adjuster
+  has seen the neighbors by then. A second look records a better figure beside it.
+
+## Rules that always hold
+
+### Who may see and do what
+| Person | May see | May do |
+|-|-|-|
+| A visitor | Nothing | Sign in. Nobody joins without an invitation, since a second account would let an adjuster peek |
+| An adjuster who is still reporting a storm | Their own estimates, and which squares are taken | Report, change and remove their own drafts, and make them final |
+| An adjuster who is final in a storm | Everyone's final estimates there, and the steps between them | Nothing more in that storm |
+| Anyone who is sent for a second look | Where the field is, and what they found themselves | Record what they found, once |
+| A supervisor | Final estimates, steps, pairs, second looks, and how many drafts each adjuster has | Open storms, pick fields for a second look, clear abandoned drafts, and invite adjusters |
+| An admin | The same as a supervisor | That, and give roles |
+
+### Estimates
+1. Nobody sees another's estimate in a storm while they can still add or change one of their own there.
+2. Nobody sees another's draft, not even a supervisor.
+3. Nobody writes an estimate in another's name, or changes another's.
+4. Final is final. A final estimate is never changed or removed, and its adjuster adds no more to that storm.
+5. Nobody else can make an adjuster's drafts final.
+6. A field has one estimate in each storm. It's a loss of 0 to 100 percent, on that storm's map.
+7. Only a supervisor opens, changes or deletes a storm.
+
+### Comparing
+8. Two fields are compared only if they share a side, have the same crop and are in the same storm. A shared corner isn't enough.
+9. A fence counts toward a pair only if the adjuster changes there, and it counts once.
+10. A pattern needs at least three such fences.
+11. Only a supervisor is shown pairs and patterns.
+
+### Second looks
+12. Only a supervisor picks a field for a second look, and only one whose estimate is final.
+13. Nobody takes a second look at their own field.
+14. Only the person who was sent records the result, and it's never changed or removed.
+15. A second look never replaces the first estimate, and isn't compared across fences.
+
+## Other rules that a user would notice
+- A storm's map has up to 26 columns, A to Z from the west, and up to 40 rows, numbered from the north.
+- A storm can't be dated in the future. Once it has a field, its map can grow but not shrink, and it can't be deleted.
+- A loss is a whole percent. The crop comes from a list with no "other", since two others needn't be alike.
+- An adjuster makes all of their drafts for a storm final at once, and needs at least one.
+- Supervisors don't report fields. One who was promoted with drafts in a storm stays an adjuster there until those are final or gone.
+- A supervisor who becomes an adjuster can't report in a storm whose estimates they could already see.
+- Clearing an adjuster's drafts deletes them unread, and frees their squares.
