@@ -1,0 +1,44 @@
+// The supervisor's forms for a storm's name, date and map.
+import editing { Draft }
+import locale
+import time
+import widgets/dialog
+import ../../src/storms { StormDetails }
+import ./layout { Field }
+
+pub view NewStormDialog(on.close) {
+  var today = locale.local_date(Clock.now()) else time.date(Clock.now())
+  var draft = Draft<StormDetails>.blank().preset((edit new) => {
+    new.date.set(@today)
+    new.columns.set(12)
+    new.rows.set(8)
+  })
+
+  <dialog.Dialog aria-label="New storm" on.close={on.close()}>
+    <form
+      edits={edit @draft}
+      key={1}
+      on.submit={
+        _ = await Server.storms.open(form)
+        await on.close()
+      }
+    >
+      <h2>"New storm"</h2>
+      <StormFields storm={edit @draft}/>
+      <footer>
+        <button type="button" on.click={on.close()}>"Cancel"</button>
+        <button class="primary">"Open storm"</button>
+      </footer>
+    </form>
+  </dialog.Dialog>
+}
+
+view StormFields(edit storm: Draft<StormDetails>) {
+  <Field label="Name" value={edit @storm.name} placeholder="Where it hit" required autofocus/>
+  <Field label="Date of the hail" type="date" value={edit @storm.date} required/>
+  <div class="field-pair">
+    <Field label="Fields west to east" inputmode="numeric" value={edit @storm.columns} required/>
+    <Field label="Fields north to south" inputmode="numeric" value={edit @storm.rows} required/>
+  </div>
+  <p class="muted">"A1 is the northwest corner. The map can grow to the east and south later."</p>
+}

@@ -1,0 +1,49 @@
+// The list of storms, which everyone sees and supervisors keep.
+import calls
+import time
+import server/backend { Staff, Tx, User }
+import ../share/grid { Column, Row }
+import ./state { State, Storm, StormName }
+
+pub data StormDetails { name: StormName, date: time.Date, columns: Column, rows: Row }
+
+pub fn StormDetails.new(storm: Storm) -> StormDetails {
+  StormDetails { name: storm.name, date: storm.date, columns: storm.columns, rows: storm.rows }
+}
+
+fn StormDetails.to_storm(self) -> Storm {
+  Storm { name: @name, date: @date, columns: @columns, rows: @rows }
+}
+
+pub data ListedStorm { key id: Text, details: StormDetails }
+
+// `next` is what to pass as `before` for the following page, if there is one.
+pub data StormPage { storms: List<ListedStorm>, next: Text? }
+
+const page_size = 12
+
+// Gives the latest storms first.
+export query list(_user: User, db: State, before: Text?) -> StormPage {
+  latest_first = db.storms.all_by(it => it.date).reversed()
+  page = latest_first.page(before else "", page_size, (id, storm) => ListedStorm {
+    id,
+    details: StormDetails(storm),
+  })
+
+  StormPage { storms: page.items, next: page.next }
+}
+
+// Returns the new storm's id.
+export mutation open(_: Staff, edit db: State, edit tx: Tx, details: StormDetails) -> Text {
+  check_has_happened(details.date, tx.now)
+  id = tx.new_id()
+  db.storms.insert(id, details.to_storm())
+  id
+}
+
+// The server doesn't know the supervisor's time zone, so it goes by the one that's furthest ahead.
+fn check_has_happened(date: time.Date, now: Moment) {
+  if date > time.date(now + 14h) {
+    fail calls.invalid("That day hasn't come yet.", field: "date")
+  }
+}

@@ -1,0 +1,59 @@
+import test_tabs { css }
+import server/scenarios { anonymous }
+import ./account { signed_in }
+import ./main { play }
+import ./people { invited }
+
+// A storm whose map goes from A1 to F4.
+pub fn hail(name: StormName = "Rosetown", date: Str = "2026-07-14") -> StormDetails {
+  StormDetails { name, date: time.Date.parse(date) else panic("not a date"), columns: 6, rows: 4 }
+}
+
+test "a supervisor opens a storm, and an adjuster's list shows it at once"
+    with scenarios, test_tabs {
+  play(() => {
+    (office, truck) = (signed_in("admin").open_tab("/"), invited("Ann").0.open_tab("/"))
+    expect truck.has_text(css("main"), "No storms yet") and not truck.is_visible("New storm")
+    office.click("New storm")
+    office.type("Name", "Rosetown")
+    office.type("Date of the hail", "2026-07-14")
+    office.click("Open storm")
+    expect test_tabs.becomes_true(5s, () => truck.has_text(css(".storm-card"), "Jul 14, 2026"))
+  })
+}
+
+test "a mistake in a new storm is explained" with scenarios, test_tabs {
+  play(() => {
+    office = signed_in("admin").open_tab("/")
+    office.click("New storm")
+    office.type("Name", "Rosetown")
+    office.type("Fields west to east", "27")
+    office.click("Open storm")
+    expect office.is_visible("A map has 1 to 26 columns.")
+    office.type("Fields west to east", "26")
+    office.type("Date of the hail", "2027-03-02")
+    office.click("Open storm")
+    expect office.is_visible("That day hasn't come yet.")
+  })
+}
+
+test "storms are listed by the day of the hail, twelve to a page" with scenarios, test_tabs {
+  play(() => {
+    admin = signed_in("admin")
+    for day in [5, 13, 1, 2, 3, 4, 6, 7, 8, 9, 10, 11, 12] {
+      _ = admin.send(Server.storms.open(hail("July {day}", "2026-07-{day.zero_pad(2)}")))
+    }
+
+    tab = admin.open_tab("/")
+    expect tab.texts(css(".storm-card h2")) == List.filled_by(12, i => "July {13 - i}")
+    tab.click("Earlier storms")
+    expect tab.texts(css(".storm-card h2")) == ["July 1"]
+  })
+}
+
+test "an adjuster can't open a storm, and a visitor can't list them" with scenarios {
+  play(() => {
+    expect invited("Ann").0.send(Server.storms.open(hail())) fails e and e.kind is :forbidden
+    expect anonymous().send(Server.storms.list(none)) fails e and e.kind is :signed_out
+  })
+}
