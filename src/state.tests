@@ -1,13 +1,27 @@
 // These tests break each rule on purpose. The mutations never do, so nothing else would notice if a
 // rule were weakened or removed.
 
+import ./reports { at }
+
 fn storm(columns: Column = 6, rows: Row = 4) -> Storm {
   Storm { name: "Rosetown", date: time.date(Moment.epoch()), columns, rows }
 }
 
+fn put_estimate(edit db: State, label: Str, adjuster_id: Str, storm_id: Str = "hail") {
+  estimate = Estimate { crop: :wheat, loss: 60, note: "" }
+  db.estimates.put((storm_id, at(label)), Private(adjuster_id, estimate))
+}
+
+// Ann has a draft at A1.
 fn sample_state() -> State {
   var sample = State {}
   sample.storms.insert("hail", storm())
+  sample.estimates.insert(("hail", at("A1")), Private("ann", Estimate {
+    crop: :oats,
+    loss: 5,
+    note: "",
+  }))
+
   sample
 }
 
@@ -31,4 +45,23 @@ test "only a supervisor opens, changes or deletes a storm" {
   expect is_allowed("sue", db => db.storms.put(id, storm(columns: 9)))
   expect not is_allowed("ann", db => db.storms.put(id, storm(columns: 9)))
   expect not is_allowed("ann", db => db.storms.remove("hail"))
+}
+
+test "nobody writes or changes another's estimate" {
+  expect is_allowed("ann", db => put_estimate(edit db, each("A1", "B1"), "ann"))
+  expect is_allowed("ann", db => db.estimates.remove(("hail", at("A1"))))
+  expect not is_allowed(each("bo", "sue"), db => put_estimate(edit db, each("A1", "B1"), "ann"))
+  expect not is_allowed("bo", db => put_estimate(edit db, "A1", "bo"))
+  expect not is_allowed("bo", db => db.estimates.remove(("hail", at("A1"))))
+}
+
+test "every field is on its storm's map" {
+  expect is_allowed("ann", db => put_estimate(edit db, "F4", "ann"))
+  expect not is_allowed("ann", db => put_estimate(edit db, each("G4", "F5"), "ann"))
+  expect not is_allowed("ann", db => put_estimate(edit db, "B1", "ann", storm_id: "unknown"))
+}
+
+test "a map that has fields doesn't shrink or go" {
+  expect not is_allowed("sue", db => db.storms.put("hail", each(storm(columns: 5), storm(rows: 3))))
+  expect not is_allowed("sue", db => db.storms.remove("hail"))
 }

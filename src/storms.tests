@@ -9,6 +9,11 @@ pub fn hail(name: StormName = "Rosetown", date: Str = "2026-07-14") -> StormDeta
   StormDetails { name, date: time.Date.parse(date) else panic("not a date"), columns: 6, rows: 4 }
 }
 
+// Returns the new storm's id.
+pub fn open_storm(name: StormName = "Rosetown", date: Str = "2026-07-14") -> Text {
+  signed_in("admin").send(Server.storms.open(hail(name, date)))
+}
+
 test "a supervisor opens a storm, and an adjuster's list shows it at once"
     with scenarios, test_tabs {
   play(() => {

@@ -1,0 +1,54 @@
+// An adjuster's own estimates. Nothing here reads anyone else's, so no answer or refusal can give
+// one away.
+import calls { Edit, Seen }
+import server/backend { User }
+import server/private_rows { Private }
+import ../share/crops { Crop, Loss, Note }
+import ../share/grid { Square }
+import ./access
+import ./state { Estimate, State }
+
+// An estimate as the page sends and shows it.
+pub data Report { crop: Crop, loss: Loss, note: Note = "" }
+
+pub fn Report.new(estimate: Estimate) -> Report {
+  Report { crop: estimate.crop, loss: estimate.loss, note: estimate.note }
+}
+
+pub fn Report.to_estimate(self) -> Estimate { Estimate { crop: @crop, loss: @loss, note: @note } }
+
+export mutation add(user: User, edit db: State, storm_id: Text, square: Square, report: Report) {
+  storm = access.storm(db, storm_id)
+  access.check_may_report(user)
+  if not storm.covers(square) { fail calls.invalid("{square} isn't on this storm's map.") }
+
+  if db.adjuster_at(storm_id, square) is some(adjuster_id) {
+    who = if adjuster_id == user.id { "You have" } else { "Another adjuster has" }
+    fail calls.invalid("{who} already reported {square}.")
+  }
+
+  db.estimates.insert((storm_id, square), Private(user.id, report.to_estimate()))
+}
+
+export mutation change(
+  user: User,
+  edit db: State,
+  storm_id: Text,
+  square: Square,
+  edited: Edit<Report>,
+) -> Report {
+  report = edited.over(Report(access.own_draft(db, user, storm_id, square)))
+  db.estimates.put((storm_id, square), Private(user.id, report.to_estimate()))
+  report
+}
+
+export mutation remove(
+  user: User,
+  edit db: State,
+  storm_id: Text,
+  square: Square,
+  seen: Seen<Report>,
+) {
+  seen.check_unchanged(Report(access.own_draft(db, user, storm_id, square)))
+  db.estimates.remove((storm_id, square))
+}

@@ -1,0 +1,116 @@
+import tasks
+import server/scenarios { TestClient, kill, start }
+import ./account { signed_in }
+import ./main { play }
+import ./maps
+import ./people { invited }
+import ./storms { open_storm }
+
+with scenarios
+
+pub fn at(label: Str) -> Square { Square.read(label) else panic("not a square") }
+
+// Reports fields that are written as in "A1 wheat 40, B1 oats 5".
+pub fn report_fields(adjuster: TestClient, storm_id: Str, fields: Str) {
+  for field in fields.split(',') {
+    [label, crop, loss] = field.words().list() else panic("not a field")
+    report = Report { crop: Crop.from_name(crop) else never, loss: loss.to_int() else never }
+    adjuster.send(Server.reports.add(storm_id, at(label), report))
+  }
+}
+
+// The estimates that this person is shown, written in the same way.
+pub fn fields_shown(person: TestClient, storm_id: Str) -> Text {
+  fields = person.send(Server.maps.of_storm(storm_id)).fields
+  fields.map(it => "{it.square} {it.report.crop.name} {it.report.loss}").join(", ")
+}
+
+pub fn wheat(loss: Loss) -> Report { Report { crop: :wheat, loss } }
+
+test "an adjuster adds, changes and removes drafts" {
+  play(() => {
+    (storm, (ann, _)) = (open_storm(), invited("Ann"))
+    report_fields(ann, storm, "A1 wheat 0, F4 wheat 100, B1 oats 7")
+    _ = ann.send(Server.reports.change(storm, at("A1"), Edit.of(wheat(0), wheat(15))))
+    ann.send(Server.reports.remove(storm, at("F4"), Seen.of(wheat(100))))
+    expect fields_shown(ann, storm) == "A1 wheat 15, B1 oats 7"
+  })
+}
+
+test "a draft isn't changed or removed from a screen that's out of date" {
+  play(() => {
+    (storm, (ann, _)) = (open_storm(), invited("Ann"))
+    report_fields(ann, storm, "A1 wheat 30")
+    expect ann.send(Server.reports.change(storm, at("A1"), Edit.of(wheat(20), wheat(25)))) fails e
+      and e.code == "changed_elsewhere"
+    expect ann.send(Server.reports.remove(storm, at("A1"), Seen.of(wheat(20)))) fails e
+      and e.code == "changed_elsewhere"
+    expect report_fields(ann, storm, "A1 wheat 25") fails e
+      and e.message == "You have already reported A1."
+    expect fields_shown(ann, storm) == "A1 wheat 30"
+  })
+}
+
+test "a field has to be on the map, with a loss from 0 to 100" {
+  play(() => {
+    (storm, (ann, _)) = (open_storm(), invited("Ann"))
+    expect report_fields(ann, storm, "G1 wheat 5") fails e
+      and e.message == "G1 isn't on this storm's map."
+    expect report_fields(ann, "unknown", "A1 wheat 5") fails e and e.kind is :not_found
+    call = Server.reports.add(storm, at("A1"), wheat(77))
+    for loss in ["101", "-1", "7.5"] {
+      body = call.body.replace(`"loss":77`, `"loss":` + loss)
+      expect ann.post(call.path, body).status() == 400
+    }
+
+    expect fields_shown(ann, storm) == ""
+  })
+}
+
+test "another's draft shows only as a taken square, and can't be guessed at or changed" {
+  play(() => {
+    (storm, (ann, _), (bo, _)) = (open_storm(), invited("Ann"), invited("Bo"))
+    report_fields(ann, storm, "A1 wheat 30")
+    expect bo.send(Server.maps.of_storm(storm)).taken == [at("A1")]
+    expect fields_shown(bo, storm) == "" and fields_shown(signed_in("admin"), storm) == ""
+    for guess in [wheat(30), wheat(31)] {
+      expect bo.send(Server.reports.change(storm, at("A1"), Edit.of(guess, wheat(5)))) fails e
+        and e.kind is :not_found
+      expect bo.send(Server.reports.remove(storm, at("A1"), Seen.of(guess))) fails e
+        and e.kind is :not_found
+    }
+  })
+}
+
+test "a supervisor doesn't report fields" {
+  play(() => {
+    expect report_fields(signed_in("admin"), open_storm(), "A1 wheat 30") fails e
+      and e.kind is :forbidden
+  })
+}
+
+test "of three adjusters who report one field at once, exactly one gets it" {
+  play(() => {
+    simulate(only: [], () => {
+      storm = open_storm()
+      crew = ["Ann", "Bo", "Cy"].map(name => invited(name).0)
+      call = Server.reports.add(storm, at("A1"), wheat(30))
+      replies = tasks.map_index(crew.size, i => crew[i].post_call(call))
+      expect replies.count(reply => reply.status() == 200) == 1
+      expect replies.count(reply => reply.contains("Another adjuster has already")) == 2
+      expect crew.count(adjuster => fields_shown(adjuster, storm) == "A1 wheat 30") == 1
+    })
+  })
+}
+
+test "a report that's sent again after the server is killed succeeds, and is saved once" {
+  play(() => {
+    (storm, (ann, _)) = (open_storm(), invited("Ann"))
+    same_call = ann.with_header("idempotency-key", "first-report")
+    report_fields(same_call, storm, "A1 wheat 30")
+    kill()
+    start([])
+    report_fields(same_call, storm, "A1 wheat 30")
+    expect fields_shown(ann, storm) == "A1 wheat 30"
+  })
+}
