@@ -4,12 +4,15 @@ import calls
 import server/backend { User }
 import server/private_rows
 import ../share/grid { Square }
-import ./roles
-import ./state { Estimate, State, Storm }
+import ./state { Estimate, Standing, State, Storm }
 
 // Everyone who is signed in may see every storm's name, date and size.
 pub fn storm(db: State, id: Str) -> Storm {
   db.storms.get(id) else fail calls.not_found("There's no such storm. It may have been deleted.")
+}
+
+pub fn standing(db: State, user: User, storm_id: Str) -> Standing {
+  db.standing(storm_id, user.id, user.role)
 }
 
 // ## Estimates
@@ -17,19 +20,43 @@ pub fn storm(db: State, id: Str) -> Storm {
 // Returns none if the square is empty, or if the user may not see what's there. This is the only
 // way to look inside an estimate.
 pub fn estimate(db: State, user: User, storm_id: Str, square: Square) -> Estimate? {
+  spec owner = db.estimates.row((storm_id, square))?.owner
+  spec is_user_final = db.finals.row((storm_id, user.id)) is not none
+  spec is_owner_final = owner is some(id) and db.finals.row((storm_id, id)) is not none
+
+  // An adjuster sees their own estimates, and once those are final, everyone's that are final.
+  claim if user.role == 0 {
+    (result is not none) == (owner == user.id or (is_user_final and is_owner_final))
+  }
+
+  // Whatever their role, nobody sees another's draft, or can copy a neighbor's figure.
+  claim if result is not none and owner != user.id {
+    is_owner_final and standing(db, user, storm_id) is not :reporting
+  }
+
   stored = try db.estimates.get((storm_id, square))
-  stored.read(private_rows.read_as(user.id))
+  is_shared = standing(db, user, storm_id) is not :reporting and db.is_final(storm_id, stored.owner)
+  if stored.owner != user.id and not is_shared { return none }
+  stored.read(private_rows.read_as(stored.owner))
 }
 
-pub fn check_may_report(user: User) {
-  if roles.is_supervisor(user.role) {
-    fail calls.forbidden("Supervisors see everyone's estimates, so they don't report fields.")
+// Returns each estimate that the user has made in this storm, in order.
+pub fn own_estimates(db: State, user: User, storm_id: Str) -> List<(Square, Estimate)> {
+  db.squares_of(storm_id, user.id)
+    .filter_map(square => { (square, try estimate(db, user, storm_id, square)) })
+}
+
+pub fn check_may_report(db: State, user: User, storm_id: Str) {
+  match standing(db, user, storm_id) {
+    :reporting => {}
+    :finished => fail calls.forbidden("Your estimates for this storm are final.")
+    :supervising => fail calls.forbidden("Supervisors see the whole map, so they don't report.")
   }
 }
 
 // Returns an estimate that the user may change or remove.
 pub fn own_draft(db: State, user: User, storm_id: Str, square: Square) -> Estimate {
-  check_may_report(user)
+  check_may_report(db, user, storm_id)
   estimate(db, user, storm_id, square)
     else fail calls.not_found("You have no draft for {square}. It may have been removed.")
 }

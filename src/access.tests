@@ -1,9 +1,12 @@
+import calls { Edit, Seen }
 import server/access_test { Customer }
-import server/scenarios { anonymous }
+import server/scenarios { TestClient, anonymous }
 import server/two_worlds
 import ./account { joined, signed_in }
 import ./main { play }
 import ./people { invited }
+import ./reports { Report, at, making_final, report_as_final, report_fields, wheat }
+import ./storms { open_storm }
 
 // This fails if a user can see or change what's another's, or use what's only for staff. It finds
 // each export by itself. What the app is meant to share is listed here.
@@ -13,23 +16,71 @@ test "each route keeps users apart" with scenarios {
     :shared("/_calls/account/join"),
     :shared("/_calls/reset/*"),
     :shared("/_calls/storms/list"),
+    :shared_input("/_calls/maps/* /_calls/reports/*", "storm_id"),
   ])
 }
 
 // The test above lets a `:shared` route send anything. This one plays a scene twice, changing only
-// a secret, and fails if any route then sends an outsider something different. Copy it for each
-// thing that your app hides, such as a private title or a bid.
+// a secret, and fails if any route then sends an outsider something different.
 test "only staff can tell what a member's email address is" with scenarios {
   set_time_limit(5m)
   two_worlds.run(play, worlds => {
     (admin, (bo, _)) = (signed_in("admin"), invited("bo"))
+    storm = open_storm()
     _ = worlds.secretly_either(
       owner: admin,
       outsiders: [bo, anonymous()],
       () => admin.post_call(Server.people.invite("Ann", "ann@example.com", :adjuster)),
       () => admin.post_call(Server.people.invite("Ann", "amy@example.com", :adjuster)),
     )
+
+    guess_at_a1(bo, storm)
   })
+}
+
+test "nothing tells an adjuster a neighbor's figure before their own are final" with scenarios {
+  set_time_limit(5m)
+  two_worlds.run(play, worlds => {
+    (storm, (ann, _), (bo, _), (cy, _)) =
+      (open_storm(), invited("Ann"), invited("Bo"), invited("Cy"))
+    report_fields(bo, storm, "B1 wheat 50")
+    _ = worlds.secretly_either(
+      owner: ann,
+      outsiders: [bo, cy, anonymous()],
+      () => ann.post_call(Server.reports.add(storm, at("A1"), wheat(30))),
+      () => ann.post_call(Server.reports.add(storm, at("A1"), Report { crop: :oats, loss: 90 })),
+    )
+
+    ann.send(making_final(ann, storm))
+    guess_at_a1(bo, storm)
+    guess_at_a1(cy, storm)
+  })
+}
+
+test "nothing tells a supervisor or a finished adjuster what's in a draft" with scenarios {
+  set_time_limit(5m)
+  two_worlds.run(play, worlds => {
+    (storm, admin, (ann, _), (bo, _)) =
+      (open_storm(), signed_in("admin"), invited("Ann"), invited("Bo"))
+    report_as_final(bo, storm, "B1 wheat 50")
+    _ = worlds.secretly_either(
+      owner: ann,
+      outsiders: [admin, bo],
+      () => ann.post_call(Server.reports.add(storm, at("A1"), wheat(30))),
+      () => ann.post_call(Server.reports.add(storm, at("A1"), Report { crop: :oats, loss: 90 })),
+    )
+
+    guess_at_a1(admin, storm)
+    guess_at_a1(bo, storm)
+  })
+}
+
+// The guess is right in just one of the two worlds.
+fn guess_at_a1(outsider: TestClient, storm: Str) {
+  _ = outsider.post_call(Server.reports.add(storm, at("A1"), wheat(30)))
+  _ = outsider.post_call(Server.reports.change(storm, at("A1"), Edit.of(wheat(30), wheat(31))))
+  _ = outsider.post_call(Server.reports.remove(storm, at("A1"), Seen.of(wheat(30))))
+  _ = outsider.post_call(Server.reports.make_final(storm, Seen.of([(at("A1"), wheat(30))])))
 }
 
 // List what a lower role may use after `except`, so that a route that's added later is refused too.
@@ -45,6 +96,7 @@ fn set_up_users(name: Str) -> Customer {
   expect signed_out.post("/_calls/sign_out", "").status() == 204
   ((clerk, _), (leaver, leaver_id)) =
     (invited("clerk-{name}", :supervisor), invited("left-{name}", :supervisor))
+  use_the_app(user, name)
   Customer {
     people: [user],
     staff: [copy admin, copy clerk],  // They may see every user's data.
@@ -52,4 +104,15 @@ fn set_up_users(name: Str) -> Customer {
     refused: [(signed_out, "/_calls/account/my_name"), (clerk, only_for_admins)],
     leavers: [(leaver, admin.new_call(Server.people.set_disabled(leaver_id, true)))],
   }
+}
+
+// Gives the test an example of each call that works.
+fn use_the_app(adjuster: TestClient, name: Str) {
+  (finished, unfinished) = (open_storm(), open_storm())
+  noted = Report { ..wheat(30), note: name }
+  adjuster.send(Server.reports.add(unfinished, at("A1"), noted))
+  report_fields(adjuster, unfinished, "B1 wheat 30")
+  _ = adjuster.send(Server.reports.change(unfinished, at("A1"), Edit.of(noted, noted)))
+  adjuster.send(Server.reports.remove(unfinished, at("B1"), Seen.of(wheat(30))))
+  report_as_final(adjuster, finished, "A1 wheat 30")
 }

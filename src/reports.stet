@@ -1,7 +1,7 @@
 // An adjuster's own estimates. Nothing here reads anyone else's, so no answer or refusal can give
 // one away.
 import calls { Edit, Seen }
-import server/backend { User }
+import server/backend { Tx, User }
 import server/private_rows { Private }
 import ../share/crops { Crop, Loss, Note }
 import ../share/grid { Square }
@@ -19,7 +19,7 @@ pub fn Report.to_estimate(self) -> Estimate { Estimate { crop: @crop, loss: @los
 
 export mutation add(user: User, edit db: State, storm_id: Text, square: Square, report: Report) {
   storm = access.storm(db, storm_id)
-  access.check_may_report(user)
+  access.check_may_report(db, user, storm_id)
   if not storm.covers(square) { fail calls.invalid("{square} isn't on this storm's map.") }
 
   if db.adjuster_at(storm_id, square) is some(adjuster_id) {
@@ -51,4 +51,25 @@ export mutation remove(
 ) {
   seen.check_unchanged(Report(access.own_draft(db, user, storm_id, square)))
   db.estimates.remove((storm_id, square))
+}
+
+// `seen` has the drafts that the adjuster was looking at. There's no going back, so one that was
+// added or changed on another device mustn't become final unseen.
+export mutation make_final(
+  user: User,
+  edit db: State,
+  edit tx: Tx,
+  storm_id: Text,
+  seen: Seen<List<(Square, Report)>>,
+) {
+  _ = access.storm(db, storm_id)
+  access.check_may_report(db, user, storm_id)
+  drafts = access.own_estimates(db, user, storm_id)
+  if drafts.is_empty() { fail calls.invalid("Report at least one field first.") }
+  seen.check_unchanged(
+    drafts.map(((square, estimate)) => (square, Report(estimate))),
+    "Your drafts have changed since you saw them. Look them over, and try again.",
+  )
+
+  db.finals.insert((storm_id, user.id), tx.now)
 }

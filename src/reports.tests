@@ -25,6 +25,17 @@ pub fn fields_shown(person: TestClient, storm_id: Str) -> Text {
   fields.map(it => "{it.square} {it.report.crop.name} {it.report.loss}").join(", ")
 }
 
+// The call that makes this adjuster's drafts final, as they are now.
+pub fn making_final(adjuster: TestClient, storm_id: Str) -> calls.ExportCall<()> {
+  own = adjuster.send(Server.maps.of_storm(storm_id)).fields.filter(field => field.is_mine)
+  Server.reports.make_final(storm_id, Seen.of(own.map(field => (field.square, field.report))))
+}
+
+pub fn report_as_final(adjuster: TestClient, storm_id: Str, fields: Str) {
+  report_fields(adjuster, storm_id, fields)
+  adjuster.send(making_final(adjuster, storm_id))
+}
+
 pub fn wheat(loss: Loss) -> Report { Report { crop: :wheat, loss } }
 
 test "an adjuster adds, changes and removes drafts" {
@@ -112,5 +123,74 @@ test "a report that's sent again after the server is killed succeeds, and is sav
     start([])
     report_fields(same_call, storm, "A1 wheat 30")
     expect fields_shown(ann, storm) == "A1 wheat 30"
+  })
+}
+
+// ## Making drafts final
+
+test "an adjuster sees the neighbors once their own estimates for that storm are final" {
+  play(() => {
+    (storm, other_storm) = (open_storm(), open_storm("Biggar"))
+    ((ann, _), (bo, _), (cy, _)) = (invited("Ann"), invited("Bo"), invited("Cy"))
+    report_as_final(ann, storm, "A1 wheat 30")
+    report_fields(bo, storm, "B1 wheat 50")
+    report_fields(cy, storm, "C1 wheat 70")
+    report_as_final(bo, other_storm, "A1 oats 5")
+    expect fields_shown(bo, storm) == "B1 wheat 50"
+    expect fields_shown(signed_in("admin"), storm) == "A1 wheat 30"
+
+    bo.send(making_final(bo, storm))
+    expect fields_shown(each(copy ann, copy bo), storm) == "A1 wheat 30, B1 wheat 50"
+    expect fields_shown(cy, storm) == "C1 wheat 70"
+  })
+}
+
+test "after that, they can't add, change or remove a field" {
+  play(() => {
+    (storm, (ann, _)) = (open_storm(), invited("Ann"))
+    report_as_final(ann, storm, "A1 wheat 30")
+    refusal = "Your estimates for this storm are final."
+    expect report_fields(ann, storm, "B1 wheat 5") fails e and e.message == refusal
+    expect ann.send(Server.reports.change(storm, at("A1"), Edit.of(wheat(30), wheat(5)))) fails e
+      and e.message == refusal
+    expect ann.send(Server.reports.remove(storm, at("A1"), Seen.of(wheat(30)))) fails e
+      and e.message == refusal
+    expect ann.send(making_final(ann, storm)) fails e and e.message == refusal
+  })
+}
+
+test "nobody finishes a storm with no drafts, or with one that they haven't seen" {
+  play(() => {
+    (storm, (ann, _)) = (open_storm(), invited("Ann"))
+    expect ann.send(making_final(ann, storm)) fails e
+      and e.message == "Report at least one field first."
+    report_fields(ann, storm, "A1 wheat 30")
+    out_of_date = making_final(ann, storm)
+    report_fields(ann, storm, "B1 wheat 50")
+    expect ann.send(out_of_date) fails e and e.message.starts_with("Your drafts have changed")
+  })
+}
+
+test "a change that races with making drafts final is either seen or refused" {
+  play(() => {
+    simulate(only: [], () => {
+      (storm, (ann, _)) = (open_storm(), invited("Ann"))
+      report_fields(ann, storm, "A1 wheat 30")
+      racers = [making_final(ann, storm), Server.reports.add(storm, at("B1"), wheat(50))]
+      replies = tasks.map_index(racers.size, i => ann.post_call(racers[i]))
+      expect replies.count(reply => reply.status() == 200) == 1
+    })
+  })
+}
+
+test "an adjuster who is promoted with drafts sees no others until those are final" {
+  play(() => {
+    (storm, (ann, _), (bo, bo_id)) = (open_storm(), invited("Ann"), invited("Bo"))
+    report_as_final(ann, storm, "A1 wheat 30")
+    report_fields(bo, storm, "B1 wheat 50")
+    signed_in("admin").send(Server.people.set_role(bo_id, :supervisor))
+    expect fields_shown(bo, storm) == "B1 wheat 50"
+    bo.send(making_final(bo, storm))
+    expect fields_shown(bo, storm) == "A1 wheat 30, B1 wheat 50"
   })
 }

@@ -36,19 +36,61 @@ pub type FieldKey = (Text, Square)
 
 pub data Estimate { crop: Crop, loss: Loss, note: Note }
 
+pub data EstimateIndexes { adjuster: store.Index<(Text, Text)> }  // by storm and adjuster
+
+pub EstimateIndexes is store.Indexes<FieldKey, Private<Estimate>> {
+  fn add_keys(edit self, key: FieldKey, stored: Private<Estimate>) {
+    @adjuster.add((key.0, stored.owner))
+  }
+}
+
+// A person's part in one storm. Only someone who is reporting can write estimates, and only someone
+// who isn't can see other people's.
+pub type Standing = reporting | finished | supervising
+
 pub type State {
   // By user id. Show these to others, and not email addresses.
   pub names: store.Table<Text, UserName> = store.Table(),
   pub storms: store.Table<Text, Storm, store.InMemory, StormIndexes> = store.Table(),  // by id
 
   // Each is owned by the adjuster who made it.
-  pub estimates: store.Table<FieldKey, Private<Estimate>> = store.Table(),
+  pub estimates: store.Table<FieldKey, Private<Estimate>, store.InMemory, EstimateIndexes> =
+    store.Table(),
+
+  // When each adjuster's estimates became final, by storm and adjuster. Until then they're drafts.
+  pub finals: store.Table<(Text, Text), Moment> = store.Table(),
 }
 
 pub State is store.Tables
 
 pub fn State.adjuster_at(self, storm_id: Str, square: Square) -> Text? {
   @estimates.get((storm_id, square))?.owner
+}
+
+pub fn State.squares_of(self, storm_id: Str, adjuster_id: Str) -> List<Square> {
+  @estimates.all_with_key(it => it.adjuster, (storm_id, adjuster_id)).keys().map(key => key.1)
+}
+
+pub fn State.field_count(self, storm_id: Str, adjuster_id: Str) -> Int {
+  @estimates.count_by(it => it.adjuster, (storm_id, adjuster_id))
+}
+
+pub fn State.is_final(self, storm_id: Str, adjuster_id: Str) -> Bool {
+  @finals.has((storm_id, adjuster_id))
+}
+
+pub fn State.standing(self, storm_id: Str, person_id: Str, rank: Int) -> Standing {
+  is_final = @is_final(storm_id, person_id)
+  has_drafts = not is_final and @field_count(storm_id, person_id) > 0
+  standing_for(roles.is_supervisor(rank), is_final, has_drafts)
+}
+
+// The first row that matches wins. A supervisor only has drafts if they were promoted mid-storm.
+table standing_for(is_supervisor: Bool, is_final: Bool, has_drafts: Bool) -> Standing {
+  _     | _     | true => :reporting
+  true  | _     | _    => :supervising
+  false | true  | _    => :finished
+  false | false | _    => :reporting
 }
 
 pub const database = saved_state.Database<State>.new()
@@ -73,7 +115,7 @@ pub State is saved_state.Stored {
   // nothing is saved. To add a rule, copy one of these, and test it in state.tests.
   fn rules(before: State, after: State, edit tx: saved_state.Tx) {
     // A new table won't compile until it's listed here. Give it a rule, or write `name: _`.
-    State { names, storms, estimates } = after
+    State { names, storms, estimates, finals } = after
     is_supervisor = roles.is_supervisor(tx.role)
 
     only_own_name = names.all_changes(before.names, (member_id, _, _) => member_id == tx.user_id)
@@ -93,6 +135,30 @@ pub State is saved_state.Stored {
     kept_own_estimates =
       tx.keeps_rule("nobody writes or changes another's estimate", only_own_estimates)
     proved require kept_own_estimates
+
+    is_blind = estimates.all_changes(before.estimates, ((storm_id, _), _, new_row) => {
+      new_row is none or before.standing(storm_id, tx.user_id, tx.role) is :reporting
+    })
+
+    kept_blind = tx.keeps_rule("nobody writes an estimate while they can see others'", is_blind)
+    proved require kept_blind
+
+    only_drafts_change = estimates.all_changes(
+      before.estimates,
+      ((storm_id, _), old_row, new_row) => {
+        not (old_row is some(row) and before.is_final(storm_id, row.owner))
+          and not (new_row is some(row) and before.is_final(storm_id, row.owner))
+      },
+    )
+    kept_final = tx.keeps_rule(
+      "final is final",
+      only_drafts_change and finals.all_old_rows(before.finals, _ => false),
+    )
+    proved require kept_final
+
+    only_own_final = finals.all_changes(before.finals, ((_, id), _, _) => id == tx.user_id)
+    kept_own_final = tx.keeps_rule("nobody makes another's drafts final", only_own_final)
+    proved require kept_own_final
   }
 
   // These are also tested on all the saved rows when a new release starts.

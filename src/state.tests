@@ -7,12 +7,18 @@ fn storm(columns: Column = 6, rows: Row = 4) -> Storm {
   Storm { name: "Rosetown", date: time.date(Moment.epoch()), columns, rows }
 }
 
-fn put_estimate(edit db: State, label: Str, adjuster_id: Str, storm_id: Str = "hail") {
-  estimate = Estimate { crop: :wheat, loss: 60, note: "" }
+fn put_estimate(
+  edit db: State,
+  label: Str,
+  adjuster_id: Str,
+  storm_id: Str = "hail",
+  loss: Loss = 60,
+) {
+  estimate = Estimate { crop: :wheat, loss, note: "" }
   db.estimates.put((storm_id, at(label)), Private(adjuster_id, estimate))
 }
 
-// Ann has a draft at A1.
+// Ann has a draft at A1, and Cy has a final estimate at C1.
 fn sample_state() -> State {
   var sample = State {}
   sample.storms.insert("hail", storm())
@@ -22,6 +28,8 @@ fn sample_state() -> State {
     note: "",
   }))
 
+  put_estimate(edit sample, "C1", "cy", loss: 5)
+  sample.finals.insert(("hail", "cy"), Moment.epoch())
   sample
 }
 
@@ -64,4 +72,20 @@ test "every field is on its storm's map" {
 test "a map that has fields doesn't shrink or go" {
   expect not is_allowed("sue", db => db.storms.put("hail", each(storm(columns: 5), storm(rows: 3))))
   expect not is_allowed("sue", db => db.storms.remove("hail"))
+}
+
+test "nobody writes an estimate while they can see others'" {
+  expect is_allowed("bo", db => put_estimate(edit db, "B1", "bo"))
+  expect not is_allowed("sue", db => put_estimate(edit db, "B1", "sue"))
+}
+
+test "final is final" {
+  expect not is_allowed("cy", db => put_estimate(edit db, each("C1", "D1"), "cy"))
+  expect not is_allowed(each("cy", "sue"), db => db.estimates.remove(("hail", at("C1"))))
+  expect not is_allowed(each("cy", "sue"), db => db.finals.remove(("hail", "cy")))
+}
+
+test "nobody makes another's drafts final" {
+  expect is_allowed("ann", db => db.finals.put(("hail", "ann"), Moment.epoch()))
+  expect not is_allowed(each("bo", "sue"), db => db.finals.put(("hail", "ann"), Moment.epoch()))
 }
