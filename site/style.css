@@ -27,3 +27,31 @@ fieldset[name=code] { display: contents }
 .account-link { color: inherit; text-decoration: none }
 .short-form { max-width: 30rem }
 .field-pair { display: grid; grid-template-columns: 1fr 1fr; gap: 0.75rem }
+
+/* Losses go from standing straw to bare soil. The colors are the same in light and dark. */
+.shade-0 { --shade: #fbf6dc; --on-shade: #2b2113 }
+.shade-1 { --shade: #f9ecb4; --on-shade: #2b2113 }
+.shade-2 { --shade: #f7dc8a; --on-shade: #2b2113 }
+.shade-3 { --shade: #f4c662; --on-shade: #2b2113 }
+.shade-4 { --shade: #efaa45; --on-shade: #2b2113 }
+.shade-5 { --shade: #e48a33; --on-shade: #2b2113 }
+.shade-6 { --shade: #bd5722; --on-shade: #fff }
+.shade-7 { --shade: #a3401e; --on-shade: #fff }
+.shade-8 { --shade: #832e1d; --on-shade: #fff }
+.shade-9 { --shade: #63211b; --on-shade: #fff }
+.shade-10 { --shade: #431718; --on-shade: #fff }
+:root { --hatching: repeating-linear-gradient(135deg, #8888 0 1.5px, transparent 1.5px 6px) }
+
+.loss-chip {
+  display: inline-block;
+  min-width: 3em;
+  padding: 0.1em 0.4em;
+  border-radius: 4px;
+  background: var(--shade);
+  color: var(--on-shade);
+  font-weight: 600;
+  font-variant-numeric: tabular-nums;
+  text-align: center;
+}
+.loss-chip.large { padding-block: 0.4em; font-size: 1.4rem }
+.note { overflow-wrap: anywhere; white-space: pre-line; font-style: italic }

@@ -1,6 +1,7 @@
 // The supervisor's forms for a storm's name, date and map.
 import editing { Draft }
 import locale
+import router
 import time
 import widgets/dialog
 import ../../src/storms { StormDetails }
@@ -19,8 +20,8 @@ pub view NewStormDialog(on.close) {
       edits={edit @draft}
       key={1}
       on.submit={
-        _ = await Server.storms.open(form)
-        await on.close()
+        id = await Server.storms.open(form)
+        router.push("/storms/{id}")
       }
     >
       <h2>"New storm"</h2>

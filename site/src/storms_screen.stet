@@ -44,7 +44,7 @@ view StormsScreen(before: Text? = none) at "/" in Shell {
 
 view StormCard(listed: ListedStorm) {
   <li class="card storm-card">
-    <h2>{listed.details.name}</h2>
+    <h2><a href="/storms/{listed.id}">{listed.details.name}</a></h2>
     <p class="muted">{locale.date(listed.details.date)}</p>
   </li>
 }

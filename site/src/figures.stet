@@ -1,0 +1,7 @@
+// Small figures that several screens draw.
+import ../../share/crops { Loss }
+
+// There's a shade for each ten points of loss, and style.css has their colors.
+pub fn shade(loss: Loss) -> HtmlName { "shade-{loss / 10}" }
+
+pub view LossChip(loss: Loss, ...span) {<span class="loss-chip {shade(loss)}" ...>"{loss}%"</span>}

@@ -1,0 +1,38 @@
+// What's known of one square, and what the user can do there.
+import icons { Icon }
+import ../../share/grid { Square }
+import ../../src/maps { MappedField, StormMap }
+import ./figures { LossChip }
+
+pub view SquarePanel(map: StormMap, square: Square, on.close) {
+  live field = map.fields.first_where(it => it.square == square)
+
+  <header class="row">
+    <h2>"Field {square}"</h2>
+    <button class="ghost icon end" aria-label="Close" on.click={on.close()}>
+      <Icon name={icons.x}/>
+    </button>
+  </header>
+  if @field is some(field) {
+    <FieldFacts field={field}/>
+  } else if not map.taken.has(square) {
+    <p class="muted">"Nobody has reported this field."</p>
+  } else if map.standing is :reporting {
+    <p class="muted">
+      "Another adjuster has this field. You'll see their estimate once you're both final."
+    </p>
+  } else {
+    <p class="muted">"An adjuster has this field, and their estimate isn't final yet."</p>
+  }
+}
+
+view FieldFacts(field: MappedField) {
+  <div class="row facts">
+    <LossChip loss={field.report.loss} class="large"/>
+    <div>
+      <strong>{field.report.crop.label}</strong>
+      <p class="muted">"Assessed by {field.adjuster}"</p>
+    </div>
+  </div>
+  if not field.report.note.is_blank() { <p class="note">{field.report.note}</p> }
+}
