@@ -64,3 +64,88 @@ test "the arrow keys move over the map, and stop at its edges" {
     expect panel_has(tab, "Nobody has reported this field.")
   })
 }
+
+// ## Reporting from the map
+
+fn report_by_form(tab: BrowserTab, label: Str, loss: Str, crop: Str? = none) {
+  tab.click(square(label))
+  if crop is some(name) { tab.type(css("aside select"), name) }
+  tab.type("Loss (%)", loss)
+  tab.click("Save draft")
+}
+
+test "an adjuster reports fields, corrects them, makes them final and sees the neighbor" {
+  play(() => {
+    storm = open_storm()
+    report_as_final(invited("Ann").0, storm, "A1 canola 83")
+    tab = invited("Bo").0.open_tab("/storms/{storm}")
+    expect tab.is_disabled("Make my estimates final")
+    report_by_form(tab, "B1", "40", crop: "canola")
+    report_by_form(tab, "C1", "35")
+    report_by_form(tab, "D1", "5", crop: "oats")
+    expect tab.texts(css(".square small")) == ["Canola", "Canola", "Oats"]
+
+    tab.click("B1")
+    tab.type("Loss (%)", "45")
+    tab.type(css("aside textarea"), "Pods shattered")
+    tab.click("Save changes")
+    tab.click(square("D1"))
+    tab.click("Remove")
+    tab.click("Remove draft")
+    expect tab.texts(css(".field-table td"))
+      == ["B1", "Canola", "45%", "Pods shattered", "C1", "Canola", "35%", ""]
+
+    tab.click("Make my estimates final")
+    expect tab.is_visible("Make 2 estimates final?")
+    tab.click("Make final")
+    expect tab.texts(css(".square b")) == ["83", "45", "35"]
+    expect tab.texts(css(".field-table td:nth-child(4)")) == ["Ann", "Bo", "Bo"]
+    tab.click(square("B1"))
+    expect panel_has(tab, "Pods shattered") and not tab.is_visible("Save changes")
+  })
+}
+
+test "a loss over 100 is explained, and what was typed stays" {
+  play(() => {
+    tab = invited("Ann").0.open_tab("/storms/{open_storm()}")
+    report_by_form(tab, "A1", "140")
+    expect tab.is_visible("Enter a whole percent from 0 to 100.") and tab.value("Loss (%)") == "140"
+  })
+}
+
+test "a report is saved once, whatever the network does" {
+  play(() => {
+    tab = invited("Ann").0.open_tab("/storms/{open_storm()}")
+    tab.set_network(each(:lost_request(1), :lost_reply(1), :repeat(5s)), only: "reports/add")
+    report_by_form(tab, "A1", "40")
+    test_tabs.wait(45s)
+    expect tab.texts(css(".square b")) == ["40"] and not tab.screen().contains("already")
+  })
+}
+
+test "an adjuster whose report is overtaken by another's is told so" {
+  play(() => {
+    (storm, (ann, _), (bo, _)) = (open_storm(), invited("Ann"), invited("Bo"))
+    tab = bo.open_tab("/storms/{storm}")
+    tab.set_network(:late_request(2s), only: "reports/add")
+    report_by_form(tab, "A1", "40")
+    report_fields(ann, storm, "A1 wheat 30")
+    test_tabs.wait(3s)
+    expect tab.screen().contains("Another adjuster has already reported A1.")
+    expect tab.texts(css(".square b")).is_empty()
+  })
+}
+
+test "a draft from another device isn't made final while the question is open" {
+  play(() => {
+    (storm, (ann, _)) = (open_storm(), invited("Ann"))
+    report_fields(ann, storm, "A1 wheat 30")
+    tab = ann.open_tab("/storms/{storm}")
+    tab.click("Make my estimates final")
+    report_fields(ann, storm, "B1 wheat 50")
+    test_tabs.wait(3s)
+    tab.click("Make final")
+    expect tab.screen().contains("changed since")
+    expect ann.send(Server.maps.of_storm(storm)).standing is :reporting
+  })
+}

@@ -3,8 +3,9 @@ import icons { Icon }
 import ../../share/grid { Square }
 import ../../src/maps { MappedField, StormMap }
 import ./figures { LossChip }
+import ./report_forms { DraftEditor, NewReportForm }
 
-pub view SquarePanel(map: StormMap, square: Square, on.close) {
+pub view SquarePanel(storm_id: Text, map: StormMap, square: Square, on.close) {
   live field = map.fields.first_where(it => it.square == square)
 
   <header class="row">
@@ -14,9 +15,17 @@ pub view SquarePanel(map: StormMap, square: Square, on.close) {
     </button>
   </header>
   if @field is some(field) {
-    <FieldFacts field={field}/>
+    if map.standing is :reporting {
+      <DraftEditor storm_id={storm_id} field={field} on.done={on.close()}/>
+    } else {
+      <FieldFacts field={field}/>
+    }
   } else if not map.taken.has(square) {
-    <p class="muted">"Nobody has reported this field."</p>
+    if map.standing is :reporting {
+      <NewReportForm storm_id={storm_id} square={square} on.done={on.close()}/>
+    } else {
+      <p class="muted">"Nobody has reported this field."</p>
+    }
   } else if map.standing is :reporting {
     <p class="muted">
       "Another adjuster has this field. You'll see their estimate once you're both final."

@@ -2,12 +2,22 @@
 import locale
 import ../../share/grid { Square }
 import ../../src/maps { StormMap }
+import ./field_table { FieldTable }
 import ./layout { Shell }
+import ./report_forms { MakeFinalButton }
 import ./square_panel { SquarePanel }
 import ./storm_map { Legend, MapGrid }
 
 view StormScreen(id: Text, edit square: Square? = none) at "/storms/{id}" in Shell {
   live map = await Server.maps.of_storm(id)
+  live is_reporting = @map.standing is :reporting
+
+  // For a table's row, which may be far below the map.
+  fn show_square(label: Str) {
+    chosen = Square.read(label) else return
+    storm_map.focus_square(chosen)
+    @square = chosen
+  }
 
   fn close_panel() {
     if @square is some(square) { storm_map.focus_square(square) }
@@ -20,6 +30,7 @@ view StormScreen(id: Text, edit square: Square? = none) at "/storms/{id}" in She
       <h1>{@map.details.name}</h1>
       <p>"Hail of {locale.date(@map.details.date)}"</p>
     </hgroup>
+    if @is_reporting { <MakeFinalButton storm_id={id} drafts={@map.fields}/> }
   </header>
   <div class="workspace">
     <div class="stack">
@@ -28,12 +39,24 @@ view StormScreen(id: Text, edit square: Square? = none) at "/storms/{id}" in She
     </div>
     <aside class="card stack" class.chosen={@square is not none}>
       if @square is some(square) {
-        <SquarePanel key={square} map={@map} square={square} on.close={close_panel()}/>
+        <SquarePanel
+          key={square}
+          storm_id={id}
+          map={@map}
+          square={square}
+          on.close={close_panel()}
+        />
       } else {
         <Guidance map={@map}/>
       }
     </aside>
   </div>
+  <section>
+    <h2>
+      if @is_reporting { "Your drafts" } else { "Fields" }
+    </h2>
+    <FieldTable mapped={@map.fields} is_only_mine={@is_reporting} on.choose={show_square(value)}/>
+  </section>
 }
 
 view Guidance(map: StormMap) {

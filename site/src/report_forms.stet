@@ -1,0 +1,109 @@
+// An adjuster's forms: to report a field, to change a draft, and to make all of them final.
+import calls
+import editing { Draft }
+import icons { Icon }
+import widgets/dialog
+import widgets/toasts
+import ../../share/crops { Crop }
+import ../../share/grid { Square }
+import ../../src/maps { MappedField }
+import ../../src/reports { Report }
+import ./layout { Field }
+
+// The next field often has the same crop, so a new report starts with the last one's.
+var last_crop = Crop.wheat
+
+pub view NewReportForm(storm_id: Text, square: Square, on.done) {
+  var draft = Draft<Report>.blank().preset((edit new) => new.crop.set(@last_crop))
+
+  <form
+    edits={edit @draft}
+    key={(storm_id, square)}
+    on.submit={
+      @last_crop = @draft.crop.value() else @last_crop
+      await Server.reports.add(storm_id, square, form)
+      await on.done()
+    }
+  >
+    <ReportFields report={edit @draft}/>
+    <footer><button class="primary">"Save draft"</button></footer>
+  </form>
+}
+
+pub view DraftEditor(storm_id: Text, field: MappedField, on.done) {
+  live decision = calls.deciding_on(field.report)
+  var draft = Draft.of(field.report)
+
+  <form
+    edits={edit @draft}
+    key={(storm_id, field.square)}
+    on.submit={
+      await Server.reports.change(storm_id, field.square, form)
+      await on.done()
+    }
+  >
+    <ReportFields report={edit @draft}/>
+    <footer>
+      <button
+        type="button"
+        class="ghost"
+        on.click={
+          question = "Remove your draft for {field.square}?"
+          if await dialog.confirm(question, accept: "Remove draft", is_destructive: true) {
+            await Server.reports.remove(storm_id, field.square, @decision.seen)
+            await on.done()
+          }
+        }
+      >
+        "Remove"
+      </button>
+      <button class="primary">"Save changes"</button>
+    </footer>
+  </form>
+}
+
+pub view ReportFields(edit report: Draft<Report>) {
+  <div class="field-pair">
+    <label>
+      "Crop"
+      <select value={edit @report.crop} required>
+        for crop in Crop.all { <option value={crop.name}>{crop.label}</option> }
+      </select>
+    </label>
+    <Field
+      label="Loss (%)"
+      value={edit @report.loss}
+      inputmode="numeric"
+      autocomplete="off"
+      required
+      autofocus
+    />
+  </div>
+  <div>
+    <label>"Note" <textarea value={edit @report.note} placeholder="Optional"></textarea></label>
+  </div>
+}
+
+pub view MakeFinalButton(storm_id: Text, drafts: List<MappedField>) {
+  live decision = calls.deciding_on(drafts.map(field => (field.square, field.report)))
+
+  <button
+    disabled={drafts.is_empty()}
+    on.click={
+      is_sure = await dialog.confirm(
+        "Make {drafts.size.with_noun("estimate", "estimates")} final?",
+        detail: "You'll see the neighboring estimates, so you won't be able to add or change any field in this storm.",
+        accept: "Make final",
+        decline: "Not yet",
+      )
+
+      if is_sure {
+        await Server.reports.make_final(storm_id, @decision.seen)
+        toasts.show("Your estimates are final.", kind: :success)
+      }
+    }
+  >
+    <Icon name={icons.lock}/>
+    "Make my estimates final"
+  </button>
+}
