@@ -10,6 +10,9 @@ pub data Square { row: Row, column: Column }
 
 pub Square is Ordered
 
+pub fn Square.east(self) -> Square? { Square { row: @row, column: try Column.of(@column + 1) } }
+pub fn Square.south(self) -> Square? { Square { row: try Row.of(@row + 1), column: @column } }
+
 const letters = "ABCDEFGHIJKLMNOPQRSTUVWXYZ"
 
 pub fn column_letter(column: Column) -> Text { "{Char(letters[column - 1])}" }

@@ -1,0 +1,60 @@
+// Finds the fences where the adjuster changes, between two fields that should have suffered alike.
+import ../share/crops { Crop, Loss }
+import ../share/grid { Square }
+
+pub data Field { storm_id: Text, square: Square, adjuster_id: Text, crop: Crop, loss: Loss }
+
+// `near` is to the west or the north of `far`.
+pub type Fence { pub readonly near: Field, pub readonly far: Field }
+  claim are_comparable(@near, @far) and @near.square < @far.square
+
+// The brief's rule, word for word.
+spec fn are_comparable(a: Field, b: Field) -> Bool {
+  distance = (a.square.row - b.square.row).abs() + (a.square.column - b.square.column).abs()
+  distance == 1 and a.crop == b.crop and a.storm_id == b.storm_id and a.adjuster_id != b.adjuster_id
+}
+
+// This is the only way to make a Fence.
+fn Fence.between(near: Field, far: Field) -> Fence? {
+  is_next = near.square.east() == far.square or near.square.south() == far.square
+  is_alike = near.storm_id == far.storm_id and near.crop == far.crop
+  if is_next and is_alike and near.adjuster_id != far.adjuster_id {
+    Fence { near, far }
+  } else {
+    none
+  }
+}
+
+// How many points higher the far side's loss is.
+pub fn Fence.rise(self) -> Int { @far.loss - @near.loss }
+
+spec fn has_one_per_square(fields: [Field]) -> Bool {
+  every a in fields {
+    every b in fields { a == b or a.storm_id != b.storm_id or a.square != b.square }
+  }
+}
+
+// Looks only east and south of each field, so that no fence is found twice.
+pub fn find(fields: [Field]) -> List<Fence> {
+  claim every fence in result { fields.has(fence.near) and fields.has(fence.far) }
+
+  // No fence is missed.
+  claim if has_one_per_square(fields) {
+    every a in fields {
+      every b in fields {
+        if are_comparable(a, b) and a.square < b.square {
+          result.any(fence => fence.near == a and fence.far == b)
+        }
+      }
+    }
+  }
+
+  by_place = Map.of(fields, field => ((field.storm_id, field.square), field))
+  east = fields.filter_map(near => fence_beyond(by_place, near, near.square.east()))
+  south = fields.filter_map(near => fence_beyond(by_place, near, near.square.south()))
+  east + south
+}
+
+fn fence_beyond(by_place: Map<(Text, Square), Field>, near: Field, next: Square?) -> Fence? {
+  Fence.between(near, try by_place.get((near.storm_id, try next)))
+}
