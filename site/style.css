@@ -40,7 +40,19 @@ fieldset[name=code] { display: contents }
 .shade-8 { --shade: #832e1d; --on-shade: #fff }
 .shade-9 { --shade: #63211b; --on-shade: #fff }
 .shade-10 { --shade: #431718; --on-shade: #fff }
-:root { --hatching: repeating-linear-gradient(135deg, #8888 0 1.5px, transparent 1.5px 6px) }
+
+/* The rest of the map's colors */
+:root { --small-step: #8fb4dc; --large-step: #1558c0 }
+.blank { --shade: var(--muted) }
+.taken { background-image: repeating-linear-gradient(135deg, #8887 0 1.5px, #0000 1.5px 6px) }
+.territory-0 { --shade: #bfdcf5; --on-shade: #17202b }
+.territory-1 { --shade: #f7d39b; --on-shade: #17202b }
+.territory-2 { --shade: #bfe3bd; --on-shade: #17202b }
+.territory-3 { --shade: #e6c6ec; --on-shade: #17202b }
+.territory-4 { --shade: #f6bdb6; --on-shade: #17202b }
+.territory-5 { --shade: #a9e3dd; --on-shade: #17202b }
+.territory-6 { --shade: #ece79c; --on-shade: #17202b }
+.territory-7 { --shade: #c9c8f3; --on-shade: #17202b }
 
 .loss-chip {
   display: inline-block;

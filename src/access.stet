@@ -4,6 +4,7 @@ import calls
 import server/backend { User }
 import server/private_rows
 import ../share/grid { Square }
+import ./fences { Field }
 import ./state { Estimate, Standing, State, Storm }
 
 // Everyone who is signed in may see every storm's name, date and size.
@@ -38,6 +39,14 @@ pub fn estimate(db: State, user: User, storm_id: Str, square: Square) -> Estimat
   is_shared = standing(db, user, storm_id) is not :reporting and db.is_final(storm_id, stored.owner)
   if stored.owner != user.id and not is_shared { return none }
   stored.read(private_rows.read_as(stored.owner))
+}
+
+// Returns the fields in this storm whose estimates the user may see.
+pub fn fields(db: State, user: User, storm_id: Str) -> List<Field> {
+  db.estimates.all().under(storm_id).keys().filter_map(((_, square)) => {
+    Estimate { crop, loss, .. } = try estimate(db, user, storm_id, square)
+    Field { storm_id, square, adjuster_id: try db.adjuster_at(storm_id, square), crop, loss }
+  })
 }
 
 // Returns each estimate that the user has made in this storm, in order.

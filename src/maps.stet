@@ -3,41 +3,40 @@ import server/backend { User }
 import ../share/grid { Square }
 import ./access
 import ./account
+import ./fences
 import ./reports { Report }
 import ./state { Standing, State }
+import ./steps { Step }
 import ./storms { StormDetails }
 
-pub data MappedField { square: Square, report: Report, adjuster: Text, is_mine: Bool }
+pub data MappedField { square: Square, report: Report, adjuster_id: Text, adjuster: Text }
 
-// `taken` has the squares whose estimates are hidden from this user.
 pub data StormMap {
   details: StormDetails,
   standing: Standing,
   fields: List<MappedField>,
-  taken: List<Square>,
+  taken: List<Square>,  // The squares whose estimates are hidden from this user.
+  steps: List<Step>,
 }
 
 export query of_storm(user: User, db: State, storm_id: Text) -> StormMap {
-  var map = StormMap {
-    details: StormDetails(access.storm(db, storm_id)),
-    standing: access.standing(db, user, storm_id),
-    fields: [],
-    taken: [],
-  }
-
+  details = StormDetails(access.storm(db, storm_id))
+  var fields = List<MappedField>(), taken = List<Square>()
   for row in db.estimates.all().under(storm_id) {
     (square, adjuster_id) = (row.key().1, row.value().owner)
     if access.estimate(db, user, storm_id, square) is some(estimate) {
-      map.fields.push(MappedField {
-        square,
-        report: Report(estimate),
-        adjuster: account.name_of(db, adjuster_id),
-        is_mine: adjuster_id == user.id,
-      })
+      adjuster = account.name_of(db, adjuster_id)
+      fields.push(MappedField { square, report: Report(estimate), adjuster_id, adjuster })
     } else {
-      map.taken.push(square)
+      taken.push(square)
     }
   }
 
-  map
+  StormMap {
+    details,
+    standing: access.standing(db, user, storm_id),
+    fields,
+    taken,
+    steps: steps.largest_first(db, fences.find(access.fields(db, user, storm_id))),
+  }
 }

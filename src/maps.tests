@@ -99,6 +99,7 @@ test "an adjuster reports fields, corrects them, makes them final and sees the n
     expect tab.is_visible("Make 2 estimates final?")
     tab.click("Make final")
     expect tab.texts(css(".square b")) == ["83", "45", "35"]
+    tab.click("Fields (3)")
     expect tab.texts(css(".field-table td:nth-child(4)")) == ["Ann", "Bo", "Bo"]
     tab.click(square("B1"))
     expect panel_has(tab, "Pods shattered") and not tab.is_visible("Save changes")

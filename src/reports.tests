@@ -27,8 +27,8 @@ pub fn fields_shown(person: TestClient, storm_id: Str) -> Text {
 
 // The call that makes this adjuster's drafts final, as they are now.
 pub fn making_final(adjuster: TestClient, storm_id: Str) -> calls.ExportCall<()> {
-  own = adjuster.send(Server.maps.of_storm(storm_id)).fields.filter(field => field.is_mine)
-  Server.reports.make_final(storm_id, Seen.of(own.map(field => (field.square, field.report))))
+  drafts = adjuster.send(Server.maps.of_storm(storm_id)).fields
+  Server.reports.make_final(storm_id, Seen.of(drafts.map(field => (field.square, field.report))))
 }
 
 pub fn report_as_final(adjuster: TestClient, storm_id: Str, fields: Str) {

@@ -2,6 +2,7 @@
 import icons { Icon }
 import ../../share/grid { Square }
 import ../../src/maps { MappedField, StormMap }
+import ../../src/steps { Step }
 import ./figures { LossChip }
 import ./report_forms { DraftEditor, NewReportForm }
 
@@ -19,6 +20,7 @@ pub view SquarePanel(storm_id: Text, map: StormMap, square: Square, on.close) {
       <DraftEditor storm_id={storm_id} field={field} on.done={on.close()}/>
     } else {
       <FieldFacts field={field}/>
+      <StepsAround square={square} steps={map.steps}/>
     }
   } else if not map.taken.has(square) {
     if map.standing is :reporting {
@@ -44,4 +46,36 @@ view FieldFacts(field: MappedField) {
     </div>
   </div>
   if not field.report.note.is_blank() { <p class="note">{field.report.note}</p> }
+}
+
+view StepsAround(square: Square, steps: List<Step>) {
+  live around = steps.filter(step => step.high.square == square or step.low.square == square)
+
+  if @around.is_empty() {
+    <p class="muted">"No other adjuster has the same crop across a fence from it."</p>
+  } else {
+    <h3>"Across the fence"</h3>
+    <ul class="list neighbors">
+      for step in @around key (step.high.square, step.low.square) {
+        (other, way) = if step.high.square == square {
+          (step.low, "lower")
+        } else {
+          (step.high, "higher")
+        }
+        <li>
+          <div>
+            "{other.square}, {other.adjuster}"
+            <small>
+              if step.points == 0 {
+                "The same"
+              } else {
+                "{step.points.with_noun("point", "points")} {way}"
+              }
+            </small>
+          </div>
+          <LossChip loss={other.loss}/>
+        </li>
+      }
+    </ul>
+  }
 }

@@ -29,12 +29,26 @@
   box-shadow: inset 0 0 0 3px var(--foreground), inset 0 0 0 5px var(--background);
 }
 
-.blank, .swatch { --shade: var(--muted) }
-.taken { background-image: var(--hatching) }
-
-.legend, .key { display: flex; align-items: center }
-.legend { flex-wrap: wrap; gap: 0.5rem 1.5rem; font-size: 0.8rem; color: var(--muted-foreground) }
-.key { gap: 0.4rem }
-.scale { display: flex }
-.scale i, .swatch { width: 0.9rem; height: 0.9rem; background-color: var(--shade) }
-.swatch { flex: none; border-radius: 2px }
+/* A step is a bar in the gap between two squares, with its size on top. */
+.step { --rail: var(--small-step); --thickness: 3px; border-radius: 2px; background: var(--rail) }
+.step.large { --rail: var(--large-step); --thickness: 5px }
+.step { position: absolute; z-index: 1; box-shadow: 0 0 0 1px #fff; pointer-events: none }
+.step.east { inset: 1px auto 1px calc(100% + 1px); width: var(--thickness); translate: -50% 0 }
+.step.south { inset: calc(100% + 1px) 1px auto; height: var(--thickness); translate: 0 -50% }
+.step span {
+  position: absolute;
+  top: 50%;
+  left: 50%;
+  min-width: 1.15rem;
+  padding-inline: 2px;
+  border: 1px solid #fff;
+  border-radius: 1rem;
+  background: #dceafa;
+  color: #123a73;
+  font-size: 0.65rem;
+  font-weight: 700;
+  line-height: 1rem;
+  text-align: center;
+  translate: -50% -50%;
+}
+.step.large span { background: var(--rail); color: #fff }

@@ -2,13 +2,17 @@
 import extra/data_table/cells { Cell }
 import ../../share/grid { Square }
 import ../../src/maps { MappedField, StormMap }
+import ../../src/steps { Step }
 import ./figures { shade }
+import ./legend { Crew, Shading, crew_of, large_step, territory }
 
 pub fn focus_square(square: Square) { Window.focus("square-{square}") }
 
-pub view MapGrid(map: StormMap, chosen: Square?, on.choose: Square) {
+pub view MapGrid(map: StormMap, shading: Shading, chosen: Square?, on.choose: Square) {
   live fields = Map.of(map.fields, field => (field.square, field))
   live taken = Set.of(map.taken)
+  live crew = crew_of(map)
+  live steps_at = steps_by_square(map.steps)
   live corner = Square { row: map.details.rows, column: map.details.columns }
 
   // Tab stops at just this square, and the arrow keys move on from it.
@@ -34,36 +38,76 @@ pub view MapGrid(map: StormMap, chosen: Square?, on.choose: Square) {
         <span class="ruler" aria-hidden="true">"{row}"</span>
         for column in 1..=map.details.columns {
           square = Square { row, column }
-          <MapSquare
-            square={square}
-            field={@fields.get(square)}
-            is_taken={@taken.has(square)}
-            aria-pressed={chosen == square}
-            tabindex={if within(@cursor, @corner) == square { 0 } else { -1 }}
-            on.focus={@cursor = square}
-            on.click={on.choose(square)}
-          />
+          <div class="plot">
+            <MapSquare
+              square={square}
+              field={@fields.get(square)}
+              is_taken={@taken.has(square)}
+              crew={if shading is :adjuster { @crew } else { none }}
+              aria-pressed={chosen == square}
+              tabindex={if within(@cursor, @corner) == square { 0 } else { -1 }}
+              on.focus={@cursor = square}
+              on.click={on.choose(square)}
+            />
+            for step in (@steps_at.get(square) else []) key (step.high.square, step.low.square) {
+              <StepMark step={step}/>
+            }
+          </div>
         }
       }
     </div>
   </div>
 }
 
-view MapSquare(square: Square, field: MappedField?, is_taken: Bool, ...button) {
-  <div class="plot">
-    <button
-      id="square-{square}"
-      class="plain square {if field is some(it) { shade(it.report.loss) } else { "blank" }}"
-      class.taken={is_taken}
-      aria-label={describe(square, field, is_taken)}
-      ...
-    >
-      if field is some(it) {
-        <b>"{it.report.loss}"</b>
-        <small>{it.report.crop.short_label}</small>
-      }
-    </button>
-  </div>
+// With a `crew`, the square has its adjuster's color and initials.
+view MapSquare(square: Square, field: MappedField?, is_taken: Bool, crew: Crew?, ...button) {
+  live color: HtmlName = match (field, crew) {
+    (some(it), some(people)) => territory(people.keys().find(it.adjuster_id) else 0)
+    (some(it), none) => shade(it.report.loss)
+    (none, _) => "blank"
+  }
+
+  <button
+    id="square-{square}"
+    class="plain square {@color}"
+    class.taken={is_taken}
+    aria-label={describe(square, field, is_taken)}
+    ...
+  >
+    if field is some(it) {
+      <b>"{it.report.loss}"</b>
+      <small>
+        if crew is none { {it.report.crop.short_label} } else { {initials(it.adjuster)} }
+      </small>
+    }
+  </button>
+}
+
+// It's drawn on the east or the south side of the first of its two squares. A screen reader has the
+// table of steps instead.
+view StepMark(step: Step) {
+  <span
+    class="step {if step.high.square.row == step.low.square.row { "east" } else { "south" }}"
+    class.large={step.points >= large_step}
+    aria-hidden="true"
+  >
+    <span>"{step.points}"</span>
+  </span>
+}
+
+fn steps_by_square(steps: [Step]) -> Map<Square, List<Step>> {
+  var by_square = Map<Square, List<Step>>()
+  for step in steps {
+    first = if step.high.square < step.low.square { step.high.square } else { step.low.square }
+    by_square.get_or_insert(first, []).push(step)
+  }
+
+  by_square
+}
+
+fn initials(name: Str) -> Text {
+  words = name.split(' ').list().filter(word => not word.is_empty())
+  words[..min(words.size, 3)].map(word => word.first_chars(1)).join("")
 }
 
 fn describe(square: Square, field: MappedField?, is_taken: Bool) -> Text {
@@ -84,18 +128,3 @@ fn square_after(move: cells.Move, from: Square, corner: Square) -> Square {
 }
 
 fn cell_of(square: Square) -> Cell { Cell { line: square.row - 1, column: square.column - 1 } }
-
-pub view Legend(map: StormMap) {
-  <div class="legend">
-    <span class="key">
-      "Loss 0%"
-      <span class="scale">
-        for tens in 0..=10 { <i class={shade(tens * 10)}></i> }
-      </span>
-      "100%"
-    </span>
-    if not map.taken.is_empty() {
-      <span class="key"><i class="swatch taken"></i>"Taken, and hidden from you"</span>
-    }
-  </div>
-}

@@ -4,13 +4,16 @@ import ../../share/grid { Square }
 import ../../src/maps { StormMap }
 import ./field_table { FieldTable }
 import ./layout { Shell }
+import ./legend { Legend, Shading, ShadingSwitch }
+import ./listings { Listings }
 import ./report_forms { MakeFinalButton }
 import ./square_panel { SquarePanel }
-import ./storm_map { Legend, MapGrid }
+import ./storm_map { MapGrid }
 
 view StormScreen(id: Text, edit square: Square? = none) at "/storms/{id}" in Shell {
   live map = await Server.maps.of_storm(id)
   live is_reporting = @map.standing is :reporting
+  var shading = Shading.loss
 
   // For a table's row, which may be far below the map.
   fn show_square(label: Str) {
@@ -30,12 +33,16 @@ view StormScreen(id: Text, edit square: Square? = none) at "/storms/{id}" in She
       <h1>{@map.details.name}</h1>
       <p>"Hail of {locale.date(@map.details.date)}"</p>
     </hgroup>
-    if @is_reporting { <MakeFinalButton storm_id={id} drafts={@map.fields}/> }
+    if @is_reporting {
+      <MakeFinalButton storm_id={id} drafts={@map.fields}/>
+    } else {
+      <ShadingSwitch shading={edit @shading}/>
+    }
   </header>
   <div class="workspace">
     <div class="stack">
-      <MapGrid map={@map} chosen={@square} on.choose={@square = value}/>
-      <Legend map={@map}/>
+      <MapGrid map={@map} shading={@shading} chosen={@square} on.choose={@square = value}/>
+      <Legend map={@map} shading={@shading}/>
     </div>
     <aside class="card stack" class.chosen={@square is not none}>
       if @square is some(square) {
@@ -51,12 +58,14 @@ view StormScreen(id: Text, edit square: Square? = none) at "/storms/{id}" in She
       }
     </aside>
   </div>
-  <section>
-    <h2>
-      if @is_reporting { "Your drafts" } else { "Fields" }
-    </h2>
-    <FieldTable mapped={@map.fields} is_only_mine={@is_reporting} on.choose={show_square(value)}/>
-  </section>
+  if @is_reporting {
+    <section>
+      <h2>"Your drafts"</h2>
+      <FieldTable mapped={@map.fields} is_only_mine={true} on.choose={show_square(value)}/>
+    </section>
+  } else {
+    <Listings map={@map} on.choose={show_square(value)}/>
+  }
 }
 
 view Guidance(map: StormMap) {
@@ -69,6 +78,9 @@ view Guidance(map: StormMap) {
     :finished => {
       <h2>"Your estimates are final"</h2>
       <p>"The map has everyone's final estimates. Choose a square to see more."</p>
+      <p class="muted">
+        "A blue bar is a fence with the same crop on both sides, and a different adjuster. Its number is the step in loss."
+      </p>
     }
     :supervising => {
       <h2>"The crew's estimates"</h2>

@@ -1,0 +1,55 @@
+// The steps across a storm's fences, as a table.
+import fields
+import extra/data_table { DataTable }
+import ../../share/crops { Loss }
+import ../../src/steps { Side, Step }
+import ./figures { LossChip }
+
+data SideCell { field: Text, adjuster: Text, loss: Loss }
+data StepRow { points: Int, crop: Text, high: SideCell, low: SideCell }
+
+SideCell is fields.Fields
+StepRow is fields.Fields
+
+fn SideCell.new(side: Side) -> SideCell {
+  SideCell { field: "{side.square}", adjuster: side.adjuster, loss: side.loss }
+}
+
+pub view StepTable(steps: List<Step>, on.choose: Text) {
+  live rows = steps.map(step => StepRow {
+    points: step.points,
+    crop: step.crop.label,
+    high: SideCell(step.high),
+    low: SideCell(step.low),
+  })
+
+  live columns = [
+    data_table.column("high.adjuster", "Higher side", also_shows: ["high.field"]),
+    data_table.column("low.adjuster", "Lower side", also_shows: ["low.field"]),
+    data_table.column("crop", "Crop", filter: true),
+    data_table.column("points", "Step in points"),
+  ]
+
+  live table = data_table.table(@rows, row => "{row.high.field} {row.low.field}", @columns)
+
+  <DataTable
+    table={@table}
+    label="Steps"
+    empty="No two adjusters share a fence with the same crop on both sides yet."
+    class="step-table"
+  >
+    view cell(row, column) {
+      match column {
+        "high.adjuster" => <SideOfStep side={row.high} on.choose={on.choose(row.high.field)}/>
+        "low.adjuster" => <SideOfStep side={row.low} on.choose={on.choose(row.low.field)}/>
+        else => "{@table.cell_text(row, column)}"
+      }
+    }
+  </DataTable>
+}
+
+view SideOfStep(side: SideCell, on.choose) {
+  <LossChip loss={side.loss}/>
+  " {side.adjuster}, "
+  <button class="link" on.click={on.choose()}>{side.field}</button>
+}

@@ -1,0 +1,28 @@
+// A fence as the page shows it: a step from the lower estimate up to the higher.
+import ../share/crops { Crop, Loss }
+import ../share/grid { Square }
+import ./account
+import ./fences { Fence, Field }
+import ./state { State }
+
+pub data Side { square: Square, adjuster_id: Text, adjuster: Text, loss: Loss }
+
+// `points` is how far apart the two losses are, and is 0 for a tie.
+pub data Step { crop: Crop, high: Side, low: Side, points: Int }
+
+pub fn Step.new(db: State, fence: Fence) -> Step {
+  claim result.points == result.high.loss - result.low.loss and result.points >= 0
+
+  (near, far) = (Side(db, fence.near), Side(db, fence.far))
+  (high, low) = if fence.rise() > 0 { (far, near) } else { (near, far) }
+  Step { crop: fence.near.crop, high, low, points: fence.rise().abs() }
+}
+
+fn Side.new(db: State, field: Field) -> Side {
+  Field { square, adjuster_id, loss, .. } = field
+  Side { square, adjuster_id, adjuster: account.name_of(db, adjuster_id), loss }
+}
+
+pub fn largest_first(db: State, found: [Fence]) -> List<Step> {
+  found.map(fence => Step(db, fence)).sorted_by(step => (-step.points, step.high.square))
+}
