@@ -28,6 +28,11 @@ fn Fence.between(near: Field, far: Field) -> Fence? {
 // How many points higher the far side's loss is.
 pub fn Fence.rise(self) -> Int { @far.loss - @near.loss }
 
+pub fn Fence.is_between(self, one_id: Str, other_id: Str) -> Bool {
+  (@near.adjuster_id == one_id and @far.adjuster_id == other_id)
+    or (@near.adjuster_id == other_id and @far.adjuster_id == one_id)
+}
+
 spec fn has_one_per_square(fields: [Field]) -> Bool {
   every a in fields {
     every b in fields { a == b or a.storm_id != b.storm_id or a.square != b.square }
