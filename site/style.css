@@ -26,6 +26,20 @@ fieldset[name=code] { display: contents }
 /* Shared by several screens */
 .account-link { color: inherit; text-decoration: none }
 .short-form { max-width: 30rem }
+.cards {
+  display: grid;
+  grid-template-columns: repeat(auto-fill, minmax(min(100%, 19rem), 1fr));
+  gap: 1rem;
+  padding: 0;
+  list-style: none;
+}
+.cards > li { position: relative; display: flex; flex-direction: column; gap: 0.5rem; margin: 0 }
+.cards > li:hover { border-color: var(--ring) }
+
+/* A link that makes its whole card clickable */
+.cover { color: inherit; text-decoration: none }
+.cover::after { content: ""; position: absolute; inset: 0 }
+
 .field-pair { display: grid; grid-template-columns: 1fr 1fr; gap: 0.75rem }
 
 /* Losses go from standing straw to bare soil. The colors are the same in light and dark. */

@@ -7,6 +7,7 @@ import ./main { play }
 import ./people { invited }
 import ./reports { Report, at, making_final, report_as_final, report_fields, wheat }
 import ./storms { open_storm }
+import ./pairs
 
 // This fails if a user can see or change what's another's, or use what's only for staff. It finds
 // each export by itself. What the app is meant to share is listed here.
@@ -17,6 +18,7 @@ test "each route keeps users apart" with scenarios {
     :shared("/_calls/reset/*"),
     :shared("/_calls/storms/list"),
     :shared_input("/_calls/maps/* /_calls/reports/*", "storm_id"),
+    :shared_input("/_calls/reports/*", "note"),  // A note may have any text in it.
   ])
 }
 
@@ -27,6 +29,7 @@ test "only staff can tell what a member's email address is" with scenarios {
   two_worlds.run(play, worlds => {
     (admin, (bo, _)) = (signed_in("admin"), invited("bo"))
     storm = open_storm()
+    report_fields(bo, storm, "B1 wheat 50")
     _ = worlds.secretly_either(
       owner: admin,
       outsiders: [bo, anonymous()],
@@ -100,7 +103,7 @@ fn set_up_users(name: Str) -> Customer {
   Customer {
     people: [user],
     staff: [copy admin, copy clerk],  // They may see every user's data.
-    staff_only: ["/_calls/people/*", "/_calls/storms/* except /_calls/storms/list"],
+    staff_only: ["/_calls/pairs/* /_calls/people/*", "/_calls/storms/* except /_calls/storms/list"],
     refused: [(signed_out, "/_calls/account/my_name"), (clerk, only_for_admins)],
     leavers: [(leaver, admin.new_call(Server.people.set_disabled(leaver_id, true)))],
   }
@@ -115,4 +118,11 @@ fn use_the_app(adjuster: TestClient, name: Str) {
   _ = adjuster.send(Server.reports.change(unfinished, at("A1"), Edit.of(noted, noted)))
   adjuster.send(Server.reports.remove(unfinished, at("B1"), Seen.of(wheat(30))))
   report_as_final(adjuster, finished, "A1 wheat 30")
+  (neighbor, neighbor_id) = invited("next-to-{name}")
+  report_as_final(neighbor, finished, "B1 wheat 50")
+  admin = signed_in("admin")
+  pair = admin.send(Server.pairs.across_storms(none)).pairs
+      .first_where(it => it.higher.id == neighbor_id)
+    else never
+  _ = admin.send(Server.pairs.detail(pair.higher.id, pair.lower.id, none))
 }

@@ -8,14 +8,16 @@ import ./state { State }
 pub data Side { square: Square, adjuster_id: Text, adjuster: Text, loss: Loss }
 
 // `points` is how far apart the two losses are, and is 0 for a tie.
-pub data Step { crop: Crop, high: Side, low: Side, points: Int }
+pub data Step { storm_id: Text, storm: Text, crop: Crop, high: Side, low: Side, points: Int }
 
 pub fn Step.new(db: State, fence: Fence) -> Step {
   claim result.points == result.high.loss - result.low.loss and result.points >= 0
 
+  storm_id = fence.near.storm_id
+  storm = db.storms.get(storm_id)?.name else panic("a storm that has fields isn't deleted")
   (near, far) = (Side(db, fence.near), Side(db, fence.far))
   (high, low) = if fence.rise() > 0 { (far, near) } else { (near, far) }
-  Step { crop: fence.near.crop, high, low, points: fence.rise().abs() }
+  Step { storm_id, storm, crop: fence.near.crop, high, low, points: fence.rise().abs() }
 }
 
 fn Side.new(db: State, field: Field) -> Side {

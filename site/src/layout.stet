@@ -41,6 +41,10 @@ pub view Shell(children: view()) in Layout {
           "Storms"
         </a>
         if @is_supervisor {
+          <a href="/pairs" aria-current={if @section == "pairs" { "page" }}>
+            <Icon name={icons.scale}/>
+            "Pairs"
+          </a>
           <a href="/people" aria-current={if @section == "people" { "page" }}>
             <Icon name={icons.users}/>
             "People"

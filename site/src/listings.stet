@@ -25,7 +25,7 @@ pub view Listings(map: StormMap, on.choose: Text) {
   </tabs.Tabs>
   <tabs.Panel id="listings">
     match @listing {
-      :steps => <StepTable steps={map.steps} on.choose={on.choose(value)}/>
+      :steps => <StepTable steps={map.steps} on.choose={on.choose(value.1)}/>
       :fields => <FieldTable mapped={map.fields} is_only_mine={false} on.choose={on.choose(value)}/>
     }
   </tabs.Panel>

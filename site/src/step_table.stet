@@ -1,4 +1,4 @@
-// The steps across a storm's fences, as a table.
+// The steps across some fences, as a table.
 import fields
 import extra/data_table { DataTable }
 import ../../share/crops { Loss }
@@ -6,7 +6,7 @@ import ../../src/steps { Side, Step }
 import ./figures { LossChip }
 
 data SideCell { field: Text, adjuster: Text, loss: Loss }
-data StepRow { points: Int, crop: Text, high: SideCell, low: SideCell }
+data StepRow { storm_id: Text, storm: Text, points: Int, crop: Text, high: SideCell, low: SideCell }
 
 SideCell is fields.Fields
 StepRow is fields.Fields
@@ -15,8 +15,11 @@ fn SideCell.new(side: Side) -> SideCell {
   SideCell { field: "{side.square}", adjuster: side.adjuster, loss: side.loss }
 }
 
-pub view StepTable(steps: List<Step>, on.choose: Text) {
+// `on.choose` gets a storm's id and a square's label.
+pub view StepTable(steps: List<Step>, names_storms: Bool = false, on.choose: (Text, Text)) {
   live rows = steps.map(step => StepRow {
+    storm_id: step.storm_id,
+    storm: step.storm,
     points: step.points,
     crop: step.crop.label,
     high: SideCell(step.high),
@@ -26,11 +29,13 @@ pub view StepTable(steps: List<Step>, on.choose: Text) {
   live columns = [
     data_table.column("high.adjuster", "Higher side", also_shows: ["high.field"]),
     data_table.column("low.adjuster", "Lower side", also_shows: ["low.field"]),
+    data_table.column("storm", "Storm", filter: names_storms, hidden: not names_storms),
     data_table.column("crop", "Crop", filter: true),
     data_table.column("points", "Step in points"),
   ]
 
-  live table = data_table.table(@rows, row => "{row.high.field} {row.low.field}", @columns)
+  live table =
+    data_table.table(@rows, row => "{row.storm_id} {row.high.field} {row.low.field}", @columns)
 
   <DataTable
     table={@table}
@@ -40,8 +45,14 @@ pub view StepTable(steps: List<Step>, on.choose: Text) {
   >
     view cell(row, column) {
       match column {
-        "high.adjuster" => <SideOfStep side={row.high} on.choose={on.choose(row.high.field)}/>
-        "low.adjuster" => <SideOfStep side={row.low} on.choose={on.choose(row.low.field)}/>
+        "high.adjuster" => <SideOfStep
+          side={row.high}
+          on.choose={on.choose((row.storm_id, row.high.field))}
+        />
+        "low.adjuster" => <SideOfStep
+          side={row.low}
+          on.choose={on.choose((row.storm_id, row.low.field))}
+        />
         else => "{@table.cell_text(row, column)}"
       }
     }

@@ -31,7 +31,7 @@ view StormsScreen(before: Text? = none) at "/" in Shell {
       }
     </p>
   }
-  <ul class="storm-cards">
+  <ul class="cards">
     for listed in @page.storms { <StormCard listed={listed}/> }
   </ul>
   <nav class="row">
@@ -44,7 +44,7 @@ view StormsScreen(before: Text? = none) at "/" in Shell {
 
 view StormCard(listed: ListedStorm) {
   <li class="card storm-card">
-    <h2><a href="/storms/{listed.id}">{listed.details.name}</a></h2>
+    <h2><a class="cover" href="/storms/{listed.id}">{listed.details.name}</a></h2>
     <p class="muted">{locale.date(listed.details.date)}</p>
   </li>
 }

@@ -1,0 +1,8 @@
+.evidence, .caution { font-size: 0.875rem }
+.evidence { color: var(--muted-foreground) }
+
+.gap-chart { display: block; width: 100%; height: 4.5rem }
+.gap-chart line { stroke: var(--muted-foreground); vector-effect: non-scaling-stroke }
+.up { fill: #3573d4 }
+.down { fill: #d9822b }
+.level { fill: var(--muted-foreground) }

@@ -1,0 +1,67 @@
+// What the fences between two adjusters add up to, in words and as a chart.
+import ../../src/pairs { PairSummary }
+import ../../src/patterns { Gap, Verdict }
+
+table label_of(verdict: Verdict) -> Str {
+  :pattern => "Pattern"
+  :mixed   => "Mixed"
+  :too_few => "Too few fences"
+}
+
+pub view VerdictBadge(verdict: Verdict) {
+  <span class="badge" class.warning={verdict is :pattern}>{label_of(verdict)}</span>
+}
+
+// Only a pattern says who is higher.
+pub fn headline(pair: PairSummary) -> Text {
+  link = if pair.verdict is :pattern { "reads higher than" } else { "and" }
+  "{pair.higher.name} {link} {pair.lower.name}"
+}
+
+pub fn mean_gap(pair: PairSummary) -> Text {
+  (F64(pair.gaps.sum(gap => Int(gap))) / F64(pair.gaps.size)).to_fixed(1)
+}
+
+pub view Evidence(pair: PairSummary) {
+  live higher_count = pair.gaps.count(gap => gap > 0)
+
+  <p class="evidence">
+    "{pair.higher.name} is higher at {@higher_count} of {pair.gaps.size.with_noun("fence", "fences")}"
+    if pair.storm_count > 1 { " in {pair.storm_count} storms" }
+    ". The average gap is {mean_gap(pair)} points."
+  </p>
+  if pair.verdict is :pattern and pair.rests_on_one_field {
+    <p class="caution warning">
+      "All of these fences touch one field, which may be the odd one out."
+    </p>
+  }
+}
+
+// A bar for each fence, which goes up if the higher adjuster is higher there. All charts have the
+// same scale, so that pairs can be compared.
+pub view GapChart(gaps: List<Gap>, ...svg) {
+  live slots = max(gaps.size, 12)
+
+  <svg
+    class="gap-chart"
+    viewBox="0 -{top} {@slots * 10} {top * 2}"
+    preserveAspectRatio="none"
+    aria-hidden="true"
+    ...
+  >
+    for index, gap in gaps key index {
+      height = gap.abs().clamp(1, top)
+      <rect
+        class={if gap > 0 { "up" } else if gap < 0 { "down" } else { "level" }}
+        x={index * 10 + 1}
+        y={if gap > 0 { -height } else { 0 }}
+        width="8"
+        height={height}
+      />
+    }
+    <line x1="0" x2={@slots * 10} y1="0" y2="0"/>
+  </svg>
+}
+
+// A bar stops at this many points, so that the usual gaps are tall enough to see.
+const top = 40

@@ -1,0 +1,86 @@
+import test_tabs { css }
+import server/scenarios
+import ./account { signed_in }
+import ./main { play }
+import ./people { invited }
+import ./reports { making_final, report_as_final, report_fields }
+import ./storms { open_storm }
+
+with scenarios, test_tabs
+
+// Bo is 10 and 25 points above Ann in the first storm, and 6 above in the second, a year earlier.
+// Cy is 4 above Bo, 10 below and level, in the first.
+fn report_two_storms() {
+  (first, second) = (open_storm("Rosetown"), open_storm("Biggar", "2025-08-01"))
+  ((ann, _), (bo, _), (cy, _)) = (invited("Ann"), invited("Bo"), invited("Cy"))
+  report_as_final(ann, first, "A1 wheat 40, A2 wheat 35, A3 oats 5")
+  report_as_final(bo, first, "B1 wheat 50, B2 wheat 60, B3 wheat 70")
+  report_as_final(cy, first, "C1 wheat 54, C2 wheat 50, C3 wheat 70")
+  report_as_final(bo, second, "A1 flax 16")
+  report_as_final(ann, second, "A2 flax 10")
+}
+
+test "fences from several storms add up to a pattern, unless the season leaves one out" {
+  play(() => {
+    report_two_storms()
+    tab = signed_in("admin").open_tab("/")
+    tab.click("Pairs")
+    expect tab.texts(css(".pair h3")) == ["Bo reads higher than Ann", "Bo and Cy"]
+    expect tab.texts(css(".pair .badge")) == ["Pattern", "Mixed"]
+    expect tab.texts(css(".pair p")) == [
+      "Bo is higher at 3 of 3 fences in 2 storms. The average gap is 13.7 points.",
+      "Bo is higher at 1 of 3 fences. The average gap is 2.0 points.",
+    ]
+
+    tab.type("Season", "2026")
+    expect tab.texts(css(".pair h3")) == ["Bo and Cy", "Bo and Ann"]
+    expect tab.texts(css(".pair .badge")) == ["Mixed", "Too few fences"]
+    expect tab.is_visible("No pair differs consistently in one direction.")
+    tab.click("Bo and Ann")
+    expect tab.texts(css(".stats dd")) == ["2", "0", "0", "17.5"]
+  })
+}
+
+test "a pair's screen counts, charts and lists their fences, and leads to each field" {
+  play(() => {
+    report_two_storms()
+    tab = signed_in("admin").open_tab("/pairs")
+    tab.click("Bo and Cy")
+    expect tab.texts(css(".stats dt"))[..3] == ["Bo higher", "Tied", "Cy higher"]
+    expect tab.texts(css(".stats dd")) == ["1", "1", "1", "2.0"]
+    expect tab.count(css("rect.up[y='-10'][height='10']")) == 1
+    expect tab.count(css("rect.down[y='0'][height='4']")) == 1
+      and tab.count(css(".gap-chart rect")) == 3
+
+    tab.click("Pairs")
+    tab.click("Bo reads higher than Ann")
+    expect tab.texts(css(".step-table td")).chunks(5).map(row => row.join(" | ")) == [
+      "60% Bo, B2 | 35% Ann, A2 | Rosetown | Wheat | 25",
+      "50% Bo, B1 | 40% Ann, A1 | Rosetown | Wheat | 10",
+      "16% Bo, A1 | 10% Ann, A2 | Biggar | Flax | 6",
+    ]
+    tab.click(test_tabs.in_row("Biggar", "A2"))
+    expect tab.title() == "Biggar" and tab.is_visible("Field A2")
+  })
+}
+
+test "drafts don't count, and a pattern around one field comes with a caution" {
+  play(() => {
+    (storm, (ann, _), (bo, _)) = (open_storm(), invited("Ann"), invited("Bo"))
+    report_as_final(ann, storm, "A2 wheat 10, B1 wheat 10, C2 wheat 10")
+    report_fields(bo, storm, "B2 wheat 80")
+    tab = signed_in("admin").open_tab("/pairs")
+    expect tab.has_text(css("main"), "Pairs appear when two adjusters have final estimates")
+    bo.send(making_final(bo, storm))
+    expect test_tabs.becomes_true(5s, () => tab.has_text(css("main"), "touch one field"))
+  })
+}
+
+test "an adjuster isn't shown pairs, even after finishing" {
+  play(() => {
+    report_two_storms()
+    ann = signed_in("Ann")
+    expect not ann.open_tab("/").is_visible("Pairs")
+    expect ann.send(Server.pairs.across_storms(none)) fails e and e.kind is :forbidden
+  })
+}
