@@ -16,6 +16,11 @@ pub fn standing(db: State, user: User, storm_id: Str) -> Standing {
   db.standing(storm_id, user.id, user.role)
 }
 
+// Whether the user may see this storm's pairs and second looks, and pick its fields.
+pub fn may_review(db: State, user: User, storm_id: Str) -> Bool {
+  standing(db, user, storm_id) is :supervising
+}
+
 // ## Estimates
 
 // Returns none if the square is empty, or if the user may not see what's there. This is the only

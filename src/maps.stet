@@ -5,6 +5,7 @@ import ./access
 import ./account
 import ./fences
 import ./reports { Report }
+import ./review { Review }
 import ./state { Standing, State }
 import ./steps { Step }
 import ./storms { StormDetails }
@@ -17,6 +18,7 @@ pub data StormMap {
   fields: List<MappedField>,
   taken: List<Square>,  // The squares whose estimates are hidden from this user.
   steps: List<Step>,
+  review: Review?,
 }
 
 export query of_storm(user: User, db: State, storm_id: Text) -> StormMap {
@@ -32,11 +34,13 @@ export query of_storm(user: User, db: State, storm_id: Text) -> StormMap {
     }
   }
 
+  found = fences.find(access.fields(db, user, storm_id))
   StormMap {
     details,
     standing: access.standing(db, user, storm_id),
     fields,
     taken,
-    steps: steps.largest_first(db, fences.find(access.fields(db, user, storm_id))),
+    steps: steps.largest_first(db, found),
+    review: review.of_storm(db, user, storm_id, found),
   }
 }

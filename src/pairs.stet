@@ -20,7 +20,7 @@ pub data PairSummary {
   rests_on_one_field: Bool,  // If so, one odd field could explain all of the gaps.
 }
 
-fn PairSummary.new(db: State, pair: Pair) -> PairSummary {
+pub fn PairSummary.new(db: State, pair: Pair) -> PairSummary {
   PairSummary {
     higher: Adjuster { id: pair.higher_id, name: account.name_of(db, pair.higher_id) },
     lower: Adjuster { id: pair.lower_id, name: account.name_of(db, pair.lower_id) },

@@ -5,6 +5,7 @@ import ./main { play }
 import ./people { invited }
 import ./reports { making_final, report_as_final, report_fields }
 import ./storms { open_storm }
+import ./maps
 
 with scenarios, test_tabs
 
@@ -28,8 +29,8 @@ test "fences from several storms add up to a pattern, unless the season leaves o
     expect tab.texts(css(".pair h3")) == ["Bo reads higher than Ann", "Bo and Cy"]
     expect tab.texts(css(".pair .badge")) == ["Pattern", "Mixed"]
     expect tab.texts(css(".pair p")) == [
-      "Bo is higher at 3 of 3 fences in 2 storms. The average gap is 13.7 points.",
-      "Bo is higher at 1 of 3 fences. The average gap is 2.0 points.",
+      "Bo is higher at 3 of 3 fences in 2 storms, and 13.7 points higher on average.",
+      "Bo is higher at 1 of 3 fences, and 2.0 points higher on average.",
     ]
 
     tab.type("Season", "2026")
@@ -81,6 +82,23 @@ test "an adjuster isn't shown pairs, even after finishing" {
     report_two_storms()
     ann = signed_in("Ann")
     expect not ann.open_tab("/").is_visible("Pairs")
+    storm = copy ann.send(Server.storms.list(none)).storms[0].id
+    expect ann.send(Server.maps.of_storm(storm)).review is none
     expect ann.send(Server.pairs.across_storms(none)) fails e and e.kind is :forbidden
+  })
+}
+
+test "a storm's screen counts only its own fences, and can spotlight one pair's" {
+  play(() => {
+    report_two_storms()
+    tab = signed_in("admin").open_tab("/")
+    tab.click("Rosetown")
+    expect tab.texts(css("aside .pair h3")) == ["Bo and Cy", "Bo and Ann"]
+    expect tab.has_text(css("aside"), "Bo is higher at 2 of 2 fences, and 17.5 points higher")
+    tab.click("Spotlight Bo and Ann")
+    expect tab.texts(css(".step")) == ["10", "25"]
+    expect tab.texts(css(".plot:not(.faded) b")) == ["40", "50", "35", "60"]
+    tab.click("Spotlight Bo and Ann")
+    expect tab.count(css(".step")) == 5 and tab.count(css(".faded")) == 0
   })
 }

@@ -28,7 +28,7 @@ pub view Evidence(pair: PairSummary) {
   <p class="evidence">
     "{pair.higher.name} is higher at {@higher_count} of {pair.gaps.size.with_noun("fence", "fences")}"
     if pair.storm_count > 1 { " in {pair.storm_count} storms" }
-    ". The average gap is {mean_gap(pair)} points."
+    ", and {mean_gap(pair)} points higher on average."
   </p>
   if pair.verdict is :pattern and pair.rests_on_one_field {
     <p class="caution warning">
@@ -39,8 +39,8 @@ pub view Evidence(pair: PairSummary) {
 
 // A bar for each fence, which goes up if the higher adjuster is higher there. All charts have the
 // same scale, so that pairs can be compared.
-pub view GapChart(gaps: List<Gap>, ...svg) {
-  live slots = max(gaps.size, 12)
+pub view GapChart(gaps: List<Gap>, least_slots: Int = 12, ...svg) {
+  live slots = max(gaps.size, least_slots)
 
   <svg
     class="gap-chart"

@@ -89,7 +89,7 @@ view PairScreen(
     <div><dt>"Average gap in points"</dt><dd>{mean_gap(@pair)}</dd></div>
   </dl>
   <figure class="card stack">
-    <GapChart gaps={@pair.gaps} class="tall"/>
+    <GapChart gaps={@pair.gaps} least_slots={24} class="tall"/>
     <figcaption class="muted">
       "Each bar is a fence, drawn up to 40 points. It goes up where {@pair.higher.name} is higher. A pattern doesn't say which of the two is right, which is what a second look is for."
     </figcaption>

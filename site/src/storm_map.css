@@ -8,6 +8,7 @@
 
 .ruler { place-self: center; font-size: 0.75rem; color: var(--muted-foreground) }
 .plot { position: relative; aspect-ratio: 1 }
+.faded { opacity: 0.25 }
 
 .square {
   display: grid;

@@ -5,14 +5,24 @@ import ../../src/maps { MappedField, StormMap }
 import ../../src/steps { Step }
 import ./figures { shade }
 import ./legend { Crew, Shading, crew_of, large_step, territory }
+import ./review_panel { PairIds }
 
 pub fn focus_square(square: Square) { Window.focus("square-{square}") }
 
-pub view MapGrid(map: StormMap, shading: Shading, chosen: Square?, on.choose: Square) {
+// With a `spotlight` on a pair, only their steps are drawn, and the fields away from those fade.
+pub view MapGrid(
+  map: StormMap,
+  spotlight: PairIds?,
+  shading: Shading,
+  chosen: Square?,
+  on.choose: Square,
+) {
   live fields = Map.of(map.fields, field => (field.square, field))
   live taken = Set.of(map.taken)
   live crew = crew_of(map)
-  live steps_at = steps_by_square(map.steps)
+  live lit_steps = map.steps.filter(step => is_lit(step, spotlight))
+  live lit_squares = Set.of(@lit_steps.flat_map(step => [step.high.square, step.low.square]))
+  live steps_at = steps_by_square(@lit_steps)
   live corner = Square { row: map.details.rows, column: map.details.columns }
 
   // Tab stops at just this square, and the arrow keys move on from it.
@@ -38,7 +48,7 @@ pub view MapGrid(map: StormMap, shading: Shading, chosen: Square?, on.choose: Sq
         <span class="ruler" aria-hidden="true">"{row}"</span>
         for column in 1..=map.details.columns {
           square = Square { row, column }
-          <div class="plot">
+          <div class="plot" class.faded={spotlight is not none and not @lit_squares.has(square)}>
             <MapSquare
               square={square}
               field={@fields.get(square)}
@@ -93,6 +103,11 @@ view StepMark(step: Step) {
   >
     <span>"{step.points}"</span>
   </span>
+}
+
+fn is_lit(step: Step, spotlight: PairIds?) -> Bool {
+  (one, other) = spotlight else return true
+  [step.high, step.low].all(side => side.adjuster_id == one or side.adjuster_id == other)
 }
 
 fn steps_by_square(steps: [Step]) -> Map<Square, List<Step>> {

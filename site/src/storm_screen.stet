@@ -1,12 +1,13 @@
 // One storm: its map, and beside that, the square that's chosen.
 import locale
 import ../../share/grid { Square }
-import ../../src/maps { StormMap }
+import ../../src/maps
 import ./field_table { FieldTable }
 import ./layout { Shell }
 import ./legend { Legend, Shading, ShadingSwitch }
 import ./listings { Listings }
 import ./report_forms { MakeFinalButton }
+import ./review_panel { PairIds, ReviewPanel }
 import ./square_panel { SquarePanel }
 import ./storm_map { MapGrid }
 
@@ -14,6 +15,7 @@ view StormScreen(id: Text, edit square: Square? = none) at "/storms/{id}" in She
   live map = await Server.maps.of_storm(id)
   live is_reporting = @map.standing is :reporting
   var shading = Shading.loss
+  var spotlight: PairIds? = none
 
   // For a table's row, which may be far below the map.
   fn show_square(label: Str) {
@@ -41,7 +43,13 @@ view StormScreen(id: Text, edit square: Square? = none) at "/storms/{id}" in She
   </header>
   <div class="workspace">
     <div class="stack">
-      <MapGrid map={@map} shading={@shading} chosen={@square} on.choose={@square = value}/>
+      <MapGrid
+        map={@map}
+        spotlight={@spotlight}
+        shading={@shading}
+        chosen={@square}
+        on.choose={@square = value}
+      />
       <Legend map={@map} shading={@shading}/>
     </div>
     <aside class="card stack" class.chosen={@square is not none}>
@@ -53,8 +61,12 @@ view StormScreen(id: Text, edit square: Square? = none) at "/storms/{id}" in She
           square={square}
           on.close={close_panel()}
         />
+      } else if @map.review is some(review) {
+        <ReviewPanel review={review} spotlight={edit @spotlight}/>
+      } else if @is_reporting {
+        <ReportingHelp/>
       } else {
-        <Guidance map={@map}/>
+        <FinishedHelp/>
       }
     </aside>
   </div>
@@ -68,23 +80,16 @@ view StormScreen(id: Text, edit square: Square? = none) at "/storms/{id}" in She
   }
 }
 
-view Guidance(map: StormMap) {
-  match map.standing {
-    :reporting => {
-      <h2>"Report your fields"</h2>
-      <p>"Choose a square, and enter its crop and loss. Nobody else can see your drafts."</p>
-      <p class="muted">"You'll see the neighboring estimates once all of yours are final."</p>
-    }
-    :finished => {
-      <h2>"Your estimates are final"</h2>
-      <p>"The map has everyone's final estimates. Choose a square to see more."</p>
-      <p class="muted">
-        "A blue bar is a fence with the same crop on both sides, and a different adjuster. Its number is the step in loss."
-      </p>
-    }
-    :supervising => {
-      <h2>"The crew's estimates"</h2>
-      <p>"Each adjuster's fields appear once they've made them final. Choose one to see more."</p>
-    }
-  }
+view ReportingHelp() {
+  <h2>"Report your fields"</h2>
+  <p>"Choose a square, and enter its crop and loss. Nobody else can see your drafts."</p>
+  <p class="muted">"You'll see the neighboring estimates once all of yours are final."</p>
+}
+
+view FinishedHelp() {
+  <h2>"Your estimates are final"</h2>
+  <p>"The map has everyone's final estimates. Choose a square to see more."</p>
+  <p class="muted">
+    "A blue bar is a fence with the same crop on both sides, and a different adjuster. Its number is the step in loss."
+  </p>
 }

@@ -1,0 +1,2 @@
+.pair { display: grid; gap: 0.35rem }
+.pair h3 { margin: 0; font-size: 0.95rem }
