@@ -1,0 +1,81 @@
+// The rules that every change to the saved data has to follow. Each `proved require` has the prover
+// show that no mutation breaks its rule, including any that's added later.
+part of state
+
+pub State is saved_state.Stored {
+  keeps_members = true
+  keeps_jobs = true
+  staff_role = Role.supervisor.rank()  // The lowest rank for an export that takes `Staff`.
+
+  // This runs after every change, whichever mutation, job or sign-up made it. If a rule is broken,
+  // nothing is saved. state.tests breaks each on purpose.
+  fn rules(before: State, after: State, edit tx: saved_state.Tx) {
+    // A new table won't compile until it's listed here. Give it a rule, or write `name: _`.
+    State { names, storms, estimates, finals } = after
+    is_supervisor = roles.is_supervisor(tx.role)
+
+    only_own_name = names.all_changes(before.names, (member_id, _, _) => member_id == tx.user_id)
+    tx.guard_rule("only a supervisor can set someone else's name", only_own_name or is_supervisor)
+
+    kept_storms = tx.keeps_rule(
+      "only a supervisor opens, changes or deletes a storm",
+      storms.all_changes(before.storms, (_, _, _) => is_supervisor),
+    )
+    proved require kept_storms
+
+    only_own_estimates = estimates.all_changes(before.estimates, (_, old_row, new_row) => {
+      (old_row is none or old_row?.owner == tx.user_id)
+        and (new_row is none or new_row?.owner == tx.user_id)
+    })
+
+    kept_own_estimates =
+      tx.keeps_rule("nobody writes or changes another's estimate", only_own_estimates)
+    proved require kept_own_estimates
+
+    is_blind = estimates.all_changes(before.estimates, ((storm_id, _), _, new_row) => {
+      new_row is none or before.standing(storm_id, tx.user_id, tx.role) is :reporting
+    })
+
+    kept_blind = tx.keeps_rule("nobody writes an estimate while they can see others'", is_blind)
+    proved require kept_blind
+
+    only_drafts_change = estimates.all_changes(
+      before.estimates,
+      ((storm_id, _), old_row, new_row) => {
+        not (old_row is some(row) and before.is_final(storm_id, row.owner))
+          and not (new_row is some(row) and before.is_final(storm_id, row.owner))
+      },
+    )
+    kept_final = tx.keeps_rule(
+      "final is final",
+      only_drafts_change and finals.all_old_rows(before.finals, _ => false),
+    )
+    proved require kept_final
+
+    only_own_final = finals.all_changes(before.finals, ((_, id), _, _) => id == tx.user_id)
+    kept_own_final = tx.keeps_rule("nobody makes another's drafts final", only_own_final)
+    proved require kept_own_final
+  }
+
+  // These are also tested on all the saved rows when a new release starts.
+  fn invariants(before: State, after: State, edit checks: saved_state.Checks) {
+    State { storms, estimates, .. } = after
+
+    is_on_map = estimates.all_changes(before.estimates, ((storm_id, square), old_row, new_row) => {
+      old_row is not none
+        or new_row is none
+        or (storms.get(storm_id) is some(storm) and storm.covers(square))
+    })
+
+    kept_on_map = checks.keeps_rule("every field is on its storm's map", is_on_map)
+    proved require kept_on_map
+
+    cuts_off_nothing = storms.all_changes(before.storms, (id, old_storm, new_storm) => {
+      was = old_storm else return true
+      estimates.count_under(id) == 0 or (new_storm is some(storm) and storm.covers(was.corner()))
+    })
+
+    kept_map = checks.keeps_rule("a map that has fields doesn't shrink or go", cuts_off_nothing)
+    proved require kept_map
+  }
+}
