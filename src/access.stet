@@ -5,7 +5,7 @@ import server/backend { User }
 import server/private_rows
 import ../share/grid { Square }
 import ./fences { Field }
-import ./state { Estimate, Standing, State, Storm }
+import ./state { Estimate, FieldKey, Finding, SecondLook, Standing, State, Storm }
 
 // Everyone who is signed in may see every storm's name, date and size.
 pub fn storm(db: State, id: Str) -> Storm {
@@ -19,6 +19,13 @@ pub fn standing(db: State, user: User, storm_id: Str) -> Standing {
 // Whether the user may see this storm's pairs and second looks, and pick its fields.
 pub fn may_review(db: State, user: User, storm_id: Str) -> Bool {
   standing(db, user, storm_id) is :supervising
+}
+
+pub fn check_may_review(db: State, user: User, storm_id: Str) {
+  _ = storm(db, storm_id)
+  if not may_review(db, user, storm_id) {
+    fail calls.forbidden("You can't supervise this storm while you have drafts in it.")
+  }
 }
 
 // ## Estimates
@@ -73,4 +80,46 @@ pub fn own_draft(db: State, user: User, storm_id: Str, square: Square) -> Estima
   check_may_report(db, user, storm_id)
   estimate(db, user, storm_id, square)
     else fail calls.not_found("You have no draft for {square}. It may have been removed.")
+}
+
+// ## Second looks
+
+// Returns none if nothing is recorded, or if the user may not see it. This is the only way to look
+// inside a finding.
+pub fn finding(db: State, user: User, storm_id: Str, square: Square) -> Finding? {
+  claim if result is not none and db.findings.row((storm_id, square))?.owner != user.id {
+    user.role != 0 and standing(db, user, storm_id) is not :reporting
+  }
+
+  stored = try db.findings.get((storm_id, square))
+  if stored.owner != user.id and not may_review(db, user, storm_id) { return none }
+  stored.read(private_rows.read_as(stored.owner))
+}
+
+pub fn picked_fields(db: State, user: User, storm_id: Str) -> List<(Square, SecondLook)> {
+  if not may_review(db, user, storm_id) { return [] }
+  db.second_looks.all().under(storm_id).map(row => (row.key().1, row.value()))
+}
+
+// Returns a second look that the user may send someone to, or withdraw.
+pub fn open_look(db: State, user: User, storm_id: Str, square: Square) -> SecondLook {
+  check_may_review(db, user, storm_id)
+  if db.findings.has((storm_id, square)) {
+    fail calls.invalid("The second look at {square} has been recorded, so it stays.")
+  }
+
+  db.second_looks.get((storm_id, square))
+    else fail calls.not_found("{square} is no longer picked for a second look.")
+}
+
+pub fn fields_sent_to(db: State, user: User) -> List<FieldKey> {
+  db.second_looks.all_with_key(it => it.inspector, user.id).keys()
+}
+
+pub fn check_was_sent(db: State, user: User, storm_id: Str, square: Square) {
+  if db.second_looks.get((storm_id, square))?.inspector_id != user.id {
+    fail calls.not_found(
+      "You aren't down for a second look at {square}. It may have been withdrawn."
+    )
+  }
 }

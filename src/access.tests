@@ -6,6 +6,7 @@ import ./account { joined, signed_in }
 import ./main { play }
 import ./people { invited }
 import ./reports { Report, at, making_final, report_as_final, report_fields, wheat }
+import ./second_looks { send_to }
 import ./storms { open_storm }
 import ./pairs
 
@@ -44,7 +45,7 @@ test "only staff can tell what a member's email address is" with scenarios {
 test "nothing tells an adjuster a neighbor's figure before their own are final" with scenarios {
   set_time_limit(5m)
   two_worlds.run(play, worlds => {
-    (storm, (ann, _), (bo, _), (cy, _)) =
+    (storm, (ann, _), (bo, _), (cy, cy_id)) =
       (open_storm(), invited("Ann"), invited("Bo"), invited("Cy"))
     report_fields(bo, storm, "B1 wheat 50")
     _ = worlds.secretly_either(
@@ -55,6 +56,7 @@ test "nothing tells an adjuster a neighbor's figure before their own are final" 
     )
 
     ann.send(making_final(ann, storm))
+    send_to(cy_id, storm, "A1")
     guess_at_a1(bo, storm)
     guess_at_a1(cy, storm)
   })
@@ -83,6 +85,7 @@ fn guess_at_a1(outsider: TestClient, storm: Str) {
   _ = outsider.post_call(Server.reports.add(storm, at("A1"), wheat(30)))
   _ = outsider.post_call(Server.reports.change(storm, at("A1"), Edit.of(wheat(30), wheat(31))))
   _ = outsider.post_call(Server.reports.remove(storm, at("A1"), Seen.of(wheat(30))))
+  _ = outsider.post_call(Server.second_looks.record(storm, at("A1"), wheat(30)))
   _ = outsider.post_call(Server.reports.make_final(storm, Seen.of([(at("A1"), wheat(30))])))
 }
 
@@ -103,7 +106,11 @@ fn set_up_users(name: Str) -> Customer {
   Customer {
     people: [user],
     staff: [copy admin, copy clerk],  // They may see every user's data.
-    staff_only: ["/_calls/pairs/* /_calls/people/*", "/_calls/storms/* except /_calls/storms/list"],
+    staff_only: [
+      "/_calls/look_lists/all /_calls/pairs/* /_calls/people/*",
+      "/_calls/second_looks/* except /_calls/second_looks/record",
+      "/_calls/storms/* except /_calls/storms/list",
+    ],
     refused: [(signed_out, "/_calls/account/my_name"), (clerk, only_for_admins)],
     leavers: [(leaver, admin.new_call(Server.people.set_disabled(leaver_id, true)))],
   }
@@ -125,4 +132,8 @@ fn use_the_app(adjuster: TestClient, name: Str) {
       .first_where(it => it.higher.id == neighbor_id)
     else never
   _ = admin.send(Server.pairs.detail(pair.higher.id, pair.lower.id, none))
+  send_to(pair.lower.id, finished, "B1")
+  adjuster.send(Server.second_looks.record(finished, at("B1"), noted))
+  send_to(neighbor_id, finished, "A1")
+  admin.send(Server.second_looks.withdraw(finished, at("A1"), Seen.of(some(neighbor_id))))
 }

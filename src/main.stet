@@ -17,8 +17,8 @@ import ./people
 import ./routes
 import ./state { database }
 
-// Only this function can look inside a saved estimate, and its claims say for whom it does.
-claim never uses private_rows.read_as except [access.estimate]
+// Only these can look inside a saved estimate or finding, and their claims say for whom they do.
+claim never uses private_rows.read_as except [access.estimate, access.finding]
 
 fn main() {
   system.private_file_modes()  // so that this machine's other users can't read what it saves

@@ -10,6 +10,10 @@ import ./steps { Step }
 
 pub data Adjuster { id: Text, name: Text }
 
+pub fn Adjuster.new(db: State, id: Str) -> Adjuster {
+  Adjuster { id, name: account.name_of(db, id) }
+}
+
 pub data PairSummary {
   higher: Adjuster,
   lower: Adjuster,
@@ -22,8 +26,8 @@ pub data PairSummary {
 
 pub fn PairSummary.new(db: State, pair: Pair) -> PairSummary {
   PairSummary {
-    higher: Adjuster { id: pair.higher_id, name: account.name_of(db, pair.higher_id) },
-    lower: Adjuster { id: pair.lower_id, name: account.name_of(db, pair.lower_id) },
+    higher: Adjuster(db, pair.higher_id),
+    lower: Adjuster(db, pair.lower_id),
     verdict: pair.verdict(),
     gaps: pair.gaps().sorted().reversed(),
     storm_count: Set.of(pair.fences.map(fence => fence.near.storm_id)).size,

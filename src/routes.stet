@@ -3,11 +3,13 @@ import server/backend
 import server/http
 import ./account
 import ./account_mail
+import ./look_lists
 import ./maps
 import ./pairs
 import ./people
 import ./reports
 import ./reset
+import ./second_looks
 import ./state { database }
 import ./storms
 
@@ -21,11 +23,13 @@ pub fn config() -> http.Config {
 // A file's add_routes serves its queries and mutations.
 pub fn add(edit router: backend.Router) {
   account.add_routes(edit router)
+  look_lists.add_routes(edit router)
   maps.add_routes(edit router)
   pairs.add_routes(edit router)
   people.add_routes(edit router)
   reports.add_routes(edit router)
   reset.add_routes(edit router)
+  second_looks.add_routes(edit router)
   storms.add_routes(edit router)
   backend.add_sign_out(edit router, database)
   router.background(() => account_mail.send_codes(database))

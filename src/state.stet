@@ -46,6 +46,20 @@ pub EstimateIndexes is store.Indexes<FieldKey, Private<Estimate>> {
   }
 }
 
+// `inspector_id` is who has been sent to the field, once a supervisor has decided.
+pub data SecondLook { inspector_id: Text? }
+
+pub data SecondLookIndexes { inspector: store.Index<Text> }
+
+pub SecondLookIndexes is store.Indexes<FieldKey, SecondLook> {
+  fn add_keys(edit self, _key: FieldKey, look: SecondLook) {
+    if look.inspector_id is some(id) { @inspector.add(id) }
+  }
+}
+
+// What a second look found. It was blind if the inspector couldn't see the storm's estimates.
+pub data Finding { estimate: Estimate, was_blind: Bool }
+
 // A person's part in one storm. Only someone who is reporting can write estimates, and only someone
 // who isn't can see other people's.
 pub type Standing = reporting | finished | supervising
@@ -61,6 +75,11 @@ pub type State {
 
   // When each adjuster's estimates became final, by storm and adjuster. Until then they're drafts.
   pub finals: store.Table<(Text, Text), Moment> = store.Table(),
+  pub second_looks: store.Table<FieldKey, SecondLook, store.InMemory, SecondLookIndexes> =
+    store.Table(),
+
+  // Each is owned by the inspector who recorded it.
+  pub findings: store.Table<FieldKey, Private<Finding>> = store.Table(),
 }
 
 pub State is store.Tables
@@ -79,6 +98,10 @@ pub fn State.field_count(self, storm_id: Str, adjuster_id: Str) -> Int {
 
 pub fn State.is_final(self, storm_id: Str, adjuster_id: Str) -> Bool {
   @finals.has((storm_id, adjuster_id))
+}
+
+pub fn State.has_final_estimate(self, storm_id: Str, square: Square) -> Bool {
+  @adjuster_at(storm_id, square) is some(id) and @is_final(storm_id, id)
 }
 
 pub fn State.standing(self, storm_id: Str, person_id: Str, rank: Int) -> Standing {

@@ -18,7 +18,17 @@ fn put_estimate(
   db.estimates.put((storm_id, at(label)), Private(adjuster_id, estimate))
 }
 
-// Ann has a draft at A1, and Cy has a final estimate at C1.
+fn put_look(edit db: State, label: Str, inspector_id: Text?) {
+  db.second_looks.put(("hail", at(label)), SecondLook { inspector_id })
+}
+
+fn put_finding(edit db: State, label: Str, inspector_id: Str, loss: Loss = 60) {
+  finding = Finding { estimate: Estimate { crop: :wheat, loss, note: "" }, was_blind: true }
+  db.findings.put(("hail", at(label)), Private(inspector_id, finding))
+}
+
+// Ann has a draft at A1, and Cy has final estimates at C1, C2 and C3. Bo has been sent to C2
+// and C3, and has recorded C3.
 fn sample_state() -> State {
   var sample = State {}
   sample.storms.insert("hail", storm())
@@ -28,7 +38,9 @@ fn sample_state() -> State {
     note: "",
   }))
 
-  put_estimate(edit sample, "C1", "cy", loss: 5)
+  for label in ["C1", "C2", "C3"] { put_estimate(edit sample, label, "cy", loss: 5) }
+  for label in ["C2", "C3"] { put_look(edit sample, label, "bo") }
+  put_finding(edit sample, "C3", "bo", loss: 5)
   sample.finals.insert(("hail", "cy"), Moment.epoch())
   sample
 }
@@ -88,4 +100,32 @@ test "final is final" {
 test "nobody makes another's drafts final" {
   expect is_allowed("ann", db => db.finals.put(("hail", "ann"), Moment.epoch()))
   expect not is_allowed(each("bo", "sue"), db => db.finals.put(("hail", "ann"), Moment.epoch()))
+}
+
+test "only a supervisor picks a field, and only a final one" {
+  expect is_allowed("sue", db => put_look(edit db, "C1", none))
+  expect not is_allowed("sue", db => put_look(edit db, each("A1", "B1"), none))
+  expect not is_allowed("ann", db => put_look(edit db, each("C1", "C2"), "ann"))
+  expect not is_allowed("cy", db => db.second_looks.remove(("hail", at("C2"))))
+}
+
+test "nobody is sent to their own field" {
+  label = each("C1", "C2")
+  expect is_allowed("sue", db => put_look(edit db, label, "ann"))
+  expect not is_allowed("sue", db => put_look(edit db, label, "cy"))
+}
+
+test "only the person who was sent records a result" {
+  expect is_allowed("bo", db => put_finding(edit db, "C2", "bo"))
+  expect not is_allowed("bo", db => put_finding(edit db, "C1", "bo"))
+  expect not is_allowed("bo", db => put_finding(edit db, "C2", "sue"))
+  expect not is_allowed("sue", db => put_finding(edit db, "C2", each("sue", "bo")))
+}
+
+test "a recorded second look is never changed or removed" {
+  expect is_allowed("sue", db => db.second_looks.remove(("hail", at("C2"))))
+  expect not is_allowed("sue", db => db.second_looks.remove(("hail", at("C3"))))
+  expect not is_allowed("sue", db => put_look(edit db, "C3", "ann"))
+  expect not is_allowed("bo", db => put_finding(edit db, "C3", "bo"))
+  expect not is_allowed("bo", db => db.findings.remove(("hail", at("C3"))))
 }

@@ -11,7 +11,7 @@ pub State is saved_state.Stored {
   // nothing is saved. state.tests breaks each on purpose.
   fn rules(before: State, after: State, edit tx: saved_state.Tx) {
     // A new table won't compile until it's listed here. Give it a rule, or write `name: _`.
-    State { names, storms, estimates, finals } = after
+    State { names, storms, estimates, finals, second_looks, findings } = after
     is_supervisor = roles.is_supervisor(tx.role)
 
     only_own_name = names.all_changes(before.names, (member_id, _, _) => member_id == tx.user_id)
@@ -55,6 +55,41 @@ pub State is saved_state.Stored {
     only_own_final = finals.all_changes(before.finals, ((_, id), _, _) => id == tx.user_id)
     kept_own_final = tx.keeps_rule("nobody makes another's drafts final", only_own_final)
     proved require kept_own_final
+
+    is_picked_rightly = second_looks.all_changes(
+      before.second_looks,
+      ((storm_id, square), old_look, _) => {
+        is_supervisor and (old_look is not none or before.has_final_estimate(storm_id, square))
+      },
+    )
+    kept_picks =
+      tx.keeps_rule("only a supervisor picks a field, and only a final one", is_picked_rightly)
+    proved require kept_picks
+
+    is_another = second_looks.all_changes(
+      before.second_looks,
+      ((storm_id, square), _, new_look) => {
+        inspector_id = new_look?.inspector_id else return true
+        after.adjuster_at(storm_id, square) != inspector_id
+      },
+    )
+    kept_another = tx.keeps_rule("nobody is sent to their own field", is_another)
+    proved require kept_another
+
+    is_by_inspector = findings.all_changes(before.findings, (key, _, new_row) => {
+      new_row?.owner == tx.user_id and before.second_looks.get(key)?.inspector_id == tx.user_id
+    })
+
+    kept_inspector = tx.keeps_rule("only the person who was sent records a result", is_by_inspector)
+    proved require kept_inspector
+
+    results_stay = findings.all_old_rows(before.findings, _ => false)
+      and second_looks.all_changes(
+        before.second_looks,
+        (key, old_look, _) => old_look is none or not findings.has(key),
+      )
+    kept_results = tx.keeps_rule("a recorded second look is never changed or removed", results_stay)
+    proved require kept_results
   }
 
   // These are also tested on all the saved rows when a new release starts.

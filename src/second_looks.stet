@@ -1,0 +1,64 @@
+// A supervisor picks a field and sends someone else to it, who records what they find.
+import calls { Seen }
+import server/backend { Staff, Tx, User }
+import server/private_rows { Private }
+import ../share/grid { Square }
+import ./access
+import ./reports { Report }
+import ./state { Finding, SecondLook, State }
+
+export mutation pick(staff: Staff, edit db: State, storm_id: Text, square: Square) {
+  access.check_may_review(db, User.of_staff(staff), storm_id)
+  if not db.has_final_estimate(storm_id, square) {
+    fail calls.invalid("{square} has no final estimate to look at again.")
+  }
+
+  if db.second_looks.has((storm_id, square)) { fail calls.invalid("{square} is already picked.") }
+  db.second_looks.insert((storm_id, square), SecondLook { inspector_id: none })
+}
+
+// `seen` is who the supervisor saw had been sent, so that they don't overrule another unawares.
+export mutation send(
+  staff: Staff,
+  edit db: State,
+  edit tx: Tx,
+  storm_id: Text,
+  square: Square,
+  seen: Seen<Text?>,
+  inspector_id: Text,
+) {
+  look = access.open_look(db, User.of_staff(staff), storm_id, square)
+  seen.check_unchanged(look.inspector_id)
+  if tx.members.get(inspector_id)?.disabled != false {
+    fail calls.invalid("That person isn't on the crew.")
+  }
+
+  if db.adjuster_at(storm_id, square) == inspector_id {
+    fail calls.invalid("They made the first estimate, so send someone else.")
+  }
+
+  db.second_looks.put((storm_id, square), SecondLook { inspector_id })
+}
+
+export mutation withdraw(
+  staff: Staff,
+  edit db: State,
+  storm_id: Text,
+  square: Square,
+  seen: Seen<Text?>,
+) {
+  look = access.open_look(db, User.of_staff(staff), storm_id, square)
+  seen.check_unchanged(look.inspector_id)
+  db.second_looks.remove((storm_id, square))
+}
+
+export mutation record(user: User, edit db: State, storm_id: Text, square: Square, report: Report) {
+  access.check_was_sent(db, user, storm_id, square)
+  if db.findings.has((storm_id, square)) {
+    fail calls.invalid("Your second look at {square} is already recorded.")
+  }
+
+  was_blind = access.standing(db, user, storm_id) is :reporting
+  finding = Finding { estimate: report.to_estimate(), was_blind }
+  db.findings.insert((storm_id, square), Private(user.id, finding))
+}

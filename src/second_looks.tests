@@ -1,0 +1,117 @@
+import tasks
+import server/scenarios { TestClient, kill, start }
+import ./account { signed_in }
+import ./look_lists
+import ./main { play }
+import ./people { invited }
+import ./reports { at, fields_shown, report_as_final, report_fields, wheat }
+import ./storms { open_storm }
+
+with scenarios
+
+// Has the admin pick a field, and send this person to it.
+pub fn send_to(inspector_id: Str, storm_id: Str, label: Str) {
+  admin = signed_in("admin")
+  admin.send(Server.second_looks.pick(storm_id, at(label)))
+  admin.send(Server.second_looks.send(storm_id, at(label), nobody(), inspector_id))
+}
+
+fn nobody() -> Seen<Text?> { Seen<Text?>.of(none) }
+
+fn record_a1(inspector: TestClient, storm_id: Str, loss: Int) {
+  inspector.send(Server.second_looks.record(storm_id, at("A1"), wheat(loss)))
+}
+
+test "a second look is kept beside the first estimate, through a restart" {
+  play(() => {
+    (storm, (ann, _), (bo, bo_id)) = (open_storm(), invited("Ann"), invited("Bo"))
+    report_as_final(ann, storm, "A1 wheat 80")
+    send_to(bo_id, storm, "A1")
+    record_a1(bo, storm, 55)
+    kill()
+    start([])
+    [look] = signed_in("admin").send(Server.look_lists.all()) else never
+    expect look.first == wheat(80) and look.second == wheat(55) and look.was_blind
+    expect fields_shown(ann, storm) == "A1 wheat 80" and fields_shown(bo, storm) == ""
+    expect ann.send(Server.look_lists.mine()).is_empty()
+    expect record_a1(bo, storm, 60) fails e and e.message.contains("already recorded")
+    withdrawing = Server.second_looks.withdraw(storm, at("A1"), Seen.of(some(bo_id)))
+    expect signed_in("admin").send(withdrawing) fails e and e.message.contains("so it stays")
+  })
+}
+
+test "only a final estimate is picked, and only once" {
+  play(() => {
+    (storm, admin) = (open_storm(), signed_in("admin"))
+    report_as_final(invited("Ann").0, storm, "A1 wheat 80")
+    report_fields(invited("Bo").0, storm, "B1 wheat 50")
+    for label in ["B1", "C1"] {
+      expect admin.send(Server.second_looks.pick(storm, at(label))) fails e
+        and e.message == "{label} has no final estimate to look at again."
+    }
+
+    admin.send(Server.second_looks.pick(storm, at("A1")))
+    expect admin.send(Server.second_looks.pick(storm, at("A1"))) fails e
+      and e.message == "A1 is already picked."
+  })
+}
+
+test "nobody is sent to their own field, and nor is someone who has left" {
+  play(() => {
+    (storm, (ann, ann_id), (_, bo_id)) = (open_storm(), invited("Ann"), invited("Bo"))
+    report_as_final(ann, storm, "A1 wheat 80, A2 wheat 80, A3 wheat 80")
+    signed_in("admin").send(Server.people.set_disabled(bo_id, true))
+    expect send_to(ann_id, storm, "A1") fails e and e.message.contains("send someone else")
+    expect send_to(bo_id, storm, "A2") fails e and e.message.contains("isn't on the crew")
+    expect send_to("unknown", storm, "A3") fails e and e.message.contains("isn't on the crew")
+  })
+}
+
+test "only the person who is down for it now can record a second look" {
+  play(() => {
+    (storm, admin) = (open_storm(), signed_in("admin"))
+    ((ann, _), (bo, bo_id), (cy, cy_id)) = (invited("Ann"), invited("Bo"), invited("Cy"))
+    report_as_final(ann, storm, "A1 wheat 80")
+    send_to(bo_id, storm, "A1")
+    expect admin.send(Server.second_looks.send(storm, at("A1"), nobody(), cy_id)) fails e
+      and e.code == "changed_elsewhere"
+    admin.send(Server.second_looks.send(storm, at("A1"), Seen.of(some(bo_id)), cy_id))
+    for other in [ann, bo, admin] {
+      expect record_a1(other, storm, 55) fails e and e.kind is :not_found
+    }
+
+    record_a1(cy, storm, 55)
+  })
+}
+
+test "if a result and its withdrawal cross, just one of them happens" {
+  play(() => {
+    simulate(only: [], () => {
+      (storm, admin, (bo, bo_id)) = (open_storm(), signed_in("admin"), invited("Bo"))
+      report_as_final(invited("Ann").0, storm, "A1 wheat 80")
+      send_to(bo_id, storm, "A1")
+      racers = [
+        (bo, Server.second_looks.record(storm, at("A1"), wheat(55))),
+        (copy admin, Server.second_looks.withdraw(storm, at("A1"), Seen.of(some(bo_id)))),
+      ]
+
+      worked = tasks.map_index(2, i => racers[i].0.post_call(racers[i].1).status() == 200)
+      expect worked[0] != worked[1]
+      looks = admin.send(Server.look_lists.all())
+      expect if worked[0] { looks[0].second == wheat(55) } else { looks.is_empty() }
+    })
+  })
+}
+
+test "a supervisor who has drafts in a storm can't see or pick its second looks" {
+  play(() => {
+    (storm, (bo, bo_id), (cy, cy_id)) = (open_storm(), invited("Bo"), invited("Cy"))
+    report_as_final(invited("Ann").0, storm, "A1 wheat 80, A2 wheat 70")
+    send_to(cy_id, storm, "A1")
+    record_a1(cy, storm, 55)
+    report_fields(bo, storm, "B1 wheat 50")
+    signed_in("admin").send(Server.people.set_role(bo_id, :supervisor))
+    expect bo.send(Server.look_lists.all()).is_empty()
+    expect bo.send(Server.second_looks.pick(storm, at("A2"))) fails e and e.kind is :forbidden
+  })
+}
