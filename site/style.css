@@ -68,6 +68,19 @@ fieldset[name=code] { display: contents }
 .territory-6 { --shade: #ece79c; --on-shade: #17202b }
 .territory-7 { --shade: #c9c8f3; --on-shade: #17202b }
 
+.look-mark {
+  display: grid;
+  place-items: center;
+  width: 1.05rem;
+  height: 1.05rem;
+  border: 1px solid #fff;
+  border-radius: 4px;
+  background: #7b2fbf;
+  color: #fff;
+}
+.look-mark.done { background: #1d7a46 }
+.look-mark svg { width: 0.7rem; height: 0.7rem; stroke-width: 3 }
+
 .loss-chip {
   display: inline-block;
   min-width: 3em;

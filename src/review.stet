@@ -1,17 +1,39 @@
 // What a supervisor gets with a storm's map, and an adjuster doesn't.
 import server/backend { User }
+import ../share/grid { Square }
 import ./access
 import ./fences { Fence }
+import ./look_lists { Look }
 import ./pairs { PairSummary }
-import ./patterns
+import ./patterns { Pair }
 import ./state { State }
 
-pub data Review { pairs: List<PairSummary> }
+pub data Review { pairs: List<PairSummary>, looks: List<Look>, suggested: List<Square> }
+
+const most_suggested = 5
 
 // `found` has the storm's fences.
 pub fn of_storm(db: State, user: User, storm_id: Str, found: [Fence]) -> Review? {
   claim if result is not none { user.role != 0 }
 
   if not access.may_review(db, user, storm_id) { return none }
-  Review { pairs: patterns.pairs_in(found).map(pair => PairSummary(db, pair)) }
+  (pairs, looks) = (patterns.pairs_in(found), look_lists.in_storm(db, user, storm_id))
+  var suggested = most_telling(pairs).filter(square => not looks.any(look => look.square == square))
+  suggested.truncate(most_suggested)
+  Review { pairs: pairs.map(pair => PairSummary(db, pair)), looks, suggested }
+}
+
+// Ranks the fields by how many points they add to the storm's patterns. Both sides of a fence get
+// its points, since a pattern doesn't say which adjuster is wrong.
+fn most_telling(pairs: [Pair]) -> List<Square> {
+  var points = Map<Square, Int>()
+  for pair in pairs.filter(it => it.verdict() is :pattern) {
+    for index, gap in pair.gaps() {
+      fence = pair.fences[index]
+      for side in [fence.near, fence.far] { points.get_or_insert(side.square, 0) += gap }
+    }
+  }
+
+  ranked = points.map((square, total) => (-total, square)).sorted()
+  ranked.filter(entry => entry.0 < 0).map(entry => entry.1)
 }

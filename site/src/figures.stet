@@ -5,3 +5,9 @@ import ../../share/crops { Loss }
 pub fn shade(loss: Loss) -> HtmlName { "shade-{loss / 10}" }
 
 pub view LossChip(loss: Loss, ...span) {<span class="loss-chip {shade(loss)}" ...>"{loss}%"</span>}
+
+// Says how one loss compares with another, given the first minus the second.
+pub fn points_apart(difference: Int) -> Text {
+  if difference == 0 { return "The same" }
+  "{difference.abs().with_noun("point", "points")} {if difference > 0 { "higher" } else { "lower" }}"
+}

@@ -1,4 +1,5 @@
 // What the map's colors and marks mean.
+import icons { Icon }
 import ../../src/maps { StormMap }
 import ./figures { shade }
 
@@ -38,6 +39,12 @@ pub view Legend(map: StormMap, shading: Shading) {
     if not map.steps.is_empty() {
       <span class="key"><i class="line large"></i>"Step of {large_step} points or more"</span>
       <span class="key"><i class="line"></i>"Smaller step"</span>
+    }
+    if map.review is some(review) and not review.looks.is_empty() {
+      <span class="key"><span class="look-mark"><Icon name={icons.flag}/></span>"Picked"</span>
+      <span class="key">
+        <span class="look-mark done"><Icon name={icons.check}/></span>"Looked at again"
+      </span>
     }
     if not map.taken.is_empty() {
       <span class="key"><i class="swatch blank taken"></i>"Taken, and hidden from you"</span>

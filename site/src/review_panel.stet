@@ -1,4 +1,5 @@
 // What a supervisor sees beside the map while no square is chosen.
+import ../../share/grid { Square }
 import ../../src/pairs { PairSummary }
 import ../../src/review { Review }
 import ./pair_card { Evidence, VerdictBadge, headline }
@@ -6,7 +7,20 @@ import ./pair_card { Evidence, VerdictBadge, headline }
 // Two adjusters' ids.
 pub type PairIds = (Text, Text)
 
-pub view ReviewPanel(review: Review, edit spotlight: PairIds?) {
+pub view ReviewPanel(review: Review, edit spotlight: PairIds?, on.choose: Square) {
+  if not review.suggested.is_empty() {
+    <div class="suggested">
+      <h2>"Worth a second look"</h2>
+      <p class="muted">"These fields add the most to a pattern."</p>
+      <div class="row">
+        for square in review.suggested key square {
+          <button class="small" aria-label="Look at {square}" on.click={on.choose(square)}>
+            "{square}"
+          </button>
+        }
+      </div>
+    </div>
+  }
   <h2>"Pairs in this storm"</h2>
   if review.pairs.is_empty() {
     <p class="muted">

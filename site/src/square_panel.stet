@@ -3,7 +3,8 @@ import icons { Icon }
 import ../../share/grid { Square }
 import ../../src/maps { MappedField, StormMap }
 import ../../src/steps { Step }
-import ./figures { LossChip }
+import ./figures { LossChip, points_apart }
+import ./look_panel { LookPanel }
 import ./report_forms { DraftEditor, NewReportForm }
 
 pub view SquarePanel(storm_id: Text, map: StormMap, square: Square, on.close) {
@@ -21,6 +22,13 @@ pub view SquarePanel(storm_id: Text, map: StormMap, square: Square, on.close) {
     } else {
       <FieldFacts field={field}/>
       <StepsAround square={square} steps={map.steps}/>
+      if map.review is some(review) {
+        <LookPanel
+          storm_id={storm_id}
+          square={square}
+          look={review.looks.first_where(it => it.square == square)}
+        />
+      }
     }
   } else if not map.taken.has(square) {
     if map.standing is :reporting {
@@ -57,21 +65,14 @@ view StepsAround(square: Square, steps: List<Step>) {
     <h3>"Across the fence"</h3>
     <ul class="list neighbors">
       for step in @around key (step.high.square, step.low.square) {
-        (other, way) = if step.high.square == square {
-          (step.low, "lower")
+        (own, other) = if step.high.square == square {
+          (step.high, step.low)
         } else {
-          (step.high, "higher")
+          (step.low, step.high)
         }
         <li>
           <div>
-            "{other.square}, {other.adjuster}"
-            <small>
-              if step.points == 0 {
-                "The same"
-              } else {
-                "{step.points.with_noun("point", "points")} {way}"
-              }
-            </small>
+            "{other.square}, {other.adjuster}" <small>{points_apart(other.loss - own.loss)}</small>
           </div>
           <LossChip loss={other.loss}/>
         </li>

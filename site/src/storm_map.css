@@ -53,3 +53,5 @@
   translate: -50% -50%;
 }
 .step.large span { background: var(--rail); color: #fff }
+
+.look-mark { position: absolute; top: 1px; right: 1px; z-index: 2; pointer-events: none }

@@ -1,4 +1,5 @@
 // The storm's path as shaded squares, each of which can be chosen.
+import icons { Icon }
 import extra/data_table/cells { Cell }
 import ../../share/grid { Square }
 import ../../src/maps { MappedField, StormMap }
@@ -23,6 +24,7 @@ pub view MapGrid(
   live lit_steps = map.steps.filter(step => is_lit(step, spotlight))
   live lit_squares = Set.of(@lit_steps.flat_map(step => [step.high.square, step.low.square]))
   live steps_at = steps_by_square(@lit_steps)
+  live looks = Map.of(map.review?.looks else [], look => (look.square, look.second is not none))
   live corner = Square { row: map.details.rows, column: map.details.columns }
 
   // Tab stops at just this square, and the arrow keys move on from it.
@@ -59,6 +61,7 @@ pub view MapGrid(
               on.focus={@cursor = square}
               on.click={on.choose(square)}
             />
+            if @looks.get(square) is some(is_done) { <LookMark is_done={is_done}/> }
             for step in (@steps_at.get(square) else []) key (step.high.square, step.low.square) {
               <StepMark step={step}/>
             }
@@ -102,6 +105,15 @@ view StepMark(step: Step) {
     aria-hidden="true"
   >
     <span>"{step.points}"</span>
+  </span>
+}
+
+view LookMark(is_done: Bool) {
+  <span class="look-mark" class.done={is_done}>
+    <Icon name={if is_done { icons.check } else { icons.flag }}/>
+    <span class="sr-only">
+      if is_done { "Second look recorded" } else { "Picked for a second look" }
+    </span>
   </span>
 }
 

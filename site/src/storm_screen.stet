@@ -62,7 +62,7 @@ view StormScreen(id: Text, edit square: Square? = none) at "/storms/{id}" in She
           on.close={close_panel()}
         />
       } else if @map.review is some(review) {
-        <ReviewPanel review={review} spotlight={edit @spotlight}/>
+        <ReviewPanel review={review} spotlight={edit @spotlight} on.choose={@square = value}/>
       } else if @is_reporting {
         <ReportingHelp/>
       } else {

@@ -1,0 +1,82 @@
+// The part of a field's panel where a supervisor picks it for a second look, and follows that up.
+import calls
+import icons { Icon }
+import ../../share/grid { Square }
+import ../../src/look_lists { Look }
+import ../../src/reports { Report }
+import ../../src/second_looks
+import ./figures { LossChip, points_apart }
+
+pub view LookPanel(storm_id: Text, square: Square, look: Look?) {
+  if look is some(picked) {
+    <h3>"Second look"</h3>
+    if picked.second is some(second) {
+      <Outcome look={picked} second={second}/>
+    } else {
+      <Dispatch look={picked}/>
+    }
+  } else {
+    <button class="primary" on.click={await Server.second_looks.pick(storm_id, square)}>
+      <Icon name={icons.flag}/>
+      "Pick for a second look"
+    </button>
+  }
+}
+
+view Outcome(look: Look, second: Report) {
+  <div class="row outcome">
+    <LossChip loss={second.loss} class="large"/>
+    <div>
+      <strong>{points_apart(second.loss - look.first.loss)}</strong>
+      <p class="muted">"{second.crop.label}, by {look.inspector?.name else ""}"</p>
+    </div>
+  </div>
+  if not second.note.is_blank() { <p class="note">{second.note}</p> }
+  <p class="muted">
+    if look.was_blind {
+      "They hadn't seen the first estimate."
+    } else {
+      "They could see the first estimate."
+    }
+  </p>
+}
+
+view Dispatch(look: Look) {
+  live crew = Server.look_lists.inspectors(look.storm_id)
+  live decision = calls.deciding_on(look.inspector?.id)
+
+  <p role="status">
+    if look.inspector is some(inspector) {
+      "Waiting for {inspector.name}."
+    } else {
+      "Nobody has been sent yet."
+    }
+  </p>
+  <form
+    on.submit={await Server.second_looks.send(look.storm_id, look.square, @decision.seen, form)}
+  >
+    <div>
+      <label>
+        "Who should go"
+        <select name="inspector_id" required>
+          <option value="">"Choose someone"</option>
+          for person in (@crew else []) if person.id != look.adjuster.id {
+            <option value={person.id}>
+              "{person.name}{if person.can_see_map { " (can see the map)" } else { "" }}"
+            </option>
+          }
+        </select>
+      </label>
+    </div>
+    <footer>
+      <button
+        type="button"
+        class="ghost"
+        on.click={await Server.second_looks.withdraw(look.storm_id, look.square, @decision.seen)}
+      >
+        "Withdraw"
+      </button>
+      <button class="primary">"Send"</button>
+    </footer>
+  </form>
+}

@@ -1,0 +1,65 @@
+import test_tabs { css }
+import server/scenarios
+import ./account { signed_in }
+import ./main { play }
+import ./maps { panel_has, square }
+import ./people { invited }
+import ./reports { at, report_as_final, wheat }
+import ./second_looks { send_to }
+import ./storms { open_storm }
+
+with scenarios, test_tabs
+
+test "the fields that add most to a pattern are suggested, until they're picked" {
+  play(() => {
+    // Bo is higher by 10 and 15 at B1, 20 at B2, and 5 at C2. Cy's large step isn't a pattern.
+    storm = open_storm()
+    report_as_final(invited("Ann").0, storm, "A1 wheat 40, C1 wheat 35, A2 oats 10, C3 flax 0")
+    report_as_final(invited("Bo").0, storm, "B1 wheat 50, B2 oats 30, C2 flax 5")
+    report_as_final(invited("Cy").0, storm, "D3 flax 100")
+    tab = signed_in("admin").open_tab("/storms/{storm}")
+    expect tab.texts(css(".suggested button")) == ["B1", "A2", "B2", "C1", "A1"]
+    tab.click("Look at B1")
+    tab.click("Pick for a second look")
+    expect tab.count(css("#square-B1 ~ .look-mark:not(.done)")) == 1
+    tab.click("Close")
+    expect tab.texts(css(".suggested button")) == ["A2", "B2", "C1", "A1", "C2"]
+  })
+}
+
+test "a supervisor sends someone from the map, and sees their result come in" {
+  play(() => {
+    (storm, (cy, cy_id)) = (open_storm(), invited("Cy"))
+    report_as_final(invited("Ann").0, storm, "A1 wheat 80")
+    report_as_final(invited("Bo").0, storm, "B1 wheat 50")
+    tab = signed_in("admin").open_tab("/storms/{storm}?square=A1")
+    tab.click("Pick for a second look")
+    expect tab.texts(css("aside option"))
+      == ["Choose someone", "Cy", "Admin (can see the map)", "Bo (can see the map)"]
+    tab.type(css("aside select"), cy_id)
+    tab.click("Send")
+    expect tab.is_visible("Waiting for Cy.")
+
+    cy.send(Server.second_looks.record(storm, at("A1"), wheat(55)))
+    expect test_tabs.becomes_true(5s, () => tab.has_text(css(".outcome"), "25 points lower"))
+    expect panel_has(tab, "They hadn't seen the first estimate.") and not tab.is_visible("Withdraw")
+    expect tab.count(css("#square-A1 ~ .look-mark.done")) == 1
+
+    // The map and its step still go by the first estimate.
+    expect tab.texts(css(".square b")) == ["80", "50"] and tab.texts(css(".step")) == ["30"]
+  })
+}
+
+test "a pick can be withdrawn, and the first adjuster never sees it" {
+  play(() => {
+    (storm, (ann, _)) = (open_storm(), invited("Ann"))
+    report_as_final(ann, storm, "A1 wheat 80")
+    send_to(invited("Bo").1, storm, "A1")
+    truck = ann.open_tab("/storms/{storm}?square=A1")
+    expect truck.count(css(".look-mark")) == 0 and not truck.screen().contains("econd look")
+
+    office = signed_in("admin").open_tab("/storms/{storm}?square=A1")
+    office.click("Withdraw")
+    expect office.is_visible("Pick for a second look") and office.count(css(".look-mark")) == 0
+  })
+}
