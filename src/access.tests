@@ -107,7 +107,7 @@ fn set_up_users(name: Str) -> Customer {
     people: [user],
     staff: [copy admin, copy clerk],  // They may see every user's data.
     staff_only: [
-      "/_calls/pairs/* /_calls/people/*",
+      "/_calls/crew/* /_calls/pairs/* /_calls/people/*",
       "/_calls/look_lists/* except /_calls/look_lists/mine",
       "/_calls/second_looks/* except /_calls/second_looks/record",
       "/_calls/storms/* except /_calls/storms/list",

@@ -2,13 +2,19 @@
 import server/backend { User }
 import ../share/grid { Square }
 import ./access
+import ./crew { Progress }
 import ./fences { Fence }
 import ./look_lists { Look }
 import ./pairs { PairSummary }
 import ./patterns { Pair }
 import ./state { State }
 
-pub data Review { pairs: List<PairSummary>, looks: List<Look>, suggested: List<Square> }
+pub data Review {
+  pairs: List<PairSummary>,
+  looks: List<Look>,
+  suggested: List<Square>,
+  crew: List<Progress>,
+}
 
 const most_suggested = 5
 
@@ -20,7 +26,12 @@ pub fn of_storm(db: State, user: User, storm_id: Str, found: [Fence]) -> Review?
   (pairs, looks) = (patterns.pairs_in(found), look_lists.in_storm(db, user, storm_id))
   var suggested = most_telling(pairs).filter(square => not looks.any(look => look.square == square))
   suggested.truncate(most_suggested)
-  Review { pairs: pairs.map(pair => PairSummary(db, pair)), looks, suggested }
+  Review {
+    pairs: pairs.map(pair => PairSummary(db, pair)),
+    looks,
+    suggested,
+    crew: crew.in_storm(db, storm_id),
+  }
 }
 
 // Ranks the fields by how many points they add to the storm's patterns. Both sides of a fence get

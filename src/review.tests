@@ -56,7 +56,7 @@ test "a pick can be withdrawn, and the first adjuster never sees it" {
     report_as_final(ann, storm, "A1 wheat 80")
     send_to(invited("Bo").1, storm, "A1")
     truck = ann.open_tab("/storms/{storm}?square=A1")
-    expect truck.count(css(".look-mark")) == 0 and not truck.screen().contains("econd look")
+    expect truck.count(css(".look-mark")) == 0 and not truck.has_text(css("main"), "econd look")
 
     office = signed_in("admin").open_tab("/storms/{storm}?square=A1")
     office.click("Withdraw")

@@ -96,6 +96,20 @@ pub fn State.field_count(self, storm_id: Str, adjuster_id: Str) -> Int {
   @estimates.count_by(it => it.adjuster, (storm_id, adjuster_id))
 }
 
+pub fn State.remove_estimates_of(edit self, storm_id: Str, adjuster_id: Str) {
+  spec start = @estimates
+  for key in @estimates.all_with_key(it => it.adjuster, (storm_id, adjuster_id)).keys() {
+    invariant every other: FieldKey {
+      identical(@estimates.row(other), start.row(other))
+        or (@estimates.row(other) is none
+          and other.0 == storm_id
+          and start.row(other)?.owner == adjuster_id)
+    }
+
+    @estimates.remove(key)
+  }
+}
+
 pub fn State.is_final(self, storm_id: Str, adjuster_id: Str) -> Bool {
   @finals.has((storm_id, adjuster_id))
 }

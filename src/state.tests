@@ -67,9 +67,9 @@ test "only a supervisor opens, changes or deletes a storm" {
   expect not is_allowed("ann", db => db.storms.remove("hail"))
 }
 
-test "nobody writes or changes another's estimate" {
+test "nobody writes or changes another's estimate, though a supervisor may clear one" {
   expect is_allowed("ann", db => put_estimate(edit db, each("A1", "B1"), "ann"))
-  expect is_allowed("ann", db => db.estimates.remove(("hail", at("A1"))))
+  expect is_allowed(each("ann", "sue"), db => db.estimates.remove(("hail", at("A1"))))
   expect not is_allowed(each("bo", "sue"), db => put_estimate(edit db, each("A1", "B1"), "ann"))
   expect not is_allowed("bo", db => put_estimate(edit db, "A1", "bo"))
   expect not is_allowed("bo", db => db.estimates.remove(("hail", at("A1"))))

@@ -24,12 +24,15 @@ pub State is saved_state.Stored {
     proved require kept_storms
 
     only_own_estimates = estimates.all_changes(before.estimates, (_, old_row, new_row) => {
-      (old_row is none or old_row?.owner == tx.user_id)
+      is_cleared = is_supervisor and new_row is none
+      (old_row is none or old_row?.owner == tx.user_id or is_cleared)
         and (new_row is none or new_row?.owner == tx.user_id)
     })
 
-    kept_own_estimates =
-      tx.keeps_rule("nobody writes or changes another's estimate", only_own_estimates)
+    kept_own_estimates = tx.keeps_rule(
+      "nobody writes or changes another's estimate, though a supervisor may clear one",
+      only_own_estimates,
+    )
     proved require kept_own_estimates
 
     is_blind = estimates.all_changes(before.estimates, ((storm_id, _), _, new_row) => {

@@ -4,6 +4,7 @@ import calls { CallError }
 import site
 import ./layout { Doorway }
 import ./account_screen
+import ./looks_screen
 import ./pair_screens
 import ./people_screen
 import ./reset_screens

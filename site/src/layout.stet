@@ -5,6 +5,7 @@ import router
 import widgets/dialog
 import widgets/toasts
 import ../../src/account
+import ../../src/look_lists
 import ./sign_in { SignInAgain }
 
 // Goes around every screen.
@@ -28,7 +29,13 @@ pub view Doorway(children: view()) in Layout {
 pub view Shell(children: view()) in Layout {
   live name = await Server.account.my_name()
   live is_supervisor = await Server.account.is_supervisor()
+  live errands = await Server.look_lists.mine()
+  live to_do = @errands.count(errand => errand.found is none)
   live section = router.segments().first() else "storms"
+
+  fn current(name: Str) -> Literal? {
+    if @section == name { "page" } else { none }
+  }
 
   task live { await Server.follow_changes() }
 
@@ -36,19 +43,17 @@ pub view Shell(children: view()) in Layout {
     <header>
       <a class="brand" href="/"><Icon name={icons.fence}/>"Fence Line"</a>
       <nav>
-        <a href="/" aria-current={if @section == "storms" { "page" }}>
-          <Icon name={icons.cloud_hail}/>
-          "Storms"
+        <a href="/" aria-current={current("storms")}><Icon name={icons.cloud_hail}/>"Storms"</a>
+        if @is_supervisor {
+          <a href="/pairs" aria-current={current("pairs")}><Icon name={icons.scale}/>"Pairs"</a>
+        }
+        <a href="/second-looks" aria-current={current("second-looks")}>
+          <Icon name={icons.flag}/>
+          "Second looks"
+          if @to_do > 0 { <span class="badge warning to-do">"{@to_do}"</span> }
         </a>
         if @is_supervisor {
-          <a href="/pairs" aria-current={if @section == "pairs" { "page" }}>
-            <Icon name={icons.scale}/>
-            "Pairs"
-          </a>
-          <a href="/people" aria-current={if @section == "people" { "page" }}>
-            <Icon name={icons.users}/>
-            "People"
-          </a>
+          <a href="/people" aria-current={current("people")}><Icon name={icons.users}/>"People"</a>
         }
       </nav>
       <div class="row">

@@ -76,7 +76,7 @@ view StormScreen(id: Text, edit square: Square? = none) at "/storms/{id}" in She
       <FieldTable mapped={@map.fields} is_only_mine={true} on.choose={show_square(value)}/>
     </section>
   } else {
-    <Listings map={@map} on.choose={show_square(value)}/>
+    <Listings storm_id={id} map={@map} on.choose={show_square(value)}/>
   }
 }
 

@@ -1,0 +1,41 @@
+// How far each adjuster has got in a storm, and what to do about one who never finishes.
+import calls { Seen }
+import server/backend { Staff, User }
+import ./access
+import ./pairs { Adjuster }
+import ./state { State }
+
+pub data Progress { adjuster: Adjuster, field_count: Int, final_at: Moment? }
+
+// Gives everyone who has a field in the storm, with those who haven't finished first.
+pub fn in_storm(db: State, storm_id: Str) -> List<Progress> {
+  ids = Set.of(db.estimates.all().under(storm_id).map(row => row.value().owner))
+  crew = ids.keys().map(id => Progress {
+    adjuster: Adjuster(db, id),
+    field_count: db.field_count(storm_id, id),
+    final_at: db.finals.get((storm_id, id)),
+  })
+
+  crew.sorted_by(progress => (progress.final_at is not none, progress.adjuster.name[..]))
+}
+
+// Without this, someone who had left would keep their squares from everyone else for good. `seen`
+// is how many drafts the supervisor saw.
+export mutation clear_drafts(
+  staff: Staff,
+  edit db: State,
+  storm_id: Text,
+  adjuster_id: Text,
+  seen: Seen<Int>,
+) {
+  access.check_may_review(db, User.of_staff(staff), storm_id)
+  if db.is_final(storm_id, adjuster_id) {
+    fail calls.invalid("They've made their estimates final, so those stay.")
+  }
+
+  seen.check_unchanged(
+    db.field_count(storm_id, adjuster_id),
+    "They're still working on this storm.",
+  )
+  db.remove_estimates_of(storm_id, adjuster_id)
+}
