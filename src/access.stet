@@ -70,7 +70,7 @@ pub fn own_estimates(db: State, user: User, storm_id: Str) -> List<(Square, Esti
 pub fn check_may_report(db: State, user: User, storm_id: Str) {
   match standing(db, user, storm_id) {
     :reporting => {}
-    :finished => fail calls.forbidden("Your estimates for this storm are final.")
+    :finished => fail calls.forbidden("You can see this storm's map, so your estimates are final.")
     :supervising => fail calls.forbidden("Supervisors see the whole map, so they don't report.")
   }
 }

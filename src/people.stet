@@ -74,9 +74,11 @@ export mutation withdraw(staff: Staff, edit db: State, edit tx: Tx, id: Text) {
   db.names.remove(id)
 }
 
-export mutation set_role(staff: Staff, edit _db: State, edit tx: Tx, id: Text, role: Role) {
+export mutation set_role(staff: Staff, edit db: State, edit tx: Tx, id: Text, role: Role) {
   roles.check_at_least(staff.role, :admin)
+  was_supervisor = roles.is_supervisor(tx.members.get(id)?.role else 0)
   members.set_role(edit tx, id, role.rank(), members.as_staff(staff), database)
+  if was_supervisor and role is :adjuster { db.finish_storms_seen_by(id, tx.now) }
 }
 
 // For someone who has left. They're signed out and can't sign in, and their rows stay.

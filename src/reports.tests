@@ -149,7 +149,7 @@ test "after that, they can't add, change or remove a field" {
   play(() => {
     (storm, (ann, _)) = (open_storm(), invited("Ann"))
     report_as_final(ann, storm, "A1 wheat 30")
-    refusal = "Your estimates for this storm are final."
+    refusal = "You can see this storm's map, so your estimates are final."
     expect report_fields(ann, storm, "B1 wheat 5") fails e and e.message == refusal
     expect ann.send(Server.reports.change(storm, at("A1"), Edit.of(wheat(30), wheat(5)))) fails e
       and e.message == refusal
@@ -192,5 +192,25 @@ test "an adjuster who is promoted with drafts sees no others until those are fin
     expect fields_shown(bo, storm) == "B1 wheat 50"
     bo.send(making_final(bo, storm))
     expect fields_shown(bo, storm) == "A1 wheat 30, B1 wheat 50"
+  })
+}
+
+test "a supervisor who becomes an adjuster can't report where they could see the estimates" {
+  play(() => {
+    (seen, unseen, begun) = (open_storm(), open_storm(), open_storm())
+    (admin, (ann, _), (bo, bo_id)) = (signed_in("admin"), invited("Ann"), invited("Bo"))
+    report_as_final(ann, seen, "A1 wheat 30")
+    report_fields(ann, unseen, "A1 wheat 30")
+    report_as_final(ann, begun, "A1 wheat 30")
+    report_fields(bo, begun, "C1 wheat 50")
+
+    // Giving an adjuster the role that they already have changes nothing.
+    admin.send(Server.people.set_role(bo_id, :adjuster))
+    expect fields_shown(bo, seen) == ""
+
+    admin.send(Server.people.set_role(bo_id, :supervisor))
+    admin.send(Server.people.set_role(bo_id, :adjuster))
+    expect report_fields(bo, seen, "B1 wheat 30") fails e and e.kind is :forbidden
+    for storm in [unseen, begun] { report_fields(bo, storm, "B1 wheat 30") }
   })
 }

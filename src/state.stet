@@ -110,6 +110,17 @@ pub fn State.remove_estimates_of(edit self, storm_id: Str, adjuster_id: Str) {
   }
 }
 
+// For a supervisor who becomes an adjuster. They could already see the final estimates of any storm
+// in which they had no fields, so they mustn't begin to report there.
+pub fn State.finish_storms_seen_by(edit self, person_id: Str, now: Moment) {
+  for storm_id in @storms.all().keys() {
+    could_see = @finals.count_under(storm_id) > 0 and @field_count(storm_id, person_id) == 0
+    if could_see and not @is_final(storm_id, person_id) {
+      @finals.insert((storm_id, person_id), now)
+    }
+  }
+}
+
 pub fn State.is_final(self, storm_id: Str, adjuster_id: Str) -> Bool {
   @finals.has((storm_id, adjuster_id))
 }

@@ -100,6 +100,7 @@ test "final is final" {
 test "nobody makes another's drafts final" {
   expect is_allowed("ann", db => db.finals.put(("hail", "ann"), Moment.epoch()))
   expect not is_allowed(each("bo", "sue"), db => db.finals.put(("hail", "ann"), Moment.epoch()))
+  expect not is_allowed("ann", db => db.finals.put(("hail", "bo"), Moment.epoch()))
 }
 
 test "only a supervisor picks a field, and only a final one" {

@@ -55,7 +55,11 @@ pub State is saved_state.Stored {
     )
     proved require kept_final
 
-    only_own_final = finals.all_changes(before.finals, ((_, id), _, _) => id == tx.user_id)
+    only_own_final = finals.all_changes(before.finals, ((storm_id, id), _, _) => {
+      id == tx.user_id
+        or (is_supervisor and estimates.count_by(it => it.adjuster, (storm_id, id)) == 0)
+    })
+
     kept_own_final = tx.keeps_rule("nobody makes another's drafts final", only_own_final)
     proved require kept_own_final
 

@@ -33,6 +33,9 @@ view PeopleScreen() at "/people" in Shell {
       </select>
     </label>
     if @is_admin {
+      <p class="muted">
+        "Supervisors see every final estimate, and don't report fields themselves."
+      </p>
       <p class="muted">"An admin can demote or disable any other admin, including you."</p>
     }
     <button class="primary">"Invite"</button>
