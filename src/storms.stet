@@ -1,8 +1,9 @@
 // The list of storms, which everyone sees and supervisors keep.
-import calls
+import calls { Edit, Seen }
 import time
 import server/backend { Staff, Tx, User }
 import ../share/grid { Column, Row }
+import ./access
 import ./state { State, Storm, StormName }
 
 pub data StormDetails { name: StormName, date: time.Date, columns: Column, rows: Row }
@@ -39,6 +40,34 @@ export mutation open(_: Staff, edit db: State, edit tx: Tx, details: StormDetail
   id = tx.new_id()
   db.storms.insert(id, details.to_storm())
   id
+}
+
+export mutation change(
+  _: Staff,
+  edit db: State,
+  edit tx: Tx,
+  id: Text,
+  edited: Edit<StormDetails>,
+) -> StormDetails {
+  saved = access.storm(db, id)
+  details = edited.over(StormDetails(saved))
+  check_has_happened(details.date, tx.now)
+  storm = details.to_storm()
+  if db.estimates.count_under(id) > 0 and not storm.covers(saved.corner()) {
+    fail calls.invalid("Fields have been reported, so the map can grow but not shrink.")
+  }
+
+  db.storms.put(id, storm)
+  details
+}
+
+export mutation delete(_: Staff, edit db: State, id: Text, seen: Seen<StormDetails>) {
+  seen.check_unchanged(StormDetails(access.storm(db, id)))
+  if db.estimates.count_under(id) > 0 {
+    fail calls.invalid("Fields have been reported, so this storm can't be deleted.")
+  }
+
+  db.storms.remove(id)
 }
 
 // The server doesn't know the supervisor's time zone, so it goes by the one that's furthest ahead.

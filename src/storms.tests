@@ -3,6 +3,7 @@ import server/scenarios { anonymous }
 import ./account { signed_in }
 import ./main { play }
 import ./people { invited }
+import ./reports { report_fields }
 
 // A storm whose map goes from A1 to F4.
 pub fn hail(name: StormName = "Rosetown", date: Str = "2026-07-14") -> StormDetails {
@@ -60,5 +61,51 @@ test "an adjuster can't open a storm, and a visitor can't list them" with scenar
   play(() => {
     expect invited("Ann").0.send(Server.storms.open(hail())) fails e and e.kind is :forbidden
     expect anonymous().send(Server.storms.list(none)) fails e and e.kind is :signed_out
+  })
+}
+
+test "a map with fields can grow, but can't shrink or be deleted" with scenarios, test_tabs {
+  play(() => {
+    (storm, admin) = (open_storm(), signed_in("admin"))
+    report_fields(invited("Ann").0, storm, "F4 wheat 5")
+    tab = admin.open_tab("/storms/{storm}")
+    expect tab.is_visible("Hail of Jul 14, 2026 · 1 field reported")
+    tab.click("Edit storm")
+    expect not tab.is_visible("Delete storm")
+    expect admin.send(Server.storms.delete(storm, Seen.of(hail()))) fails e
+      and e.message.contains("can't be deleted")
+
+    tab.type("Fields north to south", "3")
+    tab.click("Save")
+    expect tab.is_visible("Fields have been reported, so the map can grow but not shrink.")
+    tab.type("Fields north to south", "5")
+    tab.click("Save")
+    expect tab.count(css(".square")) == 30
+  })
+}
+
+test "an empty storm can be deleted, and an adjuster who has it open is told"
+    with scenarios, test_tabs {
+  play(() => {
+    (storm, (ann, _)) = (open_storm(), invited("Ann"))
+    expect ann.send(Server.storms.delete(storm, Seen.of(hail()))) fails e and e.kind is :forbidden
+    (office, truck) =
+      (signed_in("admin").open_tab("/storms/{storm}"), ann.open_tab("/storms/{storm}"))
+    office.click("Edit storm")
+    office.click("Delete storm")
+    expect office.address() == "/" and office.has_text(css("main"), "No storms yet")
+    expect test_tabs.becomes_true(5s, () => truck.screen().contains("It may have been deleted."))
+  })
+}
+
+test "one supervisor's edit doesn't undo another's, or move a storm into the future"
+    with scenarios {
+  play(() => {
+    (storm, admin, (sue, _)) = (open_storm(), signed_in("admin"), invited("Sue", :supervisor))
+    expect sue.send(Server.storms.change(storm, Edit.of(hail(), hail(date: "2062-07-14")))) fails e
+      and e.message == "That day hasn't come yet."
+    _ = sue.send(Server.storms.change(storm, Edit.of(hail(), hail("Biggar"))))
+    expect admin.send(Server.storms.change(storm, Edit.of(hail(), hail("Eston")))) fails e
+      and e.code == "changed_elsewhere"
   })
 }

@@ -1,4 +1,5 @@
 // The supervisor's forms for a storm's name, date and map.
+import calls
 import editing { Draft }
 import locale
 import router
@@ -29,6 +30,41 @@ pub view NewStormDialog(on.close) {
       <footer>
         <button type="button" on.click={on.close()}>"Cancel"</button>
         <button class="primary">"Open storm"</button>
+      </footer>
+    </form>
+  </dialog.Dialog>
+}
+
+pub view EditStormDialog(id: Text, details: StormDetails, is_empty: Bool, on.close) {
+  live decision = calls.deciding_on(details)
+  var draft = Draft.of(details)
+
+  <dialog.Dialog aria-label="Edit storm" on.close={on.close()}>
+    <form
+      edits={edit @draft}
+      key={id}
+      on.submit={
+        await Server.storms.change(id, form)
+        await on.close()
+      }
+    >
+      <h2>"Edit storm"</h2>
+      <StormFields storm={edit @draft}/>
+      <footer>
+        if is_empty {
+          <button
+            type="button"
+            class="danger"
+            on.click={
+              await Server.storms.delete(id, @decision.seen)
+              router.push("/")
+            }
+          >
+            "Delete storm"
+          </button>
+        }
+        <button type="button" on.click={on.close()}>"Cancel"</button>
+        <button class="primary">"Save"</button>
       </footer>
     </form>
   </dialog.Dialog>

@@ -1,7 +1,7 @@
 // One storm: its map, and beside that, the square that's chosen.
 import locale
 import ../../share/grid { Square }
-import ../../src/maps
+import ../../src/maps { StormMap }
 import ./field_table { FieldTable }
 import ./layout { Shell }
 import ./legend { Legend, Shading, ShadingSwitch }
@@ -9,6 +9,7 @@ import ./listings { Listings }
 import ./report_forms { MakeFinalButton }
 import ./review_panel { PairIds, ReviewPanel }
 import ./square_panel { SquarePanel }
+import ./storm_forms { EditStormDialog }
 import ./storm_map { MapGrid }
 
 view StormScreen(id: Text, edit square: Square? = none) at "/storms/{id}" in Shell {
@@ -30,17 +31,7 @@ view StormScreen(id: Text, edit square: Square? = none) at "/storms/{id}" in She
   }
 
   <title>{@map.details.name}</title>
-  <header>
-    <hgroup>
-      <h1>{@map.details.name}</h1>
-      <p>"Hail of {locale.date(@map.details.date)}"</p>
-    </hgroup>
-    if @is_reporting {
-      <MakeFinalButton storm_id={id} drafts={@map.fields}/>
-    } else {
-      <ShadingSwitch shading={edit @shading}/>
-    }
-  </header>
+  <StormHeader id={id} map={@map} shading={edit @shading}/>
   <div class="workspace">
     <div class="stack">
       <MapGrid
@@ -77,6 +68,36 @@ view StormScreen(id: Text, edit square: Square? = none) at "/storms/{id}" in She
     </section>
   } else {
     <Listings storm_id={id} map={@map} on.choose={show_square(value)}/>
+  }
+}
+
+view StormHeader(id: Text, map: StormMap, edit shading: Shading) {
+  live field_count = map.fields.size + map.taken.size
+  var is_editing = false
+
+  <header>
+    <hgroup>
+      <h1>{map.details.name}</h1>
+      <p>
+        "Hail of {locale.date(map.details.date)} · {@field_count.with_noun("field", "fields")} reported"
+      </p>
+    </hgroup>
+    if map.standing is :reporting {
+      <MakeFinalButton storm_id={id} drafts={map.fields}/>
+    } else {
+      <ShadingSwitch shading={edit @shading}/>
+    }
+    if map.standing is :supervising {
+      <button class="ghost" on.click={@is_editing = true}>"Edit storm"</button>
+    }
+  </header>
+  if @is_editing {
+    <EditStormDialog
+      id={id}
+      details={map.details}
+      is_empty={@field_count == 0}
+      on.close={@is_editing = false}
+    />
   }
 }
 
