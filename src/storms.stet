@@ -4,6 +4,7 @@ import time
 import server/backend { Staff, Tx, User }
 import ../share/grid { Column, Row }
 import ./access
+import ./overview { Overview }
 import ./state { State, Storm, StormName }
 
 pub data StormDetails { name: StormName, date: time.Date, columns: Column, rows: Row }
@@ -16,7 +17,7 @@ fn StormDetails.to_storm(self) -> Storm {
   Storm { name: @name, date: @date, columns: @columns, rows: @rows }
 }
 
-pub data ListedStorm { key id: Text, details: StormDetails }
+pub data ListedStorm { key id: Text, details: StormDetails, overview: Overview }
 
 // `next` is what to pass as `before` for the following page, if there is one.
 pub data StormPage { storms: List<ListedStorm>, next: Text? }
@@ -24,11 +25,12 @@ pub data StormPage { storms: List<ListedStorm>, next: Text? }
 const page_size = 12
 
 // Gives the latest storms first.
-export query list(_user: User, db: State, before: Text?) -> StormPage {
+export query list(user: User, db: State, before: Text?) -> StormPage {
   latest_first = db.storms.all_by(it => it.date).reversed()
   page = latest_first.page(before else "", page_size, (id, storm) => ListedStorm {
     id,
     details: StormDetails(storm),
+    overview: Overview(db, user, id),
   })
 
   StormPage { storms: page.items, next: page.next }

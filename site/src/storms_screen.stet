@@ -1,9 +1,9 @@
 // The first screen, which has a card for each storm.
 import icons { Icon }
-import locale
 import ../../src/account
-import ../../src/storms { ListedStorm }
+import ../../src/storms
 import ./layout { Shell }
+import ./storm_card { StormCard }
 import ./storm_forms { NewStormDialog }
 
 view StormsScreen(before: Text? = none) at "/" in Shell {
@@ -40,11 +40,4 @@ view StormsScreen(before: Text? = none) at "/" in Shell {
       <a href="/?before={next}" class="end">"Earlier storms"</a>
     }
   </nav>
-}
-
-view StormCard(listed: ListedStorm) {
-  <li class="card storm-card">
-    <h2><a class="cover" href="/storms/{listed.id}">{listed.details.name}</a></h2>
-    <p class="muted">{locale.date(listed.details.date)}</p>
-  </li>
 }

@@ -1,0 +1,31 @@
+// What a storm's card shows: a sketch of its path, and how things stand for this user.
+import server/backend { User }
+import ../share/crops { Loss }
+import ../share/grid { Square }
+import ./access
+import ./fences
+import ./review
+import ./state { Standing, State }
+
+// The last three are 0 for anyone but a supervisor.
+pub data Overview {
+  standing: Standing,
+  path: List<(Square, Loss?)>,  // A loss is none if it's hidden from this user.
+  own_count: Int,
+  pattern_count: Int,
+  unfinished_count: Int,  // Adjusters who still have drafts.
+  open_look_count: Int,
+}
+
+pub fn Overview.new(db: State, user: User, storm_id: Str) -> Overview {
+  squares = db.estimates.all().under(storm_id).keys().map(key => key.1)
+  reviewed = review.of_storm(db, user, storm_id, fences.find(access.fields(db, user, storm_id)))
+  Overview {
+    standing: access.standing(db, user, storm_id),
+    path: squares.map(square => (square, access.estimate(db, user, storm_id, square)?.loss)),
+    own_count: db.field_count(storm_id, user.id),
+    pattern_count: (reviewed?.pairs else []).count(pair => pair.verdict is :pattern),
+    unfinished_count: (reviewed?.crew else []).count(progress => progress.final_at is none),
+    open_look_count: (reviewed?.looks else []).count(look => look.second is none),
+  }
+}

@@ -1,0 +1,38 @@
+import test_tabs { css }
+import server/scenarios
+import ./account { signed_in }
+import ./main { play }
+import ./people { invited }
+import ./reports { report_as_final, report_fields }
+import ./second_looks { send_to }
+import ./storms { open_storm }
+
+with scenarios, test_tabs
+
+test "each person's card shows their own part, and only the losses that they may see" {
+  play(() => {
+    storm = open_storm()
+    ((ann, _), (bo, _), (cy, cy_id), (di, _)) =
+      (invited("Ann"), invited("Bo"), invited("Cy"), invited("Di"))
+    report_as_final(ann, storm, "A1 wheat 80, A2 wheat 70, A3 wheat 60, A4 oats 10")
+    report_as_final(bo, storm, "B1 wheat 50, B2 wheat 50, B3 wheat 50")
+    report_fields(cy, storm, "F1 flax 5, F2 flax 95")
+    for label in ["A1", "B1"] { send_to(cy_id, storm, label) }
+
+    expected: List<(scenarios.TestClient, List<Text>, Int)> = [
+      (signed_in("admin"), ["1 pattern", "1 still reporting", "2 to look at again"], 2),
+      (ann, ["Yours are final"], 2),
+      (copy cy, ["You have 2 drafts"], 7),
+      (di, ["You haven't started"], 9),
+    ]
+
+    for (person, badges, hidden_count) in expected {
+      tab = person.open_tab("/")
+      expect tab.is_visible("Jul 14, 2026 · 9 fields")
+      expect tab.texts(css(".storm-card .badge")) == badges
+      expect tab.count(css(".sketch .unseen")) == hidden_count
+    }
+
+    expect cy.open_tab("/").count(css(".sketch .shade-9[x='6'][y='2']")) == 1
+  })
+}
