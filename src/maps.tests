@@ -150,3 +150,15 @@ test "a draft from another device isn't made final while the question is open" {
     expect ann.send(Server.maps.of_storm(storm)).standing is :reporting
   })
 }
+
+test "a map that's too wide for a phone scrolls, and fits once it's zoomed out" {
+  play(() => {
+    admin = signed_in("admin")
+    storm = admin.send(Server.storms.open(StormDetails { ..storms.hail(), columns: 26 }))
+    tab = admin.open_tab("/storms/{storm}")
+    tab.resize(390, 800)
+    expect tab.overflows_horizontally(css(".map-frame"))
+    tab.click("Zoom out")
+    expect not tab.overflows_horizontally(css(".map-frame"))
+  })
+}

@@ -1,12 +1,27 @@
-.map-frame { overflow: auto; padding: 0 0.5rem 0.5rem 0 }
+.map-frame { max-height: 82dvh; overflow: auto; isolation: isolate; scroll-padding: 3rem }
 
 .map {
   display: grid;
   grid-template-columns: 1.5rem repeat(var(--columns), minmax(3.25rem, 5rem));
   gap: 2px;
+  min-width: min-content;
 }
 
-.ruler { place-self: center; font-size: 0.75rem; color: var(--muted-foreground) }
+/* The letters and numbers stay in view as a large map scrolls. */
+.ruler {
+  position: sticky;
+  z-index: 3;
+  display: grid;
+  place-items: center;
+  background: var(--background);
+  color: var(--muted-foreground);
+  font-size: 0.75rem;
+  line-height: 1;
+}
+.ruler.top { top: 0; height: 1.4rem }
+.ruler.left { left: 0 }
+.ruler.top.left { z-index: 4 }
+
 .plot { position: relative; aspect-ratio: 1 }
 .faded { opacity: 0.25 }
 
@@ -55,3 +70,15 @@
 .step.large span { background: var(--rail); color: #fff }
 
 .look-mark { position: absolute; top: 1px; right: 1px; z-index: 2; pointer-events: none }
+
+.map.fitted { grid-template-columns: 1.5rem repeat(var(--columns), minmax(0, 2.25rem)); min-width: 0 }
+.fitted .square { position: absolute; min-height: 0; overflow: hidden }
+.fitted .square b { font-size: 0.7rem }
+.fitted .square small, .fitted .step span { display: none }
+.fitted .look-mark { scale: 0.6; transform-origin: top right }
+@media (max-width: 52rem) {
+  .fitted .square b { display: none }
+  .fitted .ruler { font-size: 0.55rem }
+  .fitted .step { --thickness: 1px; box-shadow: none }
+  .fitted .step.large { --thickness: 3px }
+}

@@ -10,11 +10,13 @@ import ./review_panel { PairIds }
 
 pub fn focus_square(square: Square) { Window.focus("square-{square}") }
 
-// With a `spotlight` on a pair, only their steps are drawn, and the fields away from those fade.
+// With a `spotlight` on a pair, only their steps are drawn, and the fields away from those fade. A
+// map that `is_fitted` has smaller squares, so that all of it shows without scrolling sideways.
 pub view MapGrid(
   map: StormMap,
   spotlight: PairIds?,
   shading: Shading,
+  is_fitted: Bool,
   chosen: Square?,
   on.choose: Square,
 ) {
@@ -33,6 +35,7 @@ pub view MapGrid(
   <div class="map-frame">
     <div
       class="map"
+      class.fitted={is_fitted}
       role="group"
       aria-label="Map of the storm"
       style.--columns={map.details.columns}
@@ -42,12 +45,12 @@ pub view MapGrid(
         focus_square(square_after(move, @cursor, @corner))
       }
     >
-      <span></span>
+      <span class="ruler top left"></span>
       for column in 1..=map.details.columns {
-        <span class="ruler" aria-hidden="true">{grid.column_letter(column)}</span>
+        <span class="ruler top" aria-hidden="true">{grid.column_letter(column)}</span>
       }
       for row in 1..=map.details.rows {
-        <span class="ruler" aria-hidden="true">"{row}"</span>
+        <span class="ruler left" aria-hidden="true">"{row}"</span>
         for column in 1..=map.details.columns {
           square = Square { row, column }
           <div class="plot" class.faded={spotlight is not none and not @lit_squares.has(square)}>
@@ -58,6 +61,7 @@ pub view MapGrid(
               crew={if shading is :adjuster { @crew } else { none }}
               aria-pressed={chosen == square}
               tabindex={if within(@cursor, @corner) == square { 0 } else { -1 }}
+              autofocus={chosen == square and map.standing is not :reporting}
               on.focus={@cursor = square}
               on.click={on.choose(square)}
             />

@@ -16,6 +16,7 @@ view StormScreen(id: Text, edit square: Square? = none) at "/storms/{id}" in She
   live map = await Server.maps.of_storm(id)
   live is_reporting = @map.standing is :reporting
   var shading = Shading.loss
+  var is_fitted = false
   var spotlight: PairIds? = none
 
   // For a table's row, which may be far below the map.
@@ -38,10 +39,16 @@ view StormScreen(id: Text, edit square: Square? = none) at "/storms/{id}" in She
         map={@map}
         spotlight={@spotlight}
         shading={@shading}
+        is_fitted={@is_fitted}
         chosen={@square}
         on.choose={@square = value}
       />
-      <Legend map={@map} shading={@shading}/>
+      <div class="under-map">
+        <Legend map={@map} shading={@shading}/>
+        <label class="fit">
+          <input type="checkbox" role="switch" checked={edit @is_fitted}/> "Zoom out"
+        </label>
+      </div>
     </div>
     <aside class="card stack" class.chosen={@square is not none}>
       if @square is some(square) {
