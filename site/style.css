@@ -6,14 +6,14 @@
 :root { --font-heading: Charter, "Bitstream Charter", "Iowan Old Style", Georgia, serif }
 
 /* Signing in */
-.doorway {
+.horizon {
   display: grid;
   align-content: center;
   min-height: 100dvh;
   background: linear-gradient(#b9c8d8, #f3eee0 72%, #e3c46f 72%, #c99b3c);
 }
 @media (prefers-color-scheme: dark) {
-  .doorway { background: linear-gradient(#111a26, #252a30 72%, #4a3d1a 72%, #2c240f) }
+  .horizon { background: linear-gradient(#111a26, #252a30 72%, #4a3d1a 72%, #2c240f) }
 }
 .sign-in { width: 100%; max-width: 24rem; margin-inline: auto }
 .signed-out { visibility: hidden }
@@ -25,6 +25,7 @@ fieldset[name=code] { display: contents }
 
 /* Shared by several screens */
 .account-link { color: inherit; text-decoration: none }
+.refusal { max-width: 36rem; margin: 4rem auto; padding-inline: 1rem; text-align: center }
 .short-form { max-width: 30rem }
 .cards {
   display: grid;
@@ -94,3 +95,6 @@ fieldset[name=code] { display: contents }
 }
 .loss-chip.large { padding-block: 0.4em; font-size: 1.4rem }
 .note { overflow-wrap: anywhere; white-space: pre-line; font-style: italic }
+
+/* On a phone a step is a card, on which each side needs a whole line. */
+.step-table td.lower-side { grid-column: 1 / -1; flex-basis: 100% }

@@ -8,7 +8,8 @@ import ./state { database, State }
 
 pub type UserName = state.UserName
 
-pub fn name_of(db: State, user_id: Str) -> Text { db.names.get(user_id) else "" }
+// Only someone whose invitation was deleted has no name, and they may have been sent to a field.
+pub fn name_of(db: State, user_id: Str) -> Text { db.names.get(user_id) else "a deleted account" }
 
 export query my_name(user: User, db: State) -> Text { name_of(db, user.id) }
 

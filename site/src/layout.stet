@@ -9,7 +9,7 @@ import ../../src/look_lists
 import ./sign_in { SignInAgain }
 
 // Goes around every screen.
-view Layout(children: view()) {
+pub view Layout(children: view()) {
   <title>"Steps at the Fence Line"</title>
   if Server.session_ended { <SignInAgain/> }
 
@@ -21,8 +21,10 @@ view Layout(children: view()) {
 }
 
 // Goes around the screens that a visitor can see.
-pub view Doorway(children: view()) in Layout {
-  <div class="doorway"><main class="flow narrow">children()</main></div>
+pub view Doorway(children: view()) in Layout { <Horizon>children()</Horizon> }
+
+pub view Horizon(children: view()) {
+  <div class="horizon"><main class="flow narrow">children()</main></div>
 }
 
 // Goes around the screens that need an account.

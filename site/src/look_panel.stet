@@ -57,7 +57,7 @@ view Dispatch(look: Look) {
   >
     <div>
       <label>
-        "Who should go"
+        if look.inspector is none { "Who should go" } else { "Send someone else" }
         <select name="inspector_id" required>
           <option value="">"Choose someone"</option>
           for person in (@crew else []) if person.id != look.adjuster.id {

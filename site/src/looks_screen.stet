@@ -19,7 +19,10 @@ view LooksScreen() at "/second-looks" in Shell {
     @errands.sorted_by(errand => (errand.found is not none, -errand.date.day_number()))
 
   <title>"Second looks"</title>
-  <h1>"Second looks"</h1>
+  <hgroup>
+    <h1>"Second looks"</h1>
+    <p>"Another pair of eyes on a field. The result is kept beside the first estimate."</p>
+  </hgroup>
   if not @errands.is_empty() {
     <section>
       <h2>"Fields that you've been sent to"</h2>

@@ -1,3 +1,3 @@
 .pair { display: grid; gap: 0.35rem }
 .pair h3 { margin: 0; font-size: 0.95rem }
-.suggested { display: grid; gap: 0.4rem }
+.suggested { display: grid; gap: 0.2rem; margin-bottom: 0.75rem }

@@ -4,8 +4,13 @@ import ../../src/pairs { PairSummary }
 import ../../src/review { Review }
 import ./pair_card { Evidence, VerdictBadge, headline }
 
-// Two adjusters' ids.
+// Two adjusters' ids, in an order that doesn't depend on who is higher.
 pub type PairIds = (Text, Text)
+
+fn ids_of(pair: PairSummary) -> PairIds {
+  (one, other) = (pair.higher.id, pair.lower.id)
+  if one < other { (one, other) } else { (other, one) }
+}
 
 pub view ReviewPanel(review: Review, edit spotlight: PairIds?, on.choose: Square) {
   if not review.suggested.is_empty() {
@@ -29,7 +34,7 @@ pub view ReviewPanel(review: Review, edit spotlight: PairIds?, on.choose: Square
   }
   <ul class="list">
     for pair in review.pairs key (pair.higher.id, pair.lower.id) {
-      ids = (pair.higher.id, pair.lower.id)
+      ids = ids_of(pair)
       <PairItem
         pair={pair}
         is_lit={@spotlight == ids}
@@ -47,6 +52,7 @@ view PairItem(pair: PairSummary, is_lit: Bool, on.toggle) {
       <VerdictBadge verdict={pair.verdict}/>
       <button
         class="small end"
+        class.primary={is_lit}
         aria-pressed={is_lit}
         aria-label="Spotlight {pair.higher.name} and {pair.lower.name}"
         on.click={on.toggle()}

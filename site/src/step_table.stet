@@ -28,7 +28,9 @@ pub view StepTable(steps: List<Step>, names_storms: Bool = false, on.choose: (Te
 
   live columns = [
     data_table.column("high.adjuster", "Higher side", also_shows: ["high.field"]),
-    data_table.column("low.adjuster", "Lower side", also_shows: ["low.field"]),
+    data_table.column("low.adjuster", "Lower side", cell_class: "lower-side", also_shows: [
+      "low.field",
+    ]),
     data_table.column("storm", "Storm", filter: names_storms, hidden: not names_storms),
     data_table.column("crop", "Crop", filter: true),
     data_table.column("points", "Step in points"),
