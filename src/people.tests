@@ -58,3 +58,15 @@ test "an admin can disable another, even the first, but not themselves" with sce
     expect ann.send(Server.people.set_disabled(ann_id, true)) fails e and e.kind is :forbidden
   })
 }
+
+test "promoting an adjuster asks first" with scenarios, test_tabs {
+  play(() => {
+    (ann, _) = invited("ann")
+    office = signed_in("admin").open_tab("/people")
+    for (answer, is_promoted) in [("Cancel", false), ("Promote", true)] {
+      office.click("Make ann@example.com supervisor")
+      office.click(answer)
+      expect ann.send(Server.account.is_supervisor()) == is_promoted
+    }
+  })
+}

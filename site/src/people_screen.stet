@@ -1,6 +1,7 @@
 // The supervisors' list of accounts. For anyone else the query is refused, and they get the error
 // page.
 import avatar { Avatar }
+import widgets/dialog
 import widgets/toasts
 import ../../src/account
 import ../../src/people { Person }
@@ -72,7 +73,7 @@ view PersonRow(person: Person, is_admin: Bool) {
         <button
           class="ghost small"
           aria-label="Make {person.email} {role.name}"
-          on.click={await Server.people.set_role(person.id, role)}
+          on.click={await give_role(person, role)}
         >
           "Make {role.name}"
         </button>
@@ -96,4 +97,19 @@ view PersonRow(person: Person, is_admin: Bool) {
       }
     }
   </li>
+}
+
+// A promotion can't quite be undone, since it shows the person every storm's map.
+fn give_role(person: Person, role: Role) {
+  if person.role is :adjuster {
+    is_sure = await dialog.confirm(
+      "Promote {person.name}?",
+      detail: "They'll see the maps of storms that they haven't begun. So they won't be able to report in those, even if you change this back.",
+      accept: "Promote",
+    )
+
+    if not is_sure { return }
+  }
+
+  await Server.people.set_role(person.id, role)
 }
