@@ -162,3 +162,21 @@ test "a map that's too wide for a phone scrolls, and fits once it's zoomed out" 
     expect not tab.overflows_horizontally(css(".map-frame"))
   })
 }
+
+test "a download has the rows that match the search, and no note runs as a formula" {
+  play(() => {
+    (storm, (ann, _)) = (open_storm(), invited("Ann"))
+    report_fields(ann, storm, "A1 wheat 30, B1 oats 5")
+    noted = reports.Report { crop: :wheat, loss: 75, note: "=1+1" }
+    ann.send(Server.reports.add(storm, reports.at("C1"), noted))
+    tab = ann.open_tab("/storms/{storm}")
+    tab.type("Search", "wheat")
+    test_tabs.wait(1s)
+    tab.click("Download")
+    [file] = tab.downloads() else never
+    expect file.name == "Rosetown 2026-07-14.csv"
+    expect file.body.starts_with("\u{feff}")  // `text` leaves that mark out.
+    expect file.text().replace(`"`, "").lines()
+      == ["Field,Crop,Loss (%),Adjuster,Note", "A1,Wheat,30,Ann,", "C1,Wheat,75,Ann,'=1+1"]
+  })
+}

@@ -1,16 +1,20 @@
-// The map's fields as a table, to look over, sort and search.
+// The map's fields as a table, to look over, sort, search and download.
+import browser
+import csv
 import fields
+import icons { Icon }
 import extra/data_table { DataTable }
 import ../../share/crops { Loss }
-import ../../src/maps { MappedField }
+import ../../src/maps { StormMap }
 import ./figures { LossChip }
 
 data FieldRow { field: Text, crop: Text, loss: Loss, adjuster: Text, note: Text }
 
 FieldRow is fields.Fields
 
-pub view FieldTable(mapped: List<MappedField>, is_only_mine: Bool, on.choose: Text) {
-  live rows = mapped.map(field => FieldRow {
+pub view FieldTable(map: StormMap, on.choose: Text) {
+  live is_only_mine = map.standing is :reporting
+  live rows = map.fields.map(field => FieldRow {
     field: "{field.square}",
     crop: field.report.crop.label,
     loss: field.report.loss,
@@ -22,13 +26,22 @@ pub view FieldTable(mapped: List<MappedField>, is_only_mine: Bool, on.choose: Te
     data_table.column("field", "Field"),
     data_table.column("crop", "Crop", filter: true),
     data_table.column("loss", "Loss"),
-    data_table.column("adjuster", "Adjuster", filter: not is_only_mine, hidden: is_only_mine),
+    data_table.column("adjuster", "Adjuster", filter: not @is_only_mine, hidden: @is_only_mine),
     data_table.column("note", "Note", sortable: false, cell_class: "wrap"),
   ]
 
   live table = data_table.table(@rows, row => row.field, @columns)
 
   <DataTable table={@table} label="Fields" empty="No fields to show yet." class="field-table">
+    view buttons() {
+      <button
+        disabled={@rows.is_empty()}
+        on.click={download(@table.matching_rows(), "{map.details.name} {map.details.date}.csv")}
+      >
+        <Icon name={icons.download}/>
+        "Download"
+      </button>
+    }
     view cell(row, column) {
       match column {
         "field" => <button class="link" on.click={on.choose(row.field)}>{row.field}</button>
@@ -37,4 +50,15 @@ pub view FieldTable(mapped: List<MappedField>, is_only_mine: Bool, on.choose: Te
       }
     }
   </DataTable>
+}
+
+fn download(rows: [FieldRow], file_name: Str) {
+  var sheet = csv.Writer.for_people(',', [:words, :words, :general, :words, :words])
+  sheet.write_row(["Field", "Crop", "Loss (%)", "Adjuster", "Note"])
+  for row in rows {
+    sheet.write_row([row.field, row.crop, "{row.loss}", row.adjuster, row.note])
+  }
+
+  // Without the byte-order mark, Excel garbles accented letters.
+  Files.download(File(["\u{feff}{sheet.take_text()}"], file_name))
 }

@@ -29,7 +29,7 @@ pub view Listings(storm_id: Text, map: StormMap, on.choose: Text) {
   <tabs.Panel id="listings">
     match @listing {
       :steps => <StepTable steps={map.steps} on.choose={on.choose(value.1)}/>
-      :fields => <FieldTable mapped={map.fields} is_only_mine={false} on.choose={on.choose(value)}/>
+      :fields => <FieldTable map={map} on.choose={on.choose(value)}/>
       :crew => <CrewList storm_id={storm_id} crew={@crew}/>
     }
   </tabs.Panel>

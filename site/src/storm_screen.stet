@@ -71,7 +71,7 @@ view StormScreen(id: Text, edit square: Square? = none) at "/storms/{id}" in She
   if @is_reporting {
     <section>
       <h2>"Your drafts"</h2>
-      <FieldTable mapped={@map.fields} is_only_mine={true} on.choose={show_square(value)}/>
+      <FieldTable map={@map} on.choose={show_square(value)}/>
     </section>
   } else {
     <Listings storm_id={id} map={@map} on.choose={show_square(value)}/>
