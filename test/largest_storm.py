@@ -1,0 +1,99 @@
+#!/usr/bin/env python3
+"""Fills the largest map on the built server, and checks what a supervisor then gets.
+
+Two adjusters report at the same time, in a checkerboard, so that every fence is compared.
+"""
+import json
+import os
+import re
+import subprocess
+import time
+import urllib.request
+from concurrent.futures import ThreadPoolExecutor
+
+COLUMNS, ROWS = 26, 40
+FENCES = (COLUMNS - 1) * ROWS + COLUMNS * (ROWS - 1)
+PASSWORD = "a-password"
+NOTE = "\N{EAR OF RICE}" * 300  # The longest note, in the widest characters.
+
+
+class Person:
+    def __init__(self):
+        self.opener = urllib.request.build_opener(
+            urllib.request.ProxyHandler({}), urllib.request.HTTPCookieProcessor()
+        )
+
+    def call(self, export, **arguments):
+        body = json.dumps(arguments, ensure_ascii=False).encode()
+        address = f"{os.environ['URL']}/_calls/{export}"
+        request = urllib.request.Request(address, body, {"content-type": "application/json"})
+        with self.opener.open(request, timeout=60) as reply:
+            return json.load(reply)
+
+
+def wait_for_log(pattern, count):
+    """Returns the latest match, once the server's log has that many."""
+    for _ in range(600):
+        with open("server.log") as log:
+            found = re.findall(pattern, log.read())
+        if len(found) >= count:
+            return found[-1]
+        time.sleep(0.1)
+    raise TimeoutError(f"the server never logged {pattern}")
+
+
+def signed_in(name):
+    person = Person()
+    person.call("account/sign_in", email=f"{name}@example.com", password=PASSWORD)
+    return person
+
+
+def invited(admin, name, mail_number):
+    admin.call("people/invite", name=name, email=f"{name}@example.com", role="adjuster")
+    code = wait_for_log(r"/reset#([\w-]+)", mail_number)
+    Person().call("reset/set_password", code=code, password=PASSWORD)
+    return signed_in(name)
+
+
+def report_half(adjuster, storm_id, parity, loss):
+    report = {"crop": "wheat", "loss": loss, "note": NOTE}
+    squares = [
+        f"{chr(ord('A') + column)}{row + 1}"
+        for row in range(ROWS)
+        for column in range(COLUMNS)
+        if (row + column) % 2 == parity
+    ]
+    for square in squares:
+        adjuster.call("reports/add", storm_id=storm_id, square=square, report=report)
+    adjuster.call("reports/make_final", storm_id=storm_id, seen=[[it, report] for it in squares])
+
+
+def check():
+    wait_for_log("listening on", 1)
+    admin = signed_in("admin")
+    ann, bo = invited(admin, "ann", 1), invited(admin, "bo", 2)
+    details = {"name": "Largest", "date": "2026-07-14", "columns": COLUMNS, "rows": ROWS}
+    storm_id = admin.call("storms/open", details=details)
+    with ThreadPoolExecutor() as pool:
+        list(pool.map(report_half, [ann, bo], [storm_id] * 2, [0, 1], [40, 55]))
+
+    started = time.monotonic()
+    storm = admin.call("maps/of_storm", storm_id=storm_id)
+    print(f"the map took {time.monotonic() - started:.2f} s")
+    assert len(storm["fields"]) == COLUMNS * ROWS
+    assert [step["points"] for step in storm["steps"]] == [15] * FENCES
+    [pair] = admin.call("pairs/across_storms", season=None)["pairs"]
+    assert (pair["higher"]["name"], pair["verdict"]) == ("bo", "pattern")
+    assert pair["gaps"] == [15] * FENCES
+
+
+settings = {"ADMIN_EMAIL": "admin@example.com", "ADMIN_PASSWORD": PASSWORD, "SMTP": "log"}
+with open("server.log", "w") as output:
+    server = subprocess.Popen(
+        [os.environ["PROGRAM"]], env=os.environ | settings, stdout=output, stderr=output
+    )
+    try:
+        check()
+    finally:
+        server.terminate()
+        server.wait()
