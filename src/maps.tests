@@ -180,3 +180,16 @@ test "a download has the rows that match the search, and no note runs as a formu
       == ["Field,Crop,Loss (%),Adjuster,Note", "A1,Wheat,30,Ann,", "C1,Wheat,75,Ann,'=1+1"]
   })
 }
+
+test "a slow save doesn't close the next field's form" {
+  play(() => {
+    tab = invited("Ann").0.open_tab("/storms/{open_storm()}")
+    tab.set_network(:late_request(3s), only: "reports/add")
+    report_by_form(tab, "A1", "40")
+    tab.click(square("B1"))
+    tab.type("Loss (%)", "55")
+    test_tabs.wait(10s)
+    expect tab.texts(css(".square b")) == ["40"]
+    expect panel_has(tab, "Field B1") and tab.value("Loss (%)") == "55"
+  })
+}

@@ -7,18 +7,18 @@ import ./figures { LossChip, points_apart }
 import ./look_panel { LookPanel }
 import ./report_forms { DraftEditor, NewReportForm }
 
-pub view SquarePanel(storm_id: Text, map: StormMap, square: Square, on.close) {
+pub view SquarePanel(storm_id: Text, map: StormMap, square: Square, on.close: Square) {
   live field = map.fields.first_where(it => it.square == square)
 
   <header class="row">
     <h2>"Field {square}"</h2>
-    <button class="ghost icon end" aria-label="Close" on.click={on.close()}>
+    <button class="ghost icon end" aria-label="Close" on.click={on.close(square)}>
       <Icon name={icons.x}/>
     </button>
   </header>
   if @field is some(field) {
     if map.standing is :reporting {
-      <DraftEditor storm_id={storm_id} field={field} on.done={on.close()}/>
+      <DraftEditor storm_id={storm_id} field={field} on.done={on.close(square)}/>
     } else {
       <FieldFacts field={field}/>
       <StepsAround square={square} steps={map.steps}/>
@@ -32,7 +32,7 @@ pub view SquarePanel(storm_id: Text, map: StormMap, square: Square, on.close) {
     }
   } else if not map.taken.has(square) {
     if map.standing is :reporting {
-      <NewReportForm storm_id={storm_id} square={square} on.done={on.close()}/>
+      <NewReportForm storm_id={storm_id} square={square} on.done={on.close(square)}/>
     } else {
       <p class="muted">"Nobody has reported this field."</p>
     }

@@ -26,8 +26,10 @@ view StormScreen(id: Text, edit square: Square? = none) at "/storms/{id}" in She
     @square = chosen
   }
 
-  fn close_panel() {
-    if @square is some(square) { storm_map.focus_square(square) }
+  // A slow save may finish after the adjuster has moved on to another square.
+  fn close_panel(finished: Square) {
+    if @square != finished { return }
+    storm_map.focus_square(finished)
     @square = none
   }
 
@@ -57,7 +59,7 @@ view StormScreen(id: Text, edit square: Square? = none) at "/storms/{id}" in She
           storm_id={id}
           map={@map}
           square={square}
-          on.close={close_panel()}
+          on.close={close_panel(value)}
         />
       } else if @map.review is some(review) {
         <ReviewPanel review={review} spotlight={edit @spotlight} on.choose={@square = value}/>
