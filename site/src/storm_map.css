@@ -14,6 +14,7 @@
   display: grid;
   place-items: center;
   background: var(--background);
+  box-shadow: 0 0 0 1px var(--background);
   color: var(--muted-foreground);
   font-size: 0.75rem;
   line-height: 1;
@@ -71,7 +72,8 @@
 
 .look-mark { position: absolute; top: 1px; right: 1px; z-index: 2; pointer-events: none }
 
-.map.fitted { grid-template-columns: 1.5rem repeat(var(--columns), minmax(0, 2.25rem)); min-width: 0 }
+.map-frame.fitted { max-height: none }
+.fitted .map { grid-template-columns: 1.5rem repeat(var(--columns), minmax(0, 2.25rem)); min-width: 0 }
 .fitted .square { position: absolute; min-height: 0; overflow: hidden }
 .fitted .square b { font-size: 0.7rem }
 .fitted .square small, .fitted .step span { display: none }

@@ -32,10 +32,9 @@ pub view MapGrid(
   // Tab stops at just this square, and the arrow keys move on from it.
   var cursor = chosen else Square { row: 1, column: 1 }
 
-  <div class="map-frame">
+  <div class="map-frame" class.fitted={is_fitted}>
     <div
       class="map"
-      class.fitted={is_fitted}
       role="group"
       aria-label="Map of the storm"
       style.--columns={map.details.columns}
