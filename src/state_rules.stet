@@ -11,7 +11,7 @@ pub State is saved_state.Stored {
   // nothing is saved. state.tests breaks each on purpose.
   fn rules(before: State, after: State, edit tx: saved_state.Tx) {
     // A new table won't compile until it's listed here. Give it a rule, or write `name: _`.
-    State { names, storms, estimates, finals, second_looks, findings } = after
+    State { names, storms, estimates: _, finals: _, second_looks: _, findings: _ } = after
     is_supervisor = roles.is_supervisor(tx.role)
 
     only_own_name = names.all_changes(before.names, (member_id, _, _) => member_id == tx.user_id)
@@ -23,80 +23,8 @@ pub State is saved_state.Stored {
     )
     proved require kept_storms
 
-    only_own_estimates = estimates.all_changes(before.estimates, (_, old_row, new_row) => {
-      is_cleared = is_supervisor and new_row is none
-      (old_row is none or old_row?.owner == tx.user_id or is_cleared)
-        and (new_row is none or new_row?.owner == tx.user_id)
-    })
-
-    kept_own_estimates = tx.keeps_rule(
-      "nobody writes or changes another's estimate, though a supervisor may clear one",
-      only_own_estimates,
-    )
-    proved require kept_own_estimates
-
-    is_blind = estimates.all_changes(before.estimates, ((storm_id, _), _, new_row) => {
-      new_row is none or before.standing(storm_id, tx.user_id, tx.role) is :reporting
-    })
-
-    kept_blind = tx.keeps_rule("nobody writes an estimate while they can see others'", is_blind)
-    proved require kept_blind
-
-    only_drafts_change = estimates.all_changes(
-      before.estimates,
-      ((storm_id, _), old_row, new_row) => {
-        not (old_row is some(row) and before.is_final(storm_id, row.owner))
-          and not (new_row is some(row) and before.is_final(storm_id, row.owner))
-      },
-    )
-    kept_final = tx.keeps_rule(
-      "final is final",
-      only_drafts_change and finals.all_old_rows(before.finals, _ => false),
-    )
-    proved require kept_final
-
-    only_own_final = finals.all_changes(before.finals, ((storm_id, id), _, _) => {
-      id == tx.user_id
-        or (is_supervisor and estimates.count_by(it => it.adjuster, (storm_id, id)) == 0)
-    })
-
-    kept_own_final = tx.keeps_rule("nobody makes another's drafts final", only_own_final)
-    proved require kept_own_final
-
-    is_picked_rightly = second_looks.all_changes(
-      before.second_looks,
-      ((storm_id, square), old_look, _) => {
-        is_supervisor and (old_look is not none or before.has_final_estimate(storm_id, square))
-      },
-    )
-    kept_picks =
-      tx.keeps_rule("only a supervisor picks a field, and only a final one", is_picked_rightly)
-    proved require kept_picks
-
-    is_another = second_looks.all_changes(
-      before.second_looks,
-      ((storm_id, square), _, new_look) => {
-        inspector_id = new_look?.inspector_id else return true
-        after.adjuster_at(storm_id, square) != inspector_id
-      },
-    )
-    kept_another = tx.keeps_rule("nobody is sent to their own field", is_another)
-    proved require kept_another
-
-    is_by_inspector = findings.all_changes(before.findings, (key, _, new_row) => {
-      new_row?.owner == tx.user_id and before.second_looks.get(key)?.inspector_id == tx.user_id
-    })
-
-    kept_inspector = tx.keeps_rule("only the person who was sent records a result", is_by_inspector)
-    proved require kept_inspector
-
-    results_stay = findings.all_old_rows(before.findings, _ => false)
-      and second_looks.all_changes(
-        before.second_looks,
-        (key, old_look, _) => old_look is none or not findings.has(key),
-      )
-    kept_results = tx.keeps_rule("a recorded second look is never changed or removed", results_stay)
-    proved require kept_results
+    estimate_rules(before, after, edit tx)
+    second_look_rules(before, after, edit tx)
   }
 
   // These are also tested on all the saved rows when a new release starts.
@@ -120,4 +48,87 @@ pub State is saved_state.Stored {
     kept_map = checks.keeps_rule("a map that has fields doesn't shrink or go", cuts_off_nothing)
     proved require kept_map
   }
+}
+
+inline fn estimate_rules(before: State, after: State, edit tx: saved_state.Tx) {
+  State { estimates, finals, .. } = after
+  is_supervisor = roles.is_supervisor(tx.role)
+
+  only_own_estimates = estimates.all_changes(before.estimates, (_, old_row, new_row) => {
+    is_cleared = is_supervisor and new_row is none
+    (old_row is none or old_row?.owner == tx.user_id or is_cleared)
+      and (new_row is none or new_row?.owner == tx.user_id)
+  })
+
+  kept_own_estimates = tx.keeps_rule(
+    "nobody writes or changes another's estimate, though a supervisor may clear one",
+    only_own_estimates,
+  )
+  proved require kept_own_estimates
+
+  is_blind = estimates.all_changes(before.estimates, ((storm_id, _), _, new_row) => {
+    new_row is none or before.standing(storm_id, tx.user_id, tx.role) is :reporting
+  })
+
+  kept_blind = tx.keeps_rule("nobody writes an estimate while they can see others'", is_blind)
+  proved require kept_blind
+
+  only_drafts_change = estimates.all_changes(
+    before.estimates,
+    ((storm_id, _), old_row, new_row) => {
+      not (old_row is some(row) and before.is_final(storm_id, row.owner))
+        and not (new_row is some(row) and before.is_final(storm_id, row.owner))
+    },
+  )
+  kept_final = tx.keeps_rule(
+    "final is final",
+    only_drafts_change and finals.all_old_rows(before.finals, _ => false),
+  )
+  proved require kept_final
+
+  only_own_final = finals.all_changes(before.finals, ((storm_id, id), _, _) => {
+    id == tx.user_id
+      or (is_supervisor and estimates.count_by(it => it.adjuster, (storm_id, id)) == 0)
+  })
+
+  kept_own_final = tx.keeps_rule("nobody makes another's drafts final", only_own_final)
+  proved require kept_own_final
+}
+
+inline fn second_look_rules(before: State, after: State, edit tx: saved_state.Tx) {
+  State { second_looks, findings, .. } = after
+  is_supervisor = roles.is_supervisor(tx.role)
+
+  is_picked_rightly = second_looks.all_changes(
+    before.second_looks,
+    ((storm_id, square), old_look, _) => {
+      is_supervisor and (old_look is not none or before.has_final_estimate(storm_id, square))
+    },
+  )
+  kept_picks =
+    tx.keeps_rule("only a supervisor picks a field, and only a final one", is_picked_rightly)
+  proved require kept_picks
+
+  is_another = second_looks.all_changes(before.second_looks, ((storm_id, square), _, new_look) => {
+    inspector_id = new_look?.inspector_id else return true
+    after.adjuster_at(storm_id, square) != inspector_id
+  })
+
+  kept_another = tx.keeps_rule("nobody is sent to their own field", is_another)
+  proved require kept_another
+
+  is_by_inspector = findings.all_changes(before.findings, (key, _, new_row) => {
+    new_row?.owner == tx.user_id and before.second_looks.get(key)?.inspector_id == tx.user_id
+  })
+
+  kept_inspector = tx.keeps_rule("only the person who was sent records a result", is_by_inspector)
+  proved require kept_inspector
+
+  results_stay = findings.all_old_rows(before.findings, _ => false)
+    and second_looks.all_changes(
+      before.second_looks,
+      (key, old_look, _) => old_look is none or not findings.has(key),
+    )
+  kept_results = tx.keeps_rule("a recorded second look is never changed or removed", results_stay)
+  proved require kept_results
 }
