@@ -4,11 +4,11 @@ import server/scenarios { TestClient, anonymous }
 import server/two_worlds
 import ./account { joined, signed_in }
 import ./main { play }
+import ./pairs
 import ./people { invited }
 import ./reports { Report, at, making_final, report_as_final, report_fields, wheat }
 import ./second_looks { send_to }
 import ./storms { open_storm }
-import ./pairs
 
 // This fails if a user can see or change what's another's, or use what's only for staff. It finds
 // each export by itself. What the app is meant to share is listed here.
@@ -76,6 +76,26 @@ test "nothing tells a supervisor or a finished adjuster what's in a draft" with 
     )
 
     guess_at_a1(admin, storm)
+    guess_at_a1(bo, storm)
+  })
+}
+
+test "nothing tells another adjuster what a second look found" with scenarios {
+  set_time_limit(5m)
+  two_worlds.run(play, worlds => {
+    (storm, (ann, _), (bo, _), (cy, cy_id)) =
+      (open_storm(), invited("Ann"), invited("Bo"), invited("Cy"))
+    report_as_final(ann, storm, "A1 wheat 80")
+    report_fields(bo, storm, "B1 wheat 50")
+    send_to(cy_id, storm, "A1")
+    _ = worlds.secretly_either(
+      owner: cy,
+      outsiders: [ann, bo],
+      () => cy.post_call(Server.second_looks.record(storm, at("A1"), wheat(30))),
+      () => cy.post_call(Server.second_looks.record(storm, at("A1"), wheat(90))),
+    )
+
+    guess_at_a1(ann, storm)
     guess_at_a1(bo, storm)
   })
 }

@@ -183,6 +183,18 @@ test "a change that races with making drafts final is either seen or refused" {
   })
 }
 
+test "drafts become final once, and none is lost, even if the server crashes or its disk fails" {
+  play(() => {
+    (storm, (ann, _), (bo, _)) = (open_storm(), invited("Ann"), invited("Bo"))
+    report_as_final(bo, storm, "C1 wheat 70")
+    report_fields(ann, storm, "A1 wheat 30, B1 wheat 50")
+    (call, same_call) = (making_final(ann, storm), ann.with_header("idempotency-key", "final"))
+    _ = simulate(() => same_call.post_call(call))
+    same_call.send(call)
+    expect fields_shown(ann, storm) == "A1 wheat 30, B1 wheat 50, C1 wheat 70"
+  })
+}
+
 test "an adjuster who is promoted with drafts sees no others until those are final" {
   play(() => {
     (storm, (ann, _), (bo, bo_id)) = (open_storm(), invited("Ann"), invited("Bo"))
