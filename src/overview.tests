@@ -3,7 +3,7 @@ import server/scenarios
 import ./account { signed_in }
 import ./main { play }
 import ./people { invited }
-import ./reports { report_as_final, report_fields }
+import ./reports { at, report_as_final, report_fields, wheat }
 import ./second_looks { send_to }
 import ./storms { open_storm }
 
@@ -34,5 +34,19 @@ test "each person's card shows their own part, and only the losses that they may
     }
 
     expect cy.open_tab("/").count(css(".sketch .shade-9[x='6'][y='2']")) == 1
+  })
+}
+
+test "a card counts only real patterns, and only second looks that are still to do" {
+  play(() => {
+    (storm, admin, (bo, bo_id)) = (open_storm(), signed_in("admin"), invited("Bo"))
+    report_as_final(invited("Ann").0, storm, "A1 wheat 80, A2 wheat 70")
+    report_as_final(bo, storm, "B1 wheat 50, B2 wheat 50")
+    send_to(bo_id, storm, "A1")
+    bo.send(Server.second_looks.record(storm, at("A1"), wheat(60)))
+    for label in ["A2", "B1"] { admin.send(Server.second_looks.pick(storm, at(label))) }
+    tab = admin.open_tab("/")
+    expect tab.texts(css(".storm-card .badge")) == ["No pattern", "2 to look at again"]
+    expect tab.attribute(css(".sketch"), "viewBox") == "1 1 6 4"
   })
 }

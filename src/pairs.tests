@@ -33,6 +33,7 @@ test "fences from several storms add up to a pattern, unless the season leaves o
       "Bo is higher at 1 of 3 fences, and 2.0 points higher on average.",
     ]
 
+    expect tab.texts(css("option")) == ["All seasons", "2026 season", "2025 season"]
     tab.type("Season", "2026")
     expect tab.texts(css(".pair h3")) == ["Bo and Cy", "Bo and Ann"]
     expect tab.texts(css(".pair .badge")) == ["Mixed", "Too few fences"]
@@ -100,5 +101,28 @@ test "a storm's screen counts only its own fences, and can spotlight one pair's"
     expect tab.texts(css(".plot:not(.faded) b")) == ["40", "50", "35", "60"]
     tab.click("Spotlight Bo and Ann")
     expect tab.count(css(".step")) == 5 and tab.count(css(".faded")) == 0
+  })
+}
+
+test "a pair's chart runs from the largest gap down, and its counts aren't mixed up" {
+  play(() => {
+    storm = open_storm()
+    report_as_final(
+      invited("Ann").0,
+      storm,
+      "A1 rye 50, B1 rye 50, C1 rye 50, D1 rye 50, E1 rye 50",
+    )
+    report_as_final(
+      invited("Bo").0,
+      storm,
+      "A2 rye 43, B2 rye 55, C2 rye 100, D2 rye 48, E2 rye 59",
+    )
+    tab = signed_in("admin").open_tab("/pairs")
+    tab.click("Bo and Ann")
+    expect tab.texts(css(".stats dd")) == ["3", "0", "2", "11.0"]
+    heights = [1, 2, 3, 4, 5].map(
+      n => tab.attribute(css(".gap-chart rect:nth-of-type({n})"), "height") else ""
+    )
+    expect heights == ["40", "9", "5", "2", "7"]
   })
 }

@@ -32,6 +32,7 @@ test "a supervisor sends someone from the map, and sees their result come in" {
     (storm, (cy, cy_id)) = (open_storm(), invited("Cy"))
     report_as_final(invited("Ann").0, storm, "A1 wheat 80")
     report_as_final(invited("Bo").0, storm, "B1 wheat 50")
+    signed_in("admin").send(Server.people.set_disabled(invited("Di").1, true))
     tab = signed_in("admin").open_tab("/storms/{storm}?square=A1")
     tab.click("Pick for a second look")
     expect tab.texts(css("aside option"))
@@ -61,5 +62,28 @@ test "a pick can be withdrawn, and the first adjuster never sees it" {
     office = signed_in("admin").open_tab("/storms/{storm}?square=A1")
     office.click("Withdraw")
     expect office.is_visible("Pick for a second look") and office.count(css(".look-mark")) == 0
+  })
+}
+
+test "a field that goes against the pattern isn't suggested" {
+  play(() => {
+    storm = open_storm()
+    report_as_final(invited("Ann").0, storm, "B2 rye 10, E1 rye 50")
+    report_as_final(invited("Bo").0, storm, "B1 rye 20, A2 rye 30, C2 rye 40, B3 rye 50, F1 rye 45")
+    admin = signed_in("admin")
+    admin.send(Server.second_looks.pick(storm, at("B2")))
+    expect admin.open_tab("/storms/{storm}").texts(css(".suggested button"))
+      == ["B3", "C2", "A2", "B1"]
+  })
+}
+
+test "a supervisor may take a second look, and it's marked as not blind" {
+  play(() => {
+    (storm, (sue, sue_id)) = (open_storm(), invited("Sue", :supervisor))
+    report_as_final(invited("Ann").0, storm, "A1 wheat 80")
+    send_to(sue_id, storm, "A1")
+    sue.send(Server.second_looks.record(storm, at("A1"), wheat(80)))
+    tab = sue.open_tab("/storms/{storm}?square=A1")
+    expect panel_has(tab, "The same") and panel_has(tab, "They could see the first estimate.")
   })
 }
