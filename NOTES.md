@@ -29,7 +29,7 @@
 ### Estimates
 1. Nobody sees another's estimate in a storm while they can still add or change one of their own there.
 2. Nobody sees another's draft, not even a supervisor.
-3. Nobody writes an estimate in another's name, or changes another's.
+3. Nobody writes an estimate in another's name, or changes another's. A supervisor may only clear drafts.
 4. Final is final. A final estimate is never changed or removed, and its adjuster adds no more to that storm.
 5. Nobody else can make an adjuster's drafts final.
 6. A field has one estimate in each storm. It's a loss of 0 to 100 percent, on that storm's map.
@@ -54,4 +54,10 @@
 - An adjuster makes all of their drafts for a storm final at once, and needs at least one.
 - Supervisors don't report fields. One who was promoted with drafts in a storm stays an adjuster there until those are final or gone.
 - A supervisor who becomes an adjuster can't report in a storm whose estimates they could already see.
+- A step of 10 points or more is drawn boldly. That has no part in deciding a pattern.
+- A pattern whose fences all touch one field comes with a caution.
+- A season is the calendar year of a storm's date.
+- A storm suggests up to five fields for a second look: those not yet picked whose fences add the most points to its patterns.
+- A field has one second look in each storm, which can be withdrawn or given to someone else until it's recorded. A supervisor may take one.
+- An adjuster isn't told that their own field was picked, or what was found.
 - Clearing an adjuster's drafts deletes them unread, and frees their squares.
