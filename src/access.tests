@@ -9,6 +9,7 @@ import ./people { invited }
 import ./reports { Report, at, making_final, report_as_final, report_fields, wheat }
 import ./second_looks { send_to }
 import ./storms { open_storm }
+import ./crew
 
 // This fails if a user can see or change what's another's, or use what's only for staff. It finds
 // each export by itself. What the app is meant to share is listed here.
@@ -65,7 +66,7 @@ test "nothing tells an adjuster a neighbor's figure before their own are final" 
 test "nothing tells a supervisor or a finished adjuster what's in a draft" with scenarios {
   set_time_limit(5m)
   two_worlds.run(play, worlds => {
-    (storm, admin, (ann, _), (bo, _)) =
+    (storm, admin, (ann, ann_id), (bo, _)) =
       (open_storm(), signed_in("admin"), invited("Ann"), invited("Bo"))
     report_as_final(bo, storm, "B1 wheat 50")
     _ = worlds.secretly_either(
@@ -75,6 +76,7 @@ test "nothing tells a supervisor or a finished adjuster what's in a draft" with 
       () => ann.post_call(Server.reports.add(storm, at("A1"), Report { crop: :oats, loss: 90 })),
     )
 
+    _ = admin.post_call(Server.crew.clear_drafts(storm, ann_id, Seen.of(2)))
     guess_at_a1(admin, storm)
     guess_at_a1(bo, storm)
   })

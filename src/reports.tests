@@ -102,10 +102,10 @@ test "a supervisor doesn't report fields" {
 
 test "of three adjusters who report one field at once, exactly one gets it" {
   play(() => {
+    storm = open_storm()
+    crew = ["Ann", "Bo", "Cy"].map(name => invited(name).0)
+    call = Server.reports.add(storm, at("A1"), wheat(30))
     simulate(only: [], () => {
-      storm = open_storm()
-      crew = ["Ann", "Bo", "Cy"].map(name => invited(name).0)
-      call = Server.reports.add(storm, at("A1"), wheat(30))
       replies = tasks.map_index(crew.size, i => crew[i].post_call(call))
       expect replies.count(reply => reply.status() == 200) == 1
       expect replies.count(reply => reply.contains("Another adjuster has already")) == 2
@@ -173,10 +173,10 @@ test "nobody finishes a storm with no drafts, or with one that they haven't seen
 
 test "a change that races with making drafts final is either seen or refused" {
   play(() => {
+    (storm, (ann, _)) = (open_storm(), invited("Ann"))
+    report_fields(ann, storm, "A1 wheat 30")
+    racers = [making_final(ann, storm), Server.reports.add(storm, at("B1"), wheat(50))]
     simulate(only: [], () => {
-      (storm, (ann, _)) = (open_storm(), invited("Ann"))
-      report_fields(ann, storm, "A1 wheat 30")
-      racers = [making_final(ann, storm), Server.reports.add(storm, at("B1"), wheat(50))]
       replies = tasks.map_index(racers.size, i => ann.post_call(racers[i]))
       expect replies.count(reply => reply.status() == 200) == 1
     })

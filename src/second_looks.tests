@@ -86,15 +86,15 @@ test "only the person who is down for it now can record a second look" {
 
 test "if a result and its withdrawal cross, just one of them happens" {
   play(() => {
-    simulate(only: [], () => {
-      (storm, admin, (bo, bo_id)) = (open_storm(), signed_in("admin"), invited("Bo"))
-      report_as_final(invited("Ann").0, storm, "A1 wheat 80")
-      send_to(bo_id, storm, "A1")
-      racers = [
-        (bo, Server.second_looks.record(storm, at("A1"), wheat(55))),
-        (copy admin, Server.second_looks.withdraw(storm, at("A1"), Seen.of(some(bo_id)))),
-      ]
+    (storm, admin, (bo, bo_id)) = (open_storm(), signed_in("admin"), invited("Bo"))
+    report_as_final(invited("Ann").0, storm, "A1 wheat 80")
+    send_to(bo_id, storm, "A1")
+    racers = [
+      (bo, Server.second_looks.record(storm, at("A1"), wheat(55))),
+      (copy admin, Server.second_looks.withdraw(storm, at("A1"), Seen.of(some(bo_id)))),
+    ]
 
+    simulate(only: [], () => {
       worked = tasks.map_index(2, i => racers[i].0.post_call(racers[i].1).status() == 200)
       expect worked[0] != worked[1]
       looks = admin.send(Server.look_lists.all())
