@@ -27,7 +27,7 @@
 | An admin | The same as a supervisor | That, and give roles |
 
 ### Estimates
-1. Nobody sees another's estimate in a storm while they can still add or change one of their own there.
+1. Nobody sees another's estimate in a storm while they can still add or change one of their own there. That holds across a change of role, which applies even to a request that's still arriving.
 2. Nobody sees another's draft, not even a supervisor.
 3. Nobody writes an estimate in another's name, or changes another's. A supervisor may only clear drafts.
 4. Final is final. A final estimate is never changed or removed, and its adjuster adds no more to that storm.
@@ -53,7 +53,7 @@
 - A loss is a whole percent. The crop comes from a list with no "other", since two others needn't be alike.
 - An adjuster makes all of their drafts for a storm final at once, and needs at least one.
 - Supervisors don't report fields. One who was promoted with drafts in a storm stays an adjuster there until those are final or gone.
-- A supervisor who becomes an adjuster can't report in a storm whose estimates they could already see.
+- A supervisor who becomes an adjuster can't report in a storm whose estimates they could already see. One who hasn't accepted their invitation has seen none.
 - A step of 10 points or more is drawn boldly. That has no part in deciding a pattern.
 - A pattern whose fences all touch one field comes with a caution.
 - A season is the calendar year of a storm's date.

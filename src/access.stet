@@ -38,7 +38,7 @@ pub fn estimate(db: State, user: User, storm_id: Str, square: Square) -> Estimat
   spec is_owner_final = owner is some(id) and db.finals.row((storm_id, id)) is not none
 
   // An adjuster sees their own estimates, and once those are final, everyone's that are final.
-  claim if user.role == 0 {
+  claim if db.rank_now(user.id, user.role) == 0 {
     (result is not none) == (owner == user.id or (is_user_final and is_owner_final))
   }
 
@@ -88,7 +88,7 @@ pub fn own_draft(db: State, user: User, storm_id: Str, square: Square) -> Estima
 // inside a finding.
 pub fn finding(db: State, user: User, storm_id: Str, square: Square) -> Finding? {
   claim if result is not none and db.findings.row((storm_id, square))?.owner != user.id {
-    user.role != 0 and standing(db, user, storm_id) is not :reporting
+    db.rank_now(user.id, user.role) != 0 and standing(db, user, storm_id) is not :reporting
   }
 
   stored = try db.findings.get((storm_id, square))

@@ -10,6 +10,7 @@ import server/compression
 import server/config
 import server/earlier_pages
 import server/http
+import server/members
 import server/private_rows
 import server/saved_state
 import ./access
@@ -19,6 +20,9 @@ import ./state { database }
 
 // Only these can look inside a saved estimate or finding, and their claims say for whom they do.
 claim never uses private_rows.read_as except [access.estimate, access.finding]
+
+// A change of role changes what a person may see, so one function makes them all.
+claim never uses members.set_role except [people.give_role]
 
 fn main() {
   system.private_file_modes()  // so that this machine's other users can't read what it saves

@@ -61,9 +61,8 @@ data Invitation { name: UserName, email: Text, role: Role }
 
 Invitation is backend.Change {
   fn save(self, staff: Staff, edit db: State, edit tx: Tx) {
-    if @role is not :adjuster { roles.check_at_least(staff.role, :admin) }
     member = password_reset.invite(edit tx, @email, members.as_staff(staff), database)
-    members.set_role(edit tx, member.id, @role.rank(), members.as_staff(staff), database)
+    give_role(staff, edit db, edit tx, member.id, @role)
     db.names.put(member.id, @name)
   }
 }
@@ -76,9 +75,22 @@ export mutation withdraw(staff: Staff, edit db: State, edit tx: Tx, id: Text) {
 
 export mutation set_role(staff: Staff, edit db: State, edit tx: Tx, id: Text, role: Role) {
   roles.check_at_least(staff.role, :admin)
-  was_supervisor = roles.is_supervisor(tx.members.get(id)?.role else 0)
+  give_role(staff, edit db, edit tx, id, role)
+}
+
+// This is the only way to change a role. Inviting someone again can lower theirs too.
+fn give_role(staff: Staff, edit db: State, edit tx: Tx, id: Str, role: Role) {
+  is_adjuster = tx.members.get(id) is some(member) and db.rank_now(id, member.role) == 0
+  if is_adjuster and role is :adjuster { return }
+
+  roles.check_at_least(tx.role, :admin)
   members.set_role(edit tx, id, role.rank(), members.as_staff(staff), database)
-  if was_supervisor and role is :adjuster { db.finish_storms_seen_by(id, tx.now) }
+  db.ranks.put(id, role.rank())
+
+  // Someone who hasn't accepted their invitation has seen nothing.
+  if role is :adjuster and tx.members.get(id)?.invited != true {
+    db.finish_storms_seen_by(id, tx.now)
+  }
 }
 
 // For someone who has left. They're signed out and can't sign in, and their rows stay.

@@ -1,10 +1,14 @@
+import tasks
 import test_tabs { open_tab }
-import server/scenarios { TestClient, anonymous, checkpoint }
+import server/scenarios { TestClient, anonymous, checkpoint, wait }
 import ./account { email_of, mailed_code, signed_in }
 import ./main { play }
+import ./maps
 import ./people
+import ./reports { at, fields_shown, report_as_final, report_fields, wheat }
 import ./reset
 import ./roles { Role }
+import ./storms { open_storm }
 
 // Returns someone whom the admin has invited, and their account's id.
 pub fn invited(name: Str, role: Role = :adjuster) -> (TestClient, Text) {
@@ -68,5 +72,60 @@ test "promoting an adjuster asks first" with scenarios, test_tabs {
       office.click(answer)
       expect ann.send(Server.account.is_supervisor()) == is_promoted
     }
+  })
+}
+
+// ## Requests that outlast a change of role
+
+test "a report that's still arriving when its sender is promoted is refused" with scenarios {
+  play(() => {
+    (storm, admin, (bo, bo_id)) = (open_storm(), signed_in("admin"), invited("Bo"))
+    report_as_final(invited("Ann").0, storm, "A1 wheat 83")
+    (reply, _) = tasks.all(
+      () => bo.with_slow_body(2s).post_call(Server.reports.add(storm, at("B1"), wheat(83))),
+      () => {
+        wait(500ms)
+        admin.send(Server.people.set_role(bo_id, :supervisor))
+        expect fields_shown(bo, storm) == "A1 wheat 83"
+      },
+    )
+
+    expect reply.status() == 403 and fields_shown(bo, storm) == "A1 wheat 83"
+  })
+}
+
+test "a query that's still arriving when its sender is demoted gets an adjuster's answer"
+    with scenarios {
+  play(() => {
+    (storm, admin, (ann, _)) = (open_storm(), signed_in("admin"), invited("Ann"))
+    (sue, sue_id) = invited("Sue", :supervisor)
+    (map, _) = tasks.all(
+      () => sue.with_slow_body(2s).send(Server.maps.of_storm(storm)),
+      () => {
+        wait(500ms)
+        admin.send(Server.people.set_role(sue_id, :adjuster))
+        report_as_final(ann, storm, "A1 wheat 83")
+      },
+    )
+
+    expect map.taken == [at("A1")] and map.fields.is_empty() and map.review is none
+    report_fields(sue, storm, "B1 wheat 50")
+  })
+}
+
+test "a supervisor who is made an adjuster before they accept can report in every storm"
+    with scenarios {
+  play(() => {
+    (storm, admin) = (open_storm(), signed_in("admin"))
+    report_as_final(invited("Ann").0, storm, "A1 wheat 83")
+    admin.send(Server.people.invite("Bo", email_of("Bo"), :supervisor))
+    wait(1m)
+    if each(true, false) {
+      admin.send(Server.people.set_role(id_of(admin, "Bo"), :adjuster))
+    }
+
+    (bo, _) = invited("Bo", :adjuster)
+    report_fields(bo, storm, "B1 wheat 50")
+    expect fields_shown(bo, storm) == "B1 wheat 50"
   })
 }

@@ -20,7 +20,7 @@ const most_suggested = 5
 
 // `found` has the storm's fences.
 pub fn of_storm(db: State, user: User, storm_id: Str, found: [Fence]) -> Review? {
-  claim if result is not none { user.role != 0 }
+  claim if result is not none { db.rank_now(user.id, user.role) != 0 }
 
   if not access.may_review(db, user, storm_id) { return none }
   (pairs, looks) = (patterns.pairs_in(found), look_lists.in_storm(db, user, storm_id))

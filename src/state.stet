@@ -67,6 +67,9 @@ pub type Standing = reporting | finished | supervising
 pub type State {
   // By user id. Show these to others, and not email addresses.
   pub names: store.Table<Text, UserName> = store.Table(),
+
+  // By user id, for those who were ever promoted or demoted. Read it with `rank_now`.
+  pub ranks: store.Table<Text, Int> = store.Table(),
   pub storms: store.Table<Text, Storm, store.InMemory, StormIndexes> = store.Table(),  // by id
 
   // Each is owned by the adjuster who made it.
@@ -129,10 +132,16 @@ pub fn State.has_final_estimate(self, storm_id: Str, square: Square) -> Bool {
   @adjuster_at(storm_id, square) is some(id) and @is_final(storm_id, id)
 }
 
+// A request has the rank that its sender had when it began, and they can hold it open while their
+// role is changed. This gives the rank that goes with these rows.
+pub fn State.rank_now(self, person_id: Str, request_rank: Int) -> Int {
+  @ranks.get(person_id) else request_rank
+}
+
 pub fn State.standing(self, storm_id: Str, person_id: Str, rank: Int) -> Standing {
   is_final = @is_final(storm_id, person_id)
   has_drafts = not is_final and @field_count(storm_id, person_id) > 0
-  standing_for(roles.is_supervisor(rank), is_final, has_drafts)
+  standing_for(roles.is_supervisor(@rank_now(person_id, rank)), is_final, has_drafts)
 }
 
 // The first row that matches wins. A supervisor only has drafts if they were promoted mid-storm.

@@ -130,3 +130,40 @@ test "a recorded second look is never changed or removed" {
   expect not is_allowed("bo", db => put_finding(edit db, "C3", "bo"))
   expect not is_allowed("bo", db => db.findings.remove(("hail", at("C3"))))
 }
+
+// ## Roles
+
+// Sue's account, which is the only one that these tests make.
+fn add_sue(edit tx: saved_state.Tx) -> Text {
+  members.add_account(edit tx, "sue@example.com", members.no_password(), database).to_member().id
+}
+
+// Returns the rule that's broken if a person of role `by` does this to Sue's role and the tables.
+fn broken_by(by: Role, given: Role?, make_edit: fn(edit State, Str)) -> Text? {
+  var tx = saved_state.fake_tx("boss", Moment.epoch(), by.rank())
+  sue_id = add_sue(edit tx)
+  var before = sample_state()
+  before.ranks.put(sue_id, Role.supervisor.rank())
+  var after = copy before
+  if given is some(role) {
+    members.set_role(edit tx, sue_id, role.rank(), members.allowed_by_app(), database)
+  }
+
+  make_edit(edit after, sue_id)
+  saved_state.run_rules(before, after, edit tx)
+  tx.broken_rule.map(rule => Text(rule.text()))
+}
+
+test "a saved rank changes just when the account's role does" {
+  rule = "a saved rank changes just when the account's role does"
+  expect broken_by(:admin, :admin, (db, sue) => db.ranks.put(sue, 5)) is none
+  expect broken_by(:admin, :admin, (_, _) => {}) == rule
+  expect broken_by(:admin, none, (db, sue) => db.ranks.put(sue, 5)) == rule
+  expect broken_by(:admin, none, (db, sue) => db.ranks.remove(sue)) == rule
+  expect broken_by(:admin, :admin, (db, sue) => db.ranks.put(sue, 2)) == rule
+}
+
+test "only an admin changes a role" {
+  expect broken_by(each(Role.adjuster, :supervisor), :admin, (db, sue) => db.ranks.put(sue, 5))
+    == "only an admin changes a role"
+}

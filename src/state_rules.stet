@@ -11,7 +11,7 @@ pub State is saved_state.Stored {
   // nothing is saved. state.tests breaks each on purpose.
   fn rules(before: State, after: State, edit tx: saved_state.Tx) {
     // A new table won't compile until it's listed here. Give it a rule, or write `name: _`.
-    State { names, storms, estimates: _, finals: _, second_looks: _, findings: _ } = after
+    State { names, ranks: _, storms, estimates: _, finals: _, second_looks: _, findings: _ } = after
     is_supervisor = roles.is_supervisor(tx.role)
 
     only_own_name = names.all_changes(before.names, (member_id, _, _) => member_id == tx.user_id)
@@ -23,6 +23,7 @@ pub State is saved_state.Stored {
     )
     proved require kept_storms
 
+    role_rules(before, after, edit tx)
     estimate_rules(before, after, edit tx)
     second_look_rules(before, after, edit tx)
   }
@@ -48,6 +49,23 @@ pub State is saved_state.Stored {
     kept_map = checks.keeps_rule("a map that has fields doesn't shrink or go", cuts_off_nothing)
     proved require kept_map
   }
+}
+
+inline fn role_rules(before: State, after: State, edit tx: saved_state.Tx) {
+  State { ranks, .. } = after
+
+  // This one is only checked, since a proof doesn't know that a change begins with no new roles.
+  given = tx.members.new_roles()
+  match_accounts = given.all(it => ranks.get(it.id) == it.role)
+    and ranks.all_changes(before.ranks, (id, _, _) => given.any(it => it.id == id))
+  tx.guard_rule("a saved rank changes just when the account's role does", match_accounts)
+
+  is_admin = tx.role >= Role.admin.rank()
+  kept_ranks = tx.keeps_rule(
+    "only an admin changes a role",
+    ranks.all_changes(before.ranks, (_, _, new_rank) => is_admin and new_rank is not none),
+  )
+  proved require kept_ranks
 }
 
 inline fn estimate_rules(before: State, after: State, edit tx: saved_state.Tx) {
