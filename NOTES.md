@@ -31,7 +31,7 @@
 2. Nobody sees another's draft, not even a supervisor.
 3. Nobody writes an estimate in another's name, or changes another's. A supervisor may only clear drafts.
 4. Final is final. A final estimate is never changed or removed, and its adjuster adds no more to that storm.
-5. Nobody else can make an adjuster's drafts final.
+5. Nobody else can make an adjuster's drafts final. Nobody is final in a storm without a field there, except a demoted supervisor who could see its estimates.
 6. A field has one estimate in each storm. It's a loss of 0 to 100 percent, on that storm's map.
 7. Only a supervisor opens, changes or deletes a storm.
 

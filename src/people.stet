@@ -4,6 +4,7 @@
 //
 // Nothing here sets a password or an address, since whoever can do that can sign in as anyone, and
 // read what's private to them. People choose their own passwords, by a link that's mailed to them.
+import calls
 import server/backend { After, Staff, Tx }
 import server/members
 import server/password_reset
@@ -80,8 +81,12 @@ export mutation set_role(staff: Staff, edit db: State, edit tx: Tx, id: Text, ro
 
 // This is the only way to change a role. Inviting someone again can lower theirs too.
 fn give_role(staff: Staff, edit db: State, edit tx: Tx, id: Str, role: Role) {
-  is_adjuster = tx.members.get(id) is some(member) and db.rank_now(id, member.role) == 0
-  if is_adjuster and role is :adjuster { return }
+  // Making an adjuster an adjuster doesn't show them a map, or shut them out of a storm.
+  spec was_adjuster = (old tx.members).get(id) is some(was) and (old db).rank_now(id, was.role) == 0
+  claim if was_adjuster { identical(db.finals, (old db).finals) }
+
+  member = tx.members.get(id) else fail calls.not_found("There's no such person.")
+  if role is :adjuster and not roles.is_supervisor(db.rank_now(id, member.role)) { return }
 
   roles.check_at_least(tx.role, :admin)
   members.set_role(edit tx, id, role.rank(), members.as_staff(staff), database)

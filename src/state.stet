@@ -116,11 +116,19 @@ pub fn State.remove_estimates_of(edit self, storm_id: Str, adjuster_id: Str) {
 // For a supervisor who becomes an adjuster. They could already see the final estimates of any storm
 // in which they had no fields, so they mustn't begin to report there.
 pub fn State.finish_storms_seen_by(edit self, person_id: Str, now: Moment) {
-  for storm_id in @storms.all().keys() {
+  seen = @storms.all().keys().filter(storm_id => {
     could_see = @finals.count_under(storm_id) > 0 and @field_count(storm_id, person_id) == 0
-    if could_see and not @is_final(storm_id, person_id) {
-      @finals.insert((storm_id, person_id), now)
+    could_see and not @is_final(storm_id, person_id)
+  })
+
+  spec start = @finals
+  for done, storm_id in seen {
+    invariant every i in 0..done { @finals.row((seen[i], person_id)) is not none }
+    invariant every key: (Text, Text) {
+      identical(@finals.row(key), start.row(key)) or (key.1 == person_id and seen.has(key.0))
     }
+
+    @finals.put((storm_id, person_id), now)
   }
 }
 

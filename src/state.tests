@@ -1,7 +1,10 @@
 // These tests break each rule on purpose. The mutations never do, so nothing else would notice if a
 // rule were weakened or removed.
 
+import system
 import ./reports { at }
+
+with system
 
 fn storm(columns: Column = 6, rows: Row = 4) -> Storm {
   Storm { name: "Rosetown", date: time.date(Moment.epoch()), columns, rows }
@@ -133,17 +136,28 @@ test "a recorded second look is never changed or removed" {
 
 // ## Roles
 
-// Sue's account, which is the only one that these tests make.
-fn add_sue(edit tx: saved_state.Tx) -> Text {
-  members.add_account(edit tx, "sue@example.com", members.no_password(), database).to_member().id
+// Hashing reads its options from an open store.
+fn any_password() -> members.PasswordHash {
+  with saved_state.Store = database.open_in("data", store_options) {
+    members.hash_password("a-password", database)
+  }
 }
 
-// Returns the rule that's broken if a person of role `by` does this to Sue's role and the tables.
-fn broken_by(by: Role, given: Role?, make_edit: fn(edit State, Str)) -> Text? {
+// Returns the rule that's broken if a person of role `by` gives Sue a role and edits the tables.
+// `was` is her saved rank. She has no fields, and nobody has any in the storm "new".
+fn broken_by(
+  by: Role,
+  given: Role?,
+  was: Role? = :supervisor,
+  has_accepted: Bool = true,
+  make_edit: fn(edit State, Str),
+) -> Text? {
   var tx = saved_state.fake_tx("boss", Moment.epoch(), by.rank())
-  sue_id = add_sue(edit tx)
+  password = if has_accepted { any_password() } else { members.no_password() }
+  sue_id = members.add_account(edit tx, "sue@example.com", password, database).to_member().id
   var before = sample_state()
-  before.ranks.put(sue_id, Role.supervisor.rank())
+  before.storms.insert("new", storm())
+  if was is some(role) { before.ranks.put(sue_id, role.rank()) }
   var after = copy before
   if given is some(role) {
     members.set_role(edit tx, sue_id, role.rank(), members.allowed_by_app(), database)
@@ -166,4 +180,36 @@ test "a saved rank changes just when the account's role does" {
 test "only an admin changes a role" {
   expect broken_by(each(Role.adjuster, :supervisor), :admin, (db, sue) => db.ranks.put(sue, 5))
     == "only an admin changes a role"
+}
+
+fn demote(edit db: State, id: Str, final_in: [Str]) {
+  db.ranks.put(id, Role.adjuster.rank())
+  for storm_id in final_in { db.finals.put((storm_id, id), Moment.epoch()) }
+}
+
+test "a demoted supervisor can't report where they could see" {
+  was: Role? = each(some(Role.supervisor), some(Role.admin), none)
+  expect broken_by(:admin, :adjuster, was: was, (db, sue) => demote(edit db, sue, ["hail"])) is none
+  expect broken_by(:admin, :adjuster, was: was, (db, sue) => demote(edit db, sue, []))
+    == "a demoted supervisor can't report where they could see"
+  expect broken_by(:admin, :adjuster, has_accepted: false, (db, sue) => demote(edit db, sue, []))
+    is none
+}
+
+test "nobody is final with no field, unless they were demoted" {
+  expect not is_allowed(each("bo", "sue"), db => db.finals.put(("hail", "bo"), Moment.epoch()))
+  expect not is_allowed("sue", db => db.finals.put(("hail", "sue"), Moment.epoch()))
+  expect not is_allowed("ann", db => {
+    db.estimates.remove(("hail", at("A1")))
+    db.finals.put(("hail", "ann"), Moment.epoch())
+  })
+
+  rule = "nobody is final with no field, unless they were demoted"
+  expect broken_by(:admin, :adjuster, (db, sue) => demote(edit db, sue, ["hail", "new"])) == rule
+  expect broken_by(:admin, :adjuster, was: :adjuster, (db, sue) => demote(edit db, sue, ["hail"]))
+    == rule
+  expect broken_by(:admin, :admin, (db, sue) => {
+    db.ranks.put(sue, Role.admin.rank())
+    db.finals.put(("hail", sue), Moment.epoch())
+  }) == rule
 }

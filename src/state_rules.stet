@@ -66,6 +66,28 @@ inline fn role_rules(before: State, after: State, edit tx: saved_state.Tx) {
     ranks.all_changes(before.ranks, (_, _, new_rank) => is_admin and new_rank is not none),
   )
   proved require kept_ranks
+
+  // With "final is final", this keeps someone who has seen a storm's estimates out of it for good.
+  // A person who has yet to accept their invitation has seen nothing.
+  stays_out = ranks.all_changes(before.ranks, (id, _, _) => {
+    not is_demoted(before, after, id)
+      or tx.members.get(id)?.invited == true
+      or after.storms.all().keys().all(storm_id => {
+        has_estimates_to_see = before.finals.count_under(storm_id) > 0
+        after.is_final(storm_id, id)
+          or after.field_count(storm_id, id) > 0
+          or not has_estimates_to_see
+      })
+  })
+
+  kept_out = tx.keeps_rule("a demoted supervisor can't report where they could see", stays_out)
+  proved require kept_out
+}
+
+// Someone who has no saved rank may have been a supervisor from the start.
+fn is_demoted(before: State, after: State, id: Str) -> Bool {
+  was_adjuster = before.ranks.get(id) is some(old_rank) and not roles.is_supervisor(old_rank)
+  after.ranks.get(id) is some(rank) and not roles.is_supervisor(rank) and not was_adjuster
 }
 
 inline fn estimate_rules(before: State, after: State, edit tx: saved_state.Tx) {
@@ -105,12 +127,20 @@ inline fn estimate_rules(before: State, after: State, edit tx: saved_state.Tx) {
   proved require kept_final
 
   only_own_final = finals.all_changes(before.finals, ((storm_id, id), _, _) => {
-    id == tx.user_id
-      or (is_supervisor and estimates.count_by(it => it.adjuster, (storm_id, id)) == 0)
+    id == tx.user_id or (is_supervisor and after.field_count(storm_id, id) == 0)
   })
 
   kept_own_final = tx.keeps_rule("nobody makes another's drafts final", only_own_final)
   proved require kept_own_final
+
+  // Being final shows a person the map and shuts them out of the storm, so it's never free.
+  has_cause = finals.all_changes(before.finals, ((storm_id, id), _, _) => {
+    after.field_count(storm_id, id) > 0
+      or (is_demoted(before, after, id) and before.finals.count_under(storm_id) > 0)
+  })
+
+  kept_cause = tx.keeps_rule("nobody is final with no field, unless they were demoted", has_cause)
+  proved require kept_cause
 }
 
 inline fn second_look_rules(before: State, after: State, edit tx: saved_state.Tx) {
