@@ -7,12 +7,61 @@ import ../share/grid { Square }
 import ./fences { Field }
 import ./state { Estimate, FieldKey, Finding, SecondLook, Standing, State, Storm }
 
+// ## What the claims go by
+// These restate NOTES.md on the saved rows themselves, and share no code with what they judge.
+
+pub spec fn has_finished(db: State, storm_id: Str, person_id: Str) -> Bool {
+  db.finals.row((storm_id, person_id)) is not none
+}
+
+pub spec fn has_field(db: State, storm_id: Str, person_id: Str) -> Bool {
+  any square: Square { db.estimates.row((storm_id, square))?.owner == person_id }
+}
+
+// A supervisor or an admin, unless they were promoted with drafts in this storm.
+pub spec fn supervises(db: State, user: User, storm_id: Str) -> Bool {
+  (db.ranks.row(user.id) else user.role) > 0
+    and (has_finished(db, storm_id, user.id) or not has_field(db, storm_id, user.id))
+}
+
+pub spec fn sees_neighbors(db: State, user: User, storm_id: Str) -> Bool {
+  has_finished(db, storm_id, user.id) or supervises(db, user, storm_id)
+}
+
+pub spec fn may_see(db: State, user: User, storm_id: Str, square: Square) -> Bool {
+  owner = db.estimates.row((storm_id, square))?.owner else return false
+  owner == user.id or (has_finished(db, storm_id, owner) and sees_neighbors(db, user, storm_id))
+}
+
+pub spec fn saved_estimate(db: State, storm_id: Str, square: Square) -> Estimate? {
+  stored = try db.estimates.row((storm_id, square))
+  stored.read(private_rows.read_as(stored.owner))
+}
+
+pub spec fn saved_finding(db: State, storm_id: Str, square: Square) -> Finding? {
+  stored = try db.findings.row((storm_id, square))
+  stored.read(private_rows.read_as(stored.owner))
+}
+
+// Whether this field has just what its adjuster saved, and so nothing from a second look.
+pub spec fn is_first_estimate(db: State, field: Field) -> Bool {
+  saved = saved_estimate(db, field.storm_id, field.square) else return false
+  db.estimates.row((field.storm_id, field.square))?.owner == field.adjuster_id
+    and saved.crop == field.crop
+    and saved.loss == field.loss
+}
+
+// ## Storms
+
 // Everyone who is signed in may see every storm's name, date and size.
 pub fn storm(db: State, id: Str) -> Storm {
   db.storms.get(id) else fail calls.not_found("There's no such storm. It may have been deleted.")
 }
 
 pub fn standing(db: State, user: User, storm_id: Str) -> Standing {
+  claim (result is :supervising) == supervises(db, user, storm_id)
+  claim (result is :reporting) == not sees_neighbors(db, user, storm_id)
+
   db.standing(storm_id, user.id, user.role)
 }
 
@@ -37,6 +86,10 @@ pub fn estimate(db: State, user: User, storm_id: Str, square: Square) -> Estimat
   spec is_user_final = db.finals.row((storm_id, user.id)) is not none
   spec is_owner_final = owner is some(id) and db.finals.row((storm_id, id)) is not none
 
+  // Whoever may see an estimate gets it, just as it was saved.
+  claim (result is not none) == may_see(db, user, storm_id, square)
+  claim if result is not none { result == saved_estimate(db, storm_id, square) }
+
   // An adjuster sees their own estimates, and once those are final, everyone's that are final.
   claim if db.rank_now(user.id, user.role) == 0 {
     (result is not none) == (owner == user.id or (is_user_final and is_owner_final))
@@ -55,7 +108,22 @@ pub fn estimate(db: State, user: User, storm_id: Str, square: Square) -> Estimat
 
 // Returns the fields in this storm whose estimates the user may see.
 pub fn fields(db: State, user: User, storm_id: Str) -> List<Field> {
-  db.estimates.all().under(storm_id).keys().filter_map(((_, square)) => {
+  claim every field in result {
+    field.storm_id == storm_id
+      and may_see(db, user, storm_id, field.square)
+      and is_first_estimate(db, field)
+  }
+
+  // None is left out, and none comes twice.
+  claim every square: Square {
+    if may_see(db, user, storm_id, square) { result.any(field => field.square == square) }
+  }
+
+  claim result.all_distinct(field => field.square)
+
+  keys = db.estimates.all().under(storm_id).keys()
+  prove keys.all_distinct(key => key.1)
+  keys.filter_map(((_, square)) => {
     Estimate { crop, loss, .. } = try estimate(db, user, storm_id, square)
     Field { storm_id, square, adjuster_id: try db.adjuster_at(storm_id, square), crop, loss }
   })
@@ -87,6 +155,10 @@ pub fn own_draft(db: State, user: User, storm_id: Str, square: Square) -> Estima
 // Returns none if nothing is recorded, or if the user may not see it. This is the only way to look
 // inside a finding.
 pub fn finding(db: State, user: User, storm_id: Str, square: Square) -> Finding? {
+  spec owner = db.findings.row((storm_id, square))?.owner
+  claim (result is not none)
+    == (owner == user.id or (owner is not none and supervises(db, user, storm_id)))
+  claim if result is not none { result == saved_finding(db, storm_id, square) }
   claim if result is not none and db.findings.row((storm_id, square))?.owner != user.id {
     db.rank_now(user.id, user.role) != 0 and standing(db, user, storm_id) is not :reporting
   }
@@ -97,6 +169,8 @@ pub fn finding(db: State, user: User, storm_id: Str, square: Square) -> Finding?
 }
 
 pub fn picked_fields(db: State, user: User, storm_id: Str) -> List<(Square, SecondLook)> {
+  claim if not supervises(db, user, storm_id) { result.is_empty() }
+
   if not may_review(db, user, storm_id) { return [] }
   db.second_looks.all().under(storm_id).map(row => (row.key().1, row.value()))
 }
