@@ -4,7 +4,8 @@ import calls
 import server/backend { User }
 import server/private_rows
 import ../share/grid { Square }
-import ./fences { Field }
+import ./fences
+import ./fences { Fence, Field, are_comparable }
 import ./state { Estimate, FieldKey, Finding, SecondLook, Standing, State, Storm }
 
 // ## What the claims go by
@@ -49,6 +50,25 @@ pub spec fn is_first_estimate(db: State, field: Field) -> Bool {
   db.estimates.row((field.storm_id, field.square))?.owner == field.adjuster_id
     and saved.crop == field.crop
     and saved.loss == field.loss
+}
+
+pub spec fn is_shown(db: State, user: User, field: Field) -> Bool {
+  may_see(db, user, field.storm_id, field.square) and is_first_estimate(db, field)
+}
+
+pub spec fn shows_both_sides(db: State, user: User, fence: Fence) -> Bool {
+  is_shown(db, user, fence.near) and is_shown(db, user, fence.far)
+}
+
+pub spec fn misses_no_fence(db: State, user: User, storm_id: Str, found: [Fence]) -> Bool {
+  every a: Field {
+    every b: Field {
+      are_shown = is_shown(db, user, a) and is_shown(db, user, b)
+      if a.storm_id == storm_id and are_shown and are_comparable(a, b) and a.square < b.square {
+        found.any(fence => fence.near == a and fence.far == b)
+      }
+    }
+  }
 }
 
 // ## Storms
@@ -107,12 +127,8 @@ pub fn estimate(db: State, user: User, storm_id: Str, square: Square) -> Estimat
 }
 
 // Returns the fields in this storm whose estimates the user may see.
-pub fn fields(db: State, user: User, storm_id: Str) -> List<Field> {
-  claim every field in result {
-    field.storm_id == storm_id
-      and may_see(db, user, storm_id, field.square)
-      and is_first_estimate(db, field)
-  }
+fn fields(db: State, user: User, storm_id: Str) -> List<Field> {
+  claim every field in result { field.storm_id == storm_id and is_shown(db, user, field) }
 
   // None is left out, and none comes twice.
   claim every square: Square {
@@ -127,6 +143,18 @@ pub fn fields(db: State, user: User, storm_id: Str) -> List<Field> {
     Estimate { crop, loss, .. } = try estimate(db, user, storm_id, square)
     Field { storm_id, square, adjuster_id: try db.adjuster_at(storm_id, square), crop, loss }
   })
+}
+
+// Returns the fences between those fields. Every comparison starts from here.
+pub fn fences_seen(db: State, user: User, storm_id: Str) -> List<Fence> {
+  claim every fence in result {
+    fence.near.storm_id == storm_id and shows_both_sides(db, user, fence)
+  }
+
+  claim misses_no_fence(db, user, storm_id, result)
+  claim result.all_distinct(fence => fence.place())
+
+  fences.find(fields(db, user, storm_id))
 }
 
 // Returns each estimate that the user has made in this storm, in order.

@@ -9,7 +9,7 @@ pub type Fence { pub readonly near: Field, pub readonly far: Field }
   claim are_comparable(@near, @far) and @near.square < @far.square
 
 // The brief's rule, word for word.
-spec fn are_comparable(a: Field, b: Field) -> Bool {
+pub spec fn are_comparable(a: Field, b: Field) -> Bool {
   distance = (a.square.row - b.square.row).abs() + (a.square.column - b.square.column).abs()
   distance == 1 and a.crop == b.crop and a.storm_id == b.storm_id and a.adjuster_id != b.adjuster_id
 }
@@ -23,6 +23,11 @@ fn Fence.between(near: Field, far: Field) -> Fence? {
   } else {
     none
   }
+}
+
+// Two fences in the same place are the same fence.
+pub spec fn Fence.place(self) -> (Text, Square, Square) {
+  (@near.storm_id, @near.square, @far.square)
 }
 
 // How many points higher the far side's loss is.
@@ -52,6 +57,11 @@ pub fn find(fields: [Field]) -> List<Fence> {
         }
       }
     }
+  }
+
+  // None counts twice.
+  claim if fields.all_distinct(field => (field.storm_id, field.square)) {
+    result.all_distinct(fence => fence.place())
   }
 
   by_place = Map.of(fields, field => ((field.storm_id, field.square), field))

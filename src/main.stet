@@ -14,12 +14,16 @@ import server/members
 import server/private_rows
 import server/saved_state
 import ./access
+import ./fences
 import ./people
 import ./routes
 import ./state { database }
 
 // Only these can look inside a saved estimate or finding, and their claims say for whom they do.
 claim never uses private_rows.read_as except [access.estimate, access.finding]
+
+// So every fence lies between two first estimates, and a second look is never compared.
+claim never uses fences.find except [access.fences_seen]
 
 // A change of role changes what a person may see, so one function makes them all.
 claim never uses members.set_role except [people.give_role]

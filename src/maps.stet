@@ -3,7 +3,6 @@ import server/backend { User }
 import ../share/grid { Square }
 import ./access
 import ./account
-import ./fences
 import ./reports { Report }
 import ./review { Review }
 import ./state { Standing, State }
@@ -34,7 +33,7 @@ export query of_storm(user: User, db: State, storm_id: Text) -> StormMap {
     }
   }
 
-  found = fences.find(access.fields(db, user, storm_id))
+  found = access.fences_seen(db, user, storm_id)
   StormMap {
     details,
     standing: access.standing(db, user, storm_id),

@@ -3,7 +3,6 @@ import server/backend { User }
 import ../share/crops { Loss }
 import ../share/grid { Square }
 import ./access
-import ./fences
 import ./review
 import ./state { Standing, State }
 
@@ -19,7 +18,7 @@ pub data Overview {
 
 pub fn Overview.new(db: State, user: User, storm_id: Str) -> Overview {
   squares = db.estimates.all().under(storm_id).keys().map(key => key.1)
-  reviewed = review.of_storm(db, user, storm_id, fences.find(access.fields(db, user, storm_id)))
+  reviewed = review.of_storm(db, user, storm_id, access.fences_seen(db, user, storm_id))
   Overview {
     standing: access.standing(db, user, storm_id),
     path: squares.map(square => (square, access.estimate(db, user, storm_id, square)?.loss)),

@@ -47,7 +47,8 @@ pub data PairList { pairs: List<PairSummary>, seasons: List<Int> }
 export query across_storms(staff: Staff, db: State, season: Int?) -> PairList {
   years = Set.of(db.storms.all().values().map(storm => Int(storm.date.year)))
   PairList {
-    pairs: patterns.pairs_in(fences_in(db, staff, season)).map(pair => PairSummary(db, pair)),
+    pairs: patterns.pairs_in(fences_in(db, User.of_staff(staff), season))
+      .map(pair => PairSummary(db, pair)),
     seasons: years.keys().sorted().reversed(),
   }
 }
@@ -61,7 +62,7 @@ export query detail(
   other_id: Text,
   season: Int?,
 ) -> PairDetail {
-  pair = Pair.of(one_id, other_id, fences_in(db, staff, season))
+  pair = Pair.of(one_id, other_id, fences_in(db, User.of_staff(staff), season))
   if pair.fences.is_empty() {
     fail calls.not_found("Those two adjusters don't share a fence.")
   }
@@ -69,11 +70,41 @@ export query detail(
   PairDetail { summary: PairSummary(db, pair), steps: steps.largest_first(db, pair.fences) }
 }
 
-fn fences_in(db: State, staff: Staff, season: Int?) -> List<Fence> {
+spec fn is_counted(db: State, user: User, season: Int?, storm_id: Str) -> Bool {
+  storm = db.storms.row(storm_id) else return false
+  (season is none or season == Int(storm.date.year)) and access.supervises(db, user, storm_id)
+}
+
+// Gives each fence once, from the storms in that season which the user supervises.
+fn fences_in(db: State, user: User, season: Int?) -> List<Fence> {
+  claim every fence in result {
+    is_counted(db, user, season, fence.near.storm_id) and access.shows_both_sides(db, user, fence)
+  }
+
+  claim every id: Text {
+    if is_counted(db, user, season, id) { access.misses_no_fence(db, user, id, result) }
+  }
+
+  claim result.all_distinct(fence => fence.place())
+
+  storm_ids = db.storms.all().keys().filter(id => {
+    is_in_season = season is none or season == db.storms.get(id).map(storm => Int(storm.date.year))
+    is_in_season and access.may_review(db, user, id)
+  })
+
   var found = List<Fence>()
-  for row in db.storms.all() {
-    if season is some(year) and row.value().date.year != year { continue }
-    found += fences.find(access.fields(db, User.of_staff(staff), row.key()))
+  for done, id in storm_ids {
+    invariant every fence in found {
+      storm_ids[..done].has(fence.near.storm_id) and access.shows_both_sides(db, user, fence)
+    }
+
+    invariant every earlier in storm_ids[..done] {
+      access.misses_no_fence(db, user, earlier, found)
+    }
+
+    invariant found.all_distinct(fence => fence.place())
+
+    found += access.fences_seen(db, user, id)
   }
 
   found
