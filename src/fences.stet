@@ -34,6 +34,9 @@ pub spec fn Fence.place(self) -> (Text, Square, Square) {
 pub fn Fence.rise(self) -> Int { @far.loss - @near.loss }
 
 pub fn Fence.is_between(self, one_id: Str, other_id: Str) -> Bool {
+  spec sides = (@near.adjuster_id, @far.adjuster_id)
+  claim result == (sides == (one_id, other_id) or sides == (other_id, one_id))
+
   (@near.adjuster_id == one_id and @far.adjuster_id == other_id)
     or (@near.adjuster_id == other_id and @far.adjuster_id == one_id)
 }

@@ -35,13 +35,21 @@ pub type Pair {
   pub readonly fences: List<Fence>,
 }
   claim every fence in @fences { fence.is_between(@higher_id, @lower_id) }
+  claim @fences.sum(fence => lead(@higher_id, fence)) >= 0
+  // So no pattern is missed by looking at it from the wrong side.
+  claim not is_consistently_higher(@lower_id, @fences)
 
 // Keeps just those of `found` that are between these two.
 pub fn Pair.of(one_id: Str, other_id: Str, found: [Fence]) -> Pair {
   claim result.fences == found.filter(fence => fence.is_between(one_id, other_id))
+  claim result.is_of(one_id, other_id)
 
   fences = found.filter(fence => fence.is_between(one_id, other_id))
-  if total(fences.map(fence => gap_for(one_id, fence))) >= 0 {
+  gaps = fences.map(fence => gap_for(one_id, fence))
+  prove gaps == fences.map(fence => lead(one_id, fence))
+  prove total(gaps) == fences.sum(fence => lead(one_id, fence))
+  proof leads_cancel(one_id, other_id, fences)
+  if total(gaps) >= 0 {
     Pair { higher_id: one_id, lower_id: other_id, fences }
   } else {
     Pair { higher_id: other_id, lower_id: one_id, fences }
@@ -52,27 +60,122 @@ fn gap_for(adjuster_id: Str, fence: Fence) -> Gap {
   if fence.far.adjuster_id == adjuster_id { fence.rise() } else { -fence.rise() }
 }
 
-spec fn is_higher(adjuster_id: Str, fence: Fence) -> Bool {
-  (fence.near.adjuster_id == adjuster_id and fence.near.loss > fence.far.loss)
-    or (fence.far.adjuster_id == adjuster_id and fence.far.loss > fence.near.loss)
-}
+pub fn Pair.gaps(self) -> List<Gap> {
+  claim result == @fences.map(fence => lead(@higher_id, fence))
 
-pub fn Pair.gaps(self) -> List<Gap> { @fences.map(fence => gap_for(@higher_id, fence)) }
+  @fences.map(fence => gap_for(@higher_id, fence))
+}
 
 pub fn Pair.verdict(self) -> Verdict {
   claim if result is :pattern { @fences.count(fence => is_higher(@higher_id, fence)) >= 3 }
+  claim (result is :pattern) == is_consistently_higher(@higher_id, @fences)
+  claim (result is :too_few) == (@fences.size < 3)
 
   judge(@gaps())
 }
 
 // Returns each pair that shares a fence. Patterns come first, and the widest of them first.
 pub fn pairs_in(found: [Fence]) -> List<Pair> {
-  var by_ids = Map<(Text, Text), List<Fence>>()
-  for fence in found {
-    (one, other) = (fence.near.adjuster_id, fence.far.adjuster_id)
-    by_ids.get_or_insert(if one < other { (one, other) } else { (other, one) }, []).push(fence)
+  // A pair has all of its own fences, and no others.
+  claim every pair in result {
+    not pair.fences.is_empty()
+      and pair.fences == found.filter(fence => fence.is_between(pair.higher_id, pair.lower_id))
   }
 
-  pairs = by_ids.map((ids, shared) => Pair.of(ids.0, ids.1, shared))
+  // No pair is left out, and none is listed twice.
+  claim every fence in found {
+    result.any(pair => pair.is_of(fence.near.adjuster_id, fence.far.adjuster_id))
+  }
+
+  claim result.all_distinct(pair => in_order(pair.higher_id, pair.lower_id))
+
+  by_ids = found.group_by(fence => in_order(fence.near.adjuster_id, fence.far.adjuster_id))
+  groups = by_ids.keys()
+  pairs = groups.map(ids => Pair.of(ids.0, ids.1, by_ids[ids]))
+
+  // Each group is just the fences between its two adjusters, so its pair keeps them all.
+  prove every ids in groups {
+    by_ids[ids] == found.filter(fence => fence.is_between(ids.0, ids.1))
+  }
+
+  prove every ids in groups {
+    by_ids[ids].filter(fence => fence.is_between(ids.0, ids.1)) == by_ids[ids]
+  }
+
+  prove every i, ids in groups {
+    pairs[i].is_of(ids.0, ids.1) and pairs[i].fences == by_ids[ids]
+  }
+
+  prove every i, ids in groups { in_order(pairs[i].higher_id, pairs[i].lower_id) == ids }
+  prove every pair in pairs {
+    pair.fences == found.filter(fence => fence.is_between(pair.higher_id, pair.lower_id))
+  }
+
+  prove pairs.all_distinct(pair => in_order(pair.higher_id, pair.lower_id))
   pairs.sorted_by(pair => (Int(pair.verdict()), -total(pair.gaps()) * 100 / pair.fences.size))
+}
+
+fn in_order(one_id: Str, other_id: Str) -> (Text, Text) {
+  claim result == (one_id, other_id) or result == (other_id, one_id)
+  claim result.0 <= result.1
+
+  if one_id < other_id { (one_id, other_id) } else { (other_id, one_id) }
+}
+
+// ## What the claims go by
+
+spec fn is_higher(adjuster_id: Str, fence: Fence) -> Bool {
+  (fence.near.adjuster_id == adjuster_id and fence.near.loss > fence.far.loss)
+    or (fence.far.adjuster_id == adjuster_id and fence.far.loss > fence.near.loss)
+}
+
+// How many points this adjuster's side of the fence is above the other.
+pub spec fn lead(adjuster_id: Str, fence: Fence) -> Int {
+  if fence.near.adjuster_id == adjuster_id {
+    fence.near.loss - fence.far.loss
+  } else {
+    fence.far.loss - fence.near.loss
+  }
+}
+
+// What NOTES.md means by "consistently in one direction". `shared` is one pair's fences.
+pub spec fn is_consistently_higher(adjuster_id: Str, shared: [Fence]) -> Bool {
+  shared.size >= 3
+    and shared.count(fence => lead(adjuster_id, fence) > 0) * 100 >= shared.size * 80
+    and shared.sum(fence => lead(adjuster_id, fence)) > 0
+}
+
+pub spec fn Pair.is_of(self, one_id: Str, other_id: Str) -> Bool {
+  (@higher_id == one_id and @lower_id == other_id)
+    or (@higher_id == other_id and @lower_id == one_id)
+}
+
+proof fn leads_cancel(one_id: Str, other_id: Str, shared: [Fence]) {
+  require every fence in shared { fence.is_between(one_id, other_id) }
+  claim shared.sum(fence => lead(one_id, fence)) == -shared.sum(fence => lead(other_id, fence))
+
+  if shared.size > 0 { leads_cancel(one_id, other_id, shared[..shared.size - 1]) }
+}
+
+// The brief's promise: one adjuster is named as the higher in a pattern exactly if they're
+// consistently above the other, over all the fences that the two share.
+pub proof fn patterns_are_found(found: [Fence], one_id: Str, other_id: Str) {
+  spec shared = found.filter(fence => fence.is_between(one_id, other_id))
+  claim if pairs_in(found) returns pairs {
+    is_consistently_higher(one_id, shared) == pairs.any(pair => {
+      pair.higher_id == one_id and pair.lower_id == other_id and pair.verdict() is :pattern
+    })
+  }
+
+  // If they share a fence, they have a pair, and it has all of their fences.
+  if pairs_in(found) returns pairs {
+    prove every pair in pairs {
+      if pair.is_of(one_id, other_id) { pair.fences == shared }
+    }
+
+    if shared.first() is some(fence) {
+      prove found.has(fence) and fence.is_between(one_id, other_id)
+      prove pairs.any(pair => pair.is_of(one_id, other_id))
+    }
+  }
 }
