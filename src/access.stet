@@ -19,9 +19,14 @@ pub spec fn has_field(db: State, storm_id: Str, person_id: Str) -> Bool {
   any square: Square { db.estimates.row((storm_id, square))?.owner == person_id }
 }
 
-// A supervisor or an admin, unless they were promoted with drafts in this storm.
-pub spec fn supervises(db: State, user: User, storm_id: Str) -> Bool {
+// An admin is one too.
+pub spec fn is_supervisor(db: State, user: User) -> Bool {
   (db.ranks.row(user.id) else user.role) > 0
+}
+
+// One who was promoted with drafts in a storm is still an adjuster there.
+pub spec fn supervises(db: State, user: User, storm_id: Str) -> Bool {
+  is_supervisor(db, user)
     and (has_finished(db, storm_id, user.id) or not has_field(db, storm_id, user.id))
 }
 

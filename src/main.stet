@@ -15,7 +15,10 @@ import server/private_rows
 import server/saved_state
 import ./access
 import ./fences
+import ./pairs
+import ./patterns
 import ./people
+import ./review
 import ./routes
 import ./state { database }
 
@@ -24,6 +27,10 @@ claim never uses private_rows.read_as except [access.estimate, access.finding]
 
 // So every fence lies between two first estimates, and a second look is never compared.
 claim never uses fences.find except [access.fences_seen]
+
+// Only these work out pairs, and their claims say that nobody but a supervisor gets any.
+claim never uses patterns.pairs_in except [review.of_storm, pairs.across_storms]
+claim never uses patterns.Pair.of except [patterns.pairs_in, pairs.detail]
 
 // A change of role changes what a person may see, so one function makes them all.
 claim never uses members.set_role except [people.give_role]

@@ -21,25 +21,42 @@ pub data StormMap {
 }
 
 export query of_storm(user: User, db: State, storm_id: Text) -> StormMap {
-  details = StormDetails(access.storm(db, storm_id))
-  var fields = List<MappedField>(), taken = List<Square>()
-  for row in db.estimates.all().under(storm_id) {
-    (square, adjuster_id) = (row.key().1, row.value().owner)
-    if access.estimate(db, user, storm_id, square) is some(estimate) {
-      adjuster = account.name_of(db, adjuster_id)
-      fields.push(MappedField { square, report: Report(estimate), adjuster_id, adjuster })
-    } else {
-      taken.push(square)
-    }
-  }
+  claim succeeds == (db.storms.row(storm_id) is not none)
+  claim if succeeds { result.fields == mapped_fields(db, user, storm_id) }
 
+  // Its steps and pairs come from those fields alone.
+  spec seen = access.fences_seen(db, user, storm_id)
+  claim if succeeds { result.steps == steps.largest_first(db, seen) }
+  claim if succeeds { result.review == review.of_storm(db, user, storm_id, seen) }
+
+  details = StormDetails(access.storm(db, storm_id))
+  squares = db.estimates.all().under(storm_id).keys().map(key => key.1)
   found = access.fences_seen(db, user, storm_id)
   StormMap {
     details,
     standing: access.standing(db, user, storm_id),
-    fields,
-    taken,
+    fields: mapped_fields(db, user, storm_id),
+    taken: squares.filter(square => access.estimate(db, user, storm_id, square) is none),
     steps: steps.largest_first(db, found),
     review: review.of_storm(db, user, storm_id, found),
   }
+}
+
+// Gives just the estimates that the user may see, as they were saved.
+fn mapped_fields(db: State, user: User, storm_id: Str) -> List<MappedField> {
+  claim every field in result {
+    access.may_see(db, user, storm_id, field.square)
+      and access.saved_estimate(db, storm_id, field.square) == field.report.to_estimate()
+      and db.estimates.row((storm_id, field.square))?.owner == field.adjuster_id
+  }
+
+  claim every square: Square {
+    if access.may_see(db, user, storm_id, square) { result.any(it => it.square == square) }
+  }
+
+  db.estimates.all().under(storm_id).keys().filter_map(((_, square)) => {
+    report = Report(try access.estimate(db, user, storm_id, square))
+    adjuster_id = try db.adjuster_at(storm_id, square)
+    MappedField { square, report, adjuster_id, adjuster: account.name_of(db, adjuster_id) }
+  })
 }

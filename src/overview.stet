@@ -17,6 +17,16 @@ pub data Overview {
 }
 
 pub fn Overview.new(db: State, user: User, storm_id: Str) -> Overview {
+  claim if not access.supervises(db, user, storm_id) {
+    result.pattern_count == 0 and result.unfinished_count == 0 and result.open_look_count == 0
+  }
+
+  claim every (square, loss) in result.path {
+    loss is none
+      or (access.may_see(db, user, storm_id, square)
+        and loss == access.saved_estimate(db, storm_id, square)?.loss)
+  }
+
   squares = db.estimates.all().under(storm_id).keys().map(key => key.1)
   reviewed = review.of_storm(db, user, storm_id, access.fences_seen(db, user, storm_id))
   Overview {

@@ -25,6 +25,9 @@ pub data PairSummary {
 }
 
 pub fn PairSummary.new(db: State, pair: Pair) -> PairSummary {
+  claim result.higher.id == pair.higher_id and result.lower.id == pair.lower_id
+  claim result.verdict == pair.verdict() and is_permutation(result.gaps, pair.gaps())
+
   PairSummary {
     higher: Adjuster(db, pair.higher_id),
     lower: Adjuster(db, pair.lower_id),
@@ -45,6 +48,12 @@ pub data PairList { pairs: List<PairSummary>, seasons: List<Int> }
 
 // With no season, this covers every storm.
 export query across_storms(staff: Staff, db: State, season: Int?) -> PairList {
+  spec user = User.of_staff(staff)
+  claim succeeds and (access.is_supervisor(db, user) or result.pairs.is_empty())
+  claim succeeds
+    and result.pairs
+      == patterns.pairs_in(fences_in(db, user, season)).map(it => PairSummary(db, it))
+
   years = Set.of(db.storms.all().values().map(storm => Int(storm.date.year)))
   PairList {
     pairs: patterns.pairs_in(fences_in(db, User.of_staff(staff), season))
@@ -62,6 +71,12 @@ export query detail(
   other_id: Text,
   season: Int?,
 ) -> PairDetail {
+  spec user = User.of_staff(staff)
+  claim if succeeds {
+    access.is_supervisor(db, user)
+      and result.summary == PairSummary(db, Pair.of(one_id, other_id, fences_in(db, user, season)))
+  }
+
   pair = Pair.of(one_id, other_id, fences_in(db, User.of_staff(staff), season))
   if pair.fences.is_empty() {
     fail calls.not_found("Those two adjusters don't share a fence.")

@@ -15,7 +15,11 @@ pub fn Report.new(estimate: Estimate) -> Report {
   Report { crop: estimate.crop, loss: estimate.loss, note: estimate.note }
 }
 
-pub fn Report.to_estimate(self) -> Estimate { Estimate { crop: @crop, loss: @loss, note: @note } }
+pub fn Report.to_estimate(self) -> Estimate {
+  claim result.crop == @crop and result.loss == @loss and result.note == @note
+
+  Estimate { crop: @crop, loss: @loss, note: @note }
+}
 
 export mutation add(user: User, edit db: State, storm_id: Text, square: Square, report: Report) {
   storm = access.storm(db, storm_id)

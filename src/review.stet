@@ -20,7 +20,10 @@ const most_suggested = 5
 
 // `found` has the storm's fences.
 pub fn of_storm(db: State, user: User, storm_id: Str, found: [Fence]) -> Review? {
-  claim if result is not none { db.rank_now(user.id, user.role) != 0 }
+  claim (result is not none) == access.supervises(db, user, storm_id)
+  claim if result is some(review) {
+    review.pairs == patterns.pairs_in(found).map(pair => PairSummary(db, pair))
+  }
 
   if not access.may_review(db, user, storm_id) { return none }
   (pairs, looks) = (patterns.pairs_in(found), look_lists.in_storm(db, user, storm_id))
