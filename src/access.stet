@@ -164,6 +164,12 @@ pub fn fences_seen(db: State, user: User, storm_id: Str) -> List<Fence> {
 
 // Returns each estimate that the user has made in this storm, in order.
 pub fn own_estimates(db: State, user: User, storm_id: Str) -> List<(Square, Estimate)> {
+  claim every square: Square {
+    if db.estimates.row((storm_id, square))?.owner == user.id {
+      result.any(it => it.0 == square and saved_estimate(db, storm_id, square) == it.1)
+    }
+  }
+
   db.squares_of(storm_id, user.id)
     .filter_map(square => { (square, try estimate(db, user, storm_id, square)) })
 }

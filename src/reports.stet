@@ -22,6 +22,18 @@ pub fn Report.to_estimate(self) -> Estimate {
 }
 
 export mutation add(user: User, edit db: State, storm_id: Text, square: Square, report: Report) {
+  // Whoever can't see the neighbors may report any free square on the map.
+  spec is_on_map = (old db).storms.row(storm_id) is some(it)
+    and square.column <= it.columns
+    and square.row <= it.rows
+  spec is_free = (old db).estimates.row((storm_id, square)) is none
+  claim succeeds == (is_on_map and is_free and not access.sees_neighbors(old db, user, storm_id))
+  claim if succeeds {
+    access.saved_estimate(db, storm_id, square) == report.to_estimate()
+  }
+
+  claim db.estimates.differs_only_at((old db).estimates, (storm_id, square))
+
   storm = access.storm(db, storm_id)
   access.check_may_report(db, user, storm_id)
   if not storm.covers(square) { fail calls.invalid("{square} isn't on this storm's map.") }
@@ -41,6 +53,12 @@ export mutation change(
   square: Square,
   edited: Edit<Report>,
 ) -> Report {
+  claim if succeeds {
+    access.saved_estimate(db, storm_id, square) == result.to_estimate()
+  }
+
+  claim db.estimates.differs_only_at((old db).estimates, (storm_id, square))
+
   report = edited.over(Report(access.own_draft(db, user, storm_id, square)))
   db.estimates.put((storm_id, square), Private(user.id, report.to_estimate()))
   report
@@ -66,6 +84,17 @@ export mutation make_final(
   storm_id: Text,
   seen: Seen<List<(Square, Report)>>,
 ) {
+  // Every estimate that becomes final is one that its adjuster was looking at.
+  claim if succeeds {
+    access.has_finished(db, storm_id, user.id) and every square: Square {
+      if db.estimates.row((storm_id, square))?.owner == user.id {
+        seen.value.any(
+          it => it.0 == square and access.saved_estimate(db, storm_id, square) == it.1.to_estimate()
+        )
+      }
+    }
+  }
+
   _ = access.storm(db, storm_id)
   access.check_may_report(db, user, storm_id)
   drafts = access.own_estimates(db, user, storm_id)

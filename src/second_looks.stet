@@ -53,6 +53,17 @@ export mutation withdraw(
 }
 
 export mutation record(user: User, edit db: State, storm_id: Text, square: Square, report: Report) {
+  spec was_sent = (old db).second_looks.row((storm_id, square))?.inspector_id == user.id
+  claim succeeds == (was_sent and (old db).findings.row((storm_id, square)) is none)
+  claim if succeeds {
+    access.saved_finding(db, storm_id, square) is some(saved)
+      and saved.estimate == report.to_estimate()
+      and saved.was_blind == not access.sees_neighbors(old db, user, storm_id)
+  }
+
+  // It never replaces the first estimate.
+  claim identical(db.estimates, (old db).estimates)
+
   access.check_was_sent(db, user, storm_id, square)
   if db.findings.has((storm_id, square)) {
     fail calls.invalid("Your second look at {square} is already recorded.")
