@@ -170,8 +170,12 @@ pub fn own_estimates(db: State, user: User, storm_id: Str) -> List<(Square, Esti
     }
   }
 
-  db.squares_of(storm_id, user.id)
-    .filter_map(square => { (square, try estimate(db, user, storm_id, square)) })
+  claim result.map(it => it.0) == db.squares_of(storm_id, user.id)
+  claim every (square, it) in result { saved_estimate(db, storm_id, square) == it }
+
+  db.squares_of(storm_id, user.id).map(square => {
+    (square, estimate(db, user, storm_id, square) else panic("everyone sees their own estimates"))
+  })
 }
 
 pub fn check_may_report(db: State, user: User, storm_id: Str) {

@@ -18,6 +18,7 @@ import ./fences
 import ./pairs
 import ./patterns
 import ./people
+import ./privacy
 import ./review
 import ./routes
 import ./state { database }

@@ -92,7 +92,18 @@ pub fn State.adjuster_at(self, storm_id: Str, square: Square) -> Text? {
 }
 
 pub fn State.squares_of(self, storm_id: Str, adjuster_id: Str) -> List<Square> {
-  @estimates.all_with_key(it => it.adjuster, (storm_id, adjuster_id)).keys().map(key => key.1)
+  claim every square: Square {
+    result.has(square) == (@estimates.row((storm_id, square))?.owner == adjuster_id)
+  }
+
+  claim result.strictly_sorted((a, b) => a < b)
+
+  // The index has them in order already, but a proof doesn't know that.
+  keys = @estimates.all_with_key(it => it.adjuster, (storm_id, adjuster_id)).keys()
+  squares = keys.map(key => key.1)
+  prove every square: Square { squares.has(square) == keys.has((storm_id, square)) }
+  prove squares.all_distinct(square => square)
+  squares.sorted()
 }
 
 pub fn State.field_count(self, storm_id: Str, adjuster_id: Str) -> Int {
