@@ -1,11 +1,12 @@
 import calls { Edit, Seen }
 import server/access_test { Customer }
-import server/scenarios { TestClient, anonymous }
+import server/scenarios { Reply, TestClient, anonymous }
 import server/two_worlds
+import ../share/crops { Crop }
 import ./account { joined, signed_in }
 import ./main { play }
 import ./pairs
-import ./people { invited }
+import ./people { id_of, invited }
 import ./reports { Report, at, making_final, report_as_final, report_fields, wheat }
 import ./second_looks { send_to }
 import ./storms { open_storm }
@@ -29,7 +30,7 @@ test "each route keeps users apart" with scenarios {
 test "only staff can tell what a member's email address is" with scenarios {
   set_time_limit(5m)
   two_worlds.run(play, worlds => {
-    (admin, (bo, _)) = (signed_in("admin"), invited("bo"))
+    (admin, (bo, bo_id)) = (signed_in("admin"), invited("bo"))
     storm = open_storm()
     report_fields(bo, storm, "B1 wheat 50")
     _ = worlds.secretly_either(
@@ -40,6 +41,12 @@ test "only staff can tell what a member's email address is" with scenarios {
     )
 
     guess_at_a1(bo, storm)
+    report_as_final(bo, open_storm("Biggar"), "A1 wheat 30")
+    cleared = open_storm("Kindersley")
+    report_fields(bo, cleared, "A1 wheat 30")
+    clearing = Server.crew.clear_drafts(cleared, bo_id, Seen.of(1))
+    expect bo.send(clearing) fails e and e.kind is :forbidden
+    admin.send(clearing)
   })
 }
 
@@ -60,25 +67,34 @@ test "nothing tells an adjuster a neighbor's figure before their own are final" 
     send_to(cy_id, storm, "A1")
     guess_at_a1(bo, storm)
     guess_at_a1(cy, storm)
+
+    // Finishing another storm shows nothing of this one.
+    report_as_final(bo, open_storm("Biggar"), "A1 wheat 30")
   })
 }
 
 test "nothing tells a supervisor or a finished adjuster what's in a draft" with scenarios {
   set_time_limit(5m)
   two_worlds.run(play, worlds => {
-    (storm, admin, (ann, ann_id), (bo, _)) =
-      (open_storm(), signed_in("admin"), invited("Ann"), invited("Bo"))
+    (storm, cleared, admin) = (open_storm(), open_storm("Biggar"), signed_in("admin"))
+    ((ann, ann_id), (bo, _), (cy, _)) = (invited("Ann"), invited("Bo"), invited("Cy"))
     report_as_final(bo, storm, "B1 wheat 50")
+    report_fields(cy, storm, "A2 wheat 30")
     _ = worlds.secretly_either(
       owner: ann,
-      outsiders: [admin, bo],
-      () => ann.post_call(Server.reports.add(storm, at("A1"), wheat(30))),
-      () => ann.post_call(Server.reports.add(storm, at("A1"), Report { crop: :oats, loss: 90 })),
+      outsiders: [admin, bo, cy],
+      () => report_a1(ann, [storm, cleared], wheat(30)),
+      () => report_a1(ann, [storm, cleared], Report { crop: :oats, loss: 90, note: "Flat" }),
     )
 
     _ = admin.post_call(Server.crew.clear_drafts(storm, ann_id, Seen.of(2)))
-    guess_at_a1(admin, storm)
-    guess_at_a1(bo, storm)
+    for outsider in [admin, bo, cy] { guess_at_a1(outsider, storm) }
+
+    // These work, so they run on past the checks that refuse the guesses.
+    cy.send(making_final(cy, storm))
+    admin.send(Server.crew.clear_drafts(cleared, ann_id, Seen.of(1)))
+    admin.send(Server.people.invite("Di", "di@example.com", :adjuster))
+    admin.send(Server.people.withdraw(id_of(admin, "Di")))
   })
 }
 
@@ -99,7 +115,14 @@ test "nothing tells another adjuster what a second look found" with scenarios {
 
     guess_at_a1(ann, storm)
     guess_at_a1(bo, storm)
+    bo.send(making_final(bo, storm))
   })
+}
+
+fn report_a1(adjuster: TestClient, storms: [Text], report: Report) -> Reply {
+  replies = storms.map(storm => adjuster.post_call(Server.reports.add(storm, at("A1"), report)))
+  expect replies.all(reply => reply.status() == 200)
+  copy replies[0]
 }
 
 // The guess is right in just one of the two worlds.
@@ -146,6 +169,15 @@ fn use_the_app(adjuster: TestClient, name: Str) {
   adjuster.send(Server.reports.add(unfinished, at("A1"), noted))
   report_fields(adjuster, unfinished, "B1 wheat 30")
   _ = adjuster.send(Server.reports.change(unfinished, at("A1"), Edit.of(noted, noted)))
+
+  // The test repeats these, and an edit only works again if it leaves the draft as it was.
+  for index, crop in Crop.all {
+    (square, report) =
+      (Square { row: 2 + index / 6, column: 1 + index % 6 }, Report { ..noted, crop })
+    adjuster.send(Server.reports.add(unfinished, square, report))
+    _ = adjuster.send(Server.reports.change(unfinished, square, Edit.of(report, report)))
+  }
+
   adjuster.send(Server.reports.remove(unfinished, at("B1"), Seen.of(wheat(30))))
   report_as_final(adjuster, finished, "A1 wheat 30")
   (neighbor, neighbor_id) = invited("next-to-{name}")
