@@ -1,3 +1,4 @@
+import sim
 import tasks
 import server/scenarios { TestClient, kill, start }
 import ./account { signed_in }
@@ -100,7 +101,8 @@ test "a supervisor doesn't report fields" {
   })
 }
 
-test "of three adjusters who report one field at once, exactly one gets it" {
+// Each seed runs the tasks in another order.
+test "of three adjusters who report one field at once, exactly one gets it" (_: sim.Seed) {
   play(() => {
     storm = open_storm()
     crew = ["Ann", "Bo", "Cy"].map(name => invited(name).0)
@@ -171,7 +173,7 @@ test "nobody finishes a storm with no drafts, or with one that they haven't seen
   })
 }
 
-test "a change that races with making drafts final is either seen or refused" {
+test "a change that races with making drafts final is either seen or refused" (_: sim.Seed) {
   play(() => {
     (storm, (ann, _)) = (open_storm(), invited("Ann"))
     report_fields(ann, storm, "A1 wheat 30")
@@ -179,6 +181,12 @@ test "a change that races with making drafts final is either seen or refused" {
     simulate(only: [], () => {
       replies = tasks.map_index(racers.size, i => ann.post_call(racers[i]))
       expect replies.count(reply => reply.status() == 200) == 1
+      (shown, standing) = (fields_shown(ann, storm), ann.send(Server.maps.of_storm(storm)).standing)
+      if replies[0].status() == 200 {
+        expect shown == "A1 wheat 30" and standing is :finished
+      } else {
+        expect shown == "A1 wheat 30, B1 wheat 50" and standing is :reporting
+      }
     })
   })
 }

@@ -1,3 +1,4 @@
+import sim
 import tasks
 import server/scenarios { TestClient, kill, start }
 import ./account { signed_in }
@@ -84,7 +85,7 @@ test "only the person who is down for it now can record a second look" {
   })
 }
 
-test "if a result and its withdrawal cross, just one of them happens" {
+test "if a result and its withdrawal cross, just one of them happens" (_: sim.Seed) {
   play(() => {
     (storm, admin, (bo, bo_id)) = (open_storm(), signed_in("admin"), invited("Bo"))
     report_as_final(invited("Ann").0, storm, "A1 wheat 80")
@@ -98,7 +99,7 @@ test "if a result and its withdrawal cross, just one of them happens" {
       worked = tasks.map_index(2, i => racers[i].0.post_call(racers[i].1).status() == 200)
       expect worked[0] != worked[1]
       looks = admin.send(Server.look_lists.all())
-      expect if worked[0] { looks[0].second == wheat(55) } else { looks.is_empty() }
+      if worked[0] { expect looks[0].second == wheat(55) } else { expect looks.is_empty() }
     })
   })
 }
