@@ -1,0 +1,313 @@
+// Compares the whole server with a plain model of NOTES.md, on a storm of four fields.
+import calls { Edit, Seen }
+import random
+import sim
+import server/scenarios { TestClient, kill, start }
+import ../share/crops { Loss }
+import ./account { signed_in }
+import ./crew
+import ./look_lists
+import ./main { play }
+import ./maps
+import ./people { invited }
+import ./reports { at, wheat }
+import ./second_looks
+import ./storms { open_storm }
+
+with scenarios
+
+type Person = ann | bo | cy
+
+// Each of these shares a side with the next, and the last with the first.
+table Plot | label: Str {
+  a1       | "A1"
+  b1       | "B1"
+  b2       | "B2"
+  a2       | "A2"
+}
+
+type Action =
+  | add(Person, Plot, Loss)
+  | change(Person, Plot, Loss)
+  | remove(Person, Plot)
+  | make_final(Person)
+  | promote(Person)
+  | demote(Person)
+  | clear(by: Person, whose: Person)
+  | pick(Person, Plot)
+  | send(by: Person, Plot, inspector: Person)
+  | withdraw(Person, Plot)
+  | record(Person, Plot, Loss)
+
+data Entry { owner: Person, loss: Loss }
+data Pick { inspector: Person? = none, found: Loss? = none }
+
+data Model {
+  entries: Map<Plot, Entry> = Map(),
+  picks: Map<Plot, Pick> = Map(),
+  finished: Set<Person> = Set(),
+  supervisors: Set<Person> = Set(),
+}
+
+fn Model.plots_of(self, person: Person) -> List<Plot> {
+  Plot.all.filter(plot => @entries.get(plot)?.owner == person)
+}
+
+fn Model.supervises(self, person: Person) -> Bool {
+  @supervisors.has(person) and (@finished.has(person) or @plots_of(person).is_empty())
+}
+
+fn Model.reports(self, person: Person) -> Bool {
+  not @finished.has(person) and not @supervises(person)
+}
+
+fn Model.is_final(self, plot: Plot) -> Bool {
+  @entries.get(plot) is some(entry) and @finished.has(entry.owner)
+}
+
+fn Model.is_open(self, plot: Plot) -> Bool { @picks.get(plot) is some(pick) and pick.found is none }
+
+fn Model.allows(self, action: Action) -> Bool {
+  match action {
+    :add(who, plot, _) => @reports(who) and not @entries.has(plot)
+    :change(who, plot, _) | :remove(who, plot) => @reports(who) and @plots_of(who).has(plot)
+    :make_final(who) => @reports(who) and not @plots_of(who).is_empty()
+    :promote(_) | :demote(_) => true
+    :clear(who, whose) => @supervises(who) and not @finished.has(whose)
+    :pick(who, plot) => @supervises(who) and @is_final(plot) and not @picks.has(plot)
+    :send(who, plot, inspector) =>
+      @supervises(who) and @is_open(plot) and not @plots_of(inspector).has(plot)
+    :withdraw(who, plot) => @supervises(who) and @is_open(plot)
+    :record(who, plot, _) => @is_open(plot) and @picks[plot].inspector == who
+  }
+}
+
+fn Model.apply(edit self, action: Action) {
+  match action {
+    :add(owner, plot, loss) | :change(owner, plot, loss) => @entries[plot] = Entry { owner, loss }
+    :remove(_, plot) => _ = @entries.swap_remove(plot)
+    :make_final(who) => _ = @finished.add(who)
+    :promote(who) => _ = @supervisors.add(who)
+    :demote(who) => {
+      if @supervises(who) and Plot.all.any(plot => @is_final(plot)) { _ = @finished.add(who) }
+      _ = @supervisors.swap_remove(who)
+    }
+    :clear(_, whose) => @entries.retain((_, entry) => entry.owner != whose)
+    :pick(_, plot) => @picks[plot] = Pick {}
+    :send(_, plot, inspector) => @picks[plot] = Pick { inspector }
+    :withdraw(_, plot) => _ = @picks.swap_remove(plot)
+    :record(who, plot, loss) => @picks[plot] = Pick { inspector: who, found: loss }
+  }
+}
+
+// What one person is shown, with each list sorted. Only a supervisor has `pairs` and `looks`.
+data View {
+  fields: List<Text>,
+  steps: List<Int>,
+  errands: List<Text>,
+  pairs: List<Text>?,
+  looks: List<Text>?,
+}
+
+fn figure(loss: Loss?) -> Text {
+  if loss is some(n) { "{n}" } else { "-" }
+}
+
+fn Model.view(self, who: Person) -> View {
+  shown =
+    Plot.all.filter(plot => @plots_of(who).has(plot) or (@is_final(plot) and not @reports(who)))
+  var fences = List<(Entry, Entry)>()
+  for plot in shown {
+    next = Plot.all[(Int(plot) + 1) % 4]
+    if shown.has(next) and @entries[plot].owner != @entries[next].owner {
+      fences.push((@entries[plot], @entries[next]))
+    }
+  }
+
+  var patterns = List<Text>()
+  for high in Person.all {
+    for low in Person.all {
+      both_ways = fences + fences.map(((a, b)) => (b, a))
+      shared = both_ways.filter(((a, b)) => a.owner == high and b.owner == low)
+
+      // Four in five of three or four fences is all of them.
+      if shared.size >= 3 and shared.all(((a, b)) => a.loss > b.loss) {
+        patterns.push("{high.name} over {low.name}")
+      }
+    }
+  }
+
+  looks = @picks.map((plot, pick) => "{plot.label} {@entries[plot].loss} {figure(pick.found)}")
+  sent_to = Plot.all.filter(plot => @picks.get(plot)?.inspector == who)
+  View {
+    fields: shown
+      .map(plot => "{plot.label} {@entries[plot].owner.name} {@entries[plot].loss}")
+      .sorted(),
+    steps: fences.map(((a, b)) => Int(a.loss - b.loss).abs()).sorted(),
+    errands: sent_to.map(plot => "{plot.label} {figure(@picks[plot].found)}").sorted(),
+    pairs: if @supervises(who) { patterns } else { none },
+    looks: if @supervises(who) { looks.sorted() } else { none },
+  }
+}
+
+// ## The real server
+
+data Crew { storm: Text, admin: TestClient, clients: List<TestClient>, ids: List<Text> }
+
+fn Crew.new() -> Crew {
+  people = Person.all.map(person => invited(person.name))
+  Crew {
+    storm: open_storm(),
+    admin: signed_in("admin"),
+    clients: people.map(it => it.0),
+    ids: people.map(it => it.1),
+  }
+}
+
+fn Crew.view(self, who: Person) -> View {
+  client = @clients[Int(who)]
+  (map, errands) =
+    (client.send(Server.maps.of_storm(@storm)), client.send(Server.look_lists.mine()))
+  View {
+    fields: map.fields.map(it => "{it.square} {it.adjuster} {it.report.loss}").sorted(),
+    steps: map.steps.map(step => step.points).sorted(),
+    errands: errands.map(it => "{it.square} {figure(it.found?.loss)}").sorted(),
+    pairs: map.review.map(review => {
+      review.pairs
+        .filter(it => it.verdict is :pattern)
+        .map(it => "{it.higher.name} over {it.lower.name}")
+    }),
+    looks: map.review.map(review => {
+      review.looks.map(it => "{it.square} {it.first.loss} {figure(it.second?.loss)}").sorted()
+    }),
+  }
+}
+
+// Returns whether it worked. Wherever a call says what its sender saw, that's taken from `seen`, so
+// a guess at something hidden is always right.
+fn Crew.attempt(self, action: Action, seen: Model) -> Bool {
+  reply = match action {
+    :add(who, plot, loss) =>
+      @by(who).post_call(Server.reports.add(@storm, at(plot.label), wheat(loss)))
+    :change(who, plot, loss) => {
+      edited = Edit.of(seen.report_at(plot), wheat(loss))
+      @by(who).post_call(Server.reports.change(@storm, at(plot.label), edited))
+    }
+    :remove(who, plot) => @by(who)
+      .post_call(Server.reports.remove(@storm, at(plot.label), Seen.of(seen.report_at(plot))))
+    :make_final(who) => {
+      drafts = seen.plots_of(who).map(plot => (at(plot.label), seen.report_at(plot)))
+      @by(who).post_call(Server.reports.make_final(@storm, Seen.of(drafts.sorted_by(it => it.0))))
+    }
+    :promote(who) => @admin.post_call(Server.people.set_role(@ids[Int(who)], :supervisor))
+    :demote(who) => @admin.post_call(Server.people.set_role(@ids[Int(who)], :adjuster))
+    :clear(who, whose) => {
+      count = Seen<Int>.of(seen.plots_of(whose).size)
+      @by(who).post_call(Server.crew.clear_drafts(@storm, @ids[Int(whose)], count))
+    }
+    :pick(who, plot) => @by(who).post_call(Server.second_looks.pick(@storm, at(plot.label)))
+    :send(who, plot, inspector) => {
+      sending =
+        Server.second_looks.send(@storm, at(plot.label), @sent_to(plot, seen), @ids[Int(inspector)])
+      @by(who).post_call(sending)
+    }
+    :withdraw(who, plot) =>
+      @by(who).post_call(Server.second_looks.withdraw(@storm, at(plot.label), @sent_to(plot, seen)))
+    :record(who, plot, loss) =>
+      @by(who).post_call(Server.second_looks.record(@storm, at(plot.label), wheat(loss)))
+  }
+
+  // A 500 would mean that only the store's rules had stopped it.
+  expect reply.status() < 500
+  reply.status() == 200
+}
+
+fn Crew.by(self, who: Person) -> read TestClient { @clients[Int(who)] }
+
+fn Crew.sent_to(self, plot: Plot, seen: Model) -> Seen<Text?> {
+  Seen.of(seen.picks.get(plot)?.inspector.map(who => copy @ids[Int(who)]))
+}
+
+fn Model.report_at(self, plot: Plot) -> reports.Report { wheat(@entries.get(plot)?.loss else 0) }
+
+// ## Choosing actions
+
+// Gives every action, grouped by its kind.
+fn actions_by_kind(loss: Loss) -> List<List<Action>> {
+  places = Person.all.flat_map(who => Plot.all.map(plot => (who, plot)))
+  [
+    places.map(((who, plot)) => Action.add(who, plot, loss)),
+    places.map(((who, plot)) => Action.change(who, plot, loss)),
+    places.map(((who, plot)) => Action.remove(who, plot)),
+    Person.all.map(who => Action.make_final(who)),
+    Person.all.map(who => Action.promote(who)),
+    Person.all.map(who => Action.demote(who)),
+    Person.all.flat_map(who => Person.all.map(whose => Action.clear(who, whose))),
+    places.map(((who, plot)) => Action.pick(who, plot)),
+    places.flat_map(((who, plot)) => Person.all.map(other => Action.send(who, plot, other))),
+    places.map(((who, plot)) => Action.withdraw(who, plot)),
+    places.map(((who, plot)) => Action.record(who, plot, loss)),
+  ]
+}
+
+fn any_action(edit rng: random.Rng) -> Action {
+  kind = rng.choice(actions_by_kind(rng.below(101))) else never
+  rng.choice(kind) else never
+}
+
+// Most actions are refused, so a run of just any would get nowhere.
+fn allowed_action(edit rng: random.Rng, model: Model) -> Action {
+  kinds = actions_by_kind(rng.below(101)).map(kind => kind.filter(action => model.allows(action)))
+  kind = rng.choice(kinds.filter(it => not it.is_empty())) else never
+  rng.choice(kind) else never
+}
+
+// Drafts to begin with. One run in four has a pattern waiting, which chance would seldom make.
+fn opening(edit rng: random.Rng) -> List<Action> {
+  if rng.below(4) == 0 {
+    return [:add(:ann, :a1, 60), :add(:bo, :b1, 40), :add(:ann, :b2, 70), :add(:bo, :a2, 55)]
+  }
+
+  Plot.all[..rng.below(5)].map(
+    plot => Action.add(rng.choice(Person.all) else never, plot, rng.below(101))
+  )
+}
+
+// Takes the action in both, and returns whether it worked.
+fn take_step(crew: Crew, edit model: Model, action: Action) -> Bool {
+  has_worked = crew.attempt(action, model)
+  expect (action, has_worked) == (action, model.allows(action))
+  if has_worked { model.apply(action) }
+  has_worked
+}
+
+test "the server agrees with the model, and nobody writes after seeing a neighbor" (
+  seed: sim.Seed,
+) {
+  set_time_limit(5m)
+  play(() => {
+    crew = Crew()
+    var rng = random.new(seed), model = Model {}, has_seen = Set<Person>()
+    for action in opening(edit rng) { _ = take_step(crew, edit model, action) }
+    for _ in 0..40 {
+      action = if rng.chance(0.6) { allowed_action(edit rng, model) } else { any_action(edit rng) }
+      has_worked = take_step(crew, edit model, action)
+
+      // Rule 1 goes by what the server really sent, so a slip in the model can't hide a breach.
+      if has_worked and action is :add(who, _, _) | :change(who, _, _) {
+        expect not has_seen.has(who)
+      }
+
+      if rng.below(40) == 0 {
+        kill()
+        start([])
+      }
+
+      for who in Person.all {
+        shown = crew.view(who)
+        expect shown == model.view(who)
+        if shown.fields.any(field => not field.contains(who.name)) { _ = has_seen.add(who) }
+      }
+    }
+  })
+}
