@@ -2,6 +2,7 @@
 import calls { Edit, Seen }
 import random
 import sim
+import tasks
 import server/scenarios { TestClient, kill, start }
 import ../share/crops { Loss }
 import ./account { signed_in }
@@ -309,5 +310,70 @@ test "the server agrees with the model, and nobody writes after seeing a neighbo
         if shown.fields.any(field => not field.contains(who.name)) { _ = has_seen.add(who) }
       }
     }
+  })
+}
+
+// ## Races
+
+// Whether this action would be refused because what its sender saw is no longer so.
+fn Model.has_moved_on(self, action: Action, seen: Model) -> Bool {
+  match action {
+    :change(_, plot, loss) => not [seen.report_at(plot), wheat(loss)].has(@report_at(plot))
+    :remove(_, plot) => @report_at(plot) != seen.report_at(plot)
+    :make_final(who) => {
+      @plots_of(who) != seen.plots_of(who)
+        or @plots_of(who).any(plot => @report_at(plot) != seen.report_at(plot))
+    }
+    :clear(_, whose) => @plots_of(whose).size != seen.plots_of(whose).size
+    :send(_, plot, _) | :withdraw(_, plot) =>
+      @picks.get(plot)?.inspector != seen.picks.get(plot)?.inspector
+    else => false
+  }
+}
+
+// The admin sends the others.
+fn Action.sender(self) -> Person? {
+  match self {
+    :add(who, _, _) | :change(who, _, _) | :remove(who, _) | :make_final(who) => who
+    :clear(who, _) | :pick(who, _) | :send(who, _, _) | :withdraw(who, _) | :record(who, _, _) =>
+      who
+    :promote(_) | :demote(_) => none
+  }
+}
+
+// Whether taking these one at a time, in some order, gives their results and then these views.
+// A demotion may also refuse any write that its person has on the way
+// (`stet doc members.set_role`).
+fn Model.explains(self, results: [(Action, Bool)], seen: Model, views: [View]) -> Bool {
+  if results.is_empty() { return Person.all.map(who => @view(who)) == views }
+  for index, (action, has_worked) in results {
+    if has_worked != (@allows(action) and not @has_moved_on(action, seen)) { continue }
+    var next = copy self, rest = results[..index] + results[index + 1..]
+    if has_worked { next.apply(action) }
+    if action is :demote(who) and @supervisors.has(who) {
+      rest.retain(((other, has_other_worked)) => has_other_worked or other.sender() != who)
+    }
+
+    if next.explains(rest, seen, views) { return true }
+  }
+
+  false
+}
+
+test "any three actions at once end as they would one at a time" (seed: sim.Seed) {
+  set_time_limit(5m)
+  play(() => {
+    crew = Crew()
+    var rng = random.new(seed), model = Model {}
+    for action in opening(edit rng) { _ = take_step(crew, edit model, action) }
+    for _ in 0..rng.below(16) {
+      _ = take_step(crew, edit model, allowed_action(edit rng, model))
+    }
+
+    racers = List.filled_by(3, _ => allowed_action(edit rng, model))
+    results =
+      simulate(only: [], () => tasks.map_index(3, i => (racers[i], crew.attempt(racers[i], model))))
+    views = Person.all.map(who => crew.view(who))
+    expect model.explains(results, model, views)
   })
 }
