@@ -41,12 +41,7 @@ test "only staff can tell what a member's email address is" with scenarios {
     )
 
     guess_at_a1(bo, storm)
-    report_as_final(bo, open_storm("Biggar"), "A1 wheat 30")
-    cleared = open_storm("Kindersley")
-    report_fields(bo, cleared, "A1 wheat 30")
-    clearing = Server.crew.clear_drafts(cleared, bo_id, Seen.of(1))
-    expect bo.send(clearing) fails e and e.kind is :forbidden
-    admin.send(clearing)
+    finish_and_be_cleared(bo, bo_id)
   })
 }
 
@@ -117,6 +112,33 @@ test "nothing tells another adjuster what a second look found" with scenarios {
     guess_at_a1(bo, storm)
     bo.send(making_final(bo, storm))
   })
+}
+
+test "nothing tells an adjuster that their field was picked" with scenarios {
+  set_time_limit(5m)
+  two_worlds.run(play, worlds => {
+    (storm, admin, (ann, _), (bo, bo_id)) =
+      (open_storm(), signed_in("admin"), invited("Ann"), invited("Bo"))
+    report_as_final(ann, storm, "A1 wheat 80")
+    report_fields(bo, storm, "B1 wheat 50")
+    _ = worlds.secretly(
+      owner: admin,
+      outsiders: [ann, bo],
+      () => admin.post_call(Server.second_looks.pick(storm, at("A1"))),
+    )
+    for outsider in [ann, bo] { guess_at_a1(outsider, storm) }
+    finish_and_be_cleared(bo, bo_id)
+  })
+}
+
+// two_worlds can't make up these two calls by itself.
+fn finish_and_be_cleared(adjuster: TestClient, id: Str) {
+  (finished, cleared) = (open_storm("Biggar"), open_storm("Kindersley"))
+  report_as_final(adjuster, finished, "A1 wheat 30")
+  report_fields(adjuster, cleared, "A1 wheat 30")
+  clearing = Server.crew.clear_drafts(cleared, id, Seen.of(1))
+  expect adjuster.send(clearing) fails e and e.kind is :forbidden
+  signed_in("admin").send(clearing)
 }
 
 fn report_a1(adjuster: TestClient, storms: [Text], report: Report) -> Reply {
