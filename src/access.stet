@@ -8,76 +8,6 @@ import ./fences
 import ./fences { Fence, Field, are_comparable }
 import ./state { Estimate, FieldKey, Finding, SecondLook, Standing, State, Storm }
 
-// ## What the claims go by
-// These restate NOTES.md on the saved rows themselves, and share no code with what they judge.
-
-pub spec fn has_finished(db: State, storm_id: Str, person_id: Str) -> Bool {
-  db.finals.row((storm_id, person_id)) is not none
-}
-
-pub spec fn has_field(db: State, storm_id: Str, person_id: Str) -> Bool {
-  any square: Square { db.estimates.row((storm_id, square))?.owner == person_id }
-}
-
-// An admin is one too.
-pub spec fn is_supervisor(db: State, user: User) -> Bool {
-  (db.ranks.row(user.id) else user.role) > 0
-}
-
-// One who was promoted with drafts in a storm is still an adjuster there.
-pub spec fn supervises(db: State, user: User, storm_id: Str) -> Bool {
-  is_supervisor(db, user)
-    and (has_finished(db, storm_id, user.id) or not has_field(db, storm_id, user.id))
-}
-
-pub spec fn sees_neighbors(db: State, user: User, storm_id: Str) -> Bool {
-  has_finished(db, storm_id, user.id) or supervises(db, user, storm_id)
-}
-
-pub spec fn may_see(db: State, user: User, storm_id: Str, square: Square) -> Bool {
-  owner = db.estimates.row((storm_id, square))?.owner else return false
-  owner == user.id or (has_finished(db, storm_id, owner) and sees_neighbors(db, user, storm_id))
-}
-
-pub spec fn saved_estimate(db: State, storm_id: Str, square: Square) -> Estimate? {
-  stored = try db.estimates.row((storm_id, square))
-  stored.read(private_rows.read_as(stored.owner))
-}
-
-pub spec fn saved_finding(db: State, storm_id: Str, square: Square) -> Finding? {
-  stored = try db.findings.row((storm_id, square))
-  stored.read(private_rows.read_as(stored.owner))
-}
-
-// Whether this field has just what its adjuster saved, and so nothing from a second look.
-pub spec fn is_first_estimate(db: State, field: Field) -> Bool {
-  saved = saved_estimate(db, field.storm_id, field.square) else return false
-  db.estimates.row((field.storm_id, field.square))?.owner == field.adjuster_id
-    and saved.crop == field.crop
-    and saved.loss == field.loss
-}
-
-pub spec fn is_shown(db: State, user: User, field: Field) -> Bool {
-  may_see(db, user, field.storm_id, field.square) and is_first_estimate(db, field)
-}
-
-pub spec fn shows_both_sides(db: State, user: User, fence: Fence) -> Bool {
-  is_shown(db, user, fence.near) and is_shown(db, user, fence.far)
-}
-
-pub spec fn misses_no_fence(db: State, user: User, storm_id: Str, found: [Fence]) -> Bool {
-  every a: Field {
-    every b: Field {
-      are_shown = is_shown(db, user, a) and is_shown(db, user, b)
-      if a.storm_id == storm_id and are_shown and are_comparable(a, b) and a.square < b.square {
-        found.any(fence => fence.near == a and fence.far == b)
-      }
-    }
-  }
-}
-
-// ## Storms
-
 // Everyone who is signed in may see every storm's name, date and size.
 pub fn storm(db: State, id: Str) -> Storm {
   db.storms.get(id) else fail calls.not_found("There's no such storm. It may have been deleted.")
@@ -238,5 +168,73 @@ pub fn check_was_sent(db: State, user: User, storm_id: Str, square: Square) {
     fail calls.not_found(
       "You aren't down for a second look at {square}. It may have been withdrawn."
     )
+  }
+}
+
+// ## What the claims go by
+// These restate NOTES.md on the saved rows themselves, and share no code with what they judge.
+
+pub spec fn has_finished(db: State, storm_id: Str, person_id: Str) -> Bool {
+  db.finals.row((storm_id, person_id)) is not none
+}
+
+pub spec fn has_field(db: State, storm_id: Str, person_id: Str) -> Bool {
+  any square: Square { db.estimates.row((storm_id, square))?.owner == person_id }
+}
+
+// An admin is one too.
+pub spec fn is_supervisor(db: State, user: User) -> Bool {
+  (db.ranks.row(user.id) else user.role) > 0
+}
+
+// One who was promoted with drafts in a storm is still an adjuster there.
+pub spec fn supervises(db: State, user: User, storm_id: Str) -> Bool {
+  is_supervisor(db, user)
+    and (has_finished(db, storm_id, user.id) or not has_field(db, storm_id, user.id))
+}
+
+pub spec fn sees_neighbors(db: State, user: User, storm_id: Str) -> Bool {
+  has_finished(db, storm_id, user.id) or supervises(db, user, storm_id)
+}
+
+pub spec fn may_see(db: State, user: User, storm_id: Str, square: Square) -> Bool {
+  owner = db.estimates.row((storm_id, square))?.owner else return false
+  owner == user.id or (has_finished(db, storm_id, owner) and sees_neighbors(db, user, storm_id))
+}
+
+pub spec fn saved_estimate(db: State, storm_id: Str, square: Square) -> Estimate? {
+  stored = try db.estimates.row((storm_id, square))
+  stored.read(private_rows.read_as(stored.owner))
+}
+
+pub spec fn saved_finding(db: State, storm_id: Str, square: Square) -> Finding? {
+  stored = try db.findings.row((storm_id, square))
+  stored.read(private_rows.read_as(stored.owner))
+}
+
+// Whether this field has just what its adjuster saved, and so nothing from a second look.
+pub spec fn is_first_estimate(db: State, field: Field) -> Bool {
+  saved = saved_estimate(db, field.storm_id, field.square) else return false
+  db.estimates.row((field.storm_id, field.square))?.owner == field.adjuster_id
+    and saved.crop == field.crop
+    and saved.loss == field.loss
+}
+
+pub spec fn is_shown(db: State, user: User, field: Field) -> Bool {
+  may_see(db, user, field.storm_id, field.square) and is_first_estimate(db, field)
+}
+
+pub spec fn shows_both_sides(db: State, user: User, fence: Fence) -> Bool {
+  is_shown(db, user, fence.near) and is_shown(db, user, fence.far)
+}
+
+pub spec fn misses_no_fence(db: State, user: User, storm_id: Str, found: [Fence]) -> Bool {
+  every a: Field {
+    every b: Field {
+      are_shown = is_shown(db, user, a) and is_shown(db, user, b)
+      if a.storm_id == storm_id and are_shown and are_comparable(a, b) and a.square < b.square {
+        found.any(fence => fence.near == a and fence.far == b)
+      }
+    }
   }
 }

@@ -31,12 +31,14 @@ export query of_storm(user: User, db: State, storm_id: Text) -> StormMap {
 
   details = StormDetails(access.storm(db, storm_id))
   squares = db.estimates.all().under(storm_id).keys().map(key => key.1)
+  fields = mapped_fields(db, user, storm_id)
+  shown = Set.of(fields.map(field => field.square))
   found = access.fences_seen(db, user, storm_id)
   StormMap {
     details,
     standing: access.standing(db, user, storm_id),
-    fields: mapped_fields(db, user, storm_id),
-    taken: squares.filter(square => access.estimate(db, user, storm_id, square) is none),
+    fields,
+    taken: squares.filter(square => not shown.has(square)),
     steps: steps.largest_first(db, found),
     review: review.of_storm(db, user, storm_id, found),
   }
