@@ -20,19 +20,24 @@ Open http://127.0.0.1:8081 and sign in. Open a storm, and invite some adjusters 
 
 ## What's proved, and what's only tested
 
-| Proved | Only tested |
-|-|-|
-| One function opens saved estimates. It gives an adjuster just their own, and once they're final in that storm, the others that are final. It gives nobody another's draft | That each query asks it for the right person, and that no count, order or refusal gives a figure away. That a supervisor gets every final estimate |
-| No mutation lets anyone write an estimate in a storm where they can see others'. None writes in another's name, changes or adds to final estimates, makes another's drafts final, or puts a field off the map. Only a supervisor can remove another's draft, or change a storm | That what's saved is what was typed. That a demoted supervisor can't report in a storm that they could see |
-| Of the fields that are given to the comparison, two are compared exactly if they share a side, a crop and a storm, and have different adjusters | That it's given the right fields, and finds each fence only once |
-| A list of gaps is a pattern exactly if it has three or more, of which four in five and the average go one way. Whoever is named as higher in a pattern is higher at three or more of that pair's fences | Sorting the fences into pairs, choosing which of the two is the higher, and the suggested fields |
-| No mutation lets anyone but a supervisor pick a field, or picks a draft, or sends someone to their own field. Only the person who was sent records a result, and it's never changed. The function that opens results gives an adjuster only their own | That only supervisors get pairs and picks. Whether a second look was blind |
+The numbers are those of the rules in NOTES.md.
 
-Nothing about the page or about signing in is proved. The page's tests read back its maps, tables and figures. Other tests have people act at once, lose replies and crash the server, and a script fills the largest map on the built server. Nothing can stop an adjuster who has finished from telling one who hasn't.
+| Rules | Proved | Where the proof stops |
+|-|-|-|
+| Seeing estimates (1, 2) | One function opens saved estimates. It gives each person their own, and gives others' final ones exactly to those who have finished or supervise that storm, just as they were saved. A storm's map has all of those and no others, and its card has no others. No answer or refusal to adding, changing, removing, making final or clearing depends on what's in another's estimate | That no query gives a figure away through a count, an order or a refusal is only tested. So is the same of the other mutations |
+| Writing estimates (1, 3 to 7) | No mutation lets anyone write an estimate in a storm where they can see others'. None writes in another's name, changes or adds to final estimates, makes another's drafts final, or puts a field off the map. Only a supervisor can remove another's draft, or change a storm. A valid report is accepted, and saved as it was sent. Only drafts that their adjuster was looking at become final | That a valid change, removal, clearing or making final is accepted is only tested, as is what a change saves |
+| Roles (1, 5) | One function changes roles, and only an admin changes a saved rank. Any change that lowers a supervisor's rank to an adjuster's leaves them final in each storm that has final estimates, unless they have drafts there or haven't accepted their invitation. Nobody else becomes final without a field, and making an adjuster an adjuster makes them final nowhere | That the saved rank changes just when the account's role does is checked on every change, and isn't proved. Nor is the rule that only a supervisor sets another's name, which is checked in the same way |
+| Fences (8, 9, 15) | Two fields are compared exactly if the person may see both, they share a side, a crop and a storm, and they have different adjusters. Each fence counts once, in one storm or over a season. Its sides have the saved first estimates, so never a second look | Turning the fences into the steps that are shown is only tested |
+| Patterns (10, 11) | One adjuster is named as higher in a pattern exactly if the two share three or more fences, and that one is higher at four in five and on average. Each pair is listed once, with all of its fences. Only the queries for a storm and for the Pairs screens work out pairs, and they give an adjuster none, nor a count of patterns | The order of the pairs, the caution about one field and the suggested fields are only tested |
+| Second looks (12 to 15) | No mutation lets anyone but a supervisor pick a field, or picks a draft, or sends someone to their own field. Only the person who was sent records a result, and they can. It's saved as it was sent, with whether it was blind. It's never changed, and leaves the first estimate alone. The function that opens results gives each only to its inspector and to those who supervise that storm | That an adjuster can't tell that their field was picked is only tested. So are the lists of second looks, and that a valid pick is accepted |
+
+The proofs are about calls that return, and take the word of Stet's library for its store and for who is calling. The rules about changes don't cover rows that an earlier release saved. Nothing about the page or about signing in is proved.
+
+The page's tests read back its maps, tables and figures. src/model.tests compares the server with a plain model of the rules, through changes of role and restarts, and with three actions at once. src/access.tests plays scenes that differ only in a secret, and compares all that outsiders are sent. Other tests hold a request open across a change of role, lose replies and crash the server, and a script fills the largest map on the built server. Nothing can stop an adjuster who has finished from telling one who hasn't.
 
 ## Finding your way
 
-- src/ is the server. Start with state.stet and state_rules.stet, which have the data and its rules, and access.stet, which says who may see what. fences.stet and patterns.stet do the comparing. The tests are beside the code, in .tests files.
+- src/ is the server. Start with state.stet and state_rules.stet, which have the data and its rules, and access.stet, which says who may see what. fences.stet and patterns.stet do the comparing, and privacy.stet has only proofs. The tests are beside the code, in .tests files.
 - site/ is the page, which starts in site/src/app.stet. share/ has the grid and the crops, which both sides use.
 - package.stet limits what the server and the page can access.
 
