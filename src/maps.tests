@@ -3,7 +3,7 @@ import server/scenarios
 import ./account { signed_in }
 import ./main { play }
 import ./people { invited }
-import ./reports { report_as_final, report_fields }
+import ./reports { fields_shown, report_as_final, report_fields }
 import ./storms { open_storm }
 
 with scenarios, test_tabs
@@ -191,5 +191,25 @@ test "a slow save doesn't close the next field's form" {
     test_tabs.wait(10s)
     expect tab.texts(css(".square b")) == ["40"]
     expect panel_has(tab, "Field B1") and tab.value("Loss (%)") == "55"
+  })
+}
+
+// ## Making drafts final while one isn't saved
+
+test "a correction that's typed but not saved keeps the old figure from becoming final" {
+  play(() => {
+    (storm, (ann, _)) = (open_storm(), invited("Ann"))
+    report_fields(ann, storm, "A1 wheat 4")
+    tab = ann.open_tab("/storms/{storm}")
+    tab.click(square("A1"))
+    tab.type("Loss (%)", "45")
+    tab.click("Make my estimates final")
+    expect not tab.is_visible("Make 1 estimate final?")
+    expect tab.screen().contains("Save the field that you're editing, or close it")
+
+    tab.click("Save changes")
+    tab.click("Make my estimates final")
+    tab.click("Make final")
+    expect tab.is_visible("Your estimates are final.") and fields_shown(ann, storm) == "A1 wheat 45"
   })
 }
