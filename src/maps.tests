@@ -213,3 +213,62 @@ test "a correction that's typed but not saved keeps the old figure from becoming
     expect tab.is_visible("Your estimates are final.") and fields_shown(ann, storm) == "A1 wheat 45"
   })
 }
+
+type Entry = new_field | other_loss | other_crop | note | removal
+
+// Starts the entry on a map that has drafts at A1 and A2. Returns the buttons that send it, and the
+// drafts that there would then be.
+fn begin(tab: BrowserTab, entry: Entry) -> (List<Text>, Text) {
+  tab.click(square(if entry is :new_field { "B2" } else { "A1" }))
+  match entry {
+    :new_field | :other_loss => tab.type("Loss (%)", "45")
+    :other_crop => tab.type(css("aside select"), "oats")
+    :note => tab.type(css("aside textarea"), "Flat")
+    :removal => {}
+  }
+
+  match entry {
+    :new_field => (["Save draft"], "A1 wheat 4, A2 wheat 9, B2 wheat 45")
+    :other_loss => (["Save changes"], "A1 wheat 45, A2 wheat 9")
+    :other_crop => (["Save changes"], "A1 oats 4, A2 wheat 9")
+    :note => (["Save changes"], "A1 wheat 4 Flat, A2 wheat 9")
+    :removal => (["Remove", "Remove draft"], "A2 wheat 9")
+  }
+}
+
+type Progress = typed | reloaded | sent | sent_slowly | sent_in_outage
+
+test "what becomes final has all that the adjuster entered, however far its save has got" {
+  play(() => {
+    (storm, (ann, _)) = (open_storm(), invited("Ann"))
+    report_fields(ann, storm, "A1 wheat 4, A2 wheat 9")
+    tab = ann.open_tab("/storms/{storm}")
+    (entry, progress) = (each(Entry.all), each(Progress.all))
+    (buttons, meant) = begin(tab, entry)
+    if progress is :typed | :reloaded {
+      if entry is :removal { return }  // There's nothing to type.
+      if progress is :reloaded { tab.reload() }
+    } else {
+      if progress is :sent_slowly { tab.set_network(:late_request(10s)) }
+      if progress is :sent_in_outage { tab.set_network(:offline) }
+      for button in buttons { tab.click(button) }
+      if tab.is_visible("Close") { tab.click("Close") }
+    }
+
+    // The network comes back after the page has given up on the entry, but not on what follows it.
+    if progress is :sent_in_outage { test_tabs.wait(20s) }
+    tab.click("Make my estimates final")
+    if tab.is_visible("Make final") { tab.click("Make final") }
+    test_tabs.wait(15s)
+    tab.set_network(:ok)
+    test_tabs.wait(1m)
+
+    map = ann.send(Server.maps.of_storm(storm))
+    saved = map.fields.map(it => {
+      Text("{it.square} {it.report.crop.name} {it.report.loss} {it.report.note}".trim())
+    })
+
+    expect map.standing is :reporting or saved.join(", ") == meant
+    if progress is :sent { expect map.standing is :finished }
+  })
+}
