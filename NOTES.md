@@ -51,7 +51,7 @@
 - A storm's map has up to 26 columns, A to Z from the west, and up to 40 rows, numbered from the north.
 - A storm can't be dated in the future. Once it has a field, its map can grow but not shrink, and it can't be deleted.
 - A loss is a whole percent. The crop comes from a list with no "other", since two others needn't be alike.
-- An adjuster makes all of their drafts for a storm final at once, and needs at least one.
+- An adjuster makes all of their drafts for a storm final at once, and needs at least one. The page doesn't let them while a field's form has unsaved changes, or a save is on its way.
 - Supervisors don't report fields. One who was promoted with drafts in a storm stays an adjuster there until those are final or gone.
 - A supervisor who becomes an adjuster can't report in a storm whose estimates they could already see. One who hasn't accepted their invitation has seen none.
 - A step of 10 points or more is drawn boldly. That has no part in deciding a pattern.

@@ -208,6 +208,9 @@ test "a correction that's typed but not saved keeps the old figure from becoming
     expect tab.screen().contains("Save the field that you're editing, or close it")
 
     tab.click("Save changes")
+    tab.click(square("B1"))
+    tab.type("Loss (%)", "7")
+    tab.click("Close")  // That gives it up.
     tab.click("Make my estimates final")
     tab.click("Make final")
     expect tab.is_visible("Your estimates are final.") and fields_shown(ann, storm) == "A1 wheat 45"

@@ -1,6 +1,7 @@
 // An adjuster's forms: to report a field, to change a draft, and to make all of them final.
 import calls
 import editing { Draft }
+import form_state
 import icons { Icon }
 import widgets/dialog
 import widgets/toasts
@@ -13,10 +14,14 @@ import ./layout { Field }
 // The next field often has the same crop, so a new report starts with the last one's.
 var last_crop = Crop.wheat
 
+// The form for a new report and the one for a draft are never shown together.
+const form_id = "report"
+
 pub view NewReportForm(storm_id: Text, square: Square, on.done) {
   var draft = Draft<Report>.blank().preset((edit new) => new.crop.set(@last_crop))
 
   <form
+    id={form_id}
     edits={edit @draft}
     key={(storm_id, square)}
     on.submit={
@@ -35,6 +40,7 @@ pub view DraftEditor(storm_id: Text, field: MappedField, on.done) {
   var draft = Draft.of(field.report)
 
   <form
+    id={form_id}
     edits={edit @draft}
     key={(storm_id, field.square)}
     on.submit={
@@ -86,10 +92,22 @@ pub view ReportFields(edit report: Draft<Report>) {
 
 pub view MakeFinalButton(storm_id: Text, drafts: List<MappedField>) {
   live decision = calls.deciding_on(drafts.map(field => (field.square, field.report)))
+  live is_saving = not (Server.reports.add.pending.is_empty()
+    and Server.reports.change.pending.is_empty()
+    and Server.reports.remove.pending.is_empty())
 
   <button
     disabled={drafts.is_empty()}
     on.click={
+      // What isn't saved by now never can be, and a save that's on its way may yet fail.
+      if @is_saving {
+        return toasts.show("A draft is still being saved. Try again once it is.", kind: :warning)
+      }
+
+      if form_state.is_dirty(form_id) {
+        return toasts.show("Save the field that you're editing, or close it.", kind: :warning)
+      }
+
       is_sure = await dialog.confirm(
         "Make {drafts.size.with_noun("estimate", "estimates")} final?",
         detail: "You'll see the neighboring estimates, so you won't be able to add or change any field in this storm.",
