@@ -3,7 +3,7 @@ import server/scenarios { anonymous }
 import ./account { signed_in }
 import ./main { play }
 import ./people { invited }
-import ./reports { report_fields }
+import ./reports { making_final, report_fields }
 
 // A storm whose map goes from A1 to F4.
 pub fn hail(name: StormName = "Rosetown", date: Str = "2026-07-14") -> StormDetails {
@@ -107,5 +107,18 @@ test "one supervisor's edit doesn't undo another's, or move a storm into the fut
     _ = sue.send(Server.storms.change(storm, Edit.of(hail(), hail("Biggar"))))
     expect admin.send(Server.storms.change(storm, Edit.of(hail(), hail("Eston")))) fails e
       and e.code == "changed_elsewhere"
+  })
+}
+
+test "someone who was promoted with drafts in a storm can't change it until those are final"
+    with scenarios {
+  play(() => {
+    (storm, (bo, bo_id)) = (open_storm(), invited("Bo"))
+    report_fields(bo, storm, "B1 wheat 50")
+    signed_in("admin").send(Server.people.set_role(bo_id, :supervisor))
+    moving = Server.storms.change(storm, Edit.of(hail(), hail(date: "2020-07-14")))
+    expect bo.send(moving) fails e and e.kind is :forbidden
+    bo.send(making_final(bo, storm))
+    expect bo.send(moving) == hail(date: "2020-07-14")
   })
 }
