@@ -13,7 +13,7 @@ import ./maps
 import ./people { invited }
 import ./reports { at, wheat }
 import ./second_looks
-import ./storms { open_storm }
+import ./storms { hail, open_storm }
 
 with scenarios
 
@@ -34,6 +34,7 @@ type Action =
   | make_final(Person)
   | promote(Person)
   | demote(Person)
+  | edit_storm(Person)
   | clear(by: Person, whose: Person)
   | pick(Person, Plot)
   | send(by: Person, Plot, inspector: Person)
@@ -74,6 +75,7 @@ fn Model.allows(self, action: Action) -> Bool {
     :change(who, plot, _) | :remove(who, plot) => @reports(who) and @plots_of(who).has(plot)
     :make_final(who) => @reports(who) and not @plots_of(who).is_empty()
     :promote(_) | :demote(_) => true
+    :edit_storm(who) => @supervises(who)
     :clear(who, whose) => @supervises(who) and not @finished.has(whose)
     :pick(who, plot) => @supervises(who) and @is_final(plot) and not @picks.has(plot)
     :send(who, plot, inspector) =>
@@ -93,6 +95,7 @@ fn Model.apply(edit self, action: Action) {
       if @supervises(who) and Plot.all.any(plot => @is_final(plot)) { _ = @finished.add(who) }
       _ = @supervisors.swap_remove(who)
     }
+    :edit_storm(_) => {}
     :clear(_, whose) => @entries.retain((_, entry) => entry.owner != whose)
     :pick(_, plot) => @picks[plot] = Pick {}
     :send(_, plot, inspector) => @picks[plot] = Pick { inspector }
@@ -202,6 +205,7 @@ fn Crew.attempt(self, action: Action, seen: Model) -> Bool {
     }
     :promote(who) => @admin.post_call(Server.people.set_role(@ids[Int(who)], :supervisor))
     :demote(who) => @admin.post_call(Server.people.set_role(@ids[Int(who)], :adjuster))
+    :edit_storm(who) => @by(who).post_call(Server.storms.change(@storm, Edit.of(hail(), hail())))
     :clear(who, whose) => {
       count = Seen<Int>.of(seen.plots_of(whose).size)
       @by(who).post_call(Server.crew.clear_drafts(@storm, @ids[Int(whose)], count))
@@ -243,6 +247,7 @@ fn actions_by_kind(loss: Loss) -> List<List<Action>> {
     Person.all.map(who => Action.make_final(who)),
     Person.all.map(who => Action.promote(who)),
     Person.all.map(who => Action.demote(who)),
+    Person.all.map(who => Action.edit_storm(who)),
     Person.all.flat_map(who => Person.all.map(whose => Action.clear(who, whose))),
     places.map(((who, plot)) => Action.pick(who, plot)),
     places.flat_map(((who, plot)) => Person.all.map(other => Action.send(who, plot, other))),
@@ -337,6 +342,7 @@ fn Action.sender(self) -> Person? {
     :add(who, _, _) | :change(who, _, _) | :remove(who, _) | :make_final(who) => who
     :clear(who, _) | :pick(who, _) | :send(who, _, _) | :withdraw(who, _) | :record(who, _, _) =>
       who
+    :edit_storm(who) => who
     :promote(_) | :demote(_) => none
   }
 }

@@ -30,8 +30,8 @@ fn put_finding(edit db: State, label: Str, inspector_id: Str, loss: Loss = 60) {
   db.findings.put(("hail", at(label)), Private(inspector_id, finding))
 }
 
-// Ann has a draft at A1, and Cy has final estimates at C1, C2 and C3. Bo has been sent to C2
-// and C3, and has recorded C3.
+// Ann has a draft at A1 and Di at A2, and Cy has final estimates at C1, C2 and C3. Bo has been sent
+// to C2 and C3, and has recorded C3.
 fn sample_state() -> State {
   var sample = State {}
   sample.storms.insert("hail", storm())
@@ -41,6 +41,7 @@ fn sample_state() -> State {
     note: "",
   }))
 
+  put_estimate(edit sample, "A2", "di")
   for label in ["C1", "C2", "C3"] { put_estimate(edit sample, label, "cy", loss: 5) }
   for label in ["C2", "C3"] { put_look(edit sample, label, "bo") }
   put_finding(edit sample, "C3", "bo", loss: 5)
@@ -48,10 +49,10 @@ fn sample_state() -> State {
   sample
 }
 
-// Returns whether the rules let this person make the edit. Sue is the only supervisor.
-fn is_allowed(user_id: Str, make_edit: fn(edit State)) -> Bool {
+// Returns whether the rules let this person make the edit. Only Sue has always been a supervisor.
+fn is_allowed(user_id: Str, is_promoted: Bool = false, make_edit: fn(edit State)) -> Bool {
   before = sample_state()
-  role: Role = if user_id == "sue" { :supervisor } else { :adjuster }
+  role: Role = if user_id == "sue" or is_promoted { :supervisor } else { :adjuster }
   var after = copy before, tx = saved_state.fake_tx(user_id, Moment.epoch(), role.rank())
   make_edit(edit after)
   saved_state.run_rules(before, after, edit tx)
@@ -132,6 +133,14 @@ test "a recorded second look is never changed or removed" {
   expect not is_allowed("sue", db => put_look(edit db, "C3", "ann"))
   expect not is_allowed("bo", db => put_finding(edit db, "C3", "bo"))
   expect not is_allowed("bo", db => db.findings.remove(("hail", at("C3"))))
+}
+
+test "someone who was promoted does a supervisor's work in a storm unless they have drafts there" {
+  (id, may) = each(("ann", false), ("bo", true), ("cy", true))
+  expect is_allowed(id, is_promoted: true, db => db.storms.put("hail", storm(columns: 9))) == may
+  expect is_allowed(id, is_promoted: true, db => put_look(edit db, "C1", none)) == may
+  expect is_allowed(id, is_promoted: true, db => db.estimates.remove(("hail", at("A2")))) == may
+  expect is_allowed(id, is_promoted: true, db => db.storms.put("new", storm()))
 }
 
 // ## Roles

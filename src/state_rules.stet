@@ -19,7 +19,9 @@ pub State is saved_state.Stored {
 
     kept_storms = tx.keeps_rule(
       "only a supervisor opens, changes or deletes a storm",
-      storms.all_changes(before.storms, (_, _, _) => is_supervisor),
+      storms.all_changes(before.storms, (id, old_storm, _) => {
+        if old_storm is none { is_supervisor } else { is_by_supervisor_of(before, tx, id) }
+      }),
     )
     proved require kept_storms
 
@@ -49,6 +51,11 @@ pub State is saved_state.Stored {
     kept_map = checks.keeps_rule("a map that has fields doesn't shrink or go", cuts_off_nothing)
     proved require kept_map
   }
+}
+
+// The rank isn't enough, since someone who was promoted with drafts is still an adjuster there.
+fn is_by_supervisor_of(before: State, tx: saved_state.Tx, storm_id: Str) -> Bool {
+  roles.is_supervisor(tx.role) and before.standing(storm_id, tx.user_id, tx.role) is :supervising
 }
 
 inline fn role_rules(before: State, after: State, edit tx: saved_state.Tx) {
@@ -94,11 +101,14 @@ inline fn estimate_rules(before: State, after: State, edit tx: saved_state.Tx) {
   State { estimates, finals, .. } = after
   is_supervisor = roles.is_supervisor(tx.role)
 
-  only_own_estimates = estimates.all_changes(before.estimates, (_, old_row, new_row) => {
-    is_cleared = is_supervisor and new_row is none
-    (old_row is none or old_row?.owner == tx.user_id or is_cleared)
-      and (new_row is none or new_row?.owner == tx.user_id)
-  })
+  only_own_estimates = estimates.all_changes(
+    before.estimates,
+    ((storm_id, _), old_row, new_row) => {
+      is_cleared = new_row is none and is_by_supervisor_of(before, tx, storm_id)
+      (old_row is none or old_row?.owner == tx.user_id or is_cleared)
+        and (new_row is none or new_row?.owner == tx.user_id)
+    },
+  )
 
   kept_own_estimates = tx.keeps_rule(
     "nobody writes or changes another's estimate, though a supervisor may clear one",
@@ -145,12 +155,12 @@ inline fn estimate_rules(before: State, after: State, edit tx: saved_state.Tx) {
 
 inline fn second_look_rules(before: State, after: State, edit tx: saved_state.Tx) {
   State { second_looks, findings, .. } = after
-  is_supervisor = roles.is_supervisor(tx.role)
 
   is_picked_rightly = second_looks.all_changes(
     before.second_looks,
     ((storm_id, square), old_look, _) => {
-      is_supervisor and (old_look is not none or before.has_final_estimate(storm_id, square))
+      is_by_supervisor_of(before, tx, storm_id)
+        and (old_look is not none or before.has_final_estimate(storm_id, square))
     },
   )
   kept_picks =
