@@ -33,7 +33,7 @@
 4. Final is final. A final estimate is never changed or removed, and its adjuster adds no more to that storm.
 5. Nobody else can make an adjuster's drafts final. Nobody is final in a storm without a field there, except a demoted supervisor who could see its estimates.
 6. A field has one estimate in each storm. It's a loss of 0 to 100 percent, on that storm's map.
-7. Only a supervisor opens, changes or deletes a storm.
+7. Only a supervisor opens, changes or deletes a storm, and not one in which they have drafts.
 
 ### Comparing
 8. Two fields are compared only if they share a side, have the same crop and are in the same storm. A shared corner isn't enough.

@@ -1,7 +1,7 @@
 // Who may see and do what. Queries and mutations get their rows from these functions, and don't
 // test the user themselves.
 import calls
-import server/backend { User }
+import server/backend { Tx, User }
 import server/private_rows
 import ../share/grid { Square }
 import ./fences
@@ -26,8 +26,17 @@ pub fn may_review(db: State, user: User, storm_id: Str) -> Bool {
 }
 
 pub fn check_may_review(db: State, user: User, storm_id: Str) {
+  check_supervises(db, storm_id, user.id, user.role)
+}
+
+// The same for a change. It goes by `tx`, since that's who the store's rules ask about.
+pub fn check_may_supervise(db: State, tx: Tx, storm_id: Str) {
+  check_supervises(db, storm_id, tx.user_id, tx.role)
+}
+
+fn check_supervises(db: State, storm_id: Str, person_id: Str, rank: Int) {
   _ = storm(db, storm_id)
-  if not may_review(db, user, storm_id) {
+  if db.standing(storm_id, person_id, rank) is not :supervising {
     fail calls.forbidden("You can't supervise this storm while you have drafts in it.")
   }
 }
@@ -149,8 +158,8 @@ pub fn picked_fields(db: State, user: User, storm_id: Str) -> List<(Square, Seco
 }
 
 // Returns a second look that the user may send someone to, or withdraw.
-pub fn open_look(db: State, user: User, storm_id: Str, square: Square) -> SecondLook {
-  check_may_review(db, user, storm_id)
+pub fn open_look(db: State, tx: Tx, storm_id: Str, square: Square) -> SecondLook {
+  check_may_supervise(db, tx, storm_id)
   if db.findings.has((storm_id, square)) {
     fail calls.invalid("The second look at {square} has been recorded, so it stays.")
   }

@@ -1,6 +1,6 @@
 // How far each adjuster has got in a storm, and what to do about one who never finishes.
 import calls { Seen }
-import server/backend { Staff, User }
+import server/backend { Staff, Tx }
 import ./access
 import ./pairs { Adjuster }
 import ./state { State }
@@ -22,13 +22,14 @@ pub fn in_storm(db: State, storm_id: Str) -> List<Progress> {
 // Without this, someone who had left would keep their squares from everyone else for good. `seen`
 // is how many drafts the supervisor saw.
 export mutation clear_drafts(
-  staff: Staff,
+  _: Staff,
   edit db: State,
+  edit tx: Tx,
   storm_id: Text,
   adjuster_id: Text,
   seen: Seen<Int>,
 ) {
-  access.check_may_review(db, User.of_staff(staff), storm_id)
+  access.check_may_supervise(db, tx, storm_id)
   if db.is_final(storm_id, adjuster_id) {
     fail calls.invalid("They've made their estimates final, so those stay.")
   }

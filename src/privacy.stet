@@ -102,6 +102,7 @@ pub fn in_making_final(
 pub fn in_clearing(
   db: State,
   staff: Staff,
+  edit tx: Tx,
   secret: Secret,
   storm_id: Text,
   adjuster_id: Text,
@@ -113,6 +114,6 @@ pub fn in_clearing(
     db,
     staff.id,
     secret,
-    it => crew.clear_drafts(staff, edit it, storm_id, adjuster_id, seen),
+    it => crew.clear_drafts(staff, edit it, edit tx, storm_id, adjuster_id, seen),
   )
 }

@@ -7,8 +7,8 @@ import ./access
 import ./reports { Report }
 import ./state { Finding, SecondLook, State }
 
-export mutation pick(staff: Staff, edit db: State, storm_id: Text, square: Square) {
-  access.check_may_review(db, User.of_staff(staff), storm_id)
+export mutation pick(_: Staff, edit db: State, edit tx: Tx, storm_id: Text, square: Square) {
+  access.check_may_supervise(db, tx, storm_id)
   if not db.has_final_estimate(storm_id, square) {
     fail calls.invalid("{square} has no final estimate to look at again.")
   }
@@ -19,7 +19,7 @@ export mutation pick(staff: Staff, edit db: State, storm_id: Text, square: Squar
 
 // `seen` is who the supervisor saw had been sent, so that they don't overrule another unawares.
 export mutation send(
-  staff: Staff,
+  _: Staff,
   edit db: State,
   edit tx: Tx,
   storm_id: Text,
@@ -27,7 +27,7 @@ export mutation send(
   seen: Seen<Text?>,
   inspector_id: Text,
 ) {
-  look = access.open_look(db, User.of_staff(staff), storm_id, square)
+  look = access.open_look(db, tx, storm_id, square)
   seen.check_unchanged(look.inspector_id)
   if tx.members.get(inspector_id)?.disabled != false {
     fail calls.invalid("That person isn't on the crew.")
@@ -41,13 +41,14 @@ export mutation send(
 }
 
 export mutation withdraw(
-  staff: Staff,
+  _: Staff,
   edit db: State,
+  edit tx: Tx,
   storm_id: Text,
   square: Square,
   seen: Seen<Text?>,
 ) {
-  look = access.open_look(db, User.of_staff(staff), storm_id, square)
+  look = access.open_look(db, tx, storm_id, square)
   seen.check_unchanged(look.inspector_id)
   db.second_looks.remove((storm_id, square))
 }

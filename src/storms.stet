@@ -51,6 +51,7 @@ export mutation change(
   id: Text,
   edited: Edit<StormDetails>,
 ) -> StormDetails {
+  access.check_may_supervise(db, tx, id)
   saved = access.storm(db, id)
   details = edited.over(StormDetails(saved))
   check_has_happened(details.date, tx.now)
@@ -63,7 +64,8 @@ export mutation change(
   details
 }
 
-export mutation delete(_: Staff, edit db: State, id: Text, seen: Seen<StormDetails>) {
+export mutation delete(_: Staff, edit db: State, edit tx: Tx, id: Text, seen: Seen<StormDetails>) {
+  access.check_may_supervise(db, tx, id)
   seen.check_unchanged(StormDetails(access.storm(db, id)))
   if db.estimates.count_under(id) > 0 {
     fail calls.invalid("Fields have been reported, so this storm can't be deleted.")
