@@ -67,3 +67,21 @@ test "an inspector whose field was withdrawn as they sent their result is told s
     expect tab.screen().contains("It may have been withdrawn.")
   })
 }
+
+test "a stray tap beside the form doesn't throw away what an inspector found" {
+  play(() => {
+    (storm, (bo, bo_id)) = (open_storm(), invited("Bo"))
+    report_as_final(invited("Ann").0, storm, "A1 wheat 80")
+    send_to(bo_id, storm, "A1")
+    tab = bo.open_tab("/second-looks")
+    tab.click("Record A1, Rosetown")
+    tab.type("Loss (%)", "55")
+    tab.point_at(css("dialog"), -20.0, -20.0)
+    tab.pointer_down()
+    tab.pointer_up()
+    expect tab.is_visible("Discard what you've entered?")
+    tab.click("Keep editing")
+    tab.click("Record")
+    expect tab.is_visible("You found 55% lost, in wheat.")
+  })
+}
