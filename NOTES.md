@@ -61,3 +61,4 @@
 - A field has one second look in each storm, which can be withdrawn or given to someone else until it's recorded. A supervisor may take one.
 - An adjuster isn't told that their own field was picked, or what was found.
 - Clearing an adjuster's drafts deletes them unread, and frees their squares.
+- Escape or a tap outside a dialog asks before it discards what was entered there. Cancel doesn't ask.

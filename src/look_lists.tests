@@ -87,6 +87,10 @@ test "a stray tap beside the form doesn't throw away what an inspector found" {
     tap_outside(tab)
     expect tab.is_visible("Discard what you've entered?")
     tab.click("Keep editing")
+
+    // A browser may close a dialog by itself at a second Escape, which mustn't lose the entry.
+    for _ in 0..5 { tab.press("escape") }
+    tab.click("Keep editing")
     tab.click("Record")
     expect tab.is_visible("You found 55% lost, in wheat.")
   })

@@ -1,5 +1,6 @@
 // What the screens share.
 import avatar { Avatar }
+import form_state
 import icons { Icon }
 import router
 import widgets/dialog
@@ -70,6 +71,26 @@ pub view Shell(children: view()) in Layout {
   </div>
   <dialog.ConfirmDialog/>
   <toasts.ToastList/>
+}
+
+// A dialog around the form that has this id. It's easily dismissed by a stray tap, so it asks
+// before that loses an entry.
+pub view FormDialog(label: Str, form_id: Str, on.close, children: view()) {
+  <dialog.Dialog
+    aria-label={label}
+    on.close={
+      may_close = not form_state.is_dirty(form_id) or await dialog.confirm(
+        "Discard what you've entered?",
+        accept: "Discard",
+        decline: "Keep editing",
+        is_destructive: true,
+      )
+
+      if may_close { await on.close() }
+    }
+  >
+    children()
+  </dialog.Dialog>
 }
 
 // An input and its label. If what's typed is refused, Stet puts the reason after the label, inside

@@ -2,13 +2,12 @@
 // picked.
 import editing { Draft }
 import locale
-import widgets/dialog
 import ../../src/account
 import ../../src/look_lists { Errand }
 import ../../src/reports { Report }
 import ../../src/second_looks
 import ./figures { LossChip }
-import ./layout { Shell }
+import ./layout { FormDialog, Shell }
 import ./look_table { LookTable }
 import ./report_forms { ReportFields }
 
@@ -69,8 +68,9 @@ view ErrandCard(errand: Errand) {
 view RecordDialog(errand: Errand, on.close) {
   var draft = Draft<Report>.blank().preset((edit new) => new.crop.set(:wheat))
 
-  <dialog.Dialog aria-label="Second look at {errand.square}" on.close={on.close()}>
+  <FormDialog label="Second look at {errand.square}" form_id="finding" on.close={on.close()}>
     <form
+      id="finding"
       edits={edit @draft}
       key={(errand.storm_id, errand.square)}
       on.submit={await Server.second_looks.record(errand.storm_id, errand.square, form)}
@@ -83,5 +83,5 @@ view RecordDialog(errand: Errand, on.close) {
         <button class="primary">"Record"</button>
       </footer>
     </form>
-  </dialog.Dialog>
+  </FormDialog>
 }

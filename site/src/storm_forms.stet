@@ -4,9 +4,8 @@ import editing { Draft }
 import locale
 import router
 import time
-import widgets/dialog
 import ../../src/storms { StormDetails }
-import ./layout { Field }
+import ./layout { Field, FormDialog }
 
 pub view NewStormDialog(on.close) {
   var today = locale.local_date(Clock.now()) else time.date(Clock.now())
@@ -16,8 +15,9 @@ pub view NewStormDialog(on.close) {
     new.rows.set(8)
   })
 
-  <dialog.Dialog aria-label="New storm" on.close={on.close()}>
+  <FormDialog label="New storm" form_id="new-storm" on.close={on.close()}>
     <form
+      id="new-storm"
       edits={edit @draft}
       key={1}
       on.submit={
@@ -32,15 +32,16 @@ pub view NewStormDialog(on.close) {
         <button class="primary">"Open storm"</button>
       </footer>
     </form>
-  </dialog.Dialog>
+  </FormDialog>
 }
 
 pub view EditStormDialog(id: Text, details: StormDetails, is_empty: Bool, on.close) {
   live decision = calls.deciding_on(details)
   var draft = Draft.of(details)
 
-  <dialog.Dialog aria-label="Edit storm" on.close={on.close()}>
+  <FormDialog label="Edit storm" form_id="edit-storm" on.close={on.close()}>
     <form
+      id="edit-storm"
       edits={edit @draft}
       key={id}
       on.submit={
@@ -67,7 +68,7 @@ pub view EditStormDialog(id: Text, details: StormDetails, is_empty: Bool, on.clo
         <button class="primary">"Save"</button>
       </footer>
     </form>
-  </dialog.Dialog>
+  </FormDialog>
 }
 
 view StormFields(edit storm: Draft<StormDetails>) {
