@@ -75,6 +75,8 @@ test "drafts don't count, and a pattern around one field comes with a caution" {
     expect tab.has_text(css("main"), "Pairs appear when two adjusters have final estimates")
     bo.send(making_final(bo, storm))
     expect test_tabs.becomes_true(5s, () => tab.has_text(css("main"), "touch one field"))
+    tab.click("Bo reads higher than Ann")
+    expect tab.is_visible("Their fences") and tab.has_text(css("main"), "touch one field")
   })
 }
 
