@@ -80,6 +80,23 @@ test "drafts don't count, and a pattern around one field comes with a caution" {
   })
 }
 
+test "wherever a pattern is named, it has the caution just if it rests on one field" {
+  play(() => {
+    (storm, (ann, ann_id), (bo, bo_id)) = (open_storm(), invited("Ann"), invited("Bo"))
+    rests_on_one = each(true, false)
+    report_as_final(ann, storm, "A2 wheat 10, B1 wheat 10, C2 wheat 10")
+    report_as_final(
+      bo,
+      storm,
+      if rests_on_one { "B2 wheat 80" } else { "B2 wheat 80, C1 wheat 80" },
+    )
+    tab = signed_in("admin")
+      .open_tab(each(Text("/pairs"), "/pairs/{ann_id}/{bo_id}", "/storms/{storm}"))
+    expect tab.has_text(css("main"), "Bo reads higher than Ann")
+    expect tab.has_text(css("main"), "touch one field") == rests_on_one
+  })
+}
+
 test "an adjuster isn't shown pairs, even after finishing" {
   play(() => {
     report_two_storms()
