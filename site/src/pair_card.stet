@@ -30,6 +30,11 @@ pub view Evidence(pair: PairSummary) {
     if pair.storm_count > 1 { " in {pair.storm_count} storms" }
     ", and {mean_gap(pair)} points higher on average."
   </p>
+  <Caution pair={pair}/>
+}
+
+// This goes wherever a headline does.
+pub view Caution(pair: PairSummary) {
   if pair.verdict is :pattern and pair.rests_on_one_field {
     <p class="caution warning">
       "All of these fences touch one field, which may be the odd one out."

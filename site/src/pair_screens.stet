@@ -2,7 +2,7 @@
 import router
 import ../../src/pairs { PairSummary }
 import ./layout { Shell }
-import ./pair_card { Evidence, GapChart, VerdictBadge, headline, mean_gap }
+import ./pair_card { Caution, Evidence, GapChart, VerdictBadge, headline, mean_gap }
 import ./step_table { StepTable }
 
 view PairsScreen(edit season: Int? = none) at "/pairs" in Shell {
@@ -82,6 +82,7 @@ view PairScreen(
     </hgroup>
     <VerdictBadge verdict={@pair.verdict}/>
   </header>
+  <Caution pair={@pair}/>
   <dl class="stats">
     <div><dt>"{@pair.higher.name} higher"</dt><dd>"{@pair.gaps.count(gap => gap > 0)}"</dd></div>
     <div><dt>"Tied"</dt><dd>"{@pair.gaps.count(gap => gap == 0)}"</dd></div>
