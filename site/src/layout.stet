@@ -79,12 +79,13 @@ pub view FormDialog(label: Str, form_id: Str, on.close, children: view()) {
   <dialog.Dialog
     aria-label={label}
     on.close={
-      may_close = not form_state.is_dirty(form_id) or await dialog.confirm(
-        "Discard what you've entered?",
-        accept: "Discard",
-        decline: "Keep editing",
-        is_destructive: true,
-      )
+      may_close = not form_state.is_dirty(form_id)
+        or await dialog.confirm(
+          "Discard what you've entered?",
+          accept: "Discard",
+          decline: "Keep editing",
+          is_destructive: true,
+        )
 
       if may_close { await on.close() }
     }
