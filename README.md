@@ -25,11 +25,11 @@ The numbers are those of the rules in NOTES.md.
 | Rules | Proved | Where the proof stops |
 |-|-|-|
 | Seeing estimates (1, 2) | One function opens saved estimates. It gives each person their own, and gives others' final ones exactly to those who have finished or supervise that storm, just as they were saved. A storm's map has all of those and no others, and its card has no others. No answer or refusal to adding, changing, removing, making final or clearing depends on what's in another's estimate | That no query gives a figure away through a count, an order or a refusal is only tested. So is the same of the other mutations |
-| Writing estimates (1, 3 to 7) | No mutation lets anyone write an estimate in a storm where they can see others'. None writes in another's name, changes or adds to final estimates, makes another's drafts final, or puts a field off the map. Only a supervisor can remove another's draft, or change a storm. A valid report is accepted, and saved as it was sent. Only drafts that their adjuster was looking at become final | That a valid change, removal, clearing or making final is accepted is only tested, as is what a change saves |
+| Writing estimates (1, 3 to 7) | No mutation lets anyone write an estimate in a storm where they can see others'. None writes in another's name, changes or adds to final estimates, makes another's drafts final, or puts a field off the map. Only a supervisor who has no drafts in a storm can change it, or remove another's draft there. A removal takes just that draft, and a clearing just that adjuster's drafts in that storm. A valid report is accepted, and saved as it was sent. Drafts become final only if the request lists them as they're saved | That a valid change, removal, clearing or making final is accepted is only tested, as is what a change saves. So is that the page lists the drafts that it shows, and holds back while one is unsaved |
 | Roles (1, 5) | One function changes roles, and only an admin changes a saved rank. Any change that lowers a supervisor's rank to an adjuster's leaves them final in each storm that has final estimates, unless they have drafts there or haven't accepted their invitation. Nobody else becomes final without a field, and making an adjuster an adjuster makes them final nowhere | That the saved rank changes just when the account's role does is checked on every change, and isn't proved. Nor is the rule that only a supervisor sets another's name, which is checked in the same way |
-| Fences (8, 9, 15) | Two fields are compared exactly if the person may see both, they share a side, a crop and a storm, and they have different adjusters. Each fence counts once, in one storm or over a season. Its sides have the saved first estimates, so never a second look | Turning the fences into the steps that are shown is only tested |
+| Fences (8, 9, 15) | Two fields are compared exactly if the person may see both, they share a side, a crop and a storm, and they have different adjusters. Each fence counts once, in one storm or over a season. Its sides have the saved first estimates, so never a second look. Each fence is sent as one step, with each side's own square, adjuster and loss | The order of the steps, and the names and crop on them, are only tested |
 | Patterns (10, 11) | One adjuster is named as higher in a pattern exactly if the two share three or more fences, and that one is higher at four in five and on average. Each pair is listed once, with all of its fences. Only the queries for a storm and for the Pairs screens work out pairs, and they give an adjuster none, nor a count of patterns | The order of the pairs, the caution about one field and the suggested fields are only tested |
-| Second looks (12 to 15) | No mutation lets anyone but a supervisor pick a field, or picks a draft, or sends someone to their own field. Only the person who was sent records a result, and they can. It's saved as it was sent, with whether it was blind. It's never changed, and leaves the first estimate alone. The function that opens results gives each only to its inspector and to those who supervise that storm | That an adjuster can't tell that their field was picked is only tested. So are the lists of second looks, and that a valid pick is accepted |
+| Second looks (12 to 15) | No mutation lets anyone but a supervisor with no drafts in that storm pick a field, or picks a draft, or sends someone to their own field. Picking, sending and withdrawing do just that, to just that field. Only the person who was sent records a result, and they can. It's saved as it was sent, with whether it was blind. It's never changed, and leaves the first estimate alone. The function that opens results gives each only to its inspector and to those who supervise that storm | That an adjuster can't tell that their field was picked is only tested. So are the lists of second looks, and that a valid pick is accepted |
 
 The proofs are about calls that return, and take the word of Stet's library for its store and for who is calling. The rules about changes don't cover rows that an earlier release saved. Nothing about the page or about signing in is proved.
 

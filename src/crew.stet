@@ -3,7 +3,7 @@ import calls { Seen }
 import server/backend { Staff, Tx }
 import ./access
 import ./pairs { Adjuster }
-import ./state { State }
+import ./state { FieldKey, State }
 
 pub data Progress { adjuster: Adjuster, field_count: Int, final_at: Moment? }
 
@@ -29,6 +29,18 @@ export mutation clear_drafts(
   adjuster_id: Text,
   seen: Seen<Int>,
 ) {
+  // All of that adjuster's drafts in that storm go, and nothing else does.
+  claim if succeeds {
+    every key: FieldKey {
+      was = (old db).estimates.row(key)
+      if key.0 == storm_id and was?.owner == adjuster_id {
+        db.estimates.row(key) is none
+      } else {
+        identical(db.estimates.row(key), was)
+      }
+    }
+  }
+
   access.check_may_supervise(db, tx, storm_id)
   if db.is_final(storm_id, adjuster_id) {
     fail calls.invalid("They've made their estimates final, so those stay.")

@@ -71,6 +71,9 @@ export mutation remove(
   square: Square,
   seen: Seen<Report>,
 ) {
+  claim if succeeds { db.estimates.row((storm_id, square)) is none }
+  claim db.estimates.differs_only_at((old db).estimates, (storm_id, square))
+
   seen.check_unchanged(Report(access.own_draft(db, user, storm_id, square)))
   db.estimates.remove((storm_id, square))
 }

@@ -8,6 +8,12 @@ import ./reports { Report }
 import ./state { Finding, SecondLook, State }
 
 export mutation pick(_: Staff, edit db: State, edit tx: Tx, storm_id: Text, square: Square) {
+  claim if succeeds {
+    db.second_looks.row((storm_id, square)) == SecondLook { inspector_id: none }
+  }
+
+  claim db.second_looks.differs_only_at((old db).second_looks, (storm_id, square))
+
   access.check_may_supervise(db, tx, storm_id)
   if not db.has_final_estimate(storm_id, square) {
     fail calls.invalid("{square} has no final estimate to look at again.")
@@ -27,6 +33,12 @@ export mutation send(
   seen: Seen<Text?>,
   inspector_id: Text,
 ) {
+  claim if succeeds {
+    db.second_looks.row((storm_id, square))?.inspector_id == inspector_id
+  }
+
+  claim db.second_looks.differs_only_at((old db).second_looks, (storm_id, square))
+
   look = access.open_look(db, tx, storm_id, square)
   seen.check_unchanged(look.inspector_id)
   if tx.members.get(inspector_id)?.disabled != false {
@@ -48,6 +60,9 @@ export mutation withdraw(
   square: Square,
   seen: Seen<Text?>,
 ) {
+  claim if succeeds { db.second_looks.row((storm_id, square)) is none }
+  claim db.second_looks.differs_only_at((old db).second_looks, (storm_id, square))
+
   look = access.open_look(db, tx, storm_id, square)
   seen.check_unchanged(look.inspector_id)
   db.second_looks.remove((storm_id, square))

@@ -112,7 +112,9 @@ pub fn State.field_count(self, storm_id: Str, adjuster_id: Str) -> Int {
 
 pub fn State.remove_estimates_of(edit self, storm_id: Str, adjuster_id: Str) {
   spec start = @estimates
-  for key in @estimates.all_with_key(it => it.adjuster, (storm_id, adjuster_id)).keys() {
+  keys = @estimates.all_with_key(it => it.adjuster, (storm_id, adjuster_id)).keys()
+  for done, key in keys {
+    invariant every i in 0..done { @estimates.row(keys[i]) is none }
     invariant every other: FieldKey {
       identical(@estimates.row(other), start.row(other))
         or (@estimates.row(other) is none

@@ -13,6 +13,10 @@ pub data Step { storm_id: Text, storm: Text, crop: Crop, high: Side, low: Side, 
 pub fn Step.new(db: State, fence: Fence) -> Step {
   claim result.points == result.high.loss - result.low.loss and result.points >= 0
 
+  // Nobody is shown with their neighbor's figure.
+  claim (result.high.is_of(fence.near) and result.low.is_of(fence.far))
+    or (result.high.is_of(fence.far) and result.low.is_of(fence.near))
+
   storm_id = fence.near.storm_id
   storm = db.storms.get(storm_id)?.name else panic("a storm that has fields isn't deleted")
   (near, far) = (Side(db, fence.near), Side(db, fence.far))
@@ -25,6 +29,12 @@ fn Side.new(db: State, field: Field) -> Side {
   Side { square, adjuster_id, adjuster: account.name_of(db, adjuster_id), loss }
 }
 
+spec fn Side.is_of(self, field: Field) -> Bool {
+  @square == field.square and @adjuster_id == field.adjuster_id and @loss == field.loss
+}
+
 pub fn largest_first(db: State, found: [Fence]) -> List<Step> {
+  claim is_permutation(result, found.map(fence => Step(db, fence)))
+
   found.map(fence => Step(db, fence)).sorted_by(step => (-step.points, step.high.square))
 }
