@@ -12,7 +12,28 @@
 - **Does a second look have to be blind?** Here it needn't be, since on a small crew everyone may
   have seen the map by then. The supervisor is told who has, and each result says whether it was.
 - **Can a final estimate be corrected?** Not here, even for a slip of the finger, since its adjuster
-  has seen the neighbors by then. A second look records a better figure beside it.
+  has seen the neighbors by then. A second look records a better figure beside it. A field that
+  was made final on the wrong square keeps that square from its real adjuster for good, and one
+  person can take a whole map in that way. The alternative is to let a supervisor void an estimate.
+- **Are supervisors trusted with their own work?** Here they are. One who was promoted after
+  finishing a storm can see and withdraw a second look at their own field. Any supervisor can invite
+  a second address of their own, and report from it with the map in view. The alternatives are to
+  leave a supervisor's own fields to the others, and to have only admins invite.
+- **May two storms have the same name and date?** Here they may, and they can't be merged. If one
+  hail is opened twice, its fields aren't compared across the two, and an adjuster who finishes one
+  can read it while reporting the other. The alternative is to refuse the second.
+- **May two people have the same name?** Here they may, and only People tells them apart, so a pair
+  can read "Sue reads higher than Sue". Nobody can change a name once its invitation is accepted.
+  The alternative is to refuse a name that's in use, and let supervisors correct one.
+- **Should a supervisor who was disabled be shut out of the storms that they missed?** Here a
+  demotion goes by the storms that have final estimates on that day, even if the person couldn't
+  sign in to see them. So demote someone before disabling them, if they may come back as an
+  adjuster. The alternative is to save when each person was disabled.
+- **May drafts be cleared while their adjuster is still at work?** Here that's refused only if the
+  number of drafts has changed since the supervisor saw it, so one that was just edited is cleared.
+  The adjuster isn't told. The alternative is to save when they last wrote, and show that.
+- **Which time zone is the crew in?** The server doesn't know, so on the prairie it accepts
+  tomorrow's date for most of the day. It accepts any past date too, such as the year 26 for 2026.
 
 ## Rules that always hold
 
@@ -31,7 +52,7 @@
 2. Nobody sees another's draft, not even a supervisor.
 3. Nobody writes an estimate in another's name, or changes another's. A supervisor may only clear drafts.
 4. Final is final. A final estimate is never changed or removed, and its adjuster adds no more to that storm.
-5. Nobody else can make an adjuster's drafts final. Nobody is final in a storm without a field there, except a demoted supervisor who could see its estimates.
+5. Nobody else can make an adjuster's drafts final. Nobody is final in a storm without a field there, except a supervisor who was demoted after it had final estimates.
 6. A field has one estimate in each storm. It's a loss of 0 to 100 percent, on that storm's map.
 7. Only a supervisor opens, changes or deletes a storm, and not one in which they have drafts.
 
@@ -49,7 +70,7 @@
 
 ## Other rules that a user would notice
 - A storm's map has up to 26 columns, A to Z from the west, and up to 40 rows, numbered from the north.
-- A storm can't be dated in the future. Once it has a field, its map can grow but not shrink, and it can't be deleted.
+- A storm can't have a date that hasn't yet begun anywhere on earth. Once it has a field, its map can grow but not shrink, and it can't be deleted.
 - A loss is a whole percent. The crop comes from a list with no "other", since two others needn't be alike.
 - An adjuster makes all of their drafts for a storm final at once, and needs at least one. The page doesn't let them while a field's form has unsaved changes, or a save is on its way.
 - Supervisors don't report fields. One who was promoted with drafts in a storm stays an adjuster there until those are final or gone.

@@ -49,6 +49,8 @@ The page uses Stet's look, data tables, dialogs, tabs, toasts, avatars and icons
 ## Putting it online
 Stet's pages are experimental, and `stet doc KNOWN.pages` lists their known bugs.
 
+The Pairs screen reads every storm that it covers, and begins with all seasons. That took 0.7 seconds for 200,000 fences, which is 100 of the largest maps with a new adjuster at every fence. At 400,000 it was refused for needing too much memory, and then a season has to be given in the address, as in /pairs?season=2026. Nothing limits how fast one signed-in person can call the server.
+
 For a hosting service, run `stet release --verify --target x86_64-linux-gnu` and then `stet deploy docker`, which adds a Dockerfile and out/backup. Ship everything in out/, and give it these settings. `stet doc DEPLOY BACKUPS` has the rest.
 - HOST=0.0.0.0 serves other machines, and PORT is 8080 by default. HOSTS lists the names that people call it by, separated by commas, such as notes.example.com or a router's nas.lan or nas.fritz.box. The server refuses any other, apart from an address or a local name such as localhost.
 - STET_BEHIND_PROXY=https says that a proxy in front of it handles TLS. With no proxy, as on a local network, set it to `none`. Passwords and cookies then travel unencrypted.
