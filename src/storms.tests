@@ -122,3 +122,40 @@ test "someone who was promoted with drafts in a storm can't change it until thos
     expect bo.send(moving) == hail(date: "2020-07-14")
   })
 }
+
+// ## One hail, opened twice
+
+const is_a_double =
+  "Another storm has that name and date. Use that one, or change the name or the date."
+
+test "a storm isn't opened or moved onto another's name and date" with scenarios {
+  play(() => {
+    (admin, original) = (signed_in("admin"), hail("Rosetown", "2026-07-01"))
+    first = admin.send(Server.storms.open(original))
+    expect open_storm(" rosetown ", "2026-07-01") fails e and e.message == is_a_double
+
+    (next_day, second) = (hail("Rosetown", "2026-07-02"), open_storm("Rosetown", "2026-07-02"))
+    expect admin.send(Server.storms.change(second, Edit.of(next_day, original))) fails e
+      and e.message == is_a_double
+    larger = StormDetails { ..original, columns: 9 }
+    expect admin.send(Server.storms.change(first, Edit.of(original, larger))) == larger
+  })
+}
+
+test "a double is refused in its form, which keeps what was typed" with scenarios, test_tabs {
+  play(() => {
+    (_, other) = (open_storm("Rosetown", "2026-07-01"), open_storm("Biggar"))
+    (address, opener, button) =
+      each((Text("/"), "New storm", "Open storm"), ("/storms/{other}", "Edit storm", "Save"))
+    tab = signed_in("admin").open_tab(address)
+    tab.click(opener)
+    tab.type("Name", "ROSETOWN")
+    tab.type("Date of the hail", "2026-07-01")
+    tab.click(button)
+    expect tab.has_text(css("dialog form"), is_a_double)
+    expect tab.value("Name") == "ROSETOWN" and tab.value("Date of the hail") == "2026-07-01"
+    tab.type("Date of the hail", "2026-07-02")
+    tab.click(button)
+    expect tab.texts(css("h1")) == ["ROSETOWN"]
+  })
+}
