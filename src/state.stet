@@ -3,6 +3,7 @@
 part state_rules
 
 import time
+import unicode
 import server/members
 import server/private_rows { Private }
 import server/saved_state
@@ -26,6 +27,9 @@ pub fn Storm.covers(self, square: Square) -> Bool {
 
 // The southeast corner of its map.
 pub fn Storm.corner(self) -> Square { Square { row: @rows, column: @columns } }
+
+// Two storms that have the same name and date are one hail.
+pub fn Storm.hail(self) -> (Text, time.Date) { (unicode.name_key(@name), @date) }
 
 pub data StormIndexes { date: store.Index<time.Date> }
 

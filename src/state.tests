@@ -6,8 +6,8 @@ import ./reports { at }
 
 with system
 
-fn storm(columns: Column = 6, rows: Row = 4) -> Storm {
-  Storm { name: "Rosetown", date: time.date(Moment.epoch()), columns, rows }
+fn storm(name: StormName = "Rosetown", columns: Column = 6, rows: Row = 4) -> Storm {
+  Storm { name, date: time.date(Moment.epoch()), columns, rows }
 }
 
 fn put_estimate(
@@ -31,10 +31,11 @@ fn put_finding(edit db: State, label: Str, inspector_id: Str, loss: Loss = 60) {
 }
 
 // Ann has a draft at A1 and Di at A2, and Cy has final estimates at C1, C2 and C3. Bo has been sent
-// to C2 and C3, and has recorded C3.
+// to C2 and C3, and has recorded C3. An earlier release let the storm be opened twice.
 fn sample_state() -> State {
   var sample = State {}
-  sample.storms.insert("hail", storm())
+  for id in ["hail", "double"] { sample.storms.insert(id, storm()) }
+  sample.storms.insert("other", storm("Eston"))
   sample.estimates.insert(("hail", at("A1")), Private("ann", Estimate {
     crop: :oats,
     loss: 5,
@@ -66,9 +67,17 @@ test "only a supervisor can set someone else's name" {
 
 test "only a supervisor opens, changes or deletes a storm" {
   id = each("hail", "new")
-  expect is_allowed("sue", db => db.storms.put(id, storm(columns: 9)))
-  expect not is_allowed("ann", db => db.storms.put(id, storm(columns: 9)))
+  expect is_allowed("sue", db => db.storms.put(id, storm("Biggar")))
+  expect not is_allowed("ann", db => db.storms.put(id, storm("Biggar")))
   expect not is_allowed("ann", db => db.storms.remove("hail"))
+}
+
+test "no storm is given another's name and date" {
+  id = each("new", "other")
+  expect not is_allowed("sue", db => db.storms.put(id, storm(each("Rosetown", " ROSETOWN "))))
+  next_day = storm().date.plus_days(1) else never
+  expect is_allowed("sue", db => db.storms.put(id, Storm { ..storm(), date: next_day }))
+  expect is_allowed("sue", db => db.storms.put("double", storm(columns: 9)))
 }
 
 test "nobody writes or changes another's estimate, though a supervisor may clear one" {
@@ -140,7 +149,7 @@ test "someone who was promoted does a supervisor's work in a storm unless they h
   expect is_allowed(id, is_promoted: true, db => db.storms.put("hail", storm(columns: 9))) == may
   expect is_allowed(id, is_promoted: true, db => put_look(edit db, "C1", none)) == may
   expect is_allowed(id, is_promoted: true, db => db.estimates.remove(("hail", at("A2")))) == may
-  expect is_allowed(id, is_promoted: true, db => db.storms.put("new", storm()))
+  expect is_allowed(id, is_promoted: true, db => db.storms.put("new", storm("Biggar")))
 }
 
 // ## Roles

@@ -25,6 +25,7 @@ pub State is saved_state.Stored {
     )
     proved require kept_storms
 
+    storm_rules(before, after, edit tx)
     role_rules(before, after, edit tx)
     estimate_rules(before, after, edit tx)
     second_look_rules(before, after, edit tx)
@@ -56,6 +57,21 @@ pub State is saved_state.Stored {
 // The rank isn't enough, since someone who was promoted with drafts is still an adjuster there.
 fn is_by_supervisor_of(before: State, tx: saved_state.Tx, storm_id: Str) -> Bool {
   roles.is_supervisor(tx.role) and before.standing(storm_id, tx.user_id, tx.role) is :supervising
+}
+
+// An earlier release saved storms that these would refuse. So they aren't invariants, and each only
+// judges what a change makes new.
+inline fn storm_rules(before: State, after: State, edit tx: saved_state.Tx) {
+  State { storms, .. } = after
+
+  makes_no_double = storms.all_changes(before.storms, (id, old_storm, new_storm) => {
+    storm = new_storm else return true
+    old_storm?.hail() == storm.hail()
+      or storms.all().keys().all(other => other == id or storms.get(other)?.hail() != storm.hail())
+  })
+
+  kept_single = tx.keeps_rule("no storm is given another's name and date", makes_no_double)
+  proved require kept_single
 }
 
 inline fn role_rules(before: State, after: State, edit tx: saved_state.Tx) {
