@@ -33,7 +33,7 @@ The numbers are those of the rules in NOTES.md.
 
 The proofs are about calls that return, and take the word of Stet's library for its store and for who is calling. The rules about changes don't cover rows that an earlier release saved. Nothing about the page or about signing in is proved.
 
-The page's tests read back its maps, tables and figures. src/model.tests compares the server with a plain model of the rules, through changes of role and restarts, and with three actions at once. src/access.tests plays scenes that differ only in a secret, and compares all that outsiders are sent. Other tests hold a request open across a change of role, lose replies and crash the server, and a script fills the largest map on the built server. Nothing can stop an adjuster who has finished from telling one who hasn't.
+The page's tests read back its maps, tables and figures. src/model.tests compares the server with a plain model of the rules, through changes of role and restarts, and with three actions at once. src/access.tests plays scenes that differ only in a secret, and compares all that outsiders are sent. Other tests hold a request open across a change of role, lose replies and crash the server, and a script fills the largest map on the built server. Nothing can stop an adjuster who has finished from telling one who hasn't. One hail that's opened under two names, or on two dates, isn't caught either, and an adjuster could finish one and read it while reporting the other.
 
 ## Finding your way
 

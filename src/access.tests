@@ -186,7 +186,7 @@ fn set_up_users(name: Str) -> Customer {
 
 // Gives the test an example of each call that works.
 fn use_the_app(adjuster: TestClient, name: Str) {
-  (finished, unfinished) = (open_storm(), open_storm())
+  (finished, unfinished) = (open_storm("North of {name}"), open_storm("South of {name}"))
   noted = Report { ..wheat(30), note: name }
   adjuster.send(Server.reports.add(unfinished, at("A1"), noted))
   report_fields(adjuster, unfinished, "B1 wheat 30")

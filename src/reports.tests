@@ -217,7 +217,7 @@ test "an adjuster who is promoted with drafts sees no others until those are fin
 
 test "a supervisor who becomes an adjuster can't report where they could see the estimates" {
   play(() => {
-    (seen, unseen, begun) = (open_storm(), open_storm(), open_storm())
+    (seen, unseen, begun) = (open_storm(), open_storm("Biggar"), open_storm("Eston"))
     (admin, (ann, _), (bo, bo_id)) = (signed_in("admin"), invited("Ann"), invited("Bo"))
     report_as_final(ann, seen, "A1 wheat 30")
     report_fields(ann, unseen, "A1 wheat 30")

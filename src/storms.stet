@@ -39,8 +39,9 @@ export query list(user: User, db: State, before: Text?) -> StormPage {
 // Returns the new storm's id.
 export mutation open(_: Staff, edit db: State, edit tx: Tx, details: StormDetails) -> Text {
   check_has_happened(details.date, tx.now)
-  id = tx.new_id()
-  db.storms.insert(id, details.to_storm())
+  (id, storm) = (tx.new_id(), details.to_storm())
+  check_is_no_double(db, storm)
+  db.storms.insert(id, storm)
   id
 }
 
@@ -56,6 +57,7 @@ export mutation change(
   details = edited.over(StormDetails(saved))
   check_has_happened(details.date, tx.now)
   storm = details.to_storm()
+  if storm.hail() != saved.hail() { check_is_no_double(db, storm) }
   if db.estimates.count_under(id) > 0 and not storm.covers(saved.corner()) {
     fail calls.invalid("Fields have been reported, so the map can grow but not shrink.")
   }
@@ -72,6 +74,16 @@ export mutation delete(_: Staff, edit db: State, edit tx: Tx, id: Text, seen: Se
   }
 
   db.storms.remove(id)
+}
+
+// An adjuster could finish one copy of a hail, and read it while reporting the other.
+fn check_is_no_double(db: State, storm: Storm) {
+  if db.storms.all().keys().any(id => db.storms.get(id)?.hail() == storm.hail()) {
+    fail calls.invalid(
+      "Another storm has that name and date. Use that one, or change the name or the date.",
+      field: "name",
+    )
+  }
 }
 
 // The server doesn't know the supervisor's time zone, so it goes by the one that's furthest ahead.
