@@ -87,3 +87,25 @@ test "a supervisor may take a second look, and it's marked as not blind" {
     expect panel_has(tab, "The same") and panel_has(tab, "They could see the first estimate.")
   })
 }
+
+test "a supervisor sees the second looks at their own fields, and is offered nothing there" {
+  play(() => {
+    (storm, (di, di_id), (_, ed_id)) = (open_storm(), invited("Di"), invited("Ed"))
+    report_as_final(di, storm, "A1 wheat 90, A2 wheat 80, A3 wheat 70")
+    report_as_final(invited("Bo").0, storm, "B1 wheat 10, B2 wheat 10, B3 wheat 10")
+    send_to(ed_id, storm, "A1")
+    signed_in("admin").send(Server.people.set_role(di_id, :supervisor))
+    tab = di.open_tab("/storms/{storm}")
+    expect tab.texts(css(".suggested button")) == ["B1", "B2", "B3"]
+    for label in ["A2", "A1"] {
+      tab.click(square(label))
+      expect panel_has(tab, "This is your own field, so leave it to another supervisor.")
+      expect tab.count(css("aside button")) == 1 and tab.is_visible("Close")
+    }
+
+    expect tab.is_visible("Waiting for Ed.")
+    tab.click(square("B1"))
+    tab.click("Pick for a second look")
+    expect tab.is_visible("Withdraw") and not panel_has(tab, "your own field")
+  })
+}

@@ -116,3 +116,23 @@ test "a supervisor who has drafts in a storm can't see or pick its second looks"
     expect bo.send(Server.second_looks.pick(storm, at("A2"))) fails e and e.kind is :forbidden
   })
 }
+
+test "a supervisor leaves the second looks at their own fields to the others" {
+  play(() => {
+    (storm, (sue, _), (di, di_id), (_, ed_id)) =
+      (open_storm(), invited("Sue", :supervisor), invited("Di"), invited("Ed"))
+    report_as_final(di, storm, "A1 wheat 90, A2 wheat 80")
+    sue.send(Server.second_looks.pick(storm, at("A1")))
+    signed_in("admin").send(Server.people.set_role(di_id, :supervisor))
+    (label, call) = each(
+      ("A1", Server.second_looks.withdraw(storm, at("A1"), nobody())),
+      ("A1", Server.second_looks.send(storm, at("A1"), nobody(), ed_id)),
+      ("A2", Server.second_looks.pick(storm, at("A2"))),
+    )
+
+    expect di.send(call) fails e
+      and e.message == "{label} is your own field, so ask another supervisor."
+    expect di.send(Server.look_lists.all()).map(look => look.square) == [at("A1")]
+    sue.send(call)
+  })
+}
