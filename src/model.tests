@@ -59,6 +59,10 @@ fn Model.supervises(self, person: Person) -> Bool {
   @supervisors.has(person) and (@finished.has(person) or @plots_of(person).is_empty())
 }
 
+fn Model.oversees(self, person: Person, plot: Plot) -> Bool {
+  @supervises(person) and not @plots_of(person).has(plot)
+}
+
 fn Model.reports(self, person: Person) -> Bool {
   not @finished.has(person) and not @supervises(person)
 }
@@ -77,10 +81,10 @@ fn Model.allows(self, action: Action) -> Bool {
     :promote(_) | :demote(_) => true
     :edit_storm(who) => @supervises(who)
     :clear(who, whose) => @supervises(who) and not @finished.has(whose)
-    :pick(who, plot) => @supervises(who) and @is_final(plot) and not @picks.has(plot)
+    :pick(who, plot) => @oversees(who, plot) and @is_final(plot) and not @picks.has(plot)
     :send(who, plot, inspector) =>
-      @supervises(who) and @is_open(plot) and not @plots_of(inspector).has(plot)
-    :withdraw(who, plot) => @supervises(who) and @is_open(plot)
+      @oversees(who, plot) and @is_open(plot) and not @plots_of(inspector).has(plot)
+    :withdraw(who, plot) => @oversees(who, plot) and @is_open(plot)
     :record(who, plot, _) => @is_open(plot) and @picks[plot].inspector == who
   }
 }

@@ -30,8 +30,8 @@ fn put_finding(edit db: State, label: Str, inspector_id: Str, loss: Loss = 60) {
   db.findings.put(("hail", at(label)), Private(inspector_id, finding))
 }
 
-// Ann has a draft at A1 and Di at A2, and Cy has final estimates at C1, C2 and C3. Bo has been sent
-// to C2 and C3, and has recorded C3. An earlier release let the storm be opened twice.
+// Ann has a draft at A1 and Di at A2, Cy has final estimates at C1, C2 and C3, and Ed at F1. Bo has
+// been sent to C2 and C3, and has recorded C3. An earlier release let the storm be opened twice.
 fn sample_state() -> State {
   var sample = State {}
   for id in ["hail", "double"] { sample.storms.insert(id, storm()) }
@@ -46,7 +46,8 @@ fn sample_state() -> State {
   for label in ["C1", "C2", "C3"] { put_estimate(edit sample, label, "cy", loss: 5) }
   for label in ["C2", "C3"] { put_look(edit sample, label, "bo") }
   put_finding(edit sample, "C3", "bo", loss: 5)
-  sample.finals.insert(("hail", "cy"), Moment.epoch())
+  put_estimate(edit sample, "F1", "ed")
+  for id in ["cy", "ed"] { sample.finals.insert(("hail", id), Moment.epoch()) }
   sample
 }
 
@@ -123,6 +124,12 @@ test "only a supervisor picks a field, and only a final one" {
   expect not is_allowed("cy", db => db.second_looks.remove(("hail", at("C2"))))
 }
 
+test "nobody decides the second look at their own field" {
+  (id, may) = each(("cy", false), ("bo", true))
+  expect is_allowed(id, is_promoted: true, db => put_look(edit db, each("C1", "C2"), "ann")) == may
+  expect is_allowed(id, is_promoted: true, db => db.second_looks.remove(("hail", at("C2")))) == may
+}
+
 test "nobody is sent to their own field" {
   label = each("C1", "C2")
   expect is_allowed("sue", db => put_look(edit db, label, "ann"))
@@ -147,7 +154,7 @@ test "a recorded second look is never changed or removed" {
 test "someone who was promoted does a supervisor's work in a storm unless they have drafts there" {
   (id, may) = each(("ann", false), ("bo", true), ("cy", true))
   expect is_allowed(id, is_promoted: true, db => db.storms.put("hail", storm(columns: 9))) == may
-  expect is_allowed(id, is_promoted: true, db => put_look(edit db, "C1", none)) == may
+  expect is_allowed(id, is_promoted: true, db => put_look(edit db, "F1", none)) == may
   expect is_allowed(id, is_promoted: true, db => db.estimates.remove(("hail", at("A2")))) == may
   expect is_allowed(id, is_promoted: true, db => db.storms.put("new", storm("Biggar")))
 }

@@ -183,6 +183,13 @@ inline fn second_look_rules(before: State, after: State, edit tx: saved_state.Tx
     tx.keeps_rule("only a supervisor picks a field, and only a final one", is_picked_rightly)
   proved require kept_picks
 
+  is_impartial = second_looks.all_changes(before.second_looks, ((storm_id, square), _, _) => {
+    before.adjuster_at(storm_id, square) != tx.user_id
+  })
+
+  kept_impartial = tx.keeps_rule("nobody decides the second look at their own field", is_impartial)
+  proved require kept_impartial
+
   is_another = second_looks.all_changes(before.second_looks, ((storm_id, square), _, new_look) => {
     inspector_id = new_look?.inspector_id else return true
     after.adjuster_at(storm_id, square) != inspector_id
