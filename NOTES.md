@@ -32,7 +32,7 @@ None.
 
 ### Second looks
 12. Only a supervisor picks a field for a second look, and only one whose estimate is final.
-13. Nobody takes a second look at their own field.
+13. Nobody takes a second look at their own field. Nor does a supervisor pick their own, send anyone there or withdraw its look, though they see it.
 14. Only the person who was sent records the result, and it's never changed or lost.
 15. A second look never replaces the first estimate, and isn't compared across fences.
 
@@ -59,7 +59,7 @@ None.
 - A step of 10 points or more is drawn boldly. That has no part in deciding a pattern.
 - A pattern whose fences all touch one field comes with a caution.
 - A season is the calendar year of a storm's date.
-- A storm suggests up to five fields for a second look: those not yet picked whose fences add the most points to its patterns.
+- A storm suggests up to five fields for a second look: those not yet picked whose fences add the most points to its patterns. It doesn't suggest a supervisor's own fields to them.
 - A final estimate has one second look, which can be withdrawn or given to someone else until it's recorded. A supervisor may take one. It needn't be blind, and its result says whether it was.
 - An adjuster isn't told that their own field was picked, or what was found.
 - Clearing an adjuster's drafts deletes them unread, and frees their squares. It's refused only if their number has changed since the supervisor saw it, and the adjuster isn't told.

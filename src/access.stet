@@ -34,6 +34,19 @@ pub fn check_may_supervise(db: State, tx: Tx, storm_id: Str) {
   check_supervises(db, storm_id, tx.user_id, tx.role)
 }
 
+// The same for a change at one field. Someone who was promoted may have made its estimate.
+pub fn check_may_oversee(db: State, tx: Tx, storm_id: Str, square: Square) {
+  check_may_supervise(db, tx, storm_id)
+  if db.adjuster_at(storm_id, square) == tx.user_id {
+    fail calls.forbidden("{square} is your own field, so ask another supervisor.")
+  }
+}
+
+// The squares at which that's refused.
+pub fn own_squares(db: State, user: User, storm_id: Str) -> List<Square> {
+  db.squares_of(storm_id, user.id)
+}
+
 fn check_supervises(db: State, storm_id: Str, person_id: Str, rank: Int) {
   _ = storm(db, storm_id)
   if db.standing(storm_id, person_id, rank) is not :supervising {
@@ -159,7 +172,7 @@ pub fn picked_fields(db: State, user: User, storm_id: Str) -> List<(Square, Seco
 
 // Returns a second look that the user may send someone to, or withdraw.
 pub fn open_look(db: State, tx: Tx, storm_id: Str, square: Square) -> SecondLook {
-  check_may_supervise(db, tx, storm_id)
+  check_may_oversee(db, tx, storm_id, square)
   if db.findings.has((storm_id, square)) {
     fail calls.invalid("The second look at {square} has been recorded, so it stays.")
   }

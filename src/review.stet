@@ -12,6 +12,7 @@ import ./state { State }
 pub data Review {
   pairs: List<PairSummary>,
   looks: List<Look>,
+  own: List<Square>,  // The user's own fields, which they leave to other supervisors.
   suggested: List<Square>,
   crew: List<Progress>,
 }
@@ -27,11 +28,14 @@ pub fn of_storm(db: State, user: User, storm_id: Str, found: [Fence]) -> Review?
 
   if not access.may_review(db, user, storm_id) { return none }
   (pairs, looks) = (patterns.pairs_in(found), look_lists.in_storm(db, user, storm_id))
-  var suggested = most_telling(pairs).filter(square => not looks.any(look => look.square == square))
+  own = access.own_squares(db, user, storm_id)
+  var suggested = most_telling(pairs)
+    .filter(square => not own.has(square) and not looks.any(look => look.square == square))
   suggested.truncate(most_suggested)
   Review {
     pairs: pairs.map(pair => PairSummary(db, pair)),
     looks,
+    own,
     suggested,
     crew: crew.in_storm(db, storm_id),
   }

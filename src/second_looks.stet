@@ -14,7 +14,7 @@ export mutation pick(_: Staff, edit db: State, edit tx: Tx, storm_id: Text, squa
 
   claim db.second_looks.differs_only_at((old db).second_looks, (storm_id, square))
 
-  access.check_may_supervise(db, tx, storm_id)
+  access.check_may_oversee(db, tx, storm_id, square)
   if not db.has_final_estimate(storm_id, square) {
     fail calls.invalid("{square} has no final estimate to look at again.")
   }

@@ -7,15 +7,22 @@ import ../../src/reports { Report }
 import ../../src/second_looks
 import ./figures { LossChip, points_apart }
 
-pub view LookPanel(storm_id: Text, square: Square, look: Look?) {
+pub view LookPanel(storm_id: Text, square: Square, look: Look?, is_own: Bool) {
   if look is some(picked) {
     <h3>"Second look"</h3>
     if picked.second is some(second) {
       <Outcome look={picked} second={second}/>
     } else {
-      <Dispatch look={picked}/>
+      <p role="status">
+        if picked.inspector is some(inspector) {
+          "Waiting for {inspector.name}."
+        } else {
+          "Nobody has been sent yet."
+        }
+      </p>
+      if not is_own { <Dispatch look={picked}/> }
     }
-  } else {
+  } else if not is_own {
     <button class="primary" on.click={await Server.second_looks.pick(storm_id, square)}>
       <Icon name={icons.flag}/>
       "Pick for a second look"
@@ -45,13 +52,6 @@ view Dispatch(look: Look) {
   live crew = Server.look_lists.inspectors(look.storm_id)
   live decision = calls.deciding_on(look.inspector?.id)
 
-  <p role="status">
-    if look.inspector is some(inspector) {
-      "Waiting for {inspector.name}."
-    } else {
-      "Nobody has been sent yet."
-    }
-  </p>
   <form
     on.submit={await Server.second_looks.send(look.storm_id, look.square, @decision.seen, form)}
   >

@@ -23,11 +23,14 @@ pub view SquarePanel(storm_id: Text, map: StormMap, square: Square, on.close: Sq
       <FieldFacts field={field}/>
       <StepsAround square={square} steps={map.steps}/>
       if map.review is some(review) {
+        is_own = review.own.has(square)
         <LookPanel
           storm_id={storm_id}
           square={square}
           look={review.looks.first_where(it => it.square == square)}
+          is_own={is_own}
         />
+        if is_own { <p class="muted">"This is your own field, so leave it to another supervisor."</p> }
       }
     }
   } else if not map.taken.has(square) {
