@@ -1,6 +1,6 @@
 import tasks
 import test_tabs { open_tab }
-import server/scenarios { TestClient, anonymous, checkpoint, wait }
+import server/scenarios { TestClient, anonymous, checkpoint, kill, start, wait }
 import ./account { email_of, mailed_code, signed_in }
 import ./main { play }
 import ./maps
@@ -72,6 +72,65 @@ test "promoting an adjuster asks first" with scenarios, test_tabs {
       office.click(answer)
       expect ann.send(Server.account.is_supervisor()) == is_promoted
     }
+  })
+}
+
+// ## Two people with one name
+
+const is_taken = "Someone else has that name. Add an initial or a surname."
+
+fn invite_as(name: Str, email: Str) {
+  signed_in("admin").send(Server.people.invite(name, email, :adjuster))
+}
+
+test "nobody is invited under another's name, until that invitation is withdrawn" with scenarios {
+  play(() => {
+    (admin, _) = (signed_in("admin"), invited("Ann"))
+    since = checkpoint()
+    expect invite_as("ann ", email_of("Kay")) fails e and e.message == is_taken
+    wait(1m)
+    expect since.outgoing_calls("MAIL").is_empty() and admin.send(Server.people.list()).size == 2
+
+    for _ in 0..2 { invite_as("Ann K.", email_of("Kay")) }
+    expect invite_as("Ann K.", email_of("Kim")) fails e and e.message == is_taken
+    admin.send(Server.people.withdraw(id_of(admin, "Kay")))
+    invite_as("Ann K.", email_of("Kim"))
+  })
+}
+
+test "a disabled person keeps their name, and inviting again can't take it" with scenarios {
+  play(() => {
+    signed_in("admin").send(Server.people.set_disabled(invited("Ann").1, true))
+    invite_as("Zoë", email_of("Zoe"))
+    expect invite_as("Ann", email_of(each("Kay", "Zoe"))) fails e and e.message == is_taken
+    expect invite_as("\u{a0}ZOË", email_of("Kay")) fails e and e.message == is_taken
+  })
+}
+
+test "a name that's taken is refused in its form, which keeps what was typed"
+    with scenarios, test_tabs {
+  play(() => {
+    (_, office) = (invited("Ann"), signed_in("admin").open_tab("/people"))
+    office.type("Their name", "ann ")
+    office.type("Their email", "kay@example.com")
+    office.click("Invite")
+    expect office.has_text(test_tabs.css("form"), is_taken)
+    expect office.value("Their name") == "ann " and office.value("Their email") == "kay@example.com"
+    office.type("Their name", "Ann K.")
+    office.click("Invite")
+    expect office.is_visible("The invitation is on its way.")
+  })
+}
+
+test "each admin that the settings add gets a name of their own" with scenarios {
+  play(() => {
+    for email in ["second@example.com", "third@example.com"] {
+      kill()
+      start(["ADMIN_EMAIL={email}"])
+    }
+
+    names = signed_in("admin").send(Server.people.list()).map(person => person.name)
+    expect names.sorted() == ["Admin", "Admin 2", "Admin 3"]
   })
 }
 
