@@ -31,9 +31,11 @@ fn put_finding(edit db: State, label: Str, inspector_id: Str, loss: Loss = 60) {
 }
 
 // Ann has a draft at A1 and Di at A2, Cy has final estimates at C1, C2 and C3, and Ed at F1. Bo has
-// been sent to C2 and C3, and has recorded C3. An earlier release let the storm be opened twice.
+// been sent to C2 and C3, and has recorded C3. An earlier release let the storm be opened twice,
+// and named Ed as Cy.
 fn sample_state() -> State {
   var sample = State {}
+  for (id, name) in [("cy", "Cy"), ("di", "Di"), ("ed", "Cy")] { sample.names.insert(id, name) }
   for id in ["hail", "double"] { sample.storms.insert(id, storm()) }
   sample.storms.insert("other", storm("Eston"))
   sample.estimates.insert(("hail", at("A1")), Private("ann", Estimate {
@@ -64,6 +66,12 @@ fn is_allowed(user_id: Str, is_promoted: Bool = false, make_edit: fn(edit State)
 test "only a supervisor can set someone else's name" {
   expect is_allowed(each("ann", "sue"), db => db.names.put("ann", "Ann"))
   expect not is_allowed("bo", db => db.names.put("ann", "Ann"))
+}
+
+test "nobody is given another's name" {
+  name = each("Cy", " CY ")
+  expect not is_allowed("sue", db => db.names.put(each("ann", "di"), name))
+  expect is_allowed("sue", db => db.names.put(each("cy", "ed"), name))
 }
 
 test "only a supervisor opens, changes or deletes a storm" {

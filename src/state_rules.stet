@@ -25,7 +25,7 @@ pub State is saved_state.Stored {
     )
     proved require kept_storms
 
-    storm_rules(before, after, edit tx)
+    name_and_date_rules(before, after, edit tx)
     role_rules(before, after, edit tx)
     estimate_rules(before, after, edit tx)
     second_look_rules(before, after, edit tx)
@@ -59,10 +59,19 @@ fn is_by_supervisor_of(before: State, tx: saved_state.Tx, storm_id: Str) -> Bool
   roles.is_supervisor(tx.role) and before.standing(storm_id, tx.user_id, tx.role) is :supervising
 }
 
-// An earlier release saved storms that these would refuse. So they aren't invariants, and each only
+// An earlier release saved rows that these would refuse. So they aren't invariants, and each only
 // judges what a change makes new.
-inline fn storm_rules(before: State, after: State, edit tx: saved_state.Tx) {
-  State { storms, .. } = after
+inline fn name_and_date_rules(before: State, after: State, edit tx: saved_state.Tx) {
+  State { names, storms, .. } = after
+
+  makes_no_namesake = names.all_changes(before.names, (id, old_name, new_name) => {
+    key = unicode.name_key(new_name else return true)
+    old_name.map(it => unicode.name_key(it)) == key
+      or names.all().to_list().all(((other, name)) => other == id or unicode.name_key(name) != key)
+  })
+
+  kept_distinct = tx.keeps_rule("nobody is given another's name", makes_no_namesake)
+  proved require kept_distinct
 
   makes_no_double = storms.all_changes(before.storms, (id, old_storm, new_storm) => {
     storm = new_storm else return true
