@@ -43,6 +43,7 @@ None.
 
 ### Names and dates
 19. No storm is given another's name and date, ignoring capitals and spaces at either end.
+20. Nobody is given another person's name, compared in the same way, even if that person is disabled or only invited.
 
 ## Other rules that a user would notice
 - A storm's map has up to 26 columns, A to Z from the west, and up to 40 rows, numbered from the north.
@@ -53,7 +54,8 @@ None.
 - An adjuster makes all of their drafts for a storm final at once, and needs at least one. The page doesn't let them while a field's form has unsaved changes, or a save is on its way.
 - Supervisors don't report fields. One who was promoted with drafts in a storm stays an adjuster there until those are final or gone.
 - A supervisor who becomes an adjuster can't report in a storm whose estimates they could already see, even if they were disabled at the time. One who hasn't accepted their invitation has seen none.
-- Nobody can change a name once its invitation is accepted.
+- Nobody can change a name once its invitation is accepted. Someone who is invited again can keep theirs, even if an earlier release gave it to another too.
+- An admin whom the settings add is named Admin, or if that's taken, Admin 2, Admin 3 and so on.
 - A tie is a fence on which neither adjuster is higher, and a step of any size counts toward a pattern.
 - A storm's screen counts only its own fences. The Pairs screens add up those of several storms.
 - A step of 10 points or more is drawn boldly. That has no part in deciding a pattern.

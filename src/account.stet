@@ -1,5 +1,7 @@
 // Joining, signing in, and a user's own account.
 import calls
+import error
+import unicode
 import server/backend { Password, Session, User }
 import ../share/joining { anyone_may_join }
 import ./account_mail
@@ -10,6 +12,23 @@ pub type UserName = state.UserName
 
 // Only someone whose invitation was deleted has no name, and they may have been sent to a field.
 pub fn name_of(db: State, user_id: Str) -> Text { db.names.get(user_id) else "a deleted account" }
+
+// This counts those who are disabled, or only invited.
+pub fn is_name_taken(db: State, name: Str) -> Bool {
+  key = unicode.name_key(name)
+  db.names.all().to_list().any(((_, other)) => unicode.name_key(other) == key)
+}
+
+// Someone may keep the name that they have, even if an earlier release gave it to another too.
+pub fn give_name(edit db: State, user_id: Str, name: UserName) {
+  is_own = db.names.get(user_id) is some(own) and unicode.name_key(own) == unicode.name_key(name)
+  if not is_own and is_name_taken(db, name) {
+    refusal = error.bad_request("Someone else has that name. Add an initial or a surname.")
+    fail error.with_field(refusal, "name")
+  }
+
+  db.names.put(user_id, name)
+}
 
 export query my_name(user: User, db: State) -> Text { name_of(db, user.id) }
 
@@ -32,7 +51,7 @@ export mutation join(
   if not anyone_may_join { fail calls.forbidden("You need an invitation to join.") }
   account_mail.check_can_send()
   backend.sign_up_with_code(edit session, email, password, code, database, (draft, user) => {
-    draft.state.names.insert(user.id, name)
+    give_name(edit draft.state, user.id, name)
   })
 }
 
