@@ -159,3 +159,29 @@ test "a double is refused in its form, which keeps what was typed" with scenario
     expect tab.texts(css("h1")) == ["ROSETOWN"]
   })
 }
+
+// ## A mistyped year
+
+const is_too_early = "Enter a date in 2000 or later, with all four digits of the year."
+
+test "a storm can't be opened or moved to before 2000" with scenarios {
+  play(() => {
+    (storm, admin, date) = (open_storm(), signed_in("admin"), each("0026-07-01", "1999-12-31"))
+    expect open_storm("Biggar", date) fails e and e.message == is_too_early
+    expect admin.send(Server.storms.change(storm, Edit.of(hail(), hail(date: date)))) fails e
+      and e.message == is_too_early
+    _ = open_storm("Biggar", "2000-01-01")
+  })
+}
+
+test "an early date is refused in its form, which keeps what was typed" with scenarios, test_tabs {
+  play(() => {
+    tab = signed_in("admin").open_tab("/")
+    tab.click("New storm")
+    tab.type("Name", "Rosetown")
+    tab.type("Date of the hail", "0026-07-01")
+    tab.click("Open storm")
+    expect tab.is_visible(is_too_early)
+    expect tab.value("Name") == "Rosetown" and tab.value("Date of the hail") == "0026-07-01"
+  })
+}
