@@ -6,8 +6,12 @@ import ./reports { at }
 
 with system
 
+const noon = time.parse("2026-07-20T12:00:00Z") else never
+
+fn day(text: Str) -> time.Date { time.Date.parse(text) else never }
+
 fn storm(name: StormName = "Rosetown", columns: Column = 6, rows: Row = 4) -> Storm {
-  Storm { name, date: time.date(Moment.epoch()), columns, rows }
+  Storm { name, date: day("2026-07-14"), columns, rows }
 }
 
 fn put_estimate(
@@ -32,12 +36,12 @@ fn put_finding(edit db: State, label: Str, inspector_id: Str, loss: Loss = 60) {
 
 // Ann has a draft at A1 and Di at A2, Cy has final estimates at C1, C2 and C3, and Ed at F1. Bo has
 // been sent to C2 and C3, and has recorded C3. An earlier release let the storm be opened twice,
-// and named Ed as Cy.
+// dated another in the year 26, and named Ed as Cy.
 fn sample_state() -> State {
   var sample = State {}
   for (id, name) in [("cy", "Cy"), ("di", "Di"), ("ed", "Cy")] { sample.names.insert(id, name) }
   for id in ["hail", "double"] { sample.storms.insert(id, storm()) }
-  sample.storms.insert("other", storm("Eston"))
+  sample.storms.insert("other", Storm { ..storm("Eston"), date: day("0026-07-14") })
   sample.estimates.insert(("hail", at("A1")), Private("ann", Estimate {
     crop: :oats,
     loss: 5,
@@ -57,7 +61,7 @@ fn sample_state() -> State {
 fn is_allowed(user_id: Str, is_promoted: Bool = false, make_edit: fn(edit State)) -> Bool {
   before = sample_state()
   role: Role = if user_id == "sue" or is_promoted { :supervisor } else { :adjuster }
-  var after = copy before, tx = saved_state.fake_tx(user_id, Moment.epoch(), role.rank())
+  var after = copy before, tx = saved_state.fake_tx(user_id, noon, role.rank())
   make_edit(edit after)
   saved_state.run_rules(before, after, edit tx)
   tx.broken_rule is none
@@ -84,9 +88,23 @@ test "only a supervisor opens, changes or deletes a storm" {
 test "no storm is given another's name and date" {
   id = each("new", "other")
   expect not is_allowed("sue", db => db.storms.put(id, storm(each("Rosetown", " ROSETOWN "))))
-  next_day = storm().date.plus_days(1) else never
-  expect is_allowed("sue", db => db.storms.put(id, Storm { ..storm(), date: next_day }))
+  expect is_allowed("sue", db => db.storms.put(id, Storm { ..storm(), date: day("2026-07-15") }))
   expect is_allowed("sue", db => db.storms.put("double", storm(columns: 9)))
+}
+
+test "a storm is given a date from 2000 to today" {
+  id = each("new", "hail", "other")
+  for (date, may) in [
+    ("0026-07-01", false),
+    ("1999-12-31", false),
+    ("2000-01-01", true),
+    ("2026-07-21", true),  // It has begun in Kiribati.
+    ("2026-07-22", false),
+  ] {
+    expect is_allowed("sue", db => db.storms.put(id, Storm { ..storm(), date: day(date) })) == may
+  }
+
+  expect is_allowed("sue", db => _ = db.storms.update("other", it => { it.columns = 9 }))
 }
 
 test "nobody writes or changes another's estimate, though a supervisor may clear one" {

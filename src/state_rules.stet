@@ -81,6 +81,14 @@ inline fn name_and_date_rules(before: State, after: State, edit tx: saved_state.
 
   kept_single = tx.keeps_rule("no storm is given another's name and date", makes_no_double)
   proved require kept_single
+
+  has_real_dates = storms.all_new_values(
+    before.storms,
+    storm => storm.date,
+    date => date.year >= 2000 and date <= time.date(tx.now + 14h),
+  )
+  kept_dates = tx.keeps_rule("a storm is given a date from 2000 to today", has_real_dates)
+  proved require kept_dates
 }
 
 inline fn role_rules(before: State, after: State, edit tx: saved_state.Tx) {
