@@ -44,11 +44,12 @@ None.
 ### Names and dates
 19. No storm is given another's name and date, ignoring capitals and spaces at either end.
 20. Nobody is given another person's name, compared in the same way, even if that person is disabled or only invited.
+21. No storm is given a date before 1 January 2000, or one that hasn't yet begun anywhere on earth. So on the prairie, tomorrow's is accepted for most of the day.
 
 ## Other rules that a user would notice
 - A storm's map has up to 26 columns, A to Z from the west, and up to 40 rows, numbered from the north.
-- A storm can't have a date that hasn't yet begun anywhere on earth, so on the prairie tomorrow's is accepted for most of the day. Once it has had a final estimate, or while it has a draft, its map can grow but not shrink, and it can't be deleted.
-- A storm that an earlier release saved with another's name and date can keep them through an edit.
+- Once a storm has had a final estimate, or while it has a draft, its map can grow but not shrink, and it can't be deleted.
+- A storm that an earlier release saved with another's name and date, or with an early date, can keep them through an edit.
 - A loss is a whole percent. The crop comes from a list with no "other", since two others needn't be alike.
 - An adjuster who is still reporting isn't told a taken square's crop, loss, note or adjuster.
 - An adjuster makes all of their drafts for a storm final at once, and needs at least one. The page doesn't let them while a field's form has unsaved changes, or a save is on its way.

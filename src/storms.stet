@@ -38,7 +38,7 @@ export query list(user: User, db: State, before: Text?) -> StormPage {
 
 // Returns the new storm's id.
 export mutation open(_: Staff, edit db: State, edit tx: Tx, details: StormDetails) -> Text {
-  check_has_happened(details.date, tx.now)
+  check_date(details.date, tx.now)
   (id, storm) = (tx.new_id(), details.to_storm())
   check_is_no_double(db, storm)
   db.storms.insert(id, storm)
@@ -55,8 +55,10 @@ export mutation change(
   access.check_may_supervise(db, tx, id)
   saved = access.storm(db, id)
   details = edited.over(StormDetails(saved))
-  check_has_happened(details.date, tx.now)
   storm = details.to_storm()
+
+  // An earlier release saved doubles and early dates, and those storms may still need to grow.
+  if storm.date != saved.date { check_date(storm.date, tx.now) }
   if storm.hail() != saved.hail() { check_is_no_double(db, storm) }
   if db.estimates.count_under(id) > 0 and not storm.covers(saved.corner()) {
     fail calls.invalid("Fields have been reported, so the map can grow but not shrink.")
@@ -86,8 +88,13 @@ fn check_is_no_double(db: State, storm: Storm) {
   }
 }
 
-// The server doesn't know the supervisor's time zone, so it goes by the one that's furthest ahead.
-fn check_has_happened(date: time.Date, now: Moment) {
+fn check_date(date: time.Date, now: Moment) {
+  if date.year < 2000 {
+    fail calls.invalid("Enter a date in 2000 or later.", field: "date")
+  }
+
+  // The server doesn't know the supervisor's time zone, so it goes by the one that's furthest
+  // ahead.
   if date > time.date(now + 14h) {
     fail calls.invalid("That day hasn't come yet.", field: "date")
   }

@@ -162,7 +162,7 @@ test "a double is refused in its form, which keeps what was typed" with scenario
 
 // ## A mistyped year
 
-const is_too_early = "Enter a date in 2000 or later, with all four digits of the year."
+const is_too_early = "Enter a date in 2000 or later."
 
 test "a storm can't be opened or moved to before 2000" with scenarios {
   play(() => {
@@ -179,9 +179,12 @@ test "an early date is refused in its form, which keeps what was typed" with sce
     tab = signed_in("admin").open_tab("/")
     tab.click("New storm")
     tab.type("Name", "Rosetown")
-    tab.type("Date of the hail", "0026-07-01")
+
+    // Stet's date field stops a short year itself, before the server is asked.
+    (date, refusal) = each(("1999-12-31", is_too_early), ("0026-07-01", "Enter the year in full."))
+    tab.type("Date of the hail", date)
     tab.click("Open storm")
-    expect tab.is_visible(is_too_early)
-    expect tab.value("Name") == "Rosetown" and tab.value("Date of the hail") == "0026-07-01"
+    expect tab.is_visible(refusal)
+    expect tab.value("Name") == "Rosetown" and tab.value("Date of the hail") == date
   })
 }
