@@ -82,3 +82,11 @@ test "nobody joins without the code that was mailed to their address" with scena
     expect anonymous().send(Server.account.sign_in("bo@example.com", "a-password")) fails _
   })
 }
+
+test "two people whom an earlier release gave one name can each keep it, or take a free one" {
+  var db = State {}
+  for id in ["ann", "kay"] { db.names.insert(id, "Ann") }
+  give_name(edit db, each("ann", "kay"), "Ann")
+  give_name(edit db, "kay", "Ann K.")
+  expect give_name(edit db, "kay", "Ann") fails _
+}

@@ -38,9 +38,9 @@ export query list(user: User, db: State, before: Text?) -> StormPage {
 
 // Returns the new storm's id.
 export mutation open(_: Staff, edit db: State, edit tx: Tx, details: StormDetails) -> Text {
-  check_date(details.date, tx.now)
-  (id, storm) = (tx.new_id(), details.to_storm())
-  check_is_no_double(db, storm)
+  storm = details.to_storm()
+  check_name_and_date(db, storm, none, tx.now)
+  id = tx.new_id()
   db.storms.insert(id, storm)
   id
 }
@@ -56,10 +56,7 @@ export mutation change(
   saved = access.storm(db, id)
   details = edited.over(StormDetails(saved))
   storm = details.to_storm()
-
-  // An earlier release saved doubles and early dates, and those storms may still need to grow.
-  if storm.date != saved.date { check_date(storm.date, tx.now) }
-  if storm.hail() != saved.hail() { check_is_no_double(db, storm) }
+  check_name_and_date(db, storm, saved, tx.now)
   if db.estimates.count_under(id) > 0 and not storm.covers(saved.corner()) {
     fail calls.invalid("Fields have been reported, so the map can grow but not shrink.")
   }
@@ -78,24 +75,24 @@ export mutation delete(_: Staff, edit db: State, edit tx: Tx, id: Text, seen: Se
   db.storms.remove(id)
 }
 
-// An adjuster could finish one copy of a hail, and read it while reporting the other.
-fn check_is_no_double(db: State, storm: Storm) {
-  if db.storms.all().keys().any(id => db.storms.get(id)?.hail() == storm.hail()) {
+// `saved` is the storm before an edit. An earlier release saved doubles and early dates, and those
+// storms may still need to grow, so only what's new is judged.
+fn check_name_and_date(db: State, storm: Storm, saved: Storm?, now: Moment) {
+  if storm.date.year < 2000 and storm.date != saved?.date {
+    fail calls.invalid("Enter a date in 2000 or later.", field: "date")
+  }
+
+  // The server doesn't know the crew's time zone, so it goes by the one that's furthest ahead.
+  if storm.date > time.date(now + 14h) {
+    fail calls.invalid("That day hasn't come yet.", field: "date")
+  }
+
+  // An adjuster could finish one copy of a hail, and read it while reporting the other.
+  hail = storm.hail()
+  if hail != saved?.hail() and db.storms.all().keys().any(id => db.storms.get(id)?.hail() == hail) {
     fail calls.invalid(
       "Another storm has that name and date. Use that one, or change the name or the date.",
       field: "name",
     )
-  }
-}
-
-fn check_date(date: time.Date, now: Moment) {
-  if date.year < 2000 {
-    fail calls.invalid("Enter a date in 2000 or later.", field: "date")
-  }
-
-  // The server doesn't know the supervisor's time zone, so it goes by the one that's furthest
-  // ahead.
-  if date > time.date(now + 14h) {
-    fail calls.invalid("That day hasn't come yet.", field: "date")
   }
 }

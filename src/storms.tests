@@ -188,3 +188,25 @@ test "an early date is refused in its form, which keeps what was typed" with sce
     expect tab.value("Name") == "Rosetown" and tab.value("Date of the hail") == date
   })
 }
+
+test "a double or an early date that's saved already can stay or be corrected, but not spread" {
+  (double, early) = (hail().to_storm(), hail(date: "0026-07-14").to_storm())
+  var db = State {}
+  for id, storm in [double, double, early] { db.storms.insert("{id}", storm) }
+  for (saved, edited, is_accepted) in [
+    (double, Storm { ..double, columns: 9 }, true),
+    (double, Storm { ..double, name: "ROSETOWN" }, true),
+    (double, Storm { ..double, name: "Rosetown East" }, true),
+    (double, Storm { ..early, name: "Biggar" }, false),
+    (early, Storm { ..early, name: "Biggar", columns: 9 }, true),
+    (early, hail(date: "2026-07-15").to_storm(), true),
+    (early, hail(date: "0026-07-15").to_storm(), false),
+    (early, double, false),
+  ] {
+    if is_accepted {
+      expect check_name_and_date(db, edited, saved, Clock.now()) succeeds
+    } else {
+      expect check_name_and_date(db, edited, saved, Clock.now()) fails _
+    }
+  }
+}
