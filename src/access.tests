@@ -11,6 +11,7 @@ import ./reports { Report, at, making_final, report_as_final, report_fields, whe
 import ./second_looks { send_to }
 import ./storms { open_storm }
 import ./crew
+import ./voiding { void_call }
 
 // This fails if a user can see or change what's another's, or use what's only for staff. It finds
 // each export by itself. What the app is meant to share is listed here.
@@ -174,7 +175,7 @@ fn set_up_users(name: Str) -> Customer {
     people: [user],
     staff: [copy admin, copy clerk],  // They may see every user's data.
     staff_only: [
-      "/_calls/crew/* /_calls/pairs/* /_calls/people/*",
+      "/_calls/crew/* /_calls/pairs/* /_calls/people/* /_calls/voiding/*",
       "/_calls/look_lists/* except /_calls/look_lists/mine",
       "/_calls/second_looks/* except /_calls/second_looks/record",
       "/_calls/storms/* except /_calls/storms/list",
@@ -203,7 +204,7 @@ fn use_the_app(adjuster: TestClient, name: Str) {
   adjuster.send(Server.reports.remove(unfinished, at("B1"), Seen.of(wheat(30))))
   report_as_final(adjuster, finished, "A1 wheat 30")
   (neighbor, neighbor_id) = invited("next-to-{name}")
-  report_as_final(neighbor, finished, "B1 wheat 50")
+  report_as_final(neighbor, finished, "B1 wheat 50, F4 wheat 5")
   admin = signed_in("admin")
   pair = admin.send(Server.pairs.across_storms(none)).pairs
       .first_where(it => it.higher.id == neighbor_id)
@@ -213,4 +214,5 @@ fn use_the_app(adjuster: TestClient, name: Str) {
   adjuster.send(Server.second_looks.record(finished, at("B1"), noted))
   send_to(neighbor_id, finished, "A1")
   admin.send(Server.second_looks.withdraw(finished, at("A1"), Seen.of(some(neighbor_id))))
+  admin.send(void_call(finished, "F4", neighbor_id))
 }

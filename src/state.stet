@@ -64,6 +64,22 @@ pub SecondLookIndexes is store.Indexes<FieldKey, SecondLook> {
 // What a second look found. It was blind if the inspector couldn't see the storm's estimates.
 pub data Finding { estimate: Estimate, was_blind: Bool }
 
+pub type Reason = Text
+  where not it.is_blank() and it.char_count() <= 300, "Give a reason of up to 300 characters."
+
+// A storm's id, a square and an adjuster's id. Nobody reports again once they're final, so these
+// name one final estimate for good.
+pub type VoidedKey = (Text, Square, Text)
+
+// A final estimate that was taken off the map, and its second look if that had been recorded.
+pub data Voided {
+  estimate: Private<Estimate>,
+  finding: Private<Finding>?,
+  by_id: Text,
+  at: Moment,
+  reason: Private<Reason>,  // It may quote the estimate, so it's owned by the adjuster too.
+}
+
 // A person's part in one storm. Only someone who is reporting can write estimates, and only someone
 // who isn't can see other people's.
 pub type Standing = reporting | finished | supervising
@@ -87,6 +103,7 @@ pub type State {
 
   // Each is owned by the inspector who recorded it.
   pub findings: store.Table<FieldKey, Private<Finding>> = store.Table(),
+  pub voided: store.Table<VoidedKey, Voided> = store.Table(),
 }
 
 pub State is store.Tables
@@ -112,6 +129,11 @@ pub fn State.squares_of(self, storm_id: Str, adjuster_id: Str) -> List<Square> {
 
 pub fn State.field_count(self, storm_id: Str, adjuster_id: Str) -> Int {
   @estimates.count_by(it => it.adjuster, (storm_id, adjuster_id))
+}
+
+// Drafts and voided estimates count.
+pub fn State.has_reports(self, storm_id: Str) -> Bool {
+  @estimates.count_under(storm_id) > 0 or @voided.count_under(storm_id) > 0
 }
 
 pub fn State.remove_estimates_of(edit self, storm_id: Str, adjuster_id: Str) {

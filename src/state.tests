@@ -34,9 +34,21 @@ fn put_finding(edit db: State, label: Str, inspector_id: Str, loss: Loss = 60) {
   db.findings.put(("hail", at(label)), Private(inspector_id, finding))
 }
 
+// Voids a field as the mutation does, but with no checks.
+fn void(edit db: State, label: Str, by_id: Str) {
+  key: FieldKey = ("hail", at(label))
+  estimate = db.estimates.get(key) else never
+  reason = Private<Reason>(estimate.owner, "Wrong square")
+  row = Voided { estimate, finding: db.findings.get(key), by_id, at: noon, reason }
+  db.voided.put(("hail", at(label), estimate.owner), row)
+  db.estimates.remove(key)
+  db.second_looks.remove(key)
+  db.findings.remove(key)
+}
+
 // Ann has a draft at A1 and Di at A2, Cy has final estimates at C1, C2 and C3, and Ed at F1. Bo has
-// been sent to C2 and C3, and has recorded C3. An earlier release let the storm be opened twice,
-// dated another in the year 26, and named Ed as Cy.
+// been sent to C2 and C3, and has recorded C3. Ed's F2 was voided. An earlier release let the
+// storm be opened twice, dated another in the year 26, and named Ed as Cy.
 fn sample_state() -> State {
   var sample = State {}
   for (id, name) in [("cy", "Cy"), ("di", "Di"), ("ed", "Cy")] { sample.names.insert(id, name) }
@@ -54,6 +66,8 @@ fn sample_state() -> State {
   put_finding(edit sample, "C3", "bo", loss: 5)
   put_estimate(edit sample, "F1", "ed")
   for id in ["cy", "ed"] { sample.finals.insert(("hail", id), Moment.epoch()) }
+  put_estimate(edit sample, "F2", "ed")
+  void(edit sample, "F2", "sue")
   sample
 }
 
@@ -169,7 +183,7 @@ test "only the person who was sent records a result" {
   expect not is_allowed("sue", db => put_finding(edit db, "C2", each("sue", "bo")))
 }
 
-test "a recorded second look is never changed or removed" {
+test "a recorded second look is never changed or lost" {
   expect is_allowed("sue", db => db.second_looks.remove(("hail", at("C2"))))
   expect not is_allowed("sue", db => db.second_looks.remove(("hail", at("C3"))))
   expect not is_allowed("sue", db => put_look(edit db, "C3", "ann"))
@@ -183,6 +197,50 @@ test "someone who was promoted does a supervisor's work in a storm unless they h
   expect is_allowed(id, is_promoted: true, db => put_look(edit db, "F1", none)) == may
   expect is_allowed(id, is_promoted: true, db => db.estimates.remove(("hail", at("A2")))) == may
   expect is_allowed(id, is_promoted: true, db => db.storms.put("new", storm("Biggar")))
+}
+
+// ## Voiding
+
+test "only a supervisor voids, and never a draft or their own" {
+  label = each("C1", "C2", "C3")
+  expect is_allowed("sue", db => void(edit db, label, "sue"))
+  expect is_allowed("ed", is_promoted: true, db => void(edit db, label, "ed"))
+  expect not is_allowed("ed", db => void(edit db, label, "ed"))
+  expect not is_allowed("ann", is_promoted: true, db => void(edit db, label, "ann"))
+  expect not is_allowed("cy", is_promoted: true, db => void(edit db, label, "cy"))
+  expect not is_allowed("sue", db => void(edit db, "A1", "sue"))
+}
+
+test "a voided estimate is never changed or lost" {
+  key: VoidedKey = ("hail", at("F2"), "ed")
+  expect not is_allowed(each("ed", "sue"), db => db.voided.remove(key))
+  expect not is_allowed("sue", db => _ = db.voided.update(key, row => { row.by_id = "bo" }))
+}
+
+type Slip = figure | no_finding | voider | time | reader
+
+test "a voided estimate is kept as it was, with who and when" {
+  slip = each(Slip.all)
+  expect not is_allowed("sue", db => {
+    void(edit db, "C3", "sue")
+    _ = db.voided.update(("hail", at("C3"), "cy"), row => match slip {
+      :figure => row.estimate = Private("cy", Estimate { crop: :wheat, loss: 6, note: "" })
+      :no_finding => row.finding = none
+      :voider => row.by_id = "bo"
+      :time => row.at = Moment.epoch()
+      :reader => row.reason = Private<Reason>("bo", "Wrong square")
+    })
+  })
+}
+
+test "voiding leaves nothing on the square" {
+  left = each("estimate", "look", "finding")
+  expect not is_allowed("sue", db => {
+    void(edit db, "C3", "sue")
+    if left == "estimate" { put_estimate(edit db, "C3", "cy", loss: 5) }
+    if left == "look" { put_look(edit db, "C3", "bo") }
+    if left == "finding" { put_finding(edit db, "C3", "bo", loss: 5) }
+  })
 }
 
 // ## Roles

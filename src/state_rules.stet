@@ -11,7 +11,17 @@ pub State is saved_state.Stored {
   // nothing is saved. state.tests breaks each on purpose.
   fn rules(before: State, after: State, edit tx: saved_state.Tx) {
     // A new table won't compile until it's listed here. Give it a rule, or write `name: _`.
-    State { names, ranks: _, storms, estimates: _, finals: _, second_looks: _, findings: _ } = after
+    State {
+      names,
+      ranks: _,
+      storms,
+      estimates: _,
+      finals: _,
+      second_looks: _,
+      findings: _,
+      voided: _,
+    } = after
+
     is_supervisor = roles.is_supervisor(tx.role)
 
     only_own_name = names.all_changes(before.names, (member_id, _, _) => member_id == tx.user_id)
@@ -29,6 +39,7 @@ pub State is saved_state.Stored {
     role_rules(before, after, edit tx)
     estimate_rules(before, after, edit tx)
     second_look_rules(before, after, edit tx)
+    voiding_rules(before, after, edit tx)
   }
 
   // These are also tested on all the saved rows when a new release starts.
@@ -46,7 +57,7 @@ pub State is saved_state.Stored {
 
     cuts_off_nothing = storms.all_changes(before.storms, (id, old_storm, new_storm) => {
       was = old_storm else return true
-      estimates.count_under(id) == 0 or (new_storm is some(storm) and storm.covers(was.corner()))
+      not after.has_reports(id) or (new_storm is some(storm) and storm.covers(was.corner()))
     })
 
     kept_map = checks.keeps_rule("a map that has fields doesn't shrink or go", cuts_off_nothing)
@@ -158,8 +169,9 @@ inline fn estimate_rules(before: State, after: State, edit tx: saved_state.Tx) {
 
   only_drafts_change = estimates.all_changes(
     before.estimates,
-    ((storm_id, _), old_row, new_row) => {
-      not (old_row is some(row) and before.is_final(storm_id, row.owner))
+    ((storm_id, square), old_row, new_row) => {
+      is_voided = newly_voided(before, after, storm_id, square) is not none
+      not (old_row is some(row) and before.is_final(storm_id, row.owner) and not is_voided)
         and not (new_row is some(row) and before.is_final(storm_id, row.owner))
     },
   )
@@ -216,17 +228,70 @@ inline fn second_look_rules(before: State, after: State, edit tx: saved_state.Tx
   proved require kept_another
 
   is_by_inspector = findings.all_changes(before.findings, (key, _, new_row) => {
-    new_row?.owner == tx.user_id and before.second_looks.get(key)?.inspector_id == tx.user_id
+    row = new_row else return true
+    row.owner == tx.user_id and before.second_looks.get(key)?.inspector_id == tx.user_id
   })
 
   kept_inspector = tx.keeps_rule("only the person who was sent records a result", is_by_inspector)
   proved require kept_inspector
 
-  results_stay = findings.all_old_rows(before.findings, _ => false)
+  results_stay = findings.all_changes(before.findings, ((storm_id, square), old_row, _) => {
+    old_row is none or newly_voided(before, after, storm_id, square)?.finding == old_row
+  })
     and second_looks.all_changes(
       before.second_looks,
       (key, old_look, _) => old_look is none or not findings.has(key),
     )
-  kept_results = tx.keeps_rule("a recorded second look is never changed or removed", results_stay)
+  kept_results = tx.keeps_rule("a recorded second look is never changed or lost", results_stay)
   proved require kept_results
+}
+
+// The row in which this change keeps the estimate that was at this square, if it voids that.
+fn newly_voided(before: State, after: State, storm_id: Str, square: Square) -> Voided? {
+  key: VoidedKey = (storm_id, square, try before.adjuster_at(storm_id, square))
+  if before.voided.has(key) { none } else { after.voided.get(key) }
+}
+
+inline fn voiding_rules(before: State, after: State, edit tx: saved_state.Tx) {
+  State { voided, .. } = after
+
+  stay = voided.all_old_rows(before.voided, _ => false)
+  kept_voided = tx.keeps_rule("a voided estimate is never changed or lost", stay)
+  proved require kept_voided
+
+  is_voided_rightly = voided.all_changes(before.voided, ((storm_id, _, adjuster_id), _, _) => {
+    is_by_supervisor_of(before, tx, storm_id)
+      and before.is_final(storm_id, adjuster_id)
+      and adjuster_id != tx.user_id
+  })
+
+  kept_right =
+    tx.keeps_rule("only a supervisor voids, and never a draft or their own", is_voided_rightly)
+  proved require kept_right
+
+  is_true_record = voided.all_changes(
+    before.voided,
+    ((storm_id, square, adjuster_id), _, new_row) => {
+      row = new_row else return true
+      before.estimates.get((storm_id, square)) == row.estimate
+        and before.findings.get((storm_id, square)) == row.finding
+        and row.estimate.owner == adjuster_id
+        and row.reason.owner == adjuster_id
+        and row.by_id == tx.user_id
+        and row.at == tx.now
+    },
+  )
+
+  kept_record =
+    tx.keeps_rule("a voided estimate is kept as it was, with who and when", is_true_record)
+  proved require kept_record
+
+  // Fences are only found among `estimates`, so this is why a voided one is never compared.
+  is_cleared = voided.all_changes(before.voided, ((storm_id, square, _), _, _) => {
+    key: FieldKey = (storm_id, square)
+    not (after.estimates.has(key) or after.second_looks.has(key) or after.findings.has(key))
+  })
+
+  kept_clear = tx.keeps_rule("voiding leaves nothing on the square", is_cleared)
+  proved require kept_clear
 }

@@ -57,7 +57,7 @@ export mutation change(
   details = edited.over(StormDetails(saved))
   storm = details.to_storm()
   check_name_and_date(db, storm, saved, tx.now)
-  if db.estimates.count_under(id) > 0 and not storm.covers(saved.corner()) {
+  if db.has_reports(id) and not storm.covers(saved.corner()) {
     fail calls.invalid("Fields have been reported, so the map can grow but not shrink.")
   }
 
@@ -68,7 +68,7 @@ export mutation change(
 export mutation delete(_: Staff, edit db: State, edit tx: Tx, id: Text, seen: Seen<StormDetails>) {
   access.check_may_supervise(db, tx, id)
   seen.check_unchanged(StormDetails(access.storm(db, id)))
-  if db.estimates.count_under(id) > 0 {
+  if db.has_reports(id) {
     fail calls.invalid("Fields have been reported, so this storm can't be deleted.")
   }
 

@@ -1,0 +1,40 @@
+// A supervisor takes a wrong final estimate off the map, which frees its square.
+import calls { Seen }
+import server/backend { Staff, Tx }
+import server/private_rows { Private }
+import ../share/grid { Square }
+import ./access
+import ./state { FieldKey, Reason, State, Voided }
+
+// `seen` is the id of the adjuster whose estimate the supervisor saw. A newer estimate there is
+// always someone else's.
+export mutation void(
+  _: Staff,
+  edit db: State,
+  edit tx: Tx,
+  storm_id: Text,
+  square: Square,
+  seen: Seen<Text>,
+  reason: Reason,
+) {
+  access.check_may_oversee(db, tx, storm_id, square)
+  key: FieldKey = (storm_id, square)
+  if not db.has_final_estimate(storm_id, square) {
+    fail calls.invalid("{square} has no final estimate. It may have been voided already.")
+  }
+
+  estimate = db.estimates.get(key) else never
+  adjuster_id = estimate.owner
+  seen.check_unchanged(adjuster_id, "{square} has a newer estimate than the one that you saw.")
+  db.voided.insert((storm_id, square, adjuster_id), Voided {
+    estimate,
+    finding: db.findings.get(key),
+    by_id: tx.user_id,
+    at: tx.now,
+    reason: Private(adjuster_id, reason),
+  })
+
+  db.estimates.remove(key)
+  db.second_looks.remove(key)
+  db.findings.remove(key)
+}

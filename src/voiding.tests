@@ -1,0 +1,138 @@
+import calls { Edit }
+import server/scenarios { TestClient }
+import ./account { signed_in }
+import ./main { play }
+import ./maps
+import ./pairs
+import ./people { invited }
+import ./reports { at, fields_shown, making_final, report_as_final, report_fields }
+import ./storms { StormDetails, hail, open_storm }
+import ./second_looks
+
+with scenarios
+
+// The call that voids this adjuster's estimate.
+pub fn void_call(
+  storm_id: Str,
+  label: Str,
+  adjuster_id: Str,
+  reason: Reason = "Wrong square",
+) -> calls.ExportCall<()> {
+  Server.voiding.void(storm_id, at(label), Seen<Text>.of(adjuster_id), reason)
+}
+
+pub data Mistake {
+  storm: Text,
+  sue: TestClient,
+  ann: TestClient,
+  bo: TestClient,
+  ann_id: Text,
+  bo_id: Text,
+}
+
+// Bo has made B3 final by mistake, which gives him a third fence with Ann.
+pub fn Mistake.new() -> Mistake {
+  storm = signed_in("admin").send(Server.storms.open(StormDetails { ..hail(), columns: 4 }))
+  ((sue, _), (ann, ann_id), (bo, bo_id)) =
+    (invited("Sue", :supervisor), invited("Ann"), invited("Bo"))
+  report_as_final(ann, storm, "A1 wheat 40, A2 wheat 40, A3 wheat 40")
+  report_as_final(bo, storm, "B1 wheat 30, B2 wheat 30, B3 wheat 3")
+  Mistake { storm, sue, ann, bo, ann_id, bo_id }
+}
+
+pub fn Mistake.void_b3(self) { @sue.send(void_call(@storm, "B3", @bo_id)) }
+
+test "a voided estimate leaves the map, the pairs, the suggestions and the counts" {
+  play(() => {
+    scene = Mistake()
+    Mistake { storm, sue, .. } = scene
+    [before] = sue.send(Server.pairs.across_storms(none)).pairs else never
+    expect before.higher.name == "Ann"
+      and before.verdict is :pattern
+      and before.gaps == [37, 10, 10]
+
+    scene.void_b3()
+    expect fields_shown(sue, storm)
+      == "A1 wheat 40, B1 wheat 30, A2 wheat 40, B2 wheat 30, A3 wheat 40"
+    map = sue.send(Server.maps.of_storm(storm))
+    review = map.review else never
+    [after] = review.pairs else never
+    expect after.verdict is not :pattern and after.gaps == [10, 10] and map.steps.size == 2
+    expect sue.send(Server.pairs.across_storms(none)).pairs == [after]
+    expect review.suggested.is_empty() and review.crew.map(it => it.field_count) == [3, 2]
+    [card] = sue.send(Server.storms.list(none)).storms else never
+    expect card.overview.path.size == 5 and card.overview.pattern_count == 0
+  })
+}
+
+test "a reason has 1 to 300 characters" {
+  play(() => {
+    Mistake { storm, sue, bo_id, .. } = Mistake()
+    call = void_call(storm, "B3", bo_id)
+    for reason in [Text(""), "  ", "é".repeat(301)] {
+      expect sue.post(call.path, call.body.replace("Wrong square", reason)).status() == 400
+    }
+
+    sue.send(void_call(storm, "B3", bo_id, "é".repeat(300)))
+  })
+}
+
+test "the square is free for someone who is still reporting, and a stale void spares their field" {
+  play(() => {
+    (scene, (cy, cy_id)) = (Mistake(), invited("Cy"))
+    Mistake { storm, sue, ann, bo, ann_id, .. } = scene
+    scene.void_b3()
+    for finished in [ann, bo, sue] {
+      expect report_fields(finished, storm, "B3 wheat 40") fails e and e.kind is :forbidden
+    }
+
+    report_fields(cy, storm, "B3 wheat 45")
+    no_final = "B3 has no final estimate. It may have been voided already."
+    expect sue.send(void_call(storm, "B3", cy_id)) fails e and e.message == no_final
+    expect scene.void_b3() fails e and e.message == no_final
+    cy.send(making_final(cy, storm))
+    expect scene.void_b3() fails e and e.code == "changed_elsewhere"
+
+    steps = sue.send(Server.maps.of_storm(storm)).steps.filter(it => it.high.square == at("B3"))
+    expect steps.map(it => "{it.high.adjuster} {it.points} over {it.low.adjuster} {it.low.square}")
+      == ["Cy 15 over Bo B2", "Cy 5 over Ann A3"]
+    expect bo.send(void_call(storm, "A1", ann_id)) fails e and e.kind is :forbidden
+  })
+}
+
+test "a supervisor doesn't void their own field, or any in a storm where they have drafts" {
+  play(() => {
+    (storm, admin, (di, di_id), (ed, ed_id)) =
+      (open_storm(), signed_in("admin"), invited("Di"), invited("Ed"))
+    report_as_final(di, storm, "A1 wheat 90, A2 wheat 80")
+    report_fields(ed, storm, "B1 wheat 50")
+    admin.send(Server.second_looks.pick(storm, at("A1")))
+    for id in [di_id, ed_id] { admin.send(Server.people.set_role(id, :supervisor)) }
+    for label in ["A1", "A2"] {
+      call = void_call(storm, label, di_id)
+      expect di.send(call) fails e
+        and e.message == "{label} is your own field, so ask another supervisor."
+      expect ed.send(call) fails e and e.message.contains("while you have drafts")
+      admin.send(call)
+    }
+  })
+}
+
+test "a storm whose only field was voided can't shrink or go, and nobody who saw it can report" {
+  play(() => {
+    (storm, admin, (bo, bo_id), (sue, sue_id)) =
+      (open_storm(), signed_in("admin"), invited("Bo"), invited("Sue", :supervisor))
+    report_as_final(bo, storm, "A1 wheat 30")
+    sue.send(void_call(storm, "A1", bo_id))
+    shrinking = Edit.of(hail(), StormDetails { ..hail(), rows: 3 })
+    expect sue.send(Server.storms.change(storm, shrinking)) fails e
+      and e.message.contains("not shrink")
+    expect sue.send(Server.storms.delete(storm, Seen.of(hail()))) fails e
+      and e.message.contains("can't be deleted")
+
+    admin.send(Server.people.set_role(sue_id, :adjuster))
+    for person in [bo, sue] {
+      expect report_fields(person, storm, "A1 wheat 30") fails e and e.kind is :forbidden
+    }
+  })
+}
