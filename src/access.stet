@@ -6,7 +6,9 @@ import server/private_rows
 import ../share/grid { Square }
 import ./fences
 import ./fences { Fence, Field, are_comparable }
-import ./state { Estimate, FieldKey, Finding, SecondLook, Standing, State, Storm }
+import ./state {
+  Estimate, FieldKey, Finding, Reason, SecondLook, Standing, State, Storm, Voided, VoidedKey,
+}
 
 // Everyone who is signed in may see every storm's name, date and size.
 pub fn storm(db: State, id: Str) -> Storm {
@@ -57,7 +59,7 @@ fn check_supervises(db: State, storm_id: Str, person_id: Str, rank: Int) {
 // ## Estimates
 
 // Returns none if the square is empty, or if the user may not see what's there. This is the only
-// way to look inside an estimate.
+// way to look inside an estimate that's on the map.
 pub fn estimate(db: State, user: User, storm_id: Str, square: Square) -> Estimate? {
   spec owner = db.estimates.row((storm_id, square))?.owner
   spec is_user_final = db.finals.row((storm_id, user.id)) is not none
@@ -193,6 +195,27 @@ pub fn check_was_sent(db: State, user: User, storm_id: Str, square: Square) {
   }
 }
 
+// ## Voided estimates
+
+// Returns one with the reason that it was voided, or none if the user may not see it. This is the
+// only way to look inside either.
+pub fn voided_estimate(db: State, user: User, key: VoidedKey) -> (Estimate, Reason)? {
+  claim (result is not none) == may_see_voided(db, user, key)
+  claim if result is not none { result == saved_voided(db, key) }
+
+  // Nobody who can still report in the storm can copy a neighbor's figure from one.
+  claim if result is not none and db.voided.row(key)?.estimate.owner != user.id {
+    standing(db, user, key.0) is not :reporting
+  }
+
+  Voided { estimate: stored, reason, .. } = try db.voided.get(key)
+  if stored.owner != user.id and not may_review(db, user, key.0) { return none }
+  (
+    try stored.read(private_rows.read_as(stored.owner)),
+    try reason.read(private_rows.read_as(reason.owner)),
+  )
+}
+
 // ## What the claims go by
 // These restate NOTES.md on the saved rows themselves, and share no code with what they judge.
 
@@ -232,6 +255,19 @@ pub spec fn saved_estimate(db: State, storm_id: Str, square: Square) -> Estimate
 pub spec fn saved_finding(db: State, storm_id: Str, square: Square) -> Finding? {
   stored = try db.findings.row((storm_id, square))
   stored.read(private_rows.read_as(stored.owner))
+}
+
+pub spec fn may_see_voided(db: State, user: User, key: VoidedKey) -> Bool {
+  row = db.voided.row(key) else return false
+  row.estimate.owner == user.id or supervises(db, user, key.0)
+}
+
+pub spec fn saved_voided(db: State, key: VoidedKey) -> (Estimate, Reason)? {
+  row = try db.voided.row(key)
+  (
+    try row.estimate.read(private_rows.read_as(row.estimate.owner)),
+    try row.reason.read(private_rows.read_as(row.reason.owner)),
+  )
 }
 
 // Whether this field has just what its adjuster saved, and so nothing from a second look.

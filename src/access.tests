@@ -73,7 +73,7 @@ test "nothing tells a supervisor or a finished adjuster what's in a draft" with 
   set_time_limit(5m)
   two_worlds.run(play, worlds => {
     (storm, cleared, admin) = (open_storm(), open_storm("Biggar"), signed_in("admin"))
-    ((ann, ann_id), (bo, _), (cy, _)) = (invited("Ann"), invited("Bo"), invited("Cy"))
+    ((ann, ann_id), (bo, bo_id), (cy, _)) = (invited("Ann"), invited("Bo"), invited("Cy"))
     report_as_final(bo, storm, "B1 wheat 50")
     report_fields(cy, storm, "A2 wheat 30")
     _ = worlds.secretly_either(
@@ -84,11 +84,13 @@ test "nothing tells a supervisor or a finished adjuster what's in a draft" with 
     )
 
     _ = admin.post_call(Server.crew.clear_drafts(storm, ann_id, Seen.of(2)))
+    _ = admin.post_call(void_call(storm, "A1", ann_id))
     for outsider in [admin, bo, cy] { guess_at_a1(outsider, storm) }
 
     // These work, so they run on past the checks that refuse the guesses.
     cy.send(making_final(cy, storm))
     admin.send(Server.crew.clear_drafts(cleared, ann_id, Seen.of(1)))
+    admin.send(void_call(storm, "B1", bo_id))
     admin.send(Server.people.invite("Di", "di@example.com", :adjuster))
     admin.send(Server.people.withdraw(id_of(admin, "Di")))
   })
@@ -132,20 +134,45 @@ test "nothing tells an adjuster that their field was picked" with scenarios {
   })
 }
 
-// two_worlds can't make up these two calls by itself.
+test "nothing tells others what a voided estimate said, or why it was voided" with scenarios {
+  set_time_limit(5m)
+  two_worlds.run(play, worlds => {
+    storm = open_storm()
+    ((ann, ann_id), (bo, _), (cy, cy_id)) = (invited("Ann"), invited("Bo"), invited("Cy"))
+    report_as_final(bo, storm, "B1 wheat 50")
+    report_fields(cy, storm, "A2 wheat 30")
+    _ = worlds.secretly_either(
+      owner: ann,
+      outsiders: [bo, cy],
+      () => report_and_be_voided(ann, ann_id, storm, "A1 wheat 30"),
+      () => report_and_be_voided(ann, ann_id, storm, "A1 oats 90"),
+    )
+
+    for outsider in [bo, cy] { guess_at_a1(outsider, storm) }
+    finish_and_be_cleared(cy, cy_id)
+  })
+}
+
+// two_worlds can't make up these three calls by itself.
 fn finish_and_be_cleared(adjuster: TestClient, id: Str) {
   (finished, cleared) = (open_storm("Biggar"), open_storm("Kindersley"))
   report_as_final(adjuster, finished, "A1 wheat 30")
   report_fields(adjuster, cleared, "A1 wheat 30")
-  clearing = Server.crew.clear_drafts(cleared, id, Seen.of(1))
-  expect adjuster.send(clearing) fails e and e.kind is :forbidden
-  signed_in("admin").send(clearing)
+  for call in [Server.crew.clear_drafts(cleared, id, Seen.of(1)), void_call(finished, "A1", id)] {
+    expect adjuster.send(call) fails e and e.kind is :forbidden
+    signed_in("admin").send(call)
+  }
 }
 
 fn report_a1(adjuster: TestClient, storms: [Text], report: Report) -> Reply {
   replies = storms.map(storm => adjuster.post_call(Server.reports.add(storm, at("A1"), report)))
   expect replies.all(reply => reply.status() == 200)
   copy replies[0]
+}
+
+fn report_and_be_voided(adjuster: TestClient, id: Str, storm: Str, field: Str) -> Reply {
+  report_as_final(adjuster, storm, field)
+  signed_in("admin").post_call(void_call(storm, "A1", id, "It can't be {field}"))
 }
 
 // The guess is right in just one of the two worlds.

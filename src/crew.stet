@@ -7,9 +7,10 @@ import ./state { FieldKey, State }
 
 pub data Progress { adjuster: Adjuster, field_count: Int, final_at: Moment? }
 
-// Gives everyone who has a field in the storm, with those who haven't finished first.
+// Gives everyone who has a field in the storm, even a voided one, with the unfinished first.
 pub fn in_storm(db: State, storm_id: Str) -> List<Progress> {
-  ids = Set.of(db.estimates.all().under(storm_id).map(row => row.value().owner))
+  on_map = db.estimates.all().under(storm_id).map(row => row.value().owner)
+  ids = Set.of(on_map + db.voided.all().under(storm_id).keys().map(key => key.2))
   crew = ids.keys().map(id => Progress {
     adjuster: Adjuster(db, id),
     field_count: db.field_count(storm_id, id),

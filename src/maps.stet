@@ -8,6 +8,7 @@ import ./review { Review }
 import ./state { Standing, State }
 import ./steps { Step }
 import ./storms { StormDetails }
+import ./voiding { VoidedField }
 
 pub data MappedField { square: Square, report: Report, adjuster_id: Text, adjuster: Text }
 
@@ -16,6 +17,7 @@ pub data StormMap {
   standing: Standing,
   fields: List<MappedField>,
   taken: List<Square>,  // The squares whose estimates are hidden from this user.
+  voided: List<VoidedField>,
   steps: List<Step>,
   review: Review?,
 }
@@ -23,6 +25,7 @@ pub data StormMap {
 export query of_storm(user: User, db: State, storm_id: Text) -> StormMap {
   claim succeeds == (db.storms.row(storm_id) is not none)
   claim if succeeds { result.fields == mapped_fields(db, user, storm_id) }
+  claim if succeeds { result.voided == voiding.in_storm(db, user, storm_id) }
 
   // Its steps and pairs come from those fields alone.
   spec seen = access.fences_seen(db, user, storm_id)
@@ -39,6 +42,7 @@ export query of_storm(user: User, db: State, storm_id: Text) -> StormMap {
     standing: access.standing(db, user, storm_id),
     fields,
     taken: squares.filter(square => not shown.has(square)),
+    voided: voiding.in_storm(db, user, storm_id),
     steps: steps.largest_first(db, found),
     review: review.of_storm(db, user, storm_id, found),
   }

@@ -1,9 +1,12 @@
 // A supervisor takes a wrong final estimate off the map, which frees its square.
 import calls { Seen }
-import server/backend { Staff, Tx }
+import server/backend { Staff, Tx, User }
 import server/private_rows { Private }
 import ../share/grid { Square }
 import ./access
+import ./account
+import ./pairs { Adjuster }
+import ./reports { Report }
 import ./state { FieldKey, Reason, State, Voided }
 
 // `seen` is the id of the adjuster whose estimate the supervisor saw. A newer estimate there is
@@ -37,4 +40,31 @@ export mutation void(
   db.estimates.remove(key)
   db.second_looks.remove(key)
   db.findings.remove(key)
+}
+
+pub data VoidedField {
+  square: Square,
+  adjuster: Adjuster,
+  report: Report,
+  voided_by: Text,
+  at: Moment,
+  reason: Text,
+}
+
+// Gives those that the user may see, with the latest to be voided first.
+pub fn in_storm(db: State, user: User, storm_id: Str) -> List<VoidedField> {
+  shown = db.voided.all().under(storm_id).keys().filter_map(key => {
+    (estimate, reason) = try access.voided_estimate(db, user, key)
+    row = try db.voided.get(key)
+    VoidedField {
+      square: key.1,
+      adjuster: Adjuster(db, key.2),
+      report: Report(estimate),
+      voided_by: account.name_of(db, row.by_id),
+      at: row.at,
+      reason,
+    }
+  })
+
+  shown.sorted_by(field => field.at).reversed()
 }

@@ -1,5 +1,5 @@
 import calls { Edit }
-import server/scenarios { TestClient }
+import server/scenarios { TestClient, kill, start, wait }
 import ./account { signed_in }
 import ./main { play }
 import ./maps
@@ -134,5 +134,57 @@ test "a storm whose only field was voided can't shrink or go, and nobody who saw
     for person in [bo, sue] {
       expect report_fields(person, storm, "A1 wheat 30") fails e and e.kind is :forbidden
     }
+  })
+}
+
+// ## Who sees a voided estimate
+
+// The voided estimates that this person is shown.
+fn voided_shown(person: TestClient, storm_id: Str) -> List<Text> {
+  person.send(Server.maps.of_storm(storm_id)).voided.map(it => {
+    "{it.square} {it.adjuster.name} {it.report.crop.name} {it.report.loss}, {it.voided_by}: {it.reason}"
+  })
+}
+
+test "after a restart, a voided estimate is shown to supervisors and its adjuster alone" {
+  play(() => {
+    (scene, (cy, cy_id)) = (Mistake(), invited("Cy"))
+    Mistake { storm, sue, ann, bo, .. } = scene
+    report_fields(cy, storm, "D4 wheat 50")
+    before = sue.send(Server.maps.of_storm(storm)).review?.crew.last()?.final_at else never
+    wait(1h)
+    scene.void_b3()
+    kill()
+    start([])
+    for person in [sue, bo, signed_in("admin")] {
+      expect voided_shown(person, storm) == ["B3 Bo wheat 3, Sue: Wrong square"]
+      expect 1h <= person.send(Server.maps.of_storm(storm)).voided[0].at - before < 61m
+    }
+
+    expect voided_shown(ann, storm).is_empty() and voided_shown(cy, storm).is_empty()
+    expect not cy.send(Server.maps.of_storm(storm)).taken.has(at("B3"))
+
+    // He can still report there, since he has a draft.
+    signed_in("admin").send(Server.people.set_role(cy_id, :supervisor))
+    expect voided_shown(cy, storm).is_empty()
+  })
+}
+
+test "a square is voided twice, and an adjuster with no field left is still final" {
+  play(() => {
+    (scene, (cy, cy_id)) = (Mistake(), invited("Cy"))
+    Mistake { storm, sue, bo, .. } = scene
+    scene.void_b3()
+    report_as_final(cy, storm, "B3 wheat 45")
+    sue.send(void_call(storm, "B3", cy_id, "Too high"))
+    (cys, bos) = ("B3 Cy wheat 45, Sue: Too high", "B3 Bo wheat 3, Sue: Wrong square")
+    expect voided_shown(sue, storm) == [cys, bos]
+    expect voided_shown(cy, storm) == [cys] and voided_shown(bo, storm) == [bos]
+
+    expect cy.send(Server.maps.of_storm(storm)).fields.size == 5
+    expect report_fields(cy, storm, "B3 wheat 40") fails e and e.kind is :forbidden
+    crew = sue.send(Server.maps.of_storm(storm)).review?.crew else never
+    expect crew.map(it => "{it.adjuster.name} {it.field_count}") == ["Ann 3", "Bo 2", "Cy 0"]
+    expect crew.all(it => it.final_at is not none)
   })
 }
