@@ -150,7 +150,7 @@ pub fn own_draft(db: State, user: User, storm_id: Str, square: Square) -> Estima
 // ## Second looks
 
 // Returns none if nothing is recorded, or if the user may not see it. This is the only way to look
-// inside a finding.
+// inside the finding for an estimate that's on the map.
 pub fn finding(db: State, user: User, storm_id: Str, square: Square) -> Finding? {
   spec owner = db.findings.row((storm_id, square))?.owner
   claim (result is not none)
@@ -214,6 +214,25 @@ pub fn voided_estimate(db: State, user: User, key: VoidedKey) -> (Estimate, Reas
     try stored.read(private_rows.read_as(stored.owner)),
     try reason.read(private_rows.read_as(reason.owner)),
   )
+}
+
+// Returns the second look that was recorded before an estimate was voided. Just those who could see
+// it then get it, and this is the only way to look inside one.
+pub fn voided_finding(db: State, user: User, key: VoidedKey) -> Finding? {
+  spec saved = db.voided.row(key)?.finding
+  claim (result is not none)
+    == (saved?.owner == user.id or (saved is not none and supervises(db, user, key.0)))
+  claim if result is not none and saved is some(it) {
+    result == it.read(private_rows.read_as(it.owner))
+  }
+
+  stored = try db.voided.get(key)?.finding
+  if stored.owner != user.id and not may_review(db, user, key.0) { return none }
+  stored.read(private_rows.read_as(stored.owner))
+}
+
+pub fn voided_inspected_by(db: State, user: User) -> List<VoidedKey> {
+  db.voided.all_with_key(it => it.inspector, user.id).keys()
 }
 
 // ## What the claims go by

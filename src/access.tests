@@ -98,8 +98,9 @@ test "nothing tells a supervisor or a finished adjuster what's in a draft" with 
 
 test "nothing tells another adjuster what a second look found" with scenarios {
   set_time_limit(5m)
+  is_voided = each(false, true)
   two_worlds.run(play, worlds => {
-    (storm, (ann, _), (bo, _), (cy, cy_id)) =
+    (storm, (ann, ann_id), (bo, _), (cy, cy_id)) =
       (open_storm(), invited("Ann"), invited("Bo"), invited("Cy"))
     report_as_final(ann, storm, "A1 wheat 80")
     report_fields(bo, storm, "B1 wheat 50")
@@ -114,6 +115,7 @@ test "nothing tells another adjuster what a second look found" with scenarios {
     guess_at_a1(ann, storm)
     guess_at_a1(bo, storm)
     bo.send(making_final(bo, storm))
+    if is_voided { signed_in("admin").send(void_call(storm, "A1", ann_id)) }
   })
 }
 

@@ -7,6 +7,7 @@ import ./people { id_of, invited }
 import ./reports { at, report_as_final, wheat }
 import ./second_looks { send_to }
 import ./storms { open_storm }
+import ./voiding { void_call }
 
 with scenarios, test_tabs
 
@@ -65,6 +66,30 @@ test "an inspector whose field was withdrawn as they sent their result is told s
     signed_in("admin").send(withdrawing)
     test_tabs.wait(4s)
     expect tab.screen().contains("It may have been withdrawn.")
+  })
+}
+
+test "both lists keep a result whose estimate was voided, beside the next one at that square" {
+  play(() => {
+    (storm, admin, (ann, ann_id), (di, di_id)) =
+      (open_storm(), signed_in("admin"), invited("Ann"), invited("Di"))
+    tab = di.open_tab("/second-looks")
+    for (adjuster, first, second) in [(ann, 80, 20), (invited("Bo").0, 30, 25)] {
+      report_as_final(adjuster, storm, "A1 wheat {first}")
+      send_to(di_id, storm, "A1")
+      test_tabs.wait(5s)
+      tab.click("Record A1, Rosetown")
+      tab.type("Loss (%)", "{second}")
+      tab.click("Record")
+      if first == 80 { admin.send(void_call(storm, "A1", ann_id)) }
+    }
+
+    expect tab.texts(css(".errand .loss-chip")) == ["25%", "20%"]
+    cells = admin.open_tab("/second-looks").texts(css(".look-table td"))
+    expect cells.chunks(6).map(row => row.join(" | ")) == [
+      "A1 | Rosetown | Done blind | 30% Bo | 25% Di | 5 points lower",
+      "A1 | Rosetown | Done blind | 80% Ann Voided | 20% Di | 60 points lower",
+    ]
   })
 }
 

@@ -80,6 +80,14 @@ pub data Voided {
   reason: Private<Reason>,  // It may quote the estimate, so it's owned by the adjuster too.
 }
 
+pub data VoidedIndexes { inspector: store.Index<Text> }
+
+pub VoidedIndexes is store.Indexes<VoidedKey, Voided> {
+  fn add_keys(edit self, _key: VoidedKey, row: Voided) {
+    if row.finding is some(finding) { @inspector.add(finding.owner) }
+  }
+}
+
 // A person's part in one storm. Only someone who is reporting can write estimates, and only someone
 // who isn't can see other people's.
 pub type Standing = reporting | finished | supervising
@@ -103,7 +111,7 @@ pub type State {
 
   // Each is owned by the inspector who recorded it.
   pub findings: store.Table<FieldKey, Private<Finding>> = store.Table(),
-  pub voided: store.Table<VoidedKey, Voided> = store.Table(),
+  pub voided: store.Table<VoidedKey, Voided, store.InMemory, VoidedIndexes> = store.Table(),
 }
 
 pub State is store.Tables

@@ -5,6 +5,7 @@ import server/private_rows { Private }
 import ../share/grid { Square }
 import ./access
 import ./account
+import ./look_lists { Look }
 import ./pairs { Adjuster }
 import ./reports { Report }
 import ./state { FieldKey, Reason, State, Voided }
@@ -49,6 +50,7 @@ pub data VoidedField {
   voided_by: Text,
   at: Moment,
   reason: Text,
+  look: Look?,
 }
 
 // Gives those that the user may see, with the latest to be voided first.
@@ -63,6 +65,7 @@ pub fn in_storm(db: State, user: User, storm_id: Str) -> List<VoidedField> {
       voided_by: account.name_of(db, row.by_id),
       at: row.at,
       reason,
+      look: look_lists.at_voided(db, user, key),
     }
   })
 

@@ -2,12 +2,13 @@ import calls { Edit }
 import server/scenarios { TestClient, kill, start, wait }
 import ./account { signed_in }
 import ./main { play }
+import ./look_lists
 import ./maps
 import ./pairs
 import ./people { invited }
-import ./reports { at, fields_shown, making_final, report_as_final, report_fields }
+import ./reports { at, fields_shown, making_final, report_as_final, report_fields, wheat }
 import ./storms { StormDetails, hail, open_storm }
-import ./second_looks
+import ./second_looks { send_to }
 
 with scenarios
 
@@ -186,5 +187,39 @@ test "a square is voided twice, and an adjuster with no field left is still fina
     crew = sue.send(Server.maps.of_storm(storm)).review?.crew else never
     expect crew.map(it => "{it.adjuster.name} {it.field_count}") == ["Ann 3", "Bo 2", "Cy 0"]
     expect crew.all(it => it.final_at is not none)
+  })
+}
+
+// ## Second looks
+
+test "an open second look is withdrawn, and a recorded one stays with the voided estimate" {
+  play(() => {
+    (scene, (cy, cy_id), (di, di_id), (ed, _)) =
+      (Mistake(), invited("Cy"), invited("Di"), invited("Ed"))
+    Mistake { storm, sue, ann_id, .. } = scene
+    scene.void_b3()
+    report_as_final(cy, storm, "B3 wheat 45")
+    for label in ["B3", "A1"] { send_to(di_id, storm, label) }
+    di.send(Server.second_looks.record(storm, at("B3"), wheat(20)))
+    for (label, id) in [("B3", cy_id), ("A1", ann_id)] { sue.send(void_call(storm, label, id)) }
+    for label in ["A1", "B3"] {
+      expect di.send(Server.second_looks.record(storm, at(label), wheat(25))) fails e
+        and e.kind is :not_found
+    }
+
+    report_as_final(ed, storm, "B3 wheat 50")
+    [errand] = di.send(Server.look_lists.mine()) else never
+    expect errand.square == at("B3") and errand.found == wheat(20)
+    expect voided_shown(di, storm).is_empty()
+    [look] = sue.send(Server.look_lists.all()) else never
+    expect look.first == wheat(45) and look.second == wheat(20) and look.inspector?.name == "Di"
+    expect look.is_voided and look.was_blind
+    map = sue.send(Server.maps.of_storm(storm))
+    expect map.voided.map(it => (it.report.loss, it.look)) == [(40, none), (45, look), (3, none)]
+    expect cy.send(Server.maps.of_storm(storm)).voided.map(it => it.look) == [none]
+
+    // Ed's estimate starts afresh.
+    expect map.review?.looks == []
+    sue.send(Server.second_looks.pick(storm, at("B3")))
   })
 }

@@ -6,6 +6,7 @@ import ../../src/look_lists { Look }
 import ./figures { LossChip, points_apart }
 
 data LookRow {
+  id: Text,
   storm_id: Text,
   storm: Text,
   field: Text,
@@ -15,6 +16,7 @@ data LookRow {
   inspector: Text,
   second: Loss?,
   change: Int?,
+  is_voided: Bool,
   other_crop: Text?,  // The crop that the second look found, if it isn't the first's.
 }
 
@@ -22,6 +24,7 @@ LookRow is fields.Fields
 
 fn LookRow.new(look: Look) -> LookRow {
   LookRow {
+    id: "{look.storm_id} {look.square} {look.adjuster.id}",
     storm_id: look.storm_id,
     storm: look.storm,
     field: "{look.square}",
@@ -31,6 +34,7 @@ fn LookRow.new(look: Look) -> LookRow {
     inspector: look.inspector?.name else "",
     second: look.second?.loss,
     change: look.second.map(second => second.loss - look.first.loss),
+    is_voided: look.is_voided,
     other_crop: if look.second is some(second) and second.crop != look.first.crop {
       Text(second.crop.label)
     } else {
@@ -58,7 +62,7 @@ pub view LookTable() {
     data_table.column("change", "Difference"),
   ]
 
-  live table = data_table.table(@rows, row => "{row.storm_id} {row.field}", @columns)
+  live table = data_table.table(@rows, row => row.id, @columns)
 
   <DataTable
     table={@table}
@@ -76,7 +80,10 @@ pub view LookTable() {
         >
           {row.status}
         </span>
-        "adjuster" => <ByWhom loss={row.first} name={row.adjuster}/>
+        "adjuster" => {
+          <ByWhom loss={row.first} name={row.adjuster}/>
+          if row.is_voided { " " <span class="badge">"Voided"</span> }
+        }
         "inspector" => <ByWhom loss={row.second} name={row.inspector}/>
         "change" => {
           if row.change is some(change) { {points_apart(change)} }

@@ -14,8 +14,7 @@ import ./report_forms { ReportFields }
 view LooksScreen() at "/second-looks" in Shell {
   live errands = await Server.look_lists.mine()
   live is_supervisor = await Server.account.is_supervisor()
-  live open_first =
-    @errands.sorted_by(errand => (errand.found is not none, -errand.date.day_number()))
+  live latest_first = @errands.sorted_by(errand => -errand.date.day_number())
 
   <title>"Second looks"</title>
   <hgroup>
@@ -26,7 +25,12 @@ view LooksScreen() at "/second-looks" in Shell {
     <section>
       <h2>"Fields that you've been sent to"</h2>
       <ul class="cards">
-        for errand in @open_first key (errand.storm_id, errand.square) {
+        for errand in @latest_first.filter(it => it.found is none) key (errand.storm_id, errand.square) {
+          <ErrandCard errand={errand}/>
+        }
+
+        // A square comes twice if they were sent back after its estimate was voided.
+        for index, errand in @latest_first.filter(it => it.found is not none) key index {
           <ErrandCard errand={errand}/>
         }
       </ul>
