@@ -69,7 +69,7 @@ fieldset[name=code] { display: contents }
 .territory-6 { --shade: #ece79c; --on-shade: #17202b }
 .territory-7 { --shade: #c9c8f3; --on-shade: #17202b }
 
-.look-mark {
+.look-mark, .void-mark {
   display: grid;
   place-items: center;
   width: 1.05rem;
@@ -80,7 +80,8 @@ fieldset[name=code] { display: contents }
   color: #fff;
 }
 .look-mark.done { background: #1d7a46 }
-.look-mark svg { width: 0.7rem; height: 0.7rem; stroke-width: 3 }
+.void-mark { background: #57534e }
+.look-mark svg, .void-mark svg { width: 0.7rem; height: 0.7rem; stroke-width: 3 }
 
 .loss-chip {
   display: inline-block;

@@ -129,6 +129,7 @@ test "every dialog with a form asks before it's dismissed, just when something h
     (address, opener, field) = each(
       (Text("/"), "New storm", "Name"),
       ("/storms/{storm}", "Edit storm", "Name"),
+      ("/storms/{storm}?square=A1", "Void this estimate", "Reason"),
       (Text("/second-looks"), "Record A1, Rosetown", "Loss (%)"),
     )
 

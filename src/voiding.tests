@@ -1,9 +1,10 @@
 import calls { Edit }
+import test_tabs { BrowserTab, css }
 import server/scenarios { TestClient, kill, start, wait }
 import ./account { signed_in }
 import ./main { play }
 import ./look_lists
-import ./maps
+import ./maps { panel_has, square }
 import ./pairs
 import ./people { invited }
 import ./reports { at, fields_shown, making_final, report_as_final, report_fields, wheat }
@@ -221,5 +222,112 @@ test "an open second look is withdrawn, and a recorded one stays with the voided
     // Ed's estimate starts afresh.
     expect map.review?.looks == []
     sue.send(Server.second_looks.pick(storm, at("B3")))
+  })
+}
+
+// ## The page
+
+fn void_by_form(tab: BrowserTab, reason: Str) {
+  tab.click("Void this estimate")
+  tab.type("Reason", reason)
+  tab.click("Void estimate")
+}
+
+test "a supervisor voids a field from its panel, once they've given a reason" with test_tabs {
+  play(() => {
+    Mistake { storm, sue, .. } = Mistake()
+    tab = sue.open_tab("/storms/{storm}")
+    expect tab.texts(css(".pair .badge")) == ["Pattern"]
+    tab.click(square("B3"))
+    for reason in [Text("  "), "x".repeat(301)] {
+      void_by_form(tab, reason)
+      expect tab.is_visible("Void Bo's 3% at B3?") and tab.value("Reason") == reason
+      expect tab.is_visible("Give a reason of up to 300 characters.")
+      tab.click("Cancel")
+    }
+
+    expect tab.is_visible("Hail of Jul 14, 2026 · 6 fields reported")
+    void_by_form(tab, "Wrong square")
+    expect tab.is_visible("The estimate is voided.") and tab.count(css("dialog")) == 0
+    expect tab.is_visible("Hail of Jul 14, 2026 · 5 fields reported")
+    expect tab.texts(css(".square b")) == ["40", "30", "40", "30", "40"]
+    expect tab.texts(css(".step")) == ["10", "10"] and tab.is_focused(square("B3"))
+    tab.click("Close")
+    expect tab.texts(css(".pair .badge")) == ["Too few fences"]
+    tab.click("Pairs")
+    expect tab.texts(css(".pair .badge")) == ["Too few fences"]
+  })
+}
+
+test "a voided square is marked and explained only for those who may see it" with test_tabs {
+  play(() => {
+    (scene, (cy, _)) = (Mistake(), invited("Cy"))
+    scene.void_b3()
+    address = "/storms/{scene.storm}?square=B3"
+    for person in [scene.sue, scene.bo] {
+      tab = person.open_tab(address)
+      expect tab.count(css("#square-B3 ~ .void-mark")) == 1
+      expect tab.has_text(css(".voided"), "3%") and panel_has(tab, "Wheat, assessed by Bo")
+      expect panel_has(tab, "Voided by Sue, Mar 1, 2027") and panel_has(tab, "Reason: Wrong square")
+      expect not tab.is_visible("Void this estimate")
+    }
+
+    (finished, reporting) = (scene.ann.open_tab(address), cy.open_tab(address))
+    expect panel_has(finished, "Nobody has reported this field.")
+      and reporting.is_visible("Save draft")
+    for tab in [finished, reporting] {
+      expect tab.count(css(".void-mark")) == 0 and tab.count(css(".voided")) == 0
+      expect not tab.received_text().contains("Wrong square")
+    }
+
+    finished.click(square("B2"))
+    expect not finished.is_visible("Void this estimate")
+  })
+}
+
+test "a field's panel has each voided estimate with its own second look" with test_tabs {
+  play(() => {
+    (scene, (cy, cy_id), (di, di_id)) = (Mistake(), invited("Cy"), invited("Di"))
+    Mistake { storm, sue, .. } = scene
+    scene.void_b3()
+    report_as_final(cy, storm, "B3 wheat 45")
+    send_to(di_id, storm, "B3")
+    di.send(Server.second_looks.record(storm, at("B3"), wheat(20)))
+    sue.send(void_call(storm, "B3", cy_id))
+    report_as_final(invited("Ed").0, storm, "B3 wheat 50")
+    tab = sue.open_tab("/storms/{storm}?square=B3")
+    expect tab.texts(css(".voided .loss-chip")) == ["45%", "20%", "3%"]
+    expect tab.has_text(css(".voided .outcome"), "25 points lower") and panel_has(tab, "by Di")
+    expect tab.is_visible("Pick for a second look") and tab.count(css(".look-mark")) == 0
+    expect cy.open_tab("/storms/{storm}?square=B3").texts(css(".voided .loss-chip")) == ["45%"]
+  })
+}
+
+test "a page that still shows the old estimate doesn't void the new one" with test_tabs {
+  play(() => {
+    (scene, (cy, _), is_sent) = (Mistake(), invited("Cy"), each(true, false))
+    tab = scene.sue.open_tab("/storms/{scene.storm}?square=B3")
+    tab.click("Void this estimate")
+    tab.type("Reason", "Too low")
+    tab.set_network(:offline)
+    if is_sent { tab.click("Void estimate") }
+    scene.void_b3()
+    report_as_final(cy, scene.storm, "B3 wheat 45")
+    tab.set_network(:ok)
+    test_tabs.wait(20s)
+    expect tab.screen().contains("B3 has a newer estimate than the one that you saw.") == is_sent
+    expect tab.count(css("dialog")) == 0 and panel_has(tab, "Assessed by Cy")
+    expect voided_shown(scene.sue, scene.storm) == ["B3 Bo wheat 3, Sue: Wrong square"]
+  })
+}
+
+test "a storm whose only field was voided isn't offered for deleting" with test_tabs {
+  play(() => {
+    (storm, (bo, bo_id)) = (open_storm(), invited("Bo"))
+    report_as_final(bo, storm, "A1 wheat 30")
+    signed_in("admin").send(void_call(storm, "A1", bo_id))
+    tab = signed_in("admin").open_tab("/storms/{storm}")
+    tab.click("Edit storm")
+    expect tab.is_visible("Save") and not tab.is_visible("Delete storm")
   })
 }

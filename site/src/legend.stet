@@ -46,6 +46,9 @@ pub view Legend(map: StormMap, shading: Shading) {
         <span class="look-mark done"><Icon name={icons.check}/></span>"Looked at again"
       </span>
     }
+    if not map.voided.is_empty() {
+      <span class="key"><span class="void-mark"><Icon name={icons.ban}/></span>"Has a voided estimate"</span>
+    }
     if not map.taken.is_empty() {
       <span class="key"><i class="swatch blank taken"></i>"Taken, and hidden from you"</span>
     }

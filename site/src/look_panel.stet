@@ -30,7 +30,7 @@ pub view LookPanel(storm_id: Text, square: Square, look: Look?, is_own: Bool) {
   }
 }
 
-view Outcome(look: Look, second: Report) {
+pub view Outcome(look: Look, second: Report) {
   <div class="row outcome">
     <LossChip loss={second.loss} class="large"/>
     <div>

@@ -6,9 +6,11 @@ import ../../src/steps { Step }
 import ./figures { LossChip, points_apart }
 import ./look_panel { LookPanel }
 import ./report_forms { DraftEditor, NewReportForm }
+import ./void_panel { VoidButton, VoidedEstimate }
 
 pub view SquarePanel(storm_id: Text, map: StormMap, square: Square, on.close: Square) {
   live field = map.fields.first_where(it => it.square == square)
+  live voided = map.voided.filter(it => it.square == square)
 
   <header class="row">
     <h2>"Field {square}"</h2>
@@ -30,14 +32,19 @@ pub view SquarePanel(storm_id: Text, map: StormMap, square: Square, on.close: Sq
           look={review.looks.first_where(it => it.square == square)}
           is_own={is_own}
         />
-        if is_own { <p class="muted">"This is your own field, so leave it to another supervisor."</p> }
+        if is_own { <p class="muted">"This is your own field, so leave it to another supervisor."</p> } else {
+          // The key closes the question if another estimate takes this one's place.
+          <VoidButton key={field.adjuster_id} storm_id={storm_id} field={field}/>
+        }
       }
     }
   } else if not map.taken.has(square) {
     if map.standing is :reporting {
       <NewReportForm storm_id={storm_id} square={square} on.done={on.close(square)}/>
-    } else {
+    } else if @voided.is_empty() {
       <p class="muted">"Nobody has reported this field."</p>
+    } else {
+      <p class="muted">"This square is free for anyone who is still reporting."</p>
     }
   } else if map.standing is :reporting {
     <p class="muted">
@@ -46,6 +53,7 @@ pub view SquarePanel(storm_id: Text, map: StormMap, square: Square, on.close: Sq
   } else {
     <p class="muted">"An adjuster has this field, and their estimate isn't final yet."</p>
   }
+  for field in @voided key field.adjuster.id { <VoidedEstimate field={field}/> }
 }
 
 view FieldFacts(field: MappedField) {

@@ -71,6 +71,7 @@
 .step.large span { background: var(--rail); color: #fff }
 
 .look-mark { position: absolute; top: 1px; right: 1px; z-index: 2; pointer-events: none }
+.void-mark { position: absolute; top: 1px; left: 1px; z-index: 2; pointer-events: none }
 
 .map-frame.fitted { max-height: none }
 .fitted .map { grid-template-columns: 1.5rem repeat(var(--columns), minmax(0, 2.25rem)); min-width: 0 }
@@ -78,6 +79,7 @@
 .fitted .square b { font-size: 0.7rem }
 .fitted .square small, .fitted .step span { display: none }
 .fitted .look-mark { scale: 0.6; transform-origin: top right }
+.fitted .void-mark { scale: 0.6; transform-origin: top left }
 @media (max-width: 52rem) {
   .fitted .square b { display: none }
   .fitted .ruler { font-size: 0.55rem }

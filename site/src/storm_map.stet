@@ -22,6 +22,7 @@ pub view MapGrid(
 ) {
   live fields = Map.of(map.fields, field => (field.square, field))
   live taken = Set.of(map.taken)
+  live voided = Set.of(map.voided.map(field => field.square))
   live crew = crew_of(map)
   live lit_steps = map.steps.filter(step => is_lit(step, spotlight))
   live lit_squares = Set.of(@lit_steps.flat_map(step => [step.high.square, step.low.square]))
@@ -64,6 +65,12 @@ pub view MapGrid(
               on.focus={@cursor = square}
               on.click={on.choose(square)}
             />
+            if @voided.has(square) {
+              <span class="void-mark">
+                <Icon name={icons.ban}/>
+                <span class="sr-only">"Has a voided estimate"</span>
+              </span>
+            }
             if @looks.get(square) is some(is_done) { <LookMark is_done={is_done}/> }
             for step in (@steps_at.get(square) else []) key (step.high.square, step.low.square) {
               <StepMark step={step}/>

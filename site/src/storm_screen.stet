@@ -104,7 +104,7 @@ view StormHeader(id: Text, map: StormMap, edit shading: Shading) {
     <EditStormDialog
       id={id}
       details={map.details}
-      is_empty={@field_count == 0}
+      is_empty={@field_count == 0 and map.voided.is_empty()}
       on.close={@is_editing = false}
     />
   }
