@@ -24,7 +24,12 @@ import ./routes
 import ./state { database }
 
 // Only these can look inside a saved estimate or finding, and their claims say for whom they do.
-claim never uses private_rows.read_as except [access.estimate, access.finding, access.voided_estimate, access.voided_finding]
+claim never uses private_rows.read_as except [
+  access.estimate,
+  access.finding,
+  access.voided_estimate,
+  access.voided_finding,
+]
 
 // So every fence lies between two first estimates, and a second look is never compared.
 claim never uses fences.find except [access.fences_seen]

@@ -14,6 +14,7 @@ import ./people { invited }
 import ./reports { at, wheat }
 import ./second_looks
 import ./storms { hail, open_storm }
+import ./voiding { void_call }
 
 with scenarios
 
@@ -40,13 +41,16 @@ type Action =
   | send(by: Person, Plot, inspector: Person)
   | withdraw(Person, Plot)
   | record(Person, Plot, Loss)
+  | void(by: Person, Plot, whose: Person)
 
 data Entry { owner: Person, loss: Loss }
 data Pick { inspector: Person? = none, found: Loss? = none }
+data VoidedEntry { plot: Plot, entry: Entry, by: Person, recorded: Pick? }
 
 data Model {
   entries: Map<Plot, Entry> = Map(),
   picks: Map<Plot, Pick> = Map(),
+  voided: List<VoidedEntry> = [],
   finished: Set<Person> = Set(),
   supervisors: Set<Person> = Set(),
 }
@@ -86,6 +90,8 @@ fn Model.allows(self, action: Action) -> Bool {
       @oversees(who, plot) and @is_open(plot) and not @plots_of(inspector).has(plot)
     :withdraw(who, plot) => @oversees(who, plot) and @is_open(plot)
     :record(who, plot, _) => @is_open(plot) and @picks[plot].inspector == who
+    :void(who, plot, whose) =>
+      @oversees(who, plot) and @is_final(plot) and @plots_of(whose).has(plot)
   }
 }
 
@@ -96,7 +102,8 @@ fn Model.apply(edit self, action: Action) {
     :make_final(who) => _ = @finished.add(who)
     :promote(who) => _ = @supervisors.add(who)
     :demote(who) => {
-      if @supervises(who) and Plot.all.any(plot => @is_final(plot)) { _ = @finished.add(who) }
+      could_see_any = Plot.all.any(plot => @is_final(plot)) or not @voided.is_empty()
+      if @supervises(who) and could_see_any { _ = @finished.add(who) }
       _ = @supervisors.swap_remove(who)
     }
     :edit_storm(_) => {}
@@ -105,12 +112,18 @@ fn Model.apply(edit self, action: Action) {
     :send(_, plot, inspector) => @picks[plot] = Pick { inspector }
     :withdraw(_, plot) => _ = @picks.swap_remove(plot)
     :record(who, plot, loss) => @picks[plot] = Pick { inspector: who, found: loss }
+    :void(by, plot, _) => {
+      (entry, pick) = (@entries.swap_remove(plot) else never, @picks.swap_remove(plot))
+      recorded = if pick?.found is none { none } else { pick }
+      @voided.push(VoidedEntry { plot, entry, by, recorded })
+    }
   }
 }
 
 // What one person is shown, with each list sorted. Only a supervisor has `pairs` and `looks`.
 data View {
   fields: List<Text>,
+  voided: List<Text>,
   steps: List<Int>,
   errands: List<Text>,
   pairs: List<Text>?,
@@ -147,12 +160,23 @@ fn Model.view(self, who: Person) -> View {
 
   looks = @picks.map((plot, pick) => "{plot.label} {@entries[plot].loss} {figure(pick.found)}")
   sent_to = Plot.all.filter(plot => @picks.get(plot)?.inspector == who)
+  var errands = sent_to.map(plot => "{plot.label} {figure(@picks[plot].found)}")
+  var voided = List<Text>()
+  for VoidedEntry { plot, entry, by, recorded } in @voided {
+    if recorded?.inspector == who { errands.push("{plot.label} {figure(recorded?.found)}") }
+    if entry.owner == who or @supervises(who) {
+      found = figure(if @supervises(who) { recorded?.found } else { none })
+      voided.push("{plot.label} {entry.owner.name} {entry.loss} {found} {by.name}")
+    }
+  }
+
   View {
     fields: shown
       .map(plot => "{plot.label} {@entries[plot].owner.name} {@entries[plot].loss}")
       .sorted(),
+    voided: voided.sorted(),
     steps: fences.map(((a, b)) => Int(a.loss - b.loss).abs()).sorted(),
-    errands: sent_to.map(plot => "{plot.label} {figure(@picks[plot].found)}").sorted(),
+    errands: errands.sorted(),
     pairs: if @supervises(who) { patterns } else { none },
     looks: if @supervises(who) { looks.sorted() } else { none },
   }
@@ -178,6 +202,11 @@ fn Crew.view(self, who: Person) -> View {
     (client.send(Server.maps.of_storm(@storm)), client.send(Server.look_lists.mine()))
   View {
     fields: map.fields.map(it => "{it.square} {it.adjuster} {it.report.loss}").sorted(),
+    voided: map.voided
+      .map(it => {
+        "{it.square} {it.adjuster.name} {it.report.loss} {figure(it.look?.second?.loss)} {it.voided_by}"
+      })
+      .sorted(),
     steps: map.steps.map(step => step.points).sorted(),
     errands: errands.map(it => "{it.square} {figure(it.found?.loss)}").sorted(),
     pairs: map.review.map(review => {
@@ -224,6 +253,7 @@ fn Crew.attempt(self, action: Action, seen: Model) -> Bool {
       @by(who).post_call(Server.second_looks.withdraw(@storm, at(plot.label), @sent_to(plot, seen)))
     :record(who, plot, loss) =>
       @by(who).post_call(Server.second_looks.record(@storm, at(plot.label), wheat(loss)))
+    :void(who, plot, whose) => @by(who).post_call(void_call(@storm, plot.label, @ids[Int(whose)]))
   }
 
   // A 500 would mean that only the store's rules had stopped it.
@@ -257,6 +287,7 @@ fn actions_by_kind(loss: Loss) -> List<List<Action>> {
     places.flat_map(((who, plot)) => Person.all.map(other => Action.send(who, plot, other))),
     places.map(((who, plot)) => Action.withdraw(who, plot)),
     places.map(((who, plot)) => Action.record(who, plot, loss)),
+    places.flat_map(((who, plot)) => Person.all.map(whose => Action.void(who, plot, whose))),
   ]
 }
 
@@ -316,7 +347,8 @@ test "the server agrees with the model, and nobody writes after seeing a neighbo
       for who in Person.all {
         shown = crew.view(who)
         expect shown == model.view(who)
-        if shown.fields.any(field => not field.contains(who.name)) { _ = has_seen.add(who) }
+        owners = (shown.fields + shown.voided).map(field => Text(field.words().list()[1]))
+        if owners.any(owner => owner != who.name) { _ = has_seen.add(who) }
       }
     }
   })
@@ -346,7 +378,7 @@ fn Action.sender(self) -> Person? {
     :add(who, _, _) | :change(who, _, _) | :remove(who, _) | :make_final(who) => who
     :clear(who, _) | :pick(who, _) | :send(who, _, _) | :withdraw(who, _) | :record(who, _, _) =>
       who
-    :edit_storm(who) => who
+    :edit_storm(who) | :void(who, _, _) => who
     :promote(_) | :demote(_) => none
   }
 }

@@ -1,3 +1,4 @@
+import sim
 import tasks
 import test_tabs { open_tab }
 import server/scenarios { TestClient, anonymous, checkpoint, kill, start, wait }
@@ -104,6 +105,21 @@ test "a disabled person keeps their name, and inviting again can't take it" with
     invite_as("Zoë", email_of("Zoe"))
     expect invite_as("Ann", email_of(each("Kay", "Zoe"))) fails e and e.message == is_taken
     expect invite_as("\u{a0}ZOË", email_of("Kay")) fails e and e.message == is_taken
+  })
+}
+
+test "of three invitations under one name at once, exactly one is accepted" (_: sim.Seed)
+    with scenarios {
+  play(() => {
+    admin = signed_in("admin")
+    simulate(only: [], () => {
+      replies = tasks.map_index(3, i => {
+        admin.post_call(Server.people.invite("Ann", "ann{i}@example.com", :adjuster))
+      })
+
+      expect replies.count(reply => reply.status() == 200) == 1
+      expect replies.count(reply => reply.contains(is_taken)) == 2
+    })
   })
 }
 

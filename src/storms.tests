@@ -1,3 +1,5 @@
+import sim
+import tasks
 import test_tabs { css }
 import server/scenarios { anonymous }
 import ./account { signed_in }
@@ -139,6 +141,18 @@ test "a storm isn't opened or moved onto another's name and date" with scenarios
       and e.message == is_a_double
     larger = StormDetails { ..original, columns: 9 }
     expect admin.send(Server.storms.change(first, Edit.of(original, larger))) == larger
+  })
+}
+
+test "of three supervisors who open one hail at once, exactly one does" (_: sim.Seed)
+    with scenarios {
+  play(() => {
+    staff = ["Sue", "Tom", "Una"].map(name => invited(name, :supervisor).0)
+    simulate(only: [], () => {
+      replies = tasks.map_index(3, i => staff[i].post_call(Server.storms.open(hail())))
+      expect replies.count(reply => reply.status() == 200) == 1
+      expect replies.count(reply => reply.contains(is_a_double)) == 2
+    })
   })
 }
 

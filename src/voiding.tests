@@ -1,4 +1,6 @@
 import calls { Edit }
+import sim
+import tasks
 import test_tabs { BrowserTab, css }
 import server/scenarios { TestClient, kill, start, wait }
 import ./account { signed_in }
@@ -222,6 +224,42 @@ test "an open second look is withdrawn, and a recorded one stays with the voided
     // Ed's estimate starts afresh.
     expect map.review?.looks == []
     sue.send(Server.second_looks.pick(storm, at("B3")))
+  })
+}
+
+test "if a result crosses two voids, one void happens, and a result that's accepted is kept" (
+  _: sim.Seed,
+) {
+  play(() => {
+    (Mistake { storm, sue, bo_id, .. }, (di, di_id)) = (Mistake(), invited("Di"))
+    send_to(di_id, storm, "B3")
+    racers = [
+      (copy di, Server.second_looks.record(storm, at("B3"), wheat(20))),
+      (copy sue, void_call(storm, "B3", bo_id)),
+      (signed_in("admin"), void_call(storm, "B3", bo_id)),
+    ]
+
+    simulate(only: [], () => {
+      worked = tasks.map_index(3, i => racers[i].0.post_call(racers[i].1).status() == 200)
+      expect worked[1] != worked[2]
+      [voided] = sue.send(Server.maps.of_storm(storm)).voided else never
+      expect voided.voided_by == if worked[1] { "Sue" } else { "Admin" }
+      expect (voided.look?.second == wheat(20)) == worked[0]
+      expect di.send(Server.look_lists.mine()).is_empty() != worked[0]
+    })
+  })
+}
+
+test "a void happens once, and loses nothing, even if the server crashes or its disk fails" {
+  play(() => {
+    (Mistake { storm, sue, bo_id, .. }, (di, di_id)) = (Mistake(), invited("Di"))
+    send_to(di_id, storm, "B3")
+    di.send(Server.second_looks.record(storm, at("B3"), wheat(20)))
+    (call, same_call) = (void_call(storm, "B3", bo_id), sue.with_header("idempotency-key", "void"))
+    _ = simulate(() => same_call.post_call(call))
+    same_call.send(call)
+    expect voided_shown(sue, storm) == ["B3 Bo wheat 3, Sue: Wrong square"]
+    expect sue.send(Server.look_lists.all()).map(look => look.second) == [wheat(20)]
   })
 }
 

@@ -1,7 +1,8 @@
 #!/usr/bin/env python3
 """Fills the largest map on the built server, and checks what a supervisor then gets.
 
-Two adjusters report at the same time, in a checkerboard, so that every fence is compared.
+Two adjusters report at the same time, in a checkerboard, so that every fence is compared. Then
+every field is voided.
 """
 import json
 import os
@@ -85,6 +86,17 @@ def check():
     [pair] = admin.call("pairs/across_storms", season=None)["pairs"]
     assert (pair["higher"]["name"], pair["verdict"]) == ("bo", "pattern")
     assert pair["gaps"] == [15] * FENCES
+
+    for field in storm["fields"]:
+        place = {"storm_id": storm_id, "square": field["square"]}
+        admin.call("voiding/void", **place, seen=field["adjuster_id"], reason=NOTE)
+    started = time.monotonic()
+    storm = admin.call("maps/of_storm", storm_id=storm_id)
+    print(f"the voided map took {time.monotonic() - started:.2f} s")
+    assert storm["fields"] == [] and storm["steps"] == []
+    assert [it["reason"] for it in storm["voided"]] == [NOTE] * COLUMNS * ROWS
+    assert len(ann.call("maps/of_storm", storm_id=storm_id)["voided"]) == COLUMNS * ROWS // 2
+    assert admin.call("pairs/across_storms", season=None)["pairs"] == []
 
 
 settings = {"ADMIN_EMAIL": "admin@example.com", "ADMIN_PASSWORD": PASSWORD, "SMTP": "log"}

@@ -47,7 +47,9 @@ pub view Legend(map: StormMap, shading: Shading) {
       </span>
     }
     if not map.voided.is_empty() {
-      <span class="key"><span class="void-mark"><Icon name={icons.ban}/></span>"Has a voided estimate"</span>
+      <span class="key">
+        <span class="void-mark"><Icon name={icons.ban}/></span>"Has a voided estimate"
+      </span>
     }
     if not map.taken.is_empty() {
       <span class="key"><i class="swatch blank taken"></i>"Taken, and hidden from you"</span>

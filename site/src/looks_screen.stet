@@ -25,7 +25,8 @@ view LooksScreen() at "/second-looks" in Shell {
     <section>
       <h2>"Fields that you've been sent to"</h2>
       <ul class="cards">
-        for errand in @latest_first.filter(it => it.found is none) key (errand.storm_id, errand.square) {
+        for errand in @latest_first.filter(it => it.found is none)
+            key (errand.storm_id, errand.square) {
           <ErrandCard errand={errand}/>
         }
 

@@ -32,7 +32,9 @@ pub view SquarePanel(storm_id: Text, map: StormMap, square: Square, on.close: Sq
           look={review.looks.first_where(it => it.square == square)}
           is_own={is_own}
         />
-        if is_own { <p class="muted">"This is your own field, so leave it to another supervisor."</p> } else {
+        if is_own {
+          <p class="muted">"This is your own field, so leave it to another supervisor."</p>
+        } else {
           // The key closes the question if another estimate takes this one's place.
           <VoidButton key={field.adjuster_id} storm_id={storm_id} field={field}/>
         }
