@@ -8,7 +8,7 @@ import ./account
 import ./look_lists { Look }
 import ./pairs { Adjuster }
 import ./reports { Report }
-import ./state { FieldKey, Reason, State, Voided }
+import ./state { FieldKey, Reason, State, Voided, VoidedKey }
 
 // `seen` is the id of the adjuster whose estimate the supervisor saw. A newer estimate there is
 // always someone else's.
@@ -21,6 +21,24 @@ export mutation void(
   seen: Seen<Text>,
   reason: Reason,
 ) {
+  // It's the estimate that they saw, and it's kept with their reason.
+  claim if succeeds {
+    (old db).estimates.row((storm_id, square))?.owner == seen.value
+      and access.saved_estimate(old db, storm_id, square) is some(saved)
+      and access.saved_voided(db, (storm_id, square, seen.value)) == (saved, reason)
+  }
+
+  // No other square loses anything.
+  claim db.estimates.differs_only_at((old db).estimates, (storm_id, square))
+  claim db.second_looks.differs_only_at((old db).second_looks, (storm_id, square))
+
+  // Nobody gets to see a storm's estimates by it, and nobody gets to report again.
+  claim every id: Text {
+    every person: User {
+      access.sees_neighbors(db, person, id) == access.sees_neighbors(old db, person, id)
+    }
+  }
+
   access.check_may_oversee(db, tx, storm_id, square)
   key: FieldKey = (storm_id, square)
   if not db.has_final_estimate(storm_id, square) {
@@ -49,25 +67,37 @@ pub data VoidedField {
   report: Report,
   voided_by: Text,
   at: Moment,
-  reason: Text,
+  reason: Reason,
   look: Look?,
+}
+
+// Returns none if the user may not see it.
+fn VoidedField.of(db: State, user: User, key: VoidedKey) -> VoidedField? {
+  claim (result is not none) == access.may_see_voided(db, user, key)
+  claim if result is some(field) {
+    field.square == key.1
+      and field.adjuster.id == key.2
+      and access.saved_voided(db, key) == (field.report.to_estimate(), field.reason)
+  }
+
+  (estimate, reason) = try access.voided_estimate(db, user, key)
+  row = try db.voided.get(key)
+  VoidedField {
+    square: key.1,
+    adjuster: Adjuster(db, key.2),
+    report: Report(estimate),
+    voided_by: account.name_of(db, row.by_id),
+    at: row.at,
+    reason,
+    look: look_lists.at_voided(db, user, key),
+  }
 }
 
 // Gives those that the user may see, with the latest to be voided first.
 pub fn in_storm(db: State, user: User, storm_id: Str) -> List<VoidedField> {
-  shown = db.voided.all().under(storm_id).keys().filter_map(key => {
-    (estimate, reason) = try access.voided_estimate(db, user, key)
-    row = try db.voided.get(key)
-    VoidedField {
-      square: key.1,
-      adjuster: Adjuster(db, key.2),
-      report: Report(estimate),
-      voided_by: account.name_of(db, row.by_id),
-      at: row.at,
-      reason,
-      look: look_lists.at_voided(db, user, key),
-    }
-  })
+  spec keys = db.voided.all().under(storm_id).keys()
+  claim is_permutation(result, keys.filter_map(key => VoidedField.of(db, user, key)))
 
+  shown = db.voided.all().under(storm_id).keys().filter_map(key => VoidedField.of(db, user, key))
   shown.sorted_by(field => field.at).reversed()
 }
