@@ -1,7 +1,9 @@
 # Notes
 
 ## Open questions
-None.
+- **May a storm that was saved as a double, or with an early date, be edited and stay so?** Here it
+  may, so its map can still grow. Only a name or a date that the edit changes is refused. The
+  alternative is to refuse every edit until the storm is corrected.
 
 ## Rules that always hold
 
@@ -49,7 +51,6 @@ None.
 ## Other rules that a user would notice
 - A storm's map has up to 26 columns, A to Z from the west, and up to 40 rows, numbered from the north.
 - Once a storm has had a final estimate, or while it has a draft, its map can grow but not shrink, and it can't be deleted.
-- A storm that an earlier release saved with another's name and date, or with an early date, can keep them through an edit.
 - A loss is a whole percent. The crop comes from a list with no "other", since two others needn't be alike.
 - An adjuster who is still reporting isn't told a taken square's crop, loss, note or adjuster.
 - An adjuster makes all of their drafts for a storm final at once, and needs at least one. The page doesn't let them while a field's form has unsaved changes, or a save is on its way.
@@ -67,4 +68,5 @@ None.
 - An adjuster isn't told that their own field was picked, or what was found.
 - Clearing an adjuster's drafts deletes them unread, and frees their squares. It's refused only if their number has changed since the supervisor saw it, and the adjuster isn't told.
 - Voiding takes a reason of up to 300 characters, and can't be undone. The estimate leaves the map, the suggestions and the counts of fields, and its square is free for anyone who is still reporting. A new final estimate there can be picked, or voided, afresh.
+- A square that has a voided estimate is marked for those who may see it, and its panel lists the latest first. An adjuster whose fields were all voided stays in the storm's crew, with none.
 - Escape or a tap outside a dialog asks before it discards what was entered there. Cancel doesn't ask.
