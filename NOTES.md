@@ -67,6 +67,6 @@
 - A final estimate has one second look, which can be withdrawn or given to someone else until it's recorded. A supervisor may take one. It needn't be blind, and its result says whether it was.
 - An adjuster isn't told that their own field was picked, or what was found.
 - Clearing an adjuster's drafts deletes them unread, and frees their squares. It's refused only if their number has changed since the supervisor saw it, and the adjuster isn't told.
-- Voiding takes a reason of up to 300 characters, and can't be undone. The estimate leaves the map, the suggestions and the counts of fields, and its square is free for anyone who is still reporting. A new final estimate there can be picked, or voided, afresh.
+- Voiding takes a reason of up to 300 characters, and can't be undone. The estimate leaves the map, the suggestions and the counts of fields, and its square is free for anyone who is still reporting. A new final estimate there can be picked, or voided, afresh. It's its new adjuster's field alone, so the one whose estimate was voided may be sent there.
 - A square that has a voided estimate is marked for those who may see it, and its panel lists the latest first. An adjuster whose fields were all voided stays in the storm's crew, with none.
 - Escape or a tap outside a dialog asks before it discards what was entered there. Cancel doesn't ask.
