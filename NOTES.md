@@ -1,9 +1,7 @@
 # Notes
 
 ## Open questions
-- **May a storm that was saved as a double, or with an early date, be edited and stay so?** Here it
-  may, so its map can still grow. Only a name or a date that the edit changes is refused. The
-  alternative is to refuse every edit until the storm is corrected.
+None.
 
 ## Rules that always hold
 
@@ -12,9 +10,9 @@
 |-|-|-|
 | A visitor | Nothing | Sign in. Nobody joins without an invitation, since a second account would let an adjuster peek |
 | An adjuster who is still reporting a storm | Their own estimates, and which squares are taken | Report, change and remove their own drafts, and make them final |
-| An adjuster who is final in a storm | Everyone's final estimates there, the steps between them, and their own that were voided | Nothing more in that storm |
+| An adjuster who is final in a storm | Everyone's final estimates there, the steps between them with their slopes, and their own that were voided | Nothing more in that storm |
 | Anyone who is sent for a second look | Where the field is, and what they found themselves | Record what they found, once |
-| A supervisor | Final and voided estimates, steps, pairs, second looks, and how many drafts each adjuster has | Open storms, pick fields for a second look, void final estimates, clear abandoned drafts, and invite adjusters |
+| A supervisor | Final and voided estimates, steps with their slopes, pairs with their marks, second looks, and how many drafts each adjuster has | Open storms, pick fields for a second look, void final estimates, clear abandoned drafts, and invite adjusters |
 | An admin | The same as a supervisor | That, and give roles |
 
 ### Estimates
@@ -48,7 +46,18 @@
 20. Nobody is given another person's name, compared in the same way, even if that person is disabled or only invited.
 21. No storm is given a date before 1 January 2000, or one that hasn't yet begun anywhere on earth. So on the prairie, tomorrow's is accepted for most of the day.
 
+### The storm, or the adjuster
+22. Slopes and second looks never make, remove or reverse a pattern, or change a step.
+23. A slope comes only from final estimates on that storm's map, and never from a draft, a voided estimate or a second look.
+24. Only someone who may see a step gets its slope. Marks and second-look figures draw only on storms that the viewer supervises.
+25. Crossing a fence in a straight line from P to Q, the square just before P gives a rise of P minus it, if it has P's adjuster and crop. The square just after Q gives one of it minus Q, if it has Q's. The slope is the mean of the two rises, or the only one, and with neither the fence is not checked. Left over is Q minus P, minus the slope.
+26. Figures are firm if there are at least three, at least four in five are above zero, and they average 5 points or more. That's decided on exact values.
+27. Every pattern has a mark, and no other pair does. With its fences crossed toward its higher adjuster, it's "Slope not checked" if fewer than three are checked, "Beyond the slope" if their left overs are firm, and otherwise "May be the storm".
+28. A pattern counts every recorded second look at either adjuster's fields in the storms that the screen covers, on a fence or not. It leaves out one that found another crop, one that the other of the two took, and one whose estimate was voided.
+29. Second looks point to the higher adjuster reading high if their amounts over are firm, and to the lower reading low if their amounts under are firm. Both can be said, whatever the mark. Otherwise they don't settle it yet.
+
 ## Other rules that a user would notice
+- A storm that was saved as a double, or with an early date, may be edited and stay so. Only a name or a date that the edit changes is refused.
 - A storm's map has up to 26 columns, A to Z from the west, and up to 40 rows, numbered from the north.
 - Once a storm has had a final estimate, or while it has a draft, its map can grow but not shrink, and it can't be deleted.
 - A loss is a whole percent. The crop comes from a list with no "other", since two others needn't be alike.
@@ -62,8 +71,14 @@
 - A storm's screen counts only its own fences. The Pairs screens add up those of several storms.
 - A step of 10 points or more is drawn boldly. That has no part in deciding a pattern.
 - A pattern whose fences all touch one field comes with a caution.
+- In a table or a field's panel, a step's slope and left over are crossed toward its higher side. A tie is crossed toward its west or north side, which the table lists as the higher.
+- A pattern says how many of its fences were checked and their average left over, and for each adjuster how many second looks count and how far over or under they are on average.
+- An average is shown to one decimal, with a half rounded away from zero. So one that shows as 5.0 may fall just short of firm.
+- Patterns are listed as Beyond the slope, then Slope not checked, then May be the storm, and within each the widest first.
+- A storm's card counts the patterns that may be the storm apart from the rest. It says "No pattern" only if it has neither kind.
+- Every pair's chart has the same scale, which stops at 40 points each way. Its bars and their left overs are crossed toward the adjuster who is higher on average.
 - A season is the calendar year of a storm's date.
-- A storm suggests up to five fields for a second look: those not yet picked whose fences add the most points to its patterns. It doesn't suggest a supervisor's own fields to them.
+- A storm suggests up to five fields for a second look: those not yet picked whose fences add the most points to its patterns. Patterns that may be the storm only fill the places that the rest leave, and no field comes twice. It doesn't suggest a supervisor's own fields to them.
 - A final estimate has one second look, which can be withdrawn or given to someone else until it's recorded. A supervisor may take one. It needn't be blind, and its result says whether it was.
 - An adjuster isn't told that their own field was picked, or what was found.
 - Clearing an adjuster's drafts deletes them unread, and frees their squares. It's refused only if their number has changed since the supervisor saw it, and the adjuster isn't told.
