@@ -13,6 +13,14 @@ pub Square is Ordered
 pub fn Square.east(self) -> Square? { Square { row: @row, column: try Column.of(@column + 1) } }
 pub fn Square.south(self) -> Square? { Square { row: try Row.of(@row + 1), column: @column } }
 
+// The neighbor on the opposite side from `across`, which is a neighbor too.
+pub fn Square.away_from(self, across: Square) -> Square? {
+  Square {
+    row: try Row.of(2 * @row - across.row),
+    column: try Column.of(2 * @column - across.column),
+  }
+}
+
 const letters = "ABCDEFGHIJKLMNOPQRSTUVWXYZ"
 
 pub fn column_letter(column: Column) -> Text { "{Char(letters[column - 1])}" }

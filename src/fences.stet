@@ -1,11 +1,13 @@
 // Finds the fences where the adjuster changes, between two fields that should have suffered alike.
 import ../share/crops { Crop, Loss }
 import ../share/grid { Square }
+import ../share/points { Points }
 
 pub data Field { storm_id: Text, square: Square, adjuster_id: Text, crop: Crop, loss: Loss }
 
-// `near` is to the west or the north of `far`.
-pub type Fence { pub readonly near: Field, pub readonly far: Field }
+// `near` is to the west or the north of `far`. `slope` is how much the loss rises from one field to
+// the next on the way from `near` to `far`, and is none if the fence can't be checked.
+pub type Fence { pub readonly near: Field, pub readonly far: Field, pub readonly slope: Points? }
   claim are_comparable(@near, @far) and @near.square < @far.square
 
 // The brief's rule, word for word.
@@ -14,12 +16,36 @@ pub spec fn are_comparable(a: Field, b: Field) -> Bool {
   distance == 1 and a.crop == b.crop and a.storm_id == b.storm_id and a.adjuster_id != b.adjuster_id
 }
 
+// Fields, by their storm's id and their square.
+type ByPlace = Map<(Text, Square), Field>
+
 // This is the only way to make a Fence.
-fn Fence.between(near: Field, far: Field) -> Fence? {
+fn Fence.between(by_place: ByPlace, near: Field, far: Field) -> Fence? {
   is_next = near.square.east() == far.square or near.square.south() == far.square
   is_alike = near.storm_id == far.storm_id and near.crop == far.crop
   if is_next and is_alike and near.adjuster_id != far.adjuster_id {
-    Fence { near, far }
+    Fence { near, far, slope: slope_across(by_place, near, far) }
+  } else {
+    none
+  }
+}
+
+// Each rise is between two of one adjuster's fields, so reading high or low doesn't change it.
+fn slope_across(by_place: ByPlace, near: Field, far: Field) -> Points? {
+  rise_before = loss_behind(by_place, near, far).map(before => near.loss - before)
+  rise_after = loss_behind(by_place, far, near).map(after => after - far.loss)
+  match (rise_before, rise_after) {
+    (some(first), some(second)) => Points.units((first + second) * 5)
+    (some(only), none) | (none, some(only)) => points.whole(only)
+    (none, none) => none
+  }
+}
+
+// The loss one square further from the fence than `side`, if that has the same adjuster and crop.
+fn loss_behind(by_place: ByPlace, side: Field, across: Field) -> Loss? {
+  behind = try by_place.get((side.storm_id, try side.square.away_from(across.square)))
+  if behind.adjuster_id == side.adjuster_id and behind.crop == side.crop {
+    behind.loss
   } else {
     none
   }
@@ -32,6 +58,18 @@ pub spec fn Fence.place(self) -> (Text, Square, Square) {
 
 // How many points higher the far side's loss is.
 pub fn Fence.rise(self) -> Int { @far.loss - @near.loss }
+
+// The slope, when the fence is crossed toward this adjuster's side.
+pub fn Fence.slope_toward(self, adjuster_id: Str) -> Points? {
+  slope = try @slope
+  if @far.adjuster_id == adjuster_id { slope } else { -slope }
+}
+
+// The part of the step toward this adjuster's side that the slope doesn't explain.
+pub fn Fence.left_over_toward(self, adjuster_id: Str) -> Points? {
+  step = if @far.adjuster_id == adjuster_id { @rise() } else { -@rise() }
+  points.whole(step) - try @slope_toward(adjuster_id)
+}
 
 pub fn Fence.is_between(self, one_id: Str, other_id: Str) -> Bool {
   spec sides = (@near.adjuster_id, @far.adjuster_id)
@@ -73,6 +111,6 @@ pub fn find(fields: [Field]) -> List<Fence> {
   east + south
 }
 
-fn fence_beyond(by_place: Map<(Text, Square), Field>, near: Field, next: Square?) -> Fence? {
-  Fence.between(near, try by_place.get((near.storm_id, try next)))
+fn fence_beyond(by_place: ByPlace, near: Field, next: Square?) -> Fence? {
+  Fence.between(by_place, near, try by_place.get((near.storm_id, try next)))
 }

@@ -1,3 +1,4 @@
+import ../share/grid { Column, Row }
 import ./reports { at }
 
 fn field(label: Str, adjuster_id: Str, crop: Crop = :wheat, storm_id: Str = "hail") -> Field {
@@ -48,4 +49,39 @@ test "each fence is found exactly once" (drawn: List<(Small, Small, Small, Bool)
   }
 
   expect labels(by_square.values()) == expected.sorted()
+}
+
+test "a slope comes from the same line and storm, and stops at the map's edges" {
+  (near, far, beside) =
+    each(("A1", "B1", "A2"), ("Y40", "Z40", "Y39"), ("A1", "A2", "B2"), ("Z39", "Z40", "Y40"))
+  elsewhere = ["C1", "X40", "A3", "Z38"].flat_map(label => [
+    field(label, "ann", storm_id: "x"),
+    field(label, "bo", storm_id: "y"),
+  ])
+  fields = [field(near, "ann"), field(far, "bo"), field(beside, each("ann", "bo"))] + elsewhere
+  [fence] =
+    find(fields).filter(it => it.near.square == at(near) and it.far.square == at(far)) else never
+  expect fence.slope is none and fence.left_over_toward("bo") is none
+}
+
+type Fade = Int where -4 <= it <= 4
+type Bias = Int where -10 <= it <= 10
+
+test "under an even fade, what's left over is just how much higher one adjuster reads" (
+  eastward: Fade,
+  southward: Fade,
+  bias: Bias,
+  is_bos: [Bool; 16],
+) {
+  fields = List.filled_by(16, index => {
+    square = Square { row: index / 4 + 1, column: index % 4 + 1 }
+    loss = 50 + square.column * eastward + square.row * southward
+    (adjuster_id, extra) = if is_bos[index] { ("bo", Int(bias)) } else { ("ann", 0) }
+    Field { storm_id: "hail", square, adjuster_id, crop: :wheat, loss: loss + extra }
+  })
+
+  for fence in find(fields).filter(it => it.slope is not none) {
+    expect fence.left_over_toward("bo") == points.whole(bias)
+    expect fence.left_over_toward("ann") == points.whole(-bias)
+  }
 }

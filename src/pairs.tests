@@ -56,10 +56,10 @@ test "a pair's screen counts, charts and lists their fences, and leads to each f
 
     tab.click("Pairs")
     tab.click("Bo reads higher than Ann")
-    expect tab.texts(css(".step-table td")).chunks(5).map(row => row.join(" | ")) == [
-      "60% Bo, B2 | 35% Ann, A2 | Rosetown | Wheat | 25",
-      "50% Bo, B1 | 40% Ann, A1 | Rosetown | Wheat | 10",
-      "16% Bo, A1 | 10% Ann, A2 | Biggar | Flax | 6",
+    expect tab.texts(css(".step-table td")).chunks(7).map(row => row.join(" | ")) == [
+      "60% Bo, B2 | 35% Ann, A2 | Rosetown | Wheat | 25 | Not checked | Not checked",
+      "50% Bo, B1 | 40% Ann, A1 | Rosetown | Wheat | 10 | Not checked | Not checked",
+      "16% Bo, A1 | 10% Ann, A2 | Biggar | Flax | 6 | Not checked | Not checked",
     ]
     tab.click(test_tabs.in_row("Biggar", "A2"))
     expect tab.title() == "Biggar" and tab.is_visible("Field A2")

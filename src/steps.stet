@@ -1,14 +1,25 @@
 // A fence as the page shows it: a step from the lower estimate up to the higher.
 import ../share/crops { Crop, Loss }
 import ../share/grid { Square }
+import ../share/points { Points }
 import ./account
 import ./fences { Fence, Field }
 import ./state { State }
 
 pub data Side { square: Square, adjuster_id: Text, adjuster: Text, loss: Loss }
 
-// `points` is how far apart the two losses are, and is 0 for a tie.
-pub data Step { storm_id: Text, storm: Text, crop: Crop, high: Side, low: Side, points: Int }
+// `points` is how far apart the two losses are, and is 0 for a tie. `slope` and `left_over` add up
+// to that, going from `low` to `high`, and are none if the fence isn't checked.
+pub data Step {
+  storm_id: Text,
+  storm: Text,
+  crop: Crop,
+  high: Side,
+  low: Side,
+  points: Int,
+  slope: Points?,
+  left_over: Points?,
+}
 
 pub fn Step.new(db: State, fence: Fence) -> Step {
   claim result.points == result.high.loss - result.low.loss and result.points >= 0
@@ -21,7 +32,16 @@ pub fn Step.new(db: State, fence: Fence) -> Step {
   storm = db.storms.get(storm_id)?.name else panic("a storm that has fields isn't deleted")
   (near, far) = (Side(db, fence.near), Side(db, fence.far))
   (high, low) = if fence.rise() > 0 { (far, near) } else { (near, far) }
-  Step { storm_id, storm, crop: fence.near.crop, high, low, points: fence.rise().abs() }
+  Step {
+    storm_id,
+    storm,
+    crop: fence.near.crop,
+    high,
+    low,
+    points: fence.rise().abs(),
+    slope: fence.slope_toward(high.adjuster_id),
+    left_over: fence.left_over_toward(high.adjuster_id),
+  }
 }
 
 fn Side.new(db: State, field: Field) -> Side {

@@ -1,11 +1,13 @@
 import test_tabs { BrowserTab, css }
-import server/scenarios
+import server/scenarios { TestClient }
 import ./account { signed_in }
 import ./main { play }
 import ./maps { square }
 import ./people { invited }
-import ./reports { report_as_final, report_fields }
-import ./storms { open_storm }
+import ./reports { at, report_as_final, report_fields, wheat }
+import ./second_looks { send_to }
+import ./storms { StormDetails, hail, open_storm }
+import ./voiding { void_call }
 
 with scenarios, test_tabs
 
@@ -36,10 +38,10 @@ test "each step is drawn on its own fence, and boldly from ten points" {
 
 test "the table has the largest step first, and says who was higher" {
   play(() => {
-    expect open_map().texts(css(".step-table td")).chunks(4).map(row => row.join(" | ")) == [
-      "50% Bo, B1 | 40% Ann Lee, A1 | Wheat | 10",
-      "40% Ann Lee, A1 | 31% Bo, A2 | Wheat | 9",
-      "20% Ann Lee, B2 | 20% Bo, C2 | Oats | 0",
+    expect open_map().texts(css(".step-table td")).chunks(6).map(row => row.join(" | ")) == [
+      "50% Bo, B1 | 40% Ann Lee, A1 | Wheat | 10 | 40 | -30",
+      "40% Ann Lee, A1 | 31% Bo, A2 | Wheat | 9 | Not checked | Not checked",
+      "20% Ann Lee, B2 | 20% Bo, C2 | Oats | 0 | Not checked | Not checked",
     ]
   })
 }
@@ -48,7 +50,8 @@ test "a field's panel says how each neighbor across a fence compares" {
   play(() => {
     tab = open_map()
     tab.click(square("A1"))
-    expect tab.texts(css(".neighbors small")) == ["10 points higher", "9 points lower"]
+    expect tab.texts(css(".neighbors small"))
+      == ["10 points higher", "Toward B1: slope 40, left over -30", "9 points lower", "Not checked"]
     expect tab.texts(css(".neighbors .loss-chip")) == ["50%", "31%"]
     tab.click(square("C1"))
     expect tab.is_visible("No other adjuster has the same crop across a fence from it.")
@@ -62,5 +65,110 @@ test "the map can be shaded by adjuster" {
     expect tab.texts(css(".square.territory-0 small")) == ["AL", "AL", "AL"]
     expect tab.texts(css(".square.territory-1 b")) == ["50", "90", "31", "20"]
     expect tab.texts(css(".key"))[..2] == ["Ann Lee", "Bo"]
+  })
+}
+
+// ## Slopes
+
+pub data Strips { sue: TestClient, ann: TestClient, bo: TestClient, ann_id: Text, bo_id: Text }
+
+pub fn Strips.new() -> Strips {
+  ((sue, _), (ann, ann_id), (bo, bo_id)) =
+    (invited("Sue", :supervisor), invited("Ann"), invited("Bo"))
+  Strips { sue, ann, bo, ann_id, bo_id }
+}
+
+// Opens a storm in which Ann has columns A and B, and Bo has C and D. Returns its id.
+pub fn Strips.storm(self, rows: [Text], name: Str = "Rosetown", date: Str = "2026-07-14") -> Text {
+  storm = @sue.send(Server.storms.open(StormDetails { ..hail(name, date), rows: 8 }))
+  report_strips(@ann, @bo, storm, rows)
+  storm
+}
+
+// Each row is written as in "10 20 30 40". A loss is of wheat, unless it's written as "canola:5".
+pub fn report_strips(
+  west: TestClient,
+  east: TestClient,
+  storm: Str,
+  rows: [Text],
+  first_row: Int = 1,
+) {
+  var fields = [List<Text>(), List<Text>()]
+  for index, row in rows {
+    for column, word in row.words().list() {
+      report = if word.has(':') { word.replace(":", " ") } else { "wheat {word}" }
+      fields[column / 2].push("{Square { row: first_row + index, column: column + 1 }} {report}")
+    }
+  }
+
+  report_as_final(west, storm, fields[0].join(", "))
+  report_as_final(east, storm, fields[1].join(", "))
+}
+
+pub const even_fade: List<Text> = ["10 20 30 40", "10 20 30 40", "10 20 30 40"]
+pub const steep_steps: List<Text> = ["10 20 45 55", "20 25 50 60", "30 30 42 42"]
+
+// Gives each step's higher side, and then its points, slope and left over.
+pub fn slopes_shown(person: TestClient, storm: Str) -> List<Text> {
+  cells = person.open_tab("/storms/{storm}").texts(css(".step-table td"))
+  cells.chunks(6).map(row => "{row[0]}: {row[3..].join(", ")}")
+}
+
+test "an even fade leaves nothing over" {
+  play(() => {
+    crew = Strips()
+    expect slopes_shown(crew.sue, crew.storm(even_fade))
+      == ["30% Bo, C1: 10, 10, 0", "30% Bo, C2: 10, 10, 0", "30% Bo, C3: 10, 10, 0"]
+  })
+}
+
+test "a slope follows voids, and takes nothing from a second look or another's field" {
+  play(() => {
+    (crew, (cy, cy_id)) = (Strips(), invited("Cy"))
+    storm = crew.storm(steep_steps)
+    send_to(cy_id, storm, "A2")
+    cy.send(Server.second_looks.record(storm, at("A2"), wheat(90)))
+    expect slopes_shown(crew.sue, storm)
+      == ["45% Bo, C1: 25, 10, 15", "50% Bo, C2: 25, 7.5, 17.5", "42% Bo, C3: 12, 0, 12"]
+
+    crew.sue.send(void_call(storm, "A2", crew.ann_id))
+    for person in [crew.sue, crew.ann] {
+      expect slopes_shown(person, storm)[1] == "50% Bo, C2: 25, 10, 15"
+    }
+
+    crew.sue.send(void_call(storm, "D2", crew.bo_id))
+    expect slopes_shown(crew.sue, storm)[1] == "50% Bo, C2: 25, Not checked, Not checked"
+    report_as_final(cy, storm, "A2 wheat 20")
+    expect slopes_shown(crew.sue, storm)[1] == "50% Bo, C2: 25, Not checked, Not checked"
+  })
+}
+
+test "each fence is crossed toward its higher side, and another crop gives no rise" {
+  play(() => {
+    crew = Strips()
+    storm = crew.storm(["100 0 100 0", "canola:5 20 30 33", "40 50 45 55"])
+    expect slopes_shown(crew.sue, storm)
+      == ["100% Bo, C1: 100, -100, 200", "30% Bo, C2: 10, 3, 7", "50% Ann, B3: 5, -10, 15"]
+    tab = crew.bo.open_tab("/storms/{storm}?square={each("B3", "C3")}")
+    expect tab.texts(css(".neighbors .slope")) == ["Toward B3: slope -10, left over 15"]
+  })
+}
+
+test "a tie is crossed toward the side that the table lists as higher" {
+  play(() => {
+    crew = Strips()
+    storm = crew.storm(["60 50 50 40", "50 50 50 51"])
+    expect slopes_shown(crew.sue, storm) == ["50% Ann, B1: 0, 10, -10", "50% Ann, B2: 0, -0.5, 0.5"]
+  })
+}
+
+test "the table sorts left overs as numbers" {
+  play(() => {
+    crew = Strips()
+    storm = crew.storm(["0 0 100 100", "0 0 9 9", "0 20 25 45", "0 0 20 21"])
+    tab = crew.sue.open_tab("/storms/{storm}")
+    tab.click(css("th button", text: "Left over"))
+    expect tab.texts(css(".step-table td")).chunks(6).map(row => copy row[5])
+      == ["-15", "9", "19.5", "100"]
   })
 }

@@ -3,7 +3,7 @@ import icons { Icon }
 import ../../share/grid { Square }
 import ../../src/maps { MappedField, StormMap }
 import ../../src/steps { Step }
-import ./figures { LossChip, points_apart }
+import ./figures { LossChip, brief, points_apart }
 import ./look_panel { LookPanel }
 import ./report_forms { DraftEditor, NewReportForm }
 import ./void_panel { VoidButton, VoidedEstimate }
@@ -86,10 +86,17 @@ view StepsAround(square: Square, steps: List<Step>) {
         <li>
           <div>
             "{other.square}, {other.adjuster}" <small>{points_apart(other.loss - own.loss)}</small>
+            <small class="slope">{slope_of(step)}</small>
           </div>
           <LossChip loss={other.loss}/>
         </li>
       }
     </ul>
   }
+}
+
+// It names the way that it crosses, since that may be toward either field.
+fn slope_of(step: Step) -> Text {
+  (some(slope), some(left_over)) = (step.slope, step.left_over) else return "Not checked"
+  "Toward {step.high.square}: slope {brief(slope)}, left over {brief(left_over)}"
 }

@@ -2,11 +2,22 @@
 import fields
 import extra/data_table { DataTable }
 import ../../share/crops { Loss }
+import ../../share/points { Points }
 import ../../src/steps { Side, Step }
-import ./figures { LossChip }
+import ./figures { LossChip, brief }
 
 data SideCell { field: Text, adjuster: Text, loss: Loss }
-data StepRow { storm_id: Text, storm: Text, points: Int, crop: Text, high: SideCell, low: SideCell }
+
+data StepRow {
+  storm_id: Text,
+  storm: Text,
+  points: Int,
+  slope: Points?,
+  left_over: Points?,
+  crop: Text,
+  high: SideCell,
+  low: SideCell,
+}
 
 SideCell is fields.Fields
 StepRow is fields.Fields
@@ -21,6 +32,8 @@ pub view StepTable(steps: List<Step>, names_storms: Bool = false, on.choose: (Te
     storm_id: step.storm_id,
     storm: step.storm,
     points: step.points,
+    slope: step.slope,
+    left_over: step.left_over,
     crop: step.crop.label,
     high: SideCell(step.high),
     low: SideCell(step.low),
@@ -34,6 +47,8 @@ pub view StepTable(steps: List<Step>, names_storms: Bool = false, on.choose: (Te
     data_table.column("storm", "Storm", filter: names_storms, hidden: not names_storms),
     data_table.column("crop", "Crop", filter: true),
     data_table.column("points", "Step in points"),
+    data_table.column("slope", "Slope"),
+    data_table.column("left_over", "Left over"),
   ]
 
   live table =
@@ -55,6 +70,8 @@ pub view StepTable(steps: List<Step>, names_storms: Bool = false, on.choose: (Te
           side={row.low}
           on.choose={on.choose((row.storm_id, row.low.field))}
         />
+        "slope" => <Checked figure={row.slope}/>
+        "left_over" => <Checked figure={row.left_over}/>
         else => "{@table.cell_text(row, column)}"
       }
     }
@@ -65,4 +82,8 @@ view SideOfStep(side: SideCell, on.choose) {
   <LossChip loss={side.loss}/>
   " {side.adjuster}, "
   <button class="link" on.click={on.choose()}>{side.field}</button>
+}
+
+view Checked(figure: Points?) {
+  if figure is some(it) { {brief(it)} } else { <span class="muted">"Not checked"</span> }
 }
