@@ -1,10 +1,11 @@
 // The supervisor's view of each pair of adjusters, in one storm or over several.
 import calls
 import server/backend { Staff, User }
+import ../share/points { Points }
 import ./access
 import ./account
 import ./fences { Fence }
-import ./patterns { Gap, Pair, Verdict }
+import ./patterns { Gap, Mark, Pair, Verdict }
 import ./state { State }
 import ./steps { Step }
 
@@ -18,8 +19,10 @@ pub data PairSummary {
   higher: Adjuster,
   lower: Adjuster,
   verdict: Verdict,
+  mark: Mark?,
   // How far above the lower adjuster the higher one is at each fence, largest first.
   gaps: List<Gap>,
+  left_overs: List<Points?>,  // One for each gap, which is none if its fence isn't checked.
   storm_count: Int,
   rests_on_one_field: Bool,  // If so, one odd field could explain all of the gaps.
 }
@@ -28,11 +31,15 @@ pub fn PairSummary.new(db: State, pair: Pair) -> PairSummary {
   claim result.higher.id == pair.higher_id and result.lower.id == pair.lower_id
   claim result.verdict == pair.verdict() and is_permutation(result.gaps, pair.gaps())
 
+  gaps = pair.gaps()
+  order = gaps.sorted_indexes((one, other) => one > other)
   PairSummary {
     higher: Adjuster(db, pair.higher_id),
     lower: Adjuster(db, pair.lower_id),
     verdict: pair.verdict(),
-    gaps: pair.gaps().sorted().reversed(),
+    mark: pair.mark(),
+    gaps: order.map(index => gaps[index]),
+    left_overs: order.map(index => pair.fences[index].left_over_toward(pair.higher_id)),
     storm_count: Set.of(pair.fences.map(fence => fence.near.storm_id)).size,
     rests_on_one_field: all_touch_one_field(pair.fences),
   }

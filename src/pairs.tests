@@ -1,10 +1,13 @@
-import test_tabs { css }
+import test_tabs { BrowserTab, css }
 import server/scenarios
+import ../share/grid { Square }
 import ./account { signed_in }
 import ./main { play }
 import ./people { invited }
 import ./reports { making_final, report_as_final, report_fields }
+import ./steps { Strips, even_fade, report_strips, steep_steps }
 import ./storms { open_storm }
+import ./voiding { void_call }
 import ./maps
 
 with scenarios, test_tabs
@@ -27,9 +30,10 @@ test "fences from several storms add up to a pattern, unless the season leaves o
     tab = signed_in("admin").open_tab("/")
     tab.click("Pairs")
     expect tab.texts(css(".pair h3")) == ["Bo reads higher than Ann", "Bo and Cy"]
-    expect tab.texts(css(".pair .badge")) == ["Pattern", "Mixed"]
+    expect tab.texts(css(".pair .badge")) == ["Pattern", "Slope not checked", "Mixed"]
     expect tab.texts(css(".pair p")) == [
       "Bo is higher at 3 of 3 fences in 2 storms, and 13.7 points higher on average.",
+      "0 fences checked against the slope.",
       "Bo is higher at 1 of 3 fences, and 2.0 points higher on average.",
     ]
 
@@ -143,5 +147,134 @@ test "a pair's chart runs from the largest gap down, and its counts aren't mixed
       n => tab.attribute(css(".gap-chart rect:nth-of-type({n})"), "height") else ""
     )
     expect heights == ["40", "9", "5", "2", "7"]
+  })
+}
+
+// ## Marks
+
+// Gives the marks on the screen, and then what it says of each one's fences.
+fn marks(tab: BrowserTab) -> List<Text> { tab.texts(css(".mark")) + tab.texts(css(".checked")) }
+
+fn marked(mark: Str, checked: Int, average: Str) -> List<Text> {
+  [mark, "{checked} fences checked against the slope, with {average} points left over on average."]
+}
+
+// The three screens that show Bo and Ann.
+fn Strips.screens(self, storm: Str) -> List<Text> {
+  ["/storms/{storm}", "/pairs", "/pairs/{@ann_id}/{@bo_id}"]
+}
+
+test "an even fade may be the storm, whichever way the map is turned" {
+  play(() => {
+    (crew, is_turned, is_mirrored) = (Strips(), each(false, true), each(false, true))
+    storm = open_storm()
+    for (adjuster, places) in [(copy crew.ann, [1, 2]), (copy crew.bo, [3, 4])] {
+      fields = places.flat_map(place => [1, 2, 3].map(line => {
+        along = if is_mirrored { 5 - place } else { place }
+        (row, column) = if is_turned { (along, line) } else { (line, along) }
+        "{Square { row, column }} wheat {place * 10}"
+      }))
+
+      report_as_final(adjuster, storm, fields.join(", "))
+    }
+
+    steps = crew.sue.send(Server.maps.of_storm(storm)).steps
+    expect steps.size == 3
+      and steps.all(it => it.points == 10 and it.slope == 10 and it.left_over == 0)
+    for address in crew.screens(storm) {
+      tab = crew.sue.open_tab(address)
+      expect tab.is_visible("Bo reads higher than Ann") and tab.count(css(".marks-explained")) == 1
+      expect marks(tab) == marked("May be the storm", 3, "0.0")
+    }
+  })
+}
+
+test "a mark follows voids, and the pattern stays as it was" {
+  play(() => {
+    crew = Strips()
+    storm = crew.storm(steep_steps)
+    tab = crew.sue.open_tab(crew.screens(storm)[each(0..3)])
+    expect marks(tab) == marked("Beyond the slope", 3, "14.8")
+    for turn, expected in [
+      marked("Beyond the slope", 3, "14.0"),
+      marked("Slope not checked", 2, "13.5"),
+      marked("Slope not checked", 2, "13.5"),
+    ] {
+      match turn {
+        0 => crew.sue.send(void_call(storm, "A2", crew.ann_id))
+        1 => crew.sue.send(void_call(storm, "D2", crew.bo_id))
+        else => report_as_final(invited("Cy").0, storm, "A2 wheat 20")
+      }
+
+      test_tabs.wait(5s)
+      expect marks(tab) == expected and tab.is_visible("Bo reads higher than Ann")
+      expect crew.sue.send(Server.pairs.across_storms(none)).pairs[0].gaps == [25, 25, 12]
+    }
+  })
+}
+
+test "a pair that isn't a pattern has no mark, however much is left over" {
+  play(() => {
+    crew = Strips()
+    mixed: List<Text> = ["100 0 100 0", "canola:5 20 30 33", "40 50 45 55"]
+    storm = crew.storm(each(mixed, List.filled(3, Text("60 50 50 40"))))
+    for address in crew.screens(storm) {
+      tab = crew.sue.open_tab(address)
+      expect tab.is_visible("Mixed") and marks(tab).is_empty()
+    }
+  })
+}
+
+test "a fence that goes against a pattern is crossed toward its higher adjuster too" {
+  play(() => {
+    crew = Strips()
+    (last_row, expected) = each(
+      ("10 30 35 55", marked("Beyond the slope", 5, "5.0")),
+      ("10 30 34 54", marked("May be the storm", 5, "4.8")),
+      ("50 50 40 40", marked("Beyond the slope", 5, "6.0")),
+    )
+
+    storm = crew.storm(List.filled(4, Text("20 20 30 30")) + [Text(last_row)])
+    expect marks(crew.sue.open_tab("/storms/{storm}")) == expected
+  })
+}
+
+test "patterns are listed by their marks, and only then by their width" {
+  play(() => {
+    crew = Strips()
+    (first, second) = (crew.storm(List.filled(3, Text("10 40 70 100"))), open_storm("Biggar"))
+    ((cy, _), (di, _)) = (invited("Cy"), invited("Di"))
+    report_strips(cy, di, first, List.filled(3, Text("20 20 30 30")), first_row: 5)
+    report_as_final(crew.ann, second, "A1 rye 0, A2 rye 0, A3 rye 0")
+    report_as_final(cy, second, "B1 rye 20, B2 rye 20, B3 rye 20")
+    report_as_final(crew.bo, second, "C1 rye 45, C2 rye 45, C3 rye 45")
+    expect crew.sue.open_tab("/storms/{first}").texts(css(".pair h3"))
+      == ["Di reads higher than Cy", "Bo reads higher than Ann"]
+    tab = crew.sue.open_tab("/pairs")
+    expect tab.texts(css(".pair h3")) == [
+      "Di reads higher than Cy",
+      "Bo reads higher than Cy",
+      "Cy reads higher than Ann",
+      "Bo reads higher than Ann",
+    ]
+    expect tab.texts(css(".mark"))
+      == ["Beyond the slope", "Slope not checked", "Slope not checked", "May be the storm"]
+  })
+}
+
+test "Pairs marks a pattern over all the storms that the viewer supervises in the season" {
+  play(() => {
+    (crew, (ed, ed_id)) = (Strips(), invited("Ed"))
+    (first, second) = (crew.storm(even_fade), crew.storm(steep_steps, "Biggar"))
+    _ = crew.storm(steep_steps, "Kindersley", "2025-08-01")
+    report_fields(ed, first, "A4 wheat 10")
+    signed_in("admin").send(Server.people.set_role(ed_id, :supervisor))
+    expect marks(crew.sue.open_tab("/storms/{first}")) == marked("May be the storm", 3, "0.0")
+    expect marks(crew.sue.open_tab("/storms/{second}")) == marked("Beyond the slope", 3, "14.8")
+    for address in crew.screens(first)[1..] {
+      expect marks(crew.sue.open_tab("{address}?season=2026"))
+        == marked("May be the storm", 6, "7.4")
+      expect marks(ed.open_tab("{address}?season=2026")) == marked("Beyond the slope", 3, "14.8")
+    }
   })
 }

@@ -1,4 +1,6 @@
-// Decides which pairs of adjusters differ consistently in one direction.
+// Decides which pairs of adjusters differ consistently in one direction, and whether the storm
+// could be the reason.
+import ../share/points { Points }
 import ./fences { Fence }
 
 // How many points one adjuster's estimate is above another's, across one fence.
@@ -27,6 +29,21 @@ pub fn judge(gaps: [Gap]) -> Verdict {
 }
 
 fn total(gaps: [Gap]) -> Int { gaps.sum(gap => Int(gap)) }
+
+// Whether these figures are enough to go by.
+pub fn are_firm(figures: [Points]) -> Bool {
+  is_usually_above = figures.count(figure => figure > 0) * 5 >= figures.size * 4
+  figures.size >= 3 and is_usually_above and figures.sum() >= points.whole(5) * figures.size
+}
+
+// What the slope says of a pattern. They're listed in this order.
+pub type Mark = beyond_slope | not_checked | may_be_storm
+
+// `left_overs` has one for each fence that's checked.
+fn mark_for(left_overs: [Points]) -> Mark {
+  if left_overs.size < least_fences { return :not_checked }
+  if are_firm(left_overs) { :beyond_slope } else { :may_be_storm }
+}
 
 // Two adjusters and the fences between them. `higher_id` is the one who is higher on average.
 pub type Pair {
@@ -74,7 +91,18 @@ pub fn Pair.verdict(self) -> Verdict {
   judge(@gaps())
 }
 
-// Returns each pair that shares a fence. Patterns come first, and the widest of them first.
+// Only a pattern has one.
+pub fn Pair.mark(self) -> Mark? {
+  if @verdict() is not :pattern { return none }
+  mark_for(@fences.filter_map(fence => fence.left_over_toward(@higher_id)))
+}
+
+// Patterns come first, in the order of their marks, and then the widest of each kind.
+fn Pair.rank(self) -> (Int, Int, Int) {
+  (Int(@verdict()), @mark().map(mark => Int(mark)) else 0, -total(@gaps()) * 100 / @fences.size)
+}
+
+// Returns each pair that shares a fence, in the order that they're listed.
 pub fn pairs_in(found: [Fence]) -> List<Pair> {
   // A pair has all of its own fences, and no others.
   claim every pair in result {
@@ -112,7 +140,7 @@ pub fn pairs_in(found: [Fence]) -> List<Pair> {
   }
 
   prove pairs.all_distinct(pair => in_order(pair.higher_id, pair.lower_id))
-  pairs.sorted_by(pair => (Int(pair.verdict()), -total(pair.gaps()) * 100 / pair.fences.size))
+  pairs.sorted_by(pair => pair.rank())
 }
 
 fn in_order(one_id: Str, other_id: Str) -> (Text, Text) {

@@ -12,6 +12,14 @@ expect judge([20, 20, 20, 20, each(0, -1)]) is :pattern
 // One large step the other way outweighs four small ones.
 expect judge([1, 1, 1, 1, each(-4, -60)]) is :mixed
 
+expect not are_firm([]) and not are_firm([90, 90])
+expect are_firm([5, 5, 5]) and not are_firm([5, 5, 4.5])
+expect not are_firm([20, 20, 20, each(0, -0.5)])
+expect are_firm([20, 20, 20, 20, each(0, -55)]) and not are_firm([20, 20, 20, 20, -55.5])
+
+// These average 4.95, which is shown as 5.0.
+expect not are_firm([4.5] + List.filled(9, points.whole(5)))
+
 // Makes a fence of each meeting, which has the west side's adjuster and loss, and then the east's.
 fn fences_of(meetings: [(Text, Loss, Text, Loss)]) -> List<Fence> {
   var fields = List<Field>()

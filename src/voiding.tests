@@ -275,7 +275,7 @@ test "a supervisor voids a field from its panel, once they've given a reason" wi
   play(() => {
     Mistake { storm, sue, .. } = Mistake()
     tab = sue.open_tab("/storms/{storm}")
-    expect tab.texts(css(".pair .badge")) == ["Pattern"]
+    expect tab.texts(css(".pair .badge")) == ["Pattern", "Slope not checked"]
     tab.click(square("B3"))
     for reason in [Text("  "), "x".repeat(301)] {
       void_by_form(tab, reason)

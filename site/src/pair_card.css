@@ -1,5 +1,5 @@
-.evidence, .caution { font-size: 0.875rem }
-.evidence { color: var(--muted-foreground) }
+.evidence, .caution, .marks-explained { font-size: 0.875rem }
+.evidence, .marks-explained { color: var(--muted-foreground) }
 
 .gap-chart { display: block; width: 100%; height: 4.5rem }
 .gap-chart line { stroke: var(--muted-foreground); vector-effect: non-scaling-stroke }

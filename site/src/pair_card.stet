@@ -1,6 +1,7 @@
 // What the fences between two adjusters add up to, in words and as a chart.
+import ../../share/points
 import ../../src/pairs { PairSummary }
-import ../../src/patterns { Gap, Verdict }
+import ../../src/patterns { Gap, Mark, Verdict }
 
 table label_of(verdict: Verdict) -> Str {
   :pattern => "Pattern"
@@ -8,8 +9,23 @@ table label_of(verdict: Verdict) -> Str {
   :too_few => "Too few fences"
 }
 
-pub view VerdictBadge(verdict: Verdict) {
-  <span class="badge" class.warning={verdict is :pattern}>{label_of(verdict)}</span>
+table mark_label(mark: Mark) -> Str {
+  :beyond_slope => "Beyond the slope"
+  :not_checked => "Slope not checked"
+  :may_be_storm => "May be the storm"
+}
+
+pub view VerdictBadges(pair: PairSummary) {
+  <span class="badge" class.warning={pair.verdict is :pattern}>{label_of(pair.verdict)}</span>
+  if pair.mark is some(mark) {
+    <span class="badge mark" class.danger={mark is :beyond_slope}>{mark_label(mark)}</span>
+  }
+}
+
+pub view MarksExplained() {
+  <p class="marks-explained">
+    "Hail fades, so each step is checked against the slope in the fields behind it: a pattern is “Beyond the slope” if there's still some left over at four fences in five and 5 points on average, “Slope not checked” if fewer than three fences could be checked, and otherwise “May be the storm”."
+  </p>
 }
 
 // Only a pattern says who is higher.
@@ -19,7 +35,7 @@ pub fn headline(pair: PairSummary) -> Text {
 }
 
 pub fn mean_gap(pair: PairSummary) -> Text {
-  (F64(pair.gaps.sum(gap => Int(gap))) / F64(pair.gaps.size)).to_fixed(1)
+  "{points.average(pair.gaps.map(gap => points.whole(gap))) else panic("a pair has a fence")}"
 }
 
 pub view Evidence(pair: PairSummary) {
@@ -30,7 +46,20 @@ pub view Evidence(pair: PairSummary) {
     if pair.storm_count > 1 { " in {pair.storm_count} storms" }
     ", and {mean_gap(pair)} points higher on average."
   </p>
+  <SlopeEvidence pair={pair}/>
   <Caution pair={pair}/>
+}
+
+pub view SlopeEvidence(pair: PairSummary) {
+  live checked = pair.left_overs.filter_map(left_over => left_over)
+
+  if pair.mark is not none {
+    <p class="evidence checked">
+      "{@checked.size.with_noun("fence", "fences")} checked against the slope"
+      if points.average(@checked) is some(average) { ", with {average} points left over on average" }
+      "."
+    </p>
+  }
 }
 
 // This goes wherever a headline does.

@@ -2,7 +2,7 @@
 import router
 import ../../src/pairs { PairSummary }
 import ./layout { Shell }
-import ./pair_card { Caution, Evidence, GapChart, VerdictBadge, headline, mean_gap }
+import ./pair_card { Caution, Evidence, GapChart, MarksExplained, SlopeEvidence, VerdictBadges, headline, mean_gap }
 import ./step_table { StepTable }
 
 view PairsScreen(edit season: Int? = none) at "/pairs" in Shell {
@@ -32,6 +32,8 @@ view PairsScreen(edit season: Int? = none) at "/pairs" in Shell {
       <h2>"Consistently apart"</h2>
       if @patterns.is_empty() {
         <p class="muted">"No pair differs consistently in one direction."</p>
+      } else {
+        <MarksExplained/>
       }
       <PairCards pairs={@patterns}/>
     </section>
@@ -56,7 +58,7 @@ view PairCards(pairs: List<PairSummary>) {
             {headline(pair)}
           </a>
         </h3>
-        <div><VerdictBadge verdict={pair.verdict}/></div>
+        <div class="row"><VerdictBadges pair={pair}/></div>
         <GapChart gaps={pair.gaps}/>
         <Evidence pair={pair}/>
       </li>
@@ -80,7 +82,7 @@ view PairScreen(
         if season is some(year) { "The {year} season" } else { "All seasons" }
       </p>
     </hgroup>
-    <VerdictBadge verdict={@pair.verdict}/>
+    <div class="row"><VerdictBadges pair={@pair}/></div>
   </header>
   <Caution pair={@pair}/>
   <dl class="stats">
@@ -89,6 +91,13 @@ view PairScreen(
     <div><dt>"{@pair.lower.name} higher"</dt><dd>"{@pair.gaps.count(gap => gap < 0)}"</dd></div>
     <div><dt>"Average gap in points"</dt><dd>{mean_gap(@pair)}</dd></div>
   </dl>
+  if @pair.mark is not none {
+    <section>
+      <h2>"Is it the storm?"</h2>
+      <SlopeEvidence pair={@pair}/>
+      <MarksExplained/>
+    </section>
+  }
   <figure class="card stack">
     <GapChart gaps={@pair.gaps} least_slots={24} class="tall"/>
     <figcaption class="muted">

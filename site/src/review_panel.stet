@@ -2,7 +2,7 @@
 import ../../share/grid { Square }
 import ../../src/pairs { PairSummary }
 import ../../src/review { Review }
-import ./pair_card { Evidence, VerdictBadge, headline }
+import ./pair_card { Evidence, MarksExplained, VerdictBadges, headline }
 
 // Two adjusters' ids, in an order that doesn't depend on who is higher.
 pub type PairIds = (Text, Text)
@@ -42,6 +42,7 @@ pub view ReviewPanel(review: Review, edit spotlight: PairIds?, on.choose: Square
       />
     }
   </ul>
+  if review.pairs.any(pair => pair.mark is not none) { <MarksExplained/> }
 }
 
 view PairItem(pair: PairSummary, is_lit: Bool, on.toggle) {
@@ -49,7 +50,7 @@ view PairItem(pair: PairSummary, is_lit: Bool, on.toggle) {
     <h3>{headline(pair)}</h3>
     <Evidence pair={pair}/>
     <div class="row">
-      <VerdictBadge verdict={pair.verdict}/>
+      <VerdictBadges pair={pair}/>
       <button
         class="small end"
         class.primary={is_lit}
