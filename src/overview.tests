@@ -5,6 +5,7 @@ import ./main { play }
 import ./people { invited }
 import ./reports { at, report_as_final, report_fields, wheat }
 import ./second_looks { send_to }
+import ./steps { Strips, even_fade, report_strips }
 import ./storms { open_storm }
 
 with scenarios, test_tabs
@@ -48,5 +49,22 @@ test "a card counts only real patterns, and only second looks that are still to 
     tab = admin.open_tab("/")
     expect tab.texts(css(".storm-card .badge")) == ["No pattern", "2 to look at again"]
     expect tab.attribute(css(".sketch"), "viewBox") == "1 1 6 4"
+  })
+}
+
+test "a card counts the patterns that may be the storm apart from the rest" {
+  play(() => {
+    crew = Strips()
+    storm = crew.storm(List.filled(3, Text("10 40 70 100")))
+    expect crew.sue.open_tab("/").texts(css(".storm-card .badge")) == ["1 may be the storm"]
+    report_strips(
+      invited("Cy").0,
+      invited("Di").0,
+      storm,
+      List.filled(3, Text("20 20 30 30")),
+      first_row: 5,
+    )
+    expect crew.sue.open_tab("/").texts(css(".storm-card .badge"))
+      == ["1 pattern", "1 may be the storm"]
   })
 }

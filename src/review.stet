@@ -29,7 +29,7 @@ pub fn of_storm(db: State, user: User, storm_id: Str, found: [Fence]) -> Review?
   if not access.may_review(db, user, storm_id) { return none }
   (pairs, looks) = (patterns.pairs_in(found), look_lists.in_storm(db, user, storm_id))
   own = access.own_squares(db, user, storm_id)
-  var suggested = most_telling(pairs)
+  var suggested = worth_a_look(pairs)
     .filter(square => not own.has(square) and not looks.any(look => look.square == square))
   suggested.truncate(most_suggested)
   Review {
@@ -41,11 +41,18 @@ pub fn of_storm(db: State, user: User, storm_id: Str, found: [Fence]) -> Review?
   }
 }
 
-// Ranks the fields by how many points they add to the storm's patterns. Both sides of a fence get
+// The fields of patterns that may be the storm come last, and none comes twice.
+fn worth_a_look(pairs: [Pair]) -> List<Square> {
+  first = most_telling(pairs.filter(pair => pair.mark() is some(:beyond_slope | :not_checked)))
+  last = most_telling(pairs.filter(pair => pair.mark() is some(:may_be_storm)))
+  Set.of(first + last).keys()
+}
+
+// Ranks the fields by how many points they add to these patterns. Both sides of a fence get
 // its points, since a pattern doesn't say which adjuster is wrong.
 fn most_telling(pairs: [Pair]) -> List<Square> {
   var points = Map<Square, Int>()
-  for pair in pairs.filter(it => it.verdict() is :pattern) {
+  for pair in pairs {
     for index, gap in pair.gaps() {
       fence = pair.fences[index]
       for side in [fence.near, fence.far] { points.get_or_insert(side.square, 0) += gap }

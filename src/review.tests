@@ -6,6 +6,7 @@ import ./maps { panel_has, square }
 import ./people { invited }
 import ./reports { at, report_as_final, wheat }
 import ./second_looks { send_to }
+import ./steps { Strips, even_fade, report_strips }
 import ./storms { open_storm }
 
 with scenarios, test_tabs
@@ -107,5 +108,42 @@ test "a supervisor sees the second looks at their own fields, and is offered not
     tab.click(square("B1"))
     tab.click("Pick for a second look")
     expect tab.is_visible("Withdraw") and not panel_has(tab, "your own field")
+  })
+}
+
+test "patterns that may be the storm only fill the places that are left" {
+  play(() => {
+    crew = Strips()
+    storm = crew.storm(List.filled(3, Text("10 40 70 100")))
+    report_strips(
+      invited("Cy").0,
+      invited("Di").0,
+      storm,
+      List.filled(3, Text("20 20 30 30")),
+      first_row: 5,
+    )
+    tab = crew.sue.open_tab("/storms/{storm}")
+    expect tab.texts(css(".suggested button")) == ["B5", "C5", "B6", "C6", "B7"]
+    for label in ["B5", "C5"] { crew.sue.send(Server.second_looks.pick(storm, at(label))) }
+    tab.reload()
+    expect tab.texts(css(".suggested button")) == ["B6", "C6", "B7", "C7", "B1"]
+  })
+}
+
+test "a field in both kinds of pattern is suggested once, for its points in the first kind" {
+  play(() => {
+    // Cy is 1, 2 and 3 points above Bo, and neither has a field in line to give a slope.
+    (crew, storm) = (Strips(), open_storm())
+    report_as_final(
+      crew.ann,
+      storm,
+      "A1 rye 10, B1 rye 20, A2 rye 10, B2 rye 20, A3 rye 10, B3 rye 20",
+    )
+    report_as_final(crew.bo, storm, "C1 rye 30, C2 rye 30, C3 rye 30")
+    report_as_final(invited("Cy").0, storm, "D1 rye 31, D2 rye 32, D3 rye 33")
+    for label in ["D1", "D2", "D3"] { crew.sue.send(Server.second_looks.pick(storm, at(label))) }
+    tab = crew.sue.open_tab("/storms/{storm}")
+    expect tab.texts(css(".mark")) == ["Slope not checked", "May be the storm"]
+    expect tab.texts(css(".suggested button")) == ["C3", "C2", "C1", "B1", "B2"]
   })
 }

@@ -40,8 +40,11 @@ view Badges(overview: Overview) {
     :supervising => {
       if overview.pattern_count > 0 {
         <span class="badge warning">{overview.pattern_count.with_noun("pattern", "patterns")}</span>
-      } else {
+      } else if overview.may_be_storm_count == 0 {
         <span class="badge">"No pattern"</span>
+      }
+      if overview.may_be_storm_count > 0 {
+        <span class="badge">"{overview.may_be_storm_count} may be the storm"</span>
       }
       if overview.unfinished_count > 0 {
         <span class="badge">"{overview.unfinished_count} still reporting"</span>
