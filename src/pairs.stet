@@ -6,6 +6,7 @@ import ./access
 import ./account
 import ./fences { Fence }
 import ./patterns { Gap, Mark, Pair, Verdict }
+import ./readings { Readings, Rechecks }
 import ./state { State }
 import ./steps { Step }
 
@@ -20,6 +21,7 @@ pub data PairSummary {
   lower: Adjuster,
   verdict: Verdict,
   mark: Mark?,
+  readings: Readings?,
   // How far above the lower adjuster the higher one is at each fence, largest first.
   gaps: List<Gap>,
   left_overs: List<Points?>,  // One for each gap, which is none if its fence isn't checked.
@@ -27,7 +29,7 @@ pub data PairSummary {
   rests_on_one_field: Bool,  // If so, one odd field could explain all of the gaps.
 }
 
-pub fn PairSummary.new(db: State, pair: Pair) -> PairSummary {
+pub fn PairSummary.new(db: State, pair: Pair, rechecks: Rechecks) -> PairSummary {
   claim result.higher.id == pair.higher_id and result.lower.id == pair.lower_id
   claim result.verdict == pair.verdict() and is_permutation(result.gaps, pair.gaps())
 
@@ -38,6 +40,7 @@ pub fn PairSummary.new(db: State, pair: Pair) -> PairSummary {
     lower: Adjuster(db, pair.lower_id),
     verdict: pair.verdict(),
     mark: pair.mark(),
+    readings: Readings.of(pair, rechecks),
     gaps: order.map(index => gaps[index]),
     left_overs: order.map(index => pair.fences[index].left_over_toward(pair.higher_id)),
     storm_count: Set.of(pair.fences.map(fence => fence.near.storm_id)).size,
@@ -58,13 +61,14 @@ export query across_storms(staff: Staff, db: State, season: Int?) -> PairList {
   spec user = User.of_staff(staff)
   claim succeeds and (access.is_supervisor(db, user) or result.pairs.is_empty())
   claim succeeds
-    and result.pairs
-      == patterns.pairs_in(fences_in(db, user, season)).map(it => PairSummary(db, it))
+    and result.pairs == patterns.pairs_in(fences_in(db, user, season))
+      .map(it => PairSummary(db, it, rechecks_in(db, user, season)))
 
   years = Set.of(db.storms.all().values().map(storm => Int(storm.date.year)))
+  rechecks = rechecks_in(db, User.of_staff(staff), season)
   PairList {
     pairs: patterns.pairs_in(fences_in(db, User.of_staff(staff), season))
-      .map(pair => PairSummary(db, pair)),
+      .map(pair => PairSummary(db, pair, rechecks)),
     seasons: years.keys().sorted().reversed(),
   }
 }
@@ -81,7 +85,11 @@ export query detail(
   spec user = User.of_staff(staff)
   claim if succeeds {
     access.is_supervisor(db, user)
-      and result.summary == PairSummary(db, Pair.of(one_id, other_id, fences_in(db, user, season)))
+      and result.summary == PairSummary(
+        db,
+        Pair.of(one_id, other_id, fences_in(db, user, season)),
+        rechecks_in(db, user, season),
+      )
   }
 
   pair = Pair.of(one_id, other_id, fences_in(db, User.of_staff(staff), season))
@@ -89,7 +97,11 @@ export query detail(
     fail calls.not_found("Those two adjusters don't share a fence.")
   }
 
-  PairDetail { summary: PairSummary(db, pair), steps: steps.largest_first(db, pair.fences) }
+  rechecks = rechecks_in(db, User.of_staff(staff), season)
+  PairDetail {
+    summary: PairSummary(db, pair, rechecks),
+    steps: steps.largest_first(db, pair.fences),
+  }
 }
 
 spec fn is_counted(db: State, user: User, season: Int?, storm_id: Str) -> Bool {
@@ -97,7 +109,19 @@ spec fn is_counted(db: State, user: User, season: Int?, storm_id: Str) -> Bool {
   (season is none or season == Int(storm.date.year)) and access.supervises(db, user, storm_id)
 }
 
-// Gives each fence once, from the storms in that season which the user supervises.
+// Gives the ids of the storms in that season which the user supervises.
+fn storms_in(db: State, user: User, season: Int?) -> List<Text> {
+  db.storms.all().keys().filter(id => {
+    is_in_season = season is none or season == db.storms.get(id).map(storm => Int(storm.date.year))
+    is_in_season and access.may_review(db, user, id)
+  })
+}
+
+fn rechecks_in(db: State, user: User, season: Int?) -> Rechecks {
+  readings.rechecks_in(db, user, storms_in(db, user, season))
+}
+
+// Gives each fence in those storms once.
 fn fences_in(db: State, user: User, season: Int?) -> List<Fence> {
   claim every fence in result {
     is_counted(db, user, season, fence.near.storm_id) and access.shows_both_sides(db, user, fence)
@@ -109,11 +133,7 @@ fn fences_in(db: State, user: User, season: Int?) -> List<Fence> {
 
   claim result.all_distinct(fence => fence.place())
 
-  storm_ids = db.storms.all().keys().filter(id => {
-    is_in_season = season is none or season == db.storms.get(id).map(storm => Int(storm.date.year))
-    is_in_season and access.may_review(db, user, id)
-  })
-
+  storm_ids = storms_in(db, user, season)
   var found = List<Fence>()
   for done, id in storm_ids {
     invariant every fence in found {

@@ -34,6 +34,9 @@ test "fences from several storms add up to a pattern, unless the season leaves o
     expect tab.texts(css(".pair p")) == [
       "Bo is higher at 3 of 3 fences in 2 storms, and 13.7 points higher on average.",
       "0 fences checked against the slope.",
+      "Bo: no second looks count.",
+      "Ann: no second looks count.",
+      "Second looks don't settle it yet.",
       "Bo is higher at 1 of 3 fences, and 2.0 points higher on average.",
     ]
 
@@ -153,15 +156,10 @@ test "a pair's chart runs from the largest gap down, and its counts aren't mixed
 // ## Marks
 
 // Gives the marks on the screen, and then what it says of each one's fences.
-fn marks(tab: BrowserTab) -> List<Text> { tab.texts(css(".mark")) + tab.texts(css(".checked")) }
+pub fn marks(tab: BrowserTab) -> List<Text> { tab.texts(css(".mark")) + tab.texts(css(".checked")) }
 
-fn marked(mark: Str, checked: Int, average: Str) -> List<Text> {
+pub fn marked(mark: Str, checked: Int, average: Str) -> List<Text> {
   [mark, "{checked} fences checked against the slope, with {average} points left over on average."]
-}
-
-// The three screens that show Bo and Ann.
-fn Strips.screens(self, storm: Str) -> List<Text> {
-  ["/storms/{storm}", "/pairs", "/pairs/{@ann_id}/{@bo_id}"]
 }
 
 test "an even fade may be the storm, whichever way the map is turned" {

@@ -7,6 +7,7 @@ import ./fences { Fence }
 import ./look_lists { Look }
 import ./pairs { PairSummary }
 import ./patterns { Pair }
+import ./readings
 import ./state { State }
 
 pub data Review {
@@ -23,7 +24,7 @@ const most_suggested = 5
 pub fn of_storm(db: State, user: User, storm_id: Str, found: [Fence]) -> Review? {
   claim (result is not none) == access.supervises(db, user, storm_id)
   claim if result is some(review) {
-    review.pairs == patterns.pairs_in(found).map(pair => PairSummary(db, pair))
+    review.pairs == patterns.pairs_in(found).map(pair => PairSummary(db, pair, readings.rechecks_in(db, user, [storm_id])))
   }
 
   if not access.may_review(db, user, storm_id) { return none }
@@ -32,8 +33,9 @@ pub fn of_storm(db: State, user: User, storm_id: Str, found: [Fence]) -> Review?
   var suggested = worth_a_look(pairs)
     .filter(square => not own.has(square) and not looks.any(look => look.square == square))
   suggested.truncate(most_suggested)
+  rechecks = readings.rechecks_in(db, user, [storm_id])
   Review {
-    pairs: pairs.map(pair => PairSummary(db, pair)),
+    pairs: pairs.map(pair => PairSummary(db, pair, rechecks)),
     looks,
     own,
     suggested,

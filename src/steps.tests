@@ -85,6 +85,11 @@ pub fn Strips.storm(self, rows: [Text], name: Str = "Rosetown", date: Str = "202
   storm
 }
 
+// The three screens that show Bo and Ann.
+pub fn Strips.screens(self, storm: Str) -> List<Text> {
+  ["/storms/{storm}", "/pairs", "/pairs/{@ann_id}/{@bo_id}"]
+}
+
 // Each row is written as in "10 20 30 40". A loss is of wheat, unless it's written as "canola:5".
 pub fn report_strips(
   west: TestClient,

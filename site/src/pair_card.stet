@@ -2,6 +2,7 @@
 import ../../share/points
 import ../../src/pairs { PairSummary }
 import ../../src/patterns { Gap, Mark, Verdict }
+import ../../src/readings { Reading }
 
 table label_of(verdict: Verdict) -> Str {
   :pattern => "Pattern"
@@ -48,6 +49,7 @@ pub view Evidence(pair: PairSummary) {
   </p>
   <SlopeEvidence pair={pair}/>
   <Caution pair={pair}/>
+  <WhoIsOff pair={pair}/>
 }
 
 pub view SlopeEvidence(pair: PairSummary) {
@@ -60,6 +62,30 @@ pub view SlopeEvidence(pair: PairSummary) {
       "."
     </p>
   }
+}
+
+pub view WhoIsOff(pair: PairSummary) {
+  if pair.readings is some(readings) {
+    <div class="readings">
+      <p class="evidence">"{pair.higher.name}: {figures_of(readings.higher)}."</p>
+      <p class="evidence">"{pair.lower.name}: {figures_of(readings.lower)}."</p>
+      if readings.higher.is_off {
+        <p><strong>"Second looks point to {pair.higher.name} reading high."</strong></p>
+      }
+      if readings.lower.is_off {
+        <p><strong>"Second looks point to {pair.lower.name} reading low."</strong></p>
+      }
+      if not readings.higher.is_off and not readings.lower.is_off {
+        <p>"Second looks don't settle it yet."</p>
+      }
+    </div>
+  }
+}
+
+fn figures_of(reading: Reading) -> Text {
+  over = reading.average_over else return "no second looks count"
+  way = if over > 0 { "over" } else if over < 0 { "under" } else { "over or under" }
+  "{reading.look_count.with_noun("second look", "second looks")}, {over.abs()} points {way} on average"
 }
 
 // This goes wherever a headline does.

@@ -2,7 +2,7 @@
 import router
 import ../../src/pairs { PairSummary }
 import ./layout { Shell }
-import ./pair_card { Caution, Evidence, GapChart, MarksExplained, SlopeEvidence, VerdictBadges, headline, mean_gap }
+import ./pair_card { Caution, Evidence, GapChart, MarksExplained, SlopeEvidence, VerdictBadges, WhoIsOff, headline, mean_gap }
 import ./step_table { StepTable }
 
 view PairsScreen(edit season: Int? = none) at "/pairs" in Shell {
@@ -92,16 +92,25 @@ view PairScreen(
     <div><dt>"Average gap in points"</dt><dd>{mean_gap(@pair)}</dd></div>
   </dl>
   if @pair.mark is not none {
-    <section>
-      <h2>"Is it the storm?"</h2>
-      <SlopeEvidence pair={@pair}/>
-      <MarksExplained/>
-    </section>
+    <div class="columns">
+      <section>
+        <h2>"Is it the storm?"</h2>
+        <SlopeEvidence pair={@pair}/>
+        <MarksExplained/>
+      </section>
+      <section>
+        <h2>"Who is off?"</h2>
+        <WhoIsOff pair={@pair}/>
+        <p class="muted">
+          "A second look doesn't count if it found another crop, if the other of the two took it, or if its estimate was voided."
+        </p>
+      </section>
+    </div>
   }
   <figure class="card stack">
     <GapChart gaps={@pair.gaps} least_slots={24} class="tall"/>
     <figcaption class="muted">
-      "Each bar is a fence, drawn up to 40 points. It goes up where {@pair.higher.name} is higher. A pattern doesn't say which of the two is right, which is what a second look is for."
+      "Each bar is a fence, drawn up to 40 points. It goes up where {@pair.higher.name} is higher."
     </figcaption>
   </figure>
   <section>
