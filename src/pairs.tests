@@ -276,3 +276,25 @@ test "Pairs marks a pattern over all the storms that the viewer supervises in th
     }
   })
 }
+
+test "a pair's chart has a scale, and each bar has its own left over, toward the higher adjuster" {
+  play(() => {
+    crew = Strips()
+    storm = crew.storm([
+      "40 50 45 55",
+      "20 25 50 60",
+      "oats:0 20 40 oats:0",
+      "100 0 100 0",
+      "0 60 70 100",
+    ])
+    for address in crew.screens(storm)[1..] {
+      tab = crew.sue.open_tab(address)
+      expect tab.texts(css(".axis span")) == ["≥40", "20", "0", "-20", "≤-40"]
+
+      // The bars are 100, 25, 20, 10 and -5.
+      expect tab.texts(css(".left-overs"))
+        == ["Left over, bar by bar: 200, 17.5, not checked, -35, -15"]
+      expect tab.attribute(css(".ticks"), "d") == "M0 -40.0h10M10 -17.5h10M30 35.0h10M40 15.0h10"
+    }
+  })
+}

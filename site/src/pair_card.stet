@@ -1,8 +1,9 @@
 // What the fences between two adjusters add up to, in words and as a chart.
-import ../../share/points
+import ../../share/points { Points }
 import ../../src/pairs { PairSummary }
-import ../../src/patterns { Gap, Mark, Verdict }
+import ../../src/patterns { Mark, Verdict }
 import ../../src/readings { Reading }
+import ./figures { brief }
 
 table label_of(verdict: Verdict) -> Str {
   :pattern => "Pattern"
@@ -97,31 +98,49 @@ pub view Caution(pair: PairSummary) {
   }
 }
 
-// A bar for each fence, which goes up if the higher adjuster is higher there. All charts have the
-// same scale, so that pairs can be compared.
-pub view GapChart(gaps: List<Gap>, least_slots: Int = 12, ...svg) {
-  live slots = max(gaps.size, least_slots)
+// A bar for each fence, which goes up if the higher adjuster is higher there, and a tick at what's
+// left over. All charts have the same scale, so that pairs can be compared.
+pub view GapChart(pair: PairSummary, least_slots: Int = 12, ...div) {
+  live slots = max(pair.gaps.size, least_slots)
 
-  <svg
-    class="gap-chart"
-    viewBox="0 -{top} {@slots * 10} {top * 2}"
-    preserveAspectRatio="none"
-    aria-hidden="true"
-    ...
-  >
-    for index, gap in gaps key index {
-      height = gap.abs().clamp(1, top)
-      <rect
-        class={if gap > 0 { "up" } else if gap < 0 { "down" } else { "level" }}
-        x={index * 10 + 1}
-        y={if gap > 0 { -height } else { 0 }}
-        width="8"
-        height={height}
-      />
-    }
-    <line x1="0" x2={@slots * 10} y1="0" y2="0"/>
-  </svg>
+  <div class="scaled" aria-hidden="true" ...>
+    <div class="axis">
+      for label in ["≥{top}", "{top / 2}", "0", "-{top / 2}", "≤-{top}"] { <span>{label}</span> }
+    </div>
+    <svg class="gap-chart" viewBox="0 -{top} {@slots * 10} {top * 2}" preserveAspectRatio="none">
+      for level in [-top, -top / 2, top / 2, top] {
+        <line class="faint" x1="0" x2={@slots * 10} y1={level} y2={level}/>
+      }
+      for index, gap in pair.gaps key index {
+        height = gap.abs().clamp(1, top)
+        <rect
+          class={if gap > 0 { "up" } else if gap < 0 { "down" } else { "level" }}
+          x={index * 10 + 1}
+          y={if gap > 0 { -height } else { 0 }}
+          width="8"
+          height={height}
+        />
+      }
+      <line x1="0" x2={@slots * 10} y1="0" y2="0"/>
+      <path class="ticks" d={ticks(pair.left_overs)}/>
+    </svg>
+  </div>
+  // The ticks stop where the scale does, so this has their figures.
+  <div class="evidence left-overs">
+    <i></i>
+    "Left over, bar by bar: {pair.left_overs.map(it => it.map(brief) else "not checked").join(", ")}"
+  </div>
 }
 
-// A bar stops at this many points, so that the usual gaps are tall enough to see.
+fn ticks(left_overs: [Points?]) -> Text {
+  var path = ""
+  for index, left_over in left_overs {
+    figure = left_over else continue
+    path.add("M{index * 10} {-figure.clamp(points.whole(-top), points.whole(top))}h10")
+  }
+
+  path
+}
+
+// The scale stops at this many points, so that the usual gaps are tall enough to see.
 const top = 40

@@ -59,7 +59,7 @@ view PairCards(pairs: List<PairSummary>) {
           </a>
         </h3>
         <div class="row"><VerdictBadges pair={pair}/></div>
-        <GapChart gaps={pair.gaps}/>
+        <GapChart pair={pair}/>
         <Evidence pair={pair}/>
       </li>
     }
@@ -108,9 +108,9 @@ view PairScreen(
     </div>
   }
   <figure class="card stack">
-    <GapChart gaps={@pair.gaps} least_slots={24} class="tall"/>
+    <GapChart pair={@pair} least_slots={24} class="tall"/>
     <figcaption class="muted">
-      "Each bar is a fence, drawn up to 40 points. It goes up where {@pair.higher.name} is higher."
+      "Each bar is a fence, drawn up to 40 points. It goes up where {@pair.higher.name} is higher, and its tick is what's left over toward {@pair.higher.name} once the slope is taken off."
     </figcaption>
   </figure>
   <section>
