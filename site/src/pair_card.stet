@@ -26,7 +26,7 @@ pub view VerdictBadges(pair: PairSummary) {
 
 pub view MarksExplained() {
   <p class="marks-explained">
-    "Hail fades, so each step is checked against the slope in the fields behind it: a pattern is “Beyond the slope” if there's still some left over at four fences in five and 5 points on average, “Slope not checked” if fewer than three fences could be checked, and otherwise “May be the storm”."
+    "Hail fades, so each step is checked against the slope in the fields behind it: a pattern is “Beyond the slope” if at least four in five checked fences have some left over and they average 5 points or more, “Slope not checked” if fewer than three fences could be checked, and otherwise “May be the storm”."
   </p>
 }
 

@@ -48,7 +48,6 @@ pub view ReviewPanel(review: Review, edit spotlight: PairIds?, on.choose: Square
 view PairItem(pair: PairSummary, is_lit: Bool, on.toggle) {
   <li class="pair">
     <h3>{headline(pair)}</h3>
-    <Evidence pair={pair}/>
     <div class="row">
       <VerdictBadges pair={pair}/>
       <button
@@ -61,5 +60,6 @@ view PairItem(pair: PairSummary, is_lit: Bool, on.toggle) {
         "Spotlight"
       </button>
     </div>
+    <Evidence pair={pair}/>
   </li>
 }
