@@ -9,6 +9,7 @@ import ./pairs
 import ./people { id_of, invited }
 import ./reports { Report, at, making_final, report_as_final, report_fields, wheat }
 import ./second_looks { send_to }
+import ./steps { Strips }
 import ./storms { open_storm }
 import ./crew
 import ./voiding { void_call }
@@ -152,6 +153,49 @@ test "nothing tells others what a voided estimate said, or why it was voided" wi
 
     for outsider in [bo, cy] { guess_at_a1(outsider, storm) }
     finish_and_be_cleared(cy, cy_id)
+  })
+}
+
+test "no slope tells anyone what's in a draft behind a fence" with scenarios {
+  set_time_limit(5m)
+  two_worlds.run(play, worlds => {
+    (storm, admin) = (open_storm(), signed_in("admin"))
+    ((ann, _), (bo, _), (cy, cy_id)) = (invited("Ann"), invited("Bo"), invited("Cy"))
+    report_as_final(ann, storm, "B1 wheat 20, B2 wheat 20, B3 wheat 20")
+    report_as_final(bo, storm, "C1 wheat 40, C2 wheat 40, C3 wheat 40, D2 wheat 40, D3 wheat 40")
+    _ = worlds.secretly_either(
+      owner: cy,
+      outsiders: [admin, ann, bo],
+      () => cy.post_call(Server.reports.add(storm, at("A1"), wheat(30))),
+      () => cy.post_call(Server.reports.add(storm, at("A1"), wheat(0))),
+    )
+
+    for outsider in [admin, ann, bo] { guess_at_a1(outsider, storm) }
+    finish_and_be_cleared(cy, cy_id)
+    admin.send(Server.people.invite("Di", "di@example.com", :adjuster))
+    admin.send(Server.people.withdraw(id_of(admin, "Di")))
+  })
+}
+
+test "nothing tells a pattern's two adjusters whom its second looks point to" with scenarios {
+  set_time_limit(5m)
+  two_worlds.run(play, worlds => {
+    (crew, (di, di_id)) = (Strips(), invited("Di"))
+    storm = crew.storm(List.filled(3, Text("20 20 40 40")))
+    for label in ["C1", "C2", "C3"] { send_to(di_id, storm, label) }
+    for label in ["C1", "C2"] {
+      di.send(Server.second_looks.record(storm, at(label), wheat(30)))
+    }
+
+    _ = worlds.secretly_either(
+      owner: di,
+      outsiders: [crew.ann, crew.bo],
+      () => di.post_call(Server.second_looks.record(storm, at("C3"), wheat(30))),
+      () => di.post_call(Server.second_looks.record(storm, at("C3"), wheat(40))),
+    )
+
+    for outsider in [crew.ann, crew.bo] { guess_at_a1(outsider, storm) }
+    finish_and_be_cleared(crew.bo, crew.bo_id)
   })
 }
 

@@ -134,6 +134,14 @@ fn figure(loss: Loss?) -> Text {
   if loss is some(n) { "{n}" } else { "-" }
 }
 
+fn Model.look_count(self, whose: Person, other: Person) -> Int {
+  @picks.count(
+    (plot, pick) => @entries[plot].owner == whose
+      and pick.found is not none
+      and pick.inspector != other
+  )
+}
+
 fn Model.view(self, who: Person) -> View {
   shown =
     Plot.all.filter(plot => @plots_of(who).has(plot) or (@is_final(plot) and not @reports(who)))
@@ -153,7 +161,9 @@ fn Model.view(self, who: Person) -> View {
 
       // Four in five of three or four fences is all of them.
       if shared.size >= 3 and shared.all(((a, b)) => a.loss > b.loss) {
-        patterns.push("{high.name} over {low.name}")
+        // No fence on this map has a square behind it. marks_model.tests has larger maps.
+        counts = "{@look_count(high, low)} {@look_count(low, high)}"
+        patterns.push("{high.name} over {low.name} not_checked {counts}")
       }
     }
   }
@@ -210,9 +220,11 @@ fn Crew.view(self, who: Person) -> View {
     steps: map.steps.map(step => step.points).sorted(),
     errands: errands.map(it => "{it.square} {figure(it.found?.loss)}").sorted(),
     pairs: map.review.map(review => {
-      review.pairs
-        .filter(it => it.verdict is :pattern)
-        .map(it => "{it.higher.name} over {it.lower.name}")
+      review.pairs.filter(it => it.verdict is :pattern).map(it => {
+        (some(mark), some(readings)) = (it.mark, it.readings) else never
+        counts = "{readings.higher.look_count} {readings.lower.look_count}"
+        "{it.higher.name} over {it.lower.name} {mark.name} {counts}"
+      })
     }),
     looks: map.review.map(review => {
       review.looks.map(it => "{it.square} {it.first.loss} {figure(it.second?.loss)}").sorted()
