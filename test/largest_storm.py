@@ -2,7 +2,8 @@
 """Fills the largest map on the built server, and checks what a supervisor then gets.
 
 Two adjusters report at the same time, in a checkerboard, so that every fence is compared. Then
-every field is voided.
+every field is voided. In a second storm they take blocks of four, so that every fence has a slope,
+and every field gets a second look.
 """
 import json
 import os
@@ -56,25 +57,58 @@ def invited(admin, name, mail_number):
     return signed_in(name)
 
 
-def report_half(adjuster, storm_id, parity, loss):
+def report_half(adjuster, storm_id, parity, loss, block=1):
     report = {"crop": "wheat", "loss": loss, "note": NOTE}
     squares = [
         f"{chr(ord('A') + column)}{row + 1}"
         for row in range(ROWS)
         for column in range(COLUMNS)
-        if (row + column) % 2 == parity
+        if (row // block + column // block) % 2 == parity
     ]
     for square in squares:
         adjuster.call("reports/add", storm_id=storm_id, square=square, report=report)
     adjuster.call("reports/make_final", storm_id=storm_id, seen=[[it, report] for it in squares])
 
 
+def open_largest(admin, name):
+    details = {"name": name, "date": "2026-07-14", "columns": COLUMNS, "rows": ROWS}
+    return admin.call("storms/open", details=details)
+
+
+def check_marks(admin, ann, bo, cy):
+    storm_id = open_largest(admin, "Blocks")
+    report_half(ann, storm_id, 0, 40, block=2)
+    report_half(bo, storm_id, 1, 55, block=2)
+    crew = admin.call("look_lists/inspectors", storm_id=storm_id)
+    [cy_id] = [it["id"] for it in crew if it["name"] == "cy"]
+    for field in admin.call("maps/of_storm", storm_id=storm_id)["fields"]:
+        place = {"storm_id": storm_id, "square": field["square"]}
+        admin.call("second_looks/pick", **place)
+        admin.call("second_looks/send", **place, seen=None, inspector_id=cy_id)
+        cy.call("second_looks/record", **place, report={"crop": "wheat", "loss": 44, "note": NOTE})
+
+    started = time.monotonic()
+    storm = admin.call("maps/of_storm", storm_id=storm_id)
+    print(f"the map with second looks took {time.monotonic() - started:.2f} s")
+    fences = (COLUMNS // 2 - 1) * ROWS + COLUMNS * (ROWS // 2 - 1)
+    assert [(step["slope"], step["left_over"]) for step in storm["steps"]] == [(0, 15)] * fences
+    [pair] = storm["review"]["pairs"]
+    assert (pair["mark"], pair["left_overs"]) == ("beyond_slope", [15] * fences)
+    half = COLUMNS * ROWS // 2
+    assert pair["readings"] == {
+        "higher": {"look_count": half, "average_over": 11, "is_off": True},
+        "lower": {"look_count": half, "average_over": -4, "is_off": False},
+    }
+    assert admin.call("pairs/across_storms", season=None)["pairs"] == [pair]
+    ids = {"one_id": pair["lower"]["id"], "other_id": pair["higher"]["id"]}
+    assert admin.call("pairs/detail", **ids, season=None)["summary"] == pair
+
+
 def check():
     wait_for_log("listening on", 1)
     admin = signed_in("admin")
     ann, bo = invited(admin, "ann", 1), invited(admin, "bo", 2)
-    details = {"name": "Largest", "date": "2026-07-14", "columns": COLUMNS, "rows": ROWS}
-    storm_id = admin.call("storms/open", details=details)
+    storm_id = open_largest(admin, "Largest")
     with ThreadPoolExecutor() as pool:
         list(pool.map(report_half, [ann, bo], [storm_id] * 2, [0, 1], [40, 55]))
 
@@ -86,6 +120,7 @@ def check():
     [pair] = admin.call("pairs/across_storms", season=None)["pairs"]
     assert (pair["higher"]["name"], pair["verdict"]) == ("bo", "pattern")
     assert pair["gaps"] == [15] * FENCES
+    assert (pair["mark"], pair["left_overs"]) == ("not_checked", [None] * FENCES)
 
     for field in storm["fields"]:
         place = {"storm_id": storm_id, "square": field["square"]}
@@ -97,6 +132,8 @@ def check():
     assert [it["reason"] for it in storm["voided"]] == [NOTE] * COLUMNS * ROWS
     assert len(ann.call("maps/of_storm", storm_id=storm_id)["voided"]) == COLUMNS * ROWS // 2
     assert admin.call("pairs/across_storms", season=None)["pairs"] == []
+
+    check_marks(admin, ann, bo, invited(admin, "cy", 3))
 
 
 settings = {"ADMIN_EMAIL": "admin@example.com", "ADMIN_PASSWORD": PASSWORD, "SMTP": "log"}
