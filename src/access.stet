@@ -3,7 +3,8 @@
 import calls
 import server/backend { Tx, User }
 import server/private_rows
-import ../share/grid { Square }
+import ../share/crops { Loss }
+import ../share/grid { Column, Row, Square }
 import ./fences
 import ./fences { Fence, Field, are_comparable }
 import ./state {
@@ -110,6 +111,7 @@ pub fn fences_seen(db: State, user: User, storm_id: Str) -> List<Fence> {
     fence.near.storm_id == storm_id and shows_both_sides(db, user, fence)
   }
 
+  claim every fence in result { has_final_slope(db, user, fence) }
   claim misses_no_fence(db, user, storm_id, result)
   claim result.all_distinct(fence => fence.place())
 
@@ -303,6 +305,25 @@ pub spec fn is_shown(db: State, user: User, field: Field) -> Bool {
 
 pub spec fn shows_both_sides(db: State, user: User, fence: Fence) -> Bool {
   is_shown(db, user, fence.near) and is_shown(db, user, fence.far)
+}
+
+// The loss in the next square beyond `side`, if that's a final estimate on the map which the user
+// may see, and has that side's adjuster and crop.
+spec fn final_loss_behind(db: State, user: User, side: Field, across: Field) -> Loss? {
+  row = try Row.of(side.square.row + (side.square.row - across.square.row))
+  column = try Column.of(side.square.column + (side.square.column - across.square.column))
+  (storm_id, square) = (side.storm_id, Square { row, column })
+  owner = try db.estimates.row((storm_id, square))?.owner
+  saved = try saved_estimate(db, storm_id, square)
+  is_open = has_finished(db, storm_id, owner) and may_see(db, user, storm_id, square)
+  if is_open and owner == side.adjuster_id and saved.crop == side.crop { saved.loss } else { none }
+}
+
+pub spec fn has_final_slope(db: State, user: User, fence: Fence) -> Bool {
+  fence.has_slope_from(
+    final_loss_behind(db, user, fence.near, fence.far),
+    final_loss_behind(db, user, fence.far, fence.near),
+  )
 }
 
 pub spec fn misses_no_fence(db: State, user: User, storm_id: Str, found: [Fence]) -> Bool {

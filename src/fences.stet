@@ -21,6 +21,10 @@ type ByPlace = Map<(Text, Square), Field>
 
 // This is the only way to make a Fence.
 fn Fence.between(by_place: ByPlace, near: Field, far: Field) -> Fence? {
+  claim if result is some(fence) {
+    fence.has_slope_from(loss_behind(by_place, near, far), loss_behind(by_place, far, near))
+  }
+
   is_next = near.square.east() == far.square or near.square.south() == far.square
   is_alike = near.storm_id == far.storm_id and near.crop == far.crop
   if is_next and is_alike and near.adjuster_id != far.adjuster_id {
@@ -85,6 +89,30 @@ spec fn has_one_per_square(fields: [Field]) -> Bool {
   }
 }
 
+// Whether `field` is the next in line on `side` of the fence, and has that side's adjuster and
+// crop.
+pub spec fn is_behind(field: Field, side: Field, across: Field) -> Bool {
+  field.square.row - side.square.row == side.square.row - across.square.row
+    and field.square.column - side.square.column == side.square.column - across.square.column
+    and (field.storm_id, field.adjuster_id, field.crop)
+      == (side.storm_id, side.adjuster_id, side.crop)
+}
+
+pub spec fn loss_in_line(fields: [Field], side: Field, across: Field) -> Loss? {
+  fields.first_where(field => is_behind(field, side, across))?.loss
+}
+
+// Rule 25, given the losses that count just before and just after the fence. Units are tenths.
+pub spec fn Fence.has_slope_from(self, before: Loss?, after: Loss?) -> Bool {
+  slope = @slope else return before is none and after is none
+  match (before, after) {
+    (some(b), some(a)) => slope.units * 2 == ((@near.loss - b) + (a - @far.loss)) * 10
+    (some(b), none) => slope.units == (@near.loss - b) * 10
+    (none, some(a)) => slope.units == (a - @far.loss) * 10
+    (none, none) => false
+  }
+}
+
 // Looks only east and south of each field, so that no fence is found twice.
 pub fn find(fields: [Field]) -> List<Fence> {
   claim every fence in result { fields.has(fence.near) and fields.has(fence.far) }
@@ -100,17 +128,47 @@ pub fn find(fields: [Field]) -> List<Fence> {
     }
   }
 
+  // Each slope comes from the fields in line with its fence.
+  claim if has_one_per_square(fields) {
+    every fence in result {
+      fence.has_slope_from(
+        loss_in_line(fields, fence.near, fence.far),
+        loss_in_line(fields, fence.far, fence.near),
+      )
+    }
+  }
+
   // None counts twice.
   claim if fields.all_distinct(field => (field.storm_id, field.square)) {
     result.all_distinct(fence => fence.place())
   }
 
   by_place = Map.of(fields, field => ((field.storm_id, field.square), field))
+  prove if has_one_per_square(fields) {
+    every side in fields {
+      every across in fields {
+        loss_behind(by_place, side, across) == loss_in_line(fields, side, across)
+      }
+    }
+  }
+
   east = fields.filter_map(near => fence_beyond(by_place, near, near.square.east()))
   south = fields.filter_map(near => fence_beyond(by_place, near, near.square.south()))
+  prove if fields.all_distinct(field => (field.storm_id, field.square)) {
+    east.all_distinct(fence => fence.place())
+  }
+
+  prove if fields.all_distinct(field => (field.storm_id, field.square)) {
+    south.all_distinct(fence => fence.place())
+  }
+
+  prove every fence in east { fence.near.square.row == fence.far.square.row }
+  prove every fence in south { fence.near.square.row != fence.far.square.row }
   east + south
 }
 
 fn fence_beyond(by_place: ByPlace, near: Field, next: Square?) -> Fence? {
+  claim if result is some(fence) { fence.near == near }
+
   Fence.between(by_place, near, try by_place.get((near.storm_id, try next)))
 }

@@ -6,7 +6,7 @@ import ./access
 import ./account
 import ./fences { Fence }
 import ./patterns { Gap, Mark, Pair, Verdict }
-import ./readings { Readings, Rechecks }
+import ./readings { Readings, Recheck, Rechecks }
 import ./state { State }
 import ./steps { Step }
 
@@ -32,17 +32,29 @@ pub data PairSummary {
 pub fn PairSummary.new(db: State, pair: Pair, rechecks: Rechecks) -> PairSummary {
   claim result.higher.id == pair.higher_id and result.lower.id == pair.lower_id
   claim result.verdict == pair.verdict() and is_permutation(result.gaps, pair.gaps())
+  claim result.mark == pair.mark() and result.readings == Readings.of(pair, rechecks)
 
-  gaps = pair.gaps()
-  order = gaps.sorted_indexes((one, other) => one > other)
+  // Each bar has its own fence's left over.
+  claim result.left_overs.size == result.gaps.size
+  claim every i, gap in result.gaps {
+    pair.fences.any(fence => {
+      gap == patterns.lead(pair.higher_id, fence)
+        and result.left_overs[i]?.units == patterns.left_over(pair.higher_id, fence)
+    })
+  }
+
+  spec unsorted = pair.gaps_with_left_overs()
+  bars = pair.gaps_with_left_overs().sorted_by(bar => -bar.0)
+  prove unsorted.map(bar => bar.0) == pair.gaps()
+  proof permutation_map(bars, unsorted, bar => bar.0)
   PairSummary {
     higher: Adjuster(db, pair.higher_id),
     lower: Adjuster(db, pair.lower_id),
     verdict: pair.verdict(),
     mark: pair.mark(),
     readings: Readings.of(pair, rechecks),
-    gaps: order.map(index => gaps[index]),
-    left_overs: order.map(index => pair.fences[index].left_over_toward(pair.higher_id)),
+    gaps: bars.map(bar => bar.0),
+    left_overs: bars.map(bar => bar.1),
     storm_count: Set.of(pair.fences.map(fence => fence.near.storm_id)).size,
     rests_on_one_field: all_touch_one_field(pair.fences),
   }
@@ -92,6 +104,11 @@ export query detail(
       )
   }
 
+  claim if succeeds {
+    result.steps
+      == steps.largest_first(db, Pair.of(one_id, other_id, fences_in(db, user, season)).fences)
+  }
+
   pair = Pair.of(one_id, other_id, fences_in(db, User.of_staff(staff), season))
   if pair.fences.is_empty() {
     fail calls.not_found("Those two adjusters don't share a fence.")
@@ -111,6 +128,9 @@ spec fn is_counted(db: State, user: User, season: Int?, storm_id: Str) -> Bool {
 
 // Gives the ids of the storms in that season which the user supervises.
 fn storms_in(db: State, user: User, season: Int?) -> List<Text> {
+  claim every id: Text { result.has(id) == is_counted(db, user, season, id) }
+  claim result.all_distinct(id => id)
+
   db.storms.all().keys().filter(id => {
     is_in_season = season is none or season == db.storms.get(id).map(storm => Int(storm.date.year))
     is_in_season and access.may_review(db, user, id)
@@ -118,6 +138,11 @@ fn storms_in(db: State, user: User, season: Int?) -> List<Text> {
 }
 
 fn rechecks_in(db: State, user: User, season: Int?) -> Rechecks {
+  claim every it: Recheck {
+    (result.get(it.adjuster_id) is some(own) and own.has(it))
+      == (is_counted(db, user, season, it.storm_id) and it.counts(db, user))
+  }
+
   readings.rechecks_in(db, user, storms_in(db, user, season))
 }
 
@@ -127,6 +152,7 @@ fn fences_in(db: State, user: User, season: Int?) -> List<Fence> {
     is_counted(db, user, season, fence.near.storm_id) and access.shows_both_sides(db, user, fence)
   }
 
+  claim every fence in result { access.has_final_slope(db, user, fence) }
   claim every id: Text {
     if is_counted(db, user, season, id) { access.misses_no_fence(db, user, id, result) }
   }
@@ -144,6 +170,7 @@ fn fences_in(db: State, user: User, season: Int?) -> List<Fence> {
       access.misses_no_fence(db, user, earlier, found)
     }
 
+    invariant every fence in found { access.has_final_slope(db, user, fence) }
     invariant found.all_distinct(fence => fence.place())
 
     found += access.fences_seen(db, user, id)

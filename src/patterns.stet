@@ -32,6 +32,11 @@ fn total(gaps: [Gap]) -> Int { gaps.sum(gap => Int(gap)) }
 
 // Whether these figures are enough to go by.
 pub fn are_firm(figures: [Points]) -> Bool {
+  claim result == is_firm(figures.map(figure => figure.units))
+
+  // Nothing is firm on fewer than three figures that really go that way.
+  claim if result { figures.count(figure => figure > 0) >= 3 }
+
   is_usually_above = figures.count(figure => figure > 0) * 5 >= figures.size * 4
   figures.size >= 3 and is_usually_above and figures.sum() >= points.whole(5) * figures.size
 }
@@ -83,6 +88,10 @@ pub fn Pair.gaps(self) -> List<Gap> {
   @fences.map(fence => gap_for(@higher_id, fence))
 }
 
+pub fn Pair.gaps_with_left_overs(self) -> List<(Gap, Points?)> {
+  @fences.map(fence => (gap_for(@higher_id, fence), fence.left_over_toward(@higher_id)))
+}
+
 pub fn Pair.verdict(self) -> Verdict {
   claim if result is :pattern { @fences.count(fence => is_higher(@higher_id, fence)) >= 3 }
   claim (result is :pattern) == is_consistently_higher(@higher_id, @fences)
@@ -93,8 +102,23 @@ pub fn Pair.verdict(self) -> Verdict {
 
 // Only a pattern has one.
 pub fn Pair.mark(self) -> Mark? {
+  spec checked = @fences.filter_map(fence => left_over(@higher_id, fence))
+  claim (result is not none) == is_consistently_higher(@higher_id, @fences)
+  claim if result is some(mark) {
+    (mark is :not_checked) == (checked.size < 3) and (mark is :beyond_slope) == is_firm(checked)
+  }
+
+  // Nobody is blamed for steps that the storm's own slope accounts for.
+  claim if result is some(:beyond_slope) { checked.count(tenths => tenths > 0) >= 3 }
+
   if @verdict() is not :pattern { return none }
-  mark_for(@fences.filter_map(fence => fence.left_over_toward(@higher_id)))
+  left_overs = @fences.filter_map(fence => fence.left_over_toward(@higher_id))
+  prove every fence in @fences {
+    fence.left_over_toward(@higher_id)?.units == left_over(@higher_id, fence)
+  }
+
+  proof left_overs_agree(@higher_id, @fences)
+  mark_for(left_overs)
 }
 
 // Patterns come first, in the order of their marks, and then the widest of each kind.
@@ -166,6 +190,20 @@ pub spec fn lead(adjuster_id: Str, fence: Fence) -> Int {
   }
 }
 
+// In tenths of a point, when the fence is crossed toward this adjuster.
+pub spec fn left_over(adjuster_id: Str, fence: Fence) -> Int? {
+  eastward = (try fence.slope).units
+  lead(adjuster_id, fence) * 10
+    - (if fence.near.adjuster_id == adjuster_id { -eastward } else { eastward })
+}
+
+// Rule 26, for figures in tenths of a point.
+pub spec fn is_firm(tenths: [Int]) -> Bool {
+  tenths.size >= 3
+    and tenths.count(it => it > 0) * 100 >= tenths.size * 80
+    and tenths.sum() >= tenths.size * 50
+}
+
 // What NOTES.md means by "consistently in one direction". `shared` is one pair's fences.
 pub spec fn is_consistently_higher(adjuster_id: Str, shared: [Fence]) -> Bool {
   shared.size >= 3
@@ -176,6 +214,17 @@ pub spec fn is_consistently_higher(adjuster_id: Str, shared: [Fence]) -> Bool {
 pub spec fn Pair.is_of(self, one_id: Str, other_id: Str) -> Bool {
   (@higher_id == one_id and @lower_id == other_id)
     or (@higher_id == other_id and @lower_id == one_id)
+}
+
+proof fn left_overs_agree(adjuster_id: Str, shared: [Fence]) {
+  require every fence in shared {
+    fence.left_over_toward(adjuster_id)?.units == left_over(adjuster_id, fence)
+  }
+
+  claim shared.filter_map(fence => fence.left_over_toward(adjuster_id)).map(it => it.units)
+    == shared.filter_map(fence => left_over(adjuster_id, fence))
+
+  if shared.size > 0 { left_overs_agree(adjuster_id, shared[..shared.size - 1]) }
 }
 
 proof fn leads_cancel(one_id: Str, other_id: Str, shared: [Fence]) {

@@ -24,7 +24,9 @@ const most_suggested = 5
 pub fn of_storm(db: State, user: User, storm_id: Str, found: [Fence]) -> Review? {
   claim (result is not none) == access.supervises(db, user, storm_id)
   claim if result is some(review) {
-    review.pairs == patterns.pairs_in(found).map(pair => PairSummary(db, pair, readings.rechecks_in(db, user, [storm_id])))
+    review.pairs
+      == patterns.pairs_in(found)
+        .map(pair => PairSummary(db, pair, readings.rechecks_in(db, user, [storm_id])))
   }
 
   if not access.may_review(db, user, storm_id) { return none }

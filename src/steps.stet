@@ -28,6 +28,16 @@ pub fn Step.new(db: State, fence: Fence) -> Step {
   claim (result.high.is_of(fence.near) and result.low.is_of(fence.far))
     or (result.high.is_of(fence.far) and result.low.is_of(fence.near))
 
+  // The fence is crossed toward the higher side, and the slope and what's left over make the step.
+  claim if fence.slope is some(slope) {
+    result.slope is some(shown)
+      and shown == (if result.high.is_of(fence.far) { slope } else { -slope })
+      and result.left_over is some(left_over)
+      and left_over.units == result.points * 10 - shown.units
+  } else {
+    result.slope is none and result.left_over is none
+  }
+
   storm_id = fence.near.storm_id
   storm = db.storms.get(storm_id)?.name else panic("a storm that has fields isn't deleted")
   (near, far) = (Side(db, fence.near), Side(db, fence.far))

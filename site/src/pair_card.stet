@@ -13,7 +13,7 @@ table label_of(verdict: Verdict) -> Str {
 
 table mark_label(mark: Mark) -> Str {
   :beyond_slope => "Beyond the slope"
-  :not_checked => "Slope not checked"
+  :not_checked  => "Slope not checked"
   :may_be_storm => "May be the storm"
 }
 
@@ -59,7 +59,9 @@ pub view SlopeEvidence(pair: PairSummary) {
   if pair.mark is not none {
     <p class="evidence checked">
       "{@checked.size.with_noun("fence", "fences")} checked against the slope"
-      if points.average(@checked) is some(average) { ", with {average} points left over on average" }
+      if points.average(@checked) is some(average) {
+        ", with {average} points left over on average"
+      }
       "."
     </p>
   }

@@ -2,7 +2,10 @@
 import router
 import ../../src/pairs { PairSummary }
 import ./layout { Shell }
-import ./pair_card { Caution, Evidence, GapChart, MarksExplained, SlopeEvidence, VerdictBadges, WhoIsOff, headline, mean_gap }
+import ./pair_card {
+  Caution, Evidence, GapChart, MarksExplained, SlopeEvidence, VerdictBadges, WhoIsOff, headline,
+  mean_gap,
+}
 import ./step_table { StepTable }
 
 view PairsScreen(edit season: Int? = none) at "/pairs" in Shell {
