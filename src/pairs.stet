@@ -46,7 +46,6 @@ pub fn PairSummary.new(db: State, pair: Pair, rechecks: Rechecks) -> PairSummary
   spec unsorted = pair.gaps_with_left_overs()
   bars = pair.gaps_with_left_overs().sorted_by(bar => -bar.0)
   prove unsorted.map(bar => bar.0) == pair.gaps()
-  proof permutation_map(bars, unsorted, bar => bar.0)
   PairSummary {
     higher: Adjuster(db, pair.higher_id),
     lower: Adjuster(db, pair.lower_id),
@@ -169,9 +168,6 @@ fn fences_in(db: State, user: User, season: Int?) -> List<Fence> {
     invariant every earlier in storm_ids[..done] {
       access.misses_no_fence(db, user, earlier, found)
     }
-
-    invariant every fence in found { access.has_final_slope(db, user, fence) }
-    invariant found.all_distinct(fence => fence.place())
 
     found += access.fences_seen(db, user, id)
   }

@@ -113,10 +113,6 @@ pub fn Pair.mark(self) -> Mark? {
 
   if @verdict() is not :pattern { return none }
   left_overs = @fences.filter_map(fence => fence.left_over_toward(@higher_id))
-  prove every fence in @fences {
-    fence.left_over_toward(@higher_id)?.units == left_over(@higher_id, fence)
-  }
-
   proof left_overs_agree(@higher_id, @fences)
   mark_for(left_overs)
 }
@@ -246,6 +242,7 @@ pub proof fn patterns_are_found(found: [Fence], one_id: Str, other_id: Str) {
 
   // If they share a fence, they have a pair, and it has all of their fences.
   if pairs_in(found) returns pairs {
+    prove found.filter(fence => fence.is_between(other_id, one_id)) == shared
     prove every pair in pairs {
       if pair.is_of(one_id, other_id) { pair.fences == shared }
     }
