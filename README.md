@@ -2,8 +2,10 @@
 
 Hail adjusters pool their field estimates, and the app shows where damage seems to jump just because a different person assessed the next field.
 
-- **An adjuster** picks a square on a storm's map, and enters its crop and loss. When they make their estimates final, they see everyone else's: the storm's path in shaded squares, with a bar on each fence where the adjuster changes.
+- **An adjuster** picks a square on a storm's map, and enters its crop and loss. When they make their estimates final, they see everyone else's: the storm's path in shaded squares, with a bar on each fence where the adjuster changes. Each step comes with the slope of the fields behind it, and what that leaves over.
 - **A supervisor** opens storms, sees which pairs of adjusters differ consistently in one direction, and picks fields for a second look by someone else. They can void a final estimate that's wrong, which frees its square.
+
+Hail fades toward a storm's edge, so each pattern is marked "Beyond the slope", "Slope not checked" or "May be the storm", and says which of its two adjusters the second looks point to. The slope assumes that the damage runs straight through the fence. A storm that bends at the fence can fool it, either by putting two fair adjusters beyond the slope or by hiding a real difference.
 
 [NOTES.md](NOTES.md) has the rules, including those that [the brief](SPEC.md) doesn't give.
 
@@ -29,18 +31,21 @@ The numbers are those of the rules in NOTES.md.
 | Roles (1, 5) | One function changes roles, and only an admin changes a saved rank. Any change that lowers a supervisor's rank to an adjuster's leaves them final in each storm that has final estimates, unless they have drafts there or haven't accepted their invitation. Nobody else becomes final without a field, and making an adjuster an adjuster makes them final nowhere | That the saved rank changes just when the account's role does is checked on every change, and isn't proved. Nor is the rule that only a supervisor sets another's name, which is checked in the same way |
 | Fences (8, 9, 15) | Two fields are compared exactly if the person may see both, they share a side, a crop and a storm, and they have different adjusters. Each fence counts once, in one storm or over a season. Its sides have the saved first estimates, so never a second look. Each fence is sent as one step, with each side's own square, adjuster and loss | The order of the steps, and the names and crop on them, are only tested |
 | Patterns (10, 11) | One adjuster is named as higher in a pattern exactly if the two share three or more fences, and that one is higher at four in five and on average. Each pair is listed once, with all of its fences. Only the queries for a storm and for the Pairs screens work out pairs, and they give an adjuster none, nor a count of patterns | The order of the pairs, the caution about one field and the suggested fields are only tested |
+| Slopes (22 to 25) | A fence's slope is as rule 25 says, from just the final estimates in line with it on that storm's map, which the person may see. So it never comes from a draft, a voided estimate or a second look. It's sent with its step, crossed toward the higher side, with the rest of the step as left over. The two rows above still hold, so no slope or second look changes a step or a pattern | How the page writes them is only tested |
+| Marks (24, 26, 27) | Every pattern has the mark that rule 27 gives, and no other pair has one. It's judged on the fences of just the storms that the screen covers and the viewer supervises. Nothing is beyond the slope without three fences that have something left over. Each gap is sent with the left over of a fence that has that gap | The page works out the number of fences checked and their average, which is only tested. So are the chart, and the counts on a storm's card |
+| Who is off (24, 26, 28, 29) | A pattern counts each recorded second look at its adjusters' estimates on the map, once, in just the storms that the screen covers and the viewer supervises. It leaves out exactly those that found another crop or that the other of the two took. They point to an adjuster exactly if the amounts are firm in the pattern's direction, and so never on fewer than three that go that way | The averages that are shown, and the page's sentences, are only tested |
 | Second looks (12 to 15) | No mutation lets anyone but a supervisor with no drafts in that storm pick a field, or picks a draft, or sends someone to their own field. Nor can a supervisor pick their own field, send anyone there or withdraw its look. Picking, sending and withdrawing do just that, to just that field. Only the person who was sent records a result, and they can. It's saved as it was sent, with whether it was blind. It's never changed or lost, and leaves the first estimate alone. The two functions that open results give each only to its inspector and to those who supervise that storm | That an adjuster can't tell that their field was picked is only tested. So are the lists of second looks, and that a valid pick is accepted |
 | Voiding (4, 16 to 18) | No mutation lets anyone but a supervisor of that storm void an estimate, or voids a draft or their own. A final estimate only leaves the map by being kept as it was, with its recorded second look, who voided it and when, and none of that is ever changed or removed. Nothing is left on its square to compare. A void takes the estimate of the adjuster whom the request names, saves its reason, and leaves the other squares alone. It changes for nobody whether they can report, or see others' estimates. A map is sent with a voided estimate and its reason exactly if the person made it or supervises that storm | That a valid void is accepted is only tested, and so is that the page names the adjuster whom it shows. So are the names, the time and the second look that are shown with a voided estimate, and the counts of fields |
 | Names and dates (19 to 21) | No change gives a storm another's name and date, or a date before 2000 or still to come, or gives a person another's name | That other names and dates are accepted is only tested. So is that two names are the same if they differ only in capitals or in spaces at either end |
 
 The proofs are about calls that return, and take the word of Stet's library for its store and for who is calling. The rules about changes don't cover rows that an earlier release saved. Nothing about the page or about signing in is proved.
 
-The page's tests read back its maps, tables and figures. src/model.tests compares the server with a plain model of the rules, through changes of role and restarts, and with three actions at once. src/access.tests plays scenes that differ only in a secret, and compares all that outsiders are sent. Other tests hold a request open across a change of role, lose replies and crash the server, and a script fills the largest map on the built server, and voids all of it. Nothing can stop an adjuster who has finished from telling one who hasn't. One hail that's opened under two names, or on two dates, isn't caught either, and an adjuster could finish one and read it while reporting the other.
+The page's tests read back its maps, tables and figures. src/model.tests compares the server with a plain model of the rules, through changes of role and restarts, and with three actions at once. src/marks_model.tests does so for slopes, marks and who is off, on random maps. src/access.tests plays scenes that differ only in a secret, and compares all that outsiders are sent. Other tests hold a request open across a change of role, lose replies and crash the server, and a script fills the largest map on the built server, voids all of it, and takes a second look at every field of another. Nothing can stop an adjuster who has finished from telling one who hasn't. One hail that's opened under two names, or on two dates, isn't caught either, and an adjuster could finish one and read it while reporting the other.
 
 ## Finding your way
 
-- src/ is the server. Start with state.stet and state_rules.stet, which have the data and its rules, and access.stet, which says who may see what. fences.stet and patterns.stet do the comparing, and privacy.stet has only proofs. The tests are beside the code, in .tests files.
-- site/ is the page, which starts in site/src/app.stet. share/ has the grid and the crops, which both sides use.
+- src/ is the server. Start with state.stet and state_rules.stet, which have the data and its rules, and access.stet, which says who may see what. fences.stet and patterns.stet do the comparing, readings.stet adds up second looks, and privacy.stet has only proofs. The tests are beside the code, in .tests files.
+- site/ is the page, which starts in site/src/app.stet. share/ has the grid, the crops and exact points, which both sides use.
 - package.stet limits what the server and the page can access.
 
 The page uses Stet's look, data tables, dialogs, tabs, toasts, avatars and icons, and the data table's cell rules for the map's arrow keys. It leaves out three parts that might have fitted:
@@ -51,7 +56,7 @@ The page uses Stet's look, data tables, dialogs, tabs, toasts, avatars and icons
 ## Putting it online
 Stet's pages are experimental, and `stet doc KNOWN.pages` lists their known bugs.
 
-The Pairs screen reads every storm that it covers, and begins with all seasons. That took 0.7 seconds for 200,000 fences, which is 100 of the largest maps with a new adjuster at every fence. At 400,000 it was refused for needing too much memory, and then a season has to be given in the address, as in /pairs?season=2026. A supervisor's map comes with all of its voided estimates. With the largest map voided eight times over, and every note at its longest, that was 45 MB and took 0.2 seconds. Nothing limits how fast one signed-in person can call the server.
+The Pairs screen reads every storm that it covers, and begins with all seasons. That took 0.2 seconds for 200,000 fences, which is 100 of the largest maps with a new adjuster at every fence, and one pair's screen took 0.9. At 300,000 it was refused for needing too much memory, and then a season has to be given in the address, as in /pairs?season=2026. A supervisor's map comes with all of its voided estimates. With the largest map voided eight times over, and every note at its longest, that was 45 MB and took 0.2 seconds. Nothing limits how fast one signed-in person can call the server.
 
 Once an estimate has been voided, a release from before voiding won't start on that data.
 
