@@ -1,5 +1,6 @@
 // Compares slopes, marks and who is off with a plain model of rules 22 to 29. It needs larger maps
 // than model.tests has, so it makes them whole, and doesn't go an action at a time.
+import calls { Seen }
 import random
 import sim
 import server/scenarios { TestClient }
@@ -13,7 +14,7 @@ import ./pairs { PairSummary }
 import ./people { invited }
 import ./readings { Reading }
 import ./reports { Report, making_final }
-import ./second_looks { send_to }
+import ./second_looks
 import ./storms { open_storm }
 import ./voiding { void_call }
 
@@ -155,7 +156,8 @@ fn any_crop(edit rng: random.Rng) -> Crop {
   if rng.chance(0.06) { :oats } else { :wheat }
 }
 
-fn enter(crew: [(TestClient, Text)], storm: Str, plots: [Plot]) {
+// One admin does it all, since `send_to` signs in each time, and that many sessions end the oldest.
+fn enter(admin: TestClient, crew: [(TestClient, Text)], storm: Str, plots: [Plot]) {
   for it in plots {
     crew[Int(it.owner)].0.send(Server.reports.add(storm, it.square(), Report {
       crop: it.crop,
@@ -170,12 +172,15 @@ fn enter(crew: [(TestClient, Text)], storm: Str, plots: [Plot]) {
 
   for it in plots {
     if it.check is some(Check { by, crop, loss }) {
-      send_to(crew[Int(by)].1, storm, "{it.square()}")
+      admin.send(Server.second_looks.pick(storm, it.square()))
+      admin.send(
+        Server.second_looks.send(storm, it.square(), Seen<Text?>.of(none), crew[Int(by)].1)
+      )
       crew[Int(by)].0.send(Server.second_looks.record(storm, it.square(), Report { crop, loss }))
     }
 
     if it.is_voided {
-      signed_in("admin").send(void_call(storm, "{it.square()}", crew[Int(it.owner)].1))
+      admin.send(void_call(storm, "{it.square()}", crew[Int(it.owner)].1))
     }
   }
 }
@@ -217,7 +222,7 @@ test "slopes, marks and who is off agree with the model, in each storm and over 
     biases = List.filled_by(4, _ => rng.below(25) - 12)
     for name in ["Rosetown", "Biggar"] {
       (storm, plots) = (open_storm(name), any_map(edit rng, biases))
-      enter(crew, storm, plots)
+      enter(admin, crew, storm, plots)
       (map, expected) = (admin.send(Server.maps.of_storm(storm)), crossings(on_map(plots)))
       expect map.steps.size * 2 == expected.size
       for step in map.steps {
