@@ -1,7 +1,7 @@
 .evidence, .caution, .marks-explained, .readings { font-size: 0.875rem }
 .evidence, .marks-explained { color: var(--muted-foreground) }
 .readings { display: grid; gap: 0.15rem }
-.readings p, .pair .evidence { margin: 0 }
+.readings p, :global(.pair) .evidence { margin: 0 }
 
 .scaled { display: flex; gap: 0.35rem; height: 6rem; margin-block: 0.4rem }
 .axis {
