@@ -1,7 +1,7 @@
 # Notes
 
 ## Open questions
-None.
+- **Is it enough that a slip is judged by its adjuster's own drafts?** The ticket "Warn of a slip before it's final" counts every field of the same crop next door as a neighbor, whoever reported it. For another adjuster's field that would break rules 1 and 2, and the brief. The panel would give their figure, and even a bare sign would give it away to someone who tried a few losses. So those fields are left out (rule 30). The cost is that a draft with only others' fields beside it gets no warning, and that one may be warned though another's field next door agrees with it.
 
 ## Rules that always hold
 
@@ -9,7 +9,7 @@ None.
 | Person | May see | May do |
 |-|-|-|
 | A visitor | Nothing | Sign in. Nobody joins without an invitation, since a second account would let an adjuster peek |
-| An adjuster who is still reporting a storm | Their own estimates, and which squares are taken | Report, change and remove their own drafts, and make them final |
+| An adjuster who is still reporting a storm | Their own estimates, which of those look like slips, and which squares are taken | Report, change and remove their own drafts, and make them final |
 | An adjuster who is final in a storm | Everyone's final estimates there, the steps between them with their slopes, and their own that were voided | Nothing more in that storm |
 | Anyone who is sent for a second look | Where the field is, and what they found themselves | Record what they found, once |
 | A supervisor | Final and voided estimates, steps with their slopes, pairs with their marks, second looks, and how many drafts each adjuster has | Open storms, pick fields for a second look, void final estimates, clear abandoned drafts, and invite adjusters |
@@ -56,6 +56,12 @@ None.
 28. A pattern counts every recorded second look at either adjuster's fields in the storms that the screen covers, on a fence or not. It leaves out one that found another crop, one that the other of the two took, and one whose estimate was voided.
 29. Second looks point to the higher adjuster reading high if their amounts over are firm, and to the lower reading low if their amounts under are firm. Both can be said, whatever the mark. Otherwise they don't settle it yet.
 
+### Slips
+30. A draft's neighbors are its adjuster's own drafts in that storm that share a side with it and have its crop. Another's estimate is never one, whether it's a draft or final.
+31. A draft looks like a slip if it has a neighbor, and its loss is 40 points or more above all of them, or 40 or more below all of them. Only its adjuster is warned, and a final estimate has no warning.
+32. A warning never stops a draft from being saved or made final, and never changes a figure.
+33. Warnings have no part in steps, slopes, patterns or marks.
+
 ## Other rules that a user would notice
 - A storm that was saved as a double, or with an early date, may be edited and stay so. Only a name or a date that the edit changes is refused.
 - A storm's map has up to 26 columns, A to Z from the west, and up to 40 rows, numbered from the north.
@@ -63,6 +69,8 @@ None.
 - A loss is a whole percent. The crop comes from a list with no "other", since two others needn't be alike.
 - An adjuster who is still reporting isn't told a taken square's crop, loss, note or adjuster.
 - An adjuster makes all of their drafts for a storm final at once, and needs at least one. The page doesn't let them while a field's form has unsaved changes, or a save is on its way.
+- A draft that looks like a slip has a sign on its square and "Check this one" in its row, but nothing in the download. Its panel says which way, and gives each neighbor's loss. All of those go by what's saved, and not by what's being typed.
+- The question before making estimates final names the first ten drafts that look like slips, and says how many more there are. Those, and a draft's neighbors, are listed from the north, and within a row from the west.
 - Supervisors don't report fields. One who was promoted with drafts in a storm stays an adjuster there until those are final or gone.
 - A supervisor who becomes an adjuster can't report in a storm whose estimates they could already see, even if they were disabled at the time. One who hasn't accepted their invitation has seen none.
 - Nobody can change a name once its invitation is accepted. Someone who is invited again can keep theirs, even if an earlier release gave it to another too.
@@ -72,11 +80,12 @@ None.
 - A step of 10 points or more is drawn boldly. That has no part in deciding a pattern.
 - A pattern whose fences all touch one field comes with a caution.
 - In a table or a field's panel, a step's slope and left over are crossed toward its higher side. A tie is crossed toward its west or north side, which the table lists as the higher.
+- Each table of steps has a sentence on what slope and left over mean.
 - A pattern says how many of its fences were checked and their average left over, and for each adjuster how many second looks count and how far over or under they are on average.
 - An average is shown to one decimal, with a half rounded away from zero. So one that shows as 5.0 may fall just short of firm.
 - Patterns are listed as Beyond the slope, then Slope not checked, then May be the storm, and within each the widest first.
 - A storm's card counts the patterns that may be the storm apart from the rest. It says "No pattern" only if it has neither kind.
-- Every pair's chart has the same scale, which stops at 40 points each way. Its bars and their left overs are crossed toward the adjuster who is higher on average.
+- Every pair's chart has the same scale, which stops at 40 points each way. Its bars and their left overs are crossed toward the adjuster who is higher on average. Past twelve fences, its list of left overs is folded away until it's opened.
 - A season is the calendar year of a storm's date.
 - A storm suggests up to five fields for a second look: those not yet picked whose fences add the most points to its patterns. Patterns that may be the storm only fill the places that the rest leave, and no field comes twice. It doesn't suggest a supervisor's own fields to them.
 - A final estimate has one second look, which can be withdrawn or given to someone else until it's recorded. A supervisor may take one. It needn't be blind, and its result says whether it was.
