@@ -10,8 +10,15 @@ pub data Square { row: Row, column: Column }
 
 pub Square is Ordered
 
+fn Square.north(self) -> Square? { Square { row: try Row.of(@row - 1), column: @column } }
+fn Square.west(self) -> Square? { Square { row: @row, column: try Column.of(@column - 1) } }
 pub fn Square.east(self) -> Square? { Square { row: @row, column: try Column.of(@column + 1) } }
 pub fn Square.south(self) -> Square? { Square { row: try Row.of(@row + 1), column: @column } }
+
+// The squares that share a side with this one, in order.
+pub fn Square.adjoining(self) -> List<Square> {
+  [@north(), @west(), @east(), @south()].filter_map(square => square)
+}
 
 // The neighbor on the opposite side from `across`, which is a neighbor too.
 pub fn Square.away_from(self, across: Square) -> Square? {

@@ -134,6 +134,11 @@ pub fn own_estimates(db: State, user: User, storm_id: Str) -> List<(Square, Esti
   })
 }
 
+// Returns those estimates, or none once they're final.
+pub fn own_drafts(db: State, user: User, storm_id: Str) -> List<(Square, Estimate)> {
+  if standing(db, user, storm_id) is :reporting { own_estimates(db, user, storm_id) } else { [] }
+}
+
 pub fn check_may_report(db: State, user: User, storm_id: Str) {
   match standing(db, user, storm_id) {
     :reporting => {}

@@ -70,6 +70,26 @@ test "nothing tells an adjuster a neighbor's figure before their own are final" 
   })
 }
 
+// Ann's figure mustn't give Bo's A2 a warning, or take away the one that B1 has.
+test "no warning of a slip tells an adjuster a neighbor's figure" with scenarios {
+  set_time_limit(5m)
+  is_final = each(false, true)
+  two_worlds.run(play, worlds => {
+    (storm, (ann, _), (bo, bo_id)) = (open_storm(), invited("Ann"), invited("Bo"))
+    report_fields(bo, storm, "B1 wheat 30, C1 wheat 90, A2 wheat 30")
+    _ = worlds.secretly_either(
+      owner: ann,
+      outsiders: [bo],
+      () => ann.post_call(Server.reports.add(storm, at("A1"), wheat(30))),
+      () => ann.post_call(Server.reports.add(storm, at("A1"), wheat(90))),
+    )
+
+    if is_final { ann.send(making_final(ann, storm)) }
+    guess_at_a1(bo, storm)
+    finish_and_be_cleared(bo, bo_id)
+  })
+}
+
 test "nothing tells a supervisor or a finished adjuster what's in a draft" with scenarios {
   set_time_limit(5m)
   two_worlds.run(play, worlds => {

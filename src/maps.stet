@@ -5,6 +5,7 @@ import ./access
 import ./account
 import ./reports { Report }
 import ./review { Review }
+import ./slips { Slip }
 import ./state { Standing, State }
 import ./steps { Step }
 import ./storms { StormDetails }
@@ -18,6 +19,7 @@ pub data StormMap {
   fields: List<MappedField>,
   taken: List<Square>,  // The squares whose estimates are hidden from this user.
   voided: List<VoidedField>,
+  slips: List<Slip>,
   steps: List<Step>,
   review: Review?,
 }
@@ -43,6 +45,7 @@ export query of_storm(user: User, db: State, storm_id: Text) -> StormMap {
     fields,
     taken: squares.filter(square => not shown.has(square)),
     voided: voiding.in_storm(db, user, storm_id),
+    slips: slips.in_storm(db, user, storm_id),
     steps: steps.largest_first(db, found),
     review: review.of_storm(db, user, storm_id, found),
   }
