@@ -69,7 +69,7 @@ fieldset[name=code] { display: contents }
 .territory-6 { --shade: #ece79c; --on-shade: #17202b }
 .territory-7 { --shade: #c9c8f3; --on-shade: #17202b }
 
-.look-mark, .void-mark {
+.look-mark, .void-mark, .slip-mark {
   display: grid;
   place-items: center;
   width: 1.05rem;
@@ -81,7 +81,9 @@ fieldset[name=code] { display: contents }
 }
 .look-mark.done { background: #1d7a46 }
 .void-mark { background: #57534e }
+.slip-mark { border-color: #2b2113; background: #ffd21f; color: #2b2113 }
 .look-mark svg, .void-mark svg { width: 0.7rem; height: 0.7rem; stroke-width: 3 }
+.slip-mark svg { width: 0.8rem; height: 0.8rem; stroke-width: 2.5 }
 
 .loss-chip {
   display: inline-block;

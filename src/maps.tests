@@ -67,7 +67,7 @@ test "the arrow keys move over the map, and stop at its edges" {
 
 // ## Reporting from the map
 
-fn report_by_form(tab: BrowserTab, label: Str, loss: Str, crop: Str? = none) {
+pub fn report_by_form(tab: BrowserTab, label: Str, loss: Str, crop: Str? = none) {
   tab.click(square(label))
   if crop is some(name) { tab.type(css("aside select"), name) }
   tab.type("Loss (%)", loss)

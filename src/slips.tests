@@ -1,18 +1,19 @@
 import random
 import sim
+import test_tabs { BrowserTab, css }
 import server/scenarios { TestClient }
 import ../share/crops { Crop }
 import ./account { signed_in }
 import ./main { play }
-import ./maps
+import ./maps { report_by_form }
 import ./people { invited }
 import ./reports { Report, making_final, report_as_final, report_fields }
 import ./storms { open_storm }
 
-with scenarios
+with scenarios, test_tabs
 
 // Writes each slip that this person is sent as in "A1 below B1 70, A2 65".
-pub fn slips_sent(person: TestClient, storm: Str) -> List<Text> {
+fn slips_sent(person: TestClient, storm: Str) -> List<Text> {
   person.send(Server.maps.of_storm(storm)).slips.map(slip => {
     neighbors = slip.neighbors.map(it => "{it.square} {it.loss}")
     "{slip.square} {slip.way.name} {neighbors.join(", ")}"
@@ -50,6 +51,114 @@ test "a slip that's made final counts in its step and its slope as it was saved"
     report_as_final(bo, storm, "C1 wheat 72")
     [step] = ann.send(Server.maps.of_storm(storm)).steps else never
     expect step.points == 65 and step.slope == -63 and step.left_over == 128
+  })
+}
+
+// ## On the page
+
+// Opens a new storm for Ann, with these drafts. Returns its id too.
+fn open_drafts(fields: Str) -> (BrowserTab, TestClient, Text) {
+  (storm, (ann, _)) = (open_storm(), invited("Ann"))
+  report_fields(ann, storm, fields)
+  (ann.open_tab("/storms/{storm}"), ann, storm)
+}
+
+// The squares that have a sign, once it's checked that the table and the legend agree.
+fn warned(tab: BrowserTab) -> List<Text> {
+  rows = tab.texts(css(".field-table td:first-child"))
+    .filter_map(cell => { Text(try cell.strip_suffix(" Check this one")) })
+
+  expect tab.count(css(".map .slip-mark")) == rows.size
+  for label in rows { expect tab.count(css("#square-{label} ~ .slip-mark")) == 1 }
+  expect tab.has_text(css(".legend"), "May be a slip") == not rows.is_empty()
+  rows
+}
+
+fn warning_at(tab: BrowserTab, label: Str) -> Text? {
+  tab.click(maps.square(label))
+  tab.texts(css("aside .slip")).first()
+}
+
+fn change_loss(tab: BrowserTab, label: Str, loss: Str) {
+  tab.click(maps.square(label))
+  tab.type("Loss (%)", loss)
+  tab.click("Save changes")
+}
+
+const seven_for_seventy = "A1 wheat 60, B1 wheat 70, C1 wheat 75, A2 wheat 65, B2 wheat 7, "
+  + "C2 wheat 80, A3 wheat 55, B3 wheat 72, C3 wheat 78"
+
+test "a draft is warned of while it's 40 points or more below all four neighbors" {
+  play(() => {
+    tab = open_drafts(seven_for_seventy).0
+    expect warned(tab) == ["B2"] and warning_at(tab, "B1") is none
+    expect warning_at(tab, "B2") == "Far below its neighbors: B1 70%, A2 65%, C2 80%, B3 72%."
+    change_loss(tab, "B2", "25")
+    expect warned(tab) == ["B2"]
+    change_loss(tab, "B2", "26")
+    expect warned(tab).is_empty() and warning_at(tab, "B2") is none
+  })
+}
+
+test "a draft by itself has no warning, and two that are far apart both do" {
+  play(() => {
+    tab = open_drafts("A1 wheat 10").0
+    expect warned(tab).is_empty()
+    report_by_form(tab, "B1", "50")
+    expect warned(tab) == ["A1", "B1"]
+    expect warning_at(tab, "A1") == "Far below its neighbors: B1 50%."
+    expect warning_at(tab, "B1") == "Far above its neighbors: A1 10%."
+    change_loss(tab, "B1", "49")
+    expect warned(tab).is_empty()
+  })
+}
+
+test "a draft between its neighbors has no warning, and warnings follow a save and a removal" {
+  play(() => {
+    tab = open_drafts("A1 wheat 0, B1 wheat 50, C1 wheat 100").0
+    expect warned(tab) == ["A1", "C1"]
+    report_by_form(tab, "A2", "20")
+    expect warned(tab) == ["C1"]
+    tab.click(maps.square("A2"))
+    tab.click("Remove")
+    tab.click("Remove draft")
+    expect warned(tab) == ["A1", "C1"]
+  })
+}
+
+test "a corner, another crop or another storm doesn't make a neighbor" {
+  play(() => {
+    (tab, ann, _) = open_drafts("A1 wheat 5, B2 wheat 90, B1 canola 90")
+    report_fields(ann, open_storm("Biggar"), "A2 wheat 90")
+    test_tabs.wait(5s)
+    expect warned(tab).is_empty()
+    tab.click(maps.square("B1"))
+    tab.type(css("aside select"), "wheat")
+    tab.click("Save changes")
+    expect warned(tab) == ["A1"] and warning_at(tab, "A1") == "Far below its neighbors: B1 90%."
+  })
+}
+
+test "a warning follows a draft from another device, and leaves what's being typed" {
+  play(() => {
+    (tab, ann, storm) = open_drafts("A1 wheat 7")
+    expect warning_at(tab, "A1") is none
+    tab.type("Loss (%)", "70")
+    report_fields(ann, storm, "A2 wheat 65")
+    test_tabs.wait(5s)
+    expect tab.texts(css("aside .slip")) == ["Far below its neighbors: A2 65%."]
+    expect warned(tab) == ["A1", "A2"] and tab.value("Loss (%)") == "70"
+  })
+}
+
+test "the download has no warnings" {
+  play(() => {
+    tab = open_drafts("A1 wheat 10, B1 wheat 50").0
+    expect warned(tab) == ["A1", "B1"]
+    tab.click("Download")
+    [file] = tab.downloads() else never
+    expect file.text().replace(`"`, "").lines()
+      == ["Field,Crop,Loss (%),Adjuster,Note", "A1,Wheat,10,Ann,", "B1,Wheat,50,Ann,"]
   })
 }
 

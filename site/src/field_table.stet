@@ -14,6 +14,7 @@ FieldRow is fields.Fields
 
 pub view FieldTable(map: StormMap, on.choose: Text) {
   live is_only_mine = map.standing is :reporting
+  live slips = Set.of(map.slips.map(slip => "{slip.square}"))
   live rows = map.fields.map(field => FieldRow {
     field: "{field.square}",
     crop: field.report.crop.label,
@@ -44,7 +45,10 @@ pub view FieldTable(map: StormMap, on.choose: Text) {
     }
     view cell(row, column) {
       match column {
-        "field" => <button class="link" on.click={on.choose(row.field)}>{row.field}</button>
+        "field" => {
+          <button class="link" on.click={on.choose(row.field)}>{row.field}</button>
+          if @slips.has(row.field) { " " <span class="badge warning">"Check this one"</span> }
+        }
         "loss" => <LossChip loss={row.loss}/>
         else => "{@table.cell_text(row, column)}"
       }

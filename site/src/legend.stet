@@ -51,6 +51,12 @@ pub view Legend(map: StormMap, shading: Shading) {
         <span class="void-mark"><Icon name={icons.ban}/></span>"Has a voided estimate"
       </span>
     }
+    if not map.slips.is_empty() {
+      <span class="key">
+        <span class="slip-mark"><Icon name={icons.triangle_alert}/></span>
+        "May be a slip: far from all of your neighboring drafts of that crop"
+      </span>
+    }
     if not map.taken.is_empty() {
       <span class="key"><i class="swatch blank taken"></i>"Taken, and hidden from you"</span>
     }

@@ -2,6 +2,7 @@
 import icons { Icon }
 import ../../share/grid { Square }
 import ../../src/maps { MappedField, StormMap }
+import ../../src/slips { Slip }
 import ../../src/steps { Step }
 import ./figures { LossChip, brief, points_apart }
 import ./look_panel { LookPanel }
@@ -20,6 +21,7 @@ pub view SquarePanel(storm_id: Text, map: StormMap, square: Square, on.close: Sq
   </header>
   if @field is some(field) {
     if map.standing is :reporting {
+      if map.slips.first_where(it => it.square == square) is some(slip) { <SlipWarning slip={slip}/> }
       <DraftEditor storm_id={storm_id} field={field} on.done={on.close(square)}/>
     } else {
       <FieldFacts field={field}/>
@@ -56,6 +58,19 @@ pub view SquarePanel(storm_id: Text, map: StormMap, square: Square, on.close: Sq
     <p class="muted">"An adjuster has this field, and their estimate isn't final yet."</p>
   }
   for field in @voided key field.adjuster.id { <VoidedEstimate field={field}/> }
+}
+
+view SlipWarning(slip: Slip) {
+  <div class="alert warning slip">
+    <p>
+      "Far {slip.way.name} its neighbors: "
+      for index, neighbor in slip.neighbors key index {
+        if index > 0 { ", " }
+        <span style.white-space="nowrap">"{neighbor.square} {neighbor.loss}%"</span>
+      }
+      "."
+    </p>
+  </div>
 }
 
 view FieldFacts(field: MappedField) {

@@ -70,7 +70,7 @@
 }
 .step.large span { background: var(--rail); color: #fff }
 
-.look-mark { position: absolute; top: 1px; right: 1px; z-index: 2; pointer-events: none }
+.look-mark, .slip-mark { position: absolute; top: 1px; right: 1px; z-index: 2; pointer-events: none }
 .void-mark { position: absolute; top: 1px; left: 1px; z-index: 2; pointer-events: none }
 
 .map-frame.fitted { max-height: none }
@@ -78,9 +78,10 @@
 .fitted .square { position: absolute; min-height: 0; overflow: hidden }
 .fitted .square b { font-size: 0.7rem }
 .fitted .square small, .fitted .step span { display: none }
-.fitted .look-mark { scale: 0.6; transform-origin: top right }
+.fitted .look-mark, .fitted .slip-mark { scale: 0.6; transform-origin: top right }
 .fitted .void-mark { scale: 0.6; transform-origin: top left }
 @media (max-width: 52rem) {
+  .slip-mark { scale: 0.8; transform-origin: top right }
   .fitted .square b { display: none }
   .fitted .ruler { font-size: 0.55rem }
   .fitted .step { --thickness: 1px; box-shadow: none }

@@ -23,6 +23,7 @@ pub view MapGrid(
   live fields = Map.of(map.fields, field => (field.square, field))
   live taken = Set.of(map.taken)
   live voided = Set.of(map.voided.map(field => field.square))
+  live slips = Set.of(map.slips.map(slip => slip.square))
   live crew = crew_of(map)
   live lit_steps = map.steps.filter(step => is_lit(step, spotlight))
   live lit_squares = Set.of(@lit_steps.flat_map(step => [step.high.square, step.low.square]))
@@ -69,6 +70,12 @@ pub view MapGrid(
               <span class="void-mark">
                 <Icon name={icons.ban}/>
                 <span class="sr-only">"Has a voided estimate"</span>
+              </span>
+            }
+            if @slips.has(square) {
+              <span class="slip-mark">
+                <Icon name={icons.triangle_alert}/>
+                <span class="sr-only">"Check this one"</span>
               </span>
             }
             if @looks.get(square) is some(is_done) { <LookMark is_done={is_done}/> }
