@@ -1,14 +1,14 @@
 import random
 import sim
 import test_tabs { BrowserTab, css }
-import server/scenarios { TestClient }
+import server/scenarios { TestClient, kill, start }
 import ../share/crops { Crop }
 import ./account { signed_in }
 import ./main { play }
 import ./maps { report_by_form }
 import ./people { invited }
-import ./reports { Report, making_final, report_as_final, report_fields }
-import ./storms { open_storm }
+import ./reports { Report, fields_shown, making_final, report_as_final, report_fields }
+import ./storms { StormDetails, hail, open_storm }
 
 with scenarios, test_tabs
 
@@ -159,6 +159,86 @@ test "the download has no warnings" {
     [file] = tab.downloads() else never
     expect file.text().replace(`"`, "").lines()
       == ["Field,Crop,Loss (%),Adjuster,Note", "A1,Wheat,10,Ann,", "B1,Wheat,50,Ann,"]
+  })
+}
+
+// ## The question before making estimates final
+
+const plain_question = "You'll see the neighboring estimates, so you won't be able to add or "
+  + "change any field in this storm."
+
+// Asks, declines, and returns what the question had after its usual words.
+fn added_to_question(tab: BrowserTab) -> Text {
+  tab.click("Make my estimates final")
+  [detail] = tab.texts(css("dialog p")) else never
+  tab.click("Not yet")
+  detail.strip_prefix(plain_question) else never
+}
+
+test "with no warnings, the question adds nothing" {
+  play(() => {
+    tab = open_drafts(seven_for_seventy).0
+    change_loss(tab, "B2", "26")
+    expect added_to_question(tab) == ""
+  })
+}
+
+test "the question names a slip, which can still be made final, and then has no warning" {
+  play(() => {
+    (tab, ann, storm) = open_drafts(seven_for_seventy)
+    expect added_to_question(tab) == " Check these first: B2."
+    expect ann.send(Server.maps.of_storm(storm)).standing is :reporting and warned(tab) == ["B2"]
+    tab.click("Make my estimates final")
+    tab.click("Make final")
+    sue = invited("Sue", :supervisor).0
+    expect fields_shown(sue, storm) == seven_for_seventy
+    for shown in [tab, sue.open_tab("/storms/{storm}")] {
+      shown.click("Fields (9)")
+      expect warned(shown).is_empty() and warning_at(shown, "B2") is none
+      expect maps.panel_has(shown, "7%")
+    }
+  })
+}
+
+test "the question names ten slips from the north and west, and counts the rest" {
+  set_time_limit(2m)
+  play(() => {
+    (sue, ann) = (invited("Sue", :supervisor).0, invited("Ann").0)
+    storm = sue.send(Server.storms.open(StormDetails { ..hail(), columns: 26, rows: 40 }))
+    report_fields(ann, storm, "Z40 wheat 90, Z39 wheat 20, Y40 wheat 30")
+    tab = ann.open_tab("/storms/{storm}")
+    expect added_to_question(tab) == " Check these first: Z39, Y40, Z40."
+
+    var questions = List<Text>()
+    for row in 1..=9 {
+      report_fields(ann, storm, "A{row} wheat {if row % 2 == 1 { 0 } else { 80 }}")
+      if row < 7 { continue }
+      test_tabs.wait(5s)
+      questions.push(added_to_question(tab))
+    }
+
+    expect questions == [
+      " Check these first: A1, A2, A3, A4, A5, A6, A7, Z39, Y40, Z40.",
+      " Check these first: A1, A2, A3, A4, A5, A6, A7, A8, Z39, Y40 and 1 more.",
+      " Check these first: A1, A2, A3, A4, A5, A6, A7, A8, A9, Z39 and 2 more.",
+    ]
+
+    kill()
+    start([])
+    tab.reload()
+    expect added_to_question(tab) == questions[2]
+  })
+}
+
+test "the question waits for a slip that's still being saved, and then names it" {
+  play(() => {
+    tab = open_drafts("A1 wheat 70").0
+    tab.set_network(:late_request(10s), only: "reports/add")
+    report_by_form(tab, "B1", "7")
+    tab.click("Make my estimates final")
+    expect not tab.is_visible("Make final")
+    test_tabs.wait(30s)
+    expect added_to_question(tab) == " Check these first: A1, B1."
   })
 }
 

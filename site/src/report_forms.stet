@@ -9,6 +9,7 @@ import ../../share/crops { Crop }
 import ../../share/grid { Square }
 import ../../src/maps { MappedField }
 import ../../src/reports { Report }
+import ../../src/slips { Slip }
 import ./layout { Field }
 
 // The next field often has the same crop, so a new report starts with the last one's.
@@ -90,7 +91,7 @@ pub view ReportFields(edit report: Draft<Report>) {
   </div>
 }
 
-pub view MakeFinalButton(storm_id: Text, drafts: List<MappedField>) {
+pub view MakeFinalButton(storm_id: Text, drafts: List<MappedField>, slips: List<Slip>) {
   live decision = calls.deciding_on(drafts.map(field => (field.square, field.report)))
   live is_saving = not (Server.reports.add.pending.is_empty()
     and Server.reports.change.pending.is_empty()
@@ -108,9 +109,10 @@ pub view MakeFinalButton(storm_id: Text, drafts: List<MappedField>) {
         return toasts.show("Save the field that you're editing, or close it.", kind: :warning)
       }
 
+      caution = "You'll see the neighboring estimates, so you won't be able to add or change any field in this storm."
       is_sure = await dialog.confirm(
         "Make {drafts.size.with_noun("estimate", "estimates")} final?",
-        detail: "You'll see the neighboring estimates, so you won't be able to add or change any field in this storm.",
+        detail: if slips.is_empty() { caution } else { "{caution} {check_first(slips)}" },
         accept: "Make final",
         decline: "Not yet",
       )
@@ -124,4 +126,12 @@ pub view MakeFinalButton(storm_id: Text, drafts: List<MappedField>) {
     <Icon name={icons.lock}/>
     "Make my estimates final"
   </button>
+}
+
+const most_named = 10
+
+fn check_first(slips: [Slip]) -> Text {
+  named = slips[..min(slips.size, most_named)].map(slip => "{slip.square}")
+  rest = if slips.size > named.size { " and {slips.size - named.size} more" } else { "" }
+  "Check these first: {named.join(", ")}{rest}."
 }

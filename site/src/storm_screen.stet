@@ -92,7 +92,7 @@ view StormHeader(id: Text, map: StormMap, edit shading: Shading) {
       </p>
     </hgroup>
     if map.standing is :reporting {
-      <MakeFinalButton storm_id={id} drafts={map.fields}/>
+      <MakeFinalButton storm_id={id} drafts={map.fields} slips={map.slips}/>
     } else {
       <ShadingSwitch shading={edit @shading}/>
     }
