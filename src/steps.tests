@@ -80,7 +80,8 @@ pub fn Strips.new() -> Strips {
 
 // Opens a storm in which Ann has columns A and B, and Bo has C and D. Returns its id.
 pub fn Strips.storm(self, rows: [Text], name: Str = "Rosetown", date: Str = "2026-07-14") -> Text {
-  storm = @sue.send(Server.storms.open(StormDetails { ..hail(name, date), rows: 8 }))
+  storm =
+    @sue.send(Server.storms.open(StormDetails { ..hail(name, date), rows: max(8, rows.size) }))
   report_strips(@ann, @bo, storm, rows)
   storm
 }
@@ -164,6 +165,19 @@ test "a tie is crossed toward the side that the table lists as higher" {
     crew = Strips()
     storm = crew.storm(["60 50 50 40", "50 50 50 51"])
     expect slopes_shown(crew.sue, storm) == ["50% Ann, B1: 0, 10, -10", "50% Ann, B2: 0, -0.5, 0.5"]
+  })
+}
+
+test "each table of steps says what slope and left over mean" {
+  play(() => {
+    crew = Strips()
+    screens = crew.screens(crew.storm(List.filled(12, Text("20 20 30 30"))))
+    for tab in [crew.ann.open_tab(screens[0]), crew.sue.open_tab(screens[each(0, 2)])] {
+      [sentence] = tab.texts(css(".slope-explained")) else never
+      expect sentence.starts_with("Slope is how much")
+        and sentence.contains("Left over is the step")
+      expect tab.count(css(".step-table")) == 1
+    }
   })
 }
 

@@ -54,6 +54,9 @@ pub view StepTable(steps: List<Step>, names_storms: Bool = false, on.choose: (Te
   live table =
     data_table.table(@rows, row => "{row.storm_id} {row.high.field} {row.low.field}", @columns)
 
+  <p class="muted slope-explained">
+    "Slope is how much the loss was already rising toward the higher side, going by each adjuster's next field back from the fence, and Left over is the step minus that slope."
+  </p>
   <DataTable
     table={@table}
     label="Steps"
