@@ -298,3 +298,21 @@ test "a pair's chart has a scale, and each bar has its own left over, toward the
     }
   })
 }
+
+test "twelve left overs are listed, and thirteen are folded away until they're asked for" {
+  set_time_limit(2m)
+  play(() => {
+    crew = Strips()
+    storm = crew.storm(List.filled(12, Text("20 20 30 30")))
+    _ = crew.storm(List.filled(13, Text("20 20 30 30")), "Biggar", "2025-08-01")
+    (twelve, thirteen) = ("10" + ", 10".repeat(11), "10" + ", 10".repeat(12))
+    address = copy crew.screens(storm)[each(1, 2)]
+    tab = crew.sue.open_tab("{address}?season=2026")
+    expect tab.is_visible("Left over, bar by bar: {twelve}") and tab.count(css("summary")) == 0
+
+    tab.visit("{address}?season=2025")
+    expect tab.is_visible("Left over, bar by bar") and not tab.screen().contains("10, 10")
+    tab.click("Left over, bar by bar")
+    expect tab.is_visible(thirteen) and tab.address() == "{address}?season=2025"
+  })
+}

@@ -18,8 +18,8 @@
 .gap-chart .faint { stroke: var(--border) }
 .ticks { stroke: var(--foreground); stroke-width: 2.5; vector-effect: non-scaling-stroke }
 
-/* It's above the link that covers the card, so that a long list can be scrolled. */
-.left-overs { position: relative; max-height: 4lh; overflow-y: auto }
+/* It's above the link that covers the card, so that a long list can be opened. */
+.left-overs { position: relative }
 .left-overs i {
   display: inline-block;
   width: 1em;

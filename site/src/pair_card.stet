@@ -128,10 +128,23 @@ pub view GapChart(pair: PairSummary, least_slots: Int = 12, ...div) {
     </svg>
   </div>
   // The ticks stop where the scale does, so this has their figures.
-  <div class="evidence left-overs">
-    <i></i>
-    "Left over, bar by bar: {pair.left_overs.map(it => it.map(brief) else "not checked").join(", ")}"
-  </div>
+  <LeftOverList left_overs={pair.left_overs}/>
+}
+
+// A longer list is folded away.
+const most_unfolded = 12
+
+view LeftOverList(left_overs: List<Points?>) {
+  live figures = left_overs.map(it => it.map(brief) else "not checked").join(", ")
+
+  if left_overs.size <= most_unfolded {
+    <div class="evidence left-overs"><i></i>"Left over, bar by bar: {@figures}"</div>
+  } else {
+    <details class="evidence left-overs">
+      <summary><i></i>"Left over, bar by bar"</summary>
+      <div>{@figures}</div>
+    </details>
+  }
 }
 
 fn ticks(left_overs: [Points?]) -> Text {
