@@ -124,6 +124,7 @@ fn Model.apply(edit self, action: Action) {
 data View {
   fields: List<Text>,
   voided: List<Text>,
+  slips: List<Text>,
   steps: List<Int>,
   errands: List<Text>,
   pairs: List<Text>?,
@@ -140,6 +141,24 @@ fn Model.look_count(self, whose: Person, other: Person) -> Int {
       and pick.found is not none
       and pick.inspector != other
   )
+}
+
+// Every field here is wheat.
+fn Model.slips_of(self, who: Person) -> List<Text> {
+  drafts = @plots_of(who).filter(plot => not @is_final(plot))
+  drafts.filter_map(plot => {
+    around = drafts.filter(other => (Int(other) + Int(plot)) % 2 == 1)
+    gaps = around.map(other => Int(@entries[plot].loss - @entries[other].loss))
+    way = if (try gaps.min()) >= 40 {
+      "above"
+    } else if (try gaps.max()) <= -40 {
+      "below"
+    } else {
+      return none
+    }
+
+    "{plot.label} {way} {gaps.size}"
+  })
 }
 
 fn Model.view(self, who: Person) -> View {
@@ -185,6 +204,7 @@ fn Model.view(self, who: Person) -> View {
       .map(plot => "{plot.label} {@entries[plot].owner.name} {@entries[plot].loss}")
       .sorted(),
     voided: voided.sorted(),
+    slips: @slips_of(who).sorted(),
     steps: fences.map(((a, b)) => Int(a.loss - b.loss).abs()).sorted(),
     errands: errands.sorted(),
     pairs: if @supervises(who) { patterns } else { none },
@@ -217,6 +237,7 @@ fn Crew.view(self, who: Person) -> View {
         "{it.square} {it.adjuster.name} {it.report.loss} {figure(it.look?.second?.loss)} {it.voided_by}"
       })
       .sorted(),
+    slips: map.slips.map(it => "{it.square} {it.way.name} {it.neighbors.size}").sorted(),
     steps: map.steps.map(step => step.points).sorted(),
     errands: errands.map(it => "{it.square} {figure(it.found?.loss)}").sorted(),
     pairs: map.review.map(review => {

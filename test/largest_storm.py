@@ -3,7 +3,7 @@
 
 Two adjusters report at the same time, in a checkerboard, so that every fence is compared. Then
 every field is voided. In a second storm they take blocks of four, so that every fence has a slope,
-and every field gets a second look.
+and every field gets a second look. In a third, one adjuster has every field, and each is a slip.
 """
 import json
 import os
@@ -57,10 +57,14 @@ def invited(admin, name, mail_number):
     return signed_in(name)
 
 
+def label(row, column):
+    return f"{chr(ord('A') + column)}{row + 1}"
+
+
 def report_half(adjuster, storm_id, parity, loss, block=1):
     report = {"crop": "wheat", "loss": loss, "note": NOTE}
     squares = [
-        f"{chr(ord('A') + column)}{row + 1}"
+        label(row, column)
         for row in range(ROWS)
         for column in range(COLUMNS)
         if (row // block + column // block) % 2 == parity
@@ -104,6 +108,31 @@ def check_marks(admin, ann, bo, cy):
     assert admin.call("pairs/detail", **ids, season=None)["summary"] == pair
 
 
+def check_slips(admin, ann):
+    storm_id = open_largest(admin, "Slips")
+    places = [(row, column) for row in range(ROWS) for column in range(COLUMNS)]
+    drafts, expected = [], []
+    for row, column in places:
+        is_high = (row + column) % 2 == 1
+        square, report = label(row, column), {"crop": "wheat", "loss": 40 * is_high, "note": NOTE}
+        ann.call("reports/add", storm_id=storm_id, square=square, report=report)
+        drafts.append([square, report])
+        around = [it for it in places if abs(it[0] - row) + abs(it[1] - column) == 1]
+        neighbors = [{"square": label(*it), "loss": 40 - report["loss"]} for it in around]
+        way = "above" if is_high else "below"
+        expected.append({"square": square, "way": way, "neighbors": neighbors})
+
+    started = time.monotonic()
+    storm = ann.call("maps/of_storm", storm_id=storm_id)
+    print(f"the map of slips took {time.monotonic() - started:.3f} s")
+    assert storm["slips"] == expected
+    assert admin.call("maps/of_storm", storm_id=storm_id)["slips"] == []
+    ann.call("reports/make_final", storm_id=storm_id, seen=drafts)
+    storm = ann.call("maps/of_storm", storm_id=storm_id)
+    assert storm["slips"] == []
+    assert [[it["square"], it["report"]] for it in storm["fields"]] == drafts
+
+
 def check():
     wait_for_log("listening on", 1)
     admin = signed_in("admin")
@@ -134,6 +163,7 @@ def check():
     assert admin.call("pairs/across_storms", season=None)["pairs"] == []
 
     check_marks(admin, ann, bo, invited(admin, "cy", 3))
+    check_slips(admin, ann)
 
 
 settings = {"ADMIN_EMAIL": "admin@example.com", "ADMIN_PASSWORD": PASSWORD, "SMTP": "log"}
