@@ -17,6 +17,12 @@ pub fn Square.south(self) -> Square? { Square { row: try Row.of(@row + 1), colum
 
 // The squares that share a side with this one, in order.
 pub fn Square.adjoining(self) -> List<Square> {
+  claim every other: Square {
+    result.has(other) == ((@row - other.row).abs() + (@column - other.column).abs() == 1)
+  }
+
+  claim result.strictly_sorted((a, b) => a < b)
+
   [@north(), @west(), @east(), @south()].filter_map(square => square)
 }
 

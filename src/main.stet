@@ -15,12 +15,14 @@ import server/private_rows
 import server/saved_state
 import ./access
 import ./fences
+import ./maps
 import ./pairs
 import ./patterns
 import ./people
 import ./privacy
 import ./review
 import ./routes
+import ./slips
 import ./state { database }
 
 // Only these can look inside a saved estimate or finding, and their claims say for whom they do.
@@ -37,6 +39,9 @@ claim never uses fences.find except [access.fences_seen]
 // Only these work out pairs, and their claims say that nobody but a supervisor gets any.
 claim never uses patterns.pairs_in except [review.of_storm, pairs.across_storms]
 claim never uses patterns.Pair.of except [patterns.pairs_in, pairs.detail]
+
+// Slips are only found for a map to show, so no mutation is refused or altered by one.
+claim never uses slips.in_storm except [maps.of_storm]
 
 // A change of role changes what a person may see, so one function makes them all.
 claim never uses members.set_role except [people.give_role]

@@ -28,6 +28,7 @@ export query of_storm(user: User, db: State, storm_id: Text) -> StormMap {
   claim succeeds == (db.storms.row(storm_id) is not none)
   claim if succeeds { result.fields == mapped_fields(db, user, storm_id) }
   claim if succeeds { result.voided == voiding.in_storm(db, user, storm_id) }
+  claim if succeeds { result.slips == slips.in_storm(db, user, storm_id) }
 
   // Its steps and pairs come from those fields alone.
   spec seen = access.fences_seen(db, user, storm_id)

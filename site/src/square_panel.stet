@@ -21,7 +21,9 @@ pub view SquarePanel(storm_id: Text, map: StormMap, square: Square, on.close: Sq
   </header>
   if @field is some(field) {
     if map.standing is :reporting {
-      if map.slips.first_where(it => it.square == square) is some(slip) { <SlipWarning slip={slip}/> }
+      if map.slips.first_where(it => it.square == square) is some(slip) {
+        <SlipWarning slip={slip}/>
+      }
       <DraftEditor storm_id={storm_id} field={field} on.done={on.close(square)}/>
     } else {
       <FieldFacts field={field}/>
