@@ -132,6 +132,7 @@ const most_named = 10
 
 fn check_first(slips: [Slip]) -> Text {
   named = slips[..min(slips.size, most_named)].map(slip => "{slip.square}")
-  rest = if slips.size > named.size { " and {slips.size - named.size} more" } else { "" }
+  unnamed = slips.size - named.size
+  rest = if unnamed > 0 { " and {unnamed.with_commas()} more" } else { "" }
   "Check these first: {named.join(", ")}{rest}."
 }
