@@ -2,7 +2,7 @@
 
 Hail adjusters pool their field estimates, and the app shows where damage seems to jump just because a different person assessed the next field.
 
-- **An adjuster** picks a square on a storm's map, and enters its crop and loss. When they make their estimates final, they see everyone else's: the storm's path in shaded squares, with a bar on each fence where the adjuster changes. Each step comes with the slope of the fields behind it, and what that leaves over.
+- **An adjuster** picks a square on a storm's map, and enters its crop and loss. A draft that's far from all of their own drafts next door gets a warning, in case it's a slip such as 7 for 70. When they make their estimates final, they see everyone else's: the storm's path in shaded squares, with a bar on each fence where the adjuster changes. Each step comes with the slope of the fields behind it, and what that leaves over.
 - **A supervisor** opens storms, sees which pairs of adjusters differ consistently in one direction, and picks fields for a second look by someone else. They can void a final estimate that's wrong, which frees its square.
 
 Hail fades toward a storm's edge, so each pattern is marked "Beyond the slope", "Slope not checked" or "May be the storm", and says which of its two adjusters the second looks point to. The slope assumes that the damage runs straight through the fence. A storm that bends at the fence can fool it, either by putting two fair adjusters beyond the slope or by hiding a real difference.
@@ -36,15 +36,16 @@ The numbers are those of the rules in NOTES.md.
 | Who is off (24, 26, 28, 29) | A pattern counts each recorded second look at its adjusters' estimates on the map, once, in just the storms that the screen covers and the viewer supervises. It leaves out exactly those that found another crop or that the other of the two took. They point to an adjuster exactly if the amounts are firm in the pattern's direction, and so never on fewer than three that go that way | The averages that are shown, and the page's sentences, are only tested |
 | Second looks (12 to 15) | No mutation lets anyone but a supervisor with no drafts in that storm pick a field, or picks a draft, or sends someone to their own field. Nor can a supervisor pick their own field, send anyone there or withdraw its look. Picking, sending and withdrawing do just that, to just that field. Only the person who was sent records a result, and they can. It's saved as it was sent, with whether it was blind. It's never changed or lost, and leaves the first estimate alone. The two functions that open results give each only to its inspector and to those who supervise that storm | That an adjuster can't tell that their field was picked is only tested. So are the lists of second looks, and that a valid pick is accepted |
 | Voiding (4, 16 to 18) | No mutation lets anyone but a supervisor of that storm void an estimate, or voids a draft or their own. A final estimate only leaves the map by being kept as it was, with its recorded second look, who voided it and when, and none of that is ever changed or removed. Nothing is left on its square to compare. A void takes the estimate of the adjuster whom the request names, saves its reason, and leaves the other squares alone. It changes for nobody whether they can report, or see others' estimates. A map is sent with a voided estimate and its reason exactly if the person made it or supervises that storm | That a valid void is accepted is only tested, and so is that the page names the adjuster whom it shows. So are the names, the time and the second look that are shown with a voided estimate, and the counts of fields |
+| Slips (30 to 33) | A map is sent with a warning for exactly those of the person's own drafts that rule 31 calls slips, with which way, and with all of their neighbors and no others. Both lists are in order. So no warning comes from another's estimate, or goes to someone who has finished or supervises that storm. Only the map's query works them out, and it saves nothing. The rows above still hold, so a valid report is saved as it was sent, and no warning changes a step, a slope, a pattern or a mark | That a draft with a warning can be changed and made final is only tested. So are the sign, the row, the panel and the question |
 | Names and dates (19 to 21) | No change gives a storm another's name and date, or a date before 2000 or still to come, or gives a person another's name | That other names and dates are accepted is only tested. So is that two names are the same if they differ only in capitals or in spaces at either end |
 
 The proofs are about calls that return, and take the word of Stet's library for its store and for who is calling. The rules about changes don't cover rows that an earlier release saved. Nothing about the page or about signing in is proved.
 
-The page's tests read back its maps, tables and figures. src/model.tests compares the server with a plain model of the rules, through changes of role and restarts, and with three actions at once. src/marks_model.tests does so for slopes, marks and who is off, on random maps. src/access.tests plays scenes that differ only in a secret, and compares all that outsiders are sent. Other tests hold a request open across a change of role, lose replies and crash the server, and a script fills the largest map on the built server, voids all of it, and takes a second look at every field of another. Nothing can stop an adjuster who has finished from telling one who hasn't. One hail that's opened under two names, or on two dates, isn't caught either, and an adjuster could finish one and read it while reporting the other.
+The page's tests read back its maps, tables and figures. src/model.tests compares the server with a plain model of the rules, through changes of role and restarts, and with three actions at once. src/marks_model.tests does so for slopes, marks and who is off, on random maps, and src/slips.tests for slips. src/access.tests plays scenes that differ only in a secret, and compares all that outsiders are sent. Other tests hold a request open across a change of role, lose replies and crash the server, and a script fills the largest map on the built server, voids all of it, takes a second look at every field of another, and fills a third with slips. Nothing can stop an adjuster who has finished from telling one who hasn't. One hail that's opened under two names, or on two dates, isn't caught either, and an adjuster could finish one and read it while reporting the other.
 
 ## Finding your way
 
-- src/ is the server. Start with state.stet and state_rules.stet, which have the data and its rules, and access.stet, which says who may see what. fences.stet and patterns.stet do the comparing, readings.stet adds up second looks, and privacy.stet has only proofs. The tests are beside the code, in .tests files.
+- src/ is the server. Start with state.stet and state_rules.stet, which have the data and its rules, and access.stet, which says who may see what. fences.stet and patterns.stet do the comparing, readings.stet adds up second looks, slips.stet finds the drafts to warn of, and privacy.stet has only proofs. The tests are beside the code, in .tests files.
 - site/ is the page, which starts in site/src/app.stet. share/ has the grid, the crops and exact points, which both sides use.
 - package.stet limits what the server and the page can access.
 
