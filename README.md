@@ -22,26 +22,28 @@ Open http://127.0.0.1:8081 and sign in. Open a storm, and invite some adjusters 
 
 ## What's proved, and what's only tested
 
-The numbers are those of the rules in NOTES.md.
+The proofs are about the server, and the numbers are those of the rules in NOTES.md. These limits apply to every row:
+- **Nothing about the page, inviting or signing in is proved.** How the page draws and words what it's sent is only tested, and so is the download.
+- **Most proofs say what can't happen.** That a valid change is accepted is only tested, except for reporting a field and recording a second look.
+- **The proofs are about accounts, and not people.** An adjuster who has finished can tell one who hasn't, and a supervisor who still has drafts can invite a second account of their own. If one hail is opened under two names or on two dates, an adjuster can finish one and read it while reporting the other.
+- **They take some things on trust.** They cover calls that don't crash, and trust Stet's library for storing rows and for who is calling. The rules about changes don't cover rows that an earlier release saved.
 
-| Rules | Proved | Where the proof stops |
+| Rules | Proved | Only tested, unless it says otherwise |
 |-|-|-|
-| Seeing estimates (1, 2) | One function opens the estimates on a map. It gives each person their own, and gives others' final ones exactly to those who have finished or supervise that storm, just as they were saved. A storm's map has all of those and no others, and its card has no others. No answer or refusal to adding, changing, removing, making final or clearing depends on what's in another's estimate | That no query gives a figure away through a count, an order or a refusal is only tested. So is the same of the other mutations |
-| Writing estimates (1, 3 to 7) | No mutation lets anyone write an estimate in a storm where they can see others'. None writes in another's name, changes or adds to final estimates, makes another's drafts final, or puts a field off the map. Only a supervisor who has no drafts in a storm can change it, or remove another's draft there. A removal takes just that draft, and a clearing just that adjuster's drafts in that storm. A valid report is accepted, and saved as it was sent. Drafts become final only if the request lists them as they're saved | That a valid change, removal, clearing or making final is accepted is only tested, as is what a change saves. So is that the page lists the drafts that it shows, and holds back while one is unsaved |
-| Roles (1, 5) | One function changes roles, and only an admin changes a saved rank. Any change that lowers a supervisor's rank to an adjuster's leaves them final in each storm that has final estimates, unless they have drafts there or haven't accepted their invitation. Nobody else becomes final without a field, and making an adjuster an adjuster makes them final nowhere | That the saved rank changes just when the account's role does is checked on every change, and isn't proved. Nor is the rule that only a supervisor sets another's name, which is checked in the same way |
-| Fences (8, 9, 15) | Two fields are compared exactly if the person may see both, they share a side, a crop and a storm, and they have different adjusters. Each fence counts once, in one storm or over a season. Its sides have the saved first estimates, so never a second look. Each fence is sent as one step, with each side's own square, adjuster and loss | The order of the steps, and the names and crop on them, are only tested |
-| Patterns (10, 11) | One adjuster is named as higher in a pattern exactly if the two share three or more fences, and that one is higher at four in five and on average. Each pair is listed once, with all of its fences. Only the queries for a storm and for the Pairs screens work out pairs, and they give an adjuster none, nor a count of patterns | The order of the pairs, the caution about one field and the suggested fields are only tested |
-| Slopes (22 to 25) | A fence's slope is as rule 25 says, from just the final estimates in line with it on that storm's map, which the person may see. So it never comes from a draft, a voided estimate or a second look. It's sent with its step, crossed toward the higher side, with the rest of the step as left over. The two rows above still hold, so no slope or second look changes a step or a pattern | How the page writes them is only tested |
-| Marks (24, 26, 27) | Every pattern has the mark that rule 27 gives, and no other pair has one. It's judged on the fences of just the storms that the screen covers and the viewer supervises. Nothing is beyond the slope without three fences that have something left over. Each gap is sent with the left over of a fence that has that gap | The page works out the number of fences checked and their average, which is only tested. So are the chart, and the counts on a storm's card |
-| Who is off (24, 26, 28, 29) | A pattern counts each recorded second look at its adjusters' estimates on the map, once, in just the storms that the screen covers and the viewer supervises. It leaves out exactly those that found another crop or that the other of the two took. They point to an adjuster exactly if the amounts are firm in the pattern's direction, and so never on fewer than three that go that way | The averages that are shown, and the page's sentences, are only tested |
-| Second looks (12 to 15) | No mutation lets anyone but a supervisor with no drafts in that storm pick a field, or picks a draft, or sends someone to their own field. Nor can a supervisor pick their own field, send anyone there or withdraw its look. Picking, sending and withdrawing do just that, to just that field. Only the person who was sent records a result, and they can. It's saved as it was sent, with whether it was blind. It's never changed or lost, and leaves the first estimate alone. The two functions that open results give each only to its inspector and to those who supervise that storm | That an adjuster can't tell that their field was picked is only tested. So are the lists of second looks, and that a valid pick is accepted |
-| Voiding (4, 16 to 18) | No mutation lets anyone but a supervisor of that storm void an estimate, or voids a draft or their own. A final estimate only leaves the map by being kept as it was, with its recorded second look, who voided it and when, and none of that is ever changed or removed. Nothing is left on its square to compare. A void takes the estimate of the adjuster whom the request names, saves its reason, and leaves the other squares alone. It changes for nobody whether they can report, or see others' estimates. A map is sent with a voided estimate and its reason exactly if the person made it or supervises that storm | That a valid void is accepted is only tested, and so is that the page names the adjuster whom it shows. So are the names, the time and the second look that are shown with a voided estimate, and the counts of fields |
-| Slips (30 to 33) | A map is sent with a warning for exactly those of the person's own drafts that rule 31 calls slips, with which way, and with all of their neighbors and no others. Both lists are in order. So no warning comes from another's estimate, or goes to someone who has finished or supervises that storm. Only the map's query works them out, and it saves nothing. The rows above still hold, so a valid report is saved as it was sent, and no warning changes a step, a slope, a pattern or a mark | That a draft with a warning can be changed and made final is only tested. So are the sign, the row, the panel and the question |
-| Names and dates (19 to 21) | No change gives a storm another's name and date, or a date before 2000 or still to come, or gives a person another's name | That other names and dates are accepted is only tested. So is that two names are the same if they differ only in capitals or in spaces at either end |
+| Seeing estimates (1, 2) | You see your own estimates. You see another's only if it's final, and you've finished or supervise that storm. A storm's map has all that you may see, as they were saved, and neither it nor the storm's card has any others. The answer to adding, changing, removing, making final or clearing drafts never depends on what's in another's estimate | That nothing else gives a figure away through a count, an order or a refusal |
+| Writing estimates (1, 3 to 7) | Nobody writes an estimate while they can see others' in that storm, in another's name, or off the map. A new report is saved as it was sent. Only you make your drafts final, and only if your request lists them as they're saved. After that, none is changed or added. Removing takes just that draft, and clearing just that adjuster's drafts in that storm. Only a supervisor with no drafts in a storm can clear drafts there, or edit it | That a changed draft is saved as it was edited |
+| Roles (1, 5) | Only an admin changes a role. A supervisor who is made an adjuster becomes final in each storm that has final estimates, and so can't report there, unless they have drafts there or haven't accepted their invitation. That's the only way to become final without a field | Two rules are checked on every change instead: that the app's record of a role, which the proofs go by, changes just when the account's does, and that only a supervisor sets another's name |
+| Fences (8, 9, 15) | Two fields that you may see are compared exactly if they share a side, a crop and a storm, and have different adjusters. Each fence counts once, in a storm or over a season. Its step has each side's own square, adjuster and first estimate, and never a second look | The order of the steps, and the names and crop on them |
+| Patterns (10, 11) | Two adjusters have a pattern exactly if they share three or more fences, and one is higher at four in five of them or more, and on average. That one is named as the higher. Each pair is listed once, with all of its fences. An adjuster is sent no pairs, and no count of patterns | The order of the pairs, the caution about one field, and the suggested fields |
+| Slopes (22 to 25) | Each step's slope and left over are as rule 25 says, crossed toward its higher side. A slope comes only from final estimates on the map that you may see, and never from a draft, a voided estimate or a second look. No slope or second look changes a step or a pattern | |
+| Marks (24, 26, 27) | Every pattern has the mark that rule 27 gives, and no other pair has one. It's judged on just the storms that the screen covers and you supervise. Nothing is "Beyond the slope" without three fences that have something left over | A pattern's list of left overs, with their number and average, and the counts on a storm's card |
+| Who is off (24, 26, 28, 29) | A pattern counts just the second looks that rule 28 says, in the storms that the screen covers and you supervise. They point to an adjuster exactly if three or more are at that adjuster's fields, at least four in five of those go the pattern's way, and they average 5 points or more that way. A storm's screen counts each look once | That the Pairs screens count each look only once, and the averages that are shown |
+| Second looks (12 to 15) | Only a supervisor with no drafts in the storm picks a field, sends someone or withdraws a look, and never at their own field. Each of those changes just that field's look. No draft is picked, and nobody is sent to their own field. Only the person who was sent records the result, which is saved as they sent it, with whether it was blind. It's never changed or lost, and leaves the first estimate alone. Only they and that storm's supervisors can read it | That an adjuster can't tell that their field was picked, and the lists of second looks |
+| Voiding (4, 16 to 18) | Only a supervisor of that storm voids an estimate, and never a draft or their own. A void takes just the estimate of the adjuster whom the request names, and leaves its square empty. No final estimate leaves the map in any other way. It's kept for good, with its recorded second look and who voided it, when and why. The map shows it and its reason to just its adjuster and that storm's supervisors. Voiding never changes who can report, or see others' estimates | The names, the time and the second look that are shown with it, and the counts of fields |
+| Slips (30 to 33) | You're warned of exactly those of your own drafts that rule 31 calls slips, with which way, and with their neighbors in order. No warning comes from another's estimate, or goes to someone who has finished or supervises that storm. None stops a report from being saved, or changes a figure, a step, a slope, a pattern or a mark | That a draft with a warning can be changed and made final |
+| Names and dates (19 to 21) | No storm is given another's name and date, a date before 2000, or one that hasn't begun anywhere on earth. Nobody is given another person's name | Which names count as the same: those that differ only in capitals, or in spaces at either end |
 
-The proofs are about calls that return, and take the word of Stet's library for its store and for who is calling. The rules about changes don't cover rows that an earlier release saved. Nothing about the page or about signing in is proved.
-
-The page's tests read back its maps, tables and figures. src/model.tests compares the server with a plain model of the rules, through changes of role and restarts, and with three actions at once. src/marks_model.tests does so for slopes, marks and who is off, on random maps, and src/slips.tests for slips. src/access.tests plays scenes that differ only in a secret, and compares all that outsiders are sent. Other tests hold a request open across a change of role, lose replies and crash the server, and a script fills the largest map on the built server, voids all of it, takes a second look at every field of another, and fills a third with slips. Nothing can stop an adjuster who has finished from telling one who hasn't. One hail that's opened under two names, or on two dates, isn't caught either, and an adjuster could finish one and read it while reporting the other.
+The page's tests read back its maps, tables and figures. src/model.tests compares the server with a plain model of the rules, through changes of role and restarts, and with three actions at once. src/marks_model.tests does so for slopes, marks and who is off, on random maps, and src/slips.tests for slips. src/access.tests plays scenes that differ only in a secret, and compares all that outsiders are sent. Other tests hold a request open across a change of role, lose replies and crash the server. A script fills the largest map on the built server and voids all of it, takes a second look at every field of another, and fills a third with slips.
 
 ## Finding your way
 
