@@ -28,3 +28,29 @@ I saw each of these. The rules allow them, but they could hurt someone.
 - **On the built server:** four adjusters racing for the squares of the largest map, with a kill before and after making final. Their slips, gaps, left overs, patterns and marks all matched a model that I wrote from NOTES.md. Also a stranger's and an adjuster's calls to the supervisors' queries, the edges of dates, the longest notes, an admin's address that an adjuster already has, and 150 of the largest maps.
 - **In scenes:** odd losses, names and addresses; slow, lost and offline saves, and a reload during one; a second device changing drafts under the question; a square taken or voided while its form is open; clearing drafts that have just changed; requests held open across a demotion or a disabling; sending, withdrawing and recording second looks; paging 31 storms of one date; and sorting, searching and downloading. I looked at the map, a slip's panel and a pair's screen at a phone's width.
 - **On the claims:** in a copy, I had the Pairs screens count every second look twice. `stet prove` still passed, and src/readings.tests failed, so that part is tested and not proved.
+
+## 2027-01-09, second review, at 1150877
+
+One more bug, on the page. The code hasn't changed since the review above, so its two bugs are still open. That one tried the page in scenes, and this one used the built server and Chromium.
+
+### Bug
+1. **A reload turns a half-entered field's crop into wheat, and keeps its loss.**
+   - Input: Ann opens A1, chooses Canola, types 60 and saves. She opens B1, whose form starts with Canola, and types 65. The page is reloaded, as a phone may do to a tab that's in the background. She presses Save draft.
+   - Right answer: B1 is canola at 65, as her form said. Or else the entry isn't put back, or she's told that its crop was lost. The crop decides which fields are compared, and can't be corrected once it's final.
+   - What it did: the form came back as Wheat and 65, with no notice, and saved B1 as wheat at 65. If she closes the tab and opens that address again, it has Wheat and 65 too, and says "What you had typed here has been put back." A crop that she chose by hand in that form does come back.
+
+### For the owner to decide
+I saw each of these. The rules allow them, but they could hurt someone.
+- **A correction that isn't saved can go without a word, and the old figure become final.** Ann changes A1's crop from Wheat to Canola and taps B1, or types 70 over its 7 and goes to Storms and back. Neither gets a notice, and Make final then keeps wheat, or 7. A typed loss is quoted if she taps another square, so she may expect a warning.
+- **Fields that are entered with no signal are lost.** Offline, Ann sends A1 canola 61, B1 oats 62 and C1 flax 63, and the signal is back 45 seconds later. None is saved. C1 is still in its form, and a notice quotes "61" and "62" with no square or crop. Should drafts wait on the phone?
+- **A field's only second look is easy to waste.** For "Ann reads higher than Bo", the suggested A1 offers Bo as someone to send, with no hint that rule 28 won't count his look. And an inspector's form starts with Wheat, so Cy, who types just a loss at Ann's canola, records wheat for good. After both, the pattern says "Ann: no second looks count."
+- **A supervisor who still has drafts isn't told that a storm is left out.** With one draft in a storm that has a pattern and two second looks, Di's Pairs screen says "Pairs appear when two adjusters have final estimates…", and her Second looks says "No fields are picked."
+- **A supervisor can enable an adjuster whom an admin disabled.** NOTES.md says only that supervisors invite adjusters. Also, one tap makes a supervisor an admin, with no question, and an admin can demote or disable any other.
+- **Nobody is told that a second look or an invitation is stuck.** A look still says "Waiting for Bo" once Bo is disabled. An invitation whose address the mail relay refuses is accepted, and only the server's log says that it wasn't sent.
+- **Small things.** Shaded by adjuster, the ninth has the first one's color, so Ann Lee's and Amy Loewen's squares were alike, both marked AL. On a phone 360 pixels wide, People cuts off the line that has each person's role. A storm's name that's a long run of towns joined by slashes makes the page wider than the phone.
+
+### What I tried
+- **In Chromium:** reloading, closing and leaving half-filled forms; typing before the script has come; Back under the question, and after signing out; losses with commas and points in three languages; a filter whose last row has gone; the list of inspectors changing under a choice; and the largest map, on a desktop and a phone. With 40 adjusters, 780 pairs and twelve of the largest maps, Pairs, Storms and a map each opened in under a second.
+- **Accounts:** deleting, disabling and repeating invitations across roles; two admins demoting each other at once; a restart with the first admin demoted; and an admin's changes held open across a demotion or a disabling, which were all refused.
+- **Running it:** upgrading the data of 3bf0f94, which is from before voiding, with a form open, and then going back; data files cut short, altered or missing; two servers on one folder; and a mail relay that's down across a kill. Nothing saved was lost, and a damaged journal stopped the server.
+- **Not tried:** `stet deploy docker`, out/backup and the `--verify` step of a release. They need Stet's extra tools, which weren't installed. The release was built, and its 211 tests passed.
