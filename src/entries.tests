@@ -55,3 +55,66 @@ test "a half-entered field keeps the crop that its form started with" {
     expect scene.saved() == ["A1 canola 60", "B1 canola 65 Lodged"]
   })
 }
+
+type Part = crop | loss | note
+
+// Changes these parts of the open form.
+fn enter(tab: BrowserTab, parts: [Part]) {
+  for part in parts {
+    match part {
+      :crop => tab.type(css(crop_field), "flax")
+      :loss => tab.type("Loss (%)", "65")
+      :note => tab.type(css(note_field), "Lodged")
+    }
+  }
+}
+
+const changes: List<List<Part>> = [
+  [:crop],
+  [:loss],
+  [:note],
+  [:crop, :loss],
+  [:loss, :note],
+  [:crop, :loss, :note],
+]
+
+type Interruption = reload | two_reloads | toast_and_reload | closed_tab | other_tab | back
+
+test "an entry comes back whole after any interruption, and is saved as its form shows it" {
+  set_time_limit(5m)
+  play(() => {
+    scene = Scene("A2 oats 7")
+    var tab = scene.tab
+    report_by_form(tab, "A1", "60", crop: each("wheat", "canola"))
+    (label, button) = each(("B2", "Save draft"), ("A2", "Save changes"))
+    tab.click(square(label))
+    enter(tab, each(changes))
+    (entered, address) = (in_form(tab), tab.address())
+    match each(Interruption.all) {
+      :reload => tab.reload()
+      :two_reloads => for _ in 0..2 { tab.reload() }
+      :toast_and_reload => {
+        tab.click("Make my estimates final")
+        tab.reload()
+      }
+      :closed_tab => {
+        tab.close()
+        tab = scene.ann.open_tab(address)
+      }
+      :other_tab => {
+        report_by_form(scene.ann.open_tab("/storms/{scene.storm}"), "F1", "5", crop: "peas")
+        tab.reload()
+      }
+      :back => {
+        tab.click("Storms")
+        tab.back()
+      }
+    }
+
+    expect in_form(tab) == entered
+    if tab.value("Loss (%)") == "" { tab.type("Loss (%)", "1") }
+    shown = in_form(tab)
+    tab.click(button)
+    expect scene.saved().has("{label} {shown}")
+  })
+}
