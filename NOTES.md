@@ -62,6 +62,10 @@
 32. A warning never stops a draft from being saved or made final, and never changes a figure.
 33. Warnings have no part in steps, slopes, patterns or marks.
 
+### Entries that aren't saved
+34. What's saved is what the form showed. An entry that's put back in its form is whole: crop, loss and note.
+35. Nobody sees another's unsaved entry, even after signing in on the same phone. Signing out erases it.
+
 ## Other rules that a user would notice
 - A storm that was saved as a double, or with an early date, may be edited and stay so. Only a name or a date that the edit changes is refused.
 - A storm's map has up to 26 columns, A to Z from the west, and up to 40 rows, numbered from the north.
@@ -69,6 +73,7 @@
 - A loss is a whole percent. The crop comes from a list with no "other", since two others needn't be alike.
 - An adjuster who is still reporting isn't told a taken square's crop, loss, note or adjuster.
 - An adjuster makes all of their drafts for a storm final at once, and needs at least one. The page doesn't let them while a field's form has unsaved changes, or a save is on its way.
+- The entry in a field's form is put back after a reload, a closed tab or Back. If that draft has since been changed on another device, the parts that weren't edited here show as they're now saved.
 - A draft that looks like a slip has a sign on its square and "Check this one" in its row, but nothing in the download. Its panel says which way, and gives each neighbor's loss. All of those go by what's saved, and not by what's being typed.
 - The question before making estimates final names the first ten drafts that look like slips, and says how many more there are. Those, and a draft's neighbors, are listed from the north, and within a row from the west.
 - Supervisors don't report fields. One who was promoted with drafts in a storm stays an adjuster there until those are final or gone.

@@ -1,6 +1,7 @@
 // What becomes of an entry in a field's form that hasn't been saved.
 import test_tabs { BrowserTab, css }
 import server/scenarios { TestClient }
+import ./account { sign_in_by_form }
 import ./main { play }
 import ./maps { report_by_form, square }
 import ./people { invited }
@@ -116,5 +117,23 @@ test "an entry comes back whole after any interruption, and is saved as its form
     shown = in_form(tab)
     tab.click(button)
     expect scene.saved().has("{label} {shown}")
+  })
+}
+
+test "an entry isn't put back once it's been closed, or its adjuster has signed out" {
+  play(() => {
+    Scene { storm, tab, .. } = Scene("A2 oats 7")
+    (label, untouched) = each(("B2", "wheat"), ("A2", "oats 7"))
+    tab.click(square(label))
+    enter(tab, Part.all)
+    if each(true, false) {
+      tab.click("Close")
+    } else {
+      tab.click("Sign out")
+      sign_in_by_form(tab, "Ann", "a-password")
+    }
+
+    tab.visit("/storms/{storm}?square={label}")
+    expect in_form(tab) == untouched and not tab.screen().contains("Lodged")
   })
 }

@@ -12,8 +12,8 @@ import ./sign_in { SignInForm }
 import ./storm_screen
 import ./storms_screen
 
-// The page's settings, which an ordinary app leaves as they are.
-const config = site.Config {}
+// A crew may share a phone, so nothing that was entered stays there after a sign-out.
+const config = site.Config { erase_unsent_at_sign_out: true }
 
 // This takes a screen's place if there's no such address, or if a query that the screen awaits is
 // refused.

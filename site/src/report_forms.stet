@@ -1,5 +1,6 @@
 // An adjuster's forms: to report a field, to change a draft, and to make all of them final.
 import calls
+import drafts { Autosave }
 import editing { Draft }
 import form_state
 import icons { Icon }
@@ -10,6 +11,7 @@ import ../../share/grid { Square }
 import ../../src/maps { MappedField }
 import ../../src/reports { Report }
 import ../../src/slips { Slip }
+import ./entries
 import ./layout { Field }
 
 // The next field often has the same crop, so a new report starts with the last one's.
@@ -19,7 +21,8 @@ var last_crop = Crop.wheat
 const form_id = "report"
 
 pub view NewReportForm(storm_id: Text, square: Square, on.done) {
-  var draft = Draft<Report>.blank().preset((edit new) => new.crop.set(@last_crop))
+  var first_crop = entries.kept_first_crop(square) else @last_crop
+  var draft = Draft<Report>.blank().preset((edit new) => new.crop.set(@first_crop))
 
   <form
     id={form_id}
@@ -32,6 +35,7 @@ pub view NewReportForm(storm_id: Text, square: Square, on.done) {
     }
   >
     <ReportFields report={edit @draft}/>
+    <Autosave name={entries.kept_name(square, @first_crop)}/>
     <footer><button class="primary">"Save draft"</button></footer>
   </form>
 }
@@ -50,6 +54,7 @@ pub view DraftEditor(storm_id: Text, field: MappedField, on.done) {
     }
   >
     <ReportFields report={edit @draft}/>
+    <Autosave name={entries.kept_name(field.square)}/>
     <footer>
       <button
         type="button"

@@ -4,6 +4,7 @@ import ../../share/grid { Square }
 import ../../src/maps { MappedField, StormMap }
 import ../../src/slips { Slip }
 import ../../src/steps { Step }
+import ./entries
 import ./figures { LossChip, brief, points_apart }
 import ./look_panel { LookPanel }
 import ./report_forms { DraftEditor, NewReportForm }
@@ -15,7 +16,7 @@ pub view SquarePanel(storm_id: Text, map: StormMap, square: Square, on.close: Sq
 
   <header class="row">
     <h2>"Field {square}"</h2>
-    <button class="ghost icon end" aria-label="Close" on.click={on.close(square)}>
+    <button class="ghost icon end" aria-label="Close" on.click={entries.give_up(); on.close(square)}>
       <Icon name={icons.x}/>
     </button>
   </header>
