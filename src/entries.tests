@@ -137,3 +137,93 @@ test "an entry isn't put back once it's been closed, or its adjuster has signed 
     expect in_form(tab) == untouched and not tab.screen().contains("Lodged")
   })
 }
+
+// ## Notices
+
+fn notices(tab: BrowserTab) -> List<Text> { tab.texts(css(".unsaved p")) }
+
+// Presses the button, and backs out of the question if that comes up.
+fn may_make_final(tab: BrowserTab) -> Bool {
+  tab.click("Make my estimates final")
+  is_asked = tab.is_visible("Make final")
+  if is_asked { tab.click("Not yet") }
+  is_asked
+}
+
+fn make_final(tab: BrowserTab) {
+  for button in ["Make my estimates final", "Make final"] { tab.click(button) }
+  expect tab.is_visible("Your estimates are final.")
+}
+
+test "a changed crop that's left gets a notice, which holds up making final until it's saved" {
+  play(() => {
+    scene = Scene("A1 wheat 7")
+    tab = scene.tab
+    tab.click(square("A1"))
+    tab.type(css(crop_field), "canola")
+    tab.click(square("B1"))
+    expect notices(tab) == ["Rosetown's A1, canola at 7, wasn't saved."]
+    expect not may_make_final(tab)
+    expect tab.is_visible("This storm has an unsaved entry. Save it, or dismiss its notice.")
+
+    tab.click(square("A1"))
+    tab.type(css(crop_field), "canola")
+    tab.type("Loss (%)", "70")
+    expect notices(tab) == ["Rosetown's A1, canola at 7, wasn't saved."]
+    tab.click("Save changes")
+    expect notices(tab).is_empty()
+    make_final(tab)
+    expect scene.saved() == ["A1 canola 70"]
+  })
+}
+
+test "an untouched or closed form gets no notice, and one that's left for Storms does" {
+  play(() => {
+    scene = Scene("A1 wheat 7")
+    tab = scene.tab
+    for label in ["A1", "B1", "A1"] { tab.click(square(label)) }
+    expect notices(tab).is_empty()
+    tab.type("Loss (%)", "70")
+    tab.click("Close")
+    expect notices(tab).is_empty()
+
+    tab.click(square("A1"))
+    tab.type("Loss (%)", "70")
+    tab.click("Storms")
+    expect notices(tab) == ["Rosetown's A1, wheat at 70, wasn't saved."]
+    if each(true, false) { tab.back() } else { tab.click("Rosetown") }
+    expect notices(tab) == ["Rosetown's A1, wheat at 70, wasn't saved."]
+    expect not may_make_final(tab)
+    tab.click("Dismiss A1, Rosetown")
+    expect notices(tab).is_empty()
+    make_final(tab)
+    expect scene.saved() == ["A1 wheat 7"]
+  })
+}
+
+test "each field that's sent with no signal gets its own notice, which the next person doesn't see" {
+  play(() => {
+    (scene, _) = (Scene("D4 wheat 20"), invited("Bo"))
+    tab = scene.tab
+    tab.set_network(:offline)
+    report_by_form(tab, "A1", "61", crop: "canola")
+    report_by_form(tab, "B1", "62", crop: "oats")
+    tab.click(square("C1"))
+    test_tabs.wait(45s)
+    tab.set_network(:ok)
+    test_tabs.wait(1m)
+    expect scene.saved() == ["D4 wheat 20"]
+    expect notices(tab)
+      == ["Rosetown's A1, canola at 61, wasn't saved.", "Rosetown's B1, oats at 62, wasn't saved."]
+    expect not tab.screen().contains("You had typed") and not may_make_final(tab)
+
+    tab.type(css(note_field), "Lodged")
+    tab.click("Sign out")
+    sign_in_by_form(tab, "Bo", "a-password")
+    for label in ["A1", "B1", "C1"] {
+      tab.visit("/storms/{scene.storm}?square={label}")
+      expect in_form(tab) == "wheat" and notices(tab).is_empty()
+      expect not ["61", "62", "Lodged"].any(it => tab.has_text(css("body"), it))
+    }
+  })
+}
