@@ -1,4 +1,6 @@
 // What becomes of an entry in a field's form that hasn't been saved.
+import random
+import sim
 import test_tabs { BrowserTab, css }
 import server/scenarios { TestClient }
 import ./account { sign_in_by_form }
@@ -224,6 +226,81 @@ test "each field that's sent with no signal gets its own notice, which the next 
       tab.visit("/storms/{scene.storm}?square={label}")
       expect in_form(tab) == "wheat" and notices(tab).is_empty()
       expect not ["61", "62", "Lodged"].any(it => tab.has_text(css("body"), it))
+    }
+  })
+}
+
+// How an adjuster leaves a field's form, after pressing Save or not.
+type Exit = other_square | link | link_and_back | close
+
+type Signal = good | slow | lost_reply | short_outage | long_outage
+
+// Visits a few fields on this signal. `owed` gets each one's latest entry that she didn't give up.
+fn work(scene: Scene, signal: Signal, edit rng: random.Rng, edit owed: Map<Text, Text>) {
+  tab = scene.tab
+  match signal {
+    :good => {}
+    :slow => tab.set_network(:late_request(20s), optional: true)
+    :lost_reply => tab.set_network(:lost_reply(2), optional: true)
+    :short_outage | :long_outage => tab.set_network(:offline)
+  }
+
+  for _ in 0..=rng.below(4) {
+    label = Text(rng.choice(["A1", "B1", "C1"]) else never)
+    tab.click(square(label))
+    is_changed = rng.chance(0.8)
+    if is_changed {
+      if rng.chance(0.5) {
+        tab.type(css(crop_field), rng.choice(["flax", "rye"]) else never)
+      }
+
+      tab.type("Loss (%)", "{rng.below(101)}")
+      tab.type(css(note_field), "n{rng.below(1 << 40)}")  // So no two entries are alike.
+    }
+
+    (entry, is_sent) = (in_form(tab), is_changed and rng.chance(0.6))
+    if is_sent { tab.click(css("aside .primary")) }
+
+    // A link waits for the server.
+    exits = Exit.all.filter(it => signal is :good or it is :other_square | :close)
+    exit = rng.choice(exits) else never
+    if is_sent or (is_changed and exit is not :close) { owed[label] = entry }
+    if exit is :link | :link_and_back { tab.click("Storms") }
+    if exit is :link { tab.click("Rosetown") }
+    if exit is :link_and_back { tab.back() }
+    if exit is :close and tab.is_visible("Close") { tab.click("Close") }
+    tab.click(square("F4"))
+    test_tabs.wait(1s)
+  }
+
+  test_tabs.wait(if signal is :long_outage { 45s } else { 5s })
+  tab.set_network(:ok)
+  test_tabs.wait(1m)
+}
+
+test "each field's latest entry is given up, saved or named, and only that holds up making final" (
+  seed: sim.Seed,
+) {
+  set_time_limit(5m)
+  play(() => {
+    scene = Scene("A1 wheat 7, D4 wheat 20")
+    var rng = random.new(seed), owed = Map<Text, Text>()
+    for _ in 0..3 {
+      work(scene, rng.choice(Signal.all) else never, edit rng, edit owed)
+      saved = scene.saved()
+      owed.retain((label, entry) => not saved.has("{label} {entry}"))
+      expected = owed.map((label, entry) => {
+        [crop, loss, note] = entry.words().list() else never
+        "Rosetown's {label}, {crop} at {loss}, wasn't saved. Its note was “{note}”."
+      })
+
+      expect notices(scene.tab).sorted() == expected.sorted()
+      expect not scene.tab.screen().contains("You had typed")  // Stet's words, which name no field.
+      expect may_make_final(scene.tab) == owed.is_empty()
+      if rng.choice(owed.keys()) is some(label) and rng.chance(0.5) {
+        scene.tab.click("Dismiss {label}, Rosetown")
+        _ = owed.swap_remove(label)
+      }
     }
   })
 }
