@@ -65,6 +65,8 @@
 ### Entries that aren't saved
 34. What's saved is what the form showed. An entry that's put back in its form is whole: crop, loss and note.
 35. Nobody sees another's unsaved entry, even after signing in on the same phone. Signing out erases it.
+36. Nothing that an adjuster entered is dropped unless they gave it up, or were told which field it was. README.md gives the two limits on that.
+37. When a field's form goes with unsaved changes, or its save fails after it has gone, a notice gives the storm, square, crop and loss as entered. Each field has one, for its latest entry. It stays until they dismiss it, save or remove that field, or sign out, and until then the page doesn't let them make that storm's estimates final.
 
 ## Other rules that a user would notice
 - A storm that was saved as a double, or with an early date, may be edited and stay so. Only a name or a date that the edit changes is refused.
@@ -74,6 +76,10 @@
 - An adjuster who is still reporting isn't told a taken square's crop, loss, note or adjuster.
 - An adjuster makes all of their drafts for a storm final at once, and needs at least one. The page doesn't let them while a field's form has unsaved changes, or a save is on its way.
 - The entry in a field's form is put back after a reload, a closed tab or Back. If that draft has since been changed on another device, the parts that weren't edited here show as they're now saved.
+- Close gives up an entry that hasn't been sent, without a word. One that was sent and not saved gets its notice, even if its form showed the error. A form that wasn't changed gets none.
+- Notices are above every screen, with the latest first, and each gives its entry's note too. Opening that field again shows what's saved, unless it's by Back. Dismissing a notice erases its entry, and it also goes once the map has just that entry as a draft.
+- An entry that was in a tab when that was closed gets its notice when its storm is next opened, unless that's at its own form.
+- A second look's form gets a notice in the same way, unless it's canceled or discarded. That one doesn't hold up making estimates final.
 - A draft that looks like a slip has a sign on its square and "Check this one" in its row, but nothing in the download. Its panel says which way, and gives each neighbor's loss. All of those go by what's saved, and not by what's being typed.
 - The question before making estimates final names the first ten drafts that look like slips, and says how many more there are. Those, and a draft's neighbors, are listed from the north, and within a row from the west.
 - Supervisors don't report fields. One who was promoted with drafts in a storm stays an adjuster there until those are final or gone.

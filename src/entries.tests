@@ -1,14 +1,18 @@
 // What becomes of an entry in a field's form that hasn't been saved.
+import calls { Seen }
 import random
 import sim
 import test_tabs { BrowserTab, css }
 import server/scenarios { TestClient }
-import ./account { sign_in_by_form }
+import ./account { sign_in_by_form, signed_in }
 import ./main { play }
 import ./maps { report_by_form, square }
-import ./people { invited }
-import ./reports { report_fields }
-import ./storms { open_storm }
+import ./people { id_of, invited }
+import ./reports { report_as_final, report_fields }
+import ./second_looks { send_to }
+import ./storms { hail, open_storm }
+import ./crew
+import ./voiding
 
 with scenarios, test_tabs
 
@@ -127,9 +131,12 @@ test "an entry isn't put back once it's been closed, or its adjuster has signed 
     Scene { storm, tab, .. } = Scene("A2 oats 7")
     (label, untouched) = each(("B2", "wheat"), ("A2", "oats 7"))
     tab.click(square(label))
-    enter(tab, Part.all)
+    enter(tab, [:crop, :loss])
+    if each(true, false) { tab.reload() }
+    enter(tab, [:note])
     if each(true, false) {
       tab.click("Close")
+      expect not tab.screen().contains("Lodged")
     } else {
       tab.click("Sign out")
       sign_in_by_form(tab, "Ann", "a-password")
@@ -142,7 +149,7 @@ test "an entry isn't put back once it's been closed, or its adjuster has signed 
 
 // ## Notices
 
-fn notices(tab: BrowserTab) -> List<Text> { tab.texts(css(".unsaved p")) }
+fn notices(tab: BrowserTab) -> List<Text> { tab.texts(css(".unsaved p")).sorted() }
 
 // Presses the button, and backs out of the question if that comes up.
 fn may_make_final(tab: BrowserTab) -> Bool {
@@ -230,6 +237,238 @@ test "each field that's sent with no signal gets its own notice, which the next 
   })
 }
 
+test "a notice gives what was entered even if it's not valid, and holds up only its own storm" {
+  play(() => {
+    Scene { ann, tab, .. } = Scene("D4 wheat 20")
+    report_fields(ann, open_storm("Biggar"), "A1 wheat 5")
+    report_by_form(tab, "A1", "140")
+    tab.click(square("B1"))
+    tab.type(css(crop_field), "oats")
+    for link in ["Storms", "Biggar"] { tab.click(link) }
+    expect notices(tab) == [
+      "Rosetown's A1, wheat at 140, wasn't saved.",
+      "Rosetown's B1, oats with no loss, wasn't saved.",
+    ]
+
+    make_final(tab)
+  })
+}
+
+test "Close gives up an entry that its form refused, but not one whose save has failed" {
+  play(() => {
+    tab = Scene().tab
+    report_by_form(tab, "A1", "140")
+    tab.click("Close")
+    tab.set_network(:offline)
+    report_by_form(tab, "B1", "40")
+    test_tabs.wait(45s)
+    expect notices(tab).is_empty() and in_form(tab) == "wheat 40"
+    tab.click("Close")
+    expect notices(tab) == ["Rosetown's B1, wheat at 40, wasn't saved."]
+  })
+}
+
+test "removing a draft ends its notice, and leaves none for what its form had" {
+  play(() => {
+    scene = Scene("A1 wheat 7")
+    tab = scene.tab
+    for label in ["A1", "B1"] {
+      tab.click(square(label))
+      enter(tab, [:loss])
+    }
+
+    tab.click(square("A1"))
+    if each(true, false) { enter(tab, [:note]) }
+    for button in ["Remove", "Remove draft"] { tab.click(button) }
+    expect notices(tab) == ["Rosetown's B1, wheat at 65, wasn't saved."]
+    expect scene.saved().is_empty()
+  })
+}
+
+test "dismissing a notice leaves a newer entry in that field's form" {
+  play(() => {
+    tab = Scene("A1 wheat 7").tab
+    tab.click(square("A1"))
+    tab.type("Loss (%)", "70")
+    if each(true, false) {
+      tab.click("Storms")
+      tab.back()
+    } else {
+      for label in ["B1", "A1"] { tab.click(square(label)) }
+    }
+
+    tab.type("Loss (%)", "75")
+    tab.click("Dismiss A1, Rosetown")
+    expect notices(tab).is_empty() and in_form(tab) == "wheat 75"
+  })
+}
+
+test "a save that works never shows a notice, and leaves none even if the page isn't told" {
+  play(() => {
+    scene = Scene("A1 wheat 7")
+    tab = scene.tab
+    tab.click(square(each("A1", "B1")))
+    enter(tab, [:loss])
+    if each(true, false) {
+      tab.set_network(each(:ok, :late_request(1s), :late_reply(1s)))
+      always(
+        () => notices(tab).is_empty(),
+        () => {
+          tab.click(css("aside .primary"))
+          tab.click(square("C1"))
+          test_tabs.wait(10s)
+        },
+      )
+    } else {
+      tab.set_network(:lost_reply(1000))
+      tab.click(css("aside .primary"))
+      tab.click(square("C1"))
+      test_tabs.wait(2m)
+    }
+
+    expect notices(tab).is_empty() and scene.saved().any(it => it.ends_with("wheat 65"))
+  })
+}
+
+test "an entry that puts back the saved figure gets a notice if an earlier save overtakes it" {
+  play(() => {
+    scene = Scene("A1 wheat 7")
+    tab = scene.tab
+    tab.set_network(:offline)
+    for loss in ["70", "7"] {
+      tab.click(square("A1"))
+      tab.type("Loss (%)", loss)
+      tab.click("Save changes")
+      tab.click(square("B1"))
+      test_tabs.wait(1s)
+    }
+
+    tab.set_network(:ok)
+    test_tabs.wait(1m)
+    expect scene.saved() == ["A1 wheat 70"]
+    expect notices(tab) == ["Rosetown's A1, wheat at 7, wasn't saved."]
+  })
+}
+
+type Mishap = square_taken | drafts_cleared | final_elsewhere | storm_deleted
+
+test "an entry whose form is taken away gets a notice" {
+  play(() => {
+    mishap = each(Mishap.all)
+    has_draft = mishap is :drafts_cleared | :final_elsewhere
+    Scene { storm, ann, tab } = Scene(if has_draft { "A1 wheat 7" } else { none })
+    admin = signed_in("admin")
+    tab.click(square("A1"))
+    enter(tab, [:crop, :loss])
+    match mishap {
+      :square_taken => report_fields(invited("Bo").0, storm, "A1 flax 65")
+      :drafts_cleared =>
+        admin.send(Server.crew.clear_drafts(storm, id_of(admin, "Ann"), Seen.of(1)))
+      :final_elsewhere => ann.send(reports.making_final(ann, storm))
+      :storm_deleted => admin.send(Server.storms.delete(storm, Seen.of(hail())))
+    }
+
+    test_tabs.wait(5s)
+    expect notices(tab) == ["Rosetown's A1, flax at 65, wasn't saved."]
+  })
+}
+
+test "a closed tab's entry gets a notice if its storm is next opened without that field's form" {
+  play(() => {
+    scene = Scene("A2 oats 7")
+    report_by_form(scene.tab, "A1", "60", crop: "canola")
+    (label, part, told) = each(
+      ("B2", Part.loss, "Rosetown's B2, canola at 65, wasn't saved."),
+      ("B2", Part.crop, "Rosetown's B2, flax with no loss, wasn't saved."),
+      ("A2", Part.note, "Rosetown's A2, oats at 7, wasn't saved. Its note was “Lodged”."),
+    )
+
+    scene.tab.click(square(label))
+    enter(scene.tab, [part])
+    entered = in_form(scene.tab)
+    scene.tab.close()
+    tab = scene.ann.open_tab("/storms/{scene.storm}")
+    expect notices(tab) == [told] and not may_make_final(tab)
+    if each(true, false) {
+      tab.click("Dismiss {label}, Rosetown")
+      tab.reload()
+    } else {
+      tab.click(square(label))
+      expect in_form(tab) == entered
+      tab.type("Loss (%)", "50")
+      tab.click(css("aside .primary"))
+    }
+
+    expect notices(tab).is_empty() and may_make_final(tab)
+  })
+}
+
+test "what's typed, closed or saved in one tab gets no notice in another" {
+  play(() => {
+    Scene { storm, ann, tab } = Scene()
+    other = ann.open_tab("/storms/{storm}")
+    for button in ["Close", "Save draft"] {
+      tab.click(square("A1"))
+      enter(tab, [:loss])
+      test_tabs.wait(2s)
+      expect notices(other).is_empty()
+      tab.click(button)
+      test_tabs.wait(2s)
+      expect notices(other).is_empty()
+    }
+  })
+}
+
+test "when a session ends its entries are hidden, and whoever signs in next gets none of them" {
+  play(() => {
+    (Scene { storm, tab, .. }, _, admin) = (Scene(), invited("Bo"), signed_in("admin"))
+    for label in ["A1", "B1"] {
+      tab.click(square(label))
+      enter(tab, Part.all)
+    }
+
+    expect tab.screen().contains("Lodged")
+    admin.send(Server.people.set_disabled(id_of(admin, "Ann"), true))
+    test_tabs.wait(1m)
+    expect not tab.screen().contains("Lodged")
+    sign_in_by_form(tab, "Bo", "a-password")
+    expect not tab.screen().contains("Lodged")
+    tab.visit("/storms/{storm}?square=B1")
+    expect in_form(tab) == "wheat" and notices(tab).is_empty()
+  })
+}
+
+type Ending = recorded | canceled | went_back | voided
+
+test "a second look that's dropped gets a notice too, which doesn't hold up making final" {
+  play(() => {
+    (Scene { storm, tab, .. }, (bo, bo_id)) = (Scene("D4 wheat 20"), invited("Bo"))
+    (admin, ending) = (signed_in("admin"), each(Ending.all))
+    report_as_final(bo, storm, "A1 wheat 80")
+    send_to(id_of(admin, "Ann"), storm, "A1")
+    tab.visit("/storms/{storm}")
+    tab.click(css("nav a[href='/second-looks']"))
+    tab.click("Record A1, Rosetown")
+    tab.type("Loss (%)", "55")
+    match ending {
+      :recorded => tab.click("Record")
+      :canceled => tab.click("Cancel")
+      :went_back => tab.back()
+      :voided => admin.send(voiding.void_call(storm, "A1", bo_id))
+    }
+
+    test_tabs.wait(5s)
+    if ending is :recorded | :canceled {
+      expect notices(tab).is_empty()
+      return
+    }
+
+    expect notices(tab) == ["Your second look at Rosetown's A1, wheat at 55, wasn't saved."]
+    if ending is :voided { tab.back() }
+    expect may_make_final(tab)
+  })
+}
+
 // How an adjuster leaves a field's form, after pressing Save or not.
 type Exit = other_square | link | link_and_back | close
 
@@ -294,7 +533,7 @@ test "each field's latest entry is given up, saved or named, and only that holds
         "Rosetown's {label}, {crop} at {loss}, wasn't saved. Its note was “{note}”."
       })
 
-      expect notices(scene.tab).sorted() == expected.sorted()
+      expect notices(scene.tab) == expected.sorted()
       expect not scene.tab.screen().contains("You had typed")  // Stet's words, which name no field.
       expect may_make_final(scene.tab) == owed.is_empty()
       if rng.choice(owed.keys()) is some(label) and rng.chance(0.5) {

@@ -1,6 +1,5 @@
 // What the screens share.
 import avatar { Avatar }
-import drafts
 import form_state
 import icons { Icon }
 import router
@@ -9,6 +8,7 @@ import widgets/toasts
 import ../../src/account
 import ../../src/look_lists
 import ./sign_in { SignInAgain }
+import ./unsaved_notices { UnsavedNotices }
 
 // Goes around every screen.
 pub view Layout(children: view()) {
@@ -69,7 +69,7 @@ pub view Shell(children: view()) in Layout {
       </div>
     </header>
     <main class="flow">
-      <drafts.UnsavedDrafts/>
+      <UnsavedNotices/>
       children()
     </main>
   </div>

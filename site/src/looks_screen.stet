@@ -2,10 +2,12 @@
 // picked.
 import editing { Draft }
 import locale
+import ../../share/crops { Crop }
 import ../../src/account
 import ../../src/look_lists { Errand }
 import ../../src/reports { Report }
 import ../../src/second_looks
+import ./entries { Place, Typed }
 import ./figures { LossChip }
 import ./layout { FormDialog, Shell }
 import ./look_table { LookTable }
@@ -64,7 +66,13 @@ view ErrandCard(errand: Errand) {
         "Record what you found"
       </button>
       if @is_recording {
-        <RecordDialog errand={errand} on.close={@is_recording = false}/>
+        <RecordDialog
+          errand={errand}
+          on.close={
+            entries.give_up()
+            @is_recording = false
+          }
+        />
       }
     }
   </li>
@@ -72,13 +80,22 @@ view ErrandCard(errand: Errand) {
 
 view RecordDialog(errand: Errand, on.close) {
   var draft = Draft<Report>.blank().preset((edit new) => new.crop.set(:wheat))
+  live entry = entries.watch_form(
+    Place { storm_id: errand.storm_id, square: errand.square, is_second_look: true },
+    errand.storm,
+    Typed { crop: Crop.wheat.label },
+    Typed.in_form(@draft),
+  )
 
   <FormDialog label="Second look at {errand.square}" form_id="finding" on.close={on.close()}>
     <form
       id="finding"
       edits={edit @draft}
       key={(errand.storm_id, errand.square)}
-      on.submit={await Server.second_looks.record(errand.storm_id, errand.square, form)}
+      on.submit={
+        await Server.second_looks.record(errand.storm_id, errand.square, form)
+        @entry.done()
+      }
     >
       <h2>"Second look at {errand.square}"</h2>
       <ReportFields report={edit @draft}/>

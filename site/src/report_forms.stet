@@ -11,7 +11,8 @@ import ../../share/grid { Square }
 import ../../src/maps { MappedField }
 import ../../src/reports { Report }
 import ../../src/slips { Slip }
-import ./entries
+import ./entries { Place, Typed }
+import ./kept_entries
 import ./layout { Field }
 
 // The next field often has the same crop, so a new report starts with the last one's.
@@ -20,9 +21,15 @@ var last_crop = Crop.wheat
 // The form for a new report and the one for a draft are never shown together.
 const form_id = "report"
 
-pub view NewReportForm(storm_id: Text, square: Square, on.done) {
-  var first_crop = entries.kept_first_crop(square) else @last_crop
+pub view NewReportForm(storm_id: Text, storm: Text, square: Square, on.done) {
+  var first_crop = kept_entries.first_crop(square) else @last_crop
   var draft = Draft<Report>.blank().preset((edit new) => new.crop.set(@first_crop))
+  live entry = entries.watch_form(
+    Place { storm_id, square },
+    storm,
+    Typed { crop: @first_crop.label },
+    Typed.in_form(@draft),
+  )
 
   <form
     id={form_id}
@@ -31,18 +38,25 @@ pub view NewReportForm(storm_id: Text, square: Square, on.done) {
     on.submit={
       @last_crop = @draft.crop.value() else @last_crop
       await Server.reports.add(storm_id, square, form)
+      @entry.done()
       await on.done()
     }
   >
     <ReportFields report={edit @draft}/>
-    <Autosave name={entries.kept_name(square, @first_crop)}/>
+    <Autosave name={kept_entries.name(square, @first_crop)}/>
     <footer><button class="primary">"Save draft"</button></footer>
   </form>
 }
 
-pub view DraftEditor(storm_id: Text, field: MappedField, on.done) {
+pub view DraftEditor(storm_id: Text, storm: Text, field: MappedField, on.done) {
   live decision = calls.deciding_on(field.report)
   var draft = Draft.of(field.report)
+  live entry = entries.watch_form(
+    Place { storm_id, square: field.square },
+    storm,
+    Typed.of(field.report),
+    Typed.in_form(@draft),
+  )
 
   <form
     id={form_id}
@@ -50,11 +64,12 @@ pub view DraftEditor(storm_id: Text, field: MappedField, on.done) {
     key={(storm_id, field.square)}
     on.submit={
       await Server.reports.change(storm_id, field.square, form)
+      @entry.done()
       await on.done()
     }
   >
     <ReportFields report={edit @draft}/>
-    <Autosave name={entries.kept_name(field.square)}/>
+    <Autosave name={kept_entries.name(field.square)}/>
     <footer>
       <button
         type="button"
@@ -63,6 +78,7 @@ pub view DraftEditor(storm_id: Text, field: MappedField, on.done) {
           question = "Remove your draft for {field.square}?"
           if await dialog.confirm(question, accept: "Remove draft", is_destructive: true) {
             await Server.reports.remove(storm_id, field.square, @decision.seen)
+            @entry.done()
             await on.done()
           }
         }
@@ -108,6 +124,13 @@ pub view MakeFinalButton(storm_id: Text, drafts: List<MappedField>, slips: List<
       // What isn't saved by now never can be, and a save that's on its way may yet fail.
       if @is_saving {
         return toasts.show("A draft is still being saved. Try again once it is.", kind: :warning)
+      }
+
+      if entries.holds_up(storm_id) {
+        return toasts.show(
+          "This storm has an unsaved entry. Save it, or dismiss its notice.",
+          kind: :warning,
+        )
       }
 
       if form_state.is_dirty(form_id) {

@@ -16,7 +16,14 @@ pub view SquarePanel(storm_id: Text, map: StormMap, square: Square, on.close: Sq
 
   <header class="row">
     <h2>"Field {square}"</h2>
-    <button class="ghost icon end" aria-label="Close" on.click={entries.give_up(); on.close(square)}>
+    <button
+      class="ghost icon end"
+      aria-label="Close"
+      on.click={
+        entries.give_up()
+        on.close(square)
+      }
+    >
       <Icon name={icons.x}/>
     </button>
   </header>
@@ -25,7 +32,12 @@ pub view SquarePanel(storm_id: Text, map: StormMap, square: Square, on.close: Sq
       if map.slips.first_where(it => it.square == square) is some(slip) {
         <SlipWarning slip={slip}/>
       }
-      <DraftEditor storm_id={storm_id} field={field} on.done={on.close(square)}/>
+      <DraftEditor
+        storm_id={storm_id}
+        storm={map.details.name}
+        field={field}
+        on.done={on.close(square)}
+      />
     } else {
       <FieldFacts field={field}/>
       <StepsAround square={square} steps={map.steps}/>
@@ -47,7 +59,12 @@ pub view SquarePanel(storm_id: Text, map: StormMap, square: Square, on.close: Sq
     }
   } else if not map.taken.has(square) {
     if map.standing is :reporting {
-      <NewReportForm storm_id={storm_id} square={square} on.done={on.close(square)}/>
+      <NewReportForm
+        storm_id={storm_id}
+        storm={map.details.name}
+        square={square}
+        on.done={on.close(square)}
+      />
     } else if @voided.is_empty() {
       <p class="muted">"Nobody has reported this field."</p>
     } else {

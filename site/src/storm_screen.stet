@@ -2,6 +2,7 @@
 import locale
 import ../../share/grid { Square }
 import ../../src/maps { StormMap }
+import ./entries
 import ./field_table { FieldTable }
 import ./layout { Shell }
 import ./legend { Legend, Shading, ShadingSwitch }
@@ -15,6 +16,7 @@ import ./storm_map { MapGrid }
 view StormScreen(id: Text, edit square: Square? = none) at "/storms/{id}" in Shell {
   live map = await Server.maps.of_storm(id)
   live is_reporting = @map.standing is :reporting
+  live _notices = entries.watch_map(id, @map, @square)
   var shading = Shading.loss
   var is_fitted = false
   var spotlight: PairIds? = none
