@@ -181,6 +181,30 @@ test "a download has the rows that match the search, and no note runs as a formu
   })
 }
 
+// Presses Download, and gives the file's rows without their heading.
+fn downloaded_rows(tab: BrowserTab) -> List<List<Text>> {
+  tab.click("Download")
+  file = tab.downloads().last() else never
+  file.text().replace(`"`, "").lines()[1..].map(line => line.split(',').list().map(it => Text(it)))
+}
+
+test "an adjuster's and a supervisor's downloads name the fields in column E as the map does" {
+  play(() => {
+    (admin, (ann, _)) = (signed_in("admin"), invited("Ann"))
+    storm = admin.send(Server.storms.open(StormDetails { ..storms.hail(), rows: 40 }))
+    report_fields(ann, storm, "D1 wheat 30, E1 wheat 35, E40 wheat 5")
+    noted = reports.Report { crop: :wheat, loss: 40, note: "=1+1" }
+    ann.send(Server.reports.add(storm, reports.at("F1"), noted))
+    own = downloaded_rows(ann.open_tab("/storms/{storm}"))
+    expect own.map(row => "{row[0]} {row[4]}") == ["D1 ", "E1 ", "F1 '=1+1", "E40 "]
+
+    ann.send(reports.making_final(ann, storm))
+    office = admin.open_tab("/storms/{storm}")
+    office.click("Fields (4)")
+    expect downloaded_rows(office) == own
+  })
+}
+
 test "a slow save doesn't close the next field's form" {
   play(() => {
     tab = invited("Ann").0.open_tab("/storms/{open_storm()}")
