@@ -1,5 +1,6 @@
 import test_tabs { BrowserTab, css }
 import server/scenarios
+import ../share/crops
 import ./account { signed_in }
 import ./main { play }
 import ./people { invited }
@@ -202,6 +203,26 @@ test "an adjuster's and a supervisor's downloads name the fields in column E as 
     office = admin.open_tab("/storms/{storm}")
     office.click("Fields (4)")
     expect downloaded_rows(office) == own
+  })
+}
+
+test "a download of the largest map has every field as it was entered, and no formula" {
+  set_time_limit(5m)
+  play(() => {
+    (admin, (ann, _)) = (signed_in("admin"), invited("=Ann"))
+    storm = admin.send(Server.storms.open(StormDetails { ..storms.hail(), columns: 26, rows: 40 }))
+    var expected = List<List<Text>>()
+    for row in 1..=40 {
+      for letter in "ABCDEFGHIJKLMNOPQRSTUVWXYZ".chars {
+        (label, count) = ("{letter}{row}", expected.size)
+        (crop, loss) = (crops.Crop.all[count % crops.Crop.all.size], count % 101)
+        note = "{["=", "+", "-", "@"][count % 4]}SUM({label})"
+        ann.send(Server.reports.add(storm, reports.at(label), reports.Report { crop, loss, note }))
+        expected.push([label, Text(crop.label), "{loss}", "'=Ann", "'{note}"])
+      }
+    }
+
+    expect downloaded_rows(ann.open_tab("/storms/{storm}")) == expected
   })
 }
 
