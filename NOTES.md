@@ -82,6 +82,7 @@
 - A second look's form gets a notice in the same way, unless it's canceled or discarded. That one doesn't hold up making estimates final.
 - A draft that looks like a slip has a sign on its square and "Check this one" in its row, but nothing in the download. Its panel says which way, and gives each neighbor's loss. All of those go by what's saved, and not by what's being typed.
 - The question before making estimates final names the first ten drafts that look like slips, and says how many more there are. Those, and a draft's neighbors, are listed from the north, and within a row from the west.
+- A download writes each field as the map names it. A note or a name that a spreadsheet would run as a formula, or change, has an apostrophe before it.
 - Supervisors don't report fields. One who was promoted with drafts in a storm stays an adjuster there until those are final or gone.
 - A supervisor who becomes an adjuster can't report in a storm whose estimates they could already see, even if they were disabled at the time. One who hasn't accepted their invitation has seen none.
 - Nobody can change a name once its invitation is accepted. Someone who is invited again can keep theirs, even if an earlier release gave it to another too.

@@ -57,7 +57,8 @@ pub view FieldTable(map: StormMap, on.choose: Text) {
 }
 
 fn download(rows: [FieldRow], file_name: Str) {
-  var sheet = csv.Writer.for_people(',', [:words, :words, :general, :words, :words])
+  // A field's name is never a formula, and as :words, E1 would be marked as if it were a number.
+  var sheet = csv.Writer.for_people(',', [:general, :words, :general, :words, :words])
   sheet.write_row(["Field", "Crop", "Loss (%)", "Adjuster", "Note"])
   for row in rows {
     sheet.write_row([row.field, row.crop, "{row.loss}", row.adjuster, row.note])
