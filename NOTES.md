@@ -90,6 +90,7 @@
 - A tie is a fence on which neither adjuster is higher, and a step of any size counts toward a pattern.
 - A storm's screen counts only its own fences. The Pairs screens add up those of several storms.
 - A step of 10 points or more is drawn boldly. That has no part in deciding a pattern.
+- A spotlight goes off when its pair has no fence left, whoever did the voiding, and when its viewer no longer supervises that storm.
 - A pattern whose fences all touch one field comes with a caution.
 - In a table or a field's panel, a step's slope and left over are crossed toward its higher side. A tie is crossed toward its west or north side, which the table lists as the higher.
 - Each table of steps has a sentence on what slope and left over mean.

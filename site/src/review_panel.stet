@@ -7,7 +7,7 @@ import ./pair_card { Evidence, MarksExplained, VerdictBadges, headline }
 // Two adjusters' ids, in an order that doesn't depend on who is higher.
 pub type PairIds = (Text, Text)
 
-fn ids_of(pair: PairSummary) -> PairIds {
+pub fn ids_of(pair: PairSummary) -> PairIds {
   (one, other) = (pair.higher.id, pair.lower.id)
   if one < other { (one, other) } else { (other, one) }
 }

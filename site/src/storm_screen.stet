@@ -8,7 +8,7 @@ import ./layout { Shell }
 import ./legend { Legend, Shading, ShadingSwitch }
 import ./listings { Listings }
 import ./report_forms { MakeFinalButton }
-import ./review_panel { PairIds, ReviewPanel }
+import ./review_panel { PairIds, ReviewPanel, ids_of }
 import ./square_panel { SquarePanel }
 import ./storm_forms { EditStormDialog }
 import ./storm_map { MapGrid }
@@ -20,6 +20,11 @@ view StormScreen(id: Text, edit square: Square? = none) at "/storms/{id}" in She
   var shading = Shading.loss
   var is_fitted = false
   var spotlight: PairIds? = none
+
+  // A spotlight or a shading counts only while there's a button to undo it.
+  live pairs = @map.review?.pairs else []
+  live shown_spotlight = if @pairs.any(pair => ids_of(pair) == @spotlight) { @spotlight } else { none }
+  live shown_shading = if @is_reporting { Shading.loss } else { @shading }
 
   // For a table's row, which may be far below the map.
   fn show_square(label: Str) {
@@ -41,14 +46,14 @@ view StormScreen(id: Text, edit square: Square? = none) at "/storms/{id}" in She
     <div class="stack">
       <MapGrid
         map={@map}
-        spotlight={@spotlight}
-        shading={@shading}
+        spotlight={@shown_spotlight}
+        shading={@shown_shading}
         is_fitted={@is_fitted}
         chosen={@square}
         on.choose={@square = value}
       />
       <div class="under-map">
-        <Legend map={@map} shading={@shading}/>
+        <Legend map={@map} shading={@shown_shading}/>
         <label class="fit">
           <input type="checkbox" role="switch" checked={edit @is_fitted}/> "Zoom out"
         </label>
