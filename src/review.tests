@@ -8,6 +8,7 @@ import ./reports { at, report_as_final, wheat }
 import ./second_looks { send_to }
 import ./steps { Strips, even_fade, report_strips }
 import ./storms { open_storm }
+import ./voiding { void_call }
 
 with scenarios, test_tabs
 
@@ -145,5 +146,49 @@ test "a field in both kinds of pattern is suggested once, for its points in the 
     tab = crew.sue.open_tab("/storms/{storm}")
     expect tab.texts(css(".mark")) == ["Slope not checked", "May be the storm"]
     expect tab.texts(css(".suggested button")) == ["C3", "C2", "C1", "B1", "B2"]
+  })
+}
+
+// ## Pages that are out of date
+
+const newer = "C1 has a newer estimate than the one that you saw."
+
+test "a pick from a page that shows a voided estimate is refused, and spares the newer one" {
+  play(() => {
+    (storm, (bo, bo_id), (di, _)) = (open_storm(), invited("Bo"), invited("Di", :supervisor))
+    report_as_final(bo, storm, "C1 wheat 3")
+    tab = invited("Sue", :supervisor).0.open_tab("/storms/{storm}?square=C1")
+    tab.set_network(:offline)
+    tab.click("Pick for a second look")
+    di.send(void_call(storm, "C1", bo_id))
+    report_as_final(invited("Cy").0, storm, "C1 wheat 45")
+    tab.set_network(:ok)
+    test_tabs.wait(20s)
+    expect di.send(Server.look_lists.all()).is_empty() and tab.screen().contains(newer)
+
+    expect panel_has(tab, "Assessed by Cy")
+    tab.click("Pick for a second look")
+    expect di.send(Server.look_lists.all()).map(look => look.first) == [wheat(45)]
+  })
+}
+
+test "a Send or a Withdraw from such a page is refused, and leaves the newer estimate's pick" {
+  play(() => {
+    (storm, (ann, ann_id), (bo, bo_id)) = (open_storm(), invited("Ann"), invited("Bo"))
+    (sue, di) = (invited("Sue", :supervisor).0, invited("Di", :supervisor).0)
+    report_as_final(bo, storm, "C1 wheat 3")
+    tab = sue.open_tab("/storms/{storm}?square=C1")
+    tab.click("Pick for a second look")
+    tab.type(css("aside select"), ann_id)
+    tab.set_network(:offline)
+    tab.click(each("Send", "Withdraw"))
+    di.send(void_call(storm, "C1", bo_id))
+    report_as_final(invited("Cy").0, storm, "C1 wheat 45")
+    di.open_tab("/storms/{storm}?square=C1").click("Pick for a second look")
+    tab.set_network(:ok)
+    test_tabs.wait(20s)
+    looks = di.send(Server.look_lists.all())
+    expect looks.map(look => (look.first, look.inspector)) == [(wheat(45), none)]
+    expect ann.send(Server.look_lists.mine()).is_empty() and tab.screen().contains(newer)
   })
 }
