@@ -143,14 +143,14 @@ test "nothing tells another adjuster what a second look found" with scenarios {
 test "nothing tells an adjuster that their field was picked" with scenarios {
   set_time_limit(5m)
   two_worlds.run(play, worlds => {
-    (storm, admin, (ann, _), (bo, bo_id)) =
+    (storm, admin, (ann, ann_id), (bo, bo_id)) =
       (open_storm(), signed_in("admin"), invited("Ann"), invited("Bo"))
     report_as_final(ann, storm, "A1 wheat 80")
     report_fields(bo, storm, "B1 wheat 50")
     _ = worlds.secretly(
       owner: admin,
       outsiders: [ann, bo],
-      () => admin.post_call(Server.second_looks.pick(storm, at("A1"))),
+      () => admin.post_call(Server.second_looks.pick(storm, at("A1"), Seen.of(ann_id))),
     )
     for outsider in [ann, bo] { guess_at_a1(outsider, storm) }
     finish_and_be_cleared(bo, bo_id)
@@ -306,6 +306,13 @@ fn use_the_app(adjuster: TestClient, name: Str) {
   send_to(pair.lower.id, finished, "B1")
   adjuster.send(Server.second_looks.record(finished, at("B1"), noted))
   send_to(neighbor_id, finished, "A1")
-  admin.send(Server.second_looks.withdraw(finished, at("A1"), Seen.of(some(neighbor_id))))
+  admin.send(
+    Server.second_looks.withdraw(
+      finished,
+      at("A1"),
+      Seen.of(pair.lower.id),
+      Seen.of(some(neighbor_id)),
+    )
+  )
   admin.send(void_call(finished, "F4", neighbor_id))
 }

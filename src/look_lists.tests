@@ -5,7 +5,7 @@ import ./account { signed_in }
 import ./main { play }
 import ./people { id_of, invited }
 import ./reports { at, report_as_final, wheat }
-import ./second_looks { send_to }
+import ./second_looks { pick_call, seen_at, send_to }
 import ./storms { open_storm }
 import ./voiding { void_call }
 
@@ -37,7 +37,7 @@ test "the supervisor's table sets each result beside the first estimate" {
     report_as_final(invited("Ann").0, storm, "A1 wheat 80, B1 oats 20, C1 oats 30, D1 oats 40")
     report_as_final(cy, storm, "F4 flax 1")
     for (id, label) in [(bo_id, "A1"), (cy_id, "B1"), (cy_id, "C1")] { send_to(id, storm, label) }
-    admin.send(Server.second_looks.pick(storm, at("D1")))
+    admin.send(pick_call(storm, "D1"))
     bo.send(Server.second_looks.record(storm, at("A1"), wheat(55)))
     cy.send(Server.second_looks.record(storm, at("B1"), wheat(21)))
     test_tabs.wait(5s)
@@ -62,7 +62,8 @@ test "an inspector whose field was withdrawn as they sent their result is told s
     tab.type("Loss (%)", "55")
     tab.set_network(:late_request(3s), only: "second_looks/record")
     tab.click("Record")
-    withdrawing = Server.second_looks.withdraw(storm, at("A1"), Seen.of(some(bo_id)))
+    withdrawing =
+      Server.second_looks.withdraw(storm, at("A1"), seen_at(storm, "A1"), Seen.of(some(bo_id)))
     signed_in("admin").send(withdrawing)
     test_tabs.wait(4s)
     expect tab.screen().contains("It may have been withdrawn.")

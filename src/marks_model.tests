@@ -172,9 +172,10 @@ fn enter(admin: TestClient, crew: [(TestClient, Text)], storm: Str, plots: [Plot
 
   for it in plots {
     if it.check is some(Check { by, crop, loss }) {
-      admin.send(Server.second_looks.pick(storm, it.square()))
+      seen = Seen.of(crew[Int(it.owner)].1)
+      admin.send(Server.second_looks.pick(storm, it.square(), seen))
       admin.send(
-        Server.second_looks.send(storm, it.square(), Seen<Text?>.of(none), crew[Int(by)].1)
+        Server.second_looks.send(storm, it.square(), seen, Seen<Text?>.of(none), crew[Int(by)].1)
       )
       crew[Int(by)].0.send(Server.second_looks.record(storm, it.square(), Report { crop, loss }))
     }

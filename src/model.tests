@@ -37,9 +37,9 @@ type Action =
   | demote(Person)
   | edit_storm(Person)
   | clear(by: Person, whose: Person)
-  | pick(Person, Plot)
-  | send(by: Person, Plot, inspector: Person)
-  | withdraw(Person, Plot)
+  | pick(by: Person, Plot, whose: Person)
+  | send(by: Person, Plot, whose: Person, inspector: Person)
+  | withdraw(by: Person, Plot, whose: Person)
   | record(Person, Plot, Loss)
   | void(by: Person, Plot, whose: Person)
 
@@ -63,8 +63,9 @@ fn Model.supervises(self, person: Person) -> Bool {
   @supervisors.has(person) and (@finished.has(person) or @plots_of(person).is_empty())
 }
 
-fn Model.oversees(self, person: Person, plot: Plot) -> Bool {
-  @supervises(person) and not @plots_of(person).has(plot)
+// `whose` is the adjuster whose estimate their page showed there.
+fn Model.oversees(self, person: Person, plot: Plot, whose: Person) -> Bool {
+  @supervises(person) and whose != person and @plots_of(whose).has(plot)
 }
 
 fn Model.reports(self, person: Person) -> Bool {
@@ -85,13 +86,13 @@ fn Model.allows(self, action: Action) -> Bool {
     :promote(_) | :demote(_) => true
     :edit_storm(who) => @supervises(who)
     :clear(who, whose) => @supervises(who) and not @finished.has(whose)
-    :pick(who, plot) => @oversees(who, plot) and @is_final(plot) and not @picks.has(plot)
-    :send(who, plot, inspector) =>
-      @oversees(who, plot) and @is_open(plot) and not @plots_of(inspector).has(plot)
-    :withdraw(who, plot) => @oversees(who, plot) and @is_open(plot)
+    :pick(who, plot, whose) =>
+      @oversees(who, plot, whose) and @is_final(plot) and not @picks.has(plot)
+    :send(who, plot, whose, inspector) =>
+      @oversees(who, plot, whose) and @is_open(plot) and not @plots_of(inspector).has(plot)
+    :withdraw(who, plot, whose) => @oversees(who, plot, whose) and @is_open(plot)
     :record(who, plot, _) => @is_open(plot) and @picks[plot].inspector == who
-    :void(who, plot, whose) =>
-      @oversees(who, plot) and @is_final(plot) and @plots_of(whose).has(plot)
+    :void(who, plot, whose) => @oversees(who, plot, whose) and @is_final(plot)
   }
 }
 
@@ -108,9 +109,9 @@ fn Model.apply(edit self, action: Action) {
     }
     :edit_storm(_) => {}
     :clear(_, whose) => @entries.retain((_, entry) => entry.owner != whose)
-    :pick(_, plot) => @picks[plot] = Pick {}
-    :send(_, plot, inspector) => @picks[plot] = Pick { inspector }
-    :withdraw(_, plot) => _ = @picks.swap_remove(plot)
+    :pick(_, plot, _) => @picks[plot] = Pick {}
+    :send(_, plot, _, inspector) => @picks[plot] = Pick { inspector }
+    :withdraw(_, plot, _) => _ = @picks.swap_remove(plot)
     :record(who, plot, loss) => @picks[plot] = Pick { inspector: who, found: loss }
     :void(by, plot, _) => {
       (entry, pick) = (@entries.swap_remove(plot) else never, @picks.swap_remove(plot))
@@ -276,14 +277,16 @@ fn Crew.attempt(self, action: Action, seen: Model) -> Bool {
       count = Seen<Int>.of(seen.plots_of(whose).size)
       @by(who).post_call(Server.crew.clear_drafts(@storm, @ids[Int(whose)], count))
     }
-    :pick(who, plot) => @by(who).post_call(Server.second_looks.pick(@storm, at(plot.label)))
-    :send(who, plot, inspector) => {
-      sending =
-        Server.second_looks.send(@storm, at(plot.label), @sent_to(plot, seen), @ids[Int(inspector)])
-      @by(who).post_call(sending)
+    :pick(who, plot, whose) =>
+      @by(who).post_call(Server.second_looks.pick(@storm, at(plot.label), @seeing(whose)))
+    :send(who, plot, whose, inspector) => {
+      (sent, id) = (@sent_to(plot, seen), @ids[Int(inspector)])
+      @by(who).post_call(Server.second_looks.send(@storm, at(plot.label), @seeing(whose), sent, id))
     }
-    :withdraw(who, plot) =>
-      @by(who).post_call(Server.second_looks.withdraw(@storm, at(plot.label), @sent_to(plot, seen)))
+    :withdraw(who, plot, whose) => {
+      sent = @sent_to(plot, seen)
+      @by(who).post_call(Server.second_looks.withdraw(@storm, at(plot.label), @seeing(whose), sent))
+    }
     :record(who, plot, loss) =>
       @by(who).post_call(Server.second_looks.record(@storm, at(plot.label), wheat(loss)))
     :void(who, plot, whose) => @by(who).post_call(void_call(@storm, plot.label, @ids[Int(whose)]))
@@ -296,6 +299,8 @@ fn Crew.attempt(self, action: Action, seen: Model) -> Bool {
 
 fn Crew.by(self, who: Person) -> read TestClient { @clients[Int(who)] }
 
+fn Crew.seeing(self, whose: Person) -> Seen<Text> { Seen.of(@ids[Int(whose)]) }
+
 fn Crew.sent_to(self, plot: Plot, seen: Model) -> Seen<Text?> {
   Seen.of(seen.picks.get(plot)?.inspector.map(who => copy @ids[Int(who)]))
 }
@@ -307,6 +312,7 @@ fn Model.report_at(self, plot: Plot) -> reports.Report { wheat(@entries.get(plot
 // Gives every action, grouped by its kind.
 fn actions_by_kind(loss: Loss) -> List<List<Action>> {
   places = Person.all.flat_map(who => Plot.all.map(plot => (who, plot)))
+  estimates = places.flat_map(((who, plot)) => Person.all.map(whose => (who, plot, whose)))
   [
     places.map(((who, plot)) => Action.add(who, plot, loss)),
     places.map(((who, plot)) => Action.change(who, plot, loss)),
@@ -316,11 +322,13 @@ fn actions_by_kind(loss: Loss) -> List<List<Action>> {
     Person.all.map(who => Action.demote(who)),
     Person.all.map(who => Action.edit_storm(who)),
     Person.all.flat_map(who => Person.all.map(whose => Action.clear(who, whose))),
-    places.map(((who, plot)) => Action.pick(who, plot)),
-    places.flat_map(((who, plot)) => Person.all.map(other => Action.send(who, plot, other))),
-    places.map(((who, plot)) => Action.withdraw(who, plot)),
+    estimates.map(((who, plot, whose)) => Action.pick(who, plot, whose)),
+    estimates.flat_map(
+      ((who, plot, whose)) => Person.all.map(other => Action.send(who, plot, whose, other))
+    ),
+    estimates.map(((who, plot, whose)) => Action.withdraw(who, plot, whose)),
     places.map(((who, plot)) => Action.record(who, plot, loss)),
-    places.flat_map(((who, plot)) => Person.all.map(whose => Action.void(who, plot, whose))),
+    estimates.map(((who, plot, whose)) => Action.void(who, plot, whose)),
   ]
 }
 
@@ -399,7 +407,7 @@ fn Model.has_moved_on(self, action: Action, seen: Model) -> Bool {
         or @plots_of(who).any(plot => @report_at(plot) != seen.report_at(plot))
     }
     :clear(_, whose) => @plots_of(whose).size != seen.plots_of(whose).size
-    :send(_, plot, _) | :withdraw(_, plot) =>
+    :send(_, plot, _, _) | :withdraw(_, plot, _) =>
       @picks.get(plot)?.inspector != seen.picks.get(plot)?.inspector
     else => false
   }
@@ -409,9 +417,8 @@ fn Model.has_moved_on(self, action: Action, seen: Model) -> Bool {
 fn Action.sender(self) -> Person? {
   match self {
     :add(who, _, _) | :change(who, _, _) | :remove(who, _) | :make_final(who) => who
-    :clear(who, _) | :pick(who, _) | :send(who, _, _) | :withdraw(who, _) | :record(who, _, _) =>
-      who
-    :edit_storm(who) | :void(who, _, _) => who
+    :pick(who, _, _) | :send(who, _, _, _) | :withdraw(who, _, _) | :record(who, _, _) => who
+    :clear(who, _) | :edit_storm(who) | :void(who, _, _) => who
     :promote(_) | :demote(_) => none
   }
 }

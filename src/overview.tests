@@ -4,7 +4,7 @@ import ./account { signed_in }
 import ./main { play }
 import ./people { invited }
 import ./reports { at, report_as_final, report_fields, wheat }
-import ./second_looks { send_to }
+import ./second_looks { pick_call, send_to }
 import ./steps { Strips, even_fade, report_strips }
 import ./storms { open_storm }
 
@@ -45,7 +45,7 @@ test "a card counts only real patterns, and only second looks that are still to 
     report_as_final(bo, storm, "B1 wheat 50, B2 wheat 50")
     send_to(bo_id, storm, "A1")
     bo.send(Server.second_looks.record(storm, at("A1"), wheat(60)))
-    for label in ["A2", "B1"] { admin.send(Server.second_looks.pick(storm, at(label))) }
+    for label in ["A2", "B1"] { admin.send(pick_call(storm, label)) }
     tab = admin.open_tab("/")
     expect tab.texts(css(".storm-card .badge")) == ["No pattern", "2 to look at again"]
     expect tab.attribute(css(".sketch"), "viewBox") == "1 1 6 4"

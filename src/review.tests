@@ -5,7 +5,7 @@ import ./main { play }
 import ./maps { panel_has, square }
 import ./people { invited }
 import ./reports { at, report_as_final, wheat }
-import ./second_looks { send_to }
+import ./second_looks { pick_call, send_to }
 import ./steps { Strips, even_fade, report_strips }
 import ./storms { open_storm }
 import ./voiding { void_call }
@@ -73,7 +73,7 @@ test "a field that goes against the pattern isn't suggested" {
     report_as_final(invited("Ann").0, storm, "B2 rye 10, E1 rye 50")
     report_as_final(invited("Bo").0, storm, "B1 rye 20, A2 rye 30, C2 rye 40, B3 rye 50, F1 rye 45")
     admin = signed_in("admin")
-    admin.send(Server.second_looks.pick(storm, at("B2")))
+    admin.send(pick_call(storm, "B2"))
     expect admin.open_tab("/storms/{storm}").texts(css(".suggested button"))
       == ["B3", "C2", "A2", "B1"]
   })
@@ -125,7 +125,7 @@ test "patterns that may be the storm only fill the places that are left" {
     )
     tab = crew.sue.open_tab("/storms/{storm}")
     expect tab.texts(css(".suggested button")) == ["B5", "C5", "B6", "C6", "B7"]
-    for label in ["B5", "C5"] { crew.sue.send(Server.second_looks.pick(storm, at(label))) }
+    for label in ["B5", "C5"] { crew.sue.send(pick_call(storm, label)) }
     tab.reload()
     expect tab.texts(css(".suggested button")) == ["B6", "C6", "B7", "C7", "B1"]
   })
@@ -142,7 +142,7 @@ test "a field in both kinds of pattern is suggested once, for its points in the 
     )
     report_as_final(crew.bo, storm, "C1 rye 30, C2 rye 30, C3 rye 30")
     report_as_final(invited("Cy").0, storm, "D1 rye 31, D2 rye 32, D3 rye 33")
-    for label in ["D1", "D2", "D3"] { crew.sue.send(Server.second_looks.pick(storm, at(label))) }
+    for label in ["D1", "D2", "D3"] { crew.sue.send(pick_call(storm, label)) }
     tab = crew.sue.open_tab("/storms/{storm}")
     expect tab.texts(css(".mark")) == ["Slope not checked", "May be the storm"]
     expect tab.texts(css(".suggested button")) == ["C3", "C2", "C1", "B1", "B2"]

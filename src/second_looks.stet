@@ -7,7 +7,19 @@ import ./access
 import ./reports { Report }
 import ./state { Finding, SecondLook, State }
 
-export mutation pick(_: Staff, edit db: State, edit tx: Tx, storm_id: Text, square: Square) {
+// Here and below, `seen_adjuster` is the id of the one whose estimate the supervisor saw.
+export mutation pick(
+  _: Staff,
+  edit db: State,
+  edit tx: Tx,
+  storm_id: Text,
+  square: Square,
+  seen_adjuster: Seen<Text>,
+) {
+  claim if succeeds {
+    (old db).estimates.row((storm_id, square))?.owner == seen_adjuster.value
+  }
+
   claim if succeeds {
     db.second_looks.row((storm_id, square)) == SecondLook { inspector_id: none }
   }
@@ -23,16 +35,21 @@ export mutation pick(_: Staff, edit db: State, edit tx: Tx, storm_id: Text, squa
   db.second_looks.insert((storm_id, square), SecondLook { inspector_id: none })
 }
 
-// `seen` is who the supervisor saw had been sent, so that they don't overrule another unawares.
+// `seen_inspector` is who they saw had been sent, so that they don't overrule another unawares.
 export mutation send(
   _: Staff,
   edit db: State,
   edit tx: Tx,
   storm_id: Text,
   square: Square,
-  seen: Seen<Text?>,
+  seen_adjuster: Seen<Text>,
+  seen_inspector: Seen<Text?>,
   inspector_id: Text,
 ) {
+  claim if succeeds {
+    (old db).estimates.row((storm_id, square))?.owner == seen_adjuster.value
+  }
+
   claim if succeeds {
     db.second_looks.row((storm_id, square))?.inspector_id == inspector_id
   }
@@ -40,7 +57,7 @@ export mutation send(
   claim db.second_looks.differs_only_at((old db).second_looks, (storm_id, square))
 
   look = access.open_look(db, tx, storm_id, square)
-  seen.check_unchanged(look.inspector_id)
+  seen_inspector.check_unchanged(look.inspector_id)
   if tx.members.get(inspector_id)?.disabled != false {
     fail calls.invalid("That person isn't on the crew.")
   }
@@ -58,13 +75,18 @@ export mutation withdraw(
   edit tx: Tx,
   storm_id: Text,
   square: Square,
-  seen: Seen<Text?>,
+  seen_adjuster: Seen<Text>,
+  seen_inspector: Seen<Text?>,
 ) {
+  claim if succeeds {
+    (old db).estimates.row((storm_id, square))?.owner == seen_adjuster.value
+  }
+
   claim if succeeds { db.second_looks.row((storm_id, square)) is none }
   claim db.second_looks.differs_only_at((old db).second_looks, (storm_id, square))
 
   look = access.open_look(db, tx, storm_id, square)
-  seen.check_unchanged(look.inspector_id)
+  seen_inspector.check_unchanged(look.inspector_id)
   db.second_looks.remove((storm_id, square))
 }
 

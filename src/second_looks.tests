@@ -7,14 +7,26 @@ import ./main { play }
 import ./people { invited }
 import ./reports { at, fields_shown, report_as_final, report_fields, wheat }
 import ./storms { open_storm }
+import ./maps
 
 with scenarios
 
+// Whose estimate a supervisor sees at this square now.
+pub fn seen_at(storm_id: Str, label: Str) -> Seen<Text> {
+  fields = signed_in("admin").send(Server.maps.of_storm(storm_id)).fields
+  Seen<Text>.of(fields.first_where(it => it.square == at(label))?.adjuster_id else "")
+}
+
+// The call that picks the estimate which is there now.
+pub fn pick_call(storm_id: Str, label: Str) -> calls.ExportCall<()> {
+  Server.second_looks.pick(storm_id, at(label), seen_at(storm_id, label))
+}
+
 // Has the admin pick a field, and send this person to it.
 pub fn send_to(inspector_id: Str, storm_id: Str, label: Str) {
-  admin = signed_in("admin")
-  admin.send(Server.second_looks.pick(storm_id, at(label)))
-  admin.send(Server.second_looks.send(storm_id, at(label), nobody(), inspector_id))
+  (admin, seen) = (signed_in("admin"), seen_at(storm_id, label))
+  admin.send(Server.second_looks.pick(storm_id, at(label), seen))
+  admin.send(Server.second_looks.send(storm_id, at(label), seen, nobody(), inspector_id))
 }
 
 fn nobody() -> Seen<Text?> { Seen<Text?>.of(none) }
@@ -36,7 +48,8 @@ test "a second look is kept beside the first estimate, through a restart" {
     expect fields_shown(ann, storm) == "A1 wheat 80" and fields_shown(bo, storm) == ""
     expect ann.send(Server.look_lists.mine()).is_empty()
     expect record_a1(bo, storm, 60) fails e and e.message.contains("already recorded")
-    withdrawing = Server.second_looks.withdraw(storm, at("A1"), Seen.of(some(bo_id)))
+    withdrawing =
+      Server.second_looks.withdraw(storm, at("A1"), seen_at(storm, "A1"), Seen.of(some(bo_id)))
     expect signed_in("admin").send(withdrawing) fails e and e.message.contains("so it stays")
   })
 }
@@ -47,13 +60,12 @@ test "only a final estimate is picked, and only once" {
     report_as_final(invited("Ann").0, storm, "A1 wheat 80")
     report_fields(invited("Bo").0, storm, "B1 wheat 50")
     for label in ["B1", "C1"] {
-      expect admin.send(Server.second_looks.pick(storm, at(label))) fails e
+      expect admin.send(pick_call(storm, label)) fails e
         and e.message == "{label} has no final estimate to look at again."
     }
 
-    admin.send(Server.second_looks.pick(storm, at("A1")))
-    expect admin.send(Server.second_looks.pick(storm, at("A1"))) fails e
-      and e.message == "A1 is already picked."
+    admin.send(pick_call(storm, "A1"))
+    expect admin.send(pick_call(storm, "A1")) fails e and e.message == "A1 is already picked."
   })
 }
 
@@ -74,9 +86,12 @@ test "only the person who is down for it now can record a second look" {
     ((ann, _), (bo, bo_id), (cy, cy_id)) = (invited("Ann"), invited("Bo"), invited("Cy"))
     report_as_final(ann, storm, "A1 wheat 80")
     send_to(bo_id, storm, "A1")
-    expect admin.send(Server.second_looks.send(storm, at("A1"), nobody(), cy_id)) fails e
-      and e.code == "changed_elsewhere"
-    admin.send(Server.second_looks.send(storm, at("A1"), Seen.of(some(bo_id)), cy_id))
+    expect admin.send(
+      Server.second_looks.send(storm, at("A1"), seen_at(storm, "A1"), nobody(), cy_id)
+    ) fails e and e.code == "changed_elsewhere"
+    admin.send(
+      Server.second_looks.send(storm, at("A1"), seen_at(storm, "A1"), Seen.of(some(bo_id)), cy_id)
+    )
     for other in [ann, bo, admin] {
       expect record_a1(other, storm, 55) fails e and e.kind is :not_found
     }
@@ -92,7 +107,10 @@ test "if a result and its withdrawal cross, just one of them happens" (_: sim.Se
     send_to(bo_id, storm, "A1")
     racers = [
       (bo, Server.second_looks.record(storm, at("A1"), wheat(55))),
-      (copy admin, Server.second_looks.withdraw(storm, at("A1"), Seen.of(some(bo_id)))),
+      (
+        copy admin,
+        Server.second_looks.withdraw(storm, at("A1"), seen_at(storm, "A1"), Seen.of(some(bo_id))),
+      ),
     ]
 
     simulate(only: [], () => {
@@ -113,7 +131,7 @@ test "a supervisor who has drafts in a storm can't see or pick its second looks"
     report_fields(bo, storm, "B1 wheat 50")
     signed_in("admin").send(Server.people.set_role(bo_id, :supervisor))
     expect bo.send(Server.look_lists.all()).is_empty()
-    expect bo.send(Server.second_looks.pick(storm, at("A2"))) fails e and e.kind is :forbidden
+    expect bo.send(pick_call(storm, "A2")) fails e and e.kind is :forbidden
   })
 }
 
@@ -122,12 +140,12 @@ test "a supervisor leaves the second looks at their own fields to the others" {
     (storm, (sue, _), (di, di_id), (_, ed_id)) =
       (open_storm(), invited("Sue", :supervisor), invited("Di"), invited("Ed"))
     report_as_final(di, storm, "A1 wheat 90, A2 wheat 80")
-    sue.send(Server.second_looks.pick(storm, at("A1")))
+    sue.send(pick_call(storm, "A1"))
     signed_in("admin").send(Server.people.set_role(di_id, :supervisor))
     (label, call) = each(
-      ("A1", Server.second_looks.withdraw(storm, at("A1"), nobody())),
-      ("A1", Server.second_looks.send(storm, at("A1"), nobody(), ed_id)),
-      ("A2", Server.second_looks.pick(storm, at("A2"))),
+      ("A1", Server.second_looks.withdraw(storm, at("A1"), seen_at(storm, "A1"), nobody())),
+      ("A1", Server.second_looks.send(storm, at("A1"), seen_at(storm, "A1"), nobody(), ed_id)),
+      ("A2", pick_call(storm, "A2")),
     )
 
     expect di.send(call) fails e

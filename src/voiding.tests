@@ -11,7 +11,7 @@ import ./pairs
 import ./people { invited }
 import ./reports { at, fields_shown, making_final, report_as_final, report_fields, wheat }
 import ./storms { StormDetails, hail, open_storm }
-import ./second_looks { send_to }
+import ./second_looks { pick_call, send_to }
 
 with scenarios
 
@@ -110,7 +110,7 @@ test "a supervisor doesn't void their own field, or any in a storm where they ha
       (open_storm(), signed_in("admin"), invited("Di"), invited("Ed"))
     report_as_final(di, storm, "A1 wheat 90, A2 wheat 80")
     report_fields(ed, storm, "B1 wheat 50")
-    admin.send(Server.second_looks.pick(storm, at("A1")))
+    admin.send(pick_call(storm, "A1"))
     for id in [di_id, ed_id] { admin.send(Server.people.set_role(id, :supervisor)) }
     for label in ["A1", "A2"] {
       call = void_call(storm, label, di_id)
@@ -223,7 +223,7 @@ test "an open second look is withdrawn, and a recorded one stays with the voided
 
     // Ed's estimate starts afresh.
     expect map.review?.looks == []
-    sue.send(Server.second_looks.pick(storm, at("B3")))
+    sue.send(pick_call(storm, "B3"))
   })
 }
 

@@ -87,8 +87,9 @@ def check_marks(admin, ann, bo, cy):
     [cy_id] = [it["id"] for it in crew if it["name"] == "cy"]
     for field in admin.call("maps/of_storm", storm_id=storm_id)["fields"]:
         place = {"storm_id": storm_id, "square": field["square"]}
-        admin.call("second_looks/pick", **place)
-        admin.call("second_looks/send", **place, seen=None, inspector_id=cy_id)
+        estimate = place | {"seen_adjuster": field["adjuster_id"]}
+        admin.call("second_looks/pick", **estimate)
+        admin.call("second_looks/send", **estimate, seen_inspector=None, inspector_id=cy_id)
         cy.call("second_looks/record", **place, report={"crop": "wheat", "loss": 44, "note": NOTE})
 
     started = time.monotonic()

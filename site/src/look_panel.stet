@@ -1,13 +1,15 @@
 // The part of a field's panel where a supervisor picks it for a second look, and follows that up.
 import calls
 import icons { Icon }
-import ../../share/grid { Square }
 import ../../src/look_lists { Look }
+import ../../src/maps { MappedField }
 import ../../src/reports { Report }
 import ../../src/second_looks
 import ./figures { LossChip, points_apart }
 
-pub view LookPanel(storm_id: Text, square: Square, look: Look?, is_own: Bool) {
+pub view LookPanel(storm_id: Text, field: MappedField, look: Look?, is_own: Bool) {
+  live adjuster = calls.deciding_on(field.adjuster_id)
+
   if look is some(picked) {
     <h3>"Second look"</h3>
     if picked.second is some(second) {
@@ -23,7 +25,10 @@ pub view LookPanel(storm_id: Text, square: Square, look: Look?, is_own: Bool) {
       if not is_own { <Dispatch look={picked}/> }
     }
   } else if not is_own {
-    <button class="primary" on.click={await Server.second_looks.pick(storm_id, square)}>
+    <button
+      class="primary"
+      on.click={await Server.second_looks.pick(storm_id, field.square, @adjuster.seen)}
+    >
       <Icon name={icons.flag}/>
       "Pick for a second look"
     </button>
@@ -50,10 +55,15 @@ pub view Outcome(look: Look, second: Report) {
 
 view Dispatch(look: Look) {
   live crew = Server.look_lists.inspectors(look.storm_id)
-  live decision = calls.deciding_on(look.inspector?.id)
+  live adjuster = calls.deciding_on(look.adjuster.id)
+  live inspector = calls.deciding_on(look.inspector?.id)
 
   <form
-    on.submit={await Server.second_looks.send(look.storm_id, look.square, @decision.seen, form)}
+    on.submit={
+      await Server.second_looks.send(
+        look.storm_id, look.square, @adjuster.seen, @inspector.seen, form,
+      )
+    }
   >
     <div>
       <label>
@@ -72,7 +82,11 @@ view Dispatch(look: Look) {
       <button
         type="button"
         class="ghost"
-        on.click={await Server.second_looks.withdraw(look.storm_id, look.square, @decision.seen)}
+        on.click={
+          await Server.second_looks.withdraw(
+            look.storm_id, look.square, @adjuster.seen, @inspector.seen,
+          )
+        }
       >
         "Withdraw"
       </button>

@@ -43,16 +43,18 @@ pub view SquarePanel(storm_id: Text, map: StormMap, square: Square, on.close: Sq
       <StepsAround square={square} steps={map.steps}/>
       if map.review is some(review) {
         is_own = review.own.has(square)
+
+        // The keys start these over if another estimate takes this one's place.
         <LookPanel
+          key={field.adjuster_id}
           storm_id={storm_id}
-          square={square}
+          field={field}
           look={review.looks.first_where(it => it.square == square)}
           is_own={is_own}
         />
         if is_own {
           <p class="muted">"This is your own field, so leave it to another supervisor."</p>
         } else {
-          // The key closes the question if another estimate takes this one's place.
           <VoidButton key={field.adjuster_id} storm_id={storm_id} field={field}/>
         }
       }

@@ -23,7 +23,12 @@ view StormScreen(id: Text, edit square: Square? = none) at "/storms/{id}" in She
 
   // A spotlight or a shading counts only while there's a button to undo it.
   live pairs = @map.review?.pairs else []
-  live shown_spotlight = if @pairs.any(pair => ids_of(pair) == @spotlight) { @spotlight } else { none }
+  live shown_spotlight = if @pairs.any(pair => ids_of(pair) == @spotlight) {
+    @spotlight
+  } else {
+    none
+  }
+
   live shown_shading = if @is_reporting { Shading.loss } else { @shading }
 
   // For a table's row, which may be far below the map.
