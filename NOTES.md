@@ -31,7 +31,7 @@
 11. Only a supervisor is shown pairs and patterns.
 
 ### Second looks
-12. Only a supervisor picks a field for a second look, and only one whose estimate is final.
+12. Only a supervisor picks a field for a second look, and only one whose estimate is final. A page that's out of date never picks a newer estimate, sends anyone to it or withdraws its look.
 13. Nobody takes a second look at their own field. Nor does a supervisor pick their own, send anyone there or withdraw its look, though they see it.
 14. Only the person who was sent records the result, and it's never changed or lost.
 15. A second look never replaces the first estimate, and isn't compared across fences.

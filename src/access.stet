@@ -1,6 +1,6 @@
 // Who may see and do what. Queries and mutations get their rows from these functions, and don't
 // test the user themselves.
-import calls
+import calls { Seen }
 import server/backend { Tx, User }
 import server/private_rows
 import ../share/crops { Loss }
@@ -37,15 +37,22 @@ pub fn check_may_supervise(db: State, tx: Tx, storm_id: Str) {
   check_supervises(db, storm_id, tx.user_id, tx.role)
 }
 
-// The same for a change at one field. Someone who was promoted may have made its estimate.
-pub fn check_may_oversee(db: State, tx: Tx, storm_id: Str, square: Square) {
+// The same for a change at one field. Someone who was promoted may have made its estimate. `seen`
+// is the id of the adjuster whose estimate they saw, and a newer one there is always someone
+// else's.
+pub fn check_may_oversee(db: State, tx: Tx, storm_id: Str, square: Square, seen: Seen<Text>) {
   check_may_supervise(db, tx, storm_id)
   if db.adjuster_at(storm_id, square) == tx.user_id {
     fail calls.forbidden("{square} is your own field, so ask another supervisor.")
   }
+
+  // They may not learn whose a draft is.
+  if db.adjuster_at(storm_id, square) is some(id) and db.is_final(storm_id, id) {
+    seen.check_unchanged(id, "{square} has a newer estimate than the one that you saw.")
+  }
 }
 
-// The squares at which that's refused.
+// The squares that the user has to leave to another supervisor.
 pub fn own_squares(db: State, user: User, storm_id: Str) -> List<Square> {
   db.squares_of(storm_id, user.id)
 }
@@ -180,14 +187,18 @@ pub fn picked_fields(db: State, user: User, storm_id: Str) -> List<(Square, Seco
 }
 
 // Returns a second look that the user may send someone to, or withdraw.
-pub fn open_look(db: State, tx: Tx, storm_id: Str, square: Square) -> SecondLook {
-  check_may_oversee(db, tx, storm_id, square)
+pub fn open_look(db: State, tx: Tx, storm_id: Str, square: Square, seen: Seen<Text>) -> SecondLook {
+  check_may_oversee(db, tx, storm_id, square, seen)
   if db.findings.has((storm_id, square)) {
     fail calls.invalid("The second look at {square} has been recorded, so it stays.")
   }
 
-  db.second_looks.get((storm_id, square))
-    else fail calls.not_found("{square} is no longer picked for a second look.")
+  if db.has_final_estimate(storm_id, square)
+      and db.second_looks.get((storm_id, square)) is some(look) {
+    return look
+  }
+
+  fail calls.not_found("{square} is no longer picked for a second look.")
 }
 
 pub fn fields_sent_to(db: State, user: User) -> List<FieldKey> {

@@ -26,7 +26,7 @@ export mutation pick(
 
   claim db.second_looks.differs_only_at((old db).second_looks, (storm_id, square))
 
-  access.check_may_oversee(db, tx, storm_id, square)
+  access.check_may_oversee(db, tx, storm_id, square, seen_adjuster)
   if not db.has_final_estimate(storm_id, square) {
     fail calls.invalid("{square} has no final estimate to look at again.")
   }
@@ -56,7 +56,7 @@ export mutation send(
 
   claim db.second_looks.differs_only_at((old db).second_looks, (storm_id, square))
 
-  look = access.open_look(db, tx, storm_id, square)
+  look = access.open_look(db, tx, storm_id, square, seen_adjuster)
   seen_inspector.check_unchanged(look.inspector_id)
   if tx.members.get(inspector_id)?.disabled != false {
     fail calls.invalid("That person isn't on the crew.")
@@ -85,7 +85,7 @@ export mutation withdraw(
   claim if succeeds { db.second_looks.row((storm_id, square)) is none }
   claim db.second_looks.differs_only_at((old db).second_looks, (storm_id, square))
 
-  look = access.open_look(db, tx, storm_id, square)
+  look = access.open_look(db, tx, storm_id, square, seen_adjuster)
   seen_inspector.check_unchanged(look.inspector_id)
   db.second_looks.remove((storm_id, square))
 }

@@ -10,8 +10,7 @@ import ./pairs { Adjuster }
 import ./reports { Report }
 import ./state { FieldKey, Reason, State, Voided, VoidedKey }
 
-// `seen` is the id of the adjuster whose estimate the supervisor saw. A newer estimate there is
-// always someone else's.
+// `seen` is the id of the adjuster whose estimate the supervisor saw.
 export mutation void(
   _: Staff,
   edit db: State,
@@ -39,7 +38,7 @@ export mutation void(
     }
   }
 
-  access.check_may_oversee(db, tx, storm_id, square)
+  access.check_may_oversee(db, tx, storm_id, square, seen)
   key: FieldKey = (storm_id, square)
   if not db.has_final_estimate(storm_id, square) {
     fail calls.invalid("{square} has no final estimate. It may have been voided already.")
@@ -47,7 +46,6 @@ export mutation void(
 
   estimate = db.estimates.get(key) else never
   adjuster_id = estimate.owner
-  seen.check_unchanged(adjuster_id, "{square} has a newer estimate than the one that you saw.")
   db.voided.insert((storm_id, square, adjuster_id), Voided {
     estimate,
     finding: db.findings.get(key),
