@@ -1,7 +1,7 @@
 # Notes
 
 ## Open questions
-- **Is it enough that a slip is judged by its adjuster's own drafts?** The ticket "Warn of a slip before it's final" counts every field of the same crop next door as a neighbor, whoever reported it. For another adjuster's field that would break rules 1 and 2, and the brief. The panel would give their figure, and even a bare sign would give it away to someone who tried a few losses. So those fields are left out (rule 30). The cost is that a draft with only others' fields beside it gets no warning, and that one may be warned though another's field next door agrees with it.
+- **Should a late second look be refused if its inspector has been sent to that square afresh?** Say that Ann's result for C1 is on its way while C1 is voided, made final by another, picked, and given to Ann again. It's accepted, and kept beside the newer estimate. Her page shows no estimate, and is the same before and after, and what she found is about the field. So this isn't taken for a page that's out of date. In any other case her result is refused.
 
 ## Rules that always hold
 
@@ -75,7 +75,7 @@
 - A loss is a whole percent. The crop comes from a list with no "other", since two others needn't be alike.
 - An adjuster who is still reporting isn't told a taken square's crop, loss, note or adjuster.
 - An adjuster makes all of their drafts for a storm final at once, and needs at least one. The page doesn't let them while a field's form has unsaved changes, or a save is on its way.
-- The entry in a field's form is put back after a reload, a closed tab or Back. If that draft has since been changed on another device, the parts that weren't edited here show as they're now saved.
+- The entry in a field's form is put back after a reload, a closed tab or Back. If that draft has since been changed on another device, the parts that weren't edited here show as they're now saved. A reload after the session has ended erases the entry.
 - Close gives up an entry that hasn't been sent, without a word. One that was sent and not saved gets its notice, even if its form showed the error. A form that wasn't changed gets none.
 - Notices are above every screen, with the latest first, and each gives its entry's note too. Opening that field again shows what's saved, unless it's by Back. Dismissing a notice erases its entry, and it also goes once the map has just that entry as a draft.
 - An entry that was in a tab when that was closed gets its notice when its storm is next opened, unless that's at its own form.

@@ -7,6 +7,10 @@ Hail adjusters pool their field estimates, and the app shows where damage seems 
 
 Hail fades toward a storm's edge, so each pattern is marked "Beyond the slope", "Slope not checked" or "May be the storm", and says which of its two adjusters the second looks point to. The slope assumes that the damage runs straight through the fence. A storm that bends at the fence can fool it, either by putting two fair adjusters beyond the slope or by hiding a real difference.
 
+An entry that wasn't saved, because its form was left or the signal was lost, gets a notice with its storm, square, crop and loss. That storm's estimates can't be made final until the field is saved or removed, or the notice is dismissed. There are two limits:
+- **A notice may not outlast a reload,** or a closed tab. The entry in a field's open form does, and is put back whole. A second look's isn't put back.
+- **Nothing waits on the phone for a signal.** A save is tried for about 30 seconds. After that the field has to be entered again, from its notice.
+
 [NOTES.md](NOTES.md) has the rules, including those that [the brief](SPEC.md) doesn't give.
 
 ## Starting it
@@ -23,7 +27,7 @@ Open http://127.0.0.1:8081 and sign in. Open a storm, and invite some adjusters 
 ## What's proved, and what's only tested
 
 The proofs are about the server, and the numbers are those of the rules in NOTES.md. These limits apply to every row:
-- **Nothing about the page, inviting or signing in is proved.** How the page draws and words what it's sent is only tested, and so is the download.
+- **Nothing about the page, inviting or signing in is proved.** How the page draws and words what it's sent is only tested. So are the download, the spotlight, and all that becomes of an entry that isn't saved (34 to 37).
 - **Most proofs say what can't happen.** That a valid change is accepted is only tested, except for reporting a field and recording a second look.
 - **The proofs are about accounts, and not people.** An adjuster who has finished can tell one who hasn't, and a supervisor who still has drafts can invite a second account of their own. If one hail is opened under two names or on two dates, an adjuster can finish one and read it while reporting the other.
 - **They take some things on trust.** They cover calls that don't crash, and trust Stet's library for storing rows and for who is calling. The rules about changes don't cover rows that an earlier release saved.
@@ -38,20 +42,21 @@ The proofs are about the server, and the numbers are those of the rules in NOTES
 | Slopes (22 to 25) | Each step's slope and left over are as rule 25 says, crossed toward its higher side. A slope comes only from final estimates on the map that you may see, and never from a draft, a voided estimate or a second look. No slope or second look changes a step or a pattern | |
 | Marks (24, 26, 27) | Every pattern has the mark that rule 27 gives, and no other pair has one. It's judged on just the storms that the screen covers and you supervise. Nothing is "Beyond the slope" without three fences that have something left over | A pattern's list of left overs, with their number and average, and the counts on a storm's card |
 | Who is off (24, 26, 28, 29) | A pattern counts just the second looks that rule 28 says, in the storms that the screen covers and you supervise. They point to an adjuster exactly if three or more are at that adjuster's fields, at least four in five of those go the pattern's way, and they average 5 points or more that way. A storm's screen counts each look once | That the Pairs screens count each look only once, and the averages that are shown |
-| Second looks (12 to 15) | Only a supervisor with no drafts in the storm picks a field, sends someone or withdraws a look, and never at their own field. Each of those changes just that field's look. No draft is picked, and nobody is sent to their own field. Only the person who was sent records the result, which is saved as they sent it, with whether it was blind. It's never changed or lost, and leaves the first estimate alone. Only they and that storm's supervisors can read it | That an adjuster can't tell that their field was picked, and the lists of second looks |
+| Second looks (12 to 15) | Only a supervisor with no drafts in the storm picks a field, sends someone or withdraws a look, and never at their own field. Each of those changes just that field's look, and only if the estimate there is by the adjuster whom the request names. No draft is picked, and nobody is sent to their own field. Only the person who was sent records the result, which is saved as they sent it, with whether it was blind. It's never changed or lost, and leaves the first estimate alone. Only they and that storm's supervisors can read it | That the page names the adjuster whom it showed, that an adjuster can't tell that their field was picked, and the lists of second looks |
 | Voiding (4, 16 to 18) | Only a supervisor of that storm voids an estimate, and never a draft or their own. A void takes just the estimate of the adjuster whom the request names, and leaves its square empty. No final estimate leaves the map in any other way. It's kept for good, with its recorded second look and who voided it, when and why. The map shows it and its reason to just its adjuster and that storm's supervisors. Voiding never changes who can report, or see others' estimates | The names, the time and the second look that are shown with it, and the counts of fields |
 | Slips (30 to 33) | You're warned of exactly those of your own drafts that rule 31 calls slips, with which way, and with their neighbors in order. No warning comes from another's estimate, or goes to someone who has finished or supervises that storm. None stops a report from being saved, or changes a figure, a step, a slope, a pattern or a mark | That a draft with a warning can be changed and made final |
 | Names and dates (19 to 21) | No storm is given another's name and date, a date before 2000, or one that hasn't begun anywhere on earth. Nobody is given another person's name | Which names count as the same: those that differ only in capitals, or in spaces at either end |
 
-The page's tests read back its maps, tables and figures. src/model.tests compares the server with a plain model of the rules, through changes of role and restarts, and with three actions at once. src/marks_model.tests does so for slopes, marks and who is off, on random maps, and src/slips.tests for slips. src/access.tests plays scenes that differ only in a secret, and compares all that outsiders are sent. Other tests hold a request open across a change of role, lose replies and crash the server. A script fills the largest map on the built server and voids all of it, takes a second look at every field of another, and fills a third with slips.
+The page's tests read back its maps, tables and figures. src/model.tests compares the server with a plain model of the rules, through changes of role and restarts, and with three actions at once. src/marks_model.tests does so for slopes, marks and who is off, on random maps, and src/slips.tests for slips. src/access.tests plays scenes that differ only in a secret, and compares all that outsiders are sent. src/entries.tests interrupts and leaves forms in many ways, on a good signal and a bad one. Other tests hold a request open across a change of role, lose replies and crash the server. A script fills the largest map on the built server and voids all of it, takes a second look at every field of another, and fills a third with slips.
 
 ## Finding your way
 
 - src/ is the server. Start with state.stet and state_rules.stet, which have the data and its rules, and access.stet, which says who may see what. fences.stet and patterns.stet do the comparing, readings.stet adds up second looks, slips.stet finds the drafts to warn of, and privacy.stet has only proofs. The tests are beside the code, in .tests files.
-- site/ is the page, which starts in site/src/app.stet. share/ has the grid, the crops and exact points, which both sides use.
+- site/ is the page, which starts in site/src/app.stet. There entries.stet follows what isn't saved, and kept_entries.stet what the phone keeps of it. share/ has the grid, the crops and exact points, which both sides use.
 - package.stet limits what the server and the page can access.
 
-The page uses Stet's look, data tables, dialogs, tabs, toasts, avatars and icons, and the data table's cell rules for the map's arrow keys. It leaves out three parts that might have fitted:
+The page uses Stet's look, data tables, dialogs, tabs, toasts, kept drafts, avatars and icons, and the data table's cell rules for the map's arrow keys. It leaves out these parts, which might have fitted:
+- Toasts aren't used for unsaved entries, since ones that stay would cover a field's form on a phone. Nor is the list of drafts.UnsavedDrafts shown, since it gives only the parts that were changed, and no field.
 - extra/zoomable takes the arrow keys, which the map needs to move between squares, and would carry the letters and numbers out of view. The map scrolls instead, and has a switch to zoom out.
 - widgets/combobox isn't needed for sixteen crops or one crew, and a plain select is easier on a phone.
 - widgets/tooltips would only repeat what a square's panel says, and adjusters in the field have no pointer.
