@@ -94,7 +94,7 @@ test "nothing tells a supervisor or a finished adjuster what's in a draft" with 
   set_time_limit(5m)
   two_worlds.run(play, worlds => {
     (storm, cleared, admin) = (open_storm(), open_storm("Biggar"), signed_in("admin"))
-    ((ann, ann_id), (bo, bo_id), (cy, _)) = (invited("Ann"), invited("Bo"), invited("Cy"))
+    ((ann, ann_id), (bo, bo_id), (cy, cy_id)) = (invited("Ann"), invited("Bo"), invited("Cy"))
     report_as_final(bo, storm, "B1 wheat 50")
     report_fields(cy, storm, "A2 wheat 30")
     _ = worlds.secretly_either(
@@ -109,6 +109,8 @@ test "nothing tells a supervisor or a finished adjuster what's in a draft" with 
     for outsider in [admin, bo, cy] { guess_at_a1(outsider, storm) }
 
     // These work, so they run on past the checks that refuse the guesses.
+    send_to(cy_id, storm, "B1")
+    admin.send(Server.second_looks.withdraw(storm, at("B1"), Seen.of(bo_id), Seen.of(some(cy_id))))
     cy.send(making_final(cy, storm))
     admin.send(Server.crew.clear_drafts(cleared, ann_id, Seen.of(1)))
     admin.send(void_call(storm, "B1", bo_id))
