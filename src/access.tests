@@ -305,16 +305,12 @@ fn use_the_app(adjuster: TestClient, name: Str) {
       .first_where(it => it.higher.id == neighbor_id)
     else never
   _ = admin.send(Server.pairs.detail(pair.higher.id, pair.lower.id, none))
-  send_to(pair.lower.id, finished, "B1")
+  (own, next, nobody) = (Seen.of(pair.lower.id), Seen.of(neighbor_id), Seen<Text?>.of(none))
+  admin.send(Server.second_looks.pick(finished, at("B1"), next))
+  admin.send(Server.second_looks.send(finished, at("B1"), next, nobody, pair.lower.id))
   adjuster.send(Server.second_looks.record(finished, at("B1"), noted))
-  send_to(neighbor_id, finished, "A1")
-  admin.send(
-    Server.second_looks.withdraw(
-      finished,
-      at("A1"),
-      Seen.of(pair.lower.id),
-      Seen.of(some(neighbor_id)),
-    )
-  )
+  admin.send(Server.second_looks.pick(finished, at("A1"), own))
+  admin.send(Server.second_looks.send(finished, at("A1"), own, nobody, neighbor_id))
+  admin.send(Server.second_looks.withdraw(finished, at("A1"), own, Seen.of(some(neighbor_id))))
   admin.send(void_call(finished, "F4", neighbor_id))
 }
