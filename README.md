@@ -27,7 +27,7 @@ Open http://127.0.0.1:8081 and sign in. Open a storm, and invite some adjusters 
 ## What's proved, and what's only tested
 
 The proofs are about the server, and the numbers are those of the rules in NOTES.md. These limits apply to every row:
-- **Nothing about the page, inviting or signing in is proved.** How the page draws and words what it's sent is only tested. So are the download, the spotlight, and all that becomes of an entry that isn't saved (34 to 37).
+- **Nothing about the page, inviting or signing in is proved.** How the page draws and words what it's sent is only tested. So are the download, the spotlight, and all that becomes of an entry that isn't saved (26 to 28).
 - **Most proofs say what can't happen.** That a valid change is accepted is only tested, except for reporting a field and recording a second look.
 - **The proofs are about accounts, and not people.** An adjuster who has finished can tell one who hasn't, and a supervisor who still has drafts can invite a second account of their own. If one hail is opened under two names or on two dates, an adjuster can finish one and read it while reporting the other.
 - **They take some things on trust.** They cover calls that don't crash, and trust Stet's library for storing rows and for who is calling. The rules about changes don't cover rows that an earlier release saved.
@@ -37,15 +37,15 @@ The proofs are about the server, and the numbers are those of the rules in NOTES
 | Seeing estimates (1, 2) | You see your own estimates. You see another's only if it's final, and you've finished or supervise that storm. A storm's map has all that you may see, as they were saved, and neither it nor the storm's card has any others. The answer to adding, changing, removing, making final or clearing drafts never depends on what's in another's estimate | That nothing else gives a figure away through a count, an order or a refusal |
 | Writing estimates (1, 3 to 7) | Nobody writes an estimate while they can see others' in that storm, in another's name, or off the map. A new report is saved as it was sent. Only you make your drafts final, and only if your request lists them as they're saved. After that, none is changed or added. Removing takes just that draft, and clearing just that adjuster's drafts in that storm. Only a supervisor with no drafts in a storm can clear drafts there, or edit it | That a changed draft is saved as it was edited |
 | Roles (1, 5) | Only an admin changes a role. A supervisor who is made an adjuster becomes final in each storm that has final estimates, and so can't report there, unless they have drafts there or haven't accepted their invitation. That's the only way to become final without a field | Two rules are checked on every change instead: that the app's record of a role, which the proofs go by, changes just when the account's does, and that only a supervisor sets another's name |
-| Fences (8, 9, 15) | Two fields that you may see are compared exactly if they share a side, a crop and a storm, and have different adjusters. Each fence counts once, in a storm or over a season. Its step has each side's own square, adjuster and first estimate, and never a second look | The order of the steps, and the names and crop on them |
+| Fences (8, 9) | Two fields that you may see are compared exactly if they share a side, a crop and a storm, and have different adjusters. Each fence counts once, in a storm or over a season. Its step has each side's own square, adjuster and first estimate, and never a second look | The order of the steps, and the names and crop on them |
 | Patterns (10, 11) | Two adjusters have a pattern exactly if they share three or more fences, and one is higher at four in five of them or more, and on average. That one is named as the higher. Each pair is listed once, with all of its fences. An adjuster is sent no pairs, and no count of patterns | The order of the pairs, the caution about one field, and the suggested fields |
-| Slopes (22 to 25) | Each step's slope and left over are as rule 25 says, crossed toward its higher side. A slope comes only from final estimates on the map that you may see, and never from a draft, a voided estimate or a second look. No slope or second look changes a step or a pattern | |
-| Marks (24, 26, 27) | Every pattern has the mark that rule 27 gives, and no other pair has one. It's judged on just the storms that the screen covers and you supervise. Nothing is "Beyond the slope" without three fences that have something left over | A pattern's list of left overs, with their number and average, and the counts on a storm's card |
-| Who is off (24, 26, 28, 29) | A pattern counts just the second looks that rule 28 says, in the storms that the screen covers and you supervise. They point to an adjuster exactly if three or more are at that adjuster's fields, at least four in five of those go the pattern's way, and they average 5 points or more that way. A storm's screen counts each look once | That the Pairs screens count each look only once, and the averages that are shown |
-| Second looks (12 to 15) | Only a supervisor with no drafts in the storm picks a field, sends someone or withdraws a look, and never at their own field. Each of those changes just that field's look, and only if the estimate there is by the adjuster whom the request names. No draft is picked, and nobody is sent to their own field. Only the person who was sent records the result, which is saved as they sent it, with whether it was blind. It's never changed or lost, and leaves the first estimate alone. Only they and that storm's supervisors can read it | That the page names the adjuster whom it showed, that an adjuster can't tell that their field was picked, and the lists of second looks |
-| Voiding (4, 16 to 18) | Only a supervisor of that storm voids an estimate, and never a draft or their own. A void takes just the estimate of the adjuster whom the request names, and leaves its square empty. No final estimate leaves the map in any other way. It's kept for good, with its recorded second look and who voided it, when and why. The map shows it and its reason to just its adjuster and that storm's supervisors. Voiding never changes who can report, or see others' estimates | The names, the time and the second look that are shown with it, and the counts of fields |
-| Slips (30 to 33) | You're warned of exactly those of your own drafts that rule 31 calls slips, with which way, and with their neighbors in order. No warning comes from another's estimate, or goes to someone who has finished or supervises that storm. None stops a report from being saved, or changes a figure, a step, a slope, a pattern or a mark | That a draft with a warning can be changed and made final |
-| Names and dates (19 to 21) | No storm is given another's name and date, a date before 2000, or one that hasn't begun anywhere on earth. Nobody is given another person's name | Which names count as the same: those that differ only in capitals, or in spaces at either end |
+| Slopes (9, 11, 12) | Each step's slope and left over are as rule 12 says, crossed toward its higher side. A slope comes only from final estimates on the map that you may see, and never from a draft, a voided estimate or a second look. No slope or second look changes a step or a pattern | |
+| Marks (11, 13, 14) | Every pattern has the mark that rule 14 gives, and no other pair has one. It's judged on just the storms that the screen covers and you supervise. Nothing is "Beyond the slope" without three fences that have something left over | A pattern's list of left overs, with their number and average, and the counts on a storm's card |
+| Who is off (11, 13, 15, 16) | A pattern counts just the second looks that rule 15 says, in the storms that the screen covers and you supervise. They point to an adjuster exactly if three or more are at that adjuster's fields, at least four in five of those go the pattern's way, and they average 5 points or more that way. A storm's screen counts each look once | That the Pairs screens count each look only once, and the averages that are shown |
+| Second looks (17, 18) | Only a supervisor with no drafts in the storm picks a field, sends someone or withdraws a look, and never at their own field. Each of those changes just that field's look, and only if the estimate there is by the adjuster whom the request names. No draft is picked, and nobody is sent to their own field. Only the person who was sent records the result, which is saved as they sent it, with whether it was blind. It's never changed or lost, and leaves the first estimate alone. Only they and that storm's supervisors can read it | That the page names the adjuster whom it showed, that an adjuster can't tell that their field was picked, and the lists of second looks |
+| Voiding (4, 17, 19, 20) | Only a supervisor of that storm voids an estimate, and never a draft or their own. A void takes just the estimate of the adjuster whom the request names, and leaves its square empty. No final estimate leaves the map in any other way. It's kept for good, with its recorded second look and who voided it, when and why. The map shows it and its reason to just its adjuster and that storm's supervisors. Voiding never changes who can report, or see others' estimates | The names, the time and the second look that are shown with it, and the counts of fields |
+| Slips (9, 21, 22) | You're warned of exactly those of your own drafts that rule 22 calls slips, with which way, and with their neighbors in order. No warning comes from another's estimate, or goes to someone who has finished or supervises that storm. None stops a report from being saved, or changes a figure, a step, a slope, a pattern or a mark | That a draft with a warning can be changed and made final |
+| Names and dates (23 to 25) | No storm is given another's name and date, a date before 2000, or one that hasn't begun anywhere on earth. Nobody is given another person's name | Which names count as the same: those that differ only in capitals, or in spaces at either end |
 
 The page's tests read back its maps, tables and figures. src/model.tests compares the server with a plain model of the rules, through changes of role and restarts, and with three actions at once. src/marks_model.tests does so for slopes, marks and who is off, on random maps, and src/slips.tests for slips. src/access.tests plays scenes that differ only in a secret, and compares all that outsiders are sent. src/entries.tests interrupts and leaves forms in many ways, on a good signal and a bad one. Other tests hold a request open across a change of role, lose replies and crash the server. A script fills the largest map on the built server and voids all of it, takes a second look at every field of another, and fills a third with slips.
 

@@ -102,7 +102,7 @@ pub spec fn loss_in_line(fields: [Field], side: Field, across: Field) -> Loss? {
   fields.first_where(field => is_behind(field, side, across))?.loss
 }
 
-// Rule 25, given the losses that count just before and just after the fence. Units are tenths.
+// Rule 12, given the losses that count just before and just after the fence. Units are tenths.
 pub spec fn Fence.has_slope_from(self, before: Loss?, after: Loss?) -> Bool {
   slope = @slope else return before is none and after is none
   match (before, after) {

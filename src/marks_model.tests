@@ -1,4 +1,4 @@
-// Compares slopes, marks and who is off with a plain model of rules 22 to 29. It needs larger maps
+// Compares slopes, marks and who is off with a plain model of rules 9 to 16. It needs larger maps
 // than model.tests has, so it makes them whole, and doesn't go an action at a time.
 import calls { Seen }
 import random

@@ -193,7 +193,7 @@ pub spec fn left_over(adjuster_id: Str, fence: Fence) -> Int? {
     - (if fence.near.adjuster_id == adjuster_id { -eastward } else { eastward })
 }
 
-// Rule 26, for figures in tenths of a point.
+// Rule 13, for figures in tenths of a point.
 pub spec fn is_firm(tenths: [Int]) -> Bool {
   tenths.size >= 3
     and tenths.count(it => it > 0) * 100 >= tenths.size * 80

@@ -93,7 +93,7 @@ fn neighbors_of(drafts: Map<Square, Estimate>, square: Square, crop: Crop) -> Li
 }
 
 // ## What the claims go by
-// These restate rules 30 and 31 on the saved rows.
+// These restate rules 21 and 22 on the saved rows.
 
 spec fn share_a_side(a: Square, b: Square) -> Bool {
   (a.row - b.row).abs() + (a.column - b.column).abs() == 1

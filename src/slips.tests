@@ -242,7 +242,7 @@ test "the question waits for a slip that's still being saved, and then names it"
   })
 }
 
-// ## A plain model of rules 30 and 31
+// ## A plain model of rules 21 and 22
 
 data Plot { square: Square, owner: Size, crop: Crop, loss: Loss }
 
