@@ -5,6 +5,7 @@ import sim
 import test_tabs { BrowserTab, css }
 import server/scenarios { TestClient }
 import ./account { sign_in_by_form, signed_in }
+import ./look_lists
 import ./main { play }
 import ./maps { report_by_form, square }
 import ./people { id_of, invited }
@@ -147,9 +148,46 @@ test "an entry isn't put back once it's been closed, or its adjuster has signed 
   })
 }
 
+test "an entry is put back over a crop that was changed on another device" {
+  play(() => {
+    scene = Scene("A1 wheat 7")
+    scene.tab.click(square("A1"))
+    scene.tab.type("Loss (%)", "70")
+    address = scene.tab.address()
+    scene.tab.close()
+    laptop = scene.ann.open_tab(address, browser: "laptop")
+    laptop.type(css(crop_field), "oats")
+    laptop.click("Save changes")
+
+    tab = scene.ann.open_tab(address)
+    expect in_form(tab) == "oats 70"
+    tab.click("Save changes")
+    expect scene.saved() == ["A1 oats 70"]
+  })
+}
+
+test "a closed tab's entry waits for its own storm, and is nothing to another" {
+  play(() => {
+    (Scene { storm, ann, tab: closed }, biggar) = (Scene(), open_storm("Biggar"))
+    report_by_form(closed, "A1", "60", crop: "canola")
+    closed.click(square("B1"))
+    closed.type("Loss (%)", "65")
+    closed.close()
+
+    tab = ann.open_tab("/storms/{biggar}?square=B1")
+    expect in_form(tab) == "wheat" and notices(tab).is_empty()
+    tab.type("Loss (%)", "10")
+    tab.click("Save draft")
+    make_final(tab)
+    tab.visit("/storms/{storm}?square=B1")
+    expect in_form(tab) == "canola 65"
+  })
+}
+
 // ## Notices
 
-fn notices(tab: BrowserTab) -> List<Text> { tab.texts(css(".unsaved p")).sorted() }
+fn notices_from_top(tab: BrowserTab) -> List<Text> { tab.texts(css(".unsaved p")) }
+fn notices(tab: BrowserTab) -> List<Text> { notices_from_top(tab).sorted() }
 
 // Presses the button, and backs out of the question if that comes up.
 fn may_make_final(tab: BrowserTab) -> Bool {
@@ -183,6 +221,65 @@ test "a changed crop that's left gets a notice, which holds up making final unti
     expect notices(tab).is_empty()
     make_final(tab)
     expect scene.saved() == ["A1 canola 70"]
+  })
+}
+
+// Types these losses, as in "A1 40, B1 5", and leaves each form for the next, and the last for D1.
+fn type_and_leave(tab: BrowserTab, losses: Str) {
+  for field in losses.split(',') {
+    [label, loss] = field.words().list() else never
+    tab.click(square(label))
+    tab.type("Loss (%)", loss)
+  }
+
+  tab.click(square("D1"))
+}
+
+// The notices for these losses of wheat, which are written in the same way.
+fn notices_for(losses: Str) -> List<Text> {
+  losses.split(',').list().map(field => {
+    [label, loss] = field.words().list() else never
+    "Rosetown's {label}, wheat at {loss}, wasn't saved."
+  })
+}
+
+test "the latest notice is on top, and a field that's entered again moves there" {
+  play(() => {
+    tab = Scene().tab
+    type_and_leave(tab, "B1 61, A1 62, C1 63")
+    expect notices_from_top(tab) == notices_for("C1 63, A1 62, B1 61")
+    tab.click(square("B1"))
+    expect tab.value("Loss (%)") == ""
+    type_and_leave(tab, "B1 64")
+    expect notices_from_top(tab) == notices_for("B1 64, C1 63, A1 62")
+  })
+}
+
+test "a closed tab's notice is below this page's, even if it comes up after them" {
+  play(() => {
+    Scene { ann, tab: closed, .. } = Scene()
+    closed.click(square("A1"))
+    closed.type("Loss (%)", "61")
+    closed.close()
+    tab = ann.open_tab("/storms/{open_storm("Biggar")}")
+    type_and_leave(tab, "B1 62")
+    for link in ["Storms", "Rosetown"] { tab.click(link) }
+    type_and_leave(tab, "C1 63")
+    expect notices_from_top(tab) == [
+      "Rosetown's C1, wheat at 63, wasn't saved.",
+      "Biggar's B1, wheat at 62, wasn't saved.",
+      "Rosetown's A1, wheat at 61, wasn't saved.",
+    ]
+  })
+}
+
+test "closing a square's panel gives up nothing that's entered there later" {
+  play(() => {
+    tab = Scene().tab
+    tab.click(square("A1"))
+    tab.click("Close")
+    type_and_leave(tab, "A1 61")
+    expect notices(tab) == notices_for("A1 61")
   })
 }
 
@@ -466,6 +563,29 @@ test "a second look that's dropped gets a notice too, which doesn't hold up maki
     expect notices(tab) == ["Your second look at Rosetown's A1, wheat at 55, wasn't saved."]
     if ending is :voided { tab.back() }
     expect may_make_final(tab)
+  })
+}
+
+test "a late result is accepted, with no notice, if its inspector has been sent there afresh" {
+  play(() => {
+    (storm, (ann, ann_id), (bo, bo_id)) = (open_storm(), invited("Ann"), invited("Bo"))
+    ((cy, _), (sue, _)) = (invited("Cy"), invited("Sue", :supervisor))
+    report_as_final(bo, storm, "C1 wheat 3")
+    send_to(ann_id, storm, "C1")
+    tab = ann.open_tab("/second-looks")
+    tab.click("Record C1, Rosetown")
+    tab.type("Loss (%)", "40")
+    tab.set_network(:late_request(10s), only: "second_looks/record")
+    tab.click("Record")
+    sue.send(voiding.void_call(storm, "C1", bo_id))
+    report_as_final(cy, storm, "C1 wheat 45")
+    send_to(ann_id, storm, "C1")
+    expect sue.send(Server.look_lists.all()).map(look => look.second) == [none]
+
+    test_tabs.wait(20s)
+    expect tab.is_visible("You found 40% lost, in wheat.") and notices(tab).is_empty()
+    expect sue.open_tab("/second-looks").texts(css(".look-table td"))
+      == ["C1", "Rosetown", "Done blind", "45% Cy", "40% Ann", "5 points lower"]
   })
 }
 
