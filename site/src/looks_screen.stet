@@ -7,7 +7,8 @@ import ../../src/account
 import ../../src/look_lists { Errand }
 import ../../src/reports { Report }
 import ../../src/second_looks
-import ./entries { Place, Typed }
+import ./entries
+import ./field_entry { Place, Typed }
 import ./figures { LossChip }
 import ./layout { FormDialog, Shell }
 import ./look_table { LookTable }
@@ -69,7 +70,7 @@ view ErrandCard(errand: Errand) {
         <RecordDialog
           errand={errand}
           on.close={
-            entries.give_up()
+            entries.give_up(place_of(errand))
             @is_recording = false
           }
         />
@@ -78,10 +79,14 @@ view ErrandCard(errand: Errand) {
   </li>
 }
 
+fn place_of(errand: Errand) -> Place {
+  Place { storm_id: errand.storm_id, square: errand.square, is_second_look: true }
+}
+
 view RecordDialog(errand: Errand, on.close) {
   var draft = Draft<Report>.blank().preset((edit new) => new.crop.set(:wheat))
   live entry = entries.watch_form(
-    Place { storm_id: errand.storm_id, square: errand.square, is_second_look: true },
+    place_of(errand),
     errand.storm,
     Typed { crop: Crop.wheat.label },
     Typed.in_form(@draft),

@@ -11,8 +11,9 @@ import ../../share/grid { Square }
 import ../../src/maps { MappedField }
 import ../../src/reports { Report }
 import ../../src/slips { Slip }
-import ./entries { Place, Typed }
-import ./kept_entries
+import ./entries
+import ./field_entry { Place, Typed, crop_label, loss_label, note_label }
+import ./kept_entries { FormName }
 import ./layout { Field }
 
 // The next field often has the same crop, so a new report starts with the last one's.
@@ -43,7 +44,7 @@ pub view NewReportForm(storm_id: Text, storm: Text, square: Square, on.done) {
     }
   >
     <ReportFields report={edit @draft}/>
-    <Autosave name={kept_entries.name(square, @first_crop)}/>
+    <Autosave name="{FormName { square, first_crop: @first_crop }}"/>
     <footer><button class="primary">"Save draft"</button></footer>
   </form>
 }
@@ -69,7 +70,7 @@ pub view DraftEditor(storm_id: Text, storm: Text, field: MappedField, on.done) {
     }
   >
     <ReportFields report={edit @draft}/>
-    <Autosave name={kept_entries.name(field.square)}/>
+    <Autosave name="{FormName { square: field.square }}"/>
     <footer>
       <button
         type="button"
@@ -93,13 +94,13 @@ pub view DraftEditor(storm_id: Text, storm: Text, field: MappedField, on.done) {
 pub view ReportFields(edit report: Draft<Report>) {
   <div class="field-pair">
     <label>
-      "Crop"
+      {crop_label}
       <select value={edit @report.crop} required>
         for crop in Crop.all { <option value={crop.name}>{crop.label}</option> }
       </select>
     </label>
     <Field
-      label="Loss (%)"
+      label={loss_label}
       value={edit @report.loss}
       inputmode="numeric"
       autocomplete="off"
@@ -108,7 +109,7 @@ pub view ReportFields(edit report: Draft<Report>) {
     />
   </div>
   <div>
-    <label>"Note" <textarea value={edit @report.note} placeholder="Optional"></textarea></label>
+    <label>{note_label} <textarea value={edit @report.note} placeholder="Optional"></textarea></label>
   </div>
 }
 

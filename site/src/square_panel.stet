@@ -5,6 +5,7 @@ import ../../src/maps { MappedField, StormMap }
 import ../../src/slips { Slip }
 import ../../src/steps { Step }
 import ./entries
+import ./field_entry { Place }
 import ./figures { LossChip, brief, points_apart }
 import ./look_panel { LookPanel }
 import ./report_forms { DraftEditor, NewReportForm }
@@ -20,7 +21,7 @@ pub view SquarePanel(storm_id: Text, map: StormMap, square: Square, on.close: Sq
       class="ghost icon end"
       aria-label="Close"
       on.click={
-        entries.give_up()
+        entries.give_up(Place { storm_id, square })
         on.close(square)
       }
     >

@@ -1,6 +1,7 @@
 // The notices of entries that weren't saved, which are above every screen, with the latest first.
 import drafts
-import ./entries { Entry }
+import ./entries
+import ./field_entry { Entry }
 
 pub view UnsavedNotices() {
   <div class="unsaved" role="alert">
