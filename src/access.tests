@@ -3,16 +3,17 @@ import server/access_test { Customer }
 import server/scenarios { Reply, TestClient, anonymous }
 import server/two_worlds
 import ../share/crops { Crop }
-import ./account { joined, signed_in }
+import ./crew
+import ./helpers/accounts { id_of, invited, signed_in }
+import ./helpers/requests {
+  at, making_final, open_storm, report_as_final, report_fields, send_to, void_call, wheat,
+}
+import ./helpers/scenes { Strips }
 import ./main { play }
 import ./pairs
-import ./people { id_of, invited }
-import ./reports { Report, at, making_final, report_as_final, report_fields, wheat }
-import ./second_looks { send_to }
-import ./steps { Strips }
-import ./storms { open_storm }
-import ./crew
-import ./voiding { void_call }
+import ./people
+import ./reports { Report }
+import ./second_looks
 
 // This fails if a user can see or change what's another's, or use what's only for staff. It finds
 // each export by itself. What the app is meant to share is listed here.
@@ -261,7 +262,7 @@ const only_for_admins = """
 // This is called for each of two users, on one server. If the test can't make an export work, it
 // prints a line to add here, and a release waits for that.
 fn set_up_users(name: Str) -> Customer {
-  (user, signed_out, admin) = (joined(name), joined("old-{name}"), signed_in("admin"))
+  (user, signed_out, admin) = (invited(name).0, invited("old-{name}").0, signed_in("admin"))
   expect signed_out.post("/_calls/sign_out", "").status() == 204
   ((clerk, _), (leaver, leaver_id)) =
     (invited("clerk-{name}", :supervisor), invited("left-{name}", :supervisor))

@@ -1,10 +1,8 @@
 import test_tabs { css }
 import server/scenarios
-import ./account { signed_in }
+import ./helpers/accounts { invited, signed_in }
+import ./helpers/requests { fields_shown, making_final, open_storm, report_as_final, report_fields }
 import ./main { play }
-import ./people { invited }
-import ./reports { fields_shown, making_final, report_as_final, report_fields }
-import ./storms { open_storm }
 
 with scenarios, test_tabs
 

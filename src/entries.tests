@@ -4,16 +4,17 @@ import random
 import sim
 import test_tabs { BrowserTab, css }
 import server/scenarios { TestClient }
-import ./account { sign_in_by_form, signed_in }
+import ./crew
+import ./helpers/accounts { id_of, invited, signed_in }
+import ./helpers/pages { report_by_form, sign_in_by_form, square }
+import ./helpers/requests {
+  hail, making_final, open_storm, report_as_final, report_fields, send_to, void_call,
+}
 import ./look_lists
 import ./main { play }
-import ./maps { report_by_form, square }
-import ./people { id_of, invited }
-import ./reports { report_as_final, report_fields }
-import ./second_looks { send_to }
-import ./storms { hail, open_storm }
-import ./crew
-import ./voiding
+import ./maps
+import ./people
+import ./storms
 
 with scenarios, test_tabs
 
@@ -461,7 +462,7 @@ test "an entry whose form is taken away gets a notice" {
       :square_taken => report_fields(invited("Bo").0, storm, "A1 flax 65")
       :drafts_cleared =>
         admin.send(Server.crew.clear_drafts(storm, id_of(admin, "Ann"), Seen.of(1)))
-      :final_elsewhere => ann.send(reports.making_final(ann, storm))
+      :final_elsewhere => ann.send(making_final(ann, storm))
       :storm_deleted => admin.send(Server.storms.delete(storm, Seen.of(hail())))
     }
 
@@ -551,7 +552,7 @@ test "a second look that's dropped gets a notice too, which doesn't hold up maki
       :recorded => tab.click("Record")
       :canceled => tab.click("Cancel")
       :went_back => tab.back()
-      :voided => admin.send(voiding.void_call(storm, "A1", bo_id))
+      :voided => admin.send(void_call(storm, "A1", bo_id))
     }
 
     test_tabs.wait(5s)
@@ -577,7 +578,7 @@ test "a late result is accepted, with no notice, if its inspector has been sent 
     tab.type("Loss (%)", "40")
     tab.set_network(:late_request(10s), only: "second_looks/record")
     tab.click("Record")
-    sue.send(voiding.void_call(storm, "C1", bo_id))
+    sue.send(void_call(storm, "C1", bo_id))
     report_as_final(cy, storm, "C1 wheat 45")
     send_to(ann_id, storm, "C1")
     expect sue.send(Server.look_lists.all()).map(look => look.second) == [none]

@@ -1,5 +1,5 @@
 import ../share/grid { Column, Row }
-import ./reports { at }
+import ./helpers/requests { at }
 
 fn field(label: Str, adjuster_id: Str, crop: Crop = :wheat, storm_id: Str = "hail") -> Field {
   Field { storm_id, square: at(label), adjuster_id, crop, loss: 50 }

@@ -1,13 +1,12 @@
 import calls { Seen }
 import test_tabs { BrowserTab, css }
 import server/scenarios
-import ./account { signed_in }
+import ./helpers/accounts { id_of, invited, signed_in }
+import ./helpers/requests {
+  at, open_storm, pick_call, report_as_final, seen_at, send_to, void_call, wheat,
+}
 import ./main { play }
-import ./people { id_of, invited }
-import ./reports { at, report_as_final, wheat }
-import ./second_looks { pick_call, seen_at, send_to }
-import ./storms { open_storm }
-import ./voiding { void_call }
+import ./second_looks
 
 with scenarios, test_tabs
 

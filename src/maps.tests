@@ -1,18 +1,16 @@
 import test_tabs { BrowserTab, css }
 import server/scenarios
 import ../share/crops
-import ./account { signed_in }
+import ./helpers/accounts { invited, signed_in }
+import ./helpers/pages { panel_has, report_by_form, square }
+import ./helpers/requests {
+  at, fields_shown, hail, making_final, open_storm, report_as_final, report_fields,
+}
 import ./main { play }
-import ./people { invited }
-import ./reports { fields_shown, report_as_final, report_fields }
-import ./storms { open_storm }
+import ./reports
+import ./storms
 
 with scenarios, test_tabs
-
-// The target for one square of the map.
-pub fn square(label: Str) -> Text { css("#square-{label}") }
-
-pub fn panel_has(tab: BrowserTab, text: Str) -> Bool { tab.has_text(css("aside"), text) }
 
 test "each field is drawn in its place, in the shade of its loss" {
   play(() => {
@@ -67,13 +65,6 @@ test "the arrow keys move over the map, and stop at its edges" {
 }
 
 // ## Reporting from the map
-
-pub fn report_by_form(tab: BrowserTab, label: Str, loss: Str, crop: Str? = none) {
-  tab.click(square(label))
-  if crop is some(name) { tab.type(css("aside select"), name) }
-  tab.type("Loss (%)", loss)
-  tab.click("Save draft")
-}
 
 test "an adjuster reports fields, corrects them, makes them final and sees the neighbor" {
   play(() => {
@@ -155,7 +146,7 @@ test "a draft from another device isn't made final while the question is open" {
 test "a map that's too wide for a phone scrolls, and fits once it's zoomed out" {
   play(() => {
     admin = signed_in("admin")
-    storm = admin.send(Server.storms.open(StormDetails { ..storms.hail(), columns: 26 }))
+    storm = admin.send(Server.storms.open(StormDetails { ..hail(), columns: 26 }))
     tab = admin.open_tab("/storms/{storm}")
     tab.resize(390, 800)
     expect tab.overflows_horizontally(css(".map-frame"))
@@ -169,7 +160,7 @@ test "a download has the rows that match the search, and no note runs as a formu
     (storm, (ann, _)) = (open_storm(), invited("Ann"))
     report_fields(ann, storm, "A1 wheat 30, B1 oats 5")
     noted = reports.Report { crop: :wheat, loss: 75, note: "=1+1" }
-    ann.send(Server.reports.add(storm, reports.at("C1"), noted))
+    ann.send(Server.reports.add(storm, at("C1"), noted))
     tab = ann.open_tab("/storms/{storm}")
     tab.type("Search", "wheat")
     test_tabs.wait(1s)
@@ -192,14 +183,14 @@ fn downloaded_rows(tab: BrowserTab) -> List<List<Text>> {
 test "an adjuster's and a supervisor's downloads name the fields in column E as the map does" {
   play(() => {
     (admin, (ann, _)) = (signed_in("admin"), invited("Ann"))
-    storm = admin.send(Server.storms.open(StormDetails { ..storms.hail(), rows: 40 }))
+    storm = admin.send(Server.storms.open(StormDetails { ..hail(), rows: 40 }))
     report_fields(ann, storm, "D1 wheat 30, E1 wheat 35, E40 wheat 5")
     noted = reports.Report { crop: :wheat, loss: 40, note: "=1+1" }
-    ann.send(Server.reports.add(storm, reports.at("F1"), noted))
+    ann.send(Server.reports.add(storm, at("F1"), noted))
     own = downloaded_rows(ann.open_tab("/storms/{storm}"))
     expect own.map(row => "{row[0]} {row[4]}") == ["D1 ", "E1 ", "F1 '=1+1", "E40 "]
 
-    ann.send(reports.making_final(ann, storm))
+    ann.send(making_final(ann, storm))
     office = admin.open_tab("/storms/{storm}")
     office.click("Fields (4)")
     expect downloaded_rows(office) == own
@@ -210,14 +201,14 @@ test "a download of the largest map has every field as it was entered, and no fo
   set_time_limit(5m)
   play(() => {
     (admin, (ann, _)) = (signed_in("admin"), invited("=Ann"))
-    storm = admin.send(Server.storms.open(StormDetails { ..storms.hail(), columns: 26, rows: 40 }))
+    storm = admin.send(Server.storms.open(StormDetails { ..hail(), columns: 26, rows: 40 }))
     var expected = List<List<Text>>()
     for row in 1..=40 {
       for letter in "ABCDEFGHIJKLMNOPQRSTUVWXYZ".chars {
         (label, count) = ("{letter}{row}", expected.size)
         (crop, loss) = (crops.Crop.all[count % crops.Crop.all.size], count % 101)
         note = "{["=", "+", "-", "@"][count % 4]}SUM({label})"
-        ann.send(Server.reports.add(storm, reports.at(label), reports.Report { crop, loss, note }))
+        ann.send(Server.reports.add(storm, at(label), reports.Report { crop, loss, note }))
         expected.push([label, Text(crop.label), "{loss}", "'=Ann", "'{note}"])
       }
     }

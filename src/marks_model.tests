@@ -7,16 +7,14 @@ import server/scenarios { TestClient }
 import ../share/crops { Crop, Loss }
 import ../share/grid { Square }
 import ../share/points { Points }
-import ./account { signed_in }
+import ./helpers/accounts { invited, signed_in }
+import ./helpers/requests { making_final, open_storm, void_call }
 import ./main { play }
 import ./maps
 import ./pairs { PairSummary }
-import ./people { invited }
 import ./readings { Reading }
-import ./reports { Report, making_final }
+import ./reports { Report }
 import ./second_looks
-import ./storms { open_storm }
-import ./voiding { void_call }
 
 with scenarios
 

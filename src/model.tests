@@ -5,16 +5,16 @@ import sim
 import tasks
 import server/scenarios { TestClient, kill, start }
 import ../share/crops { Loss }
-import ./account { signed_in }
 import ./crew
+import ./helpers/accounts { invited, signed_in }
+import ./helpers/requests { at, hail, open_storm, void_call, wheat }
 import ./look_lists
 import ./main { play }
 import ./maps
-import ./people { invited }
-import ./reports { at, wheat }
+import ./people
+import ./reports
 import ./second_looks
-import ./storms { hail, open_storm }
-import ./voiding { void_call }
+import ./storms
 
 with scenarios
 

@@ -1,14 +1,14 @@
 import test_tabs { BrowserTab, css }
 import server/scenarios
 import ../share/grid { Square }
-import ./account { signed_in }
+import ./helpers/accounts { invited, signed_in }
+import ./helpers/pages { marked, marks }
+import ./helpers/requests { making_final, open_storm, report_as_final, report_fields, void_call }
+import ./helpers/scenes { Strips, even_fade, report_strips, steep_steps }
 import ./main { play }
-import ./people { invited }
-import ./reports { making_final, report_as_final, report_fields }
-import ./steps { Strips, even_fade, report_strips, steep_steps }
-import ./storms { open_storm }
-import ./voiding { void_call }
 import ./maps
+import ./people
+import ./storms
 
 with scenarios, test_tabs
 
@@ -154,13 +154,6 @@ test "a pair's chart runs from the largest gap down, and its counts aren't mixed
 }
 
 // ## Marks
-
-// Gives the marks on the screen, and then what it says of each one's fences.
-pub fn marks(tab: BrowserTab) -> List<Text> { tab.texts(css(".mark")) + tab.texts(css(".checked")) }
-
-pub fn marked(mark: Str, checked: Int, average: Str) -> List<Text> {
-  [mark, "{checked} fences checked against the slope, with {average} points left over on average."]
-}
 
 test "an even fade may be the storm, whichever way the map is turned" {
   play(() => {

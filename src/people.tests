@@ -2,27 +2,14 @@ import sim
 import tasks
 import test_tabs { open_tab }
 import server/scenarios { TestClient, anonymous, checkpoint, kill, start, wait }
-import ./account { email_of, mailed_code, signed_in }
+import ./account
+import ./helpers/accounts { email_of, id_of, invited, mailed_code, signed_in }
+import ./helpers/requests { at, fields_shown, open_storm, report_as_final, report_fields, wheat }
 import ./main { play }
 import ./maps
 import ./people
-import ./reports { at, fields_shown, report_as_final, report_fields, wheat }
+import ./reports
 import ./reset
-import ./roles { Role }
-import ./storms { open_storm }
-
-// Returns someone whom the admin has invited, and their account's id.
-pub fn invited(name: Str, role: Role = :adjuster) -> (TestClient, Text) {
-  (admin, since) = (signed_in("admin"), checkpoint())
-  admin.send(Server.people.invite(name, email_of(name), role))
-  anonymous().send(Server.reset.set_password(mailed_code(name, since), "a-password"))
-  (signed_in(name), id_of(admin, name))
-}
-
-pub fn id_of(staff: TestClient, name: Str) -> Text {
-  everyone = staff.send(Server.people.list())
-  copy (everyone.first_where(it => it.email == email_of(name)) else panic("not listed")).id
-}
 
 test "an admin invites someone as a supervisor, demotes them, and disables them"
     with scenarios, test_tabs {

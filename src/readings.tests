@@ -1,16 +1,17 @@
 import test_tabs { BrowserTab, css }
 import server/scenarios { TestClient, kill, start }
 import ../share/crops { Loss }
-import ./account { signed_in }
+import ./helpers/accounts { invited, signed_in }
+import ./helpers/pages { marked, marks, slopes_shown }
+import ./helpers/requests {
+  at, open_storm, report_as_final, report_fields, send_to, void_call, wheat,
+}
+import ./helpers/scenes { Strips, even_fade, steep_steps }
 import ./main { play }
 import ./maps
-import ./pairs
-import ./people { invited }
-import ./reports { Report, at, report_as_final, report_fields, wheat }
-import ./second_looks { send_to }
-import ./steps { Strips, even_fade, slopes_shown, steep_steps }
-import ./storms { open_storm }
-import ./voiding { void_call }
+import ./people
+import ./reports { Report }
+import ./second_looks
 
 with scenarios, test_tabs
 
@@ -59,13 +60,13 @@ test "second looks point to either adjuster or both, and follow results and void
     expect said(tab) == [three_for_bo, three_for_ann, bo_is_high, ann_is_low]
     crew.sue.send(void_call(storm, "D1", crew.bo_id))
     expect said(tab) == [two_for_bo, three_for_ann, ann_is_low]
-    expect pairs.marks(tab) == pairs.marked("Beyond the slope", 4, "20.0")
+    expect marks(tab) == marked("Beyond the slope", 4, "20.0")
 
     kill()
     start([])
     tab.reload()
     expect said(tab) == [two_for_bo, three_for_ann, ann_is_low]
-    expect pairs.marks(tab) == pairs.marked("Beyond the slope", 4, "20.0")
+    expect marks(tab) == marked("Beyond the slope", 4, "20.0")
     for adjuster in [crew.ann, crew.bo] {
       expect slopes_shown(adjuster, storm) == [1, 2, 3, 4].map(row => "40% Bo, C{row}: 20, 0, 20")
       map = adjuster.send(Server.maps.of_storm(storm))

@@ -1,43 +1,15 @@
 import sim
 import tasks
 import server/scenarios { TestClient, kill, start }
-import ./account { signed_in }
+import ./helpers/accounts { invited, signed_in }
+import ./helpers/requests {
+  at, fields_shown, making_final, open_storm, report_as_final, report_fields, wheat,
+}
 import ./main { play }
 import ./maps
-import ./people { invited }
-import ./storms { open_storm }
+import ./people
 
 with scenarios
-
-pub fn at(label: Str) -> Square { Square.read(label) else panic("not a square") }
-
-// Reports fields that are written as in "A1 wheat 40, B1 oats 5".
-pub fn report_fields(adjuster: TestClient, storm_id: Str, fields: Str) {
-  for field in fields.split(',') {
-    [label, crop, loss] = field.words().list() else panic("not a field")
-    report = Report { crop: Crop.from_name(crop) else never, loss: loss.to_int() else never }
-    adjuster.send(Server.reports.add(storm_id, at(label), report))
-  }
-}
-
-// The estimates that this person is shown, written in the same way.
-pub fn fields_shown(person: TestClient, storm_id: Str) -> Text {
-  fields = person.send(Server.maps.of_storm(storm_id)).fields
-  fields.map(it => "{it.square} {it.report.crop.name} {it.report.loss}").join(", ")
-}
-
-// The call that makes this adjuster's drafts final, as they are now.
-pub fn making_final(adjuster: TestClient, storm_id: Str) -> calls.ExportCall<()> {
-  drafts = adjuster.send(Server.maps.of_storm(storm_id)).fields
-  Server.reports.make_final(storm_id, Seen.of(drafts.map(field => (field.square, field.report))))
-}
-
-pub fn report_as_final(adjuster: TestClient, storm_id: Str, fields: Str) {
-  report_fields(adjuster, storm_id, fields)
-  adjuster.send(making_final(adjuster, storm_id))
-}
-
-pub fn wheat(loss: Loss) -> Report { Report { crop: :wheat, loss } }
 
 test "an adjuster adds, changes and removes drafts" {
   play(() => {

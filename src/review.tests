@@ -1,14 +1,12 @@
 import test_tabs { css }
 import server/scenarios
-import ./account { signed_in }
+import ./helpers/accounts { invited, signed_in }
+import ./helpers/pages { panel_has, square }
+import ./helpers/requests { at, open_storm, pick_call, report_as_final, send_to, void_call, wheat }
+import ./helpers/scenes { Strips, report_strips }
 import ./main { play }
-import ./maps { panel_has, square }
-import ./people { invited }
-import ./reports { at, report_as_final, wheat }
-import ./second_looks { pick_call, send_to }
-import ./steps { Strips, even_fade, report_strips }
-import ./storms { open_storm }
-import ./voiding { void_call }
+import ./people
+import ./second_looks
 
 with scenarios, test_tabs
 

@@ -1,35 +1,16 @@
 import sim
 import tasks
 import server/scenarios { TestClient, kill, start }
-import ./account { signed_in }
+import ./helpers/accounts { invited, signed_in }
+import ./helpers/requests {
+  at, fields_shown, nobody, open_storm, pick_call, report_as_final, report_fields, seen_at, send_to,
+  wheat,
+}
 import ./look_lists
 import ./main { play }
-import ./people { invited }
-import ./reports { at, fields_shown, report_as_final, report_fields, wheat }
-import ./storms { open_storm }
-import ./maps
+import ./people
 
 with scenarios
-
-// Whose estimate a supervisor sees at this square now.
-pub fn seen_at(storm_id: Str, label: Str) -> Seen<Text> {
-  fields = signed_in("admin").send(Server.maps.of_storm(storm_id)).fields
-  Seen<Text>.of(fields.first_where(it => it.square == at(label))?.adjuster_id else "")
-}
-
-// The call that picks the estimate which is there now.
-pub fn pick_call(storm_id: Str, label: Str) -> calls.ExportCall<()> {
-  Server.second_looks.pick(storm_id, at(label), seen_at(storm_id, label))
-}
-
-// Has the admin pick a field, and send this person to it.
-pub fn send_to(inspector_id: Str, storm_id: Str, label: Str) {
-  (admin, seen) = (signed_in("admin"), seen_at(storm_id, label))
-  admin.send(Server.second_looks.pick(storm_id, at(label), seen))
-  admin.send(Server.second_looks.send(storm_id, at(label), seen, nobody(), inspector_id))
-}
-
-fn nobody() -> Seen<Text?> { Seen<Text?>.of(none) }
 
 fn record_a1(inspector: TestClient, storm_id: Str, loss: Int) {
   inspector.send(Server.second_looks.record(storm_id, at("A1"), wheat(loss)))

@@ -3,12 +3,16 @@ import sim
 import test_tabs { BrowserTab, css }
 import server/scenarios { TestClient, kill, start }
 import ../share/crops { Crop }
-import ./account { signed_in }
+import ./helpers/accounts { invited, signed_in }
+import ./helpers/pages { panel_has, report_by_form, square }
+import ./helpers/requests {
+  fields_shown, hail, making_final, open_storm, report_as_final, report_fields,
+}
 import ./main { play }
-import ./maps { report_by_form }
-import ./people { invited }
-import ./reports { Report, fields_shown, making_final, report_as_final, report_fields }
-import ./storms { StormDetails, hail, open_storm }
+import ./maps
+import ./people
+import ./reports { Report }
+import ./storms { StormDetails }
 
 with scenarios, test_tabs
 
@@ -75,12 +79,12 @@ fn warned(tab: BrowserTab) -> List<Text> {
 }
 
 fn warning_at(tab: BrowserTab, label: Str) -> Text? {
-  tab.click(maps.square(label))
+  tab.click(square(label))
   tab.texts(css("aside .slip")).first()
 }
 
 fn change_loss(tab: BrowserTab, label: Str, loss: Str) {
-  tab.click(maps.square(label))
+  tab.click(square(label))
   tab.type("Loss (%)", loss)
   tab.click("Save changes")
 }
@@ -119,7 +123,7 @@ test "a draft between its neighbors has no warning, and warnings follow a save a
     expect warned(tab) == ["A1", "C1"]
     report_by_form(tab, "A2", "20")
     expect warned(tab) == ["C1"]
-    tab.click(maps.square("A2"))
+    tab.click(square("A2"))
     tab.click("Remove")
     tab.click("Remove draft")
     expect warned(tab) == ["A1", "C1"]
@@ -132,7 +136,7 @@ test "a corner, another crop or another storm doesn't make a neighbor" {
     report_fields(ann, open_storm("Biggar"), "A2 wheat 90")
     test_tabs.wait(5s)
     expect warned(tab).is_empty()
-    tab.click(maps.square("B1"))
+    tab.click(square("B1"))
     tab.type(css("aside select"), "wheat")
     tab.click("Save changes")
     expect warned(tab) == ["A1"] and warning_at(tab, "A1") == "Far below its neighbors: B1 90%."
@@ -195,7 +199,7 @@ test "the question names a slip, which can still be made final, and then has no 
     for shown in [tab, sue.open_tab("/storms/{storm}")] {
       shown.click("Fields (9)")
       expect warned(shown).is_empty() and warning_at(shown, "B2") is none
-      expect maps.panel_has(shown, "7%")
+      expect panel_has(shown, "7%")
     }
   })
 }

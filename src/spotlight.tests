@@ -3,13 +3,12 @@ import random
 import sim
 import test_tabs { BrowserTab, css }
 import server/scenarios { TestClient }
-import ./account { signed_in }
+import ./helpers/accounts { invited, signed_in }
+import ./helpers/pages { square }
+import ./helpers/requests { open_storm, report_as_final, void_call }
 import ./main { play }
-import ./maps { square }
-import ./people { invited }
-import ./reports { report_as_final }
-import ./storms { open_storm }
-import ./voiding { void_call }
+import ./maps
+import ./people
 
 with scenarios, test_tabs
 

@@ -2,7 +2,7 @@
 // rule were weakened or removed.
 
 import system
-import ./reports { at }
+import ./helpers/requests { at }
 
 with system
 

@@ -1,13 +1,13 @@
 import test_tabs { BrowserTab, css }
 import server/scenarios { TestClient }
-import ./account { signed_in }
+import ./helpers/accounts { invited, signed_in }
+import ./helpers/pages { slopes_shown, square }
+import ./helpers/requests {
+  at, open_storm, report_as_final, report_fields, send_to, void_call, wheat,
+}
+import ./helpers/scenes { Strips, even_fade, steep_steps }
 import ./main { play }
-import ./maps { square }
-import ./people { invited }
-import ./reports { at, report_as_final, report_fields, wheat }
-import ./second_looks { send_to }
-import ./storms { StormDetails, hail, open_storm }
-import ./voiding { void_call }
+import ./second_looks
 
 with scenarios, test_tabs
 
@@ -69,56 +69,6 @@ test "the map can be shaded by adjuster" {
 }
 
 // ## Slopes
-
-pub data Strips { sue: TestClient, ann: TestClient, bo: TestClient, ann_id: Text, bo_id: Text }
-
-pub fn Strips.new() -> Strips {
-  ((sue, _), (ann, ann_id), (bo, bo_id)) =
-    (invited("Sue", :supervisor), invited("Ann"), invited("Bo"))
-  Strips { sue, ann, bo, ann_id, bo_id }
-}
-
-// Opens a storm in which Ann has columns A and B, and Bo has C and D. Returns its id.
-pub fn Strips.storm(self, rows: [Text], name: Str = "Rosetown", date: Str = "2026-07-14") -> Text {
-  storm =
-    @sue.send(Server.storms.open(StormDetails { ..hail(name, date), rows: max(8, rows.size) }))
-  report_strips(@ann, @bo, storm, rows)
-  storm
-}
-
-// The three screens that show Bo and Ann.
-pub fn Strips.screens(self, storm: Str) -> List<Text> {
-  ["/storms/{storm}", "/pairs", "/pairs/{@ann_id}/{@bo_id}"]
-}
-
-// Each row is written as in "10 20 30 40". A loss is of wheat, unless it's written as "canola:5".
-pub fn report_strips(
-  west: TestClient,
-  east: TestClient,
-  storm: Str,
-  rows: [Text],
-  first_row: Int = 1,
-) {
-  var fields = [List<Text>(), List<Text>()]
-  for index, row in rows {
-    for column, word in row.words().list() {
-      report = if word.has(':') { word.replace(":", " ") } else { "wheat {word}" }
-      fields[column / 2].push("{Square { row: first_row + index, column: column + 1 }} {report}")
-    }
-  }
-
-  report_as_final(west, storm, fields[0].join(", "))
-  report_as_final(east, storm, fields[1].join(", "))
-}
-
-pub const even_fade: List<Text> = ["10 20 30 40", "10 20 30 40", "10 20 30 40"]
-pub const steep_steps: List<Text> = ["10 20 45 55", "20 25 50 60", "30 30 42 42"]
-
-// Gives each step's higher side, and then its points, slope and left over.
-pub fn slopes_shown(person: TestClient, storm: Str) -> List<Text> {
-  cells = person.open_tab("/storms/{storm}").texts(css(".step-table td"))
-  cells.chunks(6).map(row => "{row[0]}: {row[3..].join(", ")}")
-}
 
 test "an even fade leaves nothing over" {
   play(() => {

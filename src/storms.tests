@@ -2,20 +2,10 @@ import sim
 import tasks
 import test_tabs { css }
 import server/scenarios { anonymous }
-import ./account { signed_in }
+import ./helpers/accounts { invited, signed_in }
+import ./helpers/requests { hail, making_final, open_storm, report_fields }
 import ./main { play }
-import ./people { invited }
-import ./reports { making_final, report_fields }
-
-// A storm whose map goes from A1 to F4.
-pub fn hail(name: StormName = "Rosetown", date: Str = "2026-07-14") -> StormDetails {
-  StormDetails { name, date: time.Date.parse(date) else panic("not a date"), columns: 6, rows: 4 }
-}
-
-// Returns the new storm's id.
-pub fn open_storm(name: StormName = "Rosetown", date: Str = "2026-07-14") -> Text {
-  signed_in("admin").send(Server.storms.open(hail(name, date)))
-}
+import ./people
 
 test "a supervisor opens a storm, and an adjuster's list shows it at once"
     with scenarios, test_tabs {

@@ -3,27 +3,21 @@ import sim
 import tasks
 import test_tabs { BrowserTab, css }
 import server/scenarios { TestClient, kill, start, wait }
-import ./account { signed_in }
-import ./main { play }
+import ./helpers/accounts { invited, signed_in }
+import ./helpers/pages { panel_has, square }
+import ./helpers/requests {
+  at, fields_shown, hail, making_final, open_storm, pick_call, report_as_final, report_fields,
+  send_to, void_call, wheat,
+}
 import ./look_lists
-import ./maps { panel_has, square }
+import ./main { play }
+import ./maps
 import ./pairs
-import ./people { invited }
-import ./reports { at, fields_shown, making_final, report_as_final, report_fields, wheat }
-import ./storms { StormDetails, hail, open_storm }
-import ./second_looks { pick_call, send_to }
+import ./people
+import ./second_looks
+import ./storms { StormDetails }
 
 with scenarios
-
-// The call that voids this adjuster's estimate.
-pub fn void_call(
-  storm_id: Str,
-  label: Str,
-  adjuster_id: Str,
-  reason: Reason = "Wrong square",
-) -> calls.ExportCall<()> {
-  Server.voiding.void(storm_id, at(label), Seen<Text>.of(adjuster_id), reason)
-}
 
 pub data Mistake {
   storm: Text,

@@ -109,7 +109,9 @@ pub view ReportFields(edit report: Draft<Report>) {
     />
   </div>
   <div>
-    <label>{note_label} <textarea value={edit @report.note} placeholder="Optional"></textarea></label>
+    <label>
+      {note_label} <textarea value={edit @report.note} placeholder="Optional"></textarea>
+    </label>
   </div>
 }
 
