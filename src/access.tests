@@ -6,7 +6,8 @@ import ../share/crops { Crop }
 import ./crew
 import ./helpers/accounts { id_of, invited, signed_in }
 import ./helpers/requests {
-  at, making_final, open_storm, report_as_final, report_fields, send_to, void_call, wheat,
+  at, making_final, open_storm, report_as_final, report_fields, seen_at, send_to, void_call, wheat,
+  withdraw_call,
 }
 import ./helpers/scenes { Strips }
 import ./main { play }
@@ -62,7 +63,7 @@ test "nothing tells an adjuster a neighbor's figure before their own are final" 
     )
 
     ann.send(making_final(ann, storm))
-    send_to(cy_id, storm, "A1")
+    send_to(signed_in("admin"), cy_id, storm, "A1")
     guess_at_a1(bo, storm)
     guess_at_a1(cy, storm)
 
@@ -110,8 +111,8 @@ test "nothing tells a supervisor or a finished adjuster what's in a draft" with 
     for outsider in [admin, bo, cy] { guess_at_a1(outsider, storm) }
 
     // These work, so they run on past the checks that refuse the guesses.
-    send_to(cy_id, storm, "B1")
-    admin.send(Server.second_looks.withdraw(storm, at("B1"), Seen.of(bo_id), Seen.of(some(cy_id))))
+    send_to(admin, cy_id, storm, "B1")
+    admin.send(withdraw_call(admin, storm, "B1", cy_id))
     cy.send(making_final(cy, storm))
     admin.send(Server.crew.clear_drafts(cleared, ann_id, Seen.of(1)))
     admin.send(void_call(storm, "B1", bo_id))
@@ -124,11 +125,11 @@ test "nothing tells another adjuster what a second look found" with scenarios {
   set_time_limit(5m)
   is_voided = each(false, true)
   two_worlds.run(play, worlds => {
-    (storm, (ann, ann_id), (bo, _), (cy, cy_id)) =
-      (open_storm(), invited("Ann"), invited("Bo"), invited("Cy"))
+    (storm, admin, (ann, ann_id), (bo, _), (cy, cy_id)) =
+      (open_storm(), signed_in("admin"), invited("Ann"), invited("Bo"), invited("Cy"))
     report_as_final(ann, storm, "A1 wheat 80")
     report_fields(bo, storm, "B1 wheat 50")
-    send_to(cy_id, storm, "A1")
+    send_to(admin, cy_id, storm, "A1")
     _ = worlds.secretly_either(
       owner: cy,
       outsiders: [ann, bo],
@@ -139,7 +140,7 @@ test "nothing tells another adjuster what a second look found" with scenarios {
     guess_at_a1(ann, storm)
     guess_at_a1(bo, storm)
     bo.send(making_final(bo, storm))
-    if is_voided { signed_in("admin").send(void_call(storm, "A1", ann_id)) }
+    if is_voided { admin.send(void_call(storm, "A1", ann_id)) }
   })
 }
 
@@ -205,7 +206,7 @@ test "nothing tells a pattern's two adjusters whom its second looks point to" wi
   two_worlds.run(play, worlds => {
     (crew, (di, di_id)) = (Strips(), invited("Di"))
     storm = crew.storm(List.filled(3, Text("20 20 40 40")))
-    for label in ["C1", "C2", "C3"] { send_to(di_id, storm, label) }
+    for label in ["C1", "C2", "C3"] { send_to(crew.sue, di_id, storm, label) }
     for label in ["C1", "C2"] {
       di.send(Server.second_looks.record(storm, at(label), wheat(30)))
     }
@@ -306,12 +307,12 @@ fn use_the_app(adjuster: TestClient, name: Str) {
       .first_where(it => it.higher.id == neighbor_id)
     else never
   _ = admin.send(Server.pairs.detail(pair.higher.id, pair.lower.id, none))
-  (own, next, nobody) = (Seen.of(pair.lower.id), Seen.of(neighbor_id), Seen<Text?>.of(none))
-  admin.send(Server.second_looks.pick(finished, at("B1"), next))
-  admin.send(Server.second_looks.send(finished, at("B1"), next, nobody, pair.lower.id))
+
+  // The test only tries these on other users if the admin reads nothing after them.
+  (own, next) = (seen_at(admin, finished, "A1"), seen_at(admin, finished, "B1"))
+  send_to(admin, pair.lower.id, finished, "B1", saw: next)
   adjuster.send(Server.second_looks.record(finished, at("B1"), noted))
-  admin.send(Server.second_looks.pick(finished, at("A1"), own))
-  admin.send(Server.second_looks.send(finished, at("A1"), own, nobody, neighbor_id))
+  send_to(admin, neighbor_id, finished, "A1", saw: own)
   admin.send(Server.second_looks.withdraw(finished, at("A1"), own, Seen.of(some(neighbor_id))))
   admin.send(void_call(finished, "F4", neighbor_id))
 }

@@ -543,7 +543,7 @@ test "a second look that's dropped gets a notice too, which doesn't hold up maki
     (Scene { storm, tab, .. }, (bo, bo_id)) = (Scene("D4 wheat 20"), invited("Bo"))
     (admin, ending) = (signed_in("admin"), each(Ending.all))
     report_as_final(bo, storm, "A1 wheat 80")
-    send_to(id_of(admin, "Ann"), storm, "A1")
+    send_to(admin, id_of(admin, "Ann"), storm, "A1")
     tab.visit("/storms/{storm}")
     tab.click(css("nav a[href='/second-looks']"))
     tab.click("Record A1, Rosetown")
@@ -572,7 +572,7 @@ test "a late result is accepted, with no notice, if its inspector has been sent 
     (storm, (ann, ann_id), (bo, bo_id)) = (open_storm(), invited("Ann"), invited("Bo"))
     ((cy, _), (sue, _)) = (invited("Cy"), invited("Sue", :supervisor))
     report_as_final(bo, storm, "C1 wheat 3")
-    send_to(ann_id, storm, "C1")
+    send_to(sue, ann_id, storm, "C1")
     tab = ann.open_tab("/second-looks")
     tab.click("Record C1, Rosetown")
     tab.type("Loss (%)", "40")
@@ -580,7 +580,7 @@ test "a late result is accepted, with no notice, if its inspector has been sent 
     tab.click("Record")
     sue.send(void_call(storm, "C1", bo_id))
     report_as_final(cy, storm, "C1 wheat 45")
-    send_to(ann_id, storm, "C1")
+    send_to(sue, ann_id, storm, "C1")
     expect sue.send(Server.look_lists.all()).map(look => look.second) == [none]
 
     test_tabs.wait(20s)

@@ -1,9 +1,8 @@
-import calls { Seen }
 import test_tabs { BrowserTab, css }
 import server/scenarios
 import ./helpers/accounts { id_of, invited, signed_in }
 import ./helpers/requests {
-  at, open_storm, pick_call, report_as_final, seen_at, send_to, void_call, wheat,
+  at, open_storm, pick_field, report_as_final, send_to, void_call, wheat, withdraw_call,
 }
 import ./main { play }
 import ./second_looks
@@ -12,9 +11,9 @@ with scenarios, test_tabs
 
 test "an inspector is told where to go and nothing of the first estimate, and records a result" {
   play(() => {
-    (storm, (bo, bo_id)) = (open_storm(), invited("Bo"))
+    (storm, admin, (bo, bo_id)) = (open_storm(), signed_in("admin"), invited("Bo"))
     report_as_final(invited("Ann Lee").0, storm, "A1 wheat 83, A2 wheat 83")
-    for label in ["A1", "A2"] { send_to(bo_id, storm, label) }
+    for label in ["A1", "A2"] { send_to(admin, bo_id, storm, label) }
     tab = bo.open_tab("/second-looks")
     expect tab.texts(css(".to-do")) == ["2"]
     tab.click("Record A1, Rosetown")
@@ -35,8 +34,11 @@ test "the supervisor's table sets each result beside the first estimate" {
     expect tab.has_text(css("main"), "No fields are picked.")
     report_as_final(invited("Ann").0, storm, "A1 wheat 80, B1 oats 20, C1 oats 30, D1 oats 40")
     report_as_final(cy, storm, "F4 flax 1")
-    for (id, label) in [(bo_id, "A1"), (cy_id, "B1"), (cy_id, "C1")] { send_to(id, storm, label) }
-    admin.send(pick_call(storm, "D1"))
+    for (id, label) in [(bo_id, "A1"), (cy_id, "B1"), (cy_id, "C1")] {
+      send_to(admin, id, storm, label)
+    }
+
+    pick_field(admin, storm, "D1")
     bo.send(Server.second_looks.record(storm, at("A1"), wheat(55)))
     cy.send(Server.second_looks.record(storm, at("B1"), wheat(21)))
     test_tabs.wait(5s)
@@ -53,17 +55,15 @@ test "the supervisor's table sets each result beside the first estimate" {
 
 test "an inspector whose field was withdrawn as they sent their result is told so" {
   play(() => {
-    (storm, (bo, bo_id)) = (open_storm(), invited("Bo"))
+    (storm, admin, (bo, bo_id)) = (open_storm(), signed_in("admin"), invited("Bo"))
     report_as_final(invited("Ann").0, storm, "A1 wheat 80")
-    send_to(bo_id, storm, "A1")
+    send_to(admin, bo_id, storm, "A1")
     tab = bo.open_tab("/second-looks")
     tab.click("Record A1, Rosetown")
     tab.type("Loss (%)", "55")
     tab.set_network(:late_request(3s), only: "second_looks/record")
     tab.click("Record")
-    withdrawing =
-      Server.second_looks.withdraw(storm, at("A1"), seen_at(storm, "A1"), Seen.of(some(bo_id)))
-    signed_in("admin").send(withdrawing)
+    admin.send(withdraw_call(admin, storm, "A1", bo_id))
     test_tabs.wait(4s)
     expect tab.screen().contains("It may have been withdrawn.")
   })
@@ -76,7 +76,7 @@ test "both lists keep a result whose estimate was voided, beside the next one at
     tab = di.open_tab("/second-looks")
     for (adjuster, first, second) in [(ann, 80, 20), (invited("Bo").0, 30, 25)] {
       report_as_final(adjuster, storm, "A1 wheat {first}")
-      send_to(di_id, storm, "A1")
+      send_to(admin, di_id, storm, "A1")
       test_tabs.wait(5s)
       tab.click("Record A1, Rosetown")
       tab.type("Loss (%)", "{second}")
@@ -105,7 +105,7 @@ test "a stray tap beside the form doesn't throw away what an inspector found" {
   play(() => {
     (storm, (bo, bo_id)) = (open_storm(), invited("Bo"))
     report_as_final(invited("Ann").0, storm, "A1 wheat 80")
-    send_to(bo_id, storm, "A1")
+    send_to(signed_in("admin"), bo_id, storm, "A1")
     tab = bo.open_tab("/second-looks")
     tab.click("Record A1, Rosetown")
     tab.type("Loss (%)", "55")
@@ -125,7 +125,7 @@ test "every dialog with a form asks before it's dismissed, just when something h
   play(() => {
     (storm, admin) = (open_storm(), signed_in("admin"))
     report_as_final(invited("Ann").0, storm, "A1 wheat 80")
-    send_to(id_of(admin, "admin"), storm, "A1")
+    send_to(admin, id_of(admin, "admin"), storm, "A1")
     (address, opener, field) = each(
       (Text("/"), "New storm", "Name"),
       ("/storms/{storm}", "Edit storm", "Name"),

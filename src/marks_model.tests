@@ -1,6 +1,5 @@
 // Compares slopes, marks and who is off with a plain model of rules 9 to 16. It needs larger maps
 // than model.tests has, so it makes them whole, and doesn't go an action at a time.
-import calls { Seen }
 import random
 import sim
 import server/scenarios { TestClient }
@@ -8,7 +7,7 @@ import ../share/crops { Crop, Loss }
 import ../share/grid { Square }
 import ../share/points { Points }
 import ./helpers/accounts { invited, signed_in }
-import ./helpers/requests { making_final, open_storm, void_call }
+import ./helpers/requests { making_final, open_storm, send_to, void_call }
 import ./main { play }
 import ./maps
 import ./pairs { PairSummary }
@@ -154,7 +153,6 @@ fn any_crop(edit rng: random.Rng) -> Crop {
   if rng.chance(0.06) { :oats } else { :wheat }
 }
 
-// One admin does it all, since `send_to` signs in each time, and that many sessions end the oldest.
 fn enter(admin: TestClient, crew: [(TestClient, Text)], storm: Str, plots: [Plot]) {
   for it in plots {
     crew[Int(it.owner)].0.send(Server.reports.add(storm, it.square(), Report {
@@ -170,11 +168,7 @@ fn enter(admin: TestClient, crew: [(TestClient, Text)], storm: Str, plots: [Plot
 
   for it in plots {
     if it.check is some(Check { by, crop, loss }) {
-      seen = Seen.of(crew[Int(it.owner)].1)
-      admin.send(Server.second_looks.pick(storm, it.square(), seen))
-      admin.send(
-        Server.second_looks.send(storm, it.square(), seen, Seen<Text?>.of(none), crew[Int(by)].1)
-      )
+      send_to(admin, crew[Int(by)].1, storm, "{it.square()}")
       crew[Int(by)].0.send(Server.second_looks.record(storm, it.square(), Report { crop, loss }))
     }
 

@@ -2,7 +2,7 @@ import test_tabs { css }
 import server/scenarios
 import ./helpers/accounts { invited, signed_in }
 import ./helpers/requests {
-  at, open_storm, pick_call, report_as_final, report_fields, send_to, wheat,
+  at, open_storm, pick_field, report_as_final, report_fields, send_to, wheat,
 }
 import ./helpers/scenes { Strips, report_strips }
 import ./main { play }
@@ -12,16 +12,16 @@ with scenarios, test_tabs
 
 test "each person's card shows their own part, and only the losses that they may see" {
   play(() => {
-    storm = open_storm()
+    (storm, admin) = (open_storm(), signed_in("admin"))
     ((ann, _), (bo, _), (cy, cy_id), (di, _)) =
       (invited("Ann"), invited("Bo"), invited("Cy"), invited("Di"))
     report_as_final(ann, storm, "A1 wheat 80, A2 wheat 70, A3 wheat 60, A4 oats 10")
     report_as_final(bo, storm, "B1 wheat 50, B2 wheat 50, B3 wheat 50")
     report_fields(cy, storm, "F1 flax 5, F2 flax 95")
-    for label in ["A1", "B1"] { send_to(cy_id, storm, label) }
+    for label in ["A1", "B1"] { send_to(admin, cy_id, storm, label) }
 
     expected: List<(scenarios.TestClient, List<Text>, Int)> = [
-      (signed_in("admin"), ["1 pattern", "1 still reporting", "2 to look at again"], 2),
+      (admin, ["1 pattern", "1 still reporting", "2 to look at again"], 2),
       (ann, ["Yours are final"], 2),
       (copy cy, ["You have 2 drafts"], 7),
       (di, ["You haven't started"], 9),
@@ -43,9 +43,9 @@ test "a card counts only real patterns, and only second looks that are still to 
     (storm, admin, (bo, bo_id)) = (open_storm(), signed_in("admin"), invited("Bo"))
     report_as_final(invited("Ann").0, storm, "A1 wheat 80, A2 wheat 70")
     report_as_final(bo, storm, "B1 wheat 50, B2 wheat 50")
-    send_to(bo_id, storm, "A1")
+    send_to(admin, bo_id, storm, "A1")
     bo.send(Server.second_looks.record(storm, at("A1"), wheat(60)))
-    for label in ["A2", "B1"] { admin.send(pick_call(storm, label)) }
+    for label in ["A2", "B1"] { pick_field(admin, storm, label) }
     tab = admin.open_tab("/")
     expect tab.texts(css(".storm-card .badge")) == ["No pattern", "2 to look at again"]
     expect tab.attribute(css(".sketch"), "viewBox") == "1 1 6 4"

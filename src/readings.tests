@@ -15,9 +15,9 @@ import ./second_looks
 
 with scenarios, test_tabs
 
-// Sends this person for a second look, and has them record it.
-fn look(inspector: (TestClient, Text), storm: Str, label: Str, found: Report) {
-  send_to(inspector.1, storm, label)
+// Has Sue send this person for a second look, and has them record it.
+fn look(crew: Strips, inspector: (TestClient, Text), storm: Str, label: Str, found: Report) {
+  send_to(crew.sue, inspector.1, storm, label)
   inspector.0.send(Server.second_looks.record(storm, at(label), found))
 }
 
@@ -38,7 +38,7 @@ test "second looks point to either adjuster or both, and follow results and void
     tab = crew.sue.open_tab(crew.screens(storm)[each(0..3)])
     expect said(tab) == ["Bo: no second looks count.", "Ann: no second looks count.", unsettled]
     for (label, loss) in [("C1", 30), ("C2", 28), ("B1", 22)] {
-      look(di, storm, label, wheat(loss))
+      look(crew, di, storm, label, wheat(loss))
     }
 
     two_for_bo = "Bo: 2 second looks, 11.0 points over on average."
@@ -46,16 +46,16 @@ test "second looks point to either adjuster or both, and follow results and void
     expect said(tab) == [two_for_bo, one_for_ann, unsettled]
 
     // None of these counts, and nor does a look that isn't recorded yet.
-    look((crew.ann, crew.ann_id), storm, "C3", wheat(20))
-    look((crew.bo, crew.bo_id), storm, "A1", wheat(40))
-    look(di, storm, "C4", Report { crop: :canola, loss: 10 })
-    send_to(di.1, storm, "D2")
+    look(crew, (crew.ann, crew.ann_id), storm, "C3", wheat(20))
+    look(crew, (crew.bo, crew.bo_id), storm, "A1", wheat(40))
+    look(crew, di, storm, "C4", Report { crop: :canola, loss: 10 })
+    send_to(crew.sue, di.1, storm, "D2")
     expect said(tab) == [two_for_bo, one_for_ann, unsettled]
 
-    look(di, storm, "D1", wheat(35))
+    look(crew, di, storm, "D1", wheat(35))
     three_for_bo = "Bo: 3 second looks, 9.0 points over on average."
     expect said(tab) == [three_for_bo, one_for_ann, bo_is_high]
-    for (label, loss) in [("B2", 26), ("B3", 27)] { look(di, storm, label, wheat(loss)) }
+    for (label, loss) in [("B2", 26), ("B3", 27)] { look(crew, di, storm, label, wheat(loss)) }
     three_for_ann = "Ann: 3 second looks, 5.0 points under on average."
     expect said(tab) == [three_for_bo, three_for_ann, bo_is_high, ann_is_low]
     crew.sue.send(void_call(storm, "D1", crew.bo_id))
@@ -102,8 +102,8 @@ test "second looks that go against a pattern, or that agree with the estimates, 
     )
 
     for row in 1..=3 {
-      look(di, storm, "C{row}", wheat(for_bo))
-      look(di, storm, "B{row}", wheat(for_ann))
+      look(crew, di, storm, "C{row}", wheat(for_bo))
+      look(crew, di, storm, "B{row}", wheat(for_ann))
     }
 
     expect said(crew.sue.open_tab("/storms/{storm}")) == expected + [Text(unsettled)]
@@ -116,11 +116,11 @@ test "Pairs counts the looks in each storm that it covers, even one where the tw
     (first, second) = (crew.storm(even_fade), crew.storm(steep_steps, "Biggar"))
     (apart, last_year) = (open_storm("Outlook"), open_storm("Kindersley", "2025-08-01"))
     for storm in [apart, last_year] { report_as_final(crew.bo, storm, "A1 wheat 50") }
-    look(ed, first, "C1", wheat(20))
-    look(di, first, "C2", wheat(10))
-    look(di, second, "C1", wheat(44))
-    look(di, apart, "A1", wheat(48))
-    look(di, last_year, "A1", wheat(0))
+    look(crew, ed, first, "C1", wheat(20))
+    look(crew, di, first, "C2", wheat(10))
+    look(crew, di, second, "C1", wheat(44))
+    look(crew, di, apart, "A1", wheat(48))
+    look(crew, di, last_year, "A1", wheat(0))
 
     // Ed may see what he found in the first storm, but he doesn't supervise it.
     report_fields(ed.0, first, "A4 wheat 10")
@@ -144,7 +144,7 @@ test "a pair that isn't a pattern says nothing of who is off" {
   play(() => {
     (crew, di) = (Strips(), invited("Di"))
     storm = crew.storm(List.filled(3, Text("60 50 50 40")))
-    for label in ["B1", "B2", "B3", "C1", "C2", "C3"] { look(di, storm, label, wheat(10)) }
+    for label in ["B1", "B2", "B3", "C1", "C2", "C3"] { look(crew, di, storm, label, wheat(10)) }
     for address in crew.screens(storm) { expect said(crew.sue.open_tab(address)).is_empty() }
   })
 }

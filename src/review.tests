@@ -2,7 +2,7 @@ import test_tabs { css }
 import server/scenarios
 import ./helpers/accounts { invited, signed_in }
 import ./helpers/pages { panel_has, square }
-import ./helpers/requests { at, open_storm, pick_call, report_as_final, send_to, void_call, wheat }
+import ./helpers/requests { at, open_storm, pick_field, report_as_final, send_to, void_call, wheat }
 import ./helpers/scenes { Strips, report_strips }
 import ./main { play }
 import ./people
@@ -53,13 +53,13 @@ test "a supervisor sends someone from the map, and sees their result come in" {
 
 test "a pick can be withdrawn, and the first adjuster never sees it" {
   play(() => {
-    (storm, (ann, _)) = (open_storm(), invited("Ann"))
+    (storm, admin, (ann, _)) = (open_storm(), signed_in("admin"), invited("Ann"))
     report_as_final(ann, storm, "A1 wheat 80")
-    send_to(invited("Bo").1, storm, "A1")
+    send_to(admin, invited("Bo").1, storm, "A1")
     truck = ann.open_tab("/storms/{storm}?square=A1")
     expect truck.count(css(".look-mark")) == 0 and not truck.has_text(css("main"), "econd look")
 
-    office = signed_in("admin").open_tab("/storms/{storm}?square=A1")
+    office = admin.open_tab("/storms/{storm}?square=A1")
     office.click("Withdraw")
     expect office.is_visible("Pick for a second look") and office.count(css(".look-mark")) == 0
   })
@@ -71,7 +71,7 @@ test "a field that goes against the pattern isn't suggested" {
     report_as_final(invited("Ann").0, storm, "B2 rye 10, E1 rye 50")
     report_as_final(invited("Bo").0, storm, "B1 rye 20, A2 rye 30, C2 rye 40, B3 rye 50, F1 rye 45")
     admin = signed_in("admin")
-    admin.send(pick_call(storm, "B2"))
+    pick_field(admin, storm, "B2")
     expect admin.open_tab("/storms/{storm}").texts(css(".suggested button"))
       == ["B3", "C2", "A2", "B1"]
   })
@@ -81,7 +81,7 @@ test "a supervisor may take a second look, and it's marked as not blind" {
   play(() => {
     (storm, (sue, sue_id)) = (open_storm(), invited("Sue", :supervisor))
     report_as_final(invited("Ann").0, storm, "A1 wheat 80")
-    send_to(sue_id, storm, "A1")
+    send_to(sue, sue_id, storm, "A1")
     sue.send(Server.second_looks.record(storm, at("A1"), wheat(80)))
     tab = sue.open_tab("/storms/{storm}?square=A1")
     expect panel_has(tab, "The same") and panel_has(tab, "They could see the first estimate.")
@@ -90,11 +90,12 @@ test "a supervisor may take a second look, and it's marked as not blind" {
 
 test "a supervisor sees the second looks at their own fields, and is offered nothing there" {
   play(() => {
-    (storm, (di, di_id), (_, ed_id)) = (open_storm(), invited("Di"), invited("Ed"))
+    (storm, admin, (di, di_id), (_, ed_id)) =
+      (open_storm(), signed_in("admin"), invited("Di"), invited("Ed"))
     report_as_final(di, storm, "A1 wheat 90, A2 wheat 80, A3 wheat 70")
     report_as_final(invited("Bo").0, storm, "B1 wheat 10, B2 wheat 10, B3 wheat 10")
-    send_to(ed_id, storm, "A1")
-    signed_in("admin").send(Server.people.set_role(di_id, :supervisor))
+    send_to(admin, ed_id, storm, "A1")
+    admin.send(Server.people.set_role(di_id, :supervisor))
     tab = di.open_tab("/storms/{storm}")
     expect tab.texts(css(".suggested button")) == ["B1", "B2", "B3"]
     for label in ["A2", "A1"] {
@@ -123,7 +124,7 @@ test "patterns that may be the storm only fill the places that are left" {
     )
     tab = crew.sue.open_tab("/storms/{storm}")
     expect tab.texts(css(".suggested button")) == ["B5", "C5", "B6", "C6", "B7"]
-    for label in ["B5", "C5"] { crew.sue.send(pick_call(storm, label)) }
+    for label in ["B5", "C5"] { pick_field(crew.sue, storm, label) }
     tab.reload()
     expect tab.texts(css(".suggested button")) == ["B6", "C6", "B7", "C7", "B1"]
   })
@@ -140,7 +141,7 @@ test "a field in both kinds of pattern is suggested once, for its points in the 
     )
     report_as_final(crew.bo, storm, "C1 rye 30, C2 rye 30, C3 rye 30")
     report_as_final(invited("Cy").0, storm, "D1 rye 31, D2 rye 32, D3 rye 33")
-    for label in ["D1", "D2", "D3"] { crew.sue.send(pick_call(storm, label)) }
+    for label in ["D1", "D2", "D3"] { pick_field(crew.sue, storm, label) }
     tab = crew.sue.open_tab("/storms/{storm}")
     expect tab.texts(css(".mark")) == ["Slope not checked", "May be the storm"]
     expect tab.texts(css(".suggested button")) == ["C3", "C2", "C1", "B1", "B2"]

@@ -3,8 +3,8 @@ import tasks
 import server/scenarios { TestClient, kill, start }
 import ./helpers/accounts { invited, signed_in }
 import ./helpers/requests {
-  at, fields_shown, nobody, open_storm, pick_call, report_as_final, report_fields, seen_at, send_to,
-  wheat,
+  at, fields_shown, nobody, open_storm, pick_call, pick_field, report_as_final, report_fields,
+  seen_at, send_to, wheat, withdraw_call,
 }
 import ./look_lists
 import ./main { play }
@@ -18,20 +18,20 @@ fn record_a1(inspector: TestClient, storm_id: Str, loss: Int) {
 
 test "a second look is kept beside the first estimate, through a restart" {
   play(() => {
-    (storm, (ann, _), (bo, bo_id)) = (open_storm(), invited("Ann"), invited("Bo"))
+    (storm, admin, (ann, _), (bo, bo_id)) =
+      (open_storm(), signed_in("admin"), invited("Ann"), invited("Bo"))
     report_as_final(ann, storm, "A1 wheat 80")
-    send_to(bo_id, storm, "A1")
+    send_to(admin, bo_id, storm, "A1")
     record_a1(bo, storm, 55)
     kill()
     start([])
-    [look] = signed_in("admin").send(Server.look_lists.all()) else never
+    [look] = admin.send(Server.look_lists.all()) else never
     expect look.first == wheat(80) and look.second == wheat(55) and look.was_blind
     expect fields_shown(ann, storm) == "A1 wheat 80" and fields_shown(bo, storm) == ""
     expect ann.send(Server.look_lists.mine()).is_empty()
     expect record_a1(bo, storm, 60) fails e and e.message.contains("already recorded")
-    withdrawing =
-      Server.second_looks.withdraw(storm, at("A1"), seen_at(storm, "A1"), Seen.of(some(bo_id)))
-    expect signed_in("admin").send(withdrawing) fails e and e.message.contains("so it stays")
+    withdrawing = withdraw_call(admin, storm, "A1", bo_id)
+    expect admin.send(withdrawing) fails e and e.message.contains("so it stays")
   })
 }
 
@@ -41,23 +41,26 @@ test "only a final estimate is picked, and only once" {
     report_as_final(invited("Ann").0, storm, "A1 wheat 80")
     report_fields(invited("Bo").0, storm, "B1 wheat 50")
     for label in ["B1", "C1"] {
-      expect admin.send(pick_call(storm, label)) fails e
+      expect admin.send(pick_call(admin, storm, label)) fails e
         and e.message == "{label} has no final estimate to look at again."
     }
 
-    admin.send(pick_call(storm, "A1"))
-    expect admin.send(pick_call(storm, "A1")) fails e and e.message == "A1 is already picked."
+    pick_field(admin, storm, "A1")
+    expect admin.send(pick_call(admin, storm, "A1")) fails e
+      and e.message == "A1 is already picked."
   })
 }
 
 test "nobody is sent to their own field, and nor is someone who has left" {
   play(() => {
-    (storm, (ann, ann_id), (_, bo_id)) = (open_storm(), invited("Ann"), invited("Bo"))
+    (storm, admin, (ann, ann_id), (_, bo_id)) =
+      (open_storm(), signed_in("admin"), invited("Ann"), invited("Bo"))
     report_as_final(ann, storm, "A1 wheat 80, A2 wheat 80, A3 wheat 80")
-    signed_in("admin").send(Server.people.set_disabled(bo_id, true))
-    expect send_to(ann_id, storm, "A1") fails e and e.message.contains("send someone else")
-    expect send_to(bo_id, storm, "A2") fails e and e.message.contains("isn't on the crew")
-    expect send_to("unknown", storm, "A3") fails e and e.message.contains("isn't on the crew")
+    admin.send(Server.people.set_disabled(bo_id, true))
+    expect send_to(admin, ann_id, storm, "A1") fails e and e.message.contains("send someone else")
+    expect send_to(admin, bo_id, storm, "A2") fails e and e.message.contains("isn't on the crew")
+    expect send_to(admin, "unknown", storm, "A3") fails e
+      and e.message.contains("isn't on the crew")
   })
 }
 
@@ -66,13 +69,11 @@ test "only the person who is down for it now can record a second look" {
     (storm, admin) = (open_storm(), signed_in("admin"))
     ((ann, _), (bo, bo_id), (cy, cy_id)) = (invited("Ann"), invited("Bo"), invited("Cy"))
     report_as_final(ann, storm, "A1 wheat 80")
-    send_to(bo_id, storm, "A1")
-    expect admin.send(
-      Server.second_looks.send(storm, at("A1"), seen_at(storm, "A1"), nobody(), cy_id)
-    ) fails e and e.code == "changed_elsewhere"
-    admin.send(
-      Server.second_looks.send(storm, at("A1"), seen_at(storm, "A1"), Seen.of(some(bo_id)), cy_id)
-    )
+    send_to(admin, bo_id, storm, "A1")
+    seen = seen_at(admin, storm, "A1")
+    expect admin.send(Server.second_looks.send(storm, at("A1"), seen, nobody(), cy_id)) fails e
+      and e.code == "changed_elsewhere"
+    admin.send(Server.second_looks.send(storm, at("A1"), seen, Seen.of(some(bo_id)), cy_id))
     for other in [ann, bo, admin] {
       expect record_a1(other, storm, 55) fails e and e.kind is :not_found
     }
@@ -85,13 +86,10 @@ test "if a result and its withdrawal cross, just one of them happens" (_: sim.Se
   play(() => {
     (storm, admin, (bo, bo_id)) = (open_storm(), signed_in("admin"), invited("Bo"))
     report_as_final(invited("Ann").0, storm, "A1 wheat 80")
-    send_to(bo_id, storm, "A1")
+    send_to(admin, bo_id, storm, "A1")
     racers = [
       (bo, Server.second_looks.record(storm, at("A1"), wheat(55))),
-      (
-        copy admin,
-        Server.second_looks.withdraw(storm, at("A1"), seen_at(storm, "A1"), Seen.of(some(bo_id))),
-      ),
+      (copy admin, withdraw_call(admin, storm, "A1", bo_id)),
     ]
 
     simulate(only: [], () => {
@@ -105,14 +103,15 @@ test "if a result and its withdrawal cross, just one of them happens" (_: sim.Se
 
 test "a supervisor who has drafts in a storm can't see or pick its second looks" {
   play(() => {
-    (storm, (bo, bo_id), (cy, cy_id)) = (open_storm(), invited("Bo"), invited("Cy"))
+    (storm, admin, (bo, bo_id), (cy, cy_id)) =
+      (open_storm(), signed_in("admin"), invited("Bo"), invited("Cy"))
     report_as_final(invited("Ann").0, storm, "A1 wheat 80, A2 wheat 70")
-    send_to(cy_id, storm, "A1")
+    send_to(admin, cy_id, storm, "A1")
     record_a1(cy, storm, 55)
     report_fields(bo, storm, "B1 wheat 50")
-    signed_in("admin").send(Server.people.set_role(bo_id, :supervisor))
+    admin.send(Server.people.set_role(bo_id, :supervisor))
     expect bo.send(Server.look_lists.all()).is_empty()
-    expect bo.send(pick_call(storm, "A2")) fails e and e.kind is :forbidden
+    expect bo.send(pick_call(admin, storm, "A2")) fails e and e.kind is :forbidden
   })
 }
 
@@ -121,12 +120,12 @@ test "a supervisor leaves the second looks at their own fields to the others" {
     (storm, (sue, _), (di, di_id), (_, ed_id)) =
       (open_storm(), invited("Sue", :supervisor), invited("Di"), invited("Ed"))
     report_as_final(di, storm, "A1 wheat 90, A2 wheat 80")
-    sue.send(pick_call(storm, "A1"))
+    pick_field(sue, storm, "A1")
     signed_in("admin").send(Server.people.set_role(di_id, :supervisor))
     (label, call) = each(
-      ("A1", Server.second_looks.withdraw(storm, at("A1"), seen_at(storm, "A1"), nobody())),
-      ("A1", Server.second_looks.send(storm, at("A1"), seen_at(storm, "A1"), nobody(), ed_id)),
-      ("A2", pick_call(storm, "A2")),
+      ("A1", withdraw_call(sue, storm, "A1", none)),
+      ("A1", Server.second_looks.send(storm, at("A1"), seen_at(sue, storm, "A1"), nobody(), ed_id)),
+      ("A2", pick_call(sue, storm, "A2")),
     )
 
     expect di.send(call) fails e

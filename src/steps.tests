@@ -82,7 +82,7 @@ test "a slope follows voids, and takes nothing from a second look or another's f
   play(() => {
     (crew, (cy, cy_id)) = (Strips(), invited("Cy"))
     storm = crew.storm(steep_steps)
-    send_to(cy_id, storm, "A2")
+    send_to(crew.sue, cy_id, storm, "A2")
     cy.send(Server.second_looks.record(storm, at("A2"), wheat(90)))
     expect slopes_shown(crew.sue, storm)
       == ["45% Bo, C1: 25, 10, 15", "50% Bo, C2: 25, 7.5, 17.5", "42% Bo, C3: 12, 0, 12"]

@@ -6,7 +6,7 @@ import server/scenarios { TestClient, kill, start, wait }
 import ./helpers/accounts { invited, signed_in }
 import ./helpers/pages { panel_has, square }
 import ./helpers/requests {
-  at, fields_shown, hail, making_final, open_storm, pick_call, report_as_final, report_fields,
+  at, fields_shown, hail, making_final, open_storm, pick_field, report_as_final, report_fields,
   send_to, void_call, wheat,
 }
 import ./look_lists
@@ -104,7 +104,7 @@ test "a supervisor doesn't void their own field, or any in a storm where they ha
       (open_storm(), signed_in("admin"), invited("Di"), invited("Ed"))
     report_as_final(di, storm, "A1 wheat 90, A2 wheat 80")
     report_fields(ed, storm, "B1 wheat 50")
-    admin.send(pick_call(storm, "A1"))
+    pick_field(admin, storm, "A1")
     for id in [di_id, ed_id] { admin.send(Server.people.set_role(id, :supervisor)) }
     for label in ["A1", "A2"] {
       call = void_call(storm, label, di_id)
@@ -196,7 +196,7 @@ test "an open second look is withdrawn, and a recorded one stays with the voided
     Mistake { storm, sue, ann_id, .. } = scene
     scene.void_b3()
     report_as_final(cy, storm, "B3 wheat 45")
-    for label in ["B3", "A1"] { send_to(di_id, storm, label) }
+    for label in ["B3", "A1"] { send_to(sue, di_id, storm, label) }
     di.send(Server.second_looks.record(storm, at("B3"), wheat(20)))
     for (label, id) in [("B3", cy_id), ("A1", ann_id)] { sue.send(void_call(storm, label, id)) }
     for label in ["A1", "B3"] {
@@ -217,7 +217,7 @@ test "an open second look is withdrawn, and a recorded one stays with the voided
 
     // Ed's estimate starts afresh.
     expect map.review?.looks == []
-    sue.send(pick_call(storm, "B3"))
+    pick_field(sue, storm, "B3")
   })
 }
 
@@ -226,7 +226,7 @@ test "if a result crosses two voids, one void happens, and a result that's accep
 ) {
   play(() => {
     (Mistake { storm, sue, bo_id, .. }, (di, di_id)) = (Mistake(), invited("Di"))
-    send_to(di_id, storm, "B3")
+    send_to(sue, di_id, storm, "B3")
     racers = [
       (copy di, Server.second_looks.record(storm, at("B3"), wheat(20))),
       (copy sue, void_call(storm, "B3", bo_id)),
@@ -247,7 +247,7 @@ test "if a result crosses two voids, one void happens, and a result that's accep
 test "a void happens once, and loses nothing, even if the server crashes or its disk fails" {
   play(() => {
     (Mistake { storm, sue, bo_id, .. }, (di, di_id)) = (Mistake(), invited("Di"))
-    send_to(di_id, storm, "B3")
+    send_to(sue, di_id, storm, "B3")
     di.send(Server.second_looks.record(storm, at("B3"), wheat(20)))
     (call, same_call) = (void_call(storm, "B3", bo_id), sue.with_header("idempotency-key", "void"))
     _ = simulate(() => same_call.post_call(call))
@@ -323,7 +323,7 @@ test "a field's panel has each voided estimate with its own second look" with te
     Mistake { storm, sue, .. } = scene
     scene.void_b3()
     report_as_final(cy, storm, "B3 wheat 45")
-    send_to(di_id, storm, "B3")
+    send_to(sue, di_id, storm, "B3")
     di.send(Server.second_looks.record(storm, at("B3"), wheat(20)))
     sue.send(void_call(storm, "B3", cy_id))
     report_as_final(invited("Ed").0, storm, "B3 wheat 50")

@@ -9,7 +9,8 @@ import ../roles { Role }
 
 pub fn email_of(name: Str) -> Text { "{name.lower_ascii().replace(" ", ".")}@example.com" }
 
-// The settings in `play` add an admin, who is `signed_in("admin")`.
+// The settings in `play` add an admin, who is `signed_in("admin")`. A person has at most 20
+// sessions, and one more ends the oldest. `invited` and `open_storm` each begin one for the admin.
 pub fn signed_in(name: Str) -> TestClient {
   signing_in = Server.account.sign_in(email_of(name), "a-password")
   as_user(name).with_login(anonymous().post_call(signing_in))

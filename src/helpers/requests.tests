@@ -58,24 +58,47 @@ pub fn report_as_final(adjuster: TestClient, storm_id: Str, fields: Str) {
 
 // ## Second looks and voiding
 
-// Whose estimate a supervisor sees at this square now.
-pub fn seen_at(storm_id: Str, label: Str) -> Seen<Text> {
-  fields = signed_in("admin").send(Server.maps.of_storm(storm_id)).fields
+// Whose estimate this supervisor sees at this square now.
+pub fn seen_at(supervisor: TestClient, storm_id: Str, label: Str) -> Seen<Text> {
+  fields = supervisor.send(Server.maps.of_storm(storm_id)).fields
   Seen<Text>.of(fields.first_where(it => it.square == at(label))?.adjuster_id else "")
 }
 
-// The call that picks the estimate which is there now.
-pub fn pick_call(storm_id: Str, label: Str) -> calls.ExportCall<()> {
-  Server.second_looks.pick(storm_id, at(label), seen_at(storm_id, label))
+// The call that picks the estimate which this supervisor sees there now.
+pub fn pick_call(supervisor: TestClient, storm_id: Str, label: Str) -> calls.ExportCall<()> {
+  Server.second_looks.pick(storm_id, at(label), seen_at(supervisor, storm_id, label))
 }
 
-// Has the admin pick a field, and send this person to it.
-pub fn send_to(inspector_id: Str, storm_id: Str, label: Str) {
-  (admin, seen) = (signed_in("admin"), seen_at(storm_id, label))
-  admin.send(Server.second_looks.pick(storm_id, at(label), seen))
-  admin.send(Server.second_looks.send(storm_id, at(label), seen, nobody(), inspector_id))
+pub fn pick_field(supervisor: TestClient, storm_id: Str, label: Str) {
+  supervisor.send(pick_call(supervisor, storm_id, label))
 }
 
+// Has the supervisor pick a field, and send this person to it. They read the map first, unless
+// it's said what they `saw` there.
+pub fn send_to(
+  supervisor: TestClient,
+  inspector_id: Str,
+  storm_id: Str,
+  label: Str,
+  saw: Seen<Text>? = none,
+) {
+  seen = saw else seen_at(supervisor, storm_id, label)
+  supervisor.send(Server.second_looks.pick(storm_id, at(label), seen))
+  supervisor.send(Server.second_looks.send(storm_id, at(label), seen, nobody(), inspector_id))
+}
+
+// The call that withdraws the look there, from a page that shows this person as sent.
+pub fn withdraw_call(
+  supervisor: TestClient,
+  storm_id: Str,
+  label: Str,
+  sent_id: Text?,
+) -> calls.ExportCall<()> {
+  seen = seen_at(supervisor, storm_id, label)
+  Server.second_looks.withdraw(storm_id, at(label), seen, Seen.of(sent_id))
+}
+
+// Who a supervisor sees has been sent to a field that has only been picked.
 pub fn nobody() -> Seen<Text?> { Seen<Text?>.of(none) }
 
 // The call that voids this adjuster's estimate.
