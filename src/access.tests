@@ -9,7 +9,7 @@ import ./helpers/requests {
   at, making_final, open_storm, report_as_final, report_fields, seen_at, send_to, void_call, wheat,
   withdraw_call,
 }
-import ./helpers/scenes { Strips }
+import ./helpers/scenes { Trio }
 import ./main { play }
 import ./pairs
 import ./people
@@ -204,8 +204,8 @@ test "no slope tells anyone what's in a draft behind a fence" with scenarios {
 test "nothing tells a pattern's two adjusters whom its second looks point to" with scenarios {
   set_time_limit(5m)
   two_worlds.run(play, worlds => {
-    (crew, (di, di_id)) = (Strips(), invited("Di"))
-    storm = crew.storm(List.filled(3, Text("20 20 40 40")))
+    (crew, (di, di_id)) = (Trio(), invited("Di"))
+    storm = crew.strips(List.filled(3, Text("20 20 40 40")))
     for label in ["C1", "C2", "C3"] { send_to(crew.sue, di_id, storm, label) }
     for label in ["C1", "C2"] {
       di.send(Server.second_looks.record(storm, at(label), wheat(30)))

@@ -10,29 +10,13 @@ import ./helpers/pages { report_by_form, sign_in_by_form, square }
 import ./helpers/requests {
   hail, making_final, open_storm, report_as_final, report_fields, send_to, void_call,
 }
+import ./helpers/scenes { Drafting }
 import ./look_lists
 import ./main { play }
-import ./maps
 import ./people
 import ./storms
 
 with scenarios, test_tabs
-
-data Scene { storm: Text, ann: TestClient, tab: BrowserTab }
-
-// Ann has these drafts in Rosetown, and has its map open.
-fn Scene.new(drafts: Str? = none) -> Scene {
-  (storm, (ann, _)) = (open_storm(), invited("Ann"))
-  if drafts is some(fields) { report_fields(ann, storm, fields) }
-  Scene { storm, tab: ann.open_tab("/storms/{storm}"), ann }
-}
-
-// Her estimates, as in "A1 wheat 40 Lodged".
-fn Scene.saved(self) -> List<Text> {
-  @ann.send(Server.maps.of_storm(@storm)).fields.map(it => {
-    Text("{it.square} {it.report.crop.name} {it.report.loss} {it.report.note}".trim())
-  })
-}
 
 const crop_field = "aside select"
 const note_field = "aside textarea"
@@ -46,7 +30,7 @@ fn in_form(tab: BrowserTab) -> Text {
 
 test "a half-entered field keeps the crop that its form started with" {
   play(() => {
-    scene = Scene()
+    scene = Drafting()
     var tab = scene.tab
     report_by_form(tab, "A1", "60", crop: "canola")
     tab.click(square("B1"))
@@ -92,7 +76,7 @@ type Interruption = reload | two_reloads | toast_and_reload | closed_tab | other
 test "an entry comes back whole after any interruption, and is saved as its form shows it" {
   set_time_limit(5m)
   play(() => {
-    scene = Scene("A2 oats 7")
+    scene = Drafting("A2 oats 7")
     var tab = scene.tab
     report_by_form(tab, "A1", "60", crop: each("wheat", "canola"))
     (label, button) = each(("B2", "Save draft"), ("A2", "Save changes"))
@@ -130,7 +114,7 @@ test "an entry comes back whole after any interruption, and is saved as its form
 
 test "an entry isn't put back once it's been closed, or its adjuster has signed out" {
   play(() => {
-    Scene { storm, tab, .. } = Scene("A2 oats 7")
+    Drafting { storm, tab, .. } = Drafting("A2 oats 7")
     (label, untouched) = each(("B2", "wheat"), ("A2", "oats 7"))
     tab.click(square(label))
     enter(tab, [:crop, :loss])
@@ -151,7 +135,7 @@ test "an entry isn't put back once it's been closed, or its adjuster has signed 
 
 test "an entry is put back over a crop that was changed on another device" {
   play(() => {
-    scene = Scene("A1 wheat 7")
+    scene = Drafting("A1 wheat 7")
     scene.tab.click(square("A1"))
     scene.tab.type("Loss (%)", "70")
     address = scene.tab.address()
@@ -169,7 +153,7 @@ test "an entry is put back over a crop that was changed on another device" {
 
 test "a closed tab's entry waits for its own storm, and is nothing to another" {
   play(() => {
-    (Scene { storm, ann, tab: closed }, biggar) = (Scene(), open_storm("Biggar"))
+    (Drafting { storm, ann, tab: closed }, biggar) = (Drafting(), open_storm("Biggar"))
     report_by_form(closed, "A1", "60", crop: "canola")
     closed.click(square("B1"))
     closed.type("Loss (%)", "65")
@@ -205,7 +189,7 @@ fn make_final(tab: BrowserTab) {
 
 test "a changed crop that's left gets a notice, which holds up making final until it's saved" {
   play(() => {
-    scene = Scene("A1 wheat 7")
+    scene = Drafting("A1 wheat 7")
     tab = scene.tab
     tab.click(square("A1"))
     tab.type(css(crop_field), "canola")
@@ -246,7 +230,7 @@ fn notices_for(losses: Str) -> List<Text> {
 
 test "the latest notice is on top, and a field that's entered again moves there" {
   play(() => {
-    tab = Scene().tab
+    tab = Drafting().tab
     type_and_leave(tab, "B1 61, A1 62, C1 63")
     expect notices_from_top(tab) == notices_for("C1 63, A1 62, B1 61")
     tab.click(square("B1"))
@@ -258,7 +242,7 @@ test "the latest notice is on top, and a field that's entered again moves there"
 
 test "a closed tab's notice is below this page's, even if it comes up after them" {
   play(() => {
-    Scene { ann, tab: closed, .. } = Scene()
+    Drafting { ann, tab: closed, .. } = Drafting()
     closed.click(square("A1"))
     closed.type("Loss (%)", "61")
     closed.close()
@@ -276,7 +260,7 @@ test "a closed tab's notice is below this page's, even if it comes up after them
 
 test "closing a square's panel gives up nothing that's entered there later" {
   play(() => {
-    tab = Scene().tab
+    tab = Drafting().tab
     tab.click(square("A1"))
     tab.click("Close")
     type_and_leave(tab, "A1 61")
@@ -286,7 +270,7 @@ test "closing a square's panel gives up nothing that's entered there later" {
 
 test "an untouched or closed form gets no notice, and one that's left for Storms does" {
   play(() => {
-    scene = Scene("A1 wheat 7")
+    scene = Drafting("A1 wheat 7")
     tab = scene.tab
     for label in ["A1", "B1", "A1"] { tab.click(square(label)) }
     expect notices(tab).is_empty()
@@ -310,7 +294,7 @@ test "an untouched or closed form gets no notice, and one that's left for Storms
 
 test "each field that's sent with no signal gets its own notice, which the next person doesn't see" {
   play(() => {
-    (scene, _) = (Scene("D4 wheat 20"), invited("Bo"))
+    (scene, _) = (Drafting("D4 wheat 20"), invited("Bo"))
     tab = scene.tab
     tab.set_network(:offline)
     report_by_form(tab, "A1", "61", crop: "canola")
@@ -337,7 +321,7 @@ test "each field that's sent with no signal gets its own notice, which the next 
 
 test "a notice gives what was entered even if it's not valid, and holds up only its own storm" {
   play(() => {
-    Scene { ann, tab, .. } = Scene("D4 wheat 20")
+    Drafting { ann, tab, .. } = Drafting("D4 wheat 20")
     report_fields(ann, open_storm("Biggar"), "A1 wheat 5")
     report_by_form(tab, "A1", "140")
     tab.click(square("B1"))
@@ -354,7 +338,7 @@ test "a notice gives what was entered even if it's not valid, and holds up only 
 
 test "Close gives up an entry that its form refused, but not one whose save has failed" {
   play(() => {
-    tab = Scene().tab
+    tab = Drafting().tab
     report_by_form(tab, "A1", "140")
     tab.click("Close")
     tab.set_network(:offline)
@@ -368,7 +352,7 @@ test "Close gives up an entry that its form refused, but not one whose save has 
 
 test "removing a draft ends its notice, and leaves none for what its form had" {
   play(() => {
-    scene = Scene("A1 wheat 7")
+    scene = Drafting("A1 wheat 7")
     tab = scene.tab
     for label in ["A1", "B1"] {
       tab.click(square(label))
@@ -385,7 +369,7 @@ test "removing a draft ends its notice, and leaves none for what its form had" {
 
 test "dismissing a notice leaves a newer entry in that field's form" {
   play(() => {
-    tab = Scene("A1 wheat 7").tab
+    tab = Drafting("A1 wheat 7").tab
     tab.click(square("A1"))
     tab.type("Loss (%)", "70")
     if each(true, false) {
@@ -403,7 +387,7 @@ test "dismissing a notice leaves a newer entry in that field's form" {
 
 test "a save that works never shows a notice, and leaves none even if the page isn't told" {
   play(() => {
-    scene = Scene("A1 wheat 7")
+    scene = Drafting("A1 wheat 7")
     tab = scene.tab
     tab.click(square(each("A1", "B1")))
     enter(tab, [:loss])
@@ -430,7 +414,7 @@ test "a save that works never shows a notice, and leaves none even if the page i
 
 test "an entry that puts back the saved figure gets a notice if an earlier save overtakes it" {
   play(() => {
-    scene = Scene("A1 wheat 7")
+    scene = Drafting("A1 wheat 7")
     tab = scene.tab
     tab.set_network(:offline)
     for loss in ["70", "7"] {
@@ -454,7 +438,7 @@ test "an entry whose form is taken away gets a notice" {
   play(() => {
     mishap = each(Mishap.all)
     has_draft = mishap is :drafts_cleared | :final_elsewhere
-    Scene { storm, ann, tab } = Scene(if has_draft { "A1 wheat 7" } else { none })
+    Drafting { storm, ann, tab } = Drafting(if has_draft { "A1 wheat 7" } else { none })
     admin = signed_in("admin")
     tab.click(square("A1"))
     enter(tab, [:crop, :loss])
@@ -473,7 +457,7 @@ test "an entry whose form is taken away gets a notice" {
 
 test "a closed tab's entry gets a notice if its storm is next opened without that field's form" {
   play(() => {
-    scene = Scene("A2 oats 7")
+    scene = Drafting("A2 oats 7")
     report_by_form(scene.tab, "A1", "60", crop: "canola")
     (label, part, told) = each(
       ("B2", Part.loss, "Rosetown's B2, canola at 65, wasn't saved."),
@@ -503,7 +487,7 @@ test "a closed tab's entry gets a notice if its storm is next opened without tha
 
 test "what's typed, closed or saved in one tab gets no notice in another" {
   play(() => {
-    Scene { storm, ann, tab } = Scene()
+    Drafting { storm, ann, tab } = Drafting()
     other = ann.open_tab("/storms/{storm}")
     for button in ["Close", "Save draft"] {
       tab.click(square("A1"))
@@ -519,7 +503,7 @@ test "what's typed, closed or saved in one tab gets no notice in another" {
 
 test "when a session ends its entries are hidden, and whoever signs in next gets none of them" {
   play(() => {
-    (Scene { storm, tab, .. }, _, admin) = (Scene(), invited("Bo"), signed_in("admin"))
+    (Drafting { storm, tab, .. }, _, admin) = (Drafting(), invited("Bo"), signed_in("admin"))
     for label in ["A1", "B1"] {
       tab.click(square(label))
       enter(tab, Part.all)
@@ -540,7 +524,7 @@ type Ending = recorded | canceled | went_back | voided
 
 test "a second look that's dropped gets a notice too, which doesn't hold up making final" {
   play(() => {
-    (Scene { storm, tab, .. }, (bo, bo_id)) = (Scene("D4 wheat 20"), invited("Bo"))
+    (Drafting { storm, tab, .. }, (bo, bo_id)) = (Drafting("D4 wheat 20"), invited("Bo"))
     (admin, ending) = (signed_in("admin"), each(Ending.all))
     report_as_final(bo, storm, "A1 wheat 80")
     send_to(admin, id_of(admin, "Ann"), storm, "A1")
@@ -596,7 +580,7 @@ type Exit = other_square | link | link_and_back | close
 type Signal = good | slow | lost_reply | short_outage | long_outage
 
 // Visits a few fields on this signal. `owed` gets each one's latest entry that she didn't give up.
-fn work(scene: Scene, signal: Signal, edit rng: random.Rng, edit owed: Map<Text, Text>) {
+fn work(scene: Drafting, signal: Signal, edit rng: random.Rng, edit owed: Map<Text, Text>) {
   tab = scene.tab
   match signal {
     :good => {}
@@ -643,7 +627,7 @@ test "each field's latest entry is given up, saved or named, and only that holds
 ) {
   set_time_limit(5m)
   play(() => {
-    scene = Scene("A1 wheat 7, D4 wheat 20")
+    scene = Drafting("A1 wheat 7, D4 wheat 20")
     var rng = random.new(seed), owed = Map<Text, Text>()
     for _ in 0..3 {
       work(scene, rng.choice(Signal.all) else never, edit rng, edit owed)

@@ -2,7 +2,7 @@ import test_tabs { BrowserTab, css }
 import server/scenarios
 import ../share/crops
 import ./helpers/accounts { invited, signed_in }
-import ./helpers/pages { panel_has, report_by_form, square }
+import ./helpers/pages { download_heading, downloaded_rows, panel_has, report_by_form, square }
 import ./helpers/requests {
   at, fields_shown, hail, making_final, open_storm, report_as_final, report_fields,
 }
@@ -164,20 +164,13 @@ test "a download has the rows that match the search, and no note runs as a formu
     tab = ann.open_tab("/storms/{storm}")
     tab.type("Search", "wheat")
     test_tabs.wait(1s)
-    tab.click("Download")
+    expect downloaded_rows(tab)
+      == [download_heading, ["A1", "Wheat", "30", "Ann", ""], ["C1", "Wheat", "75", "Ann", "'=1+1"]]
+
     [file] = tab.downloads() else never
     expect file.name == "Rosetown 2026-07-14.csv"
     expect file.body.starts_with("\u{feff}")  // `text` leaves that mark out.
-    expect file.text().replace(`"`, "").lines()
-      == ["Field,Crop,Loss (%),Adjuster,Note", "A1,Wheat,30,Ann,", "C1,Wheat,75,Ann,'=1+1"]
   })
-}
-
-// Presses Download, and gives the file's rows without their heading.
-fn downloaded_rows(tab: BrowserTab) -> List<List<Text>> {
-  tab.click("Download")
-  file = tab.downloads().last() else never
-  file.text().replace(`"`, "").lines()[1..].map(line => line.split(',').list().map(it => Text(it)))
 }
 
 test "an adjuster's and a supervisor's downloads name the fields in column E as the map does" {
@@ -188,7 +181,7 @@ test "an adjuster's and a supervisor's downloads name the fields in column E as 
     noted = reports.Report { crop: :wheat, loss: 40, note: "=1+1" }
     ann.send(Server.reports.add(storm, at("F1"), noted))
     own = downloaded_rows(ann.open_tab("/storms/{storm}"))
-    expect own.map(row => "{row[0]} {row[4]}") == ["D1 ", "E1 ", "F1 '=1+1", "E40 "]
+    expect own[1..].map(row => "{row[0]} {row[4]}") == ["D1 ", "E1 ", "F1 '=1+1", "E40 "]
 
     ann.send(making_final(ann, storm))
     office = admin.open_tab("/storms/{storm}")
@@ -213,7 +206,7 @@ test "a download of the largest map has every field as it was entered, and no fo
       }
     }
 
-    expect downloaded_rows(ann.open_tab("/storms/{storm}")) == expected
+    expect downloaded_rows(ann.open_tab("/storms/{storm}")) == [download_heading] + expected
   })
 }
 

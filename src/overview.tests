@@ -4,7 +4,7 @@ import ./helpers/accounts { invited, signed_in }
 import ./helpers/requests {
   at, open_storm, pick_field, report_as_final, report_fields, send_to, wheat,
 }
-import ./helpers/scenes { Strips, report_strips }
+import ./helpers/scenes { Trio, report_strips }
 import ./main { play }
 import ./second_looks
 
@@ -54,8 +54,8 @@ test "a card counts only real patterns, and only second looks that are still to 
 
 test "a card counts the patterns that may be the storm apart from the rest" {
   play(() => {
-    crew = Strips()
-    storm = crew.storm(List.filled(3, Text("10 40 70 100")))
+    crew = Trio()
+    storm = crew.strips(List.filled(3, Text("10 40 70 100")))
     expect crew.sue.open_tab("/").texts(css(".storm-card .badge")) == ["1 may be the storm"]
     report_strips(
       invited("Cy").0,

@@ -4,7 +4,7 @@ import ../share/grid { Square }
 import ./helpers/accounts { invited, signed_in }
 import ./helpers/pages { marked, marks }
 import ./helpers/requests { making_final, open_storm, report_as_final, report_fields, void_call }
-import ./helpers/scenes { Strips, even_fade, report_strips, steep_steps }
+import ./helpers/scenes { Trio, even_fade, report_strips, steep_steps }
 import ./main { play }
 import ./maps
 import ./people
@@ -157,7 +157,7 @@ test "a pair's chart runs from the largest gap down, and its counts aren't mixed
 
 test "an even fade may be the storm, whichever way the map is turned" {
   play(() => {
-    (crew, is_turned, is_mirrored) = (Strips(), each(false, true), each(false, true))
+    (crew, is_turned, is_mirrored) = (Trio(), each(false, true), each(false, true))
     storm = open_storm()
     for (adjuster, places) in [(copy crew.ann, [1, 2]), (copy crew.bo, [3, 4])] {
       fields = places.flat_map(place => [1, 2, 3].map(line => {
@@ -182,8 +182,8 @@ test "an even fade may be the storm, whichever way the map is turned" {
 
 test "a mark follows voids, and the pattern stays as it was" {
   play(() => {
-    crew = Strips()
-    storm = crew.storm(steep_steps)
+    crew = Trio()
+    storm = crew.strips(steep_steps)
     tab = crew.sue.open_tab(crew.screens(storm)[each(0..3)])
     expect marks(tab) == marked("Beyond the slope", 3, "14.8")
     for turn, expected in [
@@ -206,9 +206,9 @@ test "a mark follows voids, and the pattern stays as it was" {
 
 test "a pair that isn't a pattern has no mark, however much is left over" {
   play(() => {
-    crew = Strips()
+    crew = Trio()
     mixed: List<Text> = ["100 0 100 0", "canola:5 20 30 33", "40 50 45 55"]
-    storm = crew.storm(each(mixed, List.filled(3, Text("60 50 50 40"))))
+    storm = crew.strips(each(mixed, List.filled(3, Text("60 50 50 40"))))
     for address in crew.screens(storm) {
       tab = crew.sue.open_tab(address)
       expect tab.is_visible("Mixed") and marks(tab).is_empty()
@@ -218,22 +218,22 @@ test "a pair that isn't a pattern has no mark, however much is left over" {
 
 test "a fence that goes against a pattern is crossed toward its higher adjuster too" {
   play(() => {
-    crew = Strips()
+    crew = Trio()
     (last_row, expected) = each(
       ("10 30 35 55", marked("Beyond the slope", 5, "5.0")),
       ("10 30 34 54", marked("May be the storm", 5, "4.8")),
       ("50 50 40 40", marked("Beyond the slope", 5, "6.0")),
     )
 
-    storm = crew.storm(List.filled(4, Text("20 20 30 30")) + [Text(last_row)])
+    storm = crew.strips(List.filled(4, Text("20 20 30 30")) + [Text(last_row)])
     expect marks(crew.sue.open_tab("/storms/{storm}")) == expected
   })
 }
 
 test "patterns are listed by their marks, and only then by their width" {
   play(() => {
-    crew = Strips()
-    (first, second) = (crew.storm(List.filled(3, Text("10 40 70 100"))), open_storm("Biggar"))
+    crew = Trio()
+    (first, second) = (crew.strips(List.filled(3, Text("10 40 70 100"))), open_storm("Biggar"))
     ((cy, _), (di, _)) = (invited("Cy"), invited("Di"))
     report_strips(cy, di, first, List.filled(3, Text("20 20 30 30")), first_row: 5)
     report_as_final(crew.ann, second, "A1 rye 0, A2 rye 0, A3 rye 0")
@@ -255,9 +255,9 @@ test "patterns are listed by their marks, and only then by their width" {
 
 test "Pairs marks a pattern over all the storms that the viewer supervises in the season" {
   play(() => {
-    (crew, (ed, ed_id)) = (Strips(), invited("Ed"))
-    (first, second) = (crew.storm(even_fade), crew.storm(steep_steps, "Biggar"))
-    _ = crew.storm(steep_steps, "Kindersley", "2025-08-01")
+    (crew, (ed, ed_id)) = (Trio(), invited("Ed"))
+    (first, second) = (crew.strips(even_fade), crew.strips(steep_steps, "Biggar"))
+    _ = crew.strips(steep_steps, "Kindersley", "2025-08-01")
     report_fields(ed, first, "A4 wheat 10")
     signed_in("admin").send(Server.people.set_role(ed_id, :supervisor))
     expect marks(crew.sue.open_tab("/storms/{first}")) == marked("May be the storm", 3, "0.0")
@@ -272,8 +272,8 @@ test "Pairs marks a pattern over all the storms that the viewer supervises in th
 
 test "a pair's chart has a scale, and each bar has its own left over, toward the higher adjuster" {
   play(() => {
-    crew = Strips()
-    storm = crew.storm([
+    crew = Trio()
+    storm = crew.strips([
       "40 50 45 55",
       "20 25 50 60",
       "oats:0 20 40 oats:0",
@@ -295,9 +295,9 @@ test "a pair's chart has a scale, and each bar has its own left over, toward the
 test "twelve left overs are listed, and thirteen are folded away until they're asked for" {
   set_time_limit(2m)
   play(() => {
-    crew = Strips()
-    storm = crew.storm(List.filled(12, Text("20 20 30 30")))
-    _ = crew.storm(List.filled(13, Text("20 20 30 30")), "Biggar", "2025-08-01")
+    crew = Trio()
+    storm = crew.strips(List.filled(12, Text("20 20 30 30")))
+    _ = crew.strips(List.filled(13, Text("20 20 30 30")), "Biggar", "2025-08-01")
     (twelve, thirteen) = ("10" + ", 10".repeat(11), "10" + ", 10".repeat(12))
     address = copy crew.screens(storm)[each(1, 2)]
     tab = crew.sue.open_tab("{address}?season=2026")

@@ -6,7 +6,7 @@ import ./helpers/pages { marked, marks, slopes_shown }
 import ./helpers/requests {
   at, open_storm, report_as_final, report_fields, send_to, void_call, wheat,
 }
-import ./helpers/scenes { Strips, even_fade, steep_steps }
+import ./helpers/scenes { Trio, even_fade, steep_steps }
 import ./main { play }
 import ./maps
 import ./people
@@ -16,7 +16,7 @@ import ./second_looks
 with scenarios, test_tabs
 
 // Has Sue send this person for a second look, and has them record it.
-fn look(crew: Strips, inspector: (TestClient, Text), storm: Str, label: Str, found: Report) {
+fn look(crew: Trio, inspector: (TestClient, Text), storm: Str, label: Str, found: Report) {
   send_to(crew.sue, inspector.1, storm, label)
   inspector.0.send(Server.second_looks.record(storm, at(label), found))
 }
@@ -33,8 +33,8 @@ const ann_is_low = "Second looks point to Ann reading low."
 
 test "second looks point to either adjuster or both, and follow results and voids" {
   play(() => {
-    (crew, di) = (Strips(), invited("Di"))
-    storm = crew.storm(List.filled(4, Text("20 20 40 40")))
+    (crew, di) = (Trio(), invited("Di"))
+    storm = crew.strips(List.filled(4, Text("20 20 40 40")))
     tab = crew.sue.open_tab(crew.screens(storm)[each(0..3)])
     expect said(tab) == ["Bo: no second looks count.", "Ann: no second looks count.", unsettled]
     for (label, loss) in [("C1", 30), ("C2", 28), ("B1", 22)] {
@@ -80,8 +80,8 @@ test "second looks point to either adjuster or both, and follow results and void
 
 test "second looks that go against a pattern, or that agree with the estimates, settle nothing" {
   play(() => {
-    (crew, di) = (Strips(), invited("Di"))
-    storm = crew.storm(even_fade)
+    (crew, di) = (Trio(), invited("Di"))
+    storm = crew.strips(even_fade)
     (for_bo, for_ann, expected): (Loss, Loss, List<Text>) = each(
       (
         40,
@@ -112,8 +112,8 @@ test "second looks that go against a pattern, or that agree with the estimates, 
 
 test "Pairs counts the looks in each storm that it covers, even one where the two don't meet" {
   play(() => {
-    (crew, di, ed) = (Strips(), invited("Di"), invited("Ed"))
-    (first, second) = (crew.storm(even_fade), crew.storm(steep_steps, "Biggar"))
+    (crew, di, ed) = (Trio(), invited("Di"), invited("Ed"))
+    (first, second) = (crew.strips(even_fade), crew.strips(steep_steps, "Biggar"))
     (apart, last_year) = (open_storm("Outlook"), open_storm("Kindersley", "2025-08-01"))
     for storm in [apart, last_year] { report_as_final(crew.bo, storm, "A1 wheat 50") }
     look(crew, ed, first, "C1", wheat(20))
@@ -142,8 +142,8 @@ test "Pairs counts the looks in each storm that it covers, even one where the tw
 
 test "a pair that isn't a pattern says nothing of who is off" {
   play(() => {
-    (crew, di) = (Strips(), invited("Di"))
-    storm = crew.storm(List.filled(3, Text("60 50 50 40")))
+    (crew, di) = (Trio(), invited("Di"))
+    storm = crew.strips(List.filled(3, Text("60 50 50 40")))
     for label in ["B1", "B2", "B3", "C1", "C2", "C3"] { look(crew, di, storm, label, wheat(10)) }
     for address in crew.screens(storm) { expect said(crew.sue.open_tab(address)).is_empty() }
   })

@@ -3,7 +3,7 @@ import server/scenarios
 import ./helpers/accounts { invited, signed_in }
 import ./helpers/pages { panel_has, square }
 import ./helpers/requests { at, open_storm, pick_field, report_as_final, send_to, void_call, wheat }
-import ./helpers/scenes { Strips, report_strips }
+import ./helpers/scenes { Trio, report_strips }
 import ./main { play }
 import ./people
 import ./second_looks
@@ -113,8 +113,8 @@ test "a supervisor sees the second looks at their own fields, and is offered not
 
 test "patterns that may be the storm only fill the places that are left" {
   play(() => {
-    crew = Strips()
-    storm = crew.storm(List.filled(3, Text("10 40 70 100")))
+    crew = Trio()
+    storm = crew.strips(List.filled(3, Text("10 40 70 100")))
     report_strips(
       invited("Cy").0,
       invited("Di").0,
@@ -133,7 +133,7 @@ test "patterns that may be the storm only fill the places that are left" {
 test "a field in both kinds of pattern is suggested once, for its points in the first kind" {
   play(() => {
     // Cy is 1, 2 and 3 points above Bo, and neither has a field in line to give a slope.
-    (crew, storm) = (Strips(), open_storm())
+    (crew, storm) = (Trio(), open_storm())
     report_as_final(
       crew.ann,
       storm,

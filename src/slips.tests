@@ -4,10 +4,11 @@ import test_tabs { BrowserTab, css }
 import server/scenarios { TestClient, kill, start }
 import ../share/crops { Crop }
 import ./helpers/accounts { invited, signed_in }
-import ./helpers/pages { panel_has, report_by_form, square }
+import ./helpers/pages { download_heading, downloaded_rows, panel_has, report_by_form, square }
 import ./helpers/requests {
   fields_shown, hail, making_final, open_storm, report_as_final, report_fields,
 }
+import ./helpers/scenes { Drafting }
 import ./main { play }
 import ./maps
 import ./people
@@ -60,13 +61,6 @@ test "a slip that's made final counts in its step and its slope as it was saved"
 
 // ## On the page
 
-// Opens a new storm for Ann, with these drafts. Returns its id too.
-fn open_drafts(fields: Str) -> (BrowserTab, TestClient, Text) {
-  (storm, (ann, _)) = (open_storm(), invited("Ann"))
-  report_fields(ann, storm, fields)
-  (ann.open_tab("/storms/{storm}"), ann, storm)
-}
-
 // The squares that have a sign, once it's checked that the table and the legend agree.
 fn warned(tab: BrowserTab) -> List<Text> {
   rows = tab.texts(css(".field-table td:first-child"))
@@ -94,7 +88,7 @@ const seven_for_seventy = "A1 wheat 60, B1 wheat 70, C1 wheat 75, A2 wheat 65, B
 
 test "a draft is warned of while it's 40 points or more below all four neighbors" {
   play(() => {
-    tab = open_drafts(seven_for_seventy).0
+    tab = Drafting(seven_for_seventy).tab
     expect warned(tab) == ["B2"] and warning_at(tab, "B1") is none
     expect warning_at(tab, "B2") == "Far below its neighbors: B1 70%, A2 65%, C2 80%, B3 72%."
     change_loss(tab, "B2", "25")
@@ -106,7 +100,7 @@ test "a draft is warned of while it's 40 points or more below all four neighbors
 
 test "a draft by itself has no warning, and two that are far apart both do" {
   play(() => {
-    tab = open_drafts("A1 wheat 10").0
+    tab = Drafting("A1 wheat 10").tab
     expect warned(tab).is_empty()
     report_by_form(tab, "B1", "50")
     expect warned(tab) == ["A1", "B1"]
@@ -119,7 +113,7 @@ test "a draft by itself has no warning, and two that are far apart both do" {
 
 test "a draft between its neighbors has no warning, and warnings follow a save and a removal" {
   play(() => {
-    tab = open_drafts("A1 wheat 0, B1 wheat 50, C1 wheat 100").0
+    tab = Drafting("A1 wheat 0, B1 wheat 50, C1 wheat 100").tab
     expect warned(tab) == ["A1", "C1"]
     report_by_form(tab, "A2", "20")
     expect warned(tab) == ["C1"]
@@ -132,7 +126,7 @@ test "a draft between its neighbors has no warning, and warnings follow a save a
 
 test "a corner, another crop or another storm doesn't make a neighbor" {
   play(() => {
-    (tab, ann, _) = open_drafts("A1 wheat 5, B2 wheat 90, B1 canola 90")
+    Drafting { ann, tab, .. } = Drafting("A1 wheat 5, B2 wheat 90, B1 canola 90")
     report_fields(ann, open_storm("Biggar"), "A2 wheat 90")
     test_tabs.wait(5s)
     expect warned(tab).is_empty()
@@ -145,7 +139,7 @@ test "a corner, another crop or another storm doesn't make a neighbor" {
 
 test "a warning follows a draft from another device, and leaves what's being typed" {
   play(() => {
-    (tab, ann, storm) = open_drafts("A1 wheat 7")
+    Drafting { storm, ann, tab } = Drafting("A1 wheat 7")
     expect warning_at(tab, "A1") is none
     tab.type("Loss (%)", "70")
     report_fields(ann, storm, "A2 wheat 65")
@@ -157,12 +151,10 @@ test "a warning follows a draft from another device, and leaves what's being typ
 
 test "the download has no warnings" {
   play(() => {
-    tab = open_drafts("A1 wheat 10, B1 wheat 50").0
+    tab = Drafting("A1 wheat 10, B1 wheat 50").tab
     expect warned(tab) == ["A1", "B1"]
-    tab.click("Download")
-    [file] = tab.downloads() else never
-    expect file.text().replace(`"`, "").lines()
-      == ["Field,Crop,Loss (%),Adjuster,Note", "A1,Wheat,10,Ann,", "B1,Wheat,50,Ann,"]
+    expect downloaded_rows(tab)
+      == [download_heading, ["A1", "Wheat", "10", "Ann", ""], ["B1", "Wheat", "50", "Ann", ""]]
   })
 }
 
@@ -181,7 +173,7 @@ fn added_to_question(tab: BrowserTab) -> Text {
 
 test "with no warnings, the question adds nothing" {
   play(() => {
-    tab = open_drafts(seven_for_seventy).0
+    tab = Drafting(seven_for_seventy).tab
     change_loss(tab, "B2", "26")
     expect added_to_question(tab) == ""
   })
@@ -189,7 +181,7 @@ test "with no warnings, the question adds nothing" {
 
 test "the question names a slip, which can still be made final, and then has no warning" {
   play(() => {
-    (tab, ann, storm) = open_drafts(seven_for_seventy)
+    Drafting { storm, ann, tab } = Drafting(seven_for_seventy)
     expect added_to_question(tab) == " Check these first: B2."
     expect ann.send(Server.maps.of_storm(storm)).standing is :reporting and warned(tab) == ["B2"]
     tab.click("Make my estimates final")
@@ -236,7 +228,7 @@ test "the question names ten slips from the north and west, and counts the rest"
 
 test "the question waits for a slip that's still being saved, and then names it" {
   play(() => {
-    tab = open_drafts("A1 wheat 70").0
+    tab = Drafting("A1 wheat 70").tab
     tab.set_network(:late_request(10s), only: "reports/add")
     report_by_form(tab, "B1", "7")
     tab.click("Make my estimates final")

@@ -4,7 +4,7 @@ import sim
 import test_tabs { BrowserTab, css }
 import server/scenarios { TestClient }
 import ./helpers/accounts { invited, signed_in }
-import ./helpers/pages { square }
+import ./helpers/pages { square, void_by_form }
 import ./helpers/requests { open_storm, report_as_final, void_call }
 import ./main { play }
 import ./maps
@@ -21,10 +21,11 @@ fn two_pairs() -> Text {
   storm
 }
 
-fn void_by_form(tab: BrowserTab, label: Str) {
-  for target in [square(label), "Void this estimate"] { tab.click(target) }
-  tab.type("Reason", "Wrong square")
-  for button in ["Void estimate", "Close"] { tab.click(button) }
+// Leaves the list of pairs showing again.
+fn void_and_close(tab: BrowserTab, label: Str) {
+  tab.click(square(label))
+  void_by_form(tab, "Wrong square")
+  tab.click("Close")
 }
 
 const lit_button = ".pair [aria-pressed=true]"
@@ -34,10 +35,10 @@ test "a spotlight stays while its pair has a fence, and goes off with the last" 
     address = "/storms/{two_pairs()}"
     tab = invited("Sue", :supervisor).0.open_tab(address)
     tab.click("Spotlight Bo and Ann")
-    void_by_form(tab, "A1")
+    void_and_close(tab, "A1")
     expect tab.count(css(lit_button)) == 1 and tab.texts(css(".step")) == ["5"]
 
-    void_by_form(each(copy tab, invited("Di", :supervisor).0.open_tab(address)), "A2")
+    void_and_close(each(copy tab, invited("Di", :supervisor).0.open_tab(address)), "A2")
     test_tabs.wait(2s)
     expect tab.count(css(".faded")) == 0 and tab.count(css(lit_button)) == 0
     expect tab.texts(css(".step")) == ["10"]

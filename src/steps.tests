@@ -5,7 +5,7 @@ import ./helpers/pages { slopes_shown, square }
 import ./helpers/requests {
   at, open_storm, report_as_final, report_fields, send_to, void_call, wheat,
 }
-import ./helpers/scenes { Strips, even_fade, steep_steps }
+import ./helpers/scenes { Trio, even_fade, steep_steps }
 import ./main { play }
 import ./second_looks
 
@@ -72,16 +72,16 @@ test "the map can be shaded by adjuster" {
 
 test "an even fade leaves nothing over" {
   play(() => {
-    crew = Strips()
-    expect slopes_shown(crew.sue, crew.storm(even_fade))
+    crew = Trio()
+    expect slopes_shown(crew.sue, crew.strips(even_fade))
       == ["30% Bo, C1: 10, 10, 0", "30% Bo, C2: 10, 10, 0", "30% Bo, C3: 10, 10, 0"]
   })
 }
 
 test "a slope follows voids, and takes nothing from a second look or another's field" {
   play(() => {
-    (crew, (cy, cy_id)) = (Strips(), invited("Cy"))
-    storm = crew.storm(steep_steps)
+    (crew, (cy, cy_id)) = (Trio(), invited("Cy"))
+    storm = crew.strips(steep_steps)
     send_to(crew.sue, cy_id, storm, "A2")
     cy.send(Server.second_looks.record(storm, at("A2"), wheat(90)))
     expect slopes_shown(crew.sue, storm)
@@ -101,8 +101,8 @@ test "a slope follows voids, and takes nothing from a second look or another's f
 
 test "each fence is crossed toward its higher side, and another crop gives no rise" {
   play(() => {
-    crew = Strips()
-    storm = crew.storm(["100 0 100 0", "canola:5 20 30 33", "40 50 45 55"])
+    crew = Trio()
+    storm = crew.strips(["100 0 100 0", "canola:5 20 30 33", "40 50 45 55"])
     expect slopes_shown(crew.sue, storm)
       == ["100% Bo, C1: 100, -100, 200", "30% Bo, C2: 10, 3, 7", "50% Ann, B3: 5, -10, 15"]
     tab = crew.bo.open_tab("/storms/{storm}?square={each("B3", "C3")}")
@@ -112,16 +112,16 @@ test "each fence is crossed toward its higher side, and another crop gives no ri
 
 test "a tie is crossed toward the side that the table lists as higher" {
   play(() => {
-    crew = Strips()
-    storm = crew.storm(["60 50 50 40", "50 50 50 51"])
+    crew = Trio()
+    storm = crew.strips(["60 50 50 40", "50 50 50 51"])
     expect slopes_shown(crew.sue, storm) == ["50% Ann, B1: 0, 10, -10", "50% Ann, B2: 0, -0.5, 0.5"]
   })
 }
 
 test "each table of steps says what slope and left over mean" {
   play(() => {
-    crew = Strips()
-    screens = crew.screens(crew.storm(List.filled(12, Text("20 20 30 30"))))
+    crew = Trio()
+    screens = crew.screens(crew.strips(List.filled(12, Text("20 20 30 30"))))
     for tab in [crew.ann.open_tab(screens[0]), crew.sue.open_tab(screens[each(0, 2)])] {
       [sentence] = tab.texts(css(".slope-explained")) else never
       expect sentence.starts_with("Slope is how much")
@@ -133,8 +133,8 @@ test "each table of steps says what slope and left over mean" {
 
 test "the table sorts left overs as numbers" {
   play(() => {
-    crew = Strips()
-    storm = crew.storm(["0 0 100 100", "0 0 9 9", "0 20 25 45", "0 0 20 21"])
+    crew = Trio()
+    storm = crew.strips(["0 0 100 100", "0 0 9 9", "0 20 25 45", "0 0 20 21"])
     tab = crew.sue.open_tab("/storms/{storm}")
     tab.click(css("th button", text: "Left over"))
     expect tab.texts(css(".step-table td")).chunks(6).map(row => copy row[5])

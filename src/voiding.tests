@@ -4,11 +4,12 @@ import tasks
 import test_tabs { BrowserTab, css }
 import server/scenarios { TestClient, kill, start, wait }
 import ./helpers/accounts { invited, signed_in }
-import ./helpers/pages { panel_has, square }
+import ./helpers/pages { panel_has, square, void_by_form }
 import ./helpers/requests {
   at, fields_shown, hail, making_final, open_storm, pick_field, report_as_final, report_fields,
   send_to, void_call, wheat,
 }
+import ./helpers/scenes { Trio }
 import ./look_lists
 import ./main { play }
 import ./maps
@@ -19,31 +20,23 @@ import ./storms { StormDetails }
 
 with scenarios
 
-pub data Mistake {
-  storm: Text,
-  sue: TestClient,
-  ann: TestClient,
-  bo: TestClient,
-  ann_id: Text,
-  bo_id: Text,
-}
+data Mistake { storm: Text, crew: Trio }
 
 // Bo has made B3 final by mistake, which gives him a third fence with Ann.
-pub fn Mistake.new() -> Mistake {
+fn Mistake.new() -> Mistake {
   storm = signed_in("admin").send(Server.storms.open(StormDetails { ..hail(), columns: 4 }))
-  ((sue, _), (ann, ann_id), (bo, bo_id)) =
-    (invited("Sue", :supervisor), invited("Ann"), invited("Bo"))
-  report_as_final(ann, storm, "A1 wheat 40, A2 wheat 40, A3 wheat 40")
-  report_as_final(bo, storm, "B1 wheat 30, B2 wheat 30, B3 wheat 3")
-  Mistake { storm, sue, ann, bo, ann_id, bo_id }
+  crew = Trio()
+  report_as_final(crew.ann, storm, "A1 wheat 40, A2 wheat 40, A3 wheat 40")
+  report_as_final(crew.bo, storm, "B1 wheat 30, B2 wheat 30, B3 wheat 3")
+  Mistake { storm, crew }
 }
 
-pub fn Mistake.void_b3(self) { @sue.send(void_call(@storm, "B3", @bo_id)) }
+fn Mistake.void_b3(self) { @crew.sue.send(void_call(@storm, "B3", @crew.bo_id)) }
 
 test "a voided estimate leaves the map, the pairs, the suggestions and the counts" {
   play(() => {
     scene = Mistake()
-    Mistake { storm, sue, .. } = scene
+    Mistake { storm, crew: Trio { sue, .. } } = scene
     [before] = sue.send(Server.pairs.across_storms(none)).pairs else never
     expect before.higher.name == "Ann"
       and before.verdict is :pattern
@@ -65,7 +58,7 @@ test "a voided estimate leaves the map, the pairs, the suggestions and the count
 
 test "a reason has 1 to 300 characters" {
   play(() => {
-    Mistake { storm, sue, bo_id, .. } = Mistake()
+    Mistake { storm, crew: Trio { sue, bo_id, .. } } = Mistake()
     call = void_call(storm, "B3", bo_id)
     for reason in [Text(""), "  ", "é".repeat(301)] {
       expect sue.post(call.path, call.body.replace("Wrong square", reason)).status() == 400
@@ -78,7 +71,7 @@ test "a reason has 1 to 300 characters" {
 test "the square is free for someone who is still reporting, and a stale void spares their field" {
   play(() => {
     (scene, (cy, cy_id)) = (Mistake(), invited("Cy"))
-    Mistake { storm, sue, ann, bo, ann_id, .. } = scene
+    Mistake { storm, crew: Trio { sue, ann, bo, ann_id, .. } } = scene
     scene.void_b3()
     for finished in [ann, bo, sue] {
       expect report_fields(finished, storm, "B3 wheat 40") fails e and e.kind is :forbidden
@@ -147,7 +140,7 @@ fn voided_shown(person: TestClient, storm_id: Str) -> List<Text> {
 test "after a restart, a voided estimate is shown to supervisors and its adjuster alone" {
   play(() => {
     (scene, (cy, cy_id)) = (Mistake(), invited("Cy"))
-    Mistake { storm, sue, ann, bo, .. } = scene
+    Mistake { storm, crew: Trio { sue, ann, bo, .. } } = scene
     report_fields(cy, storm, "D4 wheat 50")
     before = sue.send(Server.maps.of_storm(storm)).review?.crew.last()?.final_at else never
     wait(1h)
@@ -171,7 +164,7 @@ test "after a restart, a voided estimate is shown to supervisors and its adjuste
 test "a square is voided twice, and an adjuster with no field left is still final" {
   play(() => {
     (scene, (cy, cy_id)) = (Mistake(), invited("Cy"))
-    Mistake { storm, sue, bo, .. } = scene
+    Mistake { storm, crew: Trio { sue, bo, .. } } = scene
     scene.void_b3()
     report_as_final(cy, storm, "B3 wheat 45")
     sue.send(void_call(storm, "B3", cy_id, "Too high"))
@@ -193,7 +186,7 @@ test "an open second look is withdrawn, and a recorded one stays with the voided
   play(() => {
     (scene, (cy, cy_id), (di, di_id), (ed, _)) =
       (Mistake(), invited("Cy"), invited("Di"), invited("Ed"))
-    Mistake { storm, sue, ann_id, .. } = scene
+    Mistake { storm, crew: Trio { sue, ann_id, .. } } = scene
     scene.void_b3()
     report_as_final(cy, storm, "B3 wheat 45")
     for label in ["B3", "A1"] { send_to(sue, di_id, storm, label) }
@@ -225,7 +218,7 @@ test "if a result crosses two voids, one void happens, and a result that's accep
   _: sim.Seed,
 ) {
   play(() => {
-    (Mistake { storm, sue, bo_id, .. }, (di, di_id)) = (Mistake(), invited("Di"))
+    (Mistake { storm, crew: Trio { sue, bo_id, .. } }, (di, di_id)) = (Mistake(), invited("Di"))
     send_to(sue, di_id, storm, "B3")
     racers = [
       (copy di, Server.second_looks.record(storm, at("B3"), wheat(20))),
@@ -246,7 +239,7 @@ test "if a result crosses two voids, one void happens, and a result that's accep
 
 test "a void happens once, and loses nothing, even if the server crashes or its disk fails" {
   play(() => {
-    (Mistake { storm, sue, bo_id, .. }, (di, di_id)) = (Mistake(), invited("Di"))
+    (Mistake { storm, crew: Trio { sue, bo_id, .. } }, (di, di_id)) = (Mistake(), invited("Di"))
     send_to(sue, di_id, storm, "B3")
     di.send(Server.second_looks.record(storm, at("B3"), wheat(20)))
     (call, same_call) = (void_call(storm, "B3", bo_id), sue.with_header("idempotency-key", "void"))
@@ -259,15 +252,9 @@ test "a void happens once, and loses nothing, even if the server crashes or its 
 
 // ## The page
 
-fn void_by_form(tab: BrowserTab, reason: Str) {
-  tab.click("Void this estimate")
-  tab.type("Reason", reason)
-  tab.click("Void estimate")
-}
-
 test "a supervisor voids a field from its panel, once they've given a reason" with test_tabs {
   play(() => {
-    Mistake { storm, sue, .. } = Mistake()
+    Mistake { storm, crew: Trio { sue, .. } } = Mistake()
     tab = sue.open_tab("/storms/{storm}")
     expect tab.texts(css(".pair .badge")) == ["Pattern", "Slope not checked"]
     tab.click(square("B3"))
@@ -296,7 +283,7 @@ test "a voided square is marked and explained only for those who may see it" wit
     (scene, (cy, _)) = (Mistake(), invited("Cy"))
     scene.void_b3()
     address = "/storms/{scene.storm}?square=B3"
-    for person in [scene.sue, scene.bo] {
+    for person in [scene.crew.sue, scene.crew.bo] {
       tab = person.open_tab(address)
       expect tab.count(css("#square-B3 ~ .void-mark")) == 1
       expect tab.has_text(css(".voided"), "3%") and panel_has(tab, "Wheat, assessed by Bo")
@@ -304,7 +291,7 @@ test "a voided square is marked and explained only for those who may see it" wit
       expect not tab.is_visible("Void this estimate")
     }
 
-    (finished, reporting) = (scene.ann.open_tab(address), cy.open_tab(address))
+    (finished, reporting) = (scene.crew.ann.open_tab(address), cy.open_tab(address))
     expect panel_has(finished, "Nobody has reported this field.")
       and reporting.is_visible("Save draft")
     for tab in [finished, reporting] {
@@ -320,7 +307,7 @@ test "a voided square is marked and explained only for those who may see it" wit
 test "a field's panel has each voided estimate with its own second look" with test_tabs {
   play(() => {
     (scene, (cy, cy_id), (di, di_id)) = (Mistake(), invited("Cy"), invited("Di"))
-    Mistake { storm, sue, .. } = scene
+    Mistake { storm, crew: Trio { sue, .. } } = scene
     scene.void_b3()
     report_as_final(cy, storm, "B3 wheat 45")
     send_to(sue, di_id, storm, "B3")
@@ -338,7 +325,7 @@ test "a field's panel has each voided estimate with its own second look" with te
 test "a page that still shows the old estimate doesn't void the new one" with test_tabs {
   play(() => {
     (scene, (cy, _), is_sent) = (Mistake(), invited("Cy"), each(true, false))
-    tab = scene.sue.open_tab("/storms/{scene.storm}?square=B3")
+    tab = scene.crew.sue.open_tab("/storms/{scene.storm}?square=B3")
     tab.click("Void this estimate")
     tab.type("Reason", "Too low")
     tab.set_network(:offline)
@@ -349,7 +336,7 @@ test "a page that still shows the old estimate doesn't void the new one" with te
     test_tabs.wait(20s)
     expect tab.screen().contains("B3 has a newer estimate than the one that you saw.") == is_sent
     expect tab.count(css("dialog")) == 0 and panel_has(tab, "Assessed by Cy")
-    expect voided_shown(scene.sue, scene.storm) == ["B3 Bo wheat 3, Sue: Wrong square"]
+    expect voided_shown(scene.crew.sue, scene.storm) == ["B3 Bo wheat 3, Sue: Wrong square"]
   })
 }
 

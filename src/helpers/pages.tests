@@ -21,6 +21,22 @@ pub fn report_by_form(tab: BrowserTab, label: Str, loss: Str, crop: Str? = none)
   tab.click("Save draft")
 }
 
+// Voids the estimate whose panel is open.
+pub fn void_by_form(tab: BrowserTab, reason: Str) {
+  tab.click("Void this estimate")
+  tab.type("Reason", reason)
+  tab.click("Void estimate")
+}
+
+// Presses Download, and gives the file's rows, with its heading first. No cell may have a comma.
+pub fn downloaded_rows(tab: BrowserTab) -> List<List<Text>> {
+  tab.click("Download")
+  [file] = tab.downloads() else never
+  file.text().replace(`"`, "").lines().map(line => line.split(',').list().map(it => Text(it)))
+}
+
+pub const download_heading: List<Text> = ["Field", "Crop", "Loss (%)", "Adjuster", "Note"]
+
 // Gives each step's higher side, and then its points, slope and left over.
 pub fn slopes_shown(person: TestClient, storm: Str) -> List<Text> {
   cells = person.open_tab("/storms/{storm}").texts(css(".step-table td"))

@@ -1,20 +1,42 @@
 // The set-ups that the tests of several features share.
+import test_tabs { BrowserTab }
 import server/scenarios { TestClient }
 import ../../share/grid { Square }
+import ../maps
 import ../storms { StormDetails }
 import ./accounts { invited }
-import ./requests { hail, report_as_final }
+import ./requests { hail, open_storm, report_as_final, report_fields }
 
-pub data Strips { sue: TestClient, ann: TestClient, bo: TestClient, ann_id: Text, bo_id: Text }
+// ## One adjuster at work
 
-pub fn Strips.new() -> Strips {
+pub data Drafting { storm: Text, ann: TestClient, tab: BrowserTab }
+
+// Ann has these drafts in Rosetown, and has its map open.
+pub fn Drafting.new(drafts: Str? = none) -> Drafting {
+  (storm, (ann, _)) = (open_storm(), invited("Ann"))
+  if drafts is some(fields) { report_fields(ann, storm, fields) }
+  Drafting { storm, tab: ann.open_tab("/storms/{storm}"), ann }
+}
+
+// Her estimates, as in "A1 wheat 40 Lodged".
+pub fn Drafting.saved(self) -> List<Text> {
+  @ann.send(Server.maps.of_storm(@storm)).fields.map(it => {
+    Text("{it.square} {it.report.crop.name} {it.report.loss} {it.report.note}".trim())
+  })
+}
+
+// ## A supervisor and two adjusters
+
+pub data Trio { sue: TestClient, ann: TestClient, bo: TestClient, ann_id: Text, bo_id: Text }
+
+pub fn Trio.new() -> Trio {
   ((sue, _), (ann, ann_id), (bo, bo_id)) =
     (invited("Sue", :supervisor), invited("Ann"), invited("Bo"))
-  Strips { sue, ann, bo, ann_id, bo_id }
+  Trio { sue, ann, bo, ann_id, bo_id }
 }
 
 // Opens a storm in which Ann has columns A and B, and Bo has C and D. Returns its id.
-pub fn Strips.storm(self, rows: [Text], name: Str = "Rosetown", date: Str = "2026-07-14") -> Text {
+pub fn Trio.strips(self, rows: [Text], name: Str = "Rosetown", date: Str = "2026-07-14") -> Text {
   storm =
     @sue.send(Server.storms.open(StormDetails { ..hail(name, date), rows: max(8, rows.size) }))
   report_strips(@ann, @bo, storm, rows)
@@ -22,7 +44,7 @@ pub fn Strips.storm(self, rows: [Text], name: Str = "Rosetown", date: Str = "202
 }
 
 // The three screens that show Bo and Ann.
-pub fn Strips.screens(self, storm: Str) -> List<Text> {
+pub fn Trio.screens(self, storm: Str) -> List<Text> {
   ["/storms/{storm}", "/pairs", "/pairs/{@ann_id}/{@bo_id}"]
 }
 
