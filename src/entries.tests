@@ -3,16 +3,17 @@ import calls { Seen }
 import random
 import sim
 import test_tabs { BrowserTab, css }
-import server/scenarios { TestClient }
+import server/scenarios
 import ./crew
 import ./helpers/accounts { id_of, invited, signed_in }
-import ./helpers/pages { report_by_form, sign_in_by_form, square }
+import ./helpers/pages { panel_has, report_by_form, sign_in_by_form, square }
 import ./helpers/requests {
-  hail, making_final, open_storm, report_as_final, report_fields, send_to, void_call,
+  fields_shown, hail, making_final, open_storm, report_as_final, report_fields, send_to, void_call,
 }
 import ./helpers/scenes { Drafting }
 import ./look_lists
 import ./main { play }
+import ./maps
 import ./people
 import ./storms
 
@@ -24,6 +25,19 @@ const note_field = "aside textarea"
 // What the open form has, as in "wheat 40 Lodged".
 fn in_form(tab: BrowserTab) -> Text {
   "{tab.value(css(crop_field))} {tab.value("Loss (%)")} {tab.value(css(note_field))}".trim()
+}
+
+test "a slow save doesn't close the next field's form" {
+  play(() => {
+    tab = Drafting().tab
+    tab.set_network(:late_request(3s), only: "reports/add")
+    report_by_form(tab, "A1", "40")
+    tab.click(square("B1"))
+    tab.type("Loss (%)", "55")
+    test_tabs.wait(10s)
+    expect tab.texts(css(".square b")) == ["40"]
+    expect panel_has(tab, "Field B1") and tab.value("Loss (%)") == "55"
+  })
 }
 
 // ## Putting an entry back
@@ -646,5 +660,80 @@ test "each field's latest entry is given up, saved or named, and only that holds
         _ = owed.swap_remove(label)
       }
     }
+  })
+}
+
+// ## Making drafts final while one isn't saved
+
+test "a correction that's typed but not saved keeps the old figure from becoming final" {
+  play(() => {
+    Drafting { storm, ann, tab } = Drafting("A1 wheat 4")
+    tab.click(square("A1"))
+    tab.type("Loss (%)", "45")
+    tab.click("Make my estimates final")
+    expect not tab.is_visible("Make 1 estimate final?")
+    expect tab.screen().contains("Save the field that you're editing, or close it")
+
+    tab.click("Save changes")
+    tab.click(square("B1"))
+    tab.type("Loss (%)", "7")
+    tab.click("Close")  // That gives it up.
+    tab.click("Make my estimates final")
+    tab.click("Make final")
+    expect tab.is_visible("Your estimates are final.") and fields_shown(ann, storm) == "A1 wheat 45"
+  })
+}
+
+type Entry = new_field | other_loss | other_crop | note | removal
+
+// Starts the entry on a map that has drafts at A1 and A2. Returns the buttons that send it, and the
+// drafts that there would then be.
+fn begin(tab: BrowserTab, entry: Entry) -> (List<Text>, Text) {
+  tab.click(square(if entry is :new_field { "B2" } else { "A1" }))
+  match entry {
+    :new_field | :other_loss => tab.type("Loss (%)", "45")
+    :other_crop => tab.type(css(crop_field), "oats")
+    :note => tab.type(css(note_field), "Flat")
+    :removal => {}
+  }
+
+  match entry {
+    :new_field => (["Save draft"], "A1 wheat 4, A2 wheat 9, B2 wheat 45")
+    :other_loss => (["Save changes"], "A1 wheat 45, A2 wheat 9")
+    :other_crop => (["Save changes"], "A1 oats 4, A2 wheat 9")
+    :note => (["Save changes"], "A1 wheat 4 Flat, A2 wheat 9")
+    :removal => (["Remove", "Remove draft"], "A2 wheat 9")
+  }
+}
+
+type Progress = typed | reloaded | sent | sent_slowly | sent_in_outage
+
+test "what becomes final has all that the adjuster entered, however far its save has got" {
+  play(() => {
+    scene = Drafting("A1 wheat 4, A2 wheat 9")
+    tab = scene.tab
+    (entry, progress) = (each(Entry.all), each(Progress.all))
+    (buttons, meant) = begin(tab, entry)
+    if progress is :typed | :reloaded {
+      if entry is :removal { return }  // There's nothing to type.
+      if progress is :reloaded { tab.reload() }
+    } else {
+      if progress is :sent_slowly { tab.set_network(:late_request(10s)) }
+      if progress is :sent_in_outage { tab.set_network(:offline) }
+      for button in buttons { tab.click(button) }
+      if tab.is_visible("Close") { tab.click("Close") }
+    }
+
+    // The network comes back after the page has given up on the entry, but not on what follows it.
+    if progress is :sent_in_outage { test_tabs.wait(20s) }
+    tab.click("Make my estimates final")
+    if tab.is_visible("Make final") { tab.click("Make final") }
+    test_tabs.wait(15s)
+    tab.set_network(:ok)
+    test_tabs.wait(1m)
+
+    standing = scene.ann.send(Server.maps.of_storm(scene.storm)).standing
+    expect standing is :reporting or scene.saved().join(", ") == meant
+    if progress is :sent { expect standing is :finished }
   })
 }

@@ -1,11 +1,9 @@
-import test_tabs { BrowserTab, css }
+import test_tabs { css }
 import server/scenarios
 import ../share/crops
 import ./helpers/accounts { invited, signed_in }
 import ./helpers/pages { download_heading, downloaded_rows, panel_has, report_by_form, square }
-import ./helpers/requests {
-  at, fields_shown, hail, making_final, open_storm, report_as_final, report_fields,
-}
+import ./helpers/requests { at, hail, making_final, open_storm, report_as_final, report_fields }
 import ./main { play }
 import ./reports
 import ./storms
@@ -207,100 +205,5 @@ test "a download of the largest map has every field as it was entered, and no fo
     }
 
     expect downloaded_rows(ann.open_tab("/storms/{storm}")) == [download_heading] + expected
-  })
-}
-
-test "a slow save doesn't close the next field's form" {
-  play(() => {
-    tab = invited("Ann").0.open_tab("/storms/{open_storm()}")
-    tab.set_network(:late_request(3s), only: "reports/add")
-    report_by_form(tab, "A1", "40")
-    tab.click(square("B1"))
-    tab.type("Loss (%)", "55")
-    test_tabs.wait(10s)
-    expect tab.texts(css(".square b")) == ["40"]
-    expect panel_has(tab, "Field B1") and tab.value("Loss (%)") == "55"
-  })
-}
-
-// ## Making drafts final while one isn't saved
-
-test "a correction that's typed but not saved keeps the old figure from becoming final" {
-  play(() => {
-    (storm, (ann, _)) = (open_storm(), invited("Ann"))
-    report_fields(ann, storm, "A1 wheat 4")
-    tab = ann.open_tab("/storms/{storm}")
-    tab.click(square("A1"))
-    tab.type("Loss (%)", "45")
-    tab.click("Make my estimates final")
-    expect not tab.is_visible("Make 1 estimate final?")
-    expect tab.screen().contains("Save the field that you're editing, or close it")
-
-    tab.click("Save changes")
-    tab.click(square("B1"))
-    tab.type("Loss (%)", "7")
-    tab.click("Close")  // That gives it up.
-    tab.click("Make my estimates final")
-    tab.click("Make final")
-    expect tab.is_visible("Your estimates are final.") and fields_shown(ann, storm) == "A1 wheat 45"
-  })
-}
-
-type Entry = new_field | other_loss | other_crop | note | removal
-
-// Starts the entry on a map that has drafts at A1 and A2. Returns the buttons that send it, and the
-// drafts that there would then be.
-fn begin(tab: BrowserTab, entry: Entry) -> (List<Text>, Text) {
-  tab.click(square(if entry is :new_field { "B2" } else { "A1" }))
-  match entry {
-    :new_field | :other_loss => tab.type("Loss (%)", "45")
-    :other_crop => tab.type(css("aside select"), "oats")
-    :note => tab.type(css("aside textarea"), "Flat")
-    :removal => {}
-  }
-
-  match entry {
-    :new_field => (["Save draft"], "A1 wheat 4, A2 wheat 9, B2 wheat 45")
-    :other_loss => (["Save changes"], "A1 wheat 45, A2 wheat 9")
-    :other_crop => (["Save changes"], "A1 oats 4, A2 wheat 9")
-    :note => (["Save changes"], "A1 wheat 4 Flat, A2 wheat 9")
-    :removal => (["Remove", "Remove draft"], "A2 wheat 9")
-  }
-}
-
-type Progress = typed | reloaded | sent | sent_slowly | sent_in_outage
-
-test "what becomes final has all that the adjuster entered, however far its save has got" {
-  play(() => {
-    (storm, (ann, _)) = (open_storm(), invited("Ann"))
-    report_fields(ann, storm, "A1 wheat 4, A2 wheat 9")
-    tab = ann.open_tab("/storms/{storm}")
-    (entry, progress) = (each(Entry.all), each(Progress.all))
-    (buttons, meant) = begin(tab, entry)
-    if progress is :typed | :reloaded {
-      if entry is :removal { return }  // There's nothing to type.
-      if progress is :reloaded { tab.reload() }
-    } else {
-      if progress is :sent_slowly { tab.set_network(:late_request(10s)) }
-      if progress is :sent_in_outage { tab.set_network(:offline) }
-      for button in buttons { tab.click(button) }
-      if tab.is_visible("Close") { tab.click("Close") }
-    }
-
-    // The network comes back after the page has given up on the entry, but not on what follows it.
-    if progress is :sent_in_outage { test_tabs.wait(20s) }
-    tab.click("Make my estimates final")
-    if tab.is_visible("Make final") { tab.click("Make final") }
-    test_tabs.wait(15s)
-    tab.set_network(:ok)
-    test_tabs.wait(1m)
-
-    map = ann.send(Server.maps.of_storm(storm))
-    saved = map.fields.map(it => {
-      Text("{it.square} {it.report.crop.name} {it.report.loss} {it.report.note}".trim())
-    })
-
-    expect map.standing is :reporting or saved.join(", ") == meant
-    if progress is :sent { expect map.standing is :finished }
   })
 }

@@ -1,4 +1,4 @@
-import test_tabs { BrowserTab, css }
+import test_tabs { css }
 import server/scenarios
 import ../share/grid { Square }
 import ./helpers/accounts { invited, signed_in }

@@ -1,7 +1,7 @@
 import sim
 import tasks
 import test_tabs { open_tab }
-import server/scenarios { TestClient, anonymous, checkpoint, kill, start, wait }
+import server/scenarios { anonymous, checkpoint, kill, start, wait }
 import ./account
 import ./helpers/accounts { email_of, id_of, invited, mailed_code, signed_in }
 import ./helpers/requests { at, fields_shown, open_storm, report_as_final, report_fields, wheat }

@@ -1,6 +1,6 @@
 import sim
 import tasks
-import server/scenarios { TestClient, kill, start }
+import server/scenarios { kill, start }
 import ./helpers/accounts { invited, signed_in }
 import ./helpers/requests {
   at, fields_shown, making_final, open_storm, report_as_final, report_fields, wheat,

@@ -1,5 +1,5 @@
 import test_tabs { BrowserTab, css }
-import server/scenarios { TestClient }
+import server/scenarios
 import ./helpers/accounts { invited, signed_in }
 import ./helpers/pages { slopes_shown, square }
 import ./helpers/requests {

@@ -1,7 +1,7 @@
 import calls { Edit }
 import sim
 import tasks
-import test_tabs { BrowserTab, css }
+import test_tabs { css }
 import server/scenarios { TestClient, kill, start, wait }
 import ./helpers/accounts { invited, signed_in }
 import ./helpers/pages { panel_has, square, void_by_form }
