@@ -1,12 +1,8 @@
-import test_tabs { open_tab }
-import server/scenarios { Reply, anonymous, checkpoint }
-import ./helpers/accounts { email_of, invited, mailed_code }
+import test_tabs { css, open_tab }
+import server/scenarios { anonymous, checkpoint, wait }
+import ./helpers/accounts { invited }
 import ./helpers/pages { sign_in_by_form }
 import ./main { play }
-
-fn post_join(name: Str, code: Text?) -> Reply {
-  anonymous().post_call(Server.account.join(name, email_of(name), "a-password", code))
-}
 
 test "signing in takes the right password, which its owner can change" with scenarios, test_tabs {
   play(() => {
@@ -22,13 +18,21 @@ test "signing in takes the right password, which its owner can change" with scen
   })
 }
 
-test "nobody joins without the code that was mailed to their address" with scenarios {
+test "a visitor is offered a sign-in, and no way to create an account" with scenarios, test_tabs {
   play(() => {
-    since = checkpoint()
-    _ = post_join("ann", none)
-    code = if anyone_may_join { mailed_code("ann", since) } else { "" }
-    refusal = if anyone_may_join { "That code is wrong" } else { "You need an invitation" }
-    expect post_join("bo", code).contains(refusal)
+    tab = open_tab("/")
+    expect tab.texts(css("button, a")) == ["Sign in", "Forgot your password?"]
+    expect tab.is_visible("New to the crew? Ask your supervisor for an invitation.")
+  })
+}
+
+test "a call to join is refused, and makes no account and sends no mail" with scenarios {
+  play(() => {
+    (since, code) = (checkpoint(), each(none, some(Text("")), some(Text("123456"))))
+    reply = anonymous().post_call(Server.account.join("Bo", "bo@example.com", "a-password", code))
+    expect reply.status() == 403 and reply.contains("You need an invitation to join.")
+    wait(1m)
+    expect since.outgoing_calls("MAIL").is_empty()
     expect anonymous().send(Server.account.sign_in("bo@example.com", "a-password")) fails _
   })
 }
