@@ -254,14 +254,13 @@ fn guess_at_a1(outsider: TestClient, storm: Str) {
   _ = outsider.post_call(Server.reports.make_final(storm, Seen.of([(at("A1"), wheat(30))])))
 }
 
-// List what a lower role may use after `except`, so that a route that's added later is refused too.
+// What a supervisor may use follows `except`, so that a route that's added later is refused too.
 const only_for_admins = """
   /_calls/people/* except /_calls/people/list /_calls/people/invite /_calls/people/withdraw
   /_calls/people/set_disabled
   """
 
-// This is called for each of two users, on one server. If the test can't make an export work, it
-// prints a line to add here, and a release waits for that.
+// This is called for each of two users, on one server.
 fn set_up_users(name: Str) -> Customer {
   (user, signed_out, admin) = (invited(name).0, invited("old-{name}").0, signed_in("admin"))
   expect signed_out.post("/_calls/sign_out", "").status() == 204

@@ -4,7 +4,7 @@ import calls
 
 pub type Role = adjuster | supervisor | admin
 
-// The gap is for roles that you add later, since a saved rank can't change its meaning.
+// Accounts are saved with these ranks, so none can change its meaning.
 pub table Role.rank(self) -> Int {
   :adjuster   => 0
   :supervisor => 1
