@@ -4,7 +4,7 @@ import server/scenarios { TestClient, kill, start }
 import ./helpers/accounts { invited, signed_in }
 import ./helpers/requests {
   at, fields_shown, nobody, open_storm, pick_call, pick_field, report_as_final, report_fields,
-  seen_at, send_to, wheat, withdraw_call,
+  seen_at, send_to, void_call, wheat, withdraw_call,
 }
 import ./look_lists
 import ./main { play }
@@ -132,5 +132,50 @@ test "a supervisor leaves the second looks at their own fields to the others" {
       and e.message == "{label} is your own field, so ask another supervisor."
     expect di.send(Server.look_lists.all()).map(look => look.square) == [at("A1")]
     sue.send(call)
+  })
+}
+
+// What this supervisor is told at each of Pick, Send, Withdraw and Void, in turn.
+fn refusals(supervisor: TestClient, storm: Str, label: Str, seen_id: Str) -> List<Text> {
+  seen = Seen<Text>.of(seen_id)
+  [
+    Server.second_looks.pick(storm, at(label), seen),
+    Server.second_looks.send(storm, at(label), seen, nobody(), "unknown"),
+    Server.second_looks.withdraw(storm, at(label), seen, nobody()),
+    void_call(storm, label, seen_id),
+  ].map(call => {
+    supervisor.send(call) catch error { return "{error.kind.name}: {error.message}" }
+    Text("accepted")
+  })
+}
+
+test "each decision at a field gives its own refusal where there's no final estimate" {
+  play(() => {
+    (storm, admin, (ann, ann_id)) = (open_storm(), signed_in("admin"), invited("Ann"))
+    report_fields(ann, storm, "A1 wheat 80")
+
+    // A draft gets an empty square's answer, whether or not its adjuster is guessed.
+    label = each("A1", "B1")
+    expect refusals(admin, storm, label, each(ann_id, Text("unknown"))) == [
+      "invalid: {label} has no final estimate to look at again.",
+      "not_found: {label} is no longer picked for a second look.",
+      "not_found: {label} is no longer picked for a second look.",
+      "invalid: {label} has no final estimate. It may have been voided already.",
+    ]
+  })
+}
+
+test "a decision at one's own field, or at a newer estimate, is refused for that reason first" {
+  play(() => {
+    (storm, admin, (di, di_id), (bo, bo_id)) =
+      (open_storm(), signed_in("admin"), invited("Di"), invited("Bo"))
+    report_as_final(di, storm, "A1 wheat 80")
+    send_to(admin, bo_id, storm, "A1")
+    record_a1(bo, storm, 55)
+    admin.send(Server.people.set_role(di_id, :supervisor))
+    expect refusals(di, storm, "A1", bo_id)
+      .all(it => it == "forbidden: A1 is your own field, so ask another supervisor.")
+    expect refusals(admin, storm, "A1", bo_id)
+      .all(it => it.ends_with("A1 has a newer estimate than the one that you saw."))
   })
 }
