@@ -1,8 +1,8 @@
 // Who may see and do what. Queries and mutations get their rows from these functions, and don't
 // test the user themselves.
-import calls { Seen }
+import calls { CallError, Seen }
 import server/backend { Tx, User }
-import server/private_rows
+import server/private_rows { Private }
 import ../share/crops { Loss }
 import ../share/grid { Column, Row, Square }
 import ./fences
@@ -23,45 +23,47 @@ pub fn standing(db: State, user: User, storm_id: Str) -> Standing {
   db.standing(storm_id, user.id, user.role)
 }
 
-// Whether the user may see this storm's pairs and second looks, and pick its fields.
-pub fn may_review(db: State, user: User, storm_id: Str) -> Bool {
+// Whether the user is a supervisor with no drafts in this storm.
+pub fn may_supervise(db: State, user: User, storm_id: Str) -> Bool {
   standing(db, user, storm_id) is :supervising
 }
 
-pub fn check_may_review(db: State, user: User, storm_id: Str) {
-  check_supervises(db, storm_id, user.id, user.role)
-}
-
-// The same for a change. It goes by `tx`, since that's who the store's rules ask about.
-pub fn check_may_supervise(db: State, tx: Tx, storm_id: Str) {
-  check_supervises(db, storm_id, tx.user_id, tx.role)
-}
-
-// The same for a change at one field. Someone who was promoted may have made its estimate. `seen`
-// is the id of the adjuster whose estimate they saw, and a newer one there is always someone
-// else's.
-pub fn check_may_oversee(db: State, tx: Tx, storm_id: Str, square: Square, seen: Seen<Text>) {
-  check_may_supervise(db, tx, storm_id)
-  if db.adjuster_at(storm_id, square) == tx.user_id {
-    fail calls.forbidden("{square} is your own field, so ask another supervisor.")
-  }
-
-  // They may not learn whose a draft is.
-  if db.adjuster_at(storm_id, square) is some(id) and db.is_final(storm_id, id) {
-    seen.check_unchanged(id, "{square} has a newer estimate than the one that you saw.")
-  }
-}
-
-// The squares that the user has to leave to another supervisor.
-pub fn own_squares(db: State, user: User, storm_id: Str) -> List<Square> {
-  db.squares_of(storm_id, user.id)
-}
-
-fn check_supervises(db: State, storm_id: Str, person_id: Str, rank: Int) {
+// Refuses anyone else. A mutation passes the id and the rank from its `tx`, since that's who the
+// store's rules ask about.
+pub fn check_may_supervise(db: State, storm_id: Str, person_id: Str, rank: Int) {
   _ = storm(db, storm_id)
   if db.standing(storm_id, person_id, rank) is not :supervising {
     fail calls.forbidden("You can't supervise this storm while you have drafts in it.")
   }
+}
+
+// Returns the estimate that a supervisor is picking, sending someone to, withdrawing the look at or
+// voiding (rule 17). `seen` is the id of the adjuster whose estimate their page showed, and a newer
+// one there is always someone else's. `if_none` is the refusal where there's no final estimate.
+pub fn final_estimate_as_seen(
+  db: State,
+  tx: Tx,
+  storm_id: Str,
+  square: Square,
+  seen: Seen<Text>,
+  if_none: CallError,
+) -> Private<Estimate> {
+  check_may_supervise(db, storm_id, tx.user_id, tx.role)
+  stored = db.estimates.get((storm_id, square)) else fail if_none
+  if stored.owner == tx.user_id {
+    fail calls.forbidden("{square} is your own field, so ask another supervisor.")
+  }
+
+  // This comes before `seen` is compared, so that they can't learn whose a draft is.
+  if not db.is_final(storm_id, stored.owner) { fail if_none }
+  seen.check_unchanged(stored.owner, "{square} has a newer estimate than the one that you saw.")
+  stored
+}
+
+// The squares that the user has to leave to another supervisor, since they were promoted after
+// reporting there.
+pub fn own_squares(db: State, user: User, storm_id: Str) -> List<Square> {
+  db.squares_of(storm_id, user.id)
 }
 
 // ## Estimates
@@ -175,30 +177,26 @@ pub fn finding(db: State, user: User, storm_id: Str, square: Square) -> Finding?
   }
 
   stored = try db.findings.get((storm_id, square))
-  if stored.owner != user.id and not may_review(db, user, storm_id) { return none }
+  if stored.owner != user.id and not may_supervise(db, user, storm_id) { return none }
   stored.read(private_rows.read_as(stored.owner))
 }
 
 pub fn picked_fields(db: State, user: User, storm_id: Str) -> List<(Square, SecondLook)> {
   claim if not supervises(db, user, storm_id) { result.is_empty() }
 
-  if not may_review(db, user, storm_id) { return [] }
+  if not may_supervise(db, user, storm_id) { return [] }
   db.second_looks.all().under(storm_id).map(row => (row.key().1, row.value()))
 }
 
 // Returns a second look that the user may send someone to, or withdraw.
 pub fn open_look(db: State, tx: Tx, storm_id: Str, square: Square, seen: Seen<Text>) -> SecondLook {
-  check_may_oversee(db, tx, storm_id, square, seen)
+  not_picked = calls.not_found("{square} is no longer picked for a second look.")
+  _ = final_estimate_as_seen(db, tx, storm_id, square, seen, not_picked)
   if db.findings.has((storm_id, square)) {
     fail calls.invalid("The second look at {square} has been recorded, so it stays.")
   }
 
-  if db.has_final_estimate(storm_id, square)
-      and db.second_looks.get((storm_id, square)) is some(look) {
-    return look
-  }
-
-  fail calls.not_found("{square} is no longer picked for a second look.")
+  db.second_looks.get((storm_id, square)) else fail not_picked
 }
 
 pub fn fields_sent_to(db: State, user: User) -> List<FieldKey> {
@@ -227,7 +225,7 @@ pub fn voided_estimate(db: State, user: User, key: VoidedKey) -> (Estimate, Reas
   }
 
   Voided { estimate: stored, reason, .. } = try db.voided.get(key)
-  if stored.owner != user.id and not may_review(db, user, key.0) { return none }
+  if stored.owner != user.id and not may_supervise(db, user, key.0) { return none }
   (
     try stored.read(private_rows.read_as(stored.owner)),
     try reason.read(private_rows.read_as(reason.owner)),
@@ -245,7 +243,7 @@ pub fn voided_finding(db: State, user: User, key: VoidedKey) -> Finding? {
   }
 
   stored = try db.voided.get(key)?.finding
-  if stored.owner != user.id and not may_review(db, user, key.0) { return none }
+  if stored.owner != user.id and not may_supervise(db, user, key.0) { return none }
   stored.read(private_rows.read_as(stored.owner))
 }
 

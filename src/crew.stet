@@ -42,7 +42,7 @@ export mutation clear_drafts(
     }
   }
 
-  access.check_may_supervise(db, tx, storm_id)
+  access.check_may_supervise(db, storm_id, tx.user_id, tx.role)
   if db.is_final(storm_id, adjuster_id) {
     fail calls.invalid("They've made their estimates final, so those stay.")
   }

@@ -91,7 +91,7 @@ pub data Inspector { key id: Text, name: Text, can_see_map: Bool }
 export query inspectors(staff: Staff, request: Request, storm_id: Text) -> List<Inspector> {
   crew = database.members().list().items.filter(member => not member.disabled)
   listed = database.read(request, db => {
-    access.check_may_review(db, User.of_staff(staff), storm_id)
+    access.check_may_supervise(db, storm_id, staff.id, staff.role)
     crew.map(member => Inspector {
       id: member.id,
       name: account.name_of(db, member.id),

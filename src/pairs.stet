@@ -132,7 +132,7 @@ fn storms_in(db: State, user: User, season: Int?) -> List<Text> {
 
   db.storms.all().keys().filter(id => {
     is_in_season = season is none or season == db.storms.get(id).map(storm => Int(storm.date.year))
-    is_in_season and access.may_review(db, user, id)
+    is_in_season and access.may_supervise(db, user, id)
   })
 }
 

@@ -62,7 +62,7 @@ fn in_storm(db: State, user: User, storm_id: Str) -> List<Recheck> {
 
   claim result.all_distinct(it => it.square)
 
-  if not access.may_review(db, user, storm_id) { return [] }
+  if not access.may_supervise(db, user, storm_id) { return [] }
   keys = db.findings.all().under(storm_id).keys()
   prove keys.all_distinct(key => key.1)
   prove every it: Recheck {

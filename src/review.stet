@@ -29,7 +29,7 @@ pub fn of_storm(db: State, user: User, storm_id: Str, found: [Fence]) -> Review?
         .map(pair => PairSummary(db, pair, readings.rechecks_in(db, user, [storm_id])))
   }
 
-  if not access.may_review(db, user, storm_id) { return none }
+  if not access.may_supervise(db, user, storm_id) { return none }
   (pairs, looks) = (patterns.pairs_in(found), look_lists.in_storm(db, user, storm_id))
   own = access.own_squares(db, user, storm_id)
   var suggested = worth_a_look(pairs)

@@ -26,11 +26,8 @@ export mutation pick(
 
   claim db.second_looks.differs_only_at((old db).second_looks, (storm_id, square))
 
-  access.check_may_oversee(db, tx, storm_id, square, seen_adjuster)
-  if not db.has_final_estimate(storm_id, square) {
-    fail calls.invalid("{square} has no final estimate to look at again.")
-  }
-
+  if_none = calls.invalid("{square} has no final estimate to look at again.")
+  _ = access.final_estimate_as_seen(db, tx, storm_id, square, seen_adjuster, if_none)
   if db.second_looks.has((storm_id, square)) { fail calls.invalid("{square} is already picked.") }
   db.second_looks.insert((storm_id, square), SecondLook { inspector_id: none })
 }

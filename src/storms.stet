@@ -52,7 +52,7 @@ export mutation change(
   id: Text,
   edited: Edit<StormDetails>,
 ) -> StormDetails {
-  access.check_may_supervise(db, tx, id)
+  access.check_may_supervise(db, id, tx.user_id, tx.role)
   saved = access.storm(db, id)
   details = edited.over(StormDetails(saved))
   storm = details.to_storm()
@@ -66,7 +66,7 @@ export mutation change(
 }
 
 export mutation delete(_: Staff, edit db: State, edit tx: Tx, id: Text, seen: Seen<StormDetails>) {
-  access.check_may_supervise(db, tx, id)
+  access.check_may_supervise(db, id, tx.user_id, tx.role)
   seen.check_unchanged(StormDetails(access.storm(db, id)))
   if db.has_reports(id) {
     fail calls.invalid("Fields have been reported, so this storm can't be deleted.")

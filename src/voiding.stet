@@ -38,13 +38,9 @@ export mutation void(
     }
   }
 
-  access.check_may_oversee(db, tx, storm_id, square, seen)
+  if_none = calls.invalid("{square} has no final estimate. It may have been voided already.")
+  estimate = access.final_estimate_as_seen(db, tx, storm_id, square, seen, if_none)
   key: FieldKey = (storm_id, square)
-  if not db.has_final_estimate(storm_id, square) {
-    fail calls.invalid("{square} has no final estimate. It may have been voided already.")
-  }
-
-  estimate = db.estimates.get(key) else never
   adjuster_id = estimate.owner
   db.voided.insert((storm_id, square, adjuster_id), Voided {
     estimate,
