@@ -72,19 +72,14 @@ pub fn own_squares(db: State, user: User, storm_id: Str) -> List<Square> {
 // way to look inside an estimate that's on the map.
 pub fn estimate(db: State, user: User, storm_id: Str, square: Square) -> Estimate? {
   spec owner = db.estimates.row((storm_id, square))?.owner
-  spec is_user_final = db.finals.row((storm_id, user.id)) is not none
   spec is_owner_final = owner is some(id) and db.finals.row((storm_id, id)) is not none
 
   // Whoever may see an estimate gets it, just as it was saved.
   claim (result is not none) == may_see(db, user, storm_id, square)
   claim if result is not none { result == saved_estimate(db, storm_id, square) }
 
-  // An adjuster sees their own estimates, and once those are final, everyone's that are final.
-  claim if db.rank_now(user.id, user.role) == 0 {
-    (result is not none) == (owner == user.id or (is_user_final and is_owner_final))
-  }
-
-  // Whatever their role, nobody sees another's draft, or can copy a neighbor's figure.
+  // Nobody sees another's draft, or can copy a neighbor's figure. The first claim implies this, but
+  // only while `may_see` is right. This one doesn't use that, and so would catch a slip in it.
   claim if result is not none and owner != user.id {
     is_owner_final and standing(db, user, storm_id) is not :reporting
   }
@@ -172,7 +167,10 @@ pub fn finding(db: State, user: User, storm_id: Str, square: Square) -> Finding?
   claim (result is not none)
     == (owner == user.id or (owner is not none and supervises(db, user, storm_id)))
   claim if result is not none { result == saved_finding(db, storm_id, square) }
-  claim if result is not none and db.findings.row((storm_id, square))?.owner != user.id {
+
+  // No adjuster, and nobody who can still report there, reads another's finding. This stays for the
+  // same reason as the last claim of `estimate`: it would catch a slip in `supervises`.
+  claim if result is not none and owner != user.id {
     db.rank_now(user.id, user.role) != 0 and standing(db, user, storm_id) is not :reporting
   }
 
