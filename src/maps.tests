@@ -153,6 +153,21 @@ test "a map that's too wide for a phone scrolls, and fits once it's zoomed out" 
   })
 }
 
+test "the table of fields is sorted and searched by the squares' names" {
+  play(() => {
+    storm = signed_in("admin").send(Server.storms.open(StormDetails { ..hail(), rows: 12 }))
+    ann = invited("Ann").0
+    report_fields(ann, storm, "B1 wheat 5, A10 wheat 5, A2 wheat 5, B12 wheat 5")
+    (tab, names) = (ann.open_tab("/storms/{storm}"), css(".field-table td:first-child"))
+    expect tab.texts(names) == ["B1", "A2", "A10", "B12"]
+    tab.click(css("th button", text: "Field"))
+    expect tab.texts(names) == ["A2", "A10", "B1", "B12"]
+    tab.type("Search", "b1")
+    test_tabs.wait(1s)
+    expect tab.texts(names) == ["B1", "B12"]
+  })
+}
+
 test "a download has the rows that match the search, and no note runs as a formula" {
   play(() => {
     (storm, (ann, _)) = (open_storm(), invited("Ann"))

@@ -141,3 +141,35 @@ test "the table sorts left overs as numbers" {
       == ["-15", "9", "19.5", "100"]
   })
 }
+
+test "fences between north and south are crossed toward their higher sides too" {
+  play(() => {
+    (storm, crew) = (open_storm(), Trio())
+    report_as_final(
+      crew.ann,
+      storm,
+      "A1 wheat 50, B1 wheat 50, C1 wheat 50, " + "A2 wheat 60, B2 wheat 55, C2 wheat 60",
+    )
+    report_as_final(
+      crew.bo,
+      storm,
+      "A3 wheat 60, B3 wheat 40, C3 wheat 75, A4 wheat 65, B4 wheat 40",
+    )
+    expect crew.sue.open_tab("/storms/{storm}").texts(css(".pair .badge")) == ["Mixed"]
+    expect slopes_shown(crew.sue, storm)
+      == ["55% Ann, B2: 15, -2.5, 17.5", "75% Bo, C3: 15, 10, 5", "60% Ann, A2: 0, -7.5, 7.5"]
+  })
+}
+
+test "the table of steps is searched by a side's square, and leads to it" {
+  play(() => {
+    tab = open_map()
+    tab.type("Search", "a2")
+    test_tabs.wait(1s)
+    expect tab.texts(css(".step-table td"))[..2] == ["40% Ann Lee, A1", "31% Bo, A2"]
+    expect tab.count(css(".step-table td")) == 6
+    label = each("A1", "A2")
+    tab.click(label)
+    expect tab.is_visible("Field {label}") and tab.is_focused(square(label))
+  })
+}
