@@ -2,6 +2,7 @@
 import icons { Icon }
 import ../../share/grid { Square }
 import ../../src/maps { MappedField, StormMap }
+import ../../src/review { Review }
 import ../../src/slips { Slip }
 import ../../src/steps { Step }
 import ./entries
@@ -11,10 +12,15 @@ import ./look_panel { LookPanel }
 import ./report_forms { DraftEditor, NewReportForm }
 import ./void_panel { VoidButton, VoidedEstimate }
 
-pub view SquarePanel(storm_id: Text, map: StormMap, square: Square, on.close: Square) {
-  live field = map.fields.first_where(it => it.square == square)
-  live voided = map.voided.filter(it => it.square == square)
+// What's on a square, as far as the user may see.
+type Occupant = shown(MappedField) | hidden | free
 
+fn occupant_of(map: StormMap, square: Square) -> Occupant {
+  if map.fields.first_where(it => it.square == square) is some(field) { return :shown(field) }
+  if map.taken.has(square) { :hidden } else { :free }
+}
+
+pub view SquarePanel(storm_id: Text, map: StormMap, square: Square, on.close: Square) {
   <header class="row">
     <h2>"Field {square}"</h2>
     <button
@@ -28,59 +34,85 @@ pub view SquarePanel(storm_id: Text, map: StormMap, square: Square, on.close: Sq
       <Icon name={icons.x}/>
     </button>
   </header>
-  if @field is some(field) {
-    if map.standing is :reporting {
+  match map.standing {
+    :reporting => <ForReporter
+      storm_id={storm_id}
+      map={map}
+      square={square}
+      on.done={on.close(square)}
+    />
+    :finished | :supervising => <ForReader storm_id={storm_id} map={map} square={square}/>
+  }
+  for field in map.voided.filter(it => it.square == square) key field.adjuster.id {
+    <VoidedEstimate field={field}/>
+  }
+}
+
+// For an adjuster who is still reporting, and so is shown only their own drafts. A save may take
+// this view away, so `on.done` is awaited.
+view ForReporter(storm_id: Text, map: StormMap, square: Square, on.done) {
+  live occupant = occupant_of(map, square)
+  live storm = map.details.name
+
+  match @occupant {
+    :shown(draft) => {
       if map.slips.first_where(it => it.square == square) is some(slip) {
         <SlipWarning slip={slip}/>
       }
-      <DraftEditor
-        storm_id={storm_id}
-        storm={map.details.name}
-        field={field}
-        on.done={on.close(square)}
-      />
-    } else {
+      <DraftEditor storm_id={storm_id} storm={@storm} field={draft} on.done={await on.done()}/>
+    }
+    :hidden => <p class="muted">
+      "Another adjuster has this field. You'll see their estimate once you're both final."
+    </p>
+    :free => <NewReportForm
+      storm_id={storm_id}
+      storm={@storm}
+      square={square}
+      on.done={await on.done()}
+    />
+  }
+}
+
+// For a finished adjuster or a supervisor, who is shown every final estimate.
+view ForReader(storm_id: Text, map: StormMap, square: Square) {
+  live occupant = occupant_of(map, square)
+
+  match @occupant {
+    :shown(field) => {
       <FieldFacts field={field}/>
       <StepsAround square={square} steps={map.steps}/>
       if map.review is some(review) {
-        is_own = review.own.has(square)
-
-        // The keys start these over if another estimate takes this one's place.
-        <LookPanel
-          key={field.adjuster_id}
-          storm_id={storm_id}
-          field={field}
-          look={review.looks.first_where(it => it.square == square)}
-          is_own={is_own}
-        />
-        if is_own {
-          <p class="muted">"This is your own field, so leave it to another supervisor."</p>
-        } else {
-          <VoidButton key={field.adjuster_id} storm_id={storm_id} field={field}/>
-        }
+        <ForSupervisor storm_id={storm_id} field={field} review={review}/>
       }
     }
-  } else if not map.taken.has(square) {
-    if map.standing is :reporting {
-      <NewReportForm
-        storm_id={storm_id}
-        storm={map.details.name}
-        square={square}
-        on.done={on.close(square)}
-      />
-    } else if @voided.is_empty() {
-      <p class="muted">"Nobody has reported this field."</p>
-    } else {
-      <p class="muted">"This square is free for anyone who is still reporting."</p>
-    }
-  } else if map.standing is :reporting {
-    <p class="muted">
-      "Another adjuster has this field. You'll see their estimate once you're both final."
+    :hidden => <p class="muted">
+      "An adjuster has this field, and their estimate isn't final yet."
     </p>
-  } else {
-    <p class="muted">"An adjuster has this field, and their estimate isn't final yet."</p>
+    :free => if map.voided.any(it => it.square == square) {
+      <p class="muted">"This square is free for anyone who is still reporting."</p>
+    } else {
+      <p class="muted">"Nobody has reported this field."</p>
+    }
   }
-  for field in @voided key field.adjuster.id { <VoidedEstimate field={field}/> }
+}
+
+// What a supervisor gets as well, at a final estimate.
+view ForSupervisor(storm_id: Text, field: MappedField, review: Review) {
+  live is_own = review.own.has(field.square)
+
+  // The keys start these over if another estimate takes this one's place.
+  <LookPanel
+    key={field.adjuster_id}
+    storm_id={storm_id}
+    field={field}
+    look={review.looks.first_where(it => it.square == field.square)}
+    is_own={@is_own}
+  />
+  if @is_own {
+    <p class="muted">"This is your own field, so leave it to another supervisor."</p>
+  } else {
+    <VoidButton key={field.adjuster_id} storm_id={storm_id} field={field}/>
+  }
 }
 
 view SlipWarning(slip: Slip) {
