@@ -2,15 +2,10 @@
 import icons { Icon }
 import ../../src/maps { StormMap }
 import ./figures { shade }
+import ./map_style { Shading, style_of }
 
 // A step of at least this many points is drawn boldly.
 pub const large_step = 10
-
-// What the squares' colors show.
-pub table Shading | label: Str {
-  loss            | "Loss"
-  adjuster        | "Adjuster"
-}
 
 // The name of each adjuster on the map, by id.
 pub type Crew = Map<Text, Text>
@@ -63,15 +58,15 @@ pub view Legend(map: StormMap, shading: Shading) {
   </div>
 }
 
-pub view ShadingSwitch(edit shading: Shading) {
+pub view ShadingSwitch(style: style_of) {
   <div class="row">
     <span class="muted">"Shade by"</span>
     <div class="segmented">
       for choice in Shading.all {
         <button
-          aria-pressed={choice == @shading}
+          aria-pressed={choice == style.shading}
           aria-label="Shade by {choice.name}"
-          on.click={@shading = choice}
+          on.click={style.shade_by(choice)}
         >
           {choice.label}
         </button>

@@ -2,17 +2,10 @@
 import ../../share/grid { Square }
 import ../../src/pairs { PairSummary }
 import ../../src/review { Review }
+import ./map_style { style_of }
 import ./pair_card { Evidence, MarksExplained, VerdictBadges, headline }
 
-// Two adjusters' ids, in an order that doesn't depend on who is higher.
-pub type PairIds = (Text, Text)
-
-pub fn ids_of(pair: PairSummary) -> PairIds {
-  (one, other) = (pair.higher.id, pair.lower.id)
-  if one < other { (one, other) } else { (other, one) }
-}
-
-pub view ReviewPanel(review: Review, edit spotlight: PairIds?, on.choose: Square) {
+pub view ReviewPanel(review: Review, style: style_of, on.choose: Square) {
   if not review.suggested.is_empty() {
     <div class="suggested">
       <h2>"Worth a second look"</h2>
@@ -34,12 +27,7 @@ pub view ReviewPanel(review: Review, edit spotlight: PairIds?, on.choose: Square
   }
   <ul class="list">
     for pair in review.pairs key (pair.higher.id, pair.lower.id) {
-      ids = ids_of(pair)
-      <PairItem
-        pair={pair}
-        is_lit={@spotlight == ids}
-        on.toggle={@spotlight = if @spotlight == ids { none } else { ids }}
-      />
+      <PairItem pair={pair} is_lit={style.is_lit(pair)} on.toggle={style.toggle_spotlight(pair)}/>
     }
   </ul>
   if review.pairs.any(pair => pair.mark is not none) { <MarksExplained/> }

@@ -5,8 +5,8 @@ import ../../share/grid { Square }
 import ../../src/maps { MappedField, StormMap }
 import ../../src/steps { Step }
 import ./figures { shade }
-import ./legend { Crew, Shading, crew_of, large_step, territory }
-import ./review_panel { PairIds }
+import ./legend { Crew, crew_of, large_step, territory }
+import ./map_style { PairIds, Shading }
 
 pub fn focus_square(square: Square) { Window.focus("square-{square}") }
 

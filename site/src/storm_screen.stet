@@ -5,10 +5,11 @@ import ../../src/maps { StormMap }
 import ./entries
 import ./field_table { FieldTable }
 import ./layout { Shell }
-import ./legend { Legend, Shading, ShadingSwitch }
+import ./legend { Legend, ShadingSwitch }
 import ./listings { Listings }
+import ./map_style { style_of }
 import ./report_forms { MakeFinalButton }
-import ./review_panel { PairIds, ReviewPanel, ids_of }
+import ./review_panel { ReviewPanel }
 import ./square_panel { SquarePanel }
 import ./storm_forms { EditStormDialog }
 import ./storm_map { MapGrid }
@@ -17,19 +18,8 @@ view StormScreen(id: Text, edit square: Square? = none) at "/storms/{id}" in She
   live map = await Server.maps.of_storm(id)
   live is_reporting = @map.standing is :reporting
   live _notices = entries.watch_map(id, @map, @square)
-  var shading = Shading.loss
+  live style = style_of(@map)
   var is_fitted = false
-  var spotlight: PairIds? = none
-
-  // A spotlight or a shading counts only while there's a button to undo it.
-  live pairs = @map.review?.pairs else []
-  live shown_spotlight = if @pairs.any(pair => ids_of(pair) == @spotlight) {
-    @spotlight
-  } else {
-    none
-  }
-
-  live shown_shading = if @is_reporting { Shading.loss } else { @shading }
 
   // For a table's row, which may be far below the map.
   fn show_square(label: Str) {
@@ -46,19 +36,19 @@ view StormScreen(id: Text, edit square: Square? = none) at "/storms/{id}" in She
   }
 
   <title>{@map.details.name}</title>
-  <StormHeader id={id} map={@map} shading={edit @shading}/>
+  <StormHeader id={id} map={@map} style={@style}/>
   <div class="workspace">
     <div class="stack">
       <MapGrid
         map={@map}
-        spotlight={@shown_spotlight}
-        shading={@shown_shading}
+        spotlight={@style.spotlight}
+        shading={@style.shading}
         is_fitted={@is_fitted}
         chosen={@square}
         on.choose={@square = value}
       />
       <div class="under-map">
-        <Legend map={@map} shading={@shown_shading}/>
+        <Legend map={@map} shading={@style.shading}/>
         <label class="fit">
           <input type="checkbox" role="switch" checked={edit @is_fitted}/> "Zoom out"
         </label>
@@ -74,7 +64,7 @@ view StormScreen(id: Text, edit square: Square? = none) at "/storms/{id}" in She
           on.close={close_panel(value)}
         />
       } else if @map.review is some(review) {
-        <ReviewPanel review={review} spotlight={edit @spotlight} on.choose={@square = value}/>
+        <ReviewPanel review={review} style={@style} on.choose={@square = value}/>
       } else if @is_reporting {
         <ReportingHelp/>
       } else {
@@ -92,7 +82,7 @@ view StormScreen(id: Text, edit square: Square? = none) at "/storms/{id}" in She
   }
 }
 
-view StormHeader(id: Text, map: StormMap, edit shading: Shading) {
+view StormHeader(id: Text, map: StormMap, style: style_of) {
   live field_count = map.fields.size + map.taken.size
   var is_editing = false
 
@@ -106,7 +96,7 @@ view StormHeader(id: Text, map: StormMap, edit shading: Shading) {
     if map.standing is :reporting {
       <MakeFinalButton storm_id={id} drafts={map.fields} slips={map.slips}/>
     } else {
-      <ShadingSwitch shading={edit @shading}/>
+      <ShadingSwitch style={style}/>
     }
     if map.standing is :supervising {
       <button class="ghost" on.click={@is_editing = true}>"Edit storm"</button>
