@@ -1,8 +1,8 @@
 // What the map's colors and marks mean.
-import icons { Icon }
 import ../../src/maps { StormMap }
 import ./figures { shade }
 import ./map_style { Shading, style_of }
+import ./signs { Sign, SignIcon }
 
 // A step of at least this many points is drawn boldly.
 pub const large_step = 10
@@ -35,27 +35,21 @@ pub view Legend(map: StormMap, shading: Shading) {
       <span class="key"><i class="line large"></i>"Step of {large_step} points or more"</span>
       <span class="key"><i class="line"></i>"Smaller step"</span>
     }
-    if map.review is some(review) and not review.looks.is_empty() {
-      <span class="key"><span class="look-mark"><Icon name={icons.flag}/></span>"Picked"</span>
-      <span class="key">
-        <span class="look-mark done"><Icon name={icons.check}/></span>"Looked at again"
-      </span>
-    }
-    if not map.voided.is_empty() {
-      <span class="key">
-        <span class="void-mark"><Icon name={icons.ban}/></span>"Has a voided estimate"
-      </span>
-    }
-    if not map.slips.is_empty() {
-      <span class="key">
-        <span class="slip-mark"><Icon name={icons.triangle_alert}/></span>
-        "May be a slip: far from all of your neighboring drafts of that crop"
-      </span>
+    for sign in Sign.all if is_explained(sign, map) {
+      <span class="key"><SignIcon sign={sign} class="sample"/>{sign.meaning}</span>
     }
     if not map.taken.is_empty() {
       <span class="key"><i class="swatch blank taken"></i>"Taken, and hidden from you"</span>
     }
   </div>
+}
+
+fn is_explained(sign: Sign, map: StormMap) -> Bool {
+  match sign {
+    :picked | :looked_at => map.review is some(review) and not review.looks.is_empty()
+    :voided => not map.voided.is_empty()
+    :slip => not map.slips.is_empty()
+  }
 }
 
 pub view ShadingSwitch(style: style_of) {

@@ -70,8 +70,9 @@
 }
 .step.large span { background: var(--rail); color: #fff }
 
-.look-mark, .slip-mark { position: absolute; top: 1px; right: 1px; z-index: 2; pointer-events: none }
-.void-mark { position: absolute; top: 1px; left: 1px; z-index: 2; pointer-events: none }
+.corner { position: absolute; top: 1px; z-index: 2; pointer-events: none }
+.look-mark, .slip-mark { right: 1px }
+.void-mark { left: 1px }
 
 .map-frame.fitted { max-height: none }
 .fitted .map { grid-template-columns: 1.5rem repeat(var(--columns), minmax(0, 2.25rem)); min-width: 0 }

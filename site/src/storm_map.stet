@@ -1,5 +1,4 @@
 // The storm's path as shaded squares, each of which can be chosen.
-import icons { Icon }
 import extra/data_table/cells { Cell }
 import ../../share/grid { Square }
 import ../../src/maps { MappedField, StormMap }
@@ -7,6 +6,7 @@ import ../../src/steps { Step }
 import ./figures { shade }
 import ./legend { Crew, crew_of, large_step, territory }
 import ./map_style { PairIds, Shading }
+import ./signs { Sign, SignIcon }
 
 pub fn focus_square(square: Square) { Window.focus("square-{square}") }
 
@@ -66,19 +66,11 @@ pub view MapGrid(
               on.focus={@cursor = square}
               on.click={on.choose(square)}
             />
-            if @voided.has(square) {
-              <span class="void-mark">
-                <Icon name={icons.ban}/>
-                <span class="sr-only">"Has a voided estimate"</span>
-              </span>
+            if @voided.has(square) { <CornerSign sign={:voided}/> }
+            if @slips.has(square) { <CornerSign sign={:slip}/> }
+            if @looks.get(square) is some(is_done) {
+              <CornerSign sign={if is_done { :looked_at } else { :picked }}/>
             }
-            if @slips.has(square) {
-              <span class="slip-mark">
-                <Icon name={icons.triangle_alert}/>
-                <span class="sr-only">"Check this one"</span>
-              </span>
-            }
-            if @looks.get(square) is some(is_done) { <LookMark is_done={is_done}/> }
             for step in (@steps_at.get(square) else []) key (step.high.square, step.low.square) {
               <StepMark step={step}/>
             }
@@ -125,14 +117,7 @@ view StepMark(step: Step) {
   </span>
 }
 
-view LookMark(is_done: Bool) {
-  <span class="look-mark" class.done={is_done}>
-    <Icon name={if is_done { icons.check } else { icons.flag }}/>
-    <span class="sr-only">
-      if is_done { "Second look recorded" } else { "Picked for a second look" }
-    </span>
-  </span>
-}
+view CornerSign(sign: Sign) { <SignIcon sign={sign} is_spoken={true} class="corner"/> }
 
 fn is_lit(step: Step, spotlight: PairIds?) -> Bool {
   (one, other) = spotlight else return true
