@@ -5,18 +5,19 @@ import fields
 import icons { Icon }
 import extra/data_table { DataTable }
 import ../../share/crops { Loss }
+import ../../share/grid { Square }
 import ../../src/maps { StormMap }
 import ./figures { LossChip }
 
-data FieldRow { field: Text, crop: Text, loss: Loss, adjuster: Text, note: Text }
+data FieldRow { field: Square, crop: Text, loss: Loss, adjuster: Text, note: Text }
 
 FieldRow is fields.Fields
 
-pub view FieldTable(map: StormMap, on.choose: Text) {
+pub view FieldTable(map: StormMap, on.choose: Square) {
   live is_only_mine = map.standing is :reporting
-  live slips = Set.of(map.slips.map(slip => "{slip.square}"))
+  live slips = Set.of(map.slips.map(slip => slip.square))
   live rows = map.fields.map(field => FieldRow {
-    field: "{field.square}",
+    field: field.square,
     crop: field.report.crop.label,
     loss: field.report.loss,
     adjuster: field.adjuster,
@@ -31,7 +32,7 @@ pub view FieldTable(map: StormMap, on.choose: Text) {
     data_table.column("note", "Note", sortable: false, cell_class: "wrap"),
   ]
 
-  live table = data_table.table(@rows, row => row.field, @columns)
+  live table = data_table.table(@rows, row => "{row.field}", @columns)
 
   <DataTable table={@table} label="Fields" empty="No fields to show yet." class="field-table">
     view buttons() {
@@ -46,7 +47,7 @@ pub view FieldTable(map: StormMap, on.choose: Text) {
     view cell(row, column) {
       match column {
         "field" => {
-          <button class="link" on.click={on.choose(row.field)}>{row.field}</button>
+          <button class="link" on.click={on.choose(row.field)}>"{row.field}"</button>
           if @slips.has(row.field) { " " <span class="badge warning">"Check this one"</span> }
         }
         "loss" => <LossChip loss={row.loss}/>
@@ -61,7 +62,7 @@ fn download(rows: [FieldRow], file_name: Str) {
   var sheet = csv.Writer.for_people(',', [:general, :words, :general, :words, :words])
   sheet.write_row(["Field", "Crop", "Loss (%)", "Adjuster", "Note"])
   for row in rows {
-    sheet.write_row([row.field, row.crop, "{row.loss}", row.adjuster, row.note])
+    sheet.write_row(["{row.field}", row.crop, "{row.loss}", row.adjuster, row.note])
   }
 
   // Without the byte-order mark, Excel garbles accented letters.

@@ -1,5 +1,6 @@
 // The tables under a storm's map, for those who may see all of it.
 import widgets/tabs
+import ../../share/grid { Square }
 import ../../src/maps { StormMap }
 import ./crew_list { CrewList }
 import ./field_table { FieldTable }
@@ -7,7 +8,7 @@ import ./step_table { StepTable }
 
 type Listing = steps | fields | crew
 
-pub view Listings(storm_id: Text, map: StormMap, on.choose: Text) {
+pub view Listings(storm_id: Text, map: StormMap, on.choose: Square) {
   var listing = Listing.steps
   live crew = map.review?.crew else []
 

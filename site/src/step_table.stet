@@ -2,11 +2,12 @@
 import fields
 import extra/data_table { DataTable }
 import ../../share/crops { Loss }
+import ../../share/grid { Square }
 import ../../share/points { Points }
 import ../../src/steps { Side, Step }
 import ./figures { LossChip, brief }
 
-data SideCell { field: Text, adjuster: Text, loss: Loss }
+data SideCell { field: Square, adjuster: Text, loss: Loss }
 
 data StepRow {
   storm_id: Text,
@@ -23,11 +24,11 @@ SideCell is fields.Fields
 StepRow is fields.Fields
 
 fn SideCell.new(side: Side) -> SideCell {
-  SideCell { field: "{side.square}", adjuster: side.adjuster, loss: side.loss }
+  SideCell { field: side.square, adjuster: side.adjuster, loss: side.loss }
 }
 
-// `on.choose` gets a storm's id and a square's label.
-pub view StepTable(steps: List<Step>, names_storms: Bool = false, on.choose: (Text, Text)) {
+// `on.choose` gets a storm's id and a square.
+pub view StepTable(steps: List<Step>, names_storms: Bool = false, on.choose: (Text, Square)) {
   live rows = steps.map(step => StepRow {
     storm_id: step.storm_id,
     storm: step.storm,
@@ -84,7 +85,7 @@ pub view StepTable(steps: List<Step>, names_storms: Bool = false, on.choose: (Te
 view SideOfStep(side: SideCell, on.choose) {
   <LossChip loss={side.loss}/>
   " {side.adjuster}, "
-  <button class="link" on.click={on.choose()}>{side.field}</button>
+  <button class="link" on.click={on.choose()}>"{side.field}"</button>
 }
 
 view Checked(figure: Points?) {

@@ -22,8 +22,7 @@ view StormScreen(id: Text, edit square: Square? = none) at "/storms/{id}" in She
   var is_fitted = false
 
   // For a table's row, which may be far below the map.
-  fn show_square(label: Str) {
-    chosen = Square.read(label) else return
+  fn show_square(chosen: Square) {
     storm_map.focus_square(chosen)
     @square = chosen
   }
