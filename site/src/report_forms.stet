@@ -91,6 +91,7 @@ pub view DraftEditor(storm_id: Text, storm: Text, field: MappedField, on.done) {
   </form>
 }
 
+// The crops are few, and a plain select is easier on a phone than widgets/combobox.
 pub view ReportFields(edit report: Draft<Report>) {
   <div class="field-pair">
     <label>

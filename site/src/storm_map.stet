@@ -1,4 +1,6 @@
-// The storm's path as shaded squares, each of which can be chosen.
+// The storm's path as shaded squares, each of which can be chosen. It doesn't use extra/zoomable,
+// which takes the arrow keys and would carry the letters and numbers out of view. Nor does it use
+// tooltips, which would only repeat a square's panel, for people who have no pointer.
 import extra/data_table/cells { Cell }
 import ../../share/grid { Square }
 import ../../src/maps { MappedField, StormMap }

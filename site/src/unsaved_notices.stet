@@ -1,4 +1,5 @@
 // The notices of entries that weren't saved, which are above every screen, with the latest first.
+// They aren't toasts, since ones that stay would cover a field's form on a phone.
 import drafts
 import ./entries
 import ./field_entry { Entry }
